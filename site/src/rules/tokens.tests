@@ -1,0 +1,40 @@
+fn shown(line: Str, expects_stamp: Bool = false) -> Text {
+  of_line(line, expects_stamp)
+    .map(token => match token {
+      :stamp(seconds) => "@{seconds}"
+      :speaker(name) => "<{name}>"
+      :word(text) => text
+    })
+    .join(" ")
+}
+
+test "a stamp may come before or after the name" {
+  expect shown(each("[1:05] Ann Lee: Hi.", "1:05 Ann Lee: Hi.", "00:01:05 - ANN LEE: Hi."))
+    == "@65 <ANN LEE> Hi."
+  expect shown(each("Ann Lee: [1:05] Hi.", "Ann Lee (01:05): Hi.", "Ann Lee: 01:05 Hi."))
+    == "<ANN LEE> @65 Hi."
+  expect shown("Speaker 2  1:05") == "<SPEAKER 2> @65"
+  expect shown(each("1:05", "(01:05):")) == "@65"
+}
+
+test "names have titles, particles and accents" {
+  expect shown("Dr. Éva de Vries: Ja.") == "<DR. ÉVA DE VRIES> Ja."
+}
+
+test "a bracketed stamp counts anywhere" {
+  expect shown("Café.[3:10]Then (3:15) we [laughs] left") == "Café. @190 Then @195 we [laughs] left"
+}
+
+test "spoken times and colons stay as words" {
+  line = each(
+    "We left at 4:30",
+    "4:30 was the first sailing.",
+    "At 4:30",
+    "She said: no.",
+    "Yes. Tom: him.",
+  )
+  expect shown(line) == line
+  expect shown("14:30 and then", expects_stamp: true) == "@870 and then"
+}
+
+test "any line can be read" (line: Text) { _ = of_line(line) }

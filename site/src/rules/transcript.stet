@@ -1,0 +1,67 @@
+import ./stamps { Stamps }
+
+pub data Word {
+  text: Text,
+  // Names are kept in capitals, so that Ann and ANN are one person.
+  speaker: Text,
+  // This goes up by one whenever the speaker changes.
+  turn: Size,
+  starts_paragraph: Bool,
+  ends_sentence: Bool = false,
+}
+
+// The words from `start` up to, but not including, `end`. It's never empty.
+pub data Span { start: Size, end: Size } where start < end
+
+pub fn Span.size(self) -> Size { @end - @start }
+
+pub fn Span.has(self, position: Int) -> Bool { @start <= position < @end }
+
+pub fn Span.overlap(self, other: Span) -> Span? {
+  claim every position: Int {
+    (result is some(both) and both.has(position)) == (@has(position) and other.has(position))
+  }
+
+  (start, end) = (max(@start, other.start), min(@end, other.end))
+  if start < end { Span { start, end } } else { none }
+}
+
+pub data Transcript { words: List<Word>, stamps: Stamps }
+
+// In the order that they first speak.
+pub fn speakers(words: [Word]) -> List<Text> {
+  var found = List<Text>()
+  for word in words {
+    if not found.has(word.speaker) { found.push(word.speaker) }
+  }
+
+  found
+}
+
+pub fn text_of(words: [Word]) -> Text { words.map(word => word.text).join(" ") }
+
+pub fn Transcript.starts_sentence(self, position: Size) -> Bool {
+  position == 0
+    or @words[position - 1].ends_sentence
+    or @words[position - 1].turn != @words[position].turn
+}
+
+// Widens a span to the sentences that it touches, and never into another speaker's turn.
+pub fn Transcript.whole_sentences(self, span: Span) -> Span {
+  var start = span.start, end = span.end
+  while not @starts_sentence(start) { start -= 1 }
+  while end < @words.size and not @starts_sentence(end) { end += 1 }
+  Span { start, end }
+}
+
+pub fn Transcript.paragraphs(self) -> List<Span> {
+  var spans = List<Span>(), start = 0
+  for end in 1..=@words.size {
+    if end == @words.size or @words[end].starts_paragraph {
+      spans.push(Span { start, end })
+      start = end
+    }
+  }
+
+  spans
+}
