@@ -1,0 +1,139 @@
+// Reads a pasted transcript, or a file of subtitles.
+import unicode
+import ./clock { Seconds }
+import ./sentences
+import ./stamps { Stamp, Stamps }
+import ./tokens
+import ./transcript { Transcript, Word }
+
+// Whoever speaks before any name is given.
+pub const unnamed_speaker = "SPEAKER"
+
+// A paragraph of this many words is broken at its next sentence, to be easier to read.
+const long_paragraph = 120
+
+// No estimate could lie between a stamp and an earlier one, so such a transcript is refused.
+pub data BackwardStamp { line_number: Int, seconds: Seconds, previous: Seconds }
+
+pub fn read(source: Str) -> Transcript fails BackwardStamp {
+  var reader = Reader {}
+  lines = source.lines()
+  if lines.any(line => cue_times(line) is not none) {
+    reader.add_subtitles(lines)
+  } else {
+    reader.add_prose(lines)
+  }
+
+  Reader { words, stamps, .. } = take reader
+  Transcript { words: with_breaks(words), stamps }
+}
+
+type Reader {
+  words: List<Word> = [],
+  stamps: Stamps = Stamps(),
+  speaker: Text = unnamed_speaker,
+  is_new_paragraph: Bool = true,
+  line_number: Int = 0,
+}
+
+fn Reader.add_prose(edit self, lines: [Str]) {
+  var expects_stamp = false
+  for index, line in lines {
+    @line_number = index + 1
+    if line.is_blank() { @is_new_paragraph = true }
+    found = tokens.of_line(line, expects_stamp)
+    if found is [:stamp(_), :word(_), ..] and line.trim()[0].is_digit() { expects_stamp = true }
+    for token in found { @add(token) }
+  }
+}
+
+// Whatever is outside a cue, such as its number or the file's header, wasn't spoken.
+fn Reader.add_subtitles(edit self, lines: [Str]) {
+  var cue_end: Seconds? = none, is_in_cue = false
+  for index, line in lines {
+    @line_number = index + 1
+    if cue_times(line) is some((start, end)) {
+      // The end of a cue only matters if a silence follows it.
+      if cue_end is some(seconds) and seconds < start { @add_stamp(seconds) }
+      @add_stamp(start)
+      (cue_end, is_in_cue) = (end, true)
+    } else if line.is_blank() {
+      is_in_cue = false
+    } else if is_in_cue {
+      @add_cue_text(line.trim())
+    }
+  }
+
+  if cue_end is some(seconds) { @add_stamp(seconds) }
+}
+
+fn Reader.add_cue_text(edit self, line: Str) {
+  if line.strip_prefix("<v ") is some(rest) { @speaker = unicode.upper(rest.cut('>').0.trim()) }
+  for token in tokens.of_line(without_tags(line)) { @add(token) }
+}
+
+fn Reader.add(edit self, token: tokens.Token) {
+  match token {
+    :stamp(seconds) => @add_stamp(seconds)
+    :speaker(name) => @speaker = name
+    :word(text) => @add_word(text)
+  }
+}
+
+fn Reader.add_stamp(edit self, seconds: Seconds) {
+  if @stamps.add(Stamp { position: @words.size, seconds }) { return }
+  last = @stamps.all.last() else panic("a first stamp is never out of order")
+  fail BackwardStamp { line_number: @line_number, seconds, previous: last.seconds }
+}
+
+fn Reader.add_word(edit self, text: Str) {
+  var turn = 0
+  if edit @words.last() is some(last) {
+    is_new_turn = last.speaker != @speaker
+    if not is_new_turn and text.bytes.all(byte => ".,;:?!".has(byte)) {
+      last.text.add(text)
+      return
+    }
+
+    turn = if is_new_turn { last.turn + 1 } else { last.turn }
+    if is_new_turn { @is_new_paragraph = true }
+  }
+
+  @words.push(Word { text, speaker: @speaker, turn, starts_paragraph: @is_new_paragraph })
+  @is_new_paragraph = false
+}
+
+// Reads "00:00:01,000 --> 00:00:04,000".
+fn cue_times(line: Str) -> (Seconds, Seconds)? {
+  [start, "-->", end, ..] = line.words().list() else return none
+  (try clock.read(start), try clock.read(end))
+}
+
+fn without_tags(line: Str) -> Text {
+  var text = "", rest = line
+  while rest.cut('<') is (before, some(tag)) and tag.cut('>') is (_, some(after)) {
+    text.add(before)
+    rest = after
+  }
+
+  text + rest
+}
+
+// Marks the end of each sentence, and breaks up long paragraphs.
+fn with_breaks(take words: List<Word>) -> List<Word> {
+  var paragraph_size = 0
+  for at in 0..words.size {
+    follows_end = at > 0 and words[at - 1].ends_sentence
+    next = words.get(at + 1)
+    next_in_turn = if next?.turn == words[at].turn { next?.text } else { none }
+    is_end = sentences.ends_sentence(words[at].text, next_in_turn)
+      or (follows_end and sentences.is_aside(words[at].text))
+
+    edit word = words[at]
+    word.ends_sentence = is_end
+    if follows_end and paragraph_size >= long_paragraph { word.starts_paragraph = true }
+    paragraph_size = if word.starts_paragraph { 1 } else { paragraph_size + 1 }
+  }
+
+  words
+}

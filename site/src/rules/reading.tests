@@ -1,0 +1,78 @@
+import ./transcript { Span, speakers, text_of }
+
+fn stamps_in(source: Str) -> List<(Int, Int)> {
+  read(source).stamps.all.map(stamp => (stamp.position, stamp.seconds))
+}
+
+test "a transcript has the spoken words, and nothing else" {
+  source = "[00:10] Ann: We left[00:12].\r\nIt rained.\n\nANN: A lot.\nTom  0:20\nDid it?"
+  tape = read(source)
+  expect text_of(tape.words) == "We left. It rained. A lot. Did it?"
+  expect speakers(tape.words) == ["ANN", "TOM"]
+  expect tape.words.map(word => word.turn) == [0, 0, 0, 0, 0, 0, 1, 1]
+  expect tape.paragraphs().map(span => span.start) == [0, 4, 6]
+  expect stamps_in(source) == [(0, 10), (2, 12), (6, 20)]
+}
+
+test "a stamp that runs backward is refused, with its line" {
+  expect read("[2:00] One.\n\n[1:00] Two.") fails BackwardStamp {
+    line_number: 3,
+    seconds: 60,
+    previous: 120,
+  }
+}
+
+test "bare stamps go on past ten minutes" {
+  expect stamps_in("09:50 so we\n10:05 went home") == [(0, 590), (2, 605)]
+  expect stamps_in("[0:10] Ann:\n4:30 was early.") == [(0, 10)]
+}
+
+test "subtitles give a stamp for each cue, and one for each silence" {
+  srt = "1\n00:00:01,000 --> 00:00:04,000\nAnn: We <i>left</i>\n\n2\n00:00:03,000 --> 00:00:06,000\nat dawn.\n\n3\n00:00:20,000 --> 00:00:21,000\n1984\n"
+  expect text_of(read(srt).words) == "We left at dawn. 1984"
+  expect stamps_in(srt) == [(0, 1), (2, 3), (4, 6), (4, 20), (5, 21)]
+
+  vtt = read("WEBVTT\n\nNOTE hello\n\n00:01.000 --> 00:02.000 align:start\n<v ann lee>Hello.</v>")
+  expect (text_of(vtt.words), speakers(vtt.words)) == ("Hello.", ["ANN LEE"])
+}
+
+test "whole sentences stop at an aside and at another speaker" {
+  tape = read("Ann: Yes. [laughs] Mrs. Bain was—\nTom: Was what?")
+  expect tape.whole_sentences(Span { start: 3, end: 4 }) == Span { start: 2, end: 5 }
+}
+
+test "a long speech is broken into paragraphs between sentences" {
+  expect read("One two three four five six seven. ".repeat(20))
+      .paragraphs()
+      .map(span => span.size())
+    == [126, 14]
+}
+
+type Piece = word(u8) | full_stop(u8) | stamp(u8) | new_line | speaker(Bool)
+
+test "every word, speaker and stamp that's written is read back" (pieces: List<Piece>) {
+  var source = "", said = List<(Text, Text)>(), stamped = List<(Int, Int)>()
+  var seconds = 0, name = "SPEAKER"
+  for piece in pieces {
+    match piece {
+      :word(n) | :full_stop(n) => {
+        text = if piece is :word(_) { "wörd{n}" } else { "End{n}." }
+        source.add(" {text}")
+        said.push((name, text))
+      }
+      :stamp(elapsed) => {
+        seconds += elapsed
+        source.add("[{clock.write(seconds)}]")
+        stamped.push((said.size, seconds))
+      }
+      :new_line => source.add("\n")
+      :speaker(is_ann) => {
+        name = if is_ann { "ANN" } else { "TOM" }
+        source.add("\n{name}: ")
+      }
+    }
+  }
+
+  expect read(source).words.map(word => (word.speaker, word.text)) == said
+  expect stamps_in(source) == stamped
+}
