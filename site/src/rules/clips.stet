@@ -1,0 +1,68 @@
+// A quote says which words were selected, and a clip is that quote cut from its recording.
+import time
+import ./clock { Seconds, Time }
+import ./transcript { Span, Transcript, Word }
+
+pub data Recording { name: Text, date: time.Date?, source: Text, transcript: Transcript }
+
+pub data Quote { recording: Int, span: Span, labels: List<Text> = [], note: Text = "" }
+
+pub data Clip {
+  quote: Quote,
+  recording_name: Text,
+  date: time.Date?,
+  words: List<Word>,
+  start: Time,
+  end: Time,
+  // The nearest stamps on either side, between which the clip is sure to be found.
+  stamp_before: Seconds?,
+  stamp_after: Seconds?,
+  starts_midsentence: Bool,
+  ends_midsentence: Bool,
+} where words.size == quote.span.size()
+
+pub fn Recording.size(self) -> Size { @transcript.words.size }
+
+pub fn Recording.cut(self, quote: Quote) -> Clip {
+  require quote.span.end <= @size()
+  claim result.is_cut_from(self, quote)
+
+  (words, stamps, span) = (@transcript.words[..], @transcript.stamps, quote.span)
+  Clip {
+    quote,
+    recording_name: @name,
+    date: @date,
+    words: words[span.start..span.end],
+    start: stamps.time_at(span.start, :start),
+    end: stamps.time_at(span.end, :end),
+    stamp_before: stamps.at_or_before(span.start)?.seconds,
+    stamp_after: stamps.at_or_after(span.end)?.seconds,
+    starts_midsentence: not @transcript.starts_sentence(span.start),
+    ends_midsentence: not words[span.end - 1].ends_sentence,
+  }
+}
+
+// The clip has exactly the selected words, and the times of the gaps on either side of them.
+pub spec fn Clip.is_cut_from(self, recording: Recording, quote: Quote) -> Bool {
+  @quote == quote
+    and @date == recording.date
+    and @words == recording.transcript.words[quote.span.start..quote.span.end]
+    and @start == recording.transcript.stamps.time_at(quote.span.start, :start)
+    and @end == recording.transcript.stamps.time_at(quote.span.end, :end)
+}
+
+pub fn Clip.text(self) -> Text { transcript.text_of(@words) }
+
+pub fn Clip.speakers(self) -> List<Text> { transcript.speakers(@words) }
+
+// Times are in whole seconds, so a word or two could otherwise seem to take no time at all.
+pub fn Clip.length(self) -> Time {
+  claim result.seconds >= 1
+  claim if @start.is_estimate or @end.is_estimate { result.is_estimate }
+
+  seconds = @end.seconds - @start.seconds
+  Time {
+    seconds: max(seconds, 1),
+    is_estimate: @start.is_estimate or @end.is_estimate or seconds < 1,
+  }
+}

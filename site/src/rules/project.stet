@@ -1,0 +1,137 @@
+// All of a producer's work on one story.
+import ./clips { Clip, Quote, Recording }
+import ./clock { Seconds }
+import ./parts { Part, Sound }
+
+pub type Content = clip(quote: Int) | narration(Text) | sound(Sound)
+pub data Item { key id: Int, content: Content }
+
+pub type Project {
+  pub title: Text = "",
+  pub target: Seconds? = none,
+  // A recording is large and seldom changes, so the steps of Undo share it.
+  pub readonly recordings: Map<Int, Frozen<Recording>> = Map(),
+  pub readonly quotes: Map<Int, Quote> = Map(),
+  pub readonly story: List<Item> = [],
+}
+  // No quote outlives its words, and no clip outlives its quote.
+  claim every _, quote in @quotes { has_words_for(@recordings, quote) }
+  claim every item in @story { has_quote_for(@quotes, item.content) }
+
+fn has_words_for(recordings: Map<Int, Frozen<Recording>>, quote: Quote) -> Bool {
+  recordings.get(quote.recording) is some(recording) and quote.span.end <= recording.size()
+}
+
+fn has_quote_for(quotes: Map<Int, Quote>, content: Content) -> Bool {
+  if content is :clip(id) { quotes.has(id) } else { true }
+}
+
+pub fn Project.new() -> Project { Project {} }
+
+pub fn Project.unused_id(self) -> Int {
+  ((@recordings.keys() + @quotes.keys() + @story.map(item => item.id)).max() else 0) + 1
+}
+
+// Returns false if the id is taken.
+pub fn Project.add_recording(edit self, id: Int, take recording: Recording) -> ignorable Bool {
+  if @recordings.has(id) { return false }
+  @recordings[id] = Frozen.of(recording)
+  true
+}
+
+// Its quotes and their clips go with it.
+pub fn Project.remove_recording(edit self, id: Int) {
+  @quotes.retain((_, quote) => quote.recording != id)
+  @story = @story.filter(item => has_quote_for(@quotes, item.content))
+  @recordings.retain((other, _) => other != id)
+}
+
+// Adds a quote or replaces one. Returns false if its recording doesn't have those words.
+pub fn Project.set_quote(edit self, id: Int, quote: Quote) -> ignorable Bool {
+  claim result == has_words_for(@recordings, quote)
+  claim if result { @quotes.get(id) == quote } else { identical(self, old self) }
+
+  if not has_words_for(@recordings, quote) { return false }
+  @quotes[id] = quote
+  true
+}
+
+// Returns the quote's id. Words that are highlighted again stay one quote, with any new labels.
+pub fn Project.highlight(edit self, quote: Quote) -> Int {
+  for id, edit other in @quotes {
+    if other.recording == quote.recording and other.span == quote.span {
+      other.labels += quote.labels.filter(label => not other.labels.has(label))
+      return id
+    }
+  }
+
+  id = @unused_id()
+  @set_quote(id, quote)
+  id
+}
+
+pub fn Project.remove_quote(edit self, id: Int) {
+  @story.retain(item => item.content != :clip(id))
+  @quotes.retain((other, _) => other != id)
+}
+
+// Returns false if the item's id is taken, or it's a clip of a quote that isn't there.
+pub fn Project.insert(edit self, index: Size, take item: Item) -> ignorable Bool {
+  require index <= @story.size
+
+  if not has_quote_for(@quotes, item.content) or @index_of(item.id) is not none { return false }
+  @story.insert(index, item)
+  true
+}
+
+pub fn Project.append(edit self, take content: Content) {
+  @insert(@story.size, Item { id: @unused_id(), content })
+}
+
+pub fn Project.set_content(edit self, id: Int, take content: Content) {
+  index = @index_of(id) else return
+  if has_quote_for(@quotes, content) { @story[index].content = content }
+}
+
+pub fn Project.remove_item(edit self, id: Int) { @story.retain(item => item.id != id) }
+
+// `to` is how many other items will come before it.
+pub fn Project.move_item(edit self, id: Int, to: Size) {
+  claim is_permutation(@story, old @story)
+
+  item = @story.remove(@index_of(id) else return)
+  @story.insert(min(to, @story.size), item)
+}
+
+pub fn Project.index_of(self, id: Int) -> Size? { @story.find_where(item => item.id == id) }
+
+pub fn Project.clip(self, quote_id: Int) -> Clip {
+  require @quotes.has(quote_id)
+  claim @is_clip_of(result, quote_id)
+
+  quote = @quotes[quote_id]
+  @recordings[quote.recording].cut(quote)
+}
+
+spec fn Project.is_clip_of(self, clip: Clip, quote_id: Int) -> Bool {
+  @quotes.get(quote_id) is some(quote)
+    and @recordings.get(quote.recording) is some(recording)
+    and clip.is_cut_from(recording.value, quote)
+}
+
+pub fn Project.parts(self) -> List<Part> {
+  claim result.size == @story.size
+  claim every index in 0..@story.size {
+    match @story[index].content {
+      :clip(id) => result[index] is :clip(clip) and @is_clip_of(clip, id)
+      :narration(text) => result[index] == :narration(text)
+      :sound(sound) => result[index] == :sound(sound)
+    }
+  }
+
+  @story.map(item => match item.content {
+    :clip(id) => Part.clip(@clip(id))
+    :narration(text) => Part.narration(text)
+    :sound(sound) => Part.sound(sound)
+  })
+}

@@ -1,0 +1,49 @@
+import ./fixtures { quote_of, story_of, two_recordings }
+
+fn heard(made: Project) -> List<Text> {
+  made.parts().map(part => match part {
+    :clip(clip) => clip.text()
+    :narration(text) => text
+    :sound(sound) => sound.description
+  })
+}
+
+test "a clip has its words, its times and the stamps around it" {
+  [:clip(clip)] = story_of(["was cold."]).parts() else panic("there's one clip")
+  expect (clip.text(), clip.speakers()) == ("was cold.", ["ANN"])
+  expect (clip.start.text(), clip.end.text(), clip.length().text()) == ("~0:08", "0:10", "~0:02")
+  expect clip.stamp_before == 0 and clip.stamp_after == 10
+  expect clip.starts_midsentence and not clip.ends_midsentence
+}
+
+test "the running time adds up tape, narration and sound" {
+  var made = story_of(["The tea is ready. Sit down."])
+  made.append(:sound(Sound { seconds: 60 }))
+  expect parts.total(made.parts().map(part => part.length())).text() == "1:06"
+  made.append(:narration("one two three four five"))
+  expect parts.total(made.parts().map(part => part.length())).text() == "~1:08"
+}
+
+test "words that are highlighted twice are one quote" {
+  var made = two_recordings()
+  quote = quote_of(made, "Sit down.")
+  first = made.highlight(Quote { ..quote, labels: ["home"] })
+  expect made.highlight(Quote { ..quote, labels: ["end", "home"] }) == first
+  expect made.quotes.values().map(kept => kept.labels) == [["home", "end"]]
+}
+
+test "removing a recording or a quote takes just its own clips" {
+  var made = story_of(["It was cold.", ">Later.", "Sit down.", "And now?", "It was cold."])
+  made.remove_recording(2)
+  expect heard(made) == ["It was cold.", "Later.", "And now?", "It was cold."]
+  made.remove_quote(made.quotes.keys()[0])
+  expect heard(made) == ["Later.", "And now?"]
+}
+
+test "an item moves in either direction" {
+  var made = story_of([">a", ">b", ">c"])
+  made.move_item(made.story[0].id, 1)
+  expect heard(made) == ["b", "a", "c"]
+  made.move_item(made.story[2].id, 0)
+  expect heard(made) == ["c", "b", "a"]
+}
