@@ -30,8 +30,12 @@ pub data Transcript { words: List<Word>, stamps: Stamps }
 
 // In the order that they first speak.
 pub fn speakers(words: [Word]) -> List<Text> {
+  claim every word in words { result.has(word.speaker) }
+
   var found = List<Text>()
-  for word in words {
+  for at, word in words {
+    invariant every done in words[..at] { found.has(done.speaker) }
+
     if not found.has(word.speaker) { found.push(word.speaker) }
   }
 

@@ -1,0 +1,125 @@
+// What a producer should be told about each clip of her story.
+import ./clips { Clip }
+import ./order
+import ./parts { Part }
+import ./transcript { Span }
+
+// Remarks are distant if either is reached, since a few stamps can't always be trusted for time.
+const distant_seconds = 30
+const distant_words = 75
+
+// What a listener can't hear about two clips that play back to back.
+pub type Join = reversed | other_recording | distant | other_answer | shortened
+
+// `earlier` and `other` are indexes in the story.
+pub type Flag =
+  | join(kind: Join, earlier: Size)
+  | out_of_order(speaker: Text, earlier: Size)
+  | reused(words: Span, other: Size)
+  | starts_midsentence
+  | ends_midsentence
+  | loose_timing
+
+pub fn of_part(parts: [Part], index: Size) -> List<Flag> {
+  require index < parts.size
+
+  :clip(clip) = parts[index] else return []
+  join_flags(parts[..index], clip)
+    + order_flags(parts[..index], clip)
+    + reuse_flags(parts, index, clip)
+    + cut_flags(parts, index, clip)
+}
+
+pub fn join_of(first: Clip, second: Clip) -> Join? {
+  if order.runs_backward(first, second) { return :reversed }
+  if first.quote.recording != second.quote.recording {
+    return if order.share_a_speaker(first, second) { :other_recording } else { none }
+  }
+
+  words_skipped = second.quote.span.start - first.quote.span.end
+  seconds_skipped = second.start.seconds - first.end.seconds
+  if seconds_skipped >= distant_seconds or words_skipped >= distant_words { return :distant }
+  if second.words[0].turn > first.words[first.words.size - 1].turn + 1 { return :other_answer }
+  if words_skipped > 0 { :shortened } else { none }
+}
+
+pub fn last_heard(before: [Part]) -> Size? { before.find_last_where(part => part.is_heard()) }
+
+fn join_flags(before: [Part], clip: Clip) -> List<Flag> {
+  earlier = last_heard(before) else return []
+  :clip(first) = before[earlier] else return []
+  kind = join_of(first, clip) else return []
+  [:join(kind, earlier)]
+}
+
+// A reversal across narration or another voice. One that's back to back is flagged as a join.
+fn order_flags(before: [Part], clip: Clip) -> List<Flag> {
+  claim every speaker in clip.speakers() {
+    if order_flag(before, clip, speaker) is some(flag) { result.has(flag) }
+  }
+
+  clip.speakers().filter_map(speaker => order_flag(before, clip, speaker))
+}
+
+fn order_flag(before: [Part], clip: Clip, speaker: Str) -> Flag? {
+  earlier = try order.earlier_turn_reversed(before, clip, speaker)
+  if last_heard(before) == earlier { none } else { :out_of_order(speaker, earlier) }
+}
+
+fn reuse_flags(parts: [Part], index: Size, clip: Clip) -> List<Flag> {
+  claim every other in 0..parts.size {
+    if other != index and shared_words(clip, parts[other]) is some(words) {
+      result.has(:reused(words, other))
+    }
+  }
+
+  var found = List<Flag>()
+  for other, part in parts {
+    invariant every done in 0..other {
+      if done != index and shared_words(clip, parts[done]) is some(words) {
+        found.has(:reused(words, done))
+      }
+    }
+
+    if other != index and shared_words(clip, part) is some(words) {
+      found.push(:reused(words, other))
+    }
+  }
+
+  found
+}
+
+fn shared_words(clip: Clip, part: Part) -> Span? {
+  :clip(other) = part else return none
+  if other.quote.recording == clip.quote.recording {
+    clip.quote.span.overlap(other.quote.span)
+  } else {
+    none
+  }
+}
+
+// A sentence that carries straight on in the next clip hasn't been cut.
+fn cut_flags(parts: [Part], index: Size, clip: Clip) -> List<Flag> {
+  previous: read Part? = parts[..index].last_where(part => part.is_heard())
+  next: read Part? = parts[index + 1..].first_where(part => part.is_heard())
+
+  var found = List<Flag>()
+  if clip.starts_midsentence and not (previous is some(:clip(first)) and carries_on(first, clip)) {
+    found.push(:starts_midsentence)
+  }
+
+  if clip.ends_midsentence and not (next is some(:clip(second)) and carries_on(clip, second)) {
+    found.push(:ends_midsentence)
+  }
+
+  if is_loosely_timed(clip) { found.push(:loose_timing) }
+  found
+}
+
+pub fn carries_on(first: Clip, second: Clip) -> Bool {
+  first.quote.recording == second.quote.recording
+    and first.quote.span.end == second.quote.span.start
+}
+
+// Nobody speaks this slowly, so the stamps must span a silence or tape that wasn't transcribed.
+fn is_loosely_timed(clip: Clip) -> Bool { clip.length().seconds > clip.words.size + 10 }

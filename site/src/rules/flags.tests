@@ -1,0 +1,105 @@
+import ./fixtures { quote_of, recording_of, story_of }
+import ./parts { Sound }
+import ./project { Item, Project }
+
+fn flags_in(made: Project) -> List<List<Flag>> {
+  all = made.parts()
+  List.filled_by(all.size, index => of_part(all, index))
+}
+
+fn last_flags(lines: [Str]) -> List<Flag> { flags_in(story_of(lines))[lines.size - 1] }
+
+// The flags on "Two." when it's played straight after "One.".
+fn joined(source: Str) -> List<Flag> {
+  var made = Project()
+  for index, text in source.split_text("|") {
+    made.add_recording(index, recording_of("tape", text))
+  }
+
+  for phrase in ["One.", "Two."] {
+    id = made.highlight(quote_of(made, phrase))
+    made.append(:clip(id))
+  }
+
+  flags_in(made)[1]
+}
+
+test "unedited tape has no flags, even if it's split inside a sentence" {
+  expect flags_in(story_of(["When did you start?", "I started", "young."])) == [[], [], []]
+  expect flags_in(story_of([])) == []
+}
+
+test "a reversal is flagged back to back, across narration and across another voice" {
+  expect last_flags(["It was cold.", "I started young."]) == [:join(:reversed, 0)]
+  expect last_flags(["It was cold.", ">But", "I started young."]) == [:out_of_order("ANN", 0)]
+  expect last_flags(["It was cold.", "When did you start?", "I started young."])
+    == [:out_of_order("ANN", 0)]
+}
+
+test "after a cold open, only the step back is flagged" {
+  expect last_flags(["I will stop soon.", ">Once,", "I started young.", ">and", "It was cold."])
+    == []
+}
+
+test "a name that's spelled two ways can't hide a reversal" {
+  expect joined("Ann Lee: Two.\nLee: One.") == [:join(:reversed, 0)]
+}
+
+test "dates put recordings in order" {
+  expect last_flags(["Sit down.", "It was cold."]) == [:join(:reversed, 0)]
+  expect last_flags(["Sit down.", ">Before,", "It was cold."]) == [:out_of_order("ANN", 0)]
+  expect last_flags(["It was cold.", "Sit down."]) == [:join(:other_recording, 0)]
+  expect last_flags(["Sit down.", "And now?"]) == []
+  expect joined("Ann: Two.|ANN: One.") == [:join(:other_recording, 0)]
+}
+
+test "a recording with no date can't hide a reversal around it" {
+  var made = story_of(["It was cold.", ">And", ">but", "I started young."])
+  made.add_recording(90, recording_of("phone.wav", "Ann: Hello."))
+  id = made.highlight(quote_of(made, "Hello."))
+  made.insert(2, Item { id: 99, content: :clip(id) })
+  expect flags_in(made)[4] == [:out_of_order("ANN", 0)]
+}
+
+test "remarks are distant from 30 seconds or 75 words" {
+  expect joined("[0:00] One. [0:01] Um. [0:30] Two.") == [:join(:shortened, 0)]
+  expect joined("[0:00] One. [0:01] Um. [0:31] Two.") == [:join(:distant, 0)]
+  expect joined("[0:00] One. [0:01] [0:31] Two.") == [:join(:distant, 0)]
+  expect joined("One. [0:01] {"Um. ".repeat(74)} [0:02] Two.") == [:join(:shortened, 0)]
+  expect joined("One. [0:01] {"Um. ".repeat(75)} [0:02] Two.") == [:join(:distant, 0)]
+}
+
+test "a question that's cut out is noticed, however short" {
+  expect joined("Ann: One.\nTom: Why?\nAnn: Two.") == [:join(:other_answer, 0)]
+  expect joined("Tom: One.\nAnn: Well. Two.") == [:join(:shortened, 0)]
+}
+
+test "it takes words or three seconds of sound to part two clips" {
+  expect last_flags(["It was cold.", ">Later.", "Now I am tired."]) == []
+  expect last_flags(["It was cold.", "> ", "Now I am tired."]) == [:join(:distant, 0)]
+
+  seconds = each(2, 3)
+  var made = story_of(["It was cold.", "Now I am tired."])
+  made.insert(1, Item { id: 99, content: :sound(Sound { seconds }) })
+  expect flags_in(made)[2].is_empty() == (seconds == 3)
+}
+
+test "a cut inside a sentence is flagged at the end where it's made" {
+  expect last_flags(["started young."]) == [:starts_midsentence]
+  expect last_flags(["I loved it"]) == [:ends_midsentence]
+  expect last_flags(["I started", ">very", "young."]) == [:starts_midsentence]
+}
+
+test "reused words are reported on both clips" {
+  found = flags_in(story_of([
+    "I started young. It was cold.",
+    "Sit down.",
+    "It was cold. I loved it anyway.",
+  ]))
+  expect found[0] == [:reused(Span { start: 7, end: 10 }, 2)]
+  expect found[2].has(:reused(Span { start: 7, end: 10 }, 0))
+}
+
+test "a clip that's far too slow for speech gets a note" {
+  expect joined("[0:00] One. [0:01] Two. [9:00]") == [:loose_timing]
+}
