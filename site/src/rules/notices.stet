@@ -1,0 +1,88 @@
+// Puts each flag into words, for the page and for the exported script.
+import ./clips { Clip }
+import ./clock { Time }
+import ./flags { Flag, Join }
+import ./parts { Part }
+import ./transcript { Span, Word }
+
+// A note isn't counted among the warnings.
+pub type Severity = note | caution | serious
+
+pub data Notice { flag: Flag, severity: Severity, title: Text, detail: Text }
+
+pub fn Notice.is_warning(self) -> Bool { @severity != :note }
+
+// Whether it's about how the clip follows what came before, and not about the clip itself.
+pub fn Notice.is_at_join(self) -> Bool { @flag is :join(_, _) | :out_of_order(_, _) }
+
+pub fn of_part(parts: [Part], index: Size) -> List<Notice> {
+  claim result.map(notice => notice.flag) == flags.of_part(parts, index)
+
+  flags.of_part(parts, index).map(flag => {
+    (severity, title) = heading(flag)
+    Notice { flag, severity, title, detail: detail(flag, clip_at(parts, index), parts) }
+  })
+}
+
+fn heading(flag: Flag) -> (Severity, Text) {
+  match flag {
+    :join(:reversed, _) => (:serious, "Order reversed")
+    :join(:distant, _) => (:serious, "Distant remarks joined")
+    :join(:other_recording, _) => (:serious, "Two recordings joined")
+    :join(:other_answer, _) => (:caution, "Someone else spoke in between")
+    :join(:shortened, _) => (:note, "Shortened")
+    :out_of_order(_, _) => (:caution, "Order reversed")
+    :reused(_, _) => (:caution, "Words reused")
+    :starts_midsentence => (:caution, "Starts midsentence")
+    :ends_midsentence => (:caution, "Ends midsentence")
+    :loose_timing => (:note, "Loose timing")
+  }
+}
+
+fn detail(flag: Flag, clip: Clip, parts: [Part]) -> Text {
+  match flag {
+    :join(kind, earlier) => join_detail(kind, clip_at(parts, earlier), clip, "clip {earlier + 1}")
+    :out_of_order(speaker, earlier) =>
+      "{speaker} said this before the end of clip {earlier + 1}, which plays first."
+    :reused(words, other) => "Clip {other + 1} also has “{excerpt(words_in(clip, words))}” ({words.size().with_noun("word", "words")})."
+    :starts_midsentence => "The sentence begins before “{clip.words[0].text}”"
+    :ends_midsentence => "The sentence isn’t over at “{clip.words[clip.words.size - 1].text}”"
+    :loose_timing => "That’s a long time for these words. Another stamp nearby would help."
+  }
+}
+
+fn join_detail(kind: Join, first: Clip, second: Clip, first_name: Str) -> Text {
+  match kind {
+    :reversed => "This was said before the end of {first_name}, but plays straight after it."
+    :other_recording =>
+      "This sounds continuous with {first_name}, which is from {first.recording_name}."
+    :distant => "This sounds continuous with {first_name}, but skips {gap(first, second)}."
+    :other_answer => "The join skips {gap(first, second)}, so this may answer another question."
+    :shortened => "The join skips {gap(first, second)}."
+  }
+}
+
+fn gap(first: Clip, second: Clip) -> Text {
+  words = second.quote.span.start - first.quote.span.end
+  time = Time {
+    seconds: second.start.seconds - first.end.seconds,
+    is_estimate: second.start.is_estimate or first.end.is_estimate,
+  }
+
+  "{time.text()} of tape ({words.with_noun("word", "words")})"
+}
+
+// A long passage is given by its first and last words, as on a cue sheet.
+pub fn excerpt(words: [Word], each_end: Int = 6) -> Text {
+  if words.size <= 2 * each_end + 2 { return transcript.text_of(words) }
+  "{transcript.text_of(words[..each_end])} … {transcript.text_of(words[words.size - each_end..])}"
+}
+
+fn words_in(clip: Clip, span: Span) -> [Word] {
+  clip.words[span.start - clip.quote.span.start..span.end - clip.quote.span.start]
+}
+
+fn clip_at(parts: [Part], index: Size) -> read Clip {
+  :clip(clip) = parts[index] else panic("only clips are flagged")
+  clip
+}
