@@ -69,3 +69,18 @@ pub fn Transcript.paragraphs(self) -> List<Span> {
 
   spans
 }
+
+pub data Turn { speaker: Text, text: Text }
+
+pub fn turns(words: [Word]) -> List<Turn> {
+  var found = List<Turn>()
+  for word in words {
+    if edit found.last() is some(turn) and turn.speaker == word.speaker {
+      turn.text.add(" {word.text}")
+    } else {
+      found.push(Turn { speaker: word.speaker, text: word.text })
+    }
+  }
+
+  found
+}

@@ -1,0 +1,82 @@
+// The project that's open, and all that's worked out from it. Every change goes through here, so
+// that it's saved and can be undone.
+import json
+import storage
+import extra/undo { History }
+import ./rules/project { Project }
+import ./rules/rundown
+import ./rules/saved { Saved }
+import ./rules/transcript
+import ./sample/sample
+
+const hue_count = 6
+
+live slot = storage.slot(
+  "paper-edit",
+  saved.of(sample.story()),
+  from_text: read_saved,
+  area: :unsent,
+  on.outside_change: take_outside_change(),
+)
+
+pub var project = stored_project()
+var history = History<Project>.new(max_steps: 200)
+
+// The field that made the last change, if it was typed.
+var typing_in: Text? = none
+
+pub live can_undo = @history.can_undo()
+pub live can_redo = @history.can_redo()
+pub live is_unreadable = @slot.is_unreadable
+
+pub live rows = rundown.of(@project)
+pub live running_time = rundown.running_time(@rows)
+
+pub live recordings = @project.recordings
+live speakers = @recordings.values().flat_map(tape => transcript.speakers(tape.transcript.words))
+live cast = Set.of(@speakers).keys()
+
+// Each speaker keeps one color, wherever they appear.
+pub fn hue_of(speaker: Str) -> Int { (@cast.find(speaker) else 0) % hue_count }
+
+pub fn change(make_change: fn(edit Project)) {
+  @history.change(edit @project, make_change)
+  save()
+}
+
+// A run of typing in one field is a single step to undo.
+pub fn type_in(field: Str, make_change: fn(edit Project)) {
+  if @typing_in != field { @history.record(@project) }
+  make_change(edit @project)
+  save()
+  @typing_in = field
+}
+
+pub fn undo() {
+  if @history.undo(edit @project) { save() }
+}
+
+pub fn redo() {
+  if @history.redo(edit @project) { save() }
+}
+
+fn save() {
+  @typing_in = none
+  @slot.set(saved.of(@project))
+}
+
+fn read_saved(text: Str) -> Saved? {
+  found = try json.try_decode<Saved>(text)
+  if found.restore() is none { none } else { found }
+}
+
+fn stored_project() -> Project {
+  @slot.value.restore() else panic("the slot only holds what can be restored")
+}
+
+// Undo would otherwise erase what the other tab did.
+fn take_outside_change() {
+  @project = stored_project()
+  @history.clear()
+  @typing_in = none
+}

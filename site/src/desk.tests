@@ -1,0 +1,41 @@
+import test_tabs { css, open_tab, role }
+
+with test_tabs
+
+test "a typed title is saved, and is one step to undo" {
+  tab = open_tab("/")
+  expect tab.is_disabled("Undo")
+  tab.type("Story title", "Tides")
+  tab.click("Undo")
+  expect tab.value("Story title") == "Ninety-Four Steps"
+  tab.click("Redo")
+  tab.reload()
+  expect tab.value("Story title") == "Tides"
+}
+
+test "two tabs share the story, and neither can undo the other's work" {
+  (first, second) = (open_tab("/"), open_tab("/"))
+  first.type("Story title", "Tides")
+  second.type("Target length", "7")
+  second.press("enter")
+  expect first.value("Target length") == "7:00" and second.value("Story title") == "Tides"
+  expect first.is_disabled("Undo")
+}
+
+test "a target that can't be read is refused, and a blank one is cleared" {
+  tab = open_tab("/")
+  tab.type("Target length", "soon")
+  tab.press("enter")
+  expect tab.is_visible("Write the target in minutes, such as 7 or 4:30.")
+  expect tab.value("Target length") == "1:30" and tab.count(css(".margin")) == 1
+  tab.type("Target length", "")
+  tab.press("enter")
+  expect tab.count(css(".margin")) == 0
+}
+
+test "a damaged save is reported" {
+  tab = open_tab("/")
+  tab.store(:unsent, "paper-edit", "oops")
+  tab.reload()
+  expect tab.has_text(role(:alert), "couldn’t be read")
+}

@@ -1,0 +1,49 @@
+// Small pieces that several views share.
+import icons { Icon }
+import ../desk
+import ../rules/clips { Clip }
+import ../rules/clock { Time }
+import ../rules/transcript
+
+pub view TimeText(time: Time) {
+  <span
+    class="time"
+    class.estimate={time.is_estimate}
+    data-tip={if time.is_estimate { "Estimated" } else { none }}
+  >
+    {time.text()}
+  </span>
+}
+
+pub view InAndOut(clip: Clip) {
+  <span class="in-and-out"><TimeText time={clip.start}/>" – "<TimeText time={clip.end}/></span>
+}
+
+pub view Speaker(name: Str) {
+  <b class="speaker voice-{desk.hue_of(name)}">{name}</b>
+}
+
+pub view Labels(labels: [Text]) {
+  for label in labels { <span class="badge label">{label}</span> }
+}
+
+// A clip of an exchange names each speaker in turn.
+pub view Words(clip: Clip) {
+  live turns = transcript.turns(clip.words)
+
+  <blockquote class="words">
+    for index, turn in @turns key index {
+      <p>
+        if @turns.size > 1 { <Speaker name={turn.speaker}/> " " }
+        {turn.text}
+      </p>
+    }
+  </blockquote>
+}
+
+// `label` tells a screen reader which row the button is for, and `tip` is the short form.
+pub view IconButton(icon: icons.Drawing, label: Str, tip: Str, ...button) {
+  <button type="button" class="ghost icon small" aria-label={label} data-tip={tip} ...>
+    <Icon name={icon}/>
+  </button>
+}
