@@ -32,6 +32,14 @@ pub fn of(project: Project) -> List<Row> {
 
 pub fn running_time(rows: [Row]) -> Time { parts.total(rows.map(row => row.length)) }
 
+pub fn Row.name(self) -> Text {
+  match @part {
+    :clip(_) => "Clip {@number}"
+    :narration(_) => "Narration {@number}"
+    :sound(_) => "Sound {@number}"
+  }
+}
+
 pub fn Row.warning_count(self) -> Int { @notices.count(notice => notice.is_warning()) }
 
 pub fn against_target(running: Time, target: Seconds) -> Text {

@@ -21,28 +21,23 @@ footer { flex-wrap: wrap; color: var(--muted-foreground); font-size: 0.76rem; ov
 .starts-at { color: var(--muted-foreground); font-size: 0.76rem }
 .length { font-size: 0.82rem; font-weight: 700 }
 
-.notice {
-  --tone: var(--muted-foreground);
-  display: flex;
-  gap: 0.5rem;
-  padding: 0.4rem 0.6rem;
-  border-radius: 3px;
-  background: color-mix(in srgb, var(--tone) 10%, var(--paper));
-  color: var(--tone);
-  font-size: 0.83rem;
+.buttons { display: flex; margin-right: -0.4rem }
+.buttons :global(svg) { color: var(--muted-foreground) }
+
+textarea, .description {
+  width: auto;
+  min-height: 0;
+  margin-inline: -0.4rem;
+  padding: 0.2rem 0.35rem;
+  border-color: transparent;
+  background: none;
+  box-shadow: none;
+  font-size: 0.95rem;
+  line-height: 1.5;
+  resize: none;
 }
 
-.notice > div { flex: 1; min-width: 0 }
-.notice :global(svg) { flex: none; margin-top: 0.15rem }
-.is-serious { --tone: var(--serious) }
-.is-caution { --tone: var(--caution); background: color-mix(in srgb, #f2b01e 17%, var(--paper)) }
-.finding { margin: 0; color: var(--foreground); overflow-wrap: anywhere }
-.finding strong { color: var(--tone) }
-
-/* A warning at a join lies across the two slips, like splicing tape. */
-.part > .notice { z-index: 1; margin: 0 1.25rem; border: 1px dashed var(--tone) }
-.part > .notice:has(+ .slip) { margin-bottom: -0.6rem }
-
-details, summary { margin: 0; padding: 0; border: 0; min-height: 0; font-size: 0.8rem }
-summary { width: fit-content }
-.skipped { margin: 0.3rem 0; color: var(--foreground); font: italic 0.95rem/1.5 var(--font-text) }
+:is(textarea, .description):is(:hover, :focus, :placeholder-shown) { border-color: var(--input); background: var(--paper) }
+.fields { display: flex; align-items: center; gap: 0.4rem }
+.description { flex: 1; min-width: 0; margin-right: 0; font-style: italic }
+.seconds { width: 3.5rem; min-height: 0; padding: 0.2rem; text-align: center }

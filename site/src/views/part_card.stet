@@ -1,33 +1,28 @@
 // One part of the story, under any warning about the join that leads into it.
 import icons { Icon }
+import widgets/menus { Menu, MenuItem }
 import ../desk
+import ../edits
 import ../rules/clips { Clip }
-import ../rules/notices { Notice }
+import ../rules/parts { Sound }
 import ../rules/rundown { Row }
-import ./bits { InAndOut, Labels, Speaker, TimeText, Words }
+import ./bits { IconButton, InAndOut, Labels, Speaker, TimeText, Words }
+import ./notice { ClipNotices, JoinNotices }
 
 pub view PartCard(row: Row) {
   <div class="part" id="part-{row.item.id}" tabindex="-1">
-    for index, notice in row.notices.filter(notice => notice.is_at_join()) key index {
-      <NoticeLine notice={notice}>
-        if row.skipped is some(skipped) and notice.flag is :join(_, _) {
-          <details><summary>"What’s left out"</summary><p class="skipped">{skipped}</p></details>
-        }
-      </NoticeLine>
-    }
+    <JoinNotices row={row}/>
     match row.part {
-      :clip(clip) => <ClipCard row={row} clip={clip}/>
-      :narration(text) => <article class="slip narration">
-        <Heading row={row}><b class="kind">"Narration"</b></Heading>{text}
-      </article>
-      :sound(sound) => <article class="slip sound">
-        <Heading row={row}><b class="kind">"Sound"</b></Heading>{sound.description}
-      </article>
+      :clip(clip) => <ClipSlip row={row} clip={clip}/>
+      :narration(text) => <NarrationSlip row={row} text={text}/>
+      :sound(sound) => <SoundSlip row={row} sound={sound}/>
     }
   </div>
 }
 
-view ClipCard(row: Row, clip: Clip) {
+view ClipSlip(row: Row, clip: Clip) {
+  :clip(quote_id) = row.item.content else return
+
   <article class="slip clip voice-{desk.hue_of(clip.words[0].speaker)}">
     <Heading row={row}>
       for name in clip.speakers() { <Speaker name={name}/> }
@@ -35,28 +30,69 @@ view ClipCard(row: Row, clip: Clip) {
     </Heading>
     <Words clip={clip}/>
     <footer>{clip.recording_name}<InAndOut clip={clip}/></footer>
-    for index, notice in row.notices.filter(notice => not notice.is_at_join()) key index {
-      <NoticeLine notice={notice}/>
-    }
+    <ClipNotices row={row} quote_id={quote_id} quote={clip.quote}/>
+  </article>
+}
+
+view NarrationSlip(row: Row, text: Str) {
+  <article class="slip narration">
+    <Heading row={row}><b class="kind">"Narration"</b></Heading>
+    <textarea
+      id="field-{row.item.id}"
+      aria-label={row.name()}
+      placeholder="What you’ll say here…"
+      value={text}
+      on.input={edits.rewrite(row.item.id, :narration(value))}
+    ></textarea>
+  </article>
+}
+
+view SoundSlip(row: Row, sound: Sound) {
+  <article class="slip sound">
+    <Heading row={row}><b class="kind">"Sound"</b></Heading>
+    <div class="fields">
+      <input
+        id="field-{row.item.id}"
+        class="description"
+        aria-label={row.name()}
+        placeholder="Music, ambience or a pause…"
+        value={sound.description}
+        on.input={edits.rewrite(row.item.id, :sound(Sound { ..sound, description: value }))}
+      />
+      <input
+        class="seconds"
+        inputmode="numeric"
+        aria-label="{row.name()} in seconds"
+        value={sound.seconds}
+        on.change={edits.rewrite(row.item.id, :sound(Sound { ..sound, seconds: value }))}
+      />
+      <small class="muted">"sec"</small>
+    </div>
   </article>
 }
 
 view Heading(row: Row, children: view()) {
   <header>
     <span class="cue">
-      <b>"{row.number}"</b><span class="starts-at"><TimeText time={row.starts_at}/></span>
+      <b>"{row.number}"</b>
+      <span class="starts-at"><TimeText time={row.starts_at}/></span>
     </span>
     <span class="names">children()</span>
     <span class="length"><TimeText time={row.length}/></span>
+    <span class="buttons">
+      <Menu class="ghost icon small" aria-label="Insert above {row.name()}" data-tip="Insert above">
+        view label() { <Icon name={icons.between_horizontal_start}/> }
+        <MenuItem on.click={edits.insert(row.number - 1, :narration(""))}>
+          "Narration above"
+        </MenuItem>
+        <MenuItem on.click={edits.insert(row.number - 1, :sound(Sound {}))}>"Sound above"</MenuItem>
+      </Menu>
+      <IconButton
+        icon={icons.x}
+        label="Remove {row.name()}"
+        tip="Take out of the story"
+        on.click={desk.change(it => it.remove_item(row.item.id))}
+      />
+    </span>
   </header>
-}
-
-view NoticeLine(notice: Notice, children: view()) {
-  <div class="notice is-{notice.severity.name}">
-    <Icon name={if notice.is_warning() { icons.triangle_alert } else { icons.info }}/>
-    <div>
-      <p class="finding"><strong>"{notice.title}."</strong>" {notice.detail}"</p>
-      children()
-    </div>
-  </div>
 }

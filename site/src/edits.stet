@@ -1,0 +1,32 @@
+// The changes that buttons make to the story.
+import ./desk
+import ./rules/clips { Quote }
+import ./rules/project { Content, Item }
+import ./rules/transcript { Span }
+
+// Adds narration or sound, ready to be typed in.
+pub fn insert(index: Size, content: Content) {
+  id = desk.project.unused_id()
+  desk.change(it => it.insert(index, Item { id, content }))
+  Window.focus("field-{id}")
+}
+
+pub fn rewrite(item_id: Int, content: Content) {
+  desk.type_in("item {item_id}", it => it.set_content(item_id, content))
+}
+
+pub fn extend_start(quote_id: Int) {
+  var quote = copy desk.project.quotes[quote_id]
+  quote.span.start = whole_sentences(quote).start
+  desk.change(it => it.set_quote(quote_id, quote))
+}
+
+pub fn extend_end(quote_id: Int) {
+  var quote = copy desk.project.quotes[quote_id]
+  quote.span.end = whole_sentences(quote).end
+  desk.change(it => it.set_quote(quote_id, quote))
+}
+
+pub fn whole_sentences(quote: Quote) -> Span {
+  desk.recordings[quote.recording].transcript.whole_sentences(quote.span)
+}

@@ -1,0 +1,20 @@
+import test_tabs { BrowserTab, css, open_tab }
+import ./rules/fixtures
+import ./rules/project { Project }
+import ./rules/saved
+
+pub fn open_project(made: Project) -> BrowserTab {
+  tab = open_tab("/")
+  tab.store(:unsent, "paper-edit", saved.to_file(made))
+  tab.reload()
+  tab
+}
+
+// Opens a story that's made from the fixtures' two recordings.
+pub fn open_story(lines: [Str]) -> BrowserTab { open_project(fixtures.story_of(lines)) }
+
+pub fn clips_in(tab: BrowserTab) -> List<Text> { tab.texts(css(".part .words")) }
+
+pub fn notices_in(tab: BrowserTab) -> List<Text> { tab.texts(css(".notice strong")) }
+
+pub fn running_time(tab: BrowserTab) -> Text { tab.texts(css(".running output")).join("") }

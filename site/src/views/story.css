@@ -1,0 +1,4 @@
+.story { max-width: 50rem; margin-inline: auto; padding: 0.9rem 1rem 3rem 0.25rem }
+.story :global(ul) { gap: 0.5rem }
+.story :global(ul > li) { gap: 0; padding: 0; border: 0; background: var(--desk); box-shadow: none }
+.additions { justify-content: center; margin-top: 1.25rem }

@@ -1,0 +1,69 @@
+import test_tabs { css }
+import ../helpers { clips_in, notices_in, open_story, running_time }
+
+with test_tabs
+
+test "each part shows its start and length, which add up to the running time" {
+  tab = open_story(["The tea is ready. Sit down.", ">one two three four five", "It was cold."])
+  expect tab.texts(css(".starts-at")) == ["0:00", "0:06", "~0:08"]
+  expect tab.texts(css(".part .length")) == ["0:06", "~0:02", "~0:03"]
+  expect tab.texts(css(".part .in-and-out")) == ["1:00 – 1:06", "~0:07 – 0:10"]
+  expect running_time(tab) == "~0:11"
+
+  tab.click("Add sound")
+  expect tab.is_focused("Sound 4")
+  tab.type("Sound 4 in seconds", "60")
+  tab.type("Target length", "1")
+  tab.press("enter")
+  expect running_time(tab) == "~1:11" and tab.texts(css(".margin")) == ["~0:11 over"]
+}
+
+test "moving a clip ahead of an earlier one is flagged until it's undone" {
+  tab = open_story(["I started young.", "It was cold."])
+  expect notices_in(tab) == []
+  tab.press_in("Move Clip 1", "space")
+  tab.press("down")
+  tab.press("space")
+  expect clips_in(tab) == ["It was cold.", "I started young."]
+  expect notices_in(tab) == ["Order reversed."]
+  tab.click("Undo")
+  expect notices_in(tab) == []
+}
+
+test "narration mends a distant join once it has words" {
+  tab = open_story(["It was cold.", "Now I am tired."])
+  tab.click("What’s left out")
+  expect tab.texts(css(".skipped")) == ["I loved it anyway. And now?"]
+  tab.click("Add narration between")
+  expect tab.is_focused("Narration 2") and notices_in(tab) == ["Distant remarks joined."]
+  tab.type("Narration 2", "That was long ago.")
+  expect notices_in(tab) == []
+  tab.click("Remove Narration 2")
+  expect notices_in(tab) == ["Distant remarks joined."]
+}
+
+test "narration doesn't hide a reversal" {
+  tab = open_story(["It was cold.", "I started young."])
+  tab.click("Insert above Clip 2")
+  tab.click("Narration above")
+  tab.type("Narration 2", "Even so.")
+  expect notices_in(tab) == ["Order reversed."]
+}
+
+test "each end of a cut sentence can be put back" {
+  tab = open_story(["loved it"])
+  expect notices_in(tab) == ["Starts midsentence.", "Ends midsentence."]
+  tab.click("Let it finish")
+  expect clips_in(tab) == ["loved it anyway."]
+  tab.click("Start at its beginning")
+  expect clips_in(tab) == ["I loved it anyway."] and notices_in(tab) == []
+}
+
+test "an exchange names each speaker" {
+  expect clips_in(open_story(["And now? Now I am tired."])) == ["TOM And now? ANN Now I am tired."]
+}
+
+test "an empty story says how to begin" {
+  tab = open_story([])
+  expect tab.is_visible("Nothing in the story yet") and running_time(tab) == "0:00"
+}
