@@ -49,3 +49,5 @@ body { background: var(--desk) }
   .app { display: flex; flex-direction: column; height: 100dvh }
   .app > main { flex: 1; min-height: 0 }
 }
+
+.toolbar { display: flex; flex-wrap: wrap; align-items: center; gap: 0.5rem; padding: 0.75rem 1rem }

@@ -2,17 +2,19 @@ import widgets/toasts
 import widgets/tooltips
 import ./desk
 import ./views/masthead { Masthead }
-import ./views/story { Story }
+import ./views/timeline { Timeline }
+import ./views/workspace { Workspace }
 
 view Page() {
   <div class="app">
     <Masthead/>
+    <Timeline/>
     if desk.is_unreadable {
       <p class="alert danger" role="alert">
         "The story that was saved in this browser couldn’t be read, so this is the sample."
       </p>
     }
-    <main><Story/></main>
+    <Workspace/>
     <toasts.ToastList/>
     <tooltips.Tooltips/>
   </div>

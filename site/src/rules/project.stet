@@ -105,6 +105,16 @@ pub fn Project.move_item(edit self, id: Int, to: Size) {
 
 pub fn Project.index_of(self, id: Int) -> Size? { @story.find_where(item => item.id == id) }
 
+// Where a quote is used in the story, counting from 1.
+pub fn Project.clip_numbers(self, quote_id: Int) -> List<Int> {
+  var numbers = List<Int>()
+  for index, item in @story {
+    if item.content == :clip(quote_id) { numbers.push(index + 1) }
+  }
+
+  numbers
+}
+
 pub fn Project.clip(self, quote_id: Int) -> Clip {
   require @quotes.has(quote_id)
   claim @is_clip_of(result, quote_id)

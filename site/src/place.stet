@@ -1,0 +1,36 @@
+// Where the producer is looking. None of this is saved or undone.
+import ./desk
+
+pub table Sheet | label: Str    | is_source: Bool {
+  transcripts   | "Transcripts" | true
+  story         | "Story"       | false
+}
+
+// A wide window shows a source beside the story, and a narrow one only the sheet last opened.
+pub var source_sheet = Sheet.transcripts
+pub var story_sheet = Sheet.story
+pub var last_sheet = Sheet.story
+
+var chosen_recording: Int? = none
+
+pub live recording_id: Int? = if @chosen_recording is some(id) and desk.recordings.has(id) {
+  id
+} else {
+  desk.recordings.keys().first()
+}
+
+pub fn open(sheet: Sheet) {
+  if sheet.is_source { @source_sheet = sheet } else { @story_sheet = sheet }
+  @last_sheet = sheet
+}
+
+pub fn open_recording(id: Int) {
+  @chosen_recording = id
+  open(:transcripts)
+}
+
+pub fn show_part(item_id: Int) {
+  open(:story)
+  Window.scroll_into_view("part-{item_id}")
+  Window.focus("part-{item_id}")
+}

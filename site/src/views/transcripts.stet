@@ -1,0 +1,47 @@
+// The open recording's transcript, and the way to the others.
+import icons { Icon }
+import ../desk
+import ../place
+import ../rules/clips { Recording }
+import ./paragraph { Mark, Paragraph }
+
+pub view Transcripts() {
+  if place.recording_id is some(id) and desk.recordings.get(id) is some(recording) {
+    <OpenTranscript id={id} recording={recording}/>
+  } else {
+    <div class="empty">
+      <Icon name={icons.cassette_tape}/>
+      <h2>"Start with your tape"</h2>
+      <p>"Paste an interview’s transcript. A timestamp every minute or so is plenty."</p>
+    </div>
+  }
+}
+
+view OpenTranscript(id: Int, recording: Frozen<Recording>) {
+  live paragraphs = recording.transcript.paragraphs()
+  live marks = marks_in(id)
+
+  <div class="transcripts">
+    <div class="toolbar">
+      <select aria-label="Recording" value={id} on.change={place.open_recording(value)}>
+        for other_id, other in desk.recordings { <option value="{other_id}">{other.name}</option> }
+      </select>
+    </div>
+    <div id="transcript" class="transcript" key={id}>
+      for span in @paragraphs key span.start row_height 110 {
+        <Paragraph recording={recording} span={span} marks={@marks}/>
+      }
+    </div>
+  </div>
+}
+
+fn marks_in(recording_id: Int) -> List<Mark> {
+  var marks = List<Mark>()
+  for id, quote in desk.project.quotes {
+    if quote.recording == recording_id {
+      marks.push(Mark { span: quote.span, numbers: desk.project.clip_numbers(id) })
+    }
+  }
+
+  marks
+}

@@ -1,0 +1,65 @@
+// The sheets, in two panes or on a phone in one.
+import extra/panes { Pane, Panes }
+import widgets/tabs
+import ../place { Sheet }
+import ./story { Story }
+import ./transcripts { Transcripts }
+
+const narrow_window = "(max-width: 760px)"
+const layout = [Pane { label: "Sources", least: 340 }, Pane { label: "The edit", least: 360 }]
+
+pub view Workspace() {
+  var is_narrow = Window.matches_media(narrow_window)
+
+  task follow_window {
+    loop {
+      await Window.wait_for(["resize"])
+      @is_narrow = Window.matches_media(narrow_window)
+    }
+  }
+
+  <main>
+    if @is_narrow {
+      <Sheets id="sheets" sheets={Sheet.all} selected={place.last_sheet}/>
+    } else {
+      <Panes panes={layout}>
+        view pane(index) {
+          if index == 0 {
+            <Sheets
+              id="sources"
+              sheets={Sheet.all.filter(sheet => sheet.is_source)}
+              selected={place.source_sheet}
+            />
+          } else {
+            <Sheets
+              id="edit"
+              sheets={Sheet.all.filter(sheet => not sheet.is_source)}
+              selected={place.story_sheet}
+            />
+          }
+        }
+      </Panes>
+    }
+  </main>
+}
+
+view Sheets(id: HtmlName, sheets: [Sheet], selected: Sheet) {
+  <section class="sheets" class.on-paper={selected != :story}>
+    <tabs.Tabs
+      id={id}
+      class="tabs"
+      aria-label="Sheets"
+      items={sheets}
+      selected={selected}
+      on.select={place.open(value)}
+    >
+      view label(sheet) { {sheet.label} }
+    </tabs.Tabs>
+    <tabs.Panel id={id} class="sheet" key={selected}>
+      match selected {
+        :transcripts => <Transcripts/>
+        :story => <Story/>
+      }
+    </tabs.Panel>
+  </section>
+}
