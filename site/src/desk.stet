@@ -32,6 +32,7 @@ pub live is_unreadable = @slot.is_unreadable
 pub live rows = rundown.of(@project)
 pub live running_time = rundown.running_time(@rows)
 
+pub live labels = Set.of(@project.quotes.values().flat_map(quote => quote.labels)).keys().sorted()
 pub live recordings = @project.recordings
 live speakers = @recordings.values().flat_map(tape => transcript.speakers(tape.transcript.words))
 live cast = Set.of(@speakers).keys()

@@ -1,8 +1,27 @@
 // The changes that buttons make to the story.
+import widgets/toasts
 import ./desk
 import ./rules/clips { Quote }
 import ./rules/project { Content, Item }
 import ./rules/transcript { Span }
+
+pub fn highlight(quote: Quote, is_for_story: Bool) {
+  desk.change(it => {
+    id = it.highlight(quote)
+    if is_for_story { it.append(:clip(id)) }
+  })
+
+  if is_for_story { point_out_last_clip() }
+}
+
+// The story may be scrolled away, or on a phone not showing at all.
+fn point_out_last_clip() {
+  row = desk.rows.last() else return
+  Window.scroll_into_view("part-{row.item.id}")
+  count = row.warning_count()
+  warnings = if count > 0 { ", with {count.with_noun("warning", "warnings")}" } else { "" }
+  toasts.show("Added as clip {row.number}{warnings}.", duration: 3s)
+}
 
 // Adds narration or sound, ready to be typed in.
 pub fn insert(index: Size, content: Content) {

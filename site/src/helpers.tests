@@ -18,3 +18,7 @@ pub fn clips_in(tab: BrowserTab) -> List<Text> { tab.texts(css(".part .words")) 
 pub fn notices_in(tab: BrowserTab) -> List<Text> { tab.texts(css(".notice strong")) }
 
 pub fn running_time(tab: BrowserTab) -> Text { tab.texts(css(".running output")).join("") }
+
+pub fn word(position: Int) -> Text { css("#word-{position}") }
+
+pub fn selected(tab: BrowserTab) -> Text { tab.texts(css(".word.selected")).join(" ") }

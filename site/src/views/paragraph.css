@@ -11,9 +11,12 @@
 p { margin: 0; font: 1.1rem/1.6 var(--font-text); overflow-wrap: anywhere }
 .stamp { padding-inline: 0.2rem; border: 1px solid var(--border); border-radius: 3px; font-size: 0.68rem; font-weight: 700; vertical-align: 0.1em }
 
-.word { padding-block: 0.14em }
+.paragraph { -webkit-user-select: none; user-select: none; touch-action: manipulation }
+.word { padding-block: 0.14em; cursor: text }
+.word:hover { color: var(--primary-text) }
 .marked { background: var(--marker) }
 .used { box-shadow: inset 0 -2px light-dark(#c79a00, #d9b53a) }
+.word.selected { background: light-dark(#1f6670, #8fd6dc); color: var(--paper) }
 
 .clip-number {
   margin-right: 0.15rem;

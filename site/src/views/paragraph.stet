@@ -1,4 +1,5 @@
 // One paragraph of a transcript, with its stamps and highlights.
+import ../marker
 import ../rules/clips { Recording }
 import ../rules/clock
 import ../rules/stamps { Stamp }
@@ -41,6 +42,10 @@ view WordSpan(position: Size, text: Str, marks: [Mark]) {
   <span
     id="word-{position}"
     class="word"
+    class.selected={marker.span?.has(position) else false}
+    on.pointerdown={if event.button == 0 and not event.touch { marker.press(position) }}
+    on.pointerenter={marker.drag_over(position)}
+    on.click={marker.click(position, extends: event.shift)}
     class.marked={marks.any(mark => mark.span.has(position))}
     class.used={marks.any(mark => mark.span.has(position) and not mark.numbers.is_empty())}
   >

@@ -1,9 +1,12 @@
 // The open recording's transcript, and the way to the others.
 import icons { Icon }
 import ../desk
+import ../marker
 import ../place
 import ../rules/clips { Recording }
+import ../rules/selection { Step }
 import ./paragraph { Mark, Paragraph }
+import ./selection_bar { SelectionBar }
 
 pub view Transcripts() {
   if place.recording_id is some(id) and desk.recordings.get(id) is some(recording) {
@@ -27,12 +30,36 @@ view OpenTranscript(id: Int, recording: Frozen<Recording>) {
         for other_id, other in desk.recordings { <option value="{other_id}">{other.name}</option> }
       </select>
     </div>
-    <div id="transcript" class="transcript" key={id}>
+    <div
+      id="transcript"
+      class="transcript"
+      key={id}
+      tabindex="0"
+      role="group"
+      aria-label="Transcript. The arrow keys move, and select with Shift."
+      on.keydown={press_key(event)}
+    >
       for span in @paragraphs key span.start row_height 110 {
         <Paragraph recording={recording} span={span} marks={@marks}/>
       }
     </div>
+    <SelectionBar recording_id={id} recording={recording}/>
   </div>
+}
+
+table step_for(key: Str) -> Step? {
+  "ArrowLeft"  => :word_back
+  "ArrowRight" => :word_on
+  "ArrowUp"    => :sentence_back
+  "ArrowDown"  => :sentence_on
+  else         => none
+}
+
+fn press_key(event: KeyEvent) {
+  if event.key == "Escape" { marker.clear() }
+  step = step_for(event.key) else return
+  event.prevent_default()
+  marker.step(step, extends: event.shift)
 }
 
 fn marks_in(recording_id: Int) -> List<Mark> {
