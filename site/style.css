@@ -51,3 +51,8 @@ body { background: var(--desk) }
 }
 
 .toolbar { display: flex; flex-wrap: wrap; align-items: center; gap: 0.5rem; padding: 0.75rem 1rem }
+
+.wide-dialog { width: min(46rem, 100vw - 1rem); max-width: none }
+.wide-dialog .columns { --gap: 1rem; --column-width: 14rem }
+.wide-dialog .source { height: min(18rem, 34dvh); field-sizing: fixed; font: 0.85rem/1.5 var(--font-time) }
+.wide-dialog .apart { margin-right: auto }

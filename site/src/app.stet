@@ -1,7 +1,10 @@
+import widgets/dialog
 import widgets/toasts
 import widgets/tooltips
 import ./desk
+import ./place
 import ./views/masthead { Masthead }
+import ./views/recording_dialog { RecordingDialog }
 import ./views/timeline { Timeline }
 import ./views/workspace { Workspace }
 
@@ -15,6 +18,8 @@ view Page() {
       </p>
     }
     <Workspace/>
+    if place.form is some(:new_recording) { <RecordingDialog on.close={place.close_form()}/> }
+    <dialog.ConfirmDialog/>
     <toasts.ToastList/>
     <tooltips.Tooltips/>
   </div>

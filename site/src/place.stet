@@ -11,6 +11,10 @@ pub var source_sheet = Sheet.transcripts
 pub var story_sheet = Sheet.story
 pub var last_sheet = Sheet.story
 
+pub type Form = | new_recording
+
+pub var form: Form? = none
+
 var chosen_recording: Int? = none
 
 pub live recording_id: Int? = if @chosen_recording is some(id) and desk.recordings.has(id) {
@@ -34,3 +38,7 @@ pub fn show_part(item_id: Int) {
   Window.scroll_into_view("part-{item_id}")
   Window.focus("part-{item_id}")
 }
+
+pub fn open_form(wanted: Form) { @form = wanted }
+
+pub fn close_form() { @form = none }

@@ -32,6 +32,18 @@ pub fn Project.unused_id(self) -> Int {
   ((@recordings.keys() + @quotes.keys() + @story.map(item => item.id)).max() else 0) + 1
 }
 
+// Two recordings with one name couldn't be told apart in the list of clips to pull.
+pub fn Project.unused_name(self, wanted: Str, recording_id: Int) -> Text {
+  base = if wanted.is_empty() { "Recording" } else { wanted }
+  var name: Text = base, number = 1
+  while @recordings.any((id, other) => id != recording_id and other.name == name) {
+    number += 1
+    name = "{base} ({number})"
+  }
+
+  name
+}
+
 // Returns false if the id is taken.
 pub fn Project.add_recording(edit self, id: Int, take recording: Recording) -> ignorable Bool {
   if @recordings.has(id) { return false }

@@ -42,6 +42,7 @@ view WordSpan(position: Size, text: Str, marks: [Mark]) {
   <span
     id="word-{position}"
     class="word"
+    role="presentation"
     class.selected={marker.span?.has(position) else false}
     on.pointerdown={if event.button == 0 and not event.touch { marker.press(position) }}
     on.pointerenter={marker.drag_over(position)}

@@ -16,6 +16,7 @@ pub view Transcripts() {
       <Icon name={icons.cassette_tape}/>
       <h2>"Start with your tape"</h2>
       <p>"Paste an interview’s transcript. A timestamp every minute or so is plenty."</p>
+      <button class="primary" on.click={place.open_form(:new_recording)}>"Add a transcript"</button>
     </div>
   }
 }
@@ -29,6 +30,9 @@ view OpenTranscript(id: Int, recording: Frozen<Recording>) {
       <select aria-label="Recording" value={id} on.change={place.open_recording(value)}>
         for other_id, other in desk.recordings { <option value="{other_id}">{other.name}</option> }
       </select>
+      <button aria-label="Add a transcript" on.click={place.open_form(:new_recording)}>
+        <Icon name={icons.plus}/>"Add"
+      </button>
     </div>
     <div
       id="transcript"

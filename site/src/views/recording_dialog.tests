@@ -1,0 +1,34 @@
+import test_tabs { css, role }
+import ../helpers { open_project, open_story }
+import ../rules/project { Project }
+
+with test_tabs
+
+test "a pasted transcript is described, and refused until its stamps are in order" {
+  tab = open_project(Project())
+  tab.click("Add a transcript")
+  expect tab.is_disabled("Save")
+  tab.type(css(".source"), "[2:00] Al: Hi.\n[1:10] Bo: Oh, hi.")
+  expect tab.has_text(role(:alert), "On line 2, the time goes back from 2:00 to 1:10.")
+  expect tab.is_disabled("Save")
+  tab.type(css(".source"), "[2:00] Al: Hi.\n[2:10] Bo: Oh, hi.")
+  expect tab.texts(css(".outcome")) == ["3 words, spoken by AL, BO. 2 stamps, from 2:00 to 2:10."]
+  tab.click("Save")
+  tab.reload()
+  expect tab.texts(css(".word")) == ["Hi.", "Oh,", "hi."]
+}
+
+test "a file fills the form, and Escape asks before losing it" {
+  tab = open_story([])
+  tab.add_file("harbor.wav.txt", "text/plain", "Al: Hello.".bytes)
+  tab.add_file("notes.docx", "application/zip", [0xff, 0xfe, 0xfd])
+  tab.click("Add a transcript")
+  tab.drop_files(css(".source"), ["harbor.wav.txt"])
+  tab.drop_files(css(".source"), ["notes.docx"])
+  expect tab.has_text(role(:alert), "isn’t plain text")
+  tab.press("escape")
+  tab.click("Keep editing")
+  tab.click("Save")
+  tab.type("Recording", "harbor.wav (2)")
+  expect tab.texts(css(".word")) == ["Hello."]
+}
