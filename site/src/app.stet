@@ -18,7 +18,9 @@ view Page() {
       </p>
     }
     <Workspace/>
-    if place.form is some(:new_recording) { <RecordingDialog on.close={place.close_form()}/> }
+    if place.form is some(:recording(id)) {
+      <RecordingDialog recording_id={id} on.close={place.close_form()}/>
+    }
     <dialog.ConfirmDialog/>
     <toasts.ToastList/>
     <tooltips.Tooltips/>

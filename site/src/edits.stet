@@ -1,4 +1,5 @@
 // The changes that buttons make to the story.
+import widgets/dialog
 import widgets/toasts
 import ./desk
 import ./rules/clips { Quote }
@@ -48,4 +49,15 @@ pub fn extend_end(quote_id: Int) {
 
 pub fn whole_sentences(quote: Quote) -> Span {
   desk.recordings[quote.recording].transcript.whole_sentences(quote.span)
+}
+
+pub action remove_recording(id: Int) {
+  skip if running
+
+  count = desk.project.quotes.count((_, quote) => quote.recording == id)
+  question = "Remove {desk.recordings[id].name}?"
+  detail = "Its {count.with_noun("quote", "quotes")} and any clips of it in the story will go too."
+  if await dialog.confirm(question, detail: detail, accept: "Remove", is_destructive: true) {
+    desk.change(it => it.remove_recording(id))
+  }
 }

@@ -11,7 +11,7 @@ pub var source_sheet = Sheet.transcripts
 pub var story_sheet = Sheet.story
 pub var last_sheet = Sheet.story
 
-pub type Form = | new_recording
+pub type Form = | recording(Int?)
 
 pub var form: Form? = none
 

@@ -2,6 +2,7 @@
 import ./clips { Clip, Quote, Recording }
 import ./clock { Seconds }
 import ./parts { Part, Sound }
+import ./revision { Revision }
 
 pub type Content = clip(quote: Int) | narration(Text) | sound(Sound)
 pub data Item { key id: Int, content: Content }
@@ -49,6 +50,26 @@ pub fn Project.add_recording(edit self, id: Int, take recording: Recording) -> i
   if @recordings.has(id) { return false }
   @recordings[id] = Frozen.of(recording)
   true
+}
+
+// Its quotes follow their words. One whose words were all deleted goes, along with its clips.
+pub fn Project.revise_recording(edit self, id: Int, take recording: Recording) {
+  require @recordings.has(id)
+
+  moves = Revision(@recordings[id].transcript.words, recording.transcript.words)
+  @recordings[id] = Frozen.of(recording)
+  var kept = Map<Int, Quote>()
+  for quote_id, quote in @quotes {
+    invariant every _, done in kept { has_words_for(@recordings, done) }
+
+    span = if quote.recording == id { moves.follow(quote.span) else continue } else { quote.span }
+    moved = Quote { ..quote, span }
+    if not has_words_for(@recordings, moved) { panic("a revision only leads to words that exist") }
+    kept[quote_id] = moved
+  }
+
+  @quotes = kept
+  @story = @story.filter(item => has_quote_for(@quotes, item.content))
 }
 
 // Its quotes and their clips go with it.

@@ -1,4 +1,5 @@
-import ./fixtures { quote_of, story_of, two_recordings }
+import ./fixtures { harbor, quote_of, recording_of, story_of, two_recordings }
+import ./transcript { Span }
 
 fn heard(made: Project) -> List<Text> {
   made.parts().map(part => match part {
@@ -46,4 +47,40 @@ test "an item moves in either direction" {
   expect heard(made) == ["b", "a", "c"]
   made.move_item(made.story[2].id, 0)
   expect heard(made) == ["c", "b", "a"]
+}
+
+fn heard_after(part: Str, correction: Str) -> List<Text> {
+  var made = story_of(["It was cold.", "Sit down.", "I will stop soon."])
+  made.revise_recording(1, recording_of("harbor.wav", harbor.replace(part, correction)))
+  heard(made)
+}
+
+test "quotes keep their words when the transcript is corrected around them" {
+  (part, correction) = each(
+    ("young.", "very young, at ten."),
+    ("When did you start?", "When?"),
+    ("cold.", "cold. Brr."),
+    ("Ann:", "Anne:"),
+    ("young.", "young. It was dark."),
+    ("was", "[0:09] was"),
+  )
+  expect heard_after(part, correction) == ["It was cold.", "Sit down.", "I will stop soon."]
+}
+
+test "a correction inside a quote reaches its clip, even at its edge" {
+  expect heard_after("cold.", "coal.")[0] == "It was coal."
+  expect heard_after("It was", "'Twas")[0] == "'Twas cold."
+  expect heard_after("was", "was so")[0] == "It was so cold."
+  expect heard_after("It was cold.", "") == ["Sit down.", "I will stop soon."]
+}
+
+test "any correction leaves each quote on words that exist" (before: List<u8>, after: List<u8>) {
+  var made = Project()
+  made.add_recording(1, recording_of("tape", before.map(n => "w{n % 4}").join(" ")))
+  for end in 1..=before.size {
+    made.set_quote(end, Quote { recording: 1, span: Span { start: end / 2, end } })
+  }
+
+  made.revise_recording(1, recording_of("tape", after.map(n => "w{n % 4}").join(" ")))
+  expect made.quotes.all((_, quote) => quote.span.end <= after.size)
 }

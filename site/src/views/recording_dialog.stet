@@ -1,4 +1,4 @@
-// The form for pasting a transcript.
+// The form for pasting a transcript, or correcting one.
 import time
 import unicode
 import uploads { DropZone, FileButton }
@@ -6,9 +6,7 @@ import widgets/dialog { AlertDialog }
 import ../desk
 import ../place
 import ../rules/clips { Recording }
-import ../rules/clock
-import ../rules/reading
-import ../rules/transcript { Transcript }
+import ./preview { ChangedQuotes, Outcome }
 
 const example = """
   [00:15] ANA: Where were you when the lights went out?
@@ -16,14 +14,24 @@ const example = """
   BEN: On the roof, of all places. [00:42] You could see every star.
   """
 
-type Reading = blank | refused(Text) | understood(Transcript)
+// `recording_id` is none for a new one.
+pub view RecordingDialog(recording_id: Int?, on.close) {
+  live existing: Frozen<Recording>? = if recording_id is some(id) {
+    desk.recordings.get(id)
+  } else {
+    none
+  }
 
-pub view RecordingDialog(on.close) {
-  var name = ""
-  var date: time.Date? = none
-  var source = ""
+  var name: Text = @existing?.name else ""
+  var date: time.Date? = @existing?.date
+  var source: Text = @existing?.source else ""
   var file_problem = ""
-  live outcome = try_reading(@source)
+  live outcome = preview.try_reading(@source)
+  live changes = if recording_id is some(id) and @outcome is :understood(tape) {
+    preview.changed_quotes(id, tape)
+  } else {
+    []
+  }
 
   action open_file(file: File) {
     restart if running
@@ -42,7 +50,7 @@ pub view RecordingDialog(on.close) {
   action cancel() {
     skip if running
 
-    if @source.is_blank()
+    if @source == (@existing?.source else "")
         or await dialog.confirm(
           "Discard what you’ve entered?",
           accept: "Discard",
@@ -55,7 +63,7 @@ pub view RecordingDialog(on.close) {
 
   fn save() {
     :understood(tape) = @outcome else return
-    id = desk.project.unused_id()
+    id = recording_id else desk.project.unused_id()
     recording = Recording {
       name: desk.project.unused_name(unicode.trim(@name), id),
       date: @date,
@@ -63,14 +71,23 @@ pub view RecordingDialog(on.close) {
       transcript: tape,
     }
 
-    desk.change(it => it.add_recording(id, recording))
+    desk.change(it => {
+      if it.recordings.has(id) {
+        it.revise_recording(id, recording)
+      } else {
+        it.add_recording(id, recording)
+      }
+    })
+
     place.open_recording(id)
     on.close()
   }
 
   <AlertDialog class="wide-dialog" aria-label="A transcript" on.close={cancel()}>
     <form on.submit={save()}>
-      <h2>"Add a transcript"</h2>
+      <h2>
+        if recording_id is none { "Add a transcript" } else { "Correct the transcript" }
+      </h2>
       <div class="columns">
         <label>
           "Recording’s name"
@@ -99,6 +116,7 @@ pub view RecordingDialog(on.close) {
       </DropZone>
       if not @file_problem.is_empty() { <p class="alert danger" role="alert">{@file_problem}</p> }
       <Outcome outcome={@outcome}/>
+      <ChangedQuotes changes={@changes}/>
       <footer>
         <FileButton
           class="ghost apart"
@@ -109,43 +127,14 @@ pub view RecordingDialog(on.close) {
           "Open a text file"
         </FileButton>
         <button type="button" on.click={cancel()}>"Cancel"</button>
-        <button class="primary" disabled={@outcome is not :understood(_)}>"Save"</button>
+        <button class="primary" disabled={@outcome is not :understood(_)}>
+          if @changes.is_empty() {
+            "Save"
+          } else {
+            "Save and change {@changes.size.with_noun("quote", "quotes")}"
+          }
+        </button>
       </footer>
     </form>
   </AlertDialog>
-}
-
-// Shows what was understood, so that a name or a stamp that was misread is noticed before saving.
-view Outcome(outcome: Reading) {
-  match outcome {
-    :blank => {}
-    :refused(reason) => <p class="alert danger" role="alert">{reason}</p>
-    :understood(tape) => <p class="alert outcome">{summary(tape)}</p>
-  }
-}
-
-fn summary(tape: Transcript) -> Text {
-  speakers = transcript.speakers(tape.words).join(", ")
-  words = "{tape.words.size.with_noun("word", "words")}, spoken by {speakers}."
-  match tape.stamps.all {
-    [] => "{words} No stamps were found, so every time will be a rough guess."
-    [only] => "{words} 1 stamp, at {clock.write(only.seconds)}."
-    [first, .., last] => "{words} {tape.stamps.all.size} stamps, from {clock.write(first.seconds)} to {clock.write(last.seconds)}."
-  }
-}
-
-fn try_reading(source: Str) -> Reading {
-  if source.is_blank() { return :blank }
-  tape = reading.read(source) catch stamp {
-    (found, previous) = (clock.write(stamp.seconds), clock.write(stamp.previous))
-    return :refused(
-      "On line {stamp.line_number}, the time goes back from {previous} to {found}. Correct that stamp, or if a new file starts there, add it as another transcript."
-    )
-  }
-
-  if tape.words.is_empty() {
-    :refused("There are no spoken words here yet.")
-  } else {
-    :understood(tape)
-  }
 }

@@ -1,5 +1,6 @@
 import test_tabs { css, role }
-import ../helpers { open_project, open_story }
+import ../helpers { clips_in, open_project, open_story, selected, word }
+import ../rules/fixtures { kitchen }
 import ../rules/project { Project }
 
 with test_tabs
@@ -31,4 +32,26 @@ test "a file fills the form, and Escape asks before losing it" {
   tab.click("Save")
   tab.type("Recording", "harbor.wav (2)")
   expect tab.texts(css(".word")) == ["Hello."]
+}
+
+test "a correction shows the quotes that it would change, and drops the selection" {
+  tab = open_story(["tea is ready.", "Sit down."])
+  tab.type("Recording", "kitchen.wav")
+  tab.click(word(5))
+  tab.click("This transcript")
+  tab.click("Correct or rename")
+  tab.type(css(".source"), kitchen.replace("The tea", "Soup"))
+  expect tab.texts(css(".changed-quotes del, .changed-quotes ins")) == ["tea", "Soup"]
+  tab.click("Save and change 1 quote")
+  expect clips_in(tab) == ["Soup is ready.", "Sit down."] and selected(tab) == ""
+}
+
+test "removing a transcript takes its clips, and can be undone" {
+  tab = open_story(["It was cold.", "Sit down."])
+  tab.click("This transcript")
+  tab.click("Remove transcript")
+  tab.click("Remove")
+  expect clips_in(tab) == ["Sit down."] and tab.texts(word(1)) == ["tea"]
+  tab.click("Undo")
+  expect clips_in(tab) == ["It was cold.", "Sit down."]
 }

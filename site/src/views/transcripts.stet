@@ -1,6 +1,8 @@
 // The open recording's transcript, and the way to the others.
 import icons { Icon }
+import widgets/menus { Menu, MenuItem }
 import ../desk
+import ../edits
 import ../marker
 import ../place
 import ../rules/clips { Recording }
@@ -16,7 +18,9 @@ pub view Transcripts() {
       <Icon name={icons.cassette_tape}/>
       <h2>"Start with your tape"</h2>
       <p>"Paste an interview’s transcript. A timestamp every minute or so is plenty."</p>
-      <button class="primary" on.click={place.open_form(:new_recording)}>"Add a transcript"</button>
+      <button class="primary" on.click={place.open_form(:recording(none))}>
+        "Add a transcript"
+      </button>
     </div>
   }
 }
@@ -30,7 +34,12 @@ view OpenTranscript(id: Int, recording: Frozen<Recording>) {
       <select aria-label="Recording" value={id} on.change={place.open_recording(value)}>
         for other_id, other in desk.recordings { <option value="{other_id}">{other.name}</option> }
       </select>
-      <button aria-label="Add a transcript" on.click={place.open_form(:new_recording)}>
+      <Menu class="ghost icon" aria-label="This transcript" data-tip="Correct or remove">
+        view label() { <Icon name={icons.pencil}/> }
+        <MenuItem on.click={place.open_form(:recording(id))}>"Correct or rename"</MenuItem>
+        <MenuItem on.click={edits.remove_recording(id)}>"Remove transcript"</MenuItem>
+      </Menu>
+      <button aria-label="Add a transcript" on.click={place.open_form(:recording(none))}>
         <Icon name={icons.plus}/>"Add"
       </button>
     </div>
