@@ -4,6 +4,7 @@ import widgets/tooltips
 import ./desk
 import ./place
 import ./views/masthead { Masthead }
+import ./views/quote_dialog { QuoteDialog }
 import ./views/recording_dialog { RecordingDialog }
 import ./views/timeline { Timeline }
 import ./views/workspace { Workspace }
@@ -18,8 +19,10 @@ view Page() {
       </p>
     }
     <Workspace/>
-    if place.form is some(:recording(id)) {
-      <RecordingDialog recording_id={id} on.close={place.close_form()}/>
+    match place.form {
+      some(:recording(id)) => <RecordingDialog recording_id={id} on.close={place.close_form()}/>
+      some(:quote(id)) => <QuoteDialog id={id} on.close={place.close_form()}/>
+      none => {}
     }
     <dialog.ConfirmDialog/>
     <toasts.ToastList/>

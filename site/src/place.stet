@@ -3,6 +3,7 @@ import ./desk
 
 pub table Sheet | label: Str    | is_source: Bool {
   transcripts   | "Transcripts" | true
+  quotes        | "Quotes"      | true
   story         | "Story"       | false
 }
 
@@ -11,7 +12,7 @@ pub var source_sheet = Sheet.transcripts
 pub var story_sheet = Sheet.story
 pub var last_sheet = Sheet.story
 
-pub type Form = | recording(Int?)
+pub type Form = recording(Int?) | quote(Int)
 
 pub var form: Form? = none
 

@@ -47,3 +47,5 @@ pub view IconButton(icon: icons.Drawing, label: Str, tip: Str, ...button) {
     <Icon name={icon}/>
   </button>
 }
+
+pub fn percent(part: Int, whole: Int) -> F64 { F64(part) * 100.0 / F64(whole) }

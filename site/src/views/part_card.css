@@ -13,9 +13,8 @@
 .clip { background: var(--paper); box-shadow: 0 1px 2px #0002, 0 3px 8px #0000000a }
 .sound { background: repeating-linear-gradient(120deg, #8881 0 6px, transparent 6px 12px) }
 
-header, footer, .names { display: flex; align-items: center; gap: 0.2rem 0.5rem }
+header, .names { display: flex; align-items: center; gap: 0.2rem 0.5rem }
 header { min-height: 1.75rem }
-footer { flex-wrap: wrap; color: var(--muted-foreground); font-size: 0.76rem; overflow-wrap: anywhere }
 .names { flex: 1; flex-wrap: wrap; min-width: 0 }
 .cue { display: flex; align-items: baseline; gap: 0.5rem; font-size: 0.8rem }
 .starts-at { color: var(--muted-foreground); font-size: 0.76rem }

@@ -6,8 +6,9 @@ import ../edits
 import ../rules/clips { Clip }
 import ../rules/parts { Sound }
 import ../rules/rundown { Row }
-import ./bits { IconButton, InAndOut, Labels, Speaker, TimeText, Words }
+import ./bits { IconButton, Labels, Speaker, TimeText, Words }
 import ./notice { ClipNotices, JoinNotices }
+import ./source_line { SourceLine }
 
 pub view PartCard(row: Row) {
   <div class="part" id="part-{row.item.id}" tabindex="-1">
@@ -29,7 +30,7 @@ view ClipSlip(row: Row, clip: Clip) {
       <Labels labels={clip.quote.labels}/>
     </Heading>
     <Words clip={clip}/>
-    <footer>{clip.recording_name}<InAndOut clip={clip}/></footer>
+    <SourceLine quote_id={quote_id} clip={clip}/>
     <ClipNotices row={row} quote_id={quote_id} quote={clip.quote}/>
   </article>
 }

@@ -3,6 +3,7 @@ import icons { Icon }
 import ../desk
 import ../place
 import ../rules/rundown { Row }
+import ./bits { percent }
 
 pub view Timeline() {
   live seconds_shown = max(max(desk.running_time.seconds, desk.project.target else 0), 1)
@@ -58,5 +59,3 @@ view NextWarning() {
     </button>
   }
 }
-
-fn percent(part: Int, whole: Int) -> F64 { F64(part) * 100.0 / F64(whole) }

@@ -2,6 +2,7 @@
 import extra/panes { Pane, Panes }
 import widgets/tabs
 import ../place { Sheet }
+import ./quotes { Quotes }
 import ./story { Story }
 import ./transcripts { Transcripts }
 
@@ -58,6 +59,7 @@ view Sheets(id: HtmlName, sheets: [Sheet], selected: Sheet) {
     <tabs.Panel id={id} class="sheet" key={selected}>
       match selected {
         :transcripts => <Transcripts/>
+        :quotes => <Quotes/>
         :story => <Story/>
       }
     </tabs.Panel>

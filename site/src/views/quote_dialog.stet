@@ -1,0 +1,131 @@
+// The form for trimming and labeling a quote.
+import icons { Icon }
+import widgets/dialog { AlertDialog }
+import ../desk
+import ../rules/clips { Quote, Recording }
+import ../rules/transcript { Span, text_of }
+import ./bits { InAndOut, TimeText }
+import ./label_field { LabelField }
+
+const context_words = 18
+
+pub view QuoteDialog(id: Int, on.close) {
+  live saved = desk.project.quotes.get(id)
+
+  // Another tab may delete the quote while this is open.
+  task close_when_gone {
+    run while @saved is none
+
+    on.close()
+  }
+
+  quote = @saved else return
+  recording = desk.recordings[quote.recording]
+
+  <AlertDialog class="wide-dialog" aria-label="A quote" on.close={on.close()}>
+    <QuoteForm
+      key={recording.source}
+      id={id}
+      quote={quote}
+      recording={recording}
+      on.close={on.close()}
+    />
+  </AlertDialog>
+}
+
+view QuoteForm(id: Int, quote: Quote, recording: Frozen<Recording>, on.close) {
+  var draft = quote
+  live clip = recording.cut(@draft)
+  live use_count = desk.project.clip_numbers(id).size
+
+  fn save() {
+    edited = Quote { ..@draft, note: @draft.note.trim() }
+    desk.change(it => it.set_quote(id, edited))
+    on.close()
+  }
+
+  <form on.submit={save()}>
+    <h2>"Trim or label"</h2>
+    <InContext span={@draft.span} recording={recording}/>
+    <Trimmers span={edit @draft.span} word_count={recording.size()}>
+      <span class="timing">
+        <b><TimeText time={@clip.length()}/></b>" at "<InAndOut clip={@clip}/>
+      </span>
+    </Trimmers>
+    <LabelField labels={edit @draft.labels}/>
+    <label>"Note"<input value={edit @draft.note} placeholder="Keep the laugh at the end"/></label>
+    if @use_count > 1 {
+      <p class="alert">"This changes all {@use_count} of its clips in the story."</p>
+    }
+    <footer>
+      <button
+        type="button"
+        class="ghost danger apart"
+        on.click={desk.change(it => it.remove_quote(id))}
+      >
+        if @use_count == 0 {
+          "Delete quote"
+        } else {
+          "Delete quote and {@use_count.with_noun("clip", "clips")}"
+        }
+      </button>
+      <button type="button" on.click={on.close()}>"Cancel"</button>
+      <button class="primary">"Save"</button>
+    </footer>
+  </form>
+}
+
+view InContext(span: Span, recording: Frozen<Recording>) {
+  // The context holds still until an edge reaches it, so the buttons don't move between clicks.
+  var first_span = span
+
+  words = recording.transcript.words[..]
+  from = min(max(@first_span.start - context_words, 0), span.start)
+  to = max(min(@first_span.end + context_words, words.size), span.end)
+
+  <p class="context" aria-live="polite">
+    "{text_of(words[from..span.start])} "
+    <mark>{text_of(words[span.start..span.end])}</mark>
+    " {text_of(words[span.end..to])}"
+  </p>
+}
+
+view Trimmers(edit span: Span, word_count: Size, children: view()) {
+  <div class="trimmers">
+    <span class="edge">
+      <Nudge
+        label="Start a word earlier"
+        icon={icons.chevron_left}
+        disabled={@span.start == 0}
+        on.click={@span.start -= 1}
+      />
+      "Start"
+      <Nudge
+        label="Start a word later"
+        icon={icons.chevron_right}
+        disabled={@span.size() == 1}
+        on.click={@span.start += 1}
+      />
+    </span>
+    children()
+    <span class="edge">
+      <Nudge
+        label="End a word earlier"
+        icon={icons.chevron_left}
+        disabled={@span.size() == 1}
+        on.click={@span.end -= 1}
+      />
+      "End"
+      <Nudge
+        label="End a word later"
+        icon={icons.chevron_right}
+        disabled={@span.end == word_count}
+        on.click={@span.end += 1}
+      />
+    </span>
+  </div>
+}
+
+view Nudge(label: Str, icon: icons.Drawing, ...button) {
+  <button type="button" class="icon" aria-label={label} ...><Icon name={icon}/></button>
+}

@@ -1,0 +1,53 @@
+import test_tabs { css, in_row, open_tab }
+import ../helpers { clips_in, open_story, selected }
+
+with test_tabs
+
+test "quotes are filtered by label and by use, and added from the list" {
+  tab = open_tab("/")
+  tab.click("Quotes")
+  expect tab.count(css(".quote")) == 12
+  tab.click("funny")
+  expect tab.texts(css(".quote .usage")) == ["Clip 7", "Clip 9"]
+  tab.click("Only unused")
+  line = "She buys a loaf, looks at the crust, and goes up to add a penny."
+  expect tab.texts(css(".quote .words")) == [line]
+  tab.click("Add to story")
+  expect clips_in(tab).last() == line and tab.is_visible("All of these are in the story already.")
+}
+
+test "a trim only counts once it's saved" {
+  tab = open_story(["Sit down."])
+  for button in ["Cancel", "Save"] {
+    expect clips_in(tab) == ["Sit down."]
+    tab.click("Trim or label")
+    expect tab.is_disabled("End a word later")
+    tab.click("End a word earlier")
+    expect tab.is_disabled("End a word earlier") and tab.is_disabled("Start a word later")
+    tab.click("Start a word earlier")
+    expect tab.texts(css(".timing")) == ["~0:02 at ~1:03 – ~1:05"]
+    tab.type("Note", "Kettle behind")
+    tab.click(button)
+  }
+
+  expect clips_in(tab) == ["ready. Sit"] and tab.texts(css(".note")) == ["Kettle behind"]
+}
+
+test "deleting a quote takes each of its clips" {
+  tab = open_story(["Sit down.", "And now?", "Sit down."])
+  tab.click("Quotes")
+  expect tab.texts(css(".usage")) == ["Clip 2", "Clip 1 and 3"]
+  tab.click(in_row("Clip 1 and 3", "Trim or label"))
+  tab.click("Delete quote and 2 clips")
+  expect clips_in(tab) == ["And now?"]
+  tab.click("Undo")
+  expect clips_in(tab).size == 3 and tab.count(css("dialog")) == 0
+}
+
+test "a clip leads back to its words, and shows how far into the transcript they are" {
+  tab = open_story(["Sit down."])
+  (reel, mark) = (tab.bounding_box(css(".reel")), tab.bounding_box(css(".reel span")))
+  expect ((mark.x - reel.x) * 6.0 / reel.width).round() == 4.0
+  tab.click(css(".source"))
+  expect selected(tab) == "Sit down."
+}
