@@ -7,16 +7,16 @@ pub type Seconds = Int where 0 <= it <= 100 * 3600
 pub data Time { seconds: Int, is_estimate: Bool }
 
 // Every time that's shown or exported is written by this, so an estimate always has its mark.
-pub fn Time.text(self) -> Text {
+pub fn Time.text(self, with_hours: Bool = false) -> Text {
   claim if @is_estimate { result.starts_with("~") }
 
-  if @is_estimate { "~{write(@seconds)}" } else { write(@seconds) }
+  if @is_estimate { "~{write(@seconds, with_hours)}" } else { write(@seconds, with_hours) }
 }
 
-// Writes 3:07, or 1:03:07 from an hour on.
-pub fn write(seconds: Int) -> Text {
+// Writes 3:07, or 1:03:07 from an hour on. A spreadsheet needs 0:03:07, or it reads three hours.
+pub fn write(seconds: Int, with_hours: Bool = false) -> Text {
   (hours, minutes, rest) = (seconds / 3600, seconds / 60 % 60, (seconds % 60).zero_pad(2))
-  if hours > 0 { "{hours}:{minutes.zero_pad(2)}:{rest}" } else { "{minutes}:{rest}" }
+  if with_hours or hours > 0 { "{hours}:{minutes.zero_pad(2)}:{rest}" } else { "{minutes}:{rest}" }
 }
 
 // Reads 3:07, 01:03:07, 01:03:07.600 or 01:03:07:12. A fraction is rounded to the nearest second,
@@ -25,16 +25,16 @@ pub fn read(text: Str) -> Seconds? {
   (whole, fraction) = text.cut_in(ascii_set(".,"))
   seconds = match whole.split(':').list() {
     [minutes, rest] => (try number(minutes, 3)) * 60 + (try sixtieths(rest))
-    [hours, minutes, rest] => try with_hours(hours, minutes, rest)
+    [hours, minutes, rest] => try from_hours(hours, minutes, rest)
     [hours, minutes, rest, frames] if sixtieths(frames) is not none =>
-      try with_hours(hours, minutes, rest)
+      try from_hours(hours, minutes, rest)
     else => return none
   }
 
   Seconds.of(seconds + (try rounded(fraction else "0")))
 }
 
-fn with_hours(hours: Str, minutes: Str, seconds: Str) -> Int? {
+fn from_hours(hours: Str, minutes: Str, seconds: Str) -> Int? {
   (try number(hours, 2)) * 3600 + (try sixtieths(minutes)) * 60 + (try sixtieths(seconds))
 }
 
