@@ -56,3 +56,21 @@ body { background: var(--desk) }
 .wide-dialog .columns { --gap: 1rem; --column-width: 14rem }
 .wide-dialog .source { height: min(18rem, 34dvh); field-sizing: fixed; font: 0.85rem/1.5 var(--font-time) }
 .wide-dialog .apart { margin-right: auto }
+
+.document { --background: var(--paper); --row-background: var(--paper); max-width: 50rem; padding: 0.75rem 1rem 3rem; overflow-wrap: break-word }
+.document > h2 { margin: 0; font: 700 1.75rem var(--font-text) }
+.document > p { margin: 0.2rem 0 0; font-size: 0.85rem }
+.document > h3 { margin: 1.6rem 0 0.4rem; font: 700 1rem var(--font-sans) }
+.document > h3 small { margin-left: 0.4rem; font-weight: 400 }
+
+/* A printout is just the edit's open sheet, running on over as many pages as it needs. */
+@media print {
+  .masthead, .timeline, .toolbar, .tabs, [role="separator"], main :has(> .is-source) { display: none !important }
+  :is(main, main *):has(.sheet):not(:has(> .is-source)), .sheet {
+    display: block !important;
+    width: auto !important;
+    height: auto !important;
+    overflow: visible !important;
+  }
+  html, body, .sheets { background: none !important }
+}

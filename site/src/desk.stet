@@ -29,6 +29,12 @@ pub live can_undo = @history.can_undo()
 pub live can_redo = @history.can_redo()
 pub live is_unreadable = @slot.is_unreadable
 
+pub live title: Text = if @project.title.is_blank() {
+  "Untitled story"
+} else {
+  @project.title.trim()
+}
+
 pub live rows = rundown.of(@project)
 pub live running_time = rundown.running_time(@rows)
 

@@ -5,6 +5,8 @@ pub table Sheet | label: Str    | is_source: Bool {
   transcripts   | "Transcripts" | true
   quotes        | "Quotes"      | true
   story         | "Story"       | false
+  script        | "Script"      | false
+  pull_list     | "Pull list"   | false
 }
 
 // A wide window shows a source beside the story, and a narrow one only the sheet last opened.

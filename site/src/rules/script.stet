@@ -1,15 +1,10 @@
 // The story as a script in plain text.
 import unicode
 import ./clips { Clip }
-import ./project { Project }
 import ./rundown { Row }
 import ./transcript
 
 pub const estimate_note = "Times with a ~ are estimates."
-
-pub fn title_of(project: Project) -> Text {
-  if project.title.is_blank() { "Untitled story" } else { project.title.trim() }
-}
 
 // The warnings go with it, so that an editor sees what the producer saw.
 pub fn as_text(title: Str, rows: [Row]) -> Text {

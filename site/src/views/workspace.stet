@@ -2,7 +2,9 @@
 import extra/panes { Pane, Panes }
 import widgets/tabs
 import ../place { Sheet }
+import ./pull_sheet { PullSheet }
 import ./quotes { Quotes }
+import ./script_sheet { ScriptSheet }
 import ./story { Story }
 import ./transcripts { Transcripts }
 
@@ -45,7 +47,7 @@ pub view Workspace() {
 }
 
 view Sheets(id: HtmlName, sheets: [Sheet], selected: Sheet) {
-  <section class="sheets" class.on-paper={selected != :story}>
+  <section class="sheets" class.is-source={selected.is_source} class.on-paper={selected != :story}>
     <tabs.Tabs
       id={id}
       class="tabs"
@@ -61,6 +63,8 @@ view Sheets(id: HtmlName, sheets: [Sheet], selected: Sheet) {
         :transcripts => <Transcripts/>
         :quotes => <Quotes/>
         :story => <Story/>
+        :script => <ScriptSheet/>
+        :pull_list => <PullSheet/>
       }
     </tabs.Panel>
   </section>
