@@ -1,4 +1,5 @@
 import widgets/dialog
+import widgets/shortcuts { Command }
 import widgets/toasts
 import widgets/tooltips
 import ./desk
@@ -9,13 +10,35 @@ import ./views/recording_dialog { RecordingDialog }
 import ./views/timeline { Timeline }
 import ./views/workspace { Workspace }
 
+type Shortcut = undo | redo
+
+const commands = [
+  Command { id: Shortcut.undo, label: "Undo", keys: "mod+z" },
+  Command { id: Shortcut.redo, label: "Redo", keys: "mod+shift+z" },
+  Command { id: Shortcut.redo, label: "Redo", keys: "mod+y" },
+]
+
 view Page() {
-  <div class="app">
+  var listener = shortcuts.Listener()
+
+  fn press(event: KeyEvent) {
+    match (@listener.press(event, commands) else return) {
+      :undo => desk.undo()
+      :redo => desk.redo()
+    }
+  }
+
+  <div class="app" on.keydown={press(event)}>
     <Masthead/>
     <Timeline/>
     if desk.is_unreadable {
       <p class="alert danger" role="alert">
         "The story that was saved in this browser couldn’t be read, so this is the sample."
+      </p>
+    }
+    if desk.is_unsaved {
+      <p class="alert danger" role="alert">
+        "This browser couldn’t save your latest changes. Use File to save the story to a file."
       </p>
     }
     <Workspace/>

@@ -16,6 +16,7 @@ live slot = storage.slot(
   saved.of(sample.story()),
   from_text: read_saved,
   area: :unsent,
+  shows_notice: false,
   on.outside_change: take_outside_change(),
 )
 
@@ -27,6 +28,7 @@ var typing_in: Text? = none
 
 pub live can_undo = @history.can_undo()
 pub live can_redo = @history.can_redo()
+pub live is_unsaved = @slot.has_failed
 pub live is_unreadable = @slot.is_unreadable
 
 pub live title: Text = if @project.title.is_blank() {

@@ -39,3 +39,15 @@ test "a damaged save is reported" {
   tab.reload()
   expect tab.has_text(role(:alert), "couldn’t be read")
 }
+
+test "work that can't be saved stays on the page, with a warning" {
+  tab = open_tab("/")
+  tab.set_storage_full(true)
+  tab.click("Remove Clip 1")
+  expect tab.count(css(".part")) == 10 and tab.has_text(role(:alert), "couldn’t save")
+  tab.set_storage_full(false)
+  tab.press("ctrl+z")
+  expect tab.count(css(".part")) == 11 and tab.count(css(".alert")) == 0
+  tab.press("ctrl+shift+z")
+  expect tab.count(css(".part")) == 10
+}

@@ -10,13 +10,15 @@ const tower_text: Str = embed "tower.txt"
 const council_text: Str = embed "council.txt"
 const bakery_text: Str = embed "bakery.txt"
 
+pub const title = "Ninety-Four Steps"
+
 const tower = 1
 const council = 2
 const bakery = 3
 
 pub fn story() -> Project {
   var made = Project()
-  made.title = "Ninety-Four Steps"
+  made.title = title
   made.target = 90
   made.add_recording(tower, recording("odile-tower.wav", "2026-10-05", tower_text))
   made.add_recording(council, recording("dennis-council.wav", "2026-10-06", council_text))

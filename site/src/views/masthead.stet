@@ -5,6 +5,7 @@ import ../desk
 import ../rules/clock
 import ../rules/rundown
 import ./bits { IconButton, TimeText }
+import ./file_menu { FileMenu }
 
 pub view Masthead() {
   <header class="masthead dark">
@@ -32,6 +33,7 @@ pub view Masthead() {
         disabled={not desk.can_redo}
         on.click={desk.redo()}
       />
+      <FileMenu/>
     </div>
   </header>
 }

@@ -2,3 +2,15 @@
 .story :global(ul) { gap: 0.5rem }
 .story :global(ul > li) { gap: 0; padding: 0; border: 0; background: var(--desk); box-shadow: none }
 .additions { justify-content: center; margin-top: 1.25rem }
+
+.welcome {
+  display: flex;
+  align-items: center;
+  justify-content: space-between;
+  gap: 1rem;
+  margin: 0 0 0.9rem 2rem;
+  color: var(--muted-foreground);
+  font-size: 0.85rem;
+}
+
+.welcome button { flex: none }

@@ -4,10 +4,21 @@ import extra/sortable { Sortable }
 import ../desk
 import ../edits
 import ../rules/parts { Sound }
+import ../rules/project { Project }
+import ../sample/sample
+import ./file_menu
 import ./part_card { PartCard }
 
 pub view Story() {
   <div class="story">
+    if desk.title == sample.title {
+      <p class="welcome">
+        "This sample has some faults left in, to show the warnings."
+        <button class="primary small" on.click={file_menu.switch_to(Project())}>
+          "Start your own"
+        </button>
+      </p>
+    }
     if desk.rows.is_empty() {
       <div class="empty">
         <Icon name={icons.audio_lines}/>
