@@ -65,7 +65,7 @@ body { background: var(--desk) }
 
 /* A printout is just the edit's open sheet, running on over as many pages as it needs. */
 @media print {
-  .masthead, .timeline, .toolbar, .tabs, [role="separator"], main :has(> .is-source) { display: none !important }
+  .masthead, .timeline, .toolbar, .tabs, .sheet.away, [role="separator"], main :has(> .is-source) { display: none !important }
   :is(main, main *):has(.sheet):not(:has(> .is-source)), .sheet {
     display: block !important;
     width: auto !important;

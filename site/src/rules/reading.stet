@@ -9,7 +9,7 @@ import ./transcript { Transcript, Word }
 // Whoever speaks before any name is given.
 pub const unnamed_speaker = "SPEAKER"
 
-// A paragraph of this many words is broken at its next sentence, to be easier to read.
+// A paragraph of this many words is broken at its next sentence, or else at twice as many.
 const long_paragraph = 120
 
 // No estimate could lie between a stamp and an earlier one, so such a transcript is refused.
@@ -131,7 +131,10 @@ fn with_breaks(take words: List<Word>) -> List<Word> {
 
     edit word = words[at]
     word.ends_sentence = is_end
-    if follows_end and paragraph_size >= long_paragraph { word.starts_paragraph = true }
+    if paragraph_size >= (if follows_end { long_paragraph } else { 2 * long_paragraph }) {
+      word.starts_paragraph = true
+    }
+
     paragraph_size = if word.starts_paragraph { 1 } else { paragraph_size + 1 }
   }
 

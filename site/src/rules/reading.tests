@@ -46,6 +46,7 @@ test "a long speech is broken into paragraphs between sentences" {
       .paragraphs()
       .map(span => span.size())
     == [126, 14]
+  expect read("and so ".repeat(150)).paragraphs().map(span => span.size()) == [240, 60]
 }
 
 type Piece = word(u8) | full_stop(u8) | stamp(u8) | new_line | speaker(Bool)

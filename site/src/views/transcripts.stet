@@ -7,6 +7,7 @@ import ../marker
 import ../place
 import ../rules/clips { Recording }
 import ../rules/selection { Step }
+import ./finder { Finder }
 import ./paragraph { Mark, Paragraph }
 import ./selection_bar { SelectionBar }
 
@@ -40,8 +41,9 @@ view OpenTranscript(id: Int, recording: Frozen<Recording>) {
         <MenuItem on.click={edits.remove_recording(id)}>"Remove transcript"</MenuItem>
       </Menu>
       <button aria-label="Add a transcript" on.click={place.open_form(:recording(none))}>
-        <Icon name={icons.plus}/>"Add"
+        <Icon name={icons.plus}/><span class="wide-only">"Add"</span>
       </button>
+      <Finder recording_id={id} recording={recording}/>
     </div>
     <div
       id="transcript"

@@ -1,5 +1,8 @@
 import test_tabs { css }
-import ../helpers { open_story }
+import ../helpers { open_project, open_story, selected, word }
+import ../rules/clock
+import ../rules/fixtures { recording_of }
+import ../rules/project { Project }
 
 with test_tabs
 
@@ -12,4 +15,23 @@ test "a transcript shows each stamp once, estimates the rest and marks the clips
 
   tab.type("Recording", "kitchen.wav")
   expect tab.texts(css(".clip-number, .used")) == ["1", "Sit", "down."]
+}
+
+test "Find reaches the far end of a two-hour interview, which keeps its place" {
+  set_time_limit(120s)
+  speech = "We went down to the sea. ".repeat(25)
+  minutes =
+    List.filled_by(120, minute => "[{clock.write(minute * 60)}] Ann: {speech} Boat {minute % 60}.")
+  var made = Project()
+  made.add_recording(1, recording_of("long.wav", minutes.join("\n\n")))
+
+  tab = open_project(made)
+  tab.type("Find in the transcript", "boat 58")
+  expect tab.texts(css(".matches")) == ["1 of 2"]
+  tab.press("enter")
+  expect tab.texts(css(".matches")) == ["2 of 2"] and selected(tab) == "Boat 58."
+  expect tab.texts(css(".summary")) == ["2 words, ~0:01 at ~1:58:59 – 1:59:00"]
+  tab.click("Quotes")
+  tab.click("Transcripts")
+  expect tab.bounding_box(word(119 * 152 - 2)).overlaps(tab.bounding_box(css("#transcript")))
 }

@@ -58,14 +58,21 @@ view Sheets(id: HtmlName, sheets: [Sheet], selected: Sheet) {
     >
       view label(sheet) { {sheet.label} }
     </tabs.Tabs>
-    <tabs.Panel id={id} class="sheet" key={selected}>
-      match selected {
-        :transcripts => <Transcripts/>
-        :quotes => <Quotes/>
-        :story => <Story/>
-        :script => <ScriptSheet/>
-        :pull_list => <PullSheet/>
+    <tabs.Panel id={id} class="panel">
+      // The two long sheets stay drawn while they're hidden, so that they keep their place.
+      for sheet in sheets.filter(sheet => sheet == selected or sheet is :transcripts | :story) {
+        <div class="sheet" class.away={sheet != selected}><Contents sheet={sheet}/></div>
       }
     </tabs.Panel>
   </section>
+}
+
+view Contents(sheet: Sheet) {
+  match sheet {
+    :transcripts => <Transcripts/>
+    :quotes => <Quotes/>
+    :story => <Story/>
+    :script => <ScriptSheet/>
+    :pull_list => <PullSheet/>
+  }
 }
