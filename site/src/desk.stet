@@ -1,5 +1,6 @@
 // The project that's open, and all that's worked out from it. Every change goes through here, so
 // that it's saved and can be undone.
+import browser
 import json
 import storage
 import extra/undo { History }
@@ -25,6 +26,7 @@ var history = History<Project>.new(max_steps: 200)
 
 // The field that made the last change, if it was typed.
 var typing_in: Text? = none
+var unsaved_keys = 0
 
 pub live can_undo = @history.can_undo()
 pub live can_redo = @history.can_redo()
@@ -57,8 +59,19 @@ pub fn change(make_change: fn(edit Project)) {
 pub fn type_in(field: Str, make_change: fn(edit Project)) {
   if @typing_in != field { @history.record(@project) }
   make_change(edit @project)
-  save()
   @typing_in = field
+  @unsaved_keys += 1
+}
+
+// Saving hours of transcripts at every key would make typing lag, so it waits for a pause.
+task save_after_typing {
+  run while @unsaved_keys > 0
+  restart on @unsaved_keys
+
+  window.on_blur(_ => store())
+  window.on_pagehide(_ => store())
+  await sleep(400ms)
+  store()
 }
 
 pub fn undo() {
@@ -71,7 +84,12 @@ pub fn redo() {
 
 fn save() {
   @typing_in = none
+  store()
+}
+
+fn store() {
   @slot.set(saved.of(@project))
+  @unsaved_keys = 0
 }
 
 fn read_saved(text: Str) -> Saved? {

@@ -1,4 +1,4 @@
-import test_tabs { css, open_tab, role }
+import test_tabs { css, open_tab, role, wait }
 
 with test_tabs
 
@@ -13,9 +13,28 @@ test "a typed title is saved, and is one step to undo" {
   expect tab.value("Story title") == "Tides"
 }
 
-test "two tabs share the story, and neither can undo the other's work" {
+test "narration is saved even if the page is left in the middle of typing" {
+  tab = open_tab("/")
+  tab.type("Narration 2", "Half a thou")
+  tab.reload()
+  expect tab.value("Narration 2") == "Half a thou"
+}
+
+test "if two tabs are typed in at once, they end up agreeing" {
+  set_time_limit(120s)
   (first, second) = (open_tab("/"), open_tab("/"))
   first.type("Story title", "Tides")
+  second.type("Story title", "Bells")
+  wait(1s)
+  expect first.value("Story title") == second.value("Story title")
+  expect first.value("Story title") is "Tides" | "Bells"
+}
+
+test "two tabs share the story, and neither can undo the other's work" {
+  set_time_limit(120s)
+  (first, second) = (open_tab("/"), open_tab("/"))
+  first.type("Story title", "Tides")
+  wait(500ms)
   second.type("Target length", "7")
   second.press("enter")
   expect first.value("Target length") == "7:00" and second.value("Story title") == "Tides"

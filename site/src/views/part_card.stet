@@ -10,7 +10,14 @@ import ./bits { IconButton, Labels, Speaker, TimeText, Words }
 import ./notice { ClipNotices, JoinNotices }
 import ./source_line { SourceLine }
 
+// Every change makes the rows afresh. A live value passes one on only if it differs.
 pub view PartCard(row: Row) {
+  live latest = row
+
+  <Card row={@latest}/>
+}
+
+view Card(row: Row) {
   <div class="part" id="part-{row.item.id}" tabindex="-1">
     <JoinNotices row={row}/>
     match row.part {
