@@ -8,6 +8,7 @@
   --font-time: ui-monospace, "SF Mono", Menlo, Consolas, "Liberation Mono", monospace;
   --font-heading: var(--font-text);
   --desk: light-dark(#efe9dd, #171513);
+  --console: #1b1816;
   --paper: light-dark(#fffdf8, #242120);
   --marker: light-dark(#fdeea6, #554812);
   --serious: light-dark(#b3261e, #ff9b90);
@@ -50,6 +51,11 @@ body { background: var(--desk) }
   .app > main { flex: 1; min-height: 0 }
 }
 
+/* At the bottom of a phone, a toast would cover the buttons for the next selection. */
+@media (max-width: 760px) {
+  .toasts { --toasts-inset: 0.5rem 0.5rem auto auto }
+}
+
 .toolbar { display: flex; flex-wrap: wrap; align-items: center; gap: 0.5rem; padding: 0.75rem 1rem }
 
 .wide-dialog { width: min(46rem, 100vw - 1rem); max-width: none }
@@ -62,6 +68,9 @@ body { background: var(--desk) }
 .document > p { margin: 0.2rem 0 0; font-size: 0.85rem }
 .document > h3 { margin: 1.6rem 0 0.4rem; font: 700 1rem var(--font-sans) }
 .document > h3 small { margin-left: 0.4rem; font-weight: 400 }
+
+/* On a phone each row of the pull list is a card, where the words need a line of their own. */
+.document td:has(.words) { flex-basis: 100%; grid-column: 1 / -1 }
 
 /* A printout is just the edit's open sheet, running on over as many pages as it needs. */
 @media print {

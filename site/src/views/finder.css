@@ -1,2 +1,2 @@
 .finder { flex: 1 1 7rem; width: 0 }
-.matches { white-space: nowrap }
+.matches { padding-right: 0.4rem; white-space: nowrap }

@@ -19,7 +19,7 @@ pub view Finder(recording_id: Int, recording: Frozen<Recording>) {
 
   <div class="input finder">
     <input
-      type="search"
+      enterkeyhint="search"
       aria-label="Find in the transcript"
       placeholder="Find…"
       value={edit @query}

@@ -4,7 +4,7 @@
   align-items: center;
   gap: 0.3rem 1rem;
   padding: 0.6rem 1rem;
-  background: #221f1c;
+  background: var(--console);
   color: var(--foreground);
 }
 

@@ -9,7 +9,9 @@ import ./file_menu { FileMenu }
 
 pub view Masthead() {
   <header class="masthead dark">
-    <h1><Icon name={icons.scissors_line_dashed}/><span class="wide-only">"Paper Edit"</span></h1>
+    <h1 aria-label="Paper Edit">
+      <Icon name={icons.scissors_line_dashed}/><span class="wide-only">"Paper Edit"</span>
+    </h1>
     <input
       class="title"
       aria-label="Story title"

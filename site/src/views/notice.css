@@ -21,6 +21,7 @@
 .at-join:nth-last-child(2) { margin-bottom: -0.6rem }
 
 details, summary { margin: 0; padding: 0; border: 0; min-height: 0; font-size: 0.8rem }
+details:not([open]) { display: inline-block }
 summary { width: fit-content }
 .skipped { margin: 0.3rem 0; color: var(--foreground); font: italic 0.95rem/1.5 var(--font-text) }
-button { color: var(--tone); font-size: inherit; text-decoration: underline }
+button { margin-right: 0.75rem; color: var(--tone); font-size: inherit; text-decoration: underline }

@@ -1,4 +1,4 @@
-.part { display: grid; flex: 1; gap: 0.4rem; min-width: 0; outline: none; scroll-margin: 1rem }
+.part { display: grid; flex: 1; gap: 0.4rem; min-width: 0; outline: none; scroll-margin-block: 1rem 4.5rem }
 .part:focus > .slip { outline: 2px solid var(--ring) }
 
 .slip {

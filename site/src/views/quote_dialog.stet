@@ -3,7 +3,7 @@ import icons { Icon }
 import widgets/dialog { AlertDialog }
 import ../desk
 import ../rules/clips { Quote, Recording }
-import ../rules/transcript { Span, text_of }
+import ../rules/transcript { Span, Word }
 import ./bits { InAndOut, TimeText }
 import ./label_field { LabelField }
 
@@ -84,10 +84,21 @@ view InContext(span: Span, recording: Frozen<Recording>) {
   to = max(min(@first_span.end + context_words, words.size), span.end)
 
   <p class="context" aria-live="polite">
-    "{text_of(words[from..span.start])} "
-    <mark>{text_of(words[span.start..span.end])}</mark>
-    " {text_of(words[span.end..to])}"
+    "{with_names(words, from, span.start)} "
+    <mark>{with_names(words, span.start, span.end)}</mark>
+    " {with_names(words, span.end, to)}"
   </p>
+}
+
+// A name shows where an edge would cross into someone else's words.
+fn with_names(words: [Word], start: Size, end: Size) -> Text {
+  var pieces = List<Text>()
+  for at in start..end {
+    if at > 0 and words[at - 1].turn != words[at].turn { pieces.push("{words[at].speaker}:") }
+    pieces.push(words[at].text)
+  }
+
+  pieces.join(" ")
 }
 
 view Trimmers(edit span: Span, word_count: Size, children: view()) {

@@ -120,7 +120,7 @@ pub view RecordingDialog(recording_id: Int?, on.close) {
       <footer>
         <FileButton
           class="ghost apart"
-          accept=".txt,.srt,.vtt,.md"
+          accept=".txt,.srt,.vtt"
           multiple={false}
           on.files={if value.first() is some(file) { open_file(file) }}
         >

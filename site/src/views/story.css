@@ -2,6 +2,8 @@
 .story :global(ul) { gap: 0.5rem }
 .story :global(ul > li) { gap: 0; padding: 0; border: 0; background: var(--desk); box-shadow: none }
 .additions { justify-content: center; margin-top: 1.25rem }
+.additions button { background: var(--paper); box-shadow: 0 1px 2px #0003 }
+.empty { padding-block: 2.1rem 0 }
 
 .welcome {
   display: flex;

@@ -67,3 +67,22 @@ test "an empty story says how to begin" {
   tab = open_story([])
   expect tab.is_visible("Nothing in the story yet") and running_time(tab) == "0:00"
 }
+
+test "a clip is dragged by its handle" {
+  tab = open_story(["I started young.", "It was cold.", "Sit down."])
+  tab.hover("Move Clip 3")
+  tab.pointer_down()
+  for y in [150.0, 60.0, 5.0] { tab.point_at(css(".story"), 20.0, y) }
+  tab.pointer_up()
+  expect clips_in(tab) == ["Sit down.", "I started young.", "It was cold."]
+}
+
+test "a sound keeps its length if what's typed isn't one" {
+  tab = open_story([])
+  tab.click("Add sound")
+  for typed in ["-4", "long", ""] {
+    tab.type("Sound 1 in seconds", typed)
+    tab.press("enter")
+    expect running_time(tab) == "0:05"
+  }
+}

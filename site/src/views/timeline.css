@@ -1,4 +1,4 @@
-.timeline { display: flex; align-items: center; gap: 1rem; padding: 0.5rem 1rem 0.8rem; background: #221f1c }
+.timeline { display: flex; align-items: center; gap: 1rem; padding: 0.5rem 1rem 0.8rem; background: var(--console) }
 .track { position: relative; display: flex; flex: 1; min-width: 0; height: 1.75rem; border-radius: 3px; background: #ffffff0f }
 .block { position: relative; flex: none; min-width: 0; min-height: 0; padding: 0; container-type: inline-size }
 
