@@ -121,13 +121,14 @@ fn without_tags(line: Str) -> Text {
 
 // Marks the end of each sentence, and breaks up long paragraphs.
 fn with_breaks(take words: List<Word>) -> List<Word> {
-  var paragraph_size = 0
+  var paragraph_size = 0, sentence_start = 0
   for at in 0..words.size {
     follows_end = at > 0 and words[at - 1].ends_sentence
+    if follows_end or (at > 0 and words[at - 1].turn != words[at].turn) { sentence_start = at }
     next = words.get(at + 1)
     next_in_turn = if next?.turn == words[at].turn { next?.text } else { none }
     is_end = sentences.ends_sentence(words[at].text, next_in_turn)
-      or (follows_end and sentences.is_aside(words[at].text))
+      or sentences.is_aside(words[sentence_start].text, words[at].text)
 
     edit word = words[at]
     word.ends_sentence = is_end

@@ -41,6 +41,11 @@ test "whole sentences stop at an aside and at another speaker" {
   expect tape.whole_sentences(Span { start: 3, end: 4 }) == Span { start: 2, end: 5 }
 }
 
+test "an aside is a sentence by itself, unless it's inside one" {
+  tape = read("Ann: [long pause] Well, I [laughs] left.")
+  expect tape.words.filter(word => word.ends_sentence).map(word => word.text) == ["pause]", "left."]
+}
+
 test "a long speech is broken into paragraphs between sentences" {
   expect read("One two three four five six seven. ".repeat(20))
       .paragraphs()

@@ -26,9 +26,10 @@ pub fn starts_in_lower_case(word: Str) -> Bool {
   word.first_chars(1).char_list().any(unicode.is_lower)
 }
 
-// A transcriber's note, such as [laughs].
-pub fn is_aside(word: Str) -> Bool {
-  (word.starts_with("[") and word.ends_with("]")) or (word.starts_with("(") and word.ends_with(")"))
+// Whether a sentence that runs from `first` to `last` is just a note, such as [long pause].
+pub fn is_aside(first: Str, last: Str) -> Bool {
+  (first.starts_with("[") and last.ends_with("]"))
+    or (first.starts_with("(") and last.ends_with(")"))
 }
 
 fn ends_with_any(word: Str, endings: [Str]) -> Bool {

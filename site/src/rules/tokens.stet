@@ -41,7 +41,7 @@ fn space_out_stamps(line: Str) -> Text {
   for at, byte in line.bytes {
     if byte is '[' | '(' { opened = at }
     if byte is ']' | ')' and opened >= copied and bracketed(line[opened..at + 1]) is not none {
-      spaced.add("{line[copied..opened]} {line[opened..at + 1]} ")
+      spaced.add("{line[copied..opened]} {line[opened..at + 1].replace(" ", "")} ")
       copied = at + 1
     }
   }
@@ -49,10 +49,13 @@ fn space_out_stamps(line: Str) -> Text {
   spaced + line[copied..]
 }
 
+// Of a range, such as [00:07 --> 00:12], only the start is kept.
 fn bracketed(piece: Str) -> Seconds? {
-  clock.read(
-    try (piece.strip_prefix("[")?.strip_suffix("]") else piece.strip_prefix("(")?.strip_suffix(")"))
-  )
+  inside =
+    piece.strip_prefix("[")?.strip_suffix("]") else piece.strip_prefix("(")?.strip_suffix(")")
+  (start, end) = (try inside).cut('-')
+  if end is some(rest) { _ = try clock.read(rest.trim_prefix("->").trim()) }
+  clock.read(start.trim())
 }
 
 // Nobody says 04:30 or 1:04:30 aloud, so those are stamps even without brackets.
@@ -88,7 +91,9 @@ fn heading(pieces: [Str]) -> Heading? {
       return Heading { name, seconds, piece_count: count + 2 }
     }
 
-    if after is [stamp] and clock.read(stamp) is some(seconds) and not prepositions.has(piece) {
+    if after is [stamp]
+        and (clock.read(stamp) else bracketed(stamp)) is some(seconds)
+        and not prepositions.has(piece) {
       return Heading { name, seconds, piece_count: count + 1 }
     }
   }

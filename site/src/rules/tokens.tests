@@ -13,7 +13,7 @@ test "a stamp may come before or after the name" {
     == "@65 <ANN LEE> Hi."
   expect shown(each("Ann Lee: [1:05] Hi.", "Ann Lee (01:05): Hi.", "Ann Lee: 01:05 Hi."))
     == "<ANN LEE> @65 Hi."
-  expect shown("Speaker 2  1:05") == "<SPEAKER 2> @65"
+  expect shown(each("Speaker 2  1:05", "Speaker 2 [1:05]")) == "<SPEAKER 2> @65"
   expect shown(each("1:05", "(01:05):")) == "@65"
 }
 
@@ -23,6 +23,12 @@ test "names have titles, particles and accents" {
 
 test "a bracketed stamp counts anywhere" {
   expect shown("Café.[3:10]Then (3:15) we [laughs] left") == "Café. @190 Then @195 we [laughs] left"
+}
+
+test "a range is stamped at its start" {
+  expect shown(each("[00:07.000 --> 00:12.000]  Hi.", "(0:07 - 0:12) Hi.", "[ 0:07 ] Hi."))
+    == "@7 Hi."
+  expect shown("[0:07 - laughter]") == "[0:07 - laughter]"
 }
 
 test "spoken times and colons stay as words" {
