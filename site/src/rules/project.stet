@@ -91,9 +91,15 @@ pub fn Project.set_quote(edit self, id: Int, quote: Quote) -> ignorable Bool {
 
 // Returns the quote's id. Words that are highlighted again stay one quote, with any new labels.
 pub fn Project.highlight(edit self, quote: Quote) -> Int {
-  for id, edit other in @quotes {
+  require has_words_for(@recordings, quote)
+  claim @quotes.get(result) is some(kept)
+    and kept.recording == quote.recording
+    and kept.span == quote.span
+
+  for id, other in copy @quotes {
     if other.recording == quote.recording and other.span == quote.span {
-      other.labels += quote.labels.filter(label => not other.labels.has(label))
+      labels = other.labels + quote.labels.filter(label => not other.labels.has(label))
+      @set_quote(id, Quote { ..other, labels })
       return id
     }
   }

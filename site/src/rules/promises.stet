@@ -40,6 +40,34 @@ pub proof fn reversals_are_flagged(
   }
 }
 
+// The same within one recording, but in terms of positions alone, so that it doesn't rest on any
+// definition that the code shares.
+pub proof fn a_step_back_is_flagged(
+  parts: [Part],
+  earlier: Size,
+  first: Clip,
+  later: Size,
+  second: Clip,
+  i: Size,
+  j: Size,
+) {
+  require are_at(parts, earlier, first, later, second)
+  require first.quote.recording == second.quote.recording
+  require i < first.words.size and j < second.words.size
+  require first.words[i].speaker == second.words[j].speaker
+  require second.quote.span.start + j < first.quote.span.start + i
+  require every between in earlier + 1..later {
+    if parts[between] is :clip(other) {
+      every word in other.words { word.speaker != second.words[j].speaker }
+    }
+  }
+
+  claim flags.of_part(parts, later).has(:join(:reversed, earlier))
+    or flags.of_part(parts, later).has(:out_of_order(second.words[j].speaker, earlier))
+
+  reversals_are_flagged(parts, earlier, first, later, second, second.words[j].speaker)
+}
+
 // The harm is a splice that passes for unedited tape. So whatever the names and the stamps say, a
 // join within a recording is flagged if it skips any word, or goes back past the last one heard.
 pub proof fn no_splice_goes_unmarked(
