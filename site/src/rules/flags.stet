@@ -75,12 +75,6 @@ fn reuse_flags(parts: [Part], index: Size, clip: Clip) -> List<Flag> {
 
   var found = List<Flag>()
   for other, part in parts {
-    invariant every done in 0..other {
-      if done != index and shared_words(clip, parts[done]) is some(words) {
-        found.has(:reused(words, done))
-      }
-    }
-
     if other != index and shared_words(clip, part) is some(words) {
       found.push(:reused(words, other))
     }

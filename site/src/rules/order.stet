@@ -53,10 +53,6 @@ pub fn can_compare(part: Part, clip: Clip, speaker: Str) -> Bool {
 // Returns where the speaker was last heard, if this clip goes back to before that. It looks past a
 // recording that has no date, which would otherwise hide a reversal in the clips around it.
 pub fn earlier_turn_reversed(before: [Part], clip: Clip, speaker: Str) -> Size? {
-  earlier = try last_comparable(before, clip, speaker)
+  earlier = try before.find_last_where(part => can_compare(part, clip, speaker))
   if before[earlier] is :clip(first) and reverses(first, clip, speaker) { earlier } else { none }
-}
-
-pub fn last_comparable(before: [Part], clip: Clip, speaker: Str) -> Size? {
-  before.find_last_where(part => can_compare(part, clip, speaker))
 }

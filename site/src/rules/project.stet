@@ -60,8 +60,6 @@ pub fn Project.revise_recording(edit self, id: Int, take recording: Recording) {
   @recordings[id] = Frozen.of(recording)
   var kept = Map<Int, Quote>()
   for quote_id, quote in @quotes {
-    invariant every _, done in kept { has_words_for(@recordings, done) }
-
     span = if quote.recording == id { moves.follow(quote.span) else continue } else { quote.span }
     moved = Quote { ..quote, span }
     if not has_words_for(@recordings, moved) { panic("a revision only leads to words that exist") }

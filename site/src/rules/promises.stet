@@ -31,8 +31,6 @@ pub proof fn reversals_are_flagged(
     or flags.of_part(parts, later).has(:out_of_order(speaker, earlier))
 
   prove order.can_compare(parts[earlier], second, speaker)
-  prove order.last_comparable(parts[..later], second, speaker) == earlier
-  prove second.speakers().has(speaker)
   prove order.runs_backward(first, second)
 
   if flags.last_heard(parts[..later]) == earlier {

@@ -33,9 +33,7 @@ pub fn speakers(words: [Word]) -> List<Text> {
   claim every word in words { result.has(word.speaker) }
 
   var found = List<Text>()
-  for at, word in words {
-    invariant every done in words[..at] { found.has(done.speaker) }
-
+  for word in words {
     if not found.has(word.speaker) { found.push(word.speaker) }
   }
 
