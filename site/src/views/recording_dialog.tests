@@ -1,5 +1,5 @@
 import test_tabs { css, role }
-import ../helpers { clips_in, open_project, open_story, selected, word }
+import ../helpers { clips_in, notices_in, open_project, open_story, selected, word }
 import ../rules/fixtures { kitchen }
 import ../rules/project { Project }
 
@@ -54,4 +54,15 @@ test "removing a transcript takes its clips, and can be undone" {
   expect clips_in(tab) == ["Sit down."] and tab.texts(word(1)) == ["tea"]
   tab.click("Undo")
   expect clips_in(tab) == ["It was cold.", "Sit down."]
+}
+
+test "giving a recording a later date reveals a reversal" {
+  tab = open_story(["It was cold.", "Sit down."])
+  expect notices_in(tab) == ["Two recordings joined."]
+  tab.click("This transcript")
+  tab.click("Correct or rename")
+  expect tab.value(css("input[type=date]")) == "2026-05-01"
+  tab.type(css("input[type=date]"), "2026-05-03")
+  tab.click("Save")
+  expect notices_in(tab) == ["Order reversed."]
 }
