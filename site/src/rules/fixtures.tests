@@ -1,3 +1,4 @@
+import json
 import time
 import ./clips { Quote, Recording }
 import ./project { Project }
@@ -13,6 +14,26 @@ pub const harbor = """
   """
 
 pub const kitchen = "[1:00] Ann: The tea is ready. Sit down. [1:06]"
+
+pub const stamps_after_names = """
+  Ann: 09:50 We lost the boat.
+  Tom: 09:58 And then?
+  Ann: 10:15 We swam home.
+  Tom: 25:00 Was it far?
+  """
+
+pub const recorded_call = """
+  WEBVTT
+
+  00:00:03.000 --> 00:00:06.000
+  Ann Lee: We lost the boat.
+
+  00:00:06.000 --> 00:00:08.000
+  tom baker: I sank it.
+
+  00:00:08.000 --> 00:00:11.000
+  Jo Park (she/her): I saw him.
+  """
 
 pub fn recording_of(name: Str, source: Str, date: Str = "") -> Recording {
   transcript = reading.read(source) catch _ { panic("the stamps are out of order") }
@@ -41,9 +62,19 @@ pub fn quote_of(made: Project, phrase: Str) -> Quote {
   panic("nobody says that")
 }
 
+pub fn story_of(lines: [Str]) -> Project { with_story(two_recordings(), lines) }
+
+pub fn story_from(sources: [Str], lines: [Str]) -> Project {
+  var made = Project()
+  for index, source in sources {
+    made.add_recording(index + 1, recording_of("tape {index + 1}", source))
+  }
+
+  with_story(made, lines)
+}
+
 // A line that starts with ">" is narration, and any other is a clip of those words.
-pub fn story_of(lines: [Str]) -> Project {
-  var made = two_recordings()
+fn with_story(take made: Project, lines: [Str]) -> Project {
   for line in lines {
     if line.strip_prefix(">") is some(text) {
       made.append(:narration(text))
@@ -54,4 +85,21 @@ pub fn story_of(lines: [Str]) -> Project {
   }
 
   made
+}
+
+// A file as version 1 wrote it, with a clip for each recording's number, start and end.
+pub fn first_version_file(sources: [Str], spans: [(Int, Int, Int)]) -> Text {
+  var recordings = List<Text>(), quotes = List<Text>(), story = List<Text>()
+  for index, source in sources {
+    recordings.push(json.fill(`{"id":?,"name":?,"source":?}`, index + 1, "tape {index + 1}", source))
+  }
+
+  for index, (recording, start, end) in spans {
+    id = sources.size + 1 + 2 * index
+    quotes.push(json.fill(`[?,{"recording":?,"span":{"start":?,"end":?},"labels":[],"note":""}]`, id, recording, start, end))
+    story.push(json.fill(`{"id":?,"content":{"clip":?}}`, id + 1, id))
+  }
+
+  `{"title":"","recordings":[` + recordings.join(",") + `],"quotes":[` + quotes.join(",")
+    + `],"story":[` + story.join(",") + `]}`
 }

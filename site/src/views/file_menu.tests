@@ -1,5 +1,6 @@
 import test_tabs { css, open_tab }
 import ../helpers { clips_in, open_story }
+import ../rules/fixtures { first_version_file, recorded_call, stamps_after_names }
 
 with test_tabs
 
@@ -36,4 +37,36 @@ test "another kind of file changes nothing" {
   tab.type(css("input[type=file]"), "other.json")
   expect tab.is_visible("That isn’t a story that was saved from this page.")
   expect clips_in(tab) == ["Sit down."]
+}
+
+const old_clips: List<Text> = ["We swam home.", "Was it far?", "I saw him."]
+
+fn old_story() -> Text {
+  first_version_file([stamps_after_names, recorded_call], [(1, 7, 10), (1, 11, 14), (2, 12, 15)])
+}
+
+test "a story that version 1 left in the browser keeps its clips, and again once it's saved" {
+  tab = open_tab("/")
+  tab.store(:unsent, "paper-edit", old_story())
+  tab.reload()
+  expect clips_in(tab) == old_clips
+  tab.type("Story title", "Tides")
+  tab.reload()
+  expect tab.value("Story title") == "Tides" and clips_in(tab) == old_clips
+}
+
+test "a file from version 1 keeps its clips, and again once it's saved" {
+  tab = open_tab("/")
+  tab.add_file("old.json", "application/json", old_story().bytes)
+  tab.click("File")
+  tab.type(css("input[type=file]"), "old.json")
+  expect clips_in(tab) == old_clips
+  tab.click("File")
+  tab.click("Save to a file")
+
+  other = open_tab("/", browser: "laptop")
+  other.add_file("new.json", "application/json", tab.downloads()[0].body)
+  other.click("File")
+  other.type(css("input[type=file]"), "new.json")
+  expect clips_in(other) == old_clips
 }
