@@ -1,3 +1,4 @@
+import ./fixtures { stamps_after_names }
 import ./transcript { Span, speakers, text_of }
 
 fn stamps_in(source: Str) -> List<(Int, Int)> {
@@ -25,6 +26,18 @@ test "a stamp that runs backward is refused, with its line" {
 test "bare stamps go on past ten minutes" {
   expect stamps_in("09:50 so we\n10:05 went home") == [(0, 590), (2, 605)]
   expect stamps_in("[0:10] Ann:\n4:30 was early.") == [(0, 10)]
+}
+
+test "once a stamp has followed a name, every time in that place is one" {
+  expect read(stamps_after_names).words.size == 12
+  expect stamps_in(stamps_after_names) == [(0, 590), (4, 598), (6, 615), (9, 1500)]
+}
+
+test "until then a time after a name is spoken, whatever stamps came before" {
+  opening = each("[0:10] Tom:", "00:10 Tom:", "Tom: [0:10]", "Tom (0:10):", "Tom 0:10\n", "00:10")
+  source = "{opening} When?\nAnn: 4:30 was the first sailing."
+  expect text_of(read(source).words) == "When? 4:30 was the first sailing."
+  expect stamps_in(source) == [(0, 10)]
 }
 
 test "subtitles give a stamp for each cue, and one for each silence" {

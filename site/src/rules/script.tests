@@ -1,4 +1,4 @@
-import ./fixtures { story_of }
+import ./fixtures { stamps_after_names, story_from, story_of }
 
 test "the script has each part, its times and its warnings" {
   rows = rundown.of(story_of(["I loved it anyway. And now?", ">She began at ten.", "It was"]))
@@ -19,4 +19,14 @@ test "the script has each part, its times and its warnings" {
       ! Ends midsentence. The sentence isn’t over at “was”
 
     """
+}
+
+// What the script says of these clips, below its heading.
+fn script_for(source: Str, clips: [Str]) -> List<Text> {
+  rundown.of(story_from([source], clips)).flat_map(lines_of)
+}
+
+test "a clip starts at the stamp after its speaker's name, even past ten minutes" {
+  expect script_for(stamps_after_names, ["Was it far?"])
+    == ["1. [0:00] TAPE (~0:01) tape 1, 25:00 to ~25:01", "TOM: Was it far?"]
 }
