@@ -95,3 +95,43 @@ test "every word, speaker and stamp that's written is read back" (pieces: List<P
   expect read(source).words.map(word => (word.speaker, word.text)) == said
   expect stamps_in(source) == stamped
 }
+
+type Layout = bracketed | before_name | after_name | in_heading | own_line | opens_line
+type Timing = minutes | hours | frames
+type TurnLength = Int where 0 <= it <= 1500
+type TurnLengths = List<TurnLength> where it.size <= 30
+
+fn written(seconds: Int, timing: Timing) -> Text {
+  match timing {
+    :minutes => clock.write(seconds).pad_start(5, '0')
+    :hours => clock.write(seconds, with_hours: true)
+    :frames => "{clock.write(seconds, with_hours: true).pad_start(8, '0')}:12"
+  }
+}
+
+test "wherever an interview puts its stamps, they're read to its end" (
+  layout: Layout,
+  timing: Timing,
+  lengths: TurnLengths,
+) {
+  var source = "", said = List<(Text, Text)>(), stamped = List<(Int, Int)>(), seconds = 0
+  for turn, length in lengths {
+    (name, time) = (if turn % 2 == 0 { "ANN" } else { "TOM BAKER" }, written(seconds, timing))
+    source.add(match layout {
+      :bracketed => "{name}: [{time}]"
+      :before_name => "{time} {name}:"
+      :after_name => "{name}: {time}"
+      :in_heading => "{name}  {time}\n"
+      :own_line => "{time}\n{name}:"
+      :opens_line => "{name}:\n{time}"
+    })
+
+    source.add(" by 4:30\n")
+    stamped.push((said.size, seconds))
+    said += [(name, "by"), (name, "4:30")]
+    seconds += length
+  }
+
+  expect read(source).words.map(word => (word.speaker, word.text)) == said
+  expect stamps_in(source) == stamped
+}
