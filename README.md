@@ -53,6 +53,10 @@ These are only tested:
   beyond the first or last stamp, run at 150 words a minute. A clip counts for at least a second.
 - A transcript whose stamps run backward is refused, with the line to correct. A time without
   brackets inside a sentence is taken to be spoken.
+- A time without brackets straight after `Name:` is a stamp if nobody would say it that way, as with
+  `09:50` or `1:09:50`. From then on, every time in that place is one. That's a guess. If the stamps
+  begin at `Ann: 10:15`, they're taken for speech. And once they've begun, `Ann: 4:30 was early` has
+  a stamp, and is refused if that runs backward. A stamp in brackets after the name mends either.
 - Two clips are joined unless narration with words in it, three seconds of sound or another clip
   comes between them. They're distant if the join skips 30 seconds or 75 words. A shorter cut gets a
   note, or a warning if someone else spoke in it. Warnings can't be dismissed, and go in the script.
@@ -66,6 +70,9 @@ These are only tested:
   a comma, a semicolon or a dash. Words are what's between spaces.
 - Trimming a quote changes each of its clips. Correcting a transcript first shows any quotes whose
   words would change.
+- A story that was saved under the earlier rules for reading is read again, and each quote stays on
+  its spoken words. A quote of nothing but a stamp or a name goes, with its clips. A transcript that
+  today's rules would refuse keeps its old reading until it's corrected, and the form names the line.
 - Tabs share the story. If two change it at the same moment, one of the changes is lost.
 
 ## The code

@@ -1,7 +1,6 @@
 // The project that's open, and all that's worked out from it. Every change goes through here, so
 // that it's saved and can be undone.
 import browser
-import json
 import storage
 import extra/undo { History }
 import ./rules/project { Project }
@@ -92,10 +91,7 @@ fn store() {
   @unsaved_keys = 0
 }
 
-fn read_saved(text: Str) -> Saved? {
-  found = try json.try_decode<Saved>(text)
-  if found.restore() is none { none } else { found }
-}
+fn read_saved(text: Str) -> Saved? { saved.of(try saved.from_file(text)) }
 
 fn stored_project() -> Project {
   @slot.value.restore() else panic("the slot only holds what can be restored")

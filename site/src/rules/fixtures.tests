@@ -91,15 +91,30 @@ fn with_story(take made: Project, lines: [Str]) -> Project {
 pub fn first_version_file(sources: [Str], spans: [(Int, Int, Int)]) -> Text {
   var recordings = List<Text>(), quotes = List<Text>(), story = List<Text>()
   for index, source in sources {
-    recordings.push(json.fill(`{"id":?,"name":?,"source":?}`, index + 1, "tape {index + 1}", source))
+    recordings.push(
+      json.fill(`{"id":?,"name":?,"source":?}`, index + 1, "tape {index + 1}", source)
+    )
   }
 
   for index, (recording, start, end) in spans {
     id = sources.size + 1 + 2 * index
-    quotes.push(json.fill(`[?,{"recording":?,"span":{"start":?,"end":?},"labels":[],"note":""}]`, id, recording, start, end))
+    quotes.push(
+      json.fill(
+        `[?,{"recording":?,"span":{"start":?,"end":?},"labels":[],"note":""}]`,
+        id,
+        recording,
+        start,
+        end,
+      )
+    )
     story.push(json.fill(`{"id":?,"content":{"clip":?}}`, id + 1, id))
   }
 
-  `{"title":"","recordings":[` + recordings.join(",") + `],"quotes":[` + quotes.join(",")
-    + `],"story":[` + story.join(",") + `]}`
+  `{"title":"","recordings":[`
+    + recordings.join(",")
+    + `],"quotes":[`
+    + quotes.join(",")
+    + `],"story":[`
+    + story.join(",")
+    + `]}`
 }

@@ -3,7 +3,7 @@ import unicode
 import ./clock { Seconds }
 import ./sentences
 import ./stamps { Stamp, Stamps }
-import ./tokens
+import ./tokens { Edition, Habits, latest_edition }
 import ./transcript { Transcript, Word }
 
 // Whoever speaks before any name is given.
@@ -15,8 +15,20 @@ const long_paragraph = 120
 // No estimate could lie between a stamp and an earlier one, so such a transcript is refused.
 pub data BackwardStamp { line_number: Int, seconds: Seconds, previous: Seconds }
 
-pub fn read(source: Str) -> Transcript fails BackwardStamp {
-  var reader = Reader {}
+pub fn read(source: Str, edition: Edition = latest_edition) -> Transcript fails BackwardStamp {
+  Reader { words, stamps, .. } = scan(source, edition)
+  Transcript { words: with_breaks(words), stamps }
+}
+
+// For each position in an edition's reading, where it is in the latest. This goes by where words
+// are written. Comparing their text could mistake a name for the same word spoken beside it.
+pub fn latest_positions(source: Str, edition: Edition) -> List<Size> fails BackwardStamp {
+  (before, after) = (scan(source, edition).origins, scan(source, latest_edition).origins)
+  before.map(origin => after.partition_point(other => other < origin)) + [after.size]
+}
+
+fn scan(source: Str, edition: Edition) -> Reader {
+  var reader = Reader { edition }
   lines = source.lines()
   if lines.any(line => cue_times(line) is not none) {
     reader.add_subtitles(lines)
@@ -24,12 +36,15 @@ pub fn read(source: Str) -> Transcript fails BackwardStamp {
     reader.add_prose(lines)
   }
 
-  Reader { words, stamps, .. } = take reader
-  Transcript { words: with_breaks(words), stamps }
+  reader
 }
 
 type Reader {
+  edition: Edition,
+  habits: Habits = Habits {},
   words: List<Word> = [],
+  // Where each word is written, as its line and its offset from that line's end.
+  origins: List<(Int, Int)> = [],
   stamps: Stamps = Stamps(),
   speaker: Text = unnamed_speaker,
   is_new_paragraph: Bool = true,
@@ -37,12 +52,14 @@ type Reader {
 }
 
 fn Reader.add_prose(edit self, lines: [Str]) {
-  var expects_stamp = false
   for index, line in lines {
     @line_number = index + 1
     if line.is_blank() { @is_new_paragraph = true }
-    found = tokens.of_line(line, expects_stamp)
-    if found is [:stamp(_), :word(_), ..] and line.trim()[0].is_digit() { expects_stamp = true }
+    found = tokens.of_line(line, edit @habits, @edition)
+    if found is [:stamp(_), :word(_, _), ..] and line.trim()[0].is_digit() {
+      @habits.stamp_opens_line = true
+    }
+
     for token in found { @add(token) }
   }
 }
@@ -69,14 +86,14 @@ fn Reader.add_subtitles(edit self, lines: [Str]) {
 
 fn Reader.add_cue_text(edit self, line: Str) {
   if line.strip_prefix("<v ") is some(rest) { @speaker = unicode.upper(rest.cut('>').0.trim()) }
-  for token in tokens.of_line(without_tags(line)) { @add(token) }
+  for token in tokens.of_line(without_tags(line), edit @habits, @edition) { @add(token) }
 }
 
 fn Reader.add(edit self, token: tokens.Token) {
   match token {
     :stamp(seconds) => @add_stamp(seconds)
     :speaker(name) => @speaker = name
-    :word(text) => @add_word(text)
+    :word(text, from_end) => @add_word(text, from_end)
   }
 }
 
@@ -86,7 +103,7 @@ fn Reader.add_stamp(edit self, seconds: Seconds) {
   fail BackwardStamp { line_number: @line_number, seconds, previous: last.seconds }
 }
 
-fn Reader.add_word(edit self, text: Str) {
+fn Reader.add_word(edit self, text: Str, from_end: Int) {
   var turn = 0
   if edit @words.last() is some(last) {
     is_new_turn = last.speaker != @speaker
@@ -100,6 +117,7 @@ fn Reader.add_word(edit self, text: Str) {
   }
 
   @words.push(Word { text, speaker: @speaker, turn, starts_paragraph: @is_new_paragraph })
+  @origins.push((@line_number, -from_end))
   @is_new_paragraph = false
 }
 

@@ -49,6 +49,12 @@ test "subtitles give a stamp for each cue, and one for each silence" {
   expect (text_of(vtt.words), speakers(vtt.words)) == ("Hello.", ["ANN LEE"])
 }
 
+test "in subtitles, bare stamps go on after names, but not at the start of a line" {
+  expect stamps_in("09:00 --> 11:00\nAnn: 09:50 So.\nTom: 10:05 Yes.")
+    == [(0, 540), (0, 590), (1, 605), (2, 660)]
+  expect text_of(read("09:00 --> 11:00\n09:50 so\n10:05 it was").words) == "so 10:05 it was"
+}
+
 test "whole sentences stop at an aside and at another speaker" {
   tape = read("Ann: Yes. [laughs] Mrs. Bain was—\nTom: Was what?")
   expect tape.whole_sentences(Span { start: 3, end: 4 }) == Span { start: 2, end: 5 }

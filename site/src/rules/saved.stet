@@ -1,13 +1,16 @@
 // A project as it's kept in the browser or in a file. Transcripts are kept as they were pasted, and
-// quotes count their words. So a change to what reading.stet takes for a word needs a new version.
+// quotes count their words. So a change to what reading.stet takes for a word needs a new Edition.
 import json { Json }
 import time
 import ./clips { Quote, Recording }
 import ./clock { Seconds }
 import ./project { Item, Project }
 import ./reading
+import ./tokens { Edition, latest_edition }
+import ./transcript { Span, Transcript }
 
 pub data Saved {
+  edition: Edition,
   title: Text,
   target: Seconds?,
   recordings: List<SavedRecording>,
@@ -15,12 +18,37 @@ pub data Saved {
   story: List<Item>,
 }
 
-pub Saved is Json { is_saved = true }
+// A page that only knows version 1 refuses this, and so can't misplace its quotes.
+pub Saved is Json {
+  is_saved = true
+  version = 2
+  fn upgrade(take old: SavedV1) -> Saved {
+    Saved {
+      edition: :first,
+      title: old.title,
+      target: old.target,
+      recordings: old.recordings,
+      quotes: old.quotes,
+      story: old.story,
+    }
+  }
+}
+
+data SavedV1 {
+  title: Text,
+  target: Seconds?,
+  recordings: List<SavedRecording>,
+  quotes: Map<Int, Quote>,
+  story: List<Item>,
+}
+
+pub SavedV1 is Json
 
 pub data SavedRecording { id: Int, name: Text, date: time.Date?, source: Text }
 
 pub fn of(project: Project) -> Saved {
   Saved {
+    edition: latest_edition,
     title: project.title,
     target: project.target,
     recordings: project.recordings.map((id, tape) => SavedRecording {
@@ -36,12 +64,19 @@ pub fn of(project: Project) -> Saved {
 
 // Returns none if its parts don't fit together, as in a file that was changed by hand.
 pub fn Saved.restore(self) -> Project? {
+  if @edition != latest_edition { return (try @recounted()).restore() }
+
   var project = Project()
   project.title = @title
   project.target = @target
   for tape in @recordings {
-    transcript = reading.read(tape.source) catch _ { return none }
-    recording = Recording { name: tape.name, date: tape.date, source: tape.source, transcript }
+    recording = Recording {
+      name: tape.name,
+      date: tape.date,
+      source: tape.source,
+      transcript: try reread(tape.source),
+    }
+
     if not project.add_recording(tape.id, recording) { return none }
   }
 
@@ -54,6 +89,37 @@ pub fn Saved.restore(self) -> Project? {
   }
 
   project
+}
+
+// A transcript that was once accepted, but would be refused today, keeps the first edition's
+// reading until it's corrected. Its quotes go on counting those words.
+fn reread(source: Str) -> Transcript? {
+  reading.read(source) catch _ {
+    reading.read(source, edition: :first) catch _ { return none }
+  }
+}
+
+// Moves each quote to where the latest edition has its spoken words. One that has none, since it
+// was all stamps or names, goes with its clips.
+fn Saved.recounted(self) -> Saved? {
+  var moves = Map<Int, List<Size>>()
+  for tape in @recordings {
+    moves[tape.id] = reading.latest_positions(tape.source, @edition) catch _ { continue }
+  }
+
+  var latest = Saved { ..self, edition: latest_edition }
+  for id, quote in @quotes {
+    positions = moves.get(quote.recording) else continue
+    (start, end) = (try positions.get(quote.span.start), try positions.get(quote.span.end))
+    if start < end {
+      latest.quotes[id] = Quote { ..quote, span: Span { start, end } }
+    } else {
+      latest.quotes.retain((other, _) => other != id)
+      latest.story.retain(item => item.content != :clip(id))
+    }
+  }
+
+  latest
 }
 
 pub fn to_file(project: Project) -> Text { json.encode(of(project)) }

@@ -1,5 +1,5 @@
 import ../sample/sample
-import ./fixtures { story_of }
+import ./fixtures { first_version_file, recording_of, stamps_after_names, story_of }
 
 test "a project reads back as it was saved" {
   expect from_file(to_file(sample.story())) == sample.story()
@@ -13,4 +13,48 @@ test "a file whose parts don't fit is refused" {
   expect from_file(file.replace("[1:06]", "[0:06]")) is none
   expect from_file(file.replace(`"clip":3`, `"clip":9`)) is none
   expect from_file(each("", "\{}", "[1]")) is none
+}
+
+// Opens a file from version 1 that has these clips, and checks that saving it changes nothing.
+fn reopened(source: Str, spans: [(Int, Int)]) -> Project {
+  file = first_version_file([source], spans.map(((start, end)) => (1, start, end)))
+  opened = from_file(file) else panic("an old story has to open")
+  expect from_file(to_file(opened)) == opened
+  opened
+}
+
+fn heard(opened: Project) -> List<Text> {
+  opened.parts().filter_map(part => if part is :clip(clip) { some(clip.text()) } else { none })
+}
+
+test "an old quote keeps its spoken words, and loses the stamps that passed for words" {
+  opened = reopened(stamps_after_names, [(0, 4), (6, 10), (9, 12), (10, 11), (7, 11), (11, 14)])
+  expect heard(opened)
+    == ["We lost the boat.", "We swam home.", "home. Was", "We swam home.", "Was it far?"]
+  expect opened.quotes.size == 5
+  expect opened.recordings[1].transcript == reading.read(stamps_after_names)
+}
+
+test "an old story keeps all that was written about it" {
+  file = first_version_file([stamps_after_names], [(1, 11, 14)])
+    .replace(`"title":""`, `"title":"Tides","target":90`)
+    .replace(`"labels":[],"note":""`, `"labels":["end"],"note":"Windy."`)
+    .replace(`"story":[`, `"story":[{"id":9,"content":{"narration":"Tom asked."}},`)
+  opened = from_file(file) else panic("an old story has to open")
+  expect opened.title == "Tides" and opened.target == 90
+  expect opened.quotes[2].labels == ["end"] and opened.quotes[2].note == "Windy."
+  expect opened.story.map(item => item.content) == [:narration("Tom asked."), :clip(2)]
+}
+
+test "an old transcript that would now be refused still opens, and can be corrected" {
+  source = "Ann: 09:50 When?\nTom: 4:30 was the first sailing."
+  expect reading.read(source) fails reading.BackwardStamp { line_number: 2, .. }
+  var opened = reopened(source, [(1, 3), (4, 6)])
+  expect heard(opened) == ["4:30 was", "first sailing."]
+  opened.revise_recording(1, recording_of("tape", source.replace("Tom:", "Tom: 10:15")))
+  expect from_file(to_file(opened)).map(heard) == some(["4:30 was", "first sailing."])
+}
+
+test "an old file whose quote is outside its transcripts is refused" {
+  expect from_file(first_version_file([stamps_after_names], [each((1, 11, 15), (2, 0, 1))])) is none
 }

@@ -7,29 +7,54 @@ const longest_name = 4
 const name_particles: List<Text> = ["al", "bin", "da", "de", "del", "der", "la", "van", "von"]
 const prepositions: List<Text> = ["About", "After", "Around", "At", "Before", "By", "Until"]
 
-pub type Token = stamp(Seconds) | speaker(Text) | word(Text)
+// The rules for what counts as a word. Saved quotes count words, so an edition never changes.
+pub type Edition = first | second
 
-// "4:30 was the first sailing" begins with a spoken time, unless `expects_stamp` says that the
-// lines of this transcript begin with bare stamps.
-pub fn of_line(line: Str, expects_stamp: Bool = false) -> List<Token> {
+pub const latest_edition = Edition.second
+
+// `from_end` counts the bytes from a word's start to its line's end, apart from spaces. So it's the
+// same however the line is read.
+pub type Token = stamp(Seconds) | speaker(Text) | word(text: Text, from_end: Int)
+
+// Where a transcript has put bare stamps so far. Anywhere else, the time in "4:30 was the first
+// sailing" is taken to be spoken.
+pub data Habits { stamp_opens_line: Bool = false, stamp_follows_name: Bool = false }
+
+pub fn of_line(line: Str, edit habits: Habits, edition: Edition) -> List<Token> {
   spaced = space_out_stamps(line)
   pieces = unicode.words(spaced)
   var tokens = List<Token>(), rest = pieces[..]
 
-  if opening_stamp(rest, expects_stamp) is some(seconds) {
+  if opening_stamp(rest, habits.stamp_opens_line) is some(seconds) {
     tokens.push(:stamp(seconds))
     rest = rest[1..]
     if rest is ["-" | "–" | ":" | "|", ..] { rest = rest[1..] }
   }
 
-  if heading(rest) is some(found) {
-    tokens.push(:speaker(unicode.upper(found.name)))
-    if found.seconds is some(seconds) { tokens.push(:stamp(seconds)) }
-    rest = rest[found.piece_count..]
-  }
+  found = heading(rest) else return tokens + speech(rest)
+  tokens.push(:speaker(unicode.upper(found.name)))
+  rest = rest[found.piece_count..]
+  seconds = found.seconds else return tokens + after_name(rest, edit habits, edition)
+  tokens.push(:stamp(seconds))
+  tokens + speech(rest)
+}
 
-  for piece in rest {
-    tokens.push(if bracketed(piece) is some(seconds) { :stamp(seconds) } else { :word(piece) })
+// Reads what comes straight after a name and its colon.
+fn after_name(pieces: [Str], edit habits: Habits, edition: Edition) -> List<Token> {
+  first = pieces.first() else return []
+  time = if habits.stamp_follows_name { clock.read(first) } else { unmistakable(first) }
+  seconds = time else return speech(pieces)
+  if edition != :first { habits.stamp_follows_name = true }
+  [Token.stamp(seconds)] + speech(pieces[1..])
+}
+
+fn speech(pieces: [Str]) -> List<Token> {
+  var tokens = List<Token>(), from_end = pieces.sum(piece => piece.size)
+  for piece in pieces {
+    tokens.push(
+      if bracketed(piece) is some(seconds) { :stamp(seconds) } else { :word(piece, from_end) }
+    )
+    from_end -= piece.size
   }
 
   tokens
@@ -72,19 +97,14 @@ fn opening_stamp(pieces: [Str], expects_stamp: Bool) -> Seconds? {
 
 data Heading { name: Text, seconds: Seconds?, piece_count: Int }
 
-// Reads "Ann Lee:", "Ann Lee: 00:12", "Ann Lee (00:12):", or a whole line such as "Ann Lee  0:12".
+// Reads "Ann Lee:", "Ann Lee (00:12):", or a whole line such as "Ann Lee  0:12".
 fn heading(pieces: [Str]) -> Heading? {
   for count in 1..=min(pieces.size, longest_name) {
     piece = pieces[count - 1]
     if not is_name_part(piece.trim_suffix(":"), is_first: count == 1) { return none }
     (name, after) = (pieces[..count].join(" "), pieces[count..])
     if piece.ends_with(":") {
-      seconds = unmistakable(after.first() else "")
-      return Heading {
-        name: name.trim_suffix(":"),
-        seconds,
-        piece_count: if seconds is none { count } else { count + 1 },
-      }
+      return Heading { name: name.trim_suffix(":"), seconds: none, piece_count: count }
     }
 
     if after is [stamp, ":", ..] and bracketed(stamp) is some(seconds) {

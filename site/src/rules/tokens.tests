@@ -1,9 +1,10 @@
 fn shown(line: Str, expects_stamp: Bool = false) -> Text {
-  of_line(line, expects_stamp)
+  var habits = Habits { stamp_opens_line: expects_stamp }
+  of_line(line, edit habits, latest_edition)
     .map(token => match token {
       :stamp(seconds) => "@{seconds}"
       :speaker(name) => "<{name}>"
-      :word(text) => text
+      :word(text, _) => text
     })
     .join(" ")
 }
@@ -43,4 +44,7 @@ test "spoken times and colons stay as words" {
   expect shown("14:30 and then", expects_stamp: true) == "@870 and then"
 }
 
-test "any line can be read" (line: Text) { _ = of_line(line) }
+test "any line can be read" (line: Text, so_far: Habits, edition: Edition) {
+  var habits = so_far
+  _ = of_line(line, edit habits, edition)
+}
