@@ -30,3 +30,44 @@ test "a clip starts at the stamp after its speaker's name, even past ten minutes
   expect script_for(stamps_after_names, ["Was it far?"])
     == ["1. [0:00] TAPE (~0:01) tape 1, 25:00 to ~25:01", "TOM: Was it far?"]
 }
+
+test "a clip ends with its range, and the silence after it counts at a join" {
+  source = "[00:00.000 --> 00:04.000] We lost the boat.\n[00:44.000 --> 00:47.000] We swam home."
+  clips = ["We lost the boat.", "We swam home."]
+  expect script_for(source, clips) == [
+    "1. [0:00] TAPE (0:04) tape 1, 0:00 to 0:04",
+    "SPEAKER: We lost the boat.",
+    "2. [0:04] TAPE (0:03) tape 1, 0:44 to 0:47",
+    "SPEAKER: We swam home.",
+    "  ! Distant remarks joined. This sounds continuous with clip 1, but skips 0:40 of tape (0 words).",
+  ]
+  expect rundown.running_time(rundown.of(story_from([source], clips))).text() == "0:07"
+  expect script_for(source, ["We lost"])[0] == "1. [0:00] TAPE (~0:02) tape 1, 0:00 to ~0:02"
+}
+
+test "a range may have a line to itself" {
+  source = """
+    00:00:03:12 - 00:00:07:02
+    Ann: We lost the boat.
+
+    00:00:15:00 - 00:00:18:10
+    Ann: We swam home.
+    """
+  expect story_from([source], []).recordings[1].size() == 7
+  expect script_for(source, ["We lost the boat.", "We swam home."]) == [
+    "1. [0:00] TAPE (0:04) tape 1, 0:03 to 0:07",
+    "ANN: We lost the boat.",
+    "2. [0:04] TAPE (0:03) tape 1, 0:15 to 0:18",
+    "ANN: We swam home.",
+  ]
+}
+
+test "a range gives way to one that begins before it ends" {
+  source = "[0:00 - 0:05] Ann: We lost the boat.\n[0:04 - 0:08] Tom: And then?"
+  expect script_for(source, ["We lost the boat.", "And then?"]) == [
+    "1. [0:00] TAPE (0:04) tape 1, 0:00 to 0:04",
+    "ANN: We lost the boat.",
+    "2. [0:04] TAPE (0:04) tape 1, 0:04 to 0:08",
+    "TOM: And then?",
+  ]
+}

@@ -19,6 +19,16 @@ test "a pasted transcript is described, and refused until its stamps are in orde
   expect tab.texts(css(".word")) == ["Hi.", "Oh,", "hi."]
 }
 
+test "a range that ends before it starts is refused, with its line" {
+  tab = open_project(Project())
+  tab.click("Add a transcript")
+  tab.type(css(".source"), "[0:10 - 0:05] Ann: Hello.")
+  expect tab.is_disabled("Save")
+  expect tab.has_text(role(:alert), "On line 1, the time goes back from 0:10 to 0:05.")
+  tab.type(css(".source"), "[0:10 - 0:15] Ann: Hello.")
+  expect tab.texts(css(".outcome")) == ["1 word, spoken by ANN. 2 stamps, from 0:10 to 0:15."]
+}
+
 test "a file fills the form, and Escape asks before losing it" {
   tab = open_story([])
   tab.add_file("harbor.wav.txt", "text/plain", "Al: Hello.".bytes)
