@@ -141,3 +141,62 @@ test "wherever an interview puts its stamps, they're read to its end" (
   expect read(source).words.map(word => (word.speaker, word.text)) == said
   expect stamps_in(source) == stamped
 }
+
+table Link    | text: Str {
+  hyphen      | "-"
+  two_hyphens | "--"
+  en_dash     | "–"
+  em_dash     | "—"
+  arrow       | "->"
+  long_arrow  | "-->"
+  arrow_sign  | "→"
+}
+
+type RangeLayout = before_name | after_name | in_heading | touching | own_line
+type Pause = Int where 0 <= it <= 400
+
+// It begins `delay` after the middle of the one before, and so may overlap that one's end.
+data Passage {
+  layout: RangeLayout,
+  link: Link,
+  is_spaced: Bool,
+  delay: Pause,
+  first_half: Pause,
+  second_half: Pause,
+  has_middle_stamp: Bool,
+}
+
+type Passages = List<Passage> where it.size <= 12
+
+fn Passage.heading(self, start: Str, end: Str) -> Text {
+  range = if @is_spaced { "{start} {@link.text} {end}" } else { "{start}{@link.text}{end}" }
+  match @layout {
+    :before_name => "\n[{range}] Ann: "
+    :after_name => "\nAnn: [{range}] "
+    :in_heading => "\nAnn ({range}): "
+    :touching => "[{range}]"
+    :own_line if @link is :arrow | :long_arrow | :arrow_sign => "\n({range})\n"
+    :own_line => "\n{range}\n"
+  }
+}
+
+test "however a range is written, its words play within it" (passages: Passages, timing: Timing) {
+  var source = "", ranges = List<(Int, Int)>(), middle = 0
+  for passage in passages {
+    start = middle + passage.delay
+    middle = start + passage.first_half
+    end = middle + passage.second_half
+    stamp = if passage.has_middle_stamp { "[{written(middle, timing)}]" } else { "" }
+    source.add(passage.heading(written(start, timing), written(end, timing)))
+    source.add("we {stamp}\n\nswam.")
+    ranges.push((start, end))
+  }
+
+  tape = read(source)
+  expect text_of(tape.words) == passages.map(_ => "we swam.").join(" ")
+  for index, (start, end) in ranges {
+    next_start = ranges.get(index + 1).map(next => next.0) else end
+    expect tape.stamps.time_at(2 * index, :start).text() == clock.write(start)
+    expect tape.stamps.time_at(2 * index + 2, :end).text() == clock.write(min(end, next_start))
+  }
+}

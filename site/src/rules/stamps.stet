@@ -50,6 +50,13 @@ pub fn Stamps.time_at(self, position: Size, edge: Edge) -> Time {
 
   claim result.seconds >= 0
 
+  // No clip takes in a silence beside it, such as the one from a range's end to the next start.
+  claim every stamp in @all {
+    if stamp.position == position {
+      if edge == :start { stamp.seconds <= result.seconds } else { result.seconds <= stamp.seconds }
+    }
+  }
+
   (before, after) = (@at_or_before(position), @at_or_after(position))
   nearest = if edge == :start { before } else { after }
   if nearest is some(stamp) and stamp.position == position {
