@@ -57,6 +57,10 @@ These are only tested:
   `09:50` or `1:09:50`. From then on, every time in that place is one. That's a guess. If the stamps
   begin at `Ann: 10:15`, they're taken for speech. And once they've begun, `Ann: 4:30 was early` has
   a stamp, and is refused if that runs backward. A stamp in brackets after the name mends either.
+- A range is two times in brackets with a dash or an arrow between them, as in `[0:07 --> 0:12]`, or
+  alone on a line with a dash. It covers the words after it, until the next range, a stamp later than
+  its end, or the end of the text. Its end is a stamp after those words, unless the next range has
+  begun by then. One that ends at an earlier second than it starts is refused, with its line.
 - Two clips are joined unless narration with words in it, three seconds of sound or another clip
   comes between them. They're distant if the join skips 30 seconds or 75 words. A shorter cut gets a
   note, or a warning if someone else spoke in it. Warnings can't be dismissed, and go in the script.

@@ -36,6 +36,7 @@ fn scan(source: Str, edition: Edition) -> Reader {
     reader.add_prose(lines)
   }
 
+  reader.end_range()
   reader
 }
 
@@ -46,6 +47,8 @@ type Reader {
   // Where each word is written, as its line and its offset from that line's end.
   origins: List<(Int, Int)> = [],
   stamps: Stamps = Stamps(),
+  // The end of the range that covers the words being read.
+  range_end: Seconds? = none,
   speaker: Text = unnamed_speaker,
   is_new_paragraph: Bool = true,
   line_number: Int = 0,
@@ -56,10 +59,7 @@ fn Reader.add_prose(edit self, lines: [Str]) {
     @line_number = index + 1
     if line.is_blank() { @is_new_paragraph = true }
     found = tokens.of_line(line, edit @habits, @edition)
-    if found is [:stamp(_), :word(_, _), ..] and line.trim()[0].is_digit() {
-      @habits.stamp_opens_line = true
-    }
-
+    if tokens.opens_with_bare_stamp(line, found) { @habits.stamp_opens_line = true }
     for token in found { @add(token) }
   }
 }
@@ -92,12 +92,33 @@ fn Reader.add_cue_text(edit self, line: Str) {
 fn Reader.add(edit self, token: tokens.Token) {
   match token {
     :stamp(seconds) => @add_stamp(seconds)
+    :range(start, end) => @begin_range(start, end)
     :speaker(name) => @speaker = name
     :word(text, from_end) => @add_word(text, from_end)
   }
 }
 
+fn Reader.begin_range(edit self, start: Seconds, end: Seconds) {
+  if end < start {
+    fail BackwardStamp { line_number: @line_number, seconds: end, previous: start }
+  }
+
+  @add_stamp(start)
+
+  // A range that's still open overlaps this one, so its end is dropped.
+  @range_end = end
+}
+
+fn Reader.end_range(edit self) {
+  if @range_end.take() is some(end) { @push_stamp(end) }
+}
+
 fn Reader.add_stamp(edit self, seconds: Seconds) {
+  if @range_end is some(end) and end < seconds { @end_range() }
+  @push_stamp(seconds)
+}
+
+fn Reader.push_stamp(edit self, seconds: Seconds) {
   if @stamps.add(Stamp { position: @words.size, seconds }) { return }
   last = @stamps.all.last() else panic("a first stamp is never out of order")
   fail BackwardStamp { line_number: @line_number, seconds, previous: last.seconds }

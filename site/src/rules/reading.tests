@@ -40,6 +40,26 @@ test "until then a time after a name is spoken, whatever stamps came before" {
   expect stamps_in(source) == [(0, 10)]
 }
 
+test "a range goes on through the stamps within it, and ends before a later one" {
+  expect stamps_in("[0:00 - 0:10] a [0:04] b [0:10] c\nTom: 00:30 d")
+    == [(0, 0), (1, 4), (2, 10), (3, 10), (3, 30)]
+  expect stamps_in("[0:00 - 0:10] a [0:10 - 0:30] b [0:12 - 0:15] c")
+    == [(0, 0), (1, 10), (2, 12), (3, 15)]
+  expect stamps_in("0:01 --> 0:09\n[0:02 - 0:04] a [0:06] b")
+    == [(0, 1), (0, 2), (1, 4), (1, 6), (2, 9)]
+}
+
+test "a backward range is refused at its own line, whatever follows it" {
+  source =
+    "Hi.\n{each("[0:10 --> 0:05]", "0:10 - 0:05")}\nSo.\n{each("", "[0:20]", "[0:10 - 0:20]")}"
+  expect read(source) fails BackwardStamp { line_number: 2, seconds: 5, previous: 10 }
+}
+
+test "a range on its own line lets later lines open with a stamp, as its start alone would" {
+  expect text_of(read("09:40 - 09:50\nso we\n10:05 went home").words) == "so we went home"
+  expect text_of(read("1:00 - 1:10\n4:30 was early.").words) == "4:30 was early."
+}
+
 test "subtitles give a stamp for each cue, and one for each silence" {
   srt = "1\n00:00:01,000 --> 00:00:04,000\nAnn: We <i>left</i>\n\n2\n00:00:03,000 --> 00:00:06,000\nat dawn.\n\n3\n00:00:20,000 --> 00:00:21,000\n1984\n"
   expect text_of(read(srt).words) == "We left at dawn. 1984"

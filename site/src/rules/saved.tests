@@ -35,6 +35,16 @@ test "an old quote keeps its spoken words, and loses the stamps that passed for 
   expect opened.recordings[1].transcript == reading.read(stamps_after_names)
 }
 
+test "an old quote stays on its words when a range's times stop being words" {
+  source = "00:03 - 00:07\nWe lost.\n[0:15 – 0:18] Ann: We swam.[0:20→0:22]Far."
+  expect heard(reopened(source, [(0, 3), (3, 7), (7, 8), (8, 9)]))
+    == ["We lost.", "We", "swam. Far."]
+}
+
+test "an old story with a backward range still opens" {
+  expect heard(reopened("[0:10 - 0:05] Ann: Oh, hello.", [(1, 2)])) == ["hello."]
+}
+
 test "an old story keeps all that was written about it" {
   file = first_version_file([stamps_after_names], [(1, 11, 14)])
     .replace(`"title":""`, `"title":"Tides","target":90`)

@@ -6,6 +6,9 @@ import ./sentences
 const longest_name = 4
 const name_particles: List<Text> = ["al", "bin", "da", "de", "del", "der", "la", "van", "von"]
 const prepositions: List<Text> = ["About", "After", "Around", "At", "Before", "By", "Until"]
+const dashes: List<Text> = ["-", "--", "–", "—"]
+const dashes_and_arrows: List<Text> = dashes + ["->", "-->", "→"]
+const first_edition_links: List<Text> = ["-", "-->"]
 
 // The rules for what counts as a word. Saved quotes count words, so an edition never changes.
 pub type Edition = first | second
@@ -14,46 +17,62 @@ pub const latest_edition = Edition.second
 
 // `from_end` counts the bytes from a word's start to its line's end, apart from spaces. So it's the
 // same however the line is read.
-pub type Token = stamp(Seconds) | speaker(Text) | word(text: Text, from_end: Int)
+pub type Token =
+  | stamp(Seconds)
+  | range(start: Seconds, end: Seconds)
+  | speaker(Text)
+  | word(text: Text, from_end: Int)
 
 // Where a transcript has put bare stamps so far. Anywhere else, the time in "4:30 was the first
 // sailing" is taken to be spoken.
 pub data Habits { stamp_opens_line: Bool = false, stamp_follows_name: Bool = false }
 
 pub fn of_line(line: Str, edit habits: Habits, edition: Edition) -> List<Token> {
-  spaced = space_out_stamps(line)
+  spaced = space_out_stamps(line, edition)
   pieces = unicode.words(spaced)
-  var tokens = List<Token>(), rest = pieces[..]
+  if edition != :first
+      and pieces.size <= 3
+      and two_times(pieces.join(" "), dashes) is some((start, end)) {
+    return [:range(start, end)]
+  }
 
-  if opening_stamp(rest, habits.stamp_opens_line) is some(seconds) {
-    tokens.push(:stamp(seconds))
+  var tokens = List<Token>(), rest = pieces[..]
+  if opening_stamp(rest, habits.stamp_opens_line, edition) is some(stamp) {
+    tokens.push(stamp)
     rest = rest[1..]
     if rest is ["-" | "–" | ":" | "|", ..] { rest = rest[1..] }
   }
 
-  found = heading(rest) else return tokens + speech(rest)
+  found = heading(rest, edition) else return tokens + speech(rest, edition)
   tokens.push(:speaker(unicode.upper(found.name)))
   rest = rest[found.piece_count..]
-  seconds = found.seconds else return tokens + after_name(rest, edit habits, edition)
-  tokens.push(:stamp(seconds))
-  tokens + speech(rest)
+  stamp = found.stamp else return tokens + after_name(rest, edit habits, edition)
+  tokens.push(stamp)
+  tokens + speech(rest, edition)
+}
+
+// Whether a line that was read as `found` shows that the transcript's lines open with bare stamps.
+pub fn opens_with_bare_stamp(line: Str, found: [Token]) -> Bool {
+  match found {
+    [:stamp(_), :word(_, _), ..] => line.trim()[0].is_digit()
+    [:range(_, _)] => unmistakable(unicode.words(line)[0]) is not none
+    else => false
+  }
 }
 
 // Reads what comes straight after a name and its colon.
 fn after_name(pieces: [Str], edit habits: Habits, edition: Edition) -> List<Token> {
   first = pieces.first() else return []
   time = if habits.stamp_follows_name { clock.read(first) } else { unmistakable(first) }
-  seconds = time else return speech(pieces)
+  seconds = time else return speech(pieces, edition)
   if edition != :first { habits.stamp_follows_name = true }
-  [Token.stamp(seconds)] + speech(pieces[1..])
+  [Token.stamp(seconds)] + speech(pieces[1..], edition)
 }
 
-fn speech(pieces: [Str]) -> List<Token> {
+fn speech(pieces: [Str], edition: Edition) -> List<Token> {
   var tokens = List<Token>(), from_end = pieces.sum(piece => piece.size)
   for piece in pieces {
-    tokens.push(
-      if bracketed(piece) is some(seconds) { :stamp(seconds) } else { :word(piece, from_end) }
-    )
+    tokens.push(bracketed(piece, edition) else :word(piece, from_end))
     from_end -= piece.size
   }
 
@@ -61,11 +80,13 @@ fn speech(pieces: [Str]) -> List<Token> {
 }
 
 // A stamp may touch its neighbors, as in "home.[03:10]Then".
-fn space_out_stamps(line: Str) -> Text {
+fn space_out_stamps(line: Str, edition: Edition) -> Text {
   var spaced = "", copied = 0, opened = 0
   for at, byte in line.bytes {
     if byte is '[' | '(' { opened = at }
-    if byte is ']' | ')' and opened >= copied and bracketed(line[opened..at + 1]) is not none {
+    if byte is ']' | ')'
+        and opened >= copied
+        and bracketed(line[opened..at + 1], edition) is not none {
       spaced.add("{line[copied..opened]} {line[opened..at + 1].replace(" ", "")} ")
       copied = at + 1
     }
@@ -74,13 +95,29 @@ fn space_out_stamps(line: Str) -> Text {
   spaced + line[copied..]
 }
 
-// Of a range, such as [00:07 --> 00:12], only the start is kept.
-fn bracketed(piece: Str) -> Seconds? {
+// Reads a stamp such as [00:07], or a range such as [00:07 --> 00:12].
+fn bracketed(piece: Str, edition: Edition) -> Token? {
   inside =
-    piece.strip_prefix("[")?.strip_suffix("]") else piece.strip_prefix("(")?.strip_suffix(")")
-  (start, end) = (try inside).cut('-')
-  if end is some(rest) { _ = try clock.read(rest.trim_prefix("->").trim()) }
-  clock.read(start.trim())
+    try (piece.strip_prefix("[")?.strip_suffix("]") else piece.strip_prefix("(")?.strip_suffix(")"))
+  if clock.read(inside.trim()) is some(seconds) { return :stamp(seconds) }
+  if edition == :first {
+    return :stamp((try two_times(inside, first_edition_links)).0)
+  }
+
+  (start, end) = try two_times(inside, dashes_and_arrows)
+  :range(start, end)
+}
+
+fn two_times(text: Str, links: [Text]) -> (Seconds, Seconds)? {
+  for link in links {
+    if text.cut_text(link) is (before, some(after))
+        and clock.read(before.trim()) is some(start)
+        and clock.read(after.trim()) is some(end) {
+      return (start, end)
+    }
+  }
+
+  none
 }
 
 // Nobody says 04:30 or 1:04:30 aloud, so those are stamps even without brackets.
@@ -88,33 +125,37 @@ fn unmistakable(piece: Str) -> Seconds? {
   if piece.starts_with("0") or piece.count(":") > 1 { clock.read(piece) } else { none }
 }
 
-fn opening_stamp(pieces: [Str], expects_stamp: Bool) -> Seconds? {
+fn opening_stamp(pieces: [Str], expects_stamp: Bool, edition: Edition) -> Token? {
   first = try pieces.first()
-  if (bracketed(first) else unmistakable(first)) is some(seconds) { return seconds }
-  seconds = try clock.read(first)
-  if expects_stamp or pieces.size == 1 or heading(pieces[1..]) is not none { seconds } else { none }
+  seconds = clock.read(first) else return bracketed(first, edition)
+  is_stamp = expects_stamp
+    or unmistakable(first) is not none
+    or pieces.size == 1
+    or heading(pieces[1..], edition) is not none
+  if is_stamp { :stamp(seconds) } else { none }
 }
 
-data Heading { name: Text, seconds: Seconds?, piece_count: Int }
+data Heading { name: Text, stamp: Token?, piece_count: Int }
 
 // Reads "Ann Lee:", "Ann Lee (00:12):", or a whole line such as "Ann Lee  0:12".
-fn heading(pieces: [Str]) -> Heading? {
+fn heading(pieces: [Str], edition: Edition) -> Heading? {
   for count in 1..=min(pieces.size, longest_name) {
     piece = pieces[count - 1]
     if not is_name_part(piece.trim_suffix(":"), is_first: count == 1) { return none }
     (name, after) = (pieces[..count].join(" "), pieces[count..])
     if piece.ends_with(":") {
-      return Heading { name: name.trim_suffix(":"), seconds: none, piece_count: count }
+      return Heading { name: name.trim_suffix(":"), stamp: none, piece_count: count }
     }
 
-    if after is [stamp, ":", ..] and bracketed(stamp) is some(seconds) {
-      return Heading { name, seconds, piece_count: count + 2 }
+    if after is [time, ":", ..] and bracketed(time, edition) is some(stamp) {
+      return Heading { name, stamp, piece_count: count + 2 }
     }
 
-    if after is [stamp]
-        and (clock.read(stamp) else bracketed(stamp)) is some(seconds)
+    if after is [time]
+        and (clock.read(time).map(seconds => Token.stamp(seconds)) else bracketed(time, edition))
+          is some(stamp)
         and not prepositions.has(piece) {
-      return Heading { name, seconds, piece_count: count + 1 }
+      return Heading { name, stamp, piece_count: count + 1 }
     }
   }
 

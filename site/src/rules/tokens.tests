@@ -3,6 +3,7 @@ fn shown(line: Str, expects_stamp: Bool = false) -> Text {
   of_line(line, edit habits, latest_edition)
     .map(token => match token {
       :stamp(seconds) => "@{seconds}"
+      :range(start, end) => "@{start}-{end}"
       :speaker(name) => "<{name}>"
       :word(text, _) => text
     })
@@ -26,9 +27,10 @@ test "a bracketed stamp counts anywhere" {
   expect shown("Café.[3:10]Then (3:15) we [laughs] left") == "Café. @190 Then @195 we [laughs] left"
 }
 
-test "a range is stamped at its start" {
-  expect shown(each("[00:07.000 --> 00:12.000]  Hi.", "(0:07 - 0:12) Hi.", "[ 0:07 ] Hi."))
-    == "@7 Hi."
+test "a range has a start and an end" {
+  expect shown(each("[00:07.000 --> 00:12.000]  Hi.", "(0:07 - 0:12) Hi.")) == "@7-12 Hi."
+  expect shown(each("0:07 - 0:12", " 00:07–00:12 ", "\u{feff}00:07\u{a0}-\t00:12")) == "@7-12"
+  expect shown("[ 0:07 ] Hi.") == "@7 Hi."
   expect shown("[0:07 - laughter]") == "[0:07 - laughter]"
 }
 
@@ -37,6 +39,8 @@ test "spoken times and colons stay as words" {
     "We left at 4:30",
     "4:30 was the first sailing.",
     "At 4:30",
+    "4:30 - 5:00 was the rush.",
+    "It ran 4:30 - 5:00",
     "She said: no.",
     "Yes. Tom: him.",
   )
