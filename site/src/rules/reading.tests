@@ -75,6 +75,12 @@ test "in subtitles, bare stamps go on after names, but not at the start of a lin
   expect text_of(read("09:00 --> 11:00\n09:50 so\n10:05 it was").words) == "so 10:05 it was"
 }
 
+test "labels aren't names if only half of the cues have one" {
+  cues = ["Ann: We asked her, and", "she said: no.", "So we left", "at dawn."]
+  tape = read(cues.map(cue => "00:01.000 --> 00:01.000\n{cue}").join("\n\n"))
+  expect tape.words.size == 12 and speakers(tape.words) == ["ANN"]
+}
+
 test "whole sentences stop at an aside and at another speaker" {
   tape = read("Ann: Yes. [laughs] Mrs. Bain was—\nTom: Was what?")
   expect tape.whole_sentences(Span { start: 3, end: 4 }) == Span { start: 2, end: 5 }

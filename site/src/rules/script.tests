@@ -1,4 +1,4 @@
-import ./fixtures { stamps_after_names, story_from, story_of }
+import ./fixtures { recorded_call, stamps_after_names, story_from, story_of }
 
 test "the script has each part, its times and its warnings" {
   rows = rundown.of(story_of(["I loved it anyway. And now?", ">She began at ten.", "It was"]))
@@ -70,4 +70,9 @@ test "a range gives way to one that begins before it ends" {
     "2. [0:04] TAPE (0:04) tape 1, 0:04 to 0:08",
     "TOM: And then?",
   ]
+}
+
+test "a cue's words belong to whoever its label names" {
+  expect script_for(recorded_call, ["I sank it."])
+    == ["1. [0:00] TAPE (0:02) tape 1, 0:06 to 0:08", "TOM BAKER: I sank it."]
 }

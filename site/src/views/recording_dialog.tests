@@ -1,6 +1,6 @@
 import test_tabs { css, role }
 import ../helpers { clips_in, notices_in, open_project, open_story, selected, word }
-import ../rules/fixtures { kitchen }
+import ../rules/fixtures { kitchen, recorded_call }
 import ../rules/project { Project }
 
 with test_tabs
@@ -27,6 +27,14 @@ test "a range that ends before it starts is refused, with its line" {
   expect tab.has_text(role(:alert), "On line 1, the time goes back from 0:10 to 0:05.")
   tab.type(css(".source"), "[0:10 - 0:15] Ann: Hello.")
   expect tab.texts(css(".outcome")) == ["1 word, spoken by ANN. 2 stamps, from 0:10 to 0:15."]
+}
+
+test "the form lists everyone on a recorded call" {
+  tab = open_project(Project())
+  tab.click("Add a transcript")
+  tab.type(css(".source"), recorded_call)
+  expect tab.texts(css(".outcome"))
+    == ["10 words, spoken by ANN LEE, TOM BAKER, JO PARK (SHE/HER). 4 stamps, from 0:03 to 0:11."]
 }
 
 test "a file fills the form, and Escape asks before losing it" {
