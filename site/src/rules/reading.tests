@@ -226,3 +226,40 @@ test "however a range is written, its words play within it" (passages: Passages,
     expect tape.stamps.time_at(2 * index + 2, :end).text() == clock.write(min(end, next_start))
   }
 }
+
+// A plain name is one that's recognized in any transcript.
+table Caller | label: Str                   | speaker: Str                 | is_plain: Bool {
+  plain      | "Ann Lee"                    | "ANN LEE"                    | true
+  lower_case | "tom baker"                  | "TOM BAKER"                  | false
+  pronouns   | "Jo Park (she/her)"          | "JO PARK (SHE/HER)"          | false
+  phone      | "+1 555-0100"                | "+1 555-0100"                | false
+  address    | "éva@radio.example"          | "ÉVA@RADIO.EXAMPLE"          | false
+  long       | "Lee, Al | Desk 3:B Of Five" | "LEE, AL | DESK 3:B OF FIVE" | false
+}
+
+data Cue { caller: Caller?, is_italic: Bool }
+type Cues = List<Cue> where it.size <= 12
+
+test "in subtitles, each word goes to the person who said it" (cues: Cues) {
+  labeled = cues.count(cue => cue.caller is not none)
+  are_names = labeled >= 2 and labeled > cues.size - labeled
+  var source = "", said = List<(Text, Text)>(), name = "SPEAKER"
+  for index, cue in cues {
+    var line = "by 4:30"
+    if cue.caller is some(caller) {
+      line = "{caller.label}: {line}"
+      if are_names or caller.is_plain {
+        name = caller.speaker
+      } else {
+        for word in "{caller.label}:".words() { said.push((name, word)) }
+      }
+    }
+
+    if cue.is_italic { line = "<i>{line}</i>" }
+    source.add("take: {index}\r\n{clock.write(index)} --> {clock.write(index + 1)}\r\n")
+    source.add("{line}\r\nshe said: no.\r\n\r\n")
+    for word in ["by", "4:30", "she", "said:", "no."] { said.push((name, word)) }
+  }
+
+  expect read(source).words.map(word => (word.speaker, word.text)) == said
+}
