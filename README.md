@@ -28,7 +28,8 @@ The browser keeps one story. **File** saves it to a file, and opens one again.
 These are proved for every transcript that has been read, and every story:
 
 - **Times.** A clip's start or end is an estimate unless it's a stamp at that very place. It's never
-  before an earlier stamp or after a later one. An estimate is written with a `~`.
+  before an earlier stamp or after a later one, and a clip leaves out the silence between two stamps
+  at its edge. An estimate is written with a `~`.
 - **Reversals.** If a speaker's next clip goes back to something earlier in the same recording, it's
   flagged, even across narration or other voices. So is one that goes back to a recording with an
   earlier date.
@@ -41,10 +42,12 @@ These are proved for every transcript that has been read, and every story:
 These are only tested:
 
 - Reading a transcript into words, speakers, stamps and sentences, which the proofs all start from.
+  That includes making a stamp of a range's end.
 - Which joins count as distant, cuts in midsentence, and that a clean edit gets no warning.
 - The estimates' arithmetic, that a clip doesn't end before it starts, and the running time.
 - That quotes follow their words when a transcript is corrected. That they land on words that exist
   is checked on every correction.
+- That a story saved under the earlier rules for reading opens with its quotes on the same words.
 - The gestures that select, all that's drawn or exported, saving and Undo.
 
 ## Where the brief was silent
@@ -68,7 +71,11 @@ These are only tested:
   every later clip.
 - A speaker is known by name, apart from capitals. "Ann Lee" and "Lee" are two people, and "Speaker
   1" is the same person in every recording. The form lists the names that it found.
-- Recordings have no order unless they have different dates. One speaker joined across two
+- A cue's label is the text on its first line before the first colon that's followed by a space,
+  apart from tags and stamps. If more than half of the cues have one, and at least two do, each label
+  is a name, however it's spelled. That's a guess. There, a cue that begins `she said: no` gets a
+  speaker SHE SAID. Anywhere else a name is up to four capitalized words, so `tom baker:` is speech.
+ unless they have different dates. One speaker joined across two
   recordings is flagged either way.
 - Sentences go by punctuation, with English abbreviations. The end of a turn ends one, unless it has
   a comma, a semicolon or a dash. Words are what's between spaces.

@@ -66,27 +66,39 @@ fn Reader.add_prose(edit self, lines: [Str]) {
 
 // Whatever is outside a cue, such as its number or the file's header, wasn't spoken.
 fn Reader.add_subtitles(edit self, lines: [Str]) {
-  var cue_end: Seconds? = none, is_in_cue = false
+  are_labels_names = are_cues_labeled(lines, @edition)
+  var cue_end: Seconds? = none, is_in_cue = false, first_line = 0
   for index, line in lines {
     @line_number = index + 1
     if cue_times(line) is some((start, end)) {
       // The end of a cue only matters if a silence follows it.
       if cue_end is some(seconds) and seconds < start { @add_stamp(seconds) }
       @add_stamp(start)
-      (cue_end, is_in_cue) = (end, true)
+      (cue_end, is_in_cue, first_line) = (end, true, index + 1)
     } else if line.is_blank() {
       is_in_cue = false
     } else if is_in_cue {
-      @add_cue_text(line.trim())
+      @add_cue_text(line, is_label_a_name: are_labels_names and index == first_line)
     }
   }
 
   if cue_end is some(seconds) { @add_stamp(seconds) }
 }
 
-fn Reader.add_cue_text(edit self, line: Str) {
-  if line.strip_prefix("<v ") is some(rest) { @speaker = unicode.upper(rest.cut('>').0.trim()) }
-  for token in tokens.of_line(without_tags(line), edit @habits, @edition) { @add(token) }
+fn Reader.add_cue_text(edit self, line: Str, is_label_a_name: Bool) {
+  if line.trim().strip_prefix("<v ") is some(rest) {
+    @speaker = unicode.upper(rest.cut('>').0.trim())
+  }
+
+  text = without_tags(line)
+  labeled = if is_label_a_name {
+    tokens.of_labeled_line(text, edit @habits, @edition)
+  } else {
+    none
+  }
+
+  found = labeled else tokens.of_line(text, edit @habits, @edition)
+  for token in found { @add(token) }
 }
 
 fn Reader.add(edit self, token: tokens.Token) {
@@ -146,6 +158,20 @@ fn Reader.add_word(edit self, text: Str, from_end: Int) {
 fn cue_times(line: Str) -> (Seconds, Seconds)? {
   [start, "-->", end, ..] = line.words().list() else return none
   (try clock.read(start), try clock.read(end))
+}
+
+// A few labels could be speech, as in "she said: no". If most cues have one, they're names.
+fn are_cues_labeled(lines: [Str], edition: Edition) -> Bool {
+  var cues = 0, labeled = 0
+  for index, line in lines {
+    if cue_times(line) is none { continue }
+    cues += 1
+    if lines.get(index + 1) is some(first) and tokens.has_label(without_tags(first), edition) {
+      labeled += 1
+    }
+  }
+
+  labeled >= 2 and 2 * labeled > cues
 }
 
 fn without_tags(line: Str) -> Text {

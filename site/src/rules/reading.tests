@@ -81,6 +81,22 @@ test "labels aren't names if only half of the cues have one" {
   expect tape.words.size == 12 and speakers(tape.words) == ["ANN"]
 }
 
+test "a label is a name without its stamps, and ends at the first colon and space" {
+  cues = [
+    "[0:01] tom  baker: Ann: go.",
+    "al (0:02): 4:30 - 5:00",
+    ": so",
+    "jo: 09:50 Hi.",
+    "bo: 10:15",
+    "cy: \nBye.",
+  ]
+  times = ["0:00", "0:02", "0:03", "0:04", "10:00", "11:00", "12:00"]
+  source = List.filled_by(6, at => "{times[at]} --> {times[at + 1]}\n{cues[at]}").join("\n\n")
+  expect transcript.turns(read(source).words).map(turn => "<{turn.speaker}> {turn.text}")
+    == ["<TOM BAKER> Ann: go.", "<AL> 4:30 - 5:00: so", "<JO> Hi.", "<CY> Bye."]
+  expect stamps_in(source).map(stamp => stamp.1) == [0, 1, 2, 2, 3, 4, 590, 600, 615, 660, 720]
+}
+
 test "whole sentences stop at an aside and at another speaker" {
   tape = read("Ann: Yes. [laughs] Mrs. Bain was—\nTom: Was what?")
   expect tape.whole_sentences(Span { start: 3, end: 4 }) == Span { start: 2, end: 5 }

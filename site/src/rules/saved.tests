@@ -41,6 +41,30 @@ test "an old quote stays on its words when a range's times stop being words" {
     == ["We lost.", "We", "swam. Far."]
 }
 
+type FewWords = Int where 1 <= it <= 3
+data OldCue { name_size: FewWords, speech_size: FewWords }
+type OldCues = List<OldCue> where 2 <= it.size <= 4
+
+test "every old quote stays on its very words, though names and speech look alike" (cues: OldCues) {
+  var source = "", is_spoken = List<Bool>()
+  for cue in cues {
+    (name, speech) = (List.filled(cue.name_size, "jo"), List.filled(cue.speech_size, "jo"))
+    source.add("0:01 --> 0:01\n{name.join(" ")}: {speech.join(" ")}\n\n")
+    is_spoken += name.map(_ => false) + speech.map(_ => true)
+  }
+
+  var before = List<(Int, Int)>(), after = List<Span>()
+  for to in 1..=is_spoken.size {
+    for from in max(to - 5, 0)..to {
+      before.push((from, to))
+      (start, end) = (is_spoken[..from].count(it => it), is_spoken[..to].count(it => it))
+      if start < end { after.push(Span { start, end }) }
+    }
+  }
+
+  expect reopened(source, before).quotes.values().map(quote => quote.span) == after
+}
+
 test "an old story with a backward range still opens" {
   expect heard(reopened("[0:10 - 0:05] Ann: Oh, hello.", [(1, 2)])) == ["hello."]
 }

@@ -51,6 +51,29 @@ pub fn of_line(line: Str, edit habits: Habits, edition: Edition) -> List<Token> 
   tokens + speech(rest, edition)
 }
 
+// Reads a line whose label, the text before its first colon and space, is a name however it's
+// spelled. A stamp there is still a stamp. Returns none if the line has no label.
+pub fn of_labeled_line(line: Str, edit habits: Habits, edition: Edition) -> List<Token>? {
+  (label, some(said)) = line.cut_text(": ") else return none
+  var tokens = List<Token>(), name_parts = List<Text>()
+  for token in of_line("{label}:", edit habits, edition) {
+    match token {
+      :speaker(text) | :word(text, _) => name_parts.push(text)
+      else => tokens.push(token)
+    }
+  }
+
+  name = name_parts.join(" ").trim_suffix(":").trim()
+  if name.is_empty() { return none }
+  tokens.push(:speaker(unicode.upper(name)))
+  tokens + after_name(unicode.words(space_out_stamps(said, edition)), edit habits, edition)
+}
+
+pub fn has_label(line: Str, edition: Edition) -> Bool {
+  var habits = Habits {}
+  edition != :first and of_labeled_line(line, edit habits, edition) is not none
+}
+
 // Whether a line that was read as `found` shows that the transcript's lines open with bare stamps.
 pub fn opens_with_bare_stamp(line: Str, found: [Token]) -> Bool {
   match found {
