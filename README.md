@@ -75,7 +75,7 @@ These are only tested:
   apart from tags and stamps. If more than half of the cues have one, and at least two do, each label
   is a name, however it's spelled. That's a guess. There, a cue that begins `she said: no` gets a
   speaker SHE SAID. Anywhere else a name is up to four capitalized words, so `tom baker:` is speech.
- unless they have different dates. One speaker joined across two
+- Recordings have no order unless they have different dates. One speaker joined across two
   recordings is flagged either way.
 - Sentences go by punctuation, with English abbreviations. The end of a turn ends one, unless it has
   a comma, a semicolon or a dash. Words are what's between spaces.
