@@ -9,6 +9,7 @@ const prepositions: List<Text> = ["About", "After", "Around", "At", "Before", "B
 const dashes: List<Text> = ["-", "--", "–", "—"]
 const dashes_and_arrows: List<Text> = dashes + ["->", "-->", "→"]
 const first_edition_links: List<Text> = ["-", "-->"]
+const times_and_spaces = ascii_set_where(c => c.is_space() or c is '0'..='9' | ':' | '.' | ',')
 
 // The rules for what counts as a word. Saved quotes count words, so an edition never changes.
 pub type Edition = first | second
@@ -51,12 +52,20 @@ pub fn of_line(line: Str, edit habits: Habits, edition: Edition) -> List<Token> 
   tokens + speech(rest, edition)
 }
 
-// Reads a line whose label, the text before its first colon and space, is a name however it's
-// spelled. A stamp there is still a stamp. Returns none if the line has no label.
+// Reads a line whose label is a name, however it's spelled. Returns none if it has no label.
 pub fn of_labeled_line(line: Str, edit habits: Habits, edition: Edition) -> List<Token>? {
+  (label, said) = try split_label(line, edition)
+  label + after_name(unicode.words(space_out_stamps(said, edition)), edit habits, edition)
+}
+
+pub fn has_label(line: Str, edition: Edition) -> Bool { split_label(line, edition) is not none }
+
+// A label is the text before a line's first colon and space. A stamp there is still a stamp.
+fn split_label(line: Str, edition: Edition) -> (List<Token>, Str)? {
+  if edition == :first { return none }
   (label, some(said)) = line.cut_text(": ") else return none
-  var tokens = List<Token>(), name_parts = List<Text>()
-  for token in of_line("{label}:", edit habits, edition) {
+  var tokens = List<Token>(), name_parts = List<Text>(), no_habits = Habits {}
+  for token in of_line("{label}:", edit no_habits, edition) {
     match token {
       :speaker(text) | :word(text, _) => name_parts.push(text)
       else => tokens.push(token)
@@ -66,12 +75,7 @@ pub fn of_labeled_line(line: Str, edit habits: Habits, edition: Edition) -> List
   name = name_parts.join(" ").trim_suffix(":").trim()
   if name.is_empty() { return none }
   tokens.push(:speaker(unicode.upper(name)))
-  tokens + after_name(unicode.words(space_out_stamps(said, edition)), edit habits, edition)
-}
-
-pub fn has_label(line: Str, edition: Edition) -> Bool {
-  var habits = Habits {}
-  edition != :first and of_labeled_line(line, edit habits, edition) is not none
+  (tokens, said)
 }
 
 // Whether a line that was read as `found` shows that the transcript's lines open with bare stamps.
@@ -132,15 +136,10 @@ fn bracketed(piece: Str, edition: Edition) -> Token? {
 }
 
 fn two_times(text: Str, links: [Text]) -> (Seconds, Seconds)? {
-  for link in links {
-    if text.cut_text(link) is (before, some(after))
-        and clock.read(before.trim()) is some(start)
-        and clock.read(after.trim()) is some(end) {
-      return (start, end)
-    }
-  }
-
-  none
+  link = text.trim_chars(times_and_spaces)
+  if not links.has(link) { return none }
+  (start, end) = text.cut_text(link)
+  (try clock.read(start.trim()), try clock.read((try end).trim()))
 }
 
 // Nobody says 04:30 or 1:04:30 aloud, so those are stamps even without brackets.
