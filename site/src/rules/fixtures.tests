@@ -35,6 +35,14 @@ pub const recorded_call = """
   Jo Park (she/her): I saw him.
   """
 
+// The page saved this while the second edition was its latest, so it's never to be written again.
+pub const second_edition_file: Str = embed "golden/second-edition.json"
+
+pub const second_edition_clips: List<Text> = [
+  "It rained, a lot.", "4:30 was early.", "Home at last.", "And then?", "Far out.", "I sank it.",
+  "she said: no.", "we sail.", "Why", "ahead.", "first sailing.",
+]
+
 pub fn recording_of(name: Str, source: Str, date: Str = "") -> Recording {
   transcript = reading.read(source) catch _ { panic("the stamps are out of order") }
   Recording { name, date: time.Date.parse(date), source, transcript }

@@ -1,4 +1,5 @@
 import ../sample/sample
+import ./parts
 import ./fixtures { first_version_file, recording_of, stamps_after_names, story_of }
 
 test "a project reads back as it was saved" {
@@ -91,4 +92,16 @@ test "an old transcript that would now be refused still opens, and can be correc
 
 test "an old file whose quote is outside its transcripts is refused" {
   expect from_file(first_version_file([stamps_after_names], [each((1, 11, 15), (2, 0, 1))])) is none
+}
+
+test "a file that was saved under the second edition opens with all that it had" {
+  opened = from_file(fixtures.second_edition_file) else panic("an old story has to open")
+  expect heard(opened) == fixtures.second_edition_clips
+  expect opened.title == "Tides" and opened.target == 90
+  expect opened.recordings[1].name == "interview.wav"
+  expect opened.recordings[1].date == time.Date.parse("2026-05-01")
+  expect opened.quotes[6].labels == ["opening"] and opened.quotes[6].note == "Windy."
+  expect opened.story[3].content == :narration("Later.")
+  expect opened.story[12].content == :sound(parts.Sound { description: "Gulls", seconds: 8 })
+  expect from_file(to_file(opened)) == opened
 }

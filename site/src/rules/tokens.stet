@@ -12,6 +12,7 @@ const first_edition_links: List<Text> = ["-", "-->"]
 const times_and_spaces = ascii_set_where(c => c.is_space() or c is '0'..='9' | ':' | '.' | ',')
 
 // The rules for what counts as a word. Saved quotes count words, so an edition never changes.
+// editions.tests holds each one to that.
 pub type Edition = first | second
 
 pub const latest_edition = Edition.second

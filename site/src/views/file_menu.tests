@@ -70,3 +70,13 @@ test "a file from version 1 keeps its clips, and again once it's saved" {
   other.type(css("input[type=file]"), "new.json")
   expect clips_in(other) == old_clips
 }
+
+test "a story that the second edition left in the browser keeps its clips" {
+  tab = open_tab("/")
+  tab.store(:unsent, "paper-edit", fixtures.second_edition_file)
+  tab.reload()
+  expect clips_in(tab) == fixtures.second_edition_clips
+  tab.type("Story title", "Bells")
+  tab.reload()
+  expect tab.value("Story title") == "Bells" and clips_in(tab) == fixtures.second_edition_clips
+}
