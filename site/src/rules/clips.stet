@@ -26,8 +26,14 @@ pub fn Recording.size(self) -> Size { @transcript.words.size }
 pub fn Recording.cut(self, quote: Quote) -> Clip {
   require quote.span.end <= @size()
   claim result.is_cut_from(self, quote)
+  claim result.start.seconds <= result.end.seconds
+
+  // The pull list says to listen between these two stamps, so the clip has to be there.
+  claim if result.stamp_before is some(seconds) { seconds <= result.start.seconds }
+  claim if result.stamp_after is some(seconds) { result.end.seconds <= seconds }
 
   (words, stamps, span) = (@transcript.words[..], @transcript.stamps, quote.span)
+  proof stamps.time_runs_forward(span.start, span.end)
   Clip {
     quote,
     recording_name: @name,
@@ -44,11 +50,21 @@ pub fn Recording.cut(self, quote: Quote) -> Clip {
 
 // The clip has exactly the selected words, and the times of the gaps on either side of them.
 pub spec fn Clip.is_cut_from(self, recording: Recording, quote: Quote) -> Bool {
+  (words, stamps) = (recording.transcript.words, recording.transcript.stamps)
+  (start, end) = (quote.span.start, quote.span.end)
   @quote == quote
+    and @recording_name == recording.name
     and @date == recording.date
-    and @words == recording.transcript.words[quote.span.start..quote.span.end]
-    and @start == recording.transcript.stamps.time_at(quote.span.start, :start)
-    and @end == recording.transcript.stamps.time_at(quote.span.end, :end)
+    and @words == words[start..end]
+    and @start == stamps.time_at(start, :start)
+    and @end == stamps.time_at(end, :end)
+    and @stamp_before == stamps.at_or_before(start)?.seconds
+    and @stamp_after == stamps.at_or_after(end)?.seconds
+    and @starts_midsentence
+      == (start > 0
+        and not words[start - 1].ends_sentence
+        and words[start - 1].turn == words[start].turn)
+    and @ends_midsentence == not words[end - 1].ends_sentence
 }
 
 pub fn Clip.text(self) -> Text { transcript.text_of(@words) }
@@ -58,6 +74,7 @@ pub fn Clip.speakers(self) -> List<Text> { transcript.speakers(@words) }
 // Times are in whole seconds, so a word or two could otherwise seem to take no time at all.
 pub fn Clip.length(self) -> Time {
   claim result.seconds >= 1
+  claim if @end.seconds > @start.seconds { result.seconds == @end.seconds - @start.seconds }
   claim if @start.is_estimate or @end.is_estimate { result.is_estimate }
 
   seconds = @end.seconds - @start.seconds

@@ -8,7 +8,8 @@ pub data Time { seconds: Int, is_estimate: Bool }
 
 // Every time that's shown or exported is written by this, so an estimate always has its mark.
 pub fn Time.text(self, with_hours: Bool = false) -> Text {
-  claim if @is_estimate { result.starts_with("~") }
+  claim result.starts_with("~") == @is_estimate
+  claim result.ends_with(write(@seconds, with_hours))
 
   if @is_estimate { "~{write(@seconds, with_hours)}" } else { write(@seconds, with_hours) }
 }

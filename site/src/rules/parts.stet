@@ -12,6 +12,12 @@ pub data Sound { description: Text = "", seconds: Seconds = 5 }
 pub type Part = clip(Clip) | narration(Text) | sound(Sound)
 
 pub fn Part.length(self) -> Time {
+  claim match self {
+    :clip(clip) => result == clip.length()
+    :narration(_) => result.is_estimate or result.seconds == 0
+    :sound(sound) => result.seconds == sound.seconds and not result.is_estimate
+  }
+
   match self {
     :clip(clip) => clip.length()
     :narration(text) => {
@@ -32,6 +38,9 @@ pub fn Part.is_heard(self) -> Bool {
 }
 
 pub fn total(times: [Time]) -> Time {
+  claim result.seconds == times.sum(time => time.seconds)
+  claim result.is_estimate == any time in times { time.is_estimate }
+
   Time {
     seconds: times.sum(time => time.seconds),
     is_estimate: times.any(time => time.is_estimate),

@@ -66,6 +66,45 @@ pub fn Stamps.time_at(self, position: Size, edge: Edge) -> Time {
   Time { seconds: estimate(position, before, after), is_estimate: true }
 }
 
+// So no clip ends before it starts.
+pub proof fn Stamps.time_runs_forward(self, from: Size, to: Size) {
+  require from < to
+  claim @time_at(from, :start).seconds <= @time_at(to, :end).seconds
+
+  // Any stamp on the way parts the two times. With none, both come from the same pair of stamps.
+  if every stamp in @all { stamp.position < from or stamp.position > to } {
+    prove @at_or_before(from) == @at_or_before(to)
+    prove @at_or_after(from) == @at_or_after(to)
+    estimates_grow(from, to, @at_or_before(from), @at_or_after(to))
+  }
+}
+
+proof fn estimates_grow(from: Size, to: Size, before: Stamp?, after: Stamp?) {
+  require from < to
+  require if before is some(stamp) { stamp.position < from }
+  require if after is some(stamp) { to < stamp.position }
+  require if before is some(first) and after is some(last) { first.seconds <= last.seconds }
+  claim if estimate(from, before, after) returns sooner
+      and estimate(to, before, after) returns later {
+    sooner <= later
+  }
+
+  last = after else return
+  if before is some(first) {
+    (seconds, words) = (last.seconds - first.seconds, last.position - first.position)
+    shares_grow(seconds, from - first.position, to - first.position, words)
+  } else {
+    shares_grow(min(last.seconds, speaking_time(last.position)), from, to, last.position)
+  }
+}
+
+proof fn shares_grow(seconds: Seconds, less: Size, more: Size, whole: Size) {
+  require less < more < whole
+  claim (seconds * less + whole / 2) / whole <= (seconds * more + whole / 2) / whole
+
+  prove seconds * less <= seconds * more
+}
+
 pub fn Stamps.at_or_before(self, position: Size) -> Stamp? {
   @all.last_where(stamp => stamp.position <= position)
 }
