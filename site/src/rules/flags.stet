@@ -2,6 +2,7 @@
 import ./clips { Clip }
 import ./order
 import ./parts { Part }
+import ./promises
 import ./transcript { Span }
 
 // Remarks are distant if either is reached, since a few stamps can't always be trusted for time.
@@ -23,6 +24,38 @@ pub type Flag =
 pub fn of_part(parts: [Part], index: Size) -> List<Flag> {
   require index < parts.size
 
+  // There are no false alarms.
+  claim every flag in result { promises.is_true(flag, parts, index) }
+
+  // And nothing is missed.
+  claim every earlier in 0..index {
+    every kind: Join {
+      if promises.is_join(parts, earlier, index, kind) { result.has(:join(kind, earlier)) }
+    }
+  }
+
+  claim if parts[index] is :clip(clip) and promises.is_cut_at_start(parts, index, clip) {
+    result.has(:starts_midsentence)
+  }
+
+  claim if parts[index] is :clip(clip) and promises.is_cut_at_end(parts, index, clip) {
+    result.has(:ends_midsentence)
+  }
+
+  claim if parts[index] is :clip(clip) {
+    every speaker in clip.speakers() {
+      if order_flag(parts[..index], clip, speaker) is some(flag) { result.has(flag) }
+    }
+  }
+
+  claim if parts[index] is :clip(clip) {
+    every other in 0..parts.size {
+      if other != index and shared_words(clip, parts[other]) is some(words) {
+        result.has(:reused(words, other))
+      }
+    }
+  }
+
   :clip(clip) = parts[index] else return []
   join_flags(parts[..index], clip)
     + order_flags(parts[..index], clip)
@@ -31,6 +64,10 @@ pub fn of_part(parts: [Part], index: Size) -> List<Flag> {
 }
 
 pub fn join_of(first: Clip, second: Clip) -> Join? {
+  claim every kind: Join {
+    (result == kind) == promises.is_hidden_by_join(kind, first, second)
+  }
+
   if order.runs_backward(first, second) { return :reversed }
   if first.quote.recording != second.quote.recording {
     return if order.share_a_speaker(first, second) { :other_recording } else { none }
@@ -39,8 +76,9 @@ pub fn join_of(first: Clip, second: Clip) -> Join? {
   words_skipped = second.quote.span.start - first.quote.span.end
   seconds_skipped = second.start.seconds - first.end.seconds
   if seconds_skipped >= distant_seconds or words_skipped >= distant_words { return :distant }
-  if second.words[0].turn > first.words[first.words.size - 1].turn + 1 { return :other_answer }
-  if words_skipped > 0 { :shortened } else { none }
+  if words_skipped <= 0 { return none }
+  turns_passed = second.words[0].turn - first.words[first.words.size - 1].turn
+  if turns_passed > 1 { :other_answer } else { :shortened }
 }
 
 pub fn last_heard(before: [Part]) -> Size? { before.find_last_where(part => part.is_heard()) }
@@ -58,6 +96,12 @@ fn order_flags(before: [Part], clip: Clip) -> List<Flag> {
     if order_flag(before, clip, speaker) is some(flag) { result.has(flag) }
   }
 
+  claim every flag in result {
+    flag is :out_of_order(speaker, earlier)
+      and before.get(earlier) is some(:clip(first))
+      and order.reverses(first, clip, speaker)
+  }
+
   clip.speakers().filter_map(speaker => order_flag(before, clip, speaker))
 }
 
@@ -71,6 +115,13 @@ fn reuse_flags(parts: [Part], index: Size, clip: Clip) -> List<Flag> {
     if other != index and shared_words(clip, parts[other]) is some(words) {
       result.has(:reused(words, other))
     }
+  }
+
+  claim every flag in result {
+    flag is :reused(words, other)
+      and other != index
+      and other < parts.size
+      and shared_words(clip, parts[other]) == words
   }
 
   var found = List<Flag>()
@@ -94,6 +145,14 @@ fn shared_words(clip: Clip, part: Part) -> Span? {
 
 // A sentence that carries straight on in the next clip hasn't been cut.
 fn cut_flags(parts: [Part], index: Size, clip: Clip) -> List<Flag> {
+  proved require index < parts.size and parts[index] == :clip(clip)
+  claim result.has(:starts_midsentence) == promises.is_cut_at_start(parts, index, clip)
+  claim result.has(:ends_midsentence) == promises.is_cut_at_end(parts, index, clip)
+  claim every flag in result {
+    flag is :starts_midsentence | :ends_midsentence
+      or (flag is :loose_timing and is_loosely_timed(clip))
+  }
+
   previous: read Part? = parts[..index].last_where(part => part.is_heard())
   next: read Part? = parts[index + 1..].first_where(part => part.is_heard())
 

@@ -30,6 +30,10 @@ pub fn Part.length(self) -> Time {
 
 // Two clips are still joined if all that's between them is blank narration or a moment of sound.
 pub fn Part.is_heard(self) -> Bool {
+  claim if self is :clip(_) { result }
+  claim if self is :narration(text) { result == (unicode.trim(text).size > 0) }
+  claim if self is :sound(sound) { result == (sound.seconds >= 3) }
+
   match self {
     :clip(_) => true
     :narration(text) => not unicode.trim(text).is_empty()

@@ -1,6 +1,6 @@
 // What the flags promise about any story. Nothing here runs. It's all checked by `stet prove`.
 import ./clips { Clip }
-import ./flags
+import ./flags { Flag, Join }
 import ./order
 import ./parts { Part }
 
@@ -34,7 +34,12 @@ pub proof fn reversals_are_flagged(
   prove order.runs_backward(first, second)
 
   if flags.last_heard(parts[..later]) == earlier {
+    prove is_join(parts, earlier, later, :reversed)
     prove flags.of_part(parts, later).has(:join(:reversed, earlier))
+  } else {
+    prove second.speakers().has(speaker)
+    prove order.earlier_turn_reversed(parts[..later], second, speaker) == earlier
+    prove flags.of_part(parts, later).has(:out_of_order(speaker, earlier))
   }
 }
 
@@ -99,4 +104,134 @@ pub proof fn reuse_is_reported(
   claim any flag in flags.of_part(parts, index) {
     flag is :reused(words, at) and at == other and words.start <= word < words.end
   }
+}
+
+// These give the README's limits again, so that a slip in the code's constants can't pass.
+spec fn are_distant(first: Clip, second: Clip) -> Bool {
+  second.start.seconds - first.end.seconds >= 30
+    or second.quote.span.start - first.quote.span.end >= 75
+}
+
+spec fn is_same_tape(first: Clip, second: Clip) -> Bool {
+  first.quote.recording == second.quote.recording
+}
+
+spec fn skips_a_whole_turn(first: Clip, second: Clip) -> Bool {
+  second.words[0].turn >= first.words[first.words.size - 1].turn + 2
+}
+
+spec fn have_a_speaker_in_common(first: Clip, second: Clip) -> Bool {
+  any word in second.words {
+    any other in first.words { other.speaker == word.speaker }
+  }
+}
+
+spec fn starts_before_the_end_of(second: Clip, first: Clip) -> Bool {
+  if is_same_tape(first, second) { return second.quote.span.start < first.quote.span.end - 1 }
+  second.date is some(day) and first.date is some(first_day) and day < first_day
+}
+
+// What playing `second` straight after `first` hides from a listener.
+pub spec fn is_hidden_by_join(kind: Join, first: Clip, second: Clip) -> Bool {
+  is_backward = starts_before_the_end_of(second, first)
+  if not is_same_tape(first, second) {
+    return have_a_speaker_in_common(first, second)
+      and kind == if is_backward { Join.reversed } else { Join.other_recording }
+  }
+
+  is_short_cut = second.quote.span.start > first.quote.span.end and not are_distant(first, second)
+  match kind {
+    :reversed => is_backward
+    :other_recording => false
+    :distant => not is_backward and are_distant(first, second)
+    :other_answer => is_short_cut and skips_a_whole_turn(first, second)
+    :shortened => is_short_cut and not skips_a_whole_turn(first, second)
+  }
+}
+
+// Whether the clip at `later` takes up at the very word where the one at `earlier` stopped.
+spec fn runs_on(parts: [Part], earlier: Size, later: Size) -> Bool {
+  earlier < later < parts.size
+    and are_joined(parts, earlier, later)
+    and parts[earlier] is :clip(first)
+    and parts[later] is :clip(second)
+    and is_same_tape(first, second)
+    and first.quote.span.end == second.quote.span.start
+}
+
+// An edge inside a sentence is a cut, unless the clip that's heard beside it has the next word.
+pub spec fn is_cut_at_start(parts: [Part], index: Size, clip: Clip) -> Bool {
+  clip.starts_midsentence and every earlier in 0..index { not runs_on(parts, earlier, index) }
+}
+
+pub spec fn is_cut_at_end(parts: [Part], index: Size, clip: Clip) -> Bool {
+  clip.ends_midsentence
+    and every later in index + 1..parts.size { not runs_on(parts, index, later) }
+}
+
+// Whether the two parts are clips that play back to back, and their join hides this.
+pub spec fn is_join(parts: [Part], earlier: Size, later: Size, kind: Join) -> Bool {
+  earlier < later < parts.size
+    and are_joined(parts, earlier, later)
+    and parts[earlier] is :clip(first)
+    and parts[later] is :clip(second)
+    and is_hidden_by_join(kind, first, second)
+}
+
+// Whether what a flag says of the part at `index` is so.
+pub spec fn is_true(flag: Flag, parts: [Part], index: Size) -> Bool {
+  some(:clip(clip)) = parts.get(index) else return false
+  match flag {
+    :join(kind, earlier) => is_join(parts, earlier, index, kind)
+    :out_of_order(speaker, earlier) => earlier < index
+      and parts[earlier] is :clip(first)
+      and starts_before_the_end_of(clip, first)
+      and any word in first.words { word.speaker == speaker }
+      and any word in clip.words { word.speaker == speaker }
+    :reused(words, other) => other != index
+      and parts.get(other) is some(:clip(again))
+      and is_same_tape(clip, again)
+      and words.start == max(clip.quote.span.start, again.quote.span.start)
+      and words.end == min(clip.quote.span.end, again.quote.span.end)
+    :starts_midsentence => is_cut_at_start(parts, index, clip)
+    :ends_midsentence => is_cut_at_end(parts, index, clip)
+    :loose_timing => clip.end.seconds - clip.start.seconds > clip.words.size + 10
+  }
+}
+
+// Each clip is whole sentences. No clip goes back in its recording, or to an earlier date. And two
+// that are joined are either unbroken tape, or different people on different recordings.
+spec fn is_clean(parts: [Part]) -> Bool {
+  every later in 0..parts.size {
+    if parts[later] is :clip(second) {
+      not second.starts_midsentence and not second.ends_midsentence and every earlier in 0..later {
+        if parts[earlier] is :clip(first) {
+          is_in_order(first, second)
+            and if are_joined(parts, earlier, later) { is_fair_join(first, second) }
+        }
+      }
+    }
+  }
+}
+
+spec fn is_in_order(first: Clip, second: Clip) -> Bool {
+  if is_same_tape(first, second) {
+    first.quote.span.end <= second.quote.span.start
+  } else {
+    not starts_before_the_end_of(second, first)
+  }
+}
+
+spec fn is_fair_join(first: Clip, second: Clip) -> Bool {
+  if is_same_tape(first, second) {
+    first.quote.span.end == second.quote.span.start and not are_distant(first, second)
+  } else {
+    not have_a_speaker_in_common(first, second)
+  }
+}
+
+// The harm is a page that cries wolf. Loose timing is only a note, and is about the stamps.
+pub proof fn a_clean_edit_gets_no_warning(parts: [Part], index: Size) {
+  require index < parts.size and is_clean(parts)
+  claim every flag in flags.of_part(parts, index) { flag == :loose_timing }
 }

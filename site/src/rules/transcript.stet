@@ -31,6 +31,9 @@ pub data Transcript { words: List<Word>, stamps: Stamps }
 // In the order that they first speak.
 pub fn speakers(words: [Word]) -> List<Text> {
   claim every word in words { result.has(word.speaker) }
+  claim every speaker in result {
+    any word in words { word.speaker == speaker }
+  }
 
   var found = List<Text>()
   for word in words {
