@@ -17,6 +17,9 @@ pub fn Notice.is_at_join(self) -> Bool { @flag is :join(_, _) | :out_of_order(_,
 
 pub fn of_part(parts: [Part], index: Size) -> List<Notice> {
   claim result.map(notice => notice.flag) == flags.of_part(parts, index)
+  claim every notice in result {
+    notice.is_warning() == (notice.flag is not (:join(:shortened, _) | :loose_timing))
+  }
 
   flags.of_part(parts, index).map(flag => {
     (severity, title) = heading(flag)

@@ -17,6 +17,8 @@ pub data Row {
 }
 
 pub fn of(project: Project) -> List<Row> {
+  claim are_rows_of(result, project)
+
   all = project.parts()
   lengths = all.map(part => part.length())
   List.filled_by(all.size, index => Row {
@@ -30,7 +32,29 @@ pub fn of(project: Project) -> List<Row> {
   })
 }
 
-pub fn running_time(rows: [Row]) -> Time { parts.total(rows.map(row => row.length)) }
+// Each part has a row, with all of its flags. It starts when the rows above it have played.
+pub spec fn are_rows_of(rows: [Row], project: Project) -> Bool {
+  rows.size == project.story.size and every index, row in rows {
+    row.item == project.story[index]
+      and row.number == index + 1
+      and row.part == project.parts()[index]
+      and row.length == row.part.length()
+      and row.notices == notices.of_part(project.parts(), index)
+      and is_total_of(row.starts_at, rows[..index])
+  }
+}
+
+// One estimate makes the whole total an estimate.
+pub spec fn is_total_of(time: Time, rows: [Row]) -> Bool {
+  time.seconds == rows.sum(row => row.length.seconds)
+    and time.is_estimate == any row in rows { row.length.is_estimate }
+}
+
+pub fn running_time(rows: [Row]) -> Time {
+  claim is_total_of(result, rows)
+
+  parts.total(rows.map(row => row.length))
+}
 
 pub fn Row.name(self) -> Text {
   match @part {
@@ -43,6 +67,8 @@ pub fn Row.name(self) -> Text {
 pub fn Row.warning_count(self) -> Int { @notices.count(notice => notice.is_warning()) }
 
 pub fn against_target(running: Time, target: Seconds) -> Text {
+  claim result.starts_with("~") == running.is_estimate
+
   difference = Time { ..running, seconds: (running.seconds - target).abs() }.text()
   if running.seconds > target { "{difference} over" } else { "{difference} to spare" }
 }

@@ -8,12 +8,33 @@ pub const estimate_note = "Times with a ~ are estimates."
 
 // The warnings go with it, so that an editor sees what the producer saw.
 pub fn as_text(title: Str, rows: [Row]) -> Text {
+  claim result.contains("Running time {rundown.running_time(rows).text()}.")
+  claim result.ends_with(rows.map(entry).join(""))
+
   heading =
     "{unicode.upper(title)}\nRunning time {rundown.running_time(rows).text()}. {estimate_note}\n"
-  heading + rows.map(row => "\n{lines_of(row).join("\n")}\n").join("")
+  heading + rows.map(entry).join("")
+}
+
+fn entry(row: Row) -> Text {
+  claim every line in lines_of(row) { result.contains("\n{line}\n") }
+
+  "\n{lines_of(row).join("\n")}\n"
 }
 
 fn lines_of(row: Row) -> List<Text> {
+  claim result.size == 2 + row.notices.size
+  claim result[0].starts_with("{row.number}. [{row.starts_at.text()}]")
+  claim result[0].contains("({row.length.text()})")
+  claim if row.part is :clip(clip) {
+    result[0].ends_with(" {clip.recording_name}, {clip.start.text()} to {clip.end.text()}")
+      and result[1] == spoken(clip)
+  }
+
+  claim every index, notice in row.notices {
+    result[2 + index].ends_with("{notice.title}. {notice.detail}")
+  }
+
   cue = "{row.number}. [{row.starts_at.text()}]"
   length = "({row.length.text()})"
   lines: List<Text> = match row.part {
@@ -29,9 +50,11 @@ fn lines_of(row: Row) -> List<Text> {
 }
 
 pub fn spoken(clip: Clip) -> Text {
-  var lines = transcript.turns(clip.words).map(turn => "{turn.speaker}: {turn.text}")
-  if not clip.quote.note.is_empty() { lines.push("  Note: {clip.quote.note}") }
-  lines.join("\n")
+  spec note = if clip.quote.note.is_empty() { "" } else { "\n  Note: {clip.quote.note}" }
+  claim result == transcript.dialogue(clip.words) + note
+
+  words = transcript.turns(clip.words).map(turn => "{turn.speaker}: {turn.text}").join("\n")
+  if clip.quote.note.is_empty() { words } else { "{words}\n  Note: {clip.quote.note}" }
 }
 
 pub fn or_to_come(text: Str) -> Text {

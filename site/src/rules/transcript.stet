@@ -73,9 +73,31 @@ pub fn Transcript.paragraphs(self) -> List<Span> {
 
 pub data Turn { speaker: Text, text: Text }
 
+// Every word in order and nothing else, with a new line and a name wherever the speaker changes.
+pub spec fn dialogue(words: [Word]) -> [u8] {
+  last = words.last() else return ""
+  rest = words[..words.size - 1]
+  previous = rest.last() else return "{last.speaker}: {last.text}"
+  if previous.speaker == last.speaker {
+    dialogue(rest) + " {last.text}"
+  } else {
+    dialogue(rest) + "\n{last.speaker}: {last.text}"
+  }
+}
+
+pub spec fn as_lines(found: [Turn]) -> [u8] {
+  found.map(turn => "{turn.speaker}: {turn.text}").join("\n")
+}
+
 pub fn turns(words: [Word]) -> List<Turn> {
+  claim as_lines(result) == dialogue(words)
+
   var found = List<Turn>()
-  for word in words {
+  for at, word in words {
+    invariant as_lines(found) == dialogue(words[..at])
+    invariant (found.size == 0) == (at == 0)
+    invariant if at > 0 { found[found.size - 1].speaker == words[at - 1].speaker }
+
     if edit found.last() is some(turn) and turn.speaker == word.speaker {
       turn.text.add(" {word.text}")
     } else {
