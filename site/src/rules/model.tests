@@ -1,0 +1,341 @@
+// Draws interviews and a story, and works out what a producer should be given from README.md alone.
+// The page gets only the text, so this covers the seams between the parts that are proved.
+import csv
+import random { Rng }
+import ./clips { Quote }
+import ./fixtures { recording_of }
+import ./parts { Sound }
+import ./project { Project }
+import ./pull_list
+import ./rundown
+import ./script
+import ./transcript { Span }
+
+data Said { speaker: Text, text: Text }
+data Mark { position: Int, seconds: Int }
+
+data Tape {
+  name: Text,
+  day: Int?,
+  words: List<Said> = [],
+  marks: List<Mark> = [],
+  source: Text = "",
+}
+
+data Cut { tape: Int, start: Int, end: Int }
+type Piece = cut(Cut) | narration(words: Int) | sound(seconds: Int)
+data Story { tapes: List<Tape>, pieces: List<Piece> }
+data Timing { seconds: Int, is_guess: Bool }
+
+fn pick<T: Copy>(edit rng: Rng, choices: [T]) -> T { choices[rng.below(choices.size)] }
+
+fn draw_tape(edit rng: Rng, number: Int) -> Tape {
+  var tape = Tape { name: "tape {number}", day: pick(edit rng, [none, some(1), some(2)]) }
+  var seconds = pick(edit rng, [0, 3590]), speaker = ""
+  (size, words_a_stamp) = (pick(edit rng, [3, 12, 90]), pick(edit rng, [2, 8, 200]))
+  for position in 0..=size {
+    if position == 0 or (position < size and rng.below(4) == 0) {
+      speaker = pick(edit rng, ["ANN", "TOM", "JO"])
+      tape.source.add("\n{speaker}:")
+    }
+
+    while rng.below(words_a_stamp) == 0 {
+      seconds += pick(edit rng, [0, 1, 2, 3, 5, 29, 30])
+      tape.marks.push(Mark { position, seconds })
+      tape.source.add(" [{written(seconds)}]")
+    }
+
+    if position < size {
+      text = "W{position}{pick(edit rng, ["", "", ".", "?", ","])}"
+      tape.words.push(Said { speaker, text })
+      tape.source.add(" {text}")
+    }
+  }
+
+  tape
+}
+
+// Most clips begin near where the last one from their tape ended, which is where the rules differ.
+fn draw_story(seed: Int) -> Story {
+  var rng = random.new(seed), pieces = List<Piece>(), ends = [0, 0]
+  tapes = [draw_tape(edit rng, 1), draw_tape(edit rng, 2)]
+  for _ in 0..rng.below(9) {
+    tape = pick(edit rng, [0, 0, 0, 1])
+    size = tapes[tape].words.size
+    start = (ends[tape] + pick(edit rng, [-4, -2, -1, 0, 0, 1, 2, 6, 74, 75])).floor_mod(size)
+    ends[tape] = min(start + 1 + rng.below(4), size)
+    pieces.push(:cut(Cut { tape, start, end: ends[tape] }))
+    match rng.below(8) {
+      0 => pieces.push(:narration(pick(edit rng, [0, 1, 9])))
+      1 => pieces.push(:sound(pick(edit rng, [2, 3])))
+      else => {}
+    }
+  }
+
+  Story { tapes, pieces }
+}
+
+fn Story.project(self) -> Project {
+  var made = Project()
+  for index, tape in @tapes {
+    date = tape.day.map(day => "2026-05-0{day}") else ""
+    made.add_recording(index + 1, recording_of(tape.name, tape.source, date: date))
+  }
+
+  for piece in @pieces {
+    match piece {
+      :cut(cut) => {
+        span = Span { start: cut.start, end: cut.end }
+        id = made.highlight(Quote { recording: cut.tape + 1, span })
+        made.append(:clip(id))
+      }
+      :narration(words) => made.append(:narration(" so".repeat(words)))
+      :sound(seconds) => made.append(:sound(Sound { seconds }))
+    }
+  }
+
+  made
+}
+
+fn written(seconds: Int, with_hours: Bool = false) -> Text {
+  rest = (seconds % 60).zero_pad(2)
+  if seconds < 3600 and not with_hours { return "{seconds / 60}:{rest}" }
+  "{seconds / 3600}:{(seconds % 3600 / 60).zero_pad(2)}:{rest}"
+}
+
+fn Timing.text(self, with_hours: Bool = false) -> Text {
+  (if @is_guess { "~" } else { "" }) + written(@seconds, with_hours)
+}
+
+fn nearest(top: Int, bottom: Int) -> Int { (2 * top + bottom) / (2 * bottom) }
+
+fn at_speaking_pace(words: Int) -> Int { nearest(60 * words, 150) }
+
+fn Tape.time(self, position: Int, is_start: Bool) -> Timing {
+  here = @marks.filter(mark => mark.position == position).map(mark => mark.seconds)
+  if (if is_start { here.max() } else { here.min() }) is some(seconds) {
+    return Timing { seconds, is_guess: false }
+  }
+
+  before = @marks.last_where(mark => mark.position < position)
+  to = @marks.first_where(mark => mark.position > position) else {
+    from = before else Mark { position: 0, seconds: 0 }
+    return Timing {
+      seconds: from.seconds + at_speaking_pace(position - from.position),
+      is_guess: true,
+    }
+  }
+
+  from = before
+    else Mark { position: 0, seconds: max(to.seconds - at_speaking_pace(to.position), 0) }
+  passed =
+    nearest((to.seconds - from.seconds) * (position - from.position), to.position - from.position)
+  Timing { seconds: from.seconds + passed, is_guess: true }
+}
+
+fn Story.start(self, cut: Cut) -> Timing { @tapes[cut.tape].time(cut.start, is_start: true) }
+
+fn Story.end(self, cut: Cut) -> Timing { @tapes[cut.tape].time(cut.end, is_start: false) }
+
+fn Story.said(self, cut: Cut) -> List<Said> { @tapes[cut.tape].words[cut.start..cut.end] }
+
+fn Story.length(self, piece: Piece) -> Timing {
+  match piece {
+    :cut(cut) => {
+      seconds = @end(cut).seconds - @start(cut).seconds
+      is_guess = @start(cut).is_guess or @end(cut).is_guess or seconds == 0
+      Timing { seconds: max(seconds, 1), is_guess }
+    }
+    :narration(0) => Timing { seconds: 0, is_guess: false }
+    :narration(words) => Timing { seconds: max(at_speaking_pace(words), 1), is_guess: true }
+    :sound(seconds) => Timing { seconds, is_guess: false }
+  }
+}
+
+fn Story.total(self, pieces: [Piece]) -> Timing {
+  Timing {
+    seconds: pieces.sum(piece => @length(piece).seconds),
+    is_guess: pieces.any(piece => @length(piece).is_guess),
+  }
+}
+
+// The index of the clip that's heard straight before or after this one, for a step of -1 or 1.
+fn Story.neighbor(self, index: Int, step: Int) -> Int? {
+  match (try @pieces.get(index + step)) {
+    :cut(_) => index + step
+    :narration(0) | :sound(0..=2) => @neighbor(index + step, step)
+    else => none
+  }
+}
+
+fn Story.cut_at(self, index: Int?) -> Cut? {
+  if @pieces[try index] is :cut(cut) { cut } else { none }
+}
+
+fn Story.positions(self, cut: Cut, speaker: Str) -> List<Int> {
+  List
+    .filled_by(cut.end - cut.start, at => cut.start + at)
+    .filter(position => @tapes[cut.tape].words[position].speaker == speaker)
+}
+
+// How many days later the second was recorded, or 0 if that isn't known.
+fn Story.days_between(self, first: Cut, second: Cut) -> Int {
+  (some(from), some(to)) = (@tapes[first.tape].day, @tapes[second.tape].day) else return 0
+  to - from
+}
+
+fn Story.join_title(self, first: Cut, second: Cut) -> Text? {
+  if first.tape != second.tape {
+    if @said(first).all(word => @positions(second, word.speaker).is_empty()) { return none }
+    return if @days_between(first, second) < 0 { "Order reversed" } else { "Two recordings joined" }
+  }
+
+  if second.start < first.end - 1 { return "Order reversed" }
+  if second.start - first.end >= 75 or @start(second).seconds - @end(first).seconds >= 30 {
+    return "Distant remarks joined"
+  }
+
+  if second.start <= first.end { return none }
+  voices = @tapes[first.tape].words[first.end - 1..second.start + 1].map(word => word.speaker)
+  changes = List.filled_by(voices.size - 1, at => voices[at] != voices[at + 1]).count(it => it)
+  if changes > 1 { "Someone else spoke in between" } else { "Shortened" }
+}
+
+// Whether the speaker goes back from their previous clip, other than at a join.
+fn Story.steps_back(self, index: Int, cut: Cut, speaker: Str) -> Bool {
+  next = @positions(cut, speaker).first() else return false
+  for earlier in reverse 0..index {
+    first = @cut_at(earlier) else continue
+    last = @positions(first, speaker).last() else continue
+    if first.tape != cut.tape and @days_between(first, cut) == 0 { continue }
+    is_back = if first.tape == cut.tape { next < last } else { @days_between(first, cut) < 0 }
+    return is_back and @neighbor(index, -1) != earlier
+  }
+
+  false
+}
+
+fn Story.titles(self, index: Int, cut: Cut) -> List<Text> {
+  var titles = List<Text>()
+  (previous, next) = (@cut_at(@neighbor(index, -1)), @cut_at(@neighbor(index, 1)))
+  if previous is some(first) and @join_title(first, cut) is some(title) { titles.push(title) }
+  for speaker in ["ANN", "TOM", "JO"] {
+    if @steps_back(index, cut, speaker) { titles.push("Order reversed") }
+  }
+
+  for at, piece in @pieces {
+    :cut(other) = piece else continue
+    if at != index and other.tape == cut.tape and other.start < cut.end and cut.start < other.end {
+      titles.push("Words reused")
+    }
+  }
+
+  words = @tapes[cut.tape].words[..]
+  stops_at = List.filled_by(words.size, at => words.get(at + 1)?.speaker != words[at].speaker)
+  has_stop = words.map(word => word.text.ends_with(".") or word.text.ends_with("?"))
+  if cut.start > 0
+      and not has_stop[cut.start - 1]
+      and not stops_at[cut.start - 1]
+      and not (previous?.tape == cut.tape and previous?.end == cut.start) {
+    titles.push("Starts midsentence")
+  }
+
+  last = cut.end - 1
+  is_over = has_stop[last] or (stops_at[last] and not words[last].text.ends_with(","))
+  if not is_over and not (next?.tape == cut.tape and next?.start == cut.end) {
+    titles.push("Ends midsentence")
+  }
+
+  if @length(:cut(cut)).seconds > cut.end - cut.start + 10 { titles.push("Loose timing") }
+  titles
+}
+
+fn Story.dialogue(self, cut: Cut) -> Text {
+  var text = "", speaker = ""
+  for word in @said(cut) {
+    if word.speaker != speaker { text.add("\n{word.speaker}:") }
+    text.add(" {word.text}")
+    speaker = word.speaker
+  }
+
+  text
+}
+
+test "the script has the times, words and warnings that a plain model works out" (seed: Int) {
+  story = draw_story(seed)
+  var expected = "T\nRunning time {story.total(story.pieces).text()}. Times with a ~ are estimates."
+  for index, piece in story.pieces {
+    expected.add("\n\n{index + 1}. [{story.total(story.pieces[..index]).text()}] ")
+    length = story.length(piece).text()
+    match piece {
+      :cut(cut) => {
+        times = "{story.start(cut).text()} to {story.end(cut).text()}"
+        expected.add("TAPE ({length}) tape {cut.tape + 1}, {times}{story.dialogue(cut)}")
+        for title in story.titles(index, cut) { expected.add("\n  ! {title}") }
+      }
+      :narration(0) => expected.add("NARRATION ({length})\n(To come.)")
+      :narration(words) => expected.add("NARRATION ({length})\nso{" so".repeat(words - 1)}")
+      :sound(_) => expected.add("SOUND ({length})\n(To come.)")
+    }
+  }
+
+  lines = script.as_text("t", rundown.of(story.project())).lines()
+  expect lines.map(line => if line.starts_with("  ! ") { line.cut('.').0 } else { line }).join("\n")
+    == expected
+}
+
+test "the pull list and its spreadsheet have the clips that a plain model works out" (seed: Int) {
+  story = draw_story(seed)
+  cuts = story.pieces.filter_map(piece => if piece is :cut(cut) { some(cut) } else { none })
+  var text = "T\nClips to pull. Times with a ~ are estimates.\n", sheet = List<Text>()
+  for index, tape in story.tapes {
+    pulls = Set.of(cuts.filter(cut => cut.tape == index)).keys().sorted_by(cut => cut.start)
+    if pulls.is_empty() { continue }
+    length = story.total(pulls.map(cut => Piece.cut(cut))).text()
+    text.add("\n== {tape.name} ({pulls.size.with_noun("clip", "clips")}, {length}) ==\n")
+    for cut in pulls {
+      numbers = List
+        .filled_by(story.pieces.size, at => at)
+        .filter(at => story.pieces[at] == :cut(cut))
+        .map(at => "{at + 1}")
+        .join(" and ")
+      from = tape.marks.last_where(mark => mark.position <= cut.start)
+      to = tape.marks.first_where(mark => mark.position >= cut.end)
+      bounds = "between {from.map(mark => written(mark.seconds)) else "the start"}"
+        + " and {to.map(mark => written(mark.seconds)) else "the end"}"
+      times = [story.start(cut), story.end(cut), story.length(:cut(cut))]
+      text.add("\nClip {numbers}: {times[0].text()} to {times[1].text()}, {bounds}")
+      text.add("{story.dialogue(cut)}\n")
+      cells = times.map(time => time.text(with_hours: true)).join("|")
+      speakers = Set.of(story.said(cut).map(word => word.speaker)).keys().join(", ")
+      words = story.said(cut).map(word => word.text).join(" ")
+      sheet.push("{tape.name}|{numbers}|{cells}|{bounds}|{speakers}|{words}||")
+    }
+  }
+
+  reels = pull_list.of(rundown.of(story.project()))
+  expect pull_list.as_text("t", reels) == text
+  expect csv.rows(pull_list.as_csv(reels), ',')[1..].map(row => row.join("|")) == sheet
+}
+
+test "the drawn stories get every kind of warning and note" {
+  var titles = Set<Text>()
+  for seed in 0..100 {
+    for row in rundown.of(draw_story(seed).project()) {
+      for notice in row.notices { titles.add("{notice.severity.name} {notice.title}") }
+    }
+  }
+
+  expect titles.keys().sorted() == [
+    "caution Ends midsentence",
+    "caution Order reversed",
+    "caution Someone else spoke in between",
+    "caution Starts midsentence",
+    "caution Words reused",
+    "note Loose timing",
+    "note Shortened",
+    "serious Distant remarks joined",
+    "serious Order reversed",
+    "serious Two recordings joined",
+  ]
+}
