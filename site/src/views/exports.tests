@@ -1,5 +1,7 @@
 import test_tabs { css, open_tab }
-import ../helpers { open_story }
+import ../helpers { clips_in, open_project, open_story }
+import ../rules/fixtures { harbor, kitchen, story_from }
+import ../rules/rundown
 
 with test_tabs
 
@@ -40,4 +42,34 @@ test "a printout has the whole script and nothing else" {
   tab.set_printing(true)
   expect not tab.is_visible("Recording") and not tab.is_visible("Download")
   expect tab.bounding_box(css("main")).height >= tab.bounding_box(css(".document")).height
+}
+
+// No claim says what a view draws, so this holds the page to the rows that the claims are about.
+test "the story and the script's sheet show every kind of notice, and every time with its mark" {
+  made = story_from(
+    [harbor, kitchen, "[0:00] Jo: One.\nAl: Why?\nJo: [0:02] Two. [9:00]"],
+    [
+      "I started young.", "I loved it anyway.", "Now I am tired.", "Sit down.", ">So", "was cold.",
+      "I started", "One.", "Two.",
+    ],
+  )
+  rows = rundown.of(made)
+  notices = rows.flat_map(row => row.notices)
+  expect Set.of(notices.map(notice => (notice.severity, notice.title))).size == 10
+  findings = notices.map(notice => "{notice.title}. {notice.detail}")
+  clips = rows.filter_map(row => if row.part is :clip(clip) { some(clip) } else { none })
+  times = clips.map(clip => "{clip.start.text()} – {clip.end.text()}")
+
+  tab = open_project(made)
+  expect tab.texts(css(".part .finding")) == findings
+  expect tab.texts(css(".part .in-and-out")) == times
+  expect tab.texts(css(".part .starts-at")) == rows.map(row => row.starts_at.text())
+  expect tab.texts(css(".part .length")) == rows.map(row => row.length.text())
+  expect clips_in(tab) == clips.map(clip => clip.text())
+
+  tab.click("Script")
+  expect tab.texts(css(".tape > .words ~ small")) == findings
+  expect tab.count(css(".tape > .flag")) == notices.count(notice => notice.is_warning())
+  expect tab.texts(css(".line .in-and-out")) == times
+  expect tab.texts(css(".line .words")) == clips.map(clip => clip.text())
 }
