@@ -56,7 +56,7 @@ pub fn Project.add_recording(edit self, id: Int, take recording: Recording) -> i
 pub fn Project.revise_recording(edit self, id: Int, take recording: Recording) {
   require @recordings.has(id)
 
-  moves = Revision(@recordings[id].transcript.words, recording.transcript.words)
+  moves = Revision(@recordings[id].transcript, recording.transcript)
   @recordings[id] = Frozen.of(recording)
   var kept = Map<Int, Quote>()
   for quote_id, quote in @quotes {

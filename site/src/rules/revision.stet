@@ -1,26 +1,73 @@
 // Follows words through a correction to their transcript, so that quotes stay on them.
 import diff
-import ./transcript { Span, Word }
+import ./transcript { Span, Transcript, text_of }
 
 pub type Revision {
   before: List<Text>,
   after: List<Text>,
+  anchors: List<Anchor>,
   // For each of the old words, the new ones that stand for it, or none if it was deleted.
   places: List<Span?>,
 }
 
-pub fn Revision.new(old_words: [Word], new_words: [Word]) -> Revision {
-  (before, after) = (old_words.map(word => word.text), new_words.map(word => word.text))
+// A whole sentence that the same person says in both transcripts.
+data Anchor { before: Span, after: Span }
+
+pub fn Revision.new(old_tape: Transcript, new_tape: Transcript) -> Revision {
+  before = old_tape.words.map(word => word.text)
+  after = new_tape.words.map(word => word.text)
+
+  // Words alone can't tell one "No." from the next, so sentences are paired first. But those can
+  // mislead, as when two names are swapped, and then they leave more of the words unpaired.
+  var anchors = same_sentences(old_tape, new_tape), pairs = same_words(before, after, anchors)
+  if not anchors.is_empty() and pairs.size < min(before.size, after.size) {
+    by_words_alone = same_words(before, after, [])
+    if by_words_alone.size > pairs.size { (anchors, pairs) = ([], by_words_alone) }
+  }
+
   var places = List<Span?>(), next = 0
-  for change in diff.items(before, after) {
-    :same(was_at, is_at) = change else continue
+  for (was_at, is_at) in pairs {
     places += spread(was_at - places.size, next, is_at)
     places.push(Span { start: is_at, end: is_at + 1 })
     next = is_at + 1
   }
 
   places += spread(before.size - places.size, next, after.size)
-  Revision { before, after, places }
+  Revision { before, after, anchors, places }
+}
+
+fn same_sentences(old_tape: Transcript, new_tape: Transcript) -> List<Anchor> {
+  (before, after) = (old_tape.sentences(), new_tape.sentences())
+  same_items(said_in(old_tape, before), said_in(new_tape, after))
+    .map(((was_at, is_at)) => Anchor { before: before[was_at], after: after[is_at] })
+}
+
+fn said_in(tape: Transcript, sentences: [Span]) -> List<Text> {
+  sentences.map(
+    span => "{tape.words[span.start].speaker}\n{text_of(tape.words[span.start..span.end])}"
+  )
+}
+
+// Pairs each anchor's words, and compares the words between one anchor and the next.
+fn same_words(before: [Text], after: [Text], anchors: [Anchor]) -> List<(Int, Int)> {
+  var pairs = List<(Int, Int)>(), old_from = 0, new_from = 0
+  for index in 0..=anchors.size {
+    old_to = anchors.get(index)?.before.start else before.size
+    new_to = anchors.get(index)?.after.start else after.size
+    pairs += same_items(before[old_from..old_to], after[new_from..new_to])
+      .map(((was_at, is_at)) => (old_from + was_at, new_from + is_at))
+
+    anchor = anchors.get(index) else break
+    pairs += List.filled_by(anchor.before.size(), at => (old_to + at, new_to + at))
+    (old_from, new_from) = (anchor.before.end, anchor.after.end)
+  }
+
+  pairs
+}
+
+fn same_items(before: [Text], after: [Text]) -> List<(Size, Size)> {
+  diff.items(before, after)
+    .filter_map(change => if change is :same(was_at, is_at) { some((was_at, is_at)) } else { none })
 }
 
 // Shares out the new words from `start` to `end` among the old ones that they replaced.
@@ -40,14 +87,21 @@ pub fn Revision.follow(self, span: Span) -> Span? {
   kept = @places[span.start..span.end].filter_map(place => place)
   (start, end, size) = ((try kept.first()).start, (try kept.last()).end, span.size())
 
-  // If a sentence that was added beside the span begins or ends with the same word, the comparison
-  // may have paired the wrong two. So look for the span unchanged at either end first.
+  // If words that were added or deleted beside the span begin or end as it does, the comparison may
+  // have paired the wrong two. So look for the span unchanged at either end first.
   for from in [start, end - size] {
     if 0 <= from <= @after.size - size
         and @after[from..from + size] == @before[span.start..span.end] {
-      return Span { start: from, end: from + size }
+      unchanged = Span { start: from, end: from + size }
+      if @anchors.all(anchor => anchor.allows(span, unchanged)) { return unchanged }
     }
   }
 
   Span { start, end }
+}
+
+// A span that has any of an anchor's words has to move just as the anchor did.
+fn Anchor.allows(self, from: Span, to: Span) -> Bool {
+  to.start - from.start == @after.start - @before.start
+    or (@before.overlap(from) is none and @after.overlap(to) is none)
 }

@@ -59,10 +59,16 @@ pub fn Transcript.whole_sentences(self, span: Span) -> Span {
   Span { start, end }
 }
 
+pub fn Transcript.sentences(self) -> List<Span> { @split_before(at => @starts_sentence(at)) }
+
 pub fn Transcript.paragraphs(self) -> List<Span> {
+  @split_before(at => @words[at].starts_paragraph)
+}
+
+fn Transcript.split_before(self, is_start: fn(Size) -> Bool) -> List<Span> {
   var spans = List<Span>(), start = 0
   for end in 1..=@words.size {
-    if end == @words.size or @words[end].starts_paragraph {
+    if end == @words.size or is_start(end) {
       spans.push(Span { start, end })
       start = end
     }

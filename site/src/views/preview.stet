@@ -49,7 +49,7 @@ pub data ChangedQuote { before: Text, after: Text }
 
 pub fn changed_quotes(recording_id: Int, tape: Transcript) -> List<ChangedQuote> {
   words = (desk.recordings.get(recording_id) else return []).transcript.words[..]
-  moves = Revision(words, tape.words)
+  moves = Revision(desk.recordings[recording_id].transcript, tape)
   desk.project.quotes.values()
     .filter(quote => quote.recording == recording_id)
     .map(quote => ChangedQuote {

@@ -1,0 +1,106 @@
+import ./reading
+
+fn revision_of(before: Str, after: Str) -> Revision {
+  Revision(reading.read(before), reading.read(after))
+}
+
+// `places` has each old word's new position, or none if it was deleted. Every quote has to run from
+// the first of its words that's left to the last.
+fn expect_quotes_to_follow(before: Str, after: Str, places: [Int?]) {
+  moves = revision_of(before, after)
+  for end in 1..=places.size {
+    for start in 0..end {
+      kept = places[start..end].filter_map(place => place)
+      expected = kept.first().map(first => Span { start: first, end: kept[kept.size - 1] + 1 })
+      expect (start, end, moves.follow(Span { start, end })) == (start, end, expected)
+    }
+  }
+}
+
+test "a deleted answer's quote doesn't pass to someone else who said the same" {
+  (both, one) = ("Ann: Did you?\nTom: No.\nJo: No.", "Ann: Did you?\nJo: No.")
+  expect_quotes_to_follow(both, one, [0, 1, none, 2])
+  expect_quotes_to_follow(one, both, [0, 1, 3])
+}
+
+test "a quote stays in its sentence when one that begins alike is deleted" {
+  expect_quotes_to_follow("I was wet. I was sad.", "I was sad.", [none, none, none, 0, 1, 2])
+}
+
+test "a quote keeps its words when the same word is added or deleted beside it" {
+  (long, short) = ("So I said I was sad.", "So I was sad.")
+  expect revision_of(long, short).follow(Span { start: 3, end: 6 }) == Span { start: 1, end: 4 }
+  expect revision_of(short, long).follow(Span { start: 1, end: 4 }) == Span { start: 3, end: 6 }
+}
+
+type Voice = ann | tom | jo
+
+table Saying | text: Str {
+  no         | "No."
+  no_i_was   | "No I was."
+  i_was      | "I was."
+  i_was_cold | "I was cold."
+  i_was_not  | "I was not cold."
+  was_i      | "Was I cold."
+}
+
+data Remark { voice: Voice, saying: Saying }
+
+fn Remark.line(self) -> Text { "{@voice.name.upper_ascii()}: {@saying.text}\n" }
+
+fn Remark.size(self) -> Int { @saying.text.words().list().size }
+
+test "quotes stay on their very words as sentences come and go, though they're much alike" (
+  drawn: List<(Remark, Bool)>,
+) {
+  var long = "", short = "", in_short = List<Int?>(), in_long = List<Int?>()
+
+  // If one person said one thing twice, nothing could tell which of the two was deleted.
+  for remark, is_in_both in Map.of(drawn, pair => pair) {
+    long.add(remark.line())
+    if is_in_both { short.add(remark.line()) }
+    for _ in 0..remark.size() {
+      in_short.push(if is_in_both { in_long.size } else { none })
+      if is_in_both { in_long.push(in_short.size - 1) }
+    }
+  }
+
+  expect_quotes_to_follow(long, short, in_short)
+  expect_quotes_to_follow(short, long, in_long)
+}
+
+type Retakes = List<(Remark, Voice)> where it.size <= 12
+
+test "correcting who spoke, and when, moves no quote" (retakes: Retakes) {
+  before = retakes.map(((remark, _)) => remark.line()).join("")
+  after = retakes.map(((remark, voice)) => "[0:05] {Remark { ..remark, voice }.line()}").join("")
+  size = retakes.sum(((remark, _)) => remark.size())
+  expect_quotes_to_follow(before, after, List.filled_by(size, at => some(at)))
+}
+
+// Each is followed by a word that stays, since a deletion beside an addition is a replacement.
+type Fate = kept | deleted | added | respelled
+type Fates = List<(Fate, Bool)> where it.size <= 15
+
+test "quotes stay on their very words through many small corrections at once" (fates: Fates) {
+  var before = "", after = "", places = List<Int?>(), next = 0
+  for index, (fate, ends_sentence) in fates {
+    if fate != :added {
+      before.add(" Old{index}")
+      places.push(if fate == :deleted { none } else { next })
+    }
+
+    if fate != :deleted {
+      after.add(if fate == :kept { " Old{index}" } else { " New{index}" })
+      next += 1
+    }
+
+    stays = " Same{index}{if ends_sentence { "." } else { "" }}"
+    before.add(stays)
+    after.add(stays)
+    places.push(next)
+    next += 1
+  }
+
+  expect_quotes_to_follow(before, after, places)
+}
