@@ -3,6 +3,7 @@ import ./clips { Clip, Quote, Recording }
 import ./clock { Seconds }
 import ./parts { Part, Sound }
 import ./revision { Revision }
+import ./transcript { Span, Transcript }
 
 pub type Content = clip(quote: Int) | narration(Text) | sound(Sound)
 pub data Item { key id: Int, content: Content }
@@ -52,14 +53,97 @@ pub fn Project.add_recording(edit self, id: Int, take recording: Recording) -> i
   true
 }
 
+// `after` is empty for a quote that would be removed.
+pub data ChangedQuote { before: Text, after: Text }
+
+// What `revise_recording` would do to the words of the recording's quotes.
+pub fn Project.changed_quotes(self, id: Int, corrected: Transcript) -> List<ChangedQuote> {
+  claim every change in result { change.before != change.after }
+  claim every _, quote in @quotes {
+    if quote.recording == id {
+      tape = @recordings[id].transcript
+      is_same_or_in(
+        result,
+        said_at(tape, quote.span),
+        said_at(corrected, Revision(tape, corrected).follow(quote.span)),
+      )
+    }
+  }
+
+  tape = (@recordings.get(id) else return []).transcript
+  moves = Revision(tape, corrected)
+  var changes = List<ChangedQuote>()
+  for _, quote in @quotes {
+    if quote.recording != id { continue }
+    (before, after) = (text_at(tape, quote.span), text_at(corrected, moves.follow(quote.span)))
+    if before != after { changes.push(ChangedQuote { before, after }) }
+  }
+
+  changes
+}
+
+fn text_at(tape: Transcript, place: Span?) -> Text {
+  claim result == said_at(tape, place)
+
+  span = place else return ""
+  transcript.text_of(tape.words[span.start..span.end])
+}
+
+spec fn said_at(tape: Transcript, place: Span?) -> [u8] {
+  if place is some(span) and span.end <= tape.words.size {
+    tape.words[span.start..span.end].map(word => word.text).join(" ")
+  } else {
+    ""
+  }
+}
+
+spec fn is_same_or_in(changes: [ChangedQuote], before: [u8], after: [u8]) -> Bool {
+  before == after or any change in changes { change.before == before and change.after == after }
+}
+
+// It's empty if there's no such quote.
+spec fn Project.quoted(self, quote_id: Int) -> [u8] {
+  quote = @quotes.get(quote_id) else return ""
+  said_at(@recordings[quote.recording].transcript, quote.span)
+}
+
 // Its quotes follow their words. One whose words were all deleted goes, along with its clips.
 pub fn Project.revise_recording(edit self, id: Int, take recording: Recording) {
   require @recordings.has(id)
+
+  // The harm is a quote that says something else, or is gone, and she was never shown that.
+  claim if (old self).changed_quotes(id, (old recording).transcript) returns shown {
+    every quote_id, _ in old @quotes {
+      is_same_or_in(shown, (old self).quoted(quote_id), @quoted(quote_id))
+    }
+  }
+
+  // Nothing but a quote's place changes, and only in this recording.
+  claim every quote_id, quote in old @quotes {
+    if quote.recording != id { @quotes.get(quote_id) == quote }
+  }
+
+  claim every quote_id, quote in @quotes {
+    (old @quotes).get(quote_id) is some(before) and quote == Quote { ..before, span: quote.span }
+  }
+
+  claim @story == (old @story).filter(item => has_quote_for(@quotes, item.content))
 
   moves = Revision(@recordings[id].transcript, recording.transcript)
   @recordings[id] = Frozen.of(recording)
   var kept = Map<Int, Quote>()
   for quote_id, quote in @quotes {
+    invariant every done, _ in kept { not _rest.has(done) }
+    invariant every done, before in @quotes {
+      if not _rest.has(done) {
+        if before.recording == id {
+          moves.follow(before.span) returns _ and kept.get(done)?.span == moves.follow(before.span)
+        } else {
+          kept.get(done) == before
+        }
+      }
+    }
+
     span = if quote.recording == id { moves.follow(quote.span) else continue } else { quote.span }
     moved = Quote { ..quote, span }
     if not has_words_for(@recordings, moved) { panic("a revision only leads to words that exist") }

@@ -1,11 +1,10 @@
 // What saving the transcript's form would do.
 import extra/diff_view
 import extra/prose_diff
-import ../desk
 import ../rules/clock
+import ../rules/project { ChangedQuote }
 import ../rules/reading
-import ../rules/revision { Revision }
-import ../rules/transcript { Transcript, text_of }
+import ../rules/transcript { Transcript }
 
 pub type Reading = blank | refused(Text) | understood(Transcript)
 
@@ -42,22 +41,6 @@ pub fn try_reading(source: Str) -> Reading {
   } else {
     :understood(tape)
   }
-}
-
-// `after` is empty for a quote that would be removed.
-pub data ChangedQuote { before: Text, after: Text }
-
-pub fn changed_quotes(recording_id: Int, tape: Transcript) -> List<ChangedQuote> {
-  words = (desk.recordings.get(recording_id) else return []).transcript.words[..]
-  moves = Revision(desk.recordings[recording_id].transcript, tape)
-  desk.project.quotes.values()
-    .filter(quote => quote.recording == recording_id)
-    .map(quote => ChangedQuote {
-      before: text_of(words[quote.span.start..quote.span.end]),
-      after: moves.follow(quote.span).map(span => text_of(tape.words[span.start..span.end]))
-        else "",
-    })
-    .filter(change => change.before != change.after)
 }
 
 pub view ChangedQuotes(changes: [ChangedQuote]) {

@@ -28,7 +28,7 @@ pub view RecordingDialog(recording_id: Int?, on.close) {
   var file_problem = ""
   live outcome = preview.try_reading(@source)
   live changes = if recording_id is some(id) and @outcome is :understood(tape) {
-    preview.changed_quotes(id, tape)
+    desk.project.changed_quotes(id, tape)
   } else {
     []
   }
