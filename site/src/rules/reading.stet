@@ -1,9 +1,9 @@
 // Reads a pasted transcript, or a file of subtitles.
-import unicode
 import ./clock { Seconds }
+import ./lines { Line }
 import ./sentences
 import ./stamps { Stamp, Stamps }
-import ./tokens { Edition, Habits, latest_edition }
+import ./tokens { Edition, latest_edition }
 import ./transcript { Transcript, Word }
 
 // Whoever speaks before any name is given.
@@ -28,77 +28,35 @@ pub fn latest_positions(source: Str, edition: Edition) -> List<Size> fails Backw
 }
 
 fn scan(source: Str, edition: Edition) -> Reader {
-  var reader = Reader { edition }
-  lines = source.lines()
-  if lines.any(line => cue_times(line) is not none) {
-    reader.add_subtitles(lines)
-  } else {
-    reader.add_prose(lines)
-  }
-
+  var reader = Reader {}
+  for line in lines.of(source, edition) { reader.add_line(line) }
+  reader.end_cue()
   reader.end_range()
   reader
 }
 
 type Reader {
-  edition: Edition,
-  habits: Habits = Habits {},
   words: List<Word> = [],
   // Where each word is written, as its line and its offset from that line's end.
   origins: List<(Int, Int)> = [],
   stamps: Stamps = Stamps(),
   // The end of the range that covers the words being read.
   range_end: Seconds? = none,
+  cue_end: Seconds? = none,
   speaker: Text = unnamed_speaker,
   is_new_paragraph: Bool = true,
   line_number: Int = 0,
 }
 
-fn Reader.add_prose(edit self, lines: [Str]) {
-  for index, line in lines {
-    @line_number = index + 1
-    if line.is_blank() { @is_new_paragraph = true }
-    found = tokens.of_line(line, edit @habits, @edition)
-    if tokens.opens_with_bare_stamp(line, found) { @habits.stamp_opens_line = true }
-    for token in found { @add(token) }
-  }
-}
-
-// Whatever is outside a cue, such as its number or the file's header, wasn't spoken.
-fn Reader.add_subtitles(edit self, lines: [Str]) {
-  are_labels_names = are_cues_labeled(lines, @edition)
-  var cue_end: Seconds? = none, is_in_cue = false, first_line = 0
-  for index, line in lines {
-    @line_number = index + 1
-    if cue_times(line) is some((start, end)) {
-      // The end of a cue only matters if a silence follows it.
-      if cue_end is some(seconds) and seconds < start { @add_stamp(seconds) }
-      @add_stamp(start)
-      (cue_end, is_in_cue, first_line) = (end, true, index + 1)
-    } else if line.is_blank() {
-      is_in_cue = false
-    } else if is_in_cue {
-      @add_cue_text(line, is_label_a_name: are_labels_names and index == first_line)
-    }
+fn Reader.add_line(edit self, line: Line) {
+  @line_number += 1
+  match line.kind {
+    :paragraph_break => @is_new_paragraph = true
+    :cue(start, end) => @begin_cue(start, end)
+    :prose | :within_cue => {}
   }
 
-  if cue_end is some(seconds) { @add_stamp(seconds) }
-}
-
-fn Reader.add_cue_text(edit self, line: Str, is_label_a_name: Bool) {
-  if line.trim().strip_prefix("<v ") is some(rest) {
-    @speaker = unicode.upper(rest.cut('>').0.trim())
-  }
-
-  text = without_tags(line)
-  labeled = if is_label_a_name {
-    tokens.of_labeled_line(text, edit @habits, @edition)
-  } else {
-    none
-  }
-
-  found = labeled else tokens.of_line(text, edit @habits, @edition)
-  for token in found { @add(token) }
+  for token in line.tokens { @add(token) }
 }
 
 fn Reader.add(edit self, token: tokens.Token) {
@@ -108,6 +66,17 @@ fn Reader.add(edit self, token: tokens.Token) {
     :speaker(name) => @speaker = name
     :word(text, from_end) => @add_word(text, from_end)
   }
+}
+
+fn Reader.begin_cue(edit self, start: Seconds, end: Seconds) {
+  // The end of a cue only matters if a silence follows it.
+  if @cue_end is some(seconds) and seconds < start { @end_cue() }
+  @add_stamp(start)
+  @cue_end = end
+}
+
+fn Reader.end_cue(edit self) {
+  if @cue_end.take() is some(end) { @add_stamp(end) }
 }
 
 fn Reader.begin_range(edit self, start: Seconds, end: Seconds) {
@@ -152,36 +121,6 @@ fn Reader.add_word(edit self, text: Str, from_end: Int) {
   @words.push(Word { text, speaker: @speaker, turn, starts_paragraph: @is_new_paragraph })
   @origins.push((@line_number, -from_end))
   @is_new_paragraph = false
-}
-
-// Reads "00:00:01,000 --> 00:00:04,000".
-fn cue_times(line: Str) -> (Seconds, Seconds)? {
-  [start, "-->", end, ..] = line.words().list() else return none
-  (try clock.read(start), try clock.read(end))
-}
-
-// A few labels could be speech, as in "she said: no". If most cues have one, they're names.
-fn are_cues_labeled(lines: [Str], edition: Edition) -> Bool {
-  var cues = 0, labeled = 0
-  for index, line in lines {
-    if cue_times(line) is none { continue }
-    cues += 1
-    if lines.get(index + 1) is some(first) and tokens.has_label(without_tags(first), edition) {
-      labeled += 1
-    }
-  }
-
-  labeled >= 2 and 2 * labeled > cues
-}
-
-fn without_tags(line: Str) -> Text {
-  var text = "", rest = line
-  while rest.cut('<') is (before, some(tag)) and tag.cut('>') is (_, some(after)) {
-    text.add(before)
-    rest = after
-  }
-
-  text + rest
 }
 
 // Marks the end of each sentence, and breaks up long paragraphs.
