@@ -3,24 +3,50 @@ import unicode
 import ./clock { Seconds }
 import ./tokens { Edition }
 
-// Whatever is outside a cue, such as its number or the file's header, wasn't spoken.
-pub type Role = times(start: Seconds, end: Seconds) | cue_text | unspoken
+const note_openers: List<Text> = ["WEBVTT", "NOTE", "STYLE", "REGION"]
+const spaces = ascii_set(" \t")
+
+// Stray text is speech that's outside any cue, as after a blank line.
+pub type Role = times(start: Seconds, end: Seconds) | cue_text | stray_text | unspoken
 
 pub fn are_in(lines: [Str]) -> Bool { lines.any(line => times_on(line) is not none) }
 
-pub fn roles(lines: [Str]) -> List<Role> {
-  var found = List<Role>(), is_in_cue = false
-  for line in lines {
+pub fn roles(lines: [Str], edition: Edition) -> List<Role> {
+  is_webvtt = lines.first_where(line => not line.is_blank())?.starts_with("WEBVTT") == true
+  var found = List<Role>(), is_in_cue = false, is_in_note = false
+  for index, line in lines {
     if times_on(line) is some((start, end)) {
+      (is_in_cue, is_in_note) = (true, false)
       found.push(:times(start, end))
-      is_in_cue = true
+    } else if line.is_blank() {
+      (is_in_cue, is_in_note) = (false, false)
+      found.push(:unspoken)
+    } else if is_in_cue {
+      found.push(:cue_text)
     } else {
-      if line.is_blank() { is_in_cue = false }
-      found.push(if is_in_cue { :cue_text } else { :unspoken })
+      if opens_note(line) { is_in_note = true }
+      is_left_out = edition.skims_subtitles() or is_in_note or names_a_cue(lines, index, is_webvtt)
+      found.push(if is_left_out { :unspoken } else { :stray_text })
     }
   }
 
   found
+}
+
+fn opens_note(line: Str) -> Bool { note_openers.has(line.trim().cut_in(spaces).0) }
+
+// A cue's number or name stands above its times. Only WebVTT has names that aren't numbered.
+fn names_a_cue(lines: [Str], index: Size, is_webvtt: Bool) -> Bool {
+  (name, below) = (lines[index].trim(), lines[index + 1..])
+  next = if name.parse_digits(10) is none {
+    below.first()
+  } else {
+    below.first_where(line => not line.is_blank())
+  }
+
+  next is some(line)
+    and times_on(line) is not none
+    and (is_webvtt or name.bytes.last()?.is_digit() == true)
 }
 
 // Reads "00:00:01,000 --> 00:00:04,000".
@@ -29,13 +55,25 @@ fn times_on(line: Str) -> (Seconds, Seconds)? {
   (try clock.read(start), try clock.read(end))
 }
 
+// Whatever follows a cue's times on their line, unless it's all settings, such as "align:start".
+pub fn said_after_times(line: Str, edition: Edition) -> Str {
+  if edition.skims_subtitles() { return "" }
+  rest = line.cut_text("-->").1?.trim().cut_in(spaces).1 else return ""
+  if rest.words().list().all(is_setting) { "" } else { rest }
+}
+
+fn is_setting(piece: Str) -> Bool {
+  piece[0] is 'a'..='z' | 'A'..='Z' and piece.has(':') and not piece.ends_with(":")
+}
+
 // A few labels could be speech, as in "she said: no". If most cues have one, they're names.
 pub fn are_labeled(lines: [Str], roles_found: [Role], edition: Edition) -> Bool {
   var cues = 0, labeled = 0
   for index, role in roles_found {
     if role is not :times(_, _) { continue }
     cues += 1
-    if lines.get(index + 1) is some(first) and tokens.has_label(without_tags(first), edition) {
+    if lines.get(index + 1) is some(first)
+        and stretches(first, edition).any(stretch => tokens.has_label(stretch.text, edition)) {
       labeled += 1
     }
   }
@@ -43,16 +81,77 @@ pub fn are_labeled(lines: [Str], roles_found: [Role], edition: Edition) -> Bool 
   labeled >= 2 and 2 * labeled > cues
 }
 
-pub fn opening_voice(line: Str) -> Text? {
-  unicode.upper((try line.trim().strip_prefix("<v ")).cut('>').0.trim())
-}
+// Some of a line, without its tags. `voice` is who a tag such as <v Ann> says that it's by.
+pub data Stretch { voice: Text?, text: Text }
 
-pub fn without_tags(line: Str) -> Text {
-  var text = "", rest = line
-  while rest.cut('<') is (before, some(tag)) and tag.cut('>') is (_, some(after)) {
-    text.add(before)
-    rest = after
+pub fn stretches(line: Str, edition: Edition) -> List<Stretch> {
+  var found = List<Stretch>(), current = Stretch { voice: none, text: "" }
+  if edition.skims_subtitles() and line.trim().strip_prefix("<v ") is some(rest) {
+    current.voice = unicode.upper(rest.cut('>').0.trim())
   }
 
-  text + rest
+  for run in runs(line, edition) {
+    if not run.is_tag {
+      current.text.add(run.text)
+    } else if voice_in(run.text, edition) is some(name) {
+      if not current.text.is_empty() { found.push(current) }
+      current = Stretch { voice: name, text: "" }
+    }
+  }
+
+  found.push(current)
+  found
+}
+
+// Reads <v Ann> or <v.loud Ann>.
+fn voice_in(tag: Str, edition: Edition) -> Text? {
+  if edition.skims_subtitles() { return none }
+  (kind, name) = try split_tag(tag)
+  if kind == "v" { unicode.upper(try name) } else { none }
+}
+
+// Returns "v" and "Ann Lee" for <v.loud Ann Lee>.
+fn split_tag(tag: Str) -> (Str, Str?)? {
+  (first, rest) = (try tag.strip_prefix("<")?.strip_suffix(">")).trim_end().cut_in(spaces)
+  (first.cut('.').0, rest?.trim())
+}
+
+data Run { text: Str, is_tag: Bool }
+
+fn runs(line: Str, edition: Edition) -> List<Run> {
+  var found = List<Run>(), copied = 0, opened: Size? = none
+  for at, byte in line.bytes {
+    if byte == '<' and (opened is none or not edition.skims_subtitles()) { opened = at }
+    if byte == '>' and opened.take() is some(from) and is_tag(line[from..at + 1], edition) {
+      found.push(Run { text: line[copied..from], is_tag: false })
+      found.push(Run { text: line[from..at + 1], is_tag: true })
+      copied = at + 1
+    }
+  }
+
+  found.push(Run { text: line[copied..], is_tag: false })
+  found
+}
+
+// There's none in "x < 5 and y > 3".
+fn is_tag(text: Str, edition: Edition) -> Bool {
+  if edition.skims_subtitles() { return true }
+  (kind, rest) = split_tag(text) else return false
+  if kind.bytes.first() is not some('a'..='z' | 'A'..='Z' | '/') {
+    return rest is none and clock.read(kind) is not none
+  }
+
+  rest is none or kind is "v" | "lang" or text.has('=')
+}
+
+// Editions disagree about what's a tag. So this adds the tags back into a token's `from_end`.
+pub fn from_end_with_tags(line: Str, from_end: Int, edition: Edition) -> Int {
+  var text_size = 0, tag_size = 0
+  for _, run in reverse runs(line, edition) {
+    size = tokens.size_without_spaces(run.text)
+    if run.is_tag { tag_size += size } else { text_size += size }
+    if text_size >= from_end { break }
+  }
+
+  from_end + tag_size
 }

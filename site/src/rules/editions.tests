@@ -75,6 +75,10 @@ table recorded_fingerprint(edition: Edition, setting: Setting) -> Str {
   :second | :bare_stamps  => "b130bc4bc94c"
   :second | :cue          => "1d916dc9c5de"
   :second | :labeled_cues => "eac53dc5522b"
+  :third  | :prose        => "31f626c8bd51"
+  :third  | :bare_stamps  => "ed74f85b23f2"
+  :third  | :cue          => "a82fbddcc853"
+  :third  | :labeled_cues => "ce77b9f81991"
 }
 
 test "an edition finds the same words as it always has, in thousands of odd transcripts" {

@@ -27,33 +27,53 @@ fn of_prose(texts: [Str], edition: Edition) -> List<Line> {
 }
 
 fn of_subtitles(texts: [Str], edition: Edition) -> List<Line> {
-  roles = cues.roles(texts)
+  roles = cues.roles(texts, edition)
   are_labels_names = cues.are_labeled(texts, roles, edition)
   var found = List<Line>(), habits = Habits {}
   for index, text in texts {
+    (kind, said): (Kind, Str) = match roles[index] {
+      :times(start, end) => (:cue(start, end), cues.said_after_times(text, edition))
+      :cue_text => (:within_cue, text)
+      :stray_text => (:prose, text)
+      :unspoken => (:prose, "")
+    }
+
     is_label_a_name = are_labels_names and index > 0 and roles[index - 1] is :times(_, _)
-    found.push(match roles[index] {
-      :times(start, end) => Line { kind: :cue(start, end), tokens: [] }
-      :cue_text => Line {
-        kind: :within_cue,
-        tokens: of_cue_text(text, is_label_a_name, edit habits, edition),
-      }
-      :unspoken => Line { kind: :prose, tokens: [] }
-    })
+    found.push(Line { kind, tokens: of_tagged(said, is_label_a_name, edit habits, edition) })
   }
 
   found
 }
 
-fn of_cue_text(
+fn of_tagged(
   line: Str,
   is_label_a_name: Bool,
   edit habits: Habits,
   edition: Edition,
 ) -> List<Token> {
-  text = cues.without_tags(line)
-  labeled = if is_label_a_name { tokens.of_labeled_line(text, edit habits, edition) } else { none }
-  found = labeled else tokens.of_line(text, edit habits, edition)
-  name = cues.opening_voice(line) else return found
-  [Token.speaker(name)] + found
+  var found = List<Token>()
+  if line.is_empty() { return found }
+  stretches = cues.stretches(line, edition)
+  for index, stretch in stretches {
+    if stretch.voice is some(name) { found.push(:speaker(name)) }
+    labeled = if is_label_a_name {
+      tokens.of_labeled_line(stretch.text, edit habits, edition)
+    } else {
+      none
+    }
+
+    on_stretch = labeled else tokens.of_line(stretch.text, edit habits, edition)
+    to_come = stretches[index + 1..].sum(later => tokens.size_without_spaces(later.text))
+    for token in take on_stretch { found.push(followed_by(token, to_come)) }
+  }
+
+  found
+}
+
+// A word's `from_end` has to count to the end of its whole line.
+fn followed_by(take token: Token, size: Int) -> Token {
+  match take token {
+    :word(text, from_end) => :word(text, from_end + size)
+    other => other
+  }
 }

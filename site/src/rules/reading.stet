@@ -1,5 +1,6 @@
 // Reads a pasted transcript, or a file of subtitles.
 import ./clock { Seconds }
+import ./cues
 import ./lines { Line }
 import ./sentences
 import ./stamps { Stamp, Stamps }
@@ -20,11 +21,47 @@ pub fn read(source: Str, edition: Edition = latest_edition) -> Transcript fails 
   Transcript { words: with_breaks(words), stamps }
 }
 
-// For each position in an edition's reading, where it is in the latest. This goes by where words
-// are written. Comparing their text could mistake a name for the same word spoken beside it.
-pub fn latest_positions(source: Str, edition: Edition) -> List<Size> fails BackwardStamp {
-  (before, after) = (scan(source, edition).origins, scan(source, latest_edition).origins)
-  before.map(origin => after.partition_point(other => other < origin)) + [after.size]
+// A transcript that was once accepted, but would be refused today, is read by the newest edition
+// that accepts it. Saved quotes go on counting those words until it's corrected.
+pub fn reread(source: Str) -> Transcript? {
+  (_, reader) = try newest_scan(source, latest_edition)
+  Transcript { words: with_breaks(reader.words), stamps: reader.stamps }
+}
+
+// For each word that a story saved under `edition` counted, the positions before and after it
+// today. They're equal if it's no longer a word. This goes by where words are written. Comparing
+// their text could mistake a name for the same word spoken beside it.
+pub fn latest_positions(source: Str, edition: Edition) -> List<(Size, Size)>? {
+  (before, after) = (try origins(source, edition), try origins(source, latest_edition))
+  before.map(
+    origin => (
+      after.partition_point(other => (other.line, other.last) < (origin.line, origin.first)),
+      after.partition_point(other => (other.line, other.first) <= (origin.line, origin.last)),
+    )
+  )
+}
+
+// Where a word's first and last bytes are written, as offsets from the end of its line.
+data Origin { line: Int, first: Int, last: Int }
+
+fn origins(source: Str, newest: Edition) -> List<Origin>? {
+  (edition, reader) = try newest_scan(source, newest)
+  texts = source.lines()
+  if not cues.are_in(texts) { return reader.origins }
+  reader.origins.map(origin => Origin {
+    line: origin.line,
+    first: -cues.from_end_with_tags(texts[origin.line - 1], -origin.first, edition),
+    last: -cues.from_end_with_tags(texts[origin.line - 1], -origin.last, edition),
+  })
+}
+
+fn newest_scan(source: Str, newest: Edition) -> (Edition, Reader)? {
+  for edition in Edition.all[..Int(newest) + 1].reversed() {
+    reader = scan(source, edition) catch _ { continue }
+    return (edition, reader)
+  }
+
+  none
 }
 
 fn scan(source: Str, edition: Edition) -> Reader {
@@ -37,12 +74,12 @@ fn scan(source: Str, edition: Edition) -> Reader {
 
 type Reader {
   words: List<Word> = [],
-  // Where each word is written, as its line and its offset from that line's end.
-  origins: List<(Int, Int)> = [],
+  origins: List<Origin> = [],
   stamps: Stamps = Stamps(),
   // The end of the range that covers the words being read.
   range_end: Seconds? = none,
   cue_end: Seconds? = none,
+  is_in_cue: Bool = false,
   speaker: Text = unnamed_speaker,
   is_new_paragraph: Bool = true,
   line_number: Int = 0,
@@ -50,6 +87,7 @@ type Reader {
 
 fn Reader.add_line(edit self, line: Line) {
   @line_number += 1
+  @is_in_cue = line.kind == :within_cue
   match line.kind {
     :paragraph_break => @is_new_paragraph = true
     :cue(start, end) => @begin_cue(start, end)
@@ -69,14 +107,12 @@ fn Reader.add(edit self, token: tokens.Token) {
 }
 
 fn Reader.begin_cue(edit self, start: Seconds, end: Seconds) {
-  // The end of a cue only matters if a silence follows it.
-  if @cue_end is some(seconds) and seconds < start { @end_cue() }
   @add_stamp(start)
-  @cue_end = end
+  (@cue_end, @is_in_cue) = (end, true)
 }
 
 fn Reader.end_cue(edit self) {
-  if @cue_end.take() is some(end) { @add_stamp(end) }
+  if @cue_end.take() is some(end) { @stamp_after_range(end) }
 }
 
 fn Reader.begin_range(edit self, start: Seconds, end: Seconds) {
@@ -95,6 +131,12 @@ fn Reader.end_range(edit self) {
 }
 
 fn Reader.add_stamp(edit self, seconds: Seconds) {
+  // The end of a cue only matters if a silence follows it.
+  if not @is_in_cue and @cue_end is some(end) and end < seconds { @end_cue() }
+  @stamp_after_range(seconds)
+}
+
+fn Reader.stamp_after_range(edit self, seconds: Seconds) {
   if @range_end is some(end) and end < seconds { @end_range() }
   @push_stamp(seconds)
 }
@@ -119,7 +161,7 @@ fn Reader.add_word(edit self, text: Str, from_end: Int) {
   }
 
   @words.push(Word { text, speaker: @speaker, turn, starts_paragraph: @is_new_paragraph })
-  @origins.push((@line_number, -from_end))
+  @origins.push(Origin { line: @line_number, first: -from_end, last: text.size - 1 - from_end })
   @is_new_paragraph = false
 }
 

@@ -7,7 +7,7 @@ import ./clock { Seconds }
 import ./project { Item, Project }
 import ./reading
 import ./tokens { Edition, latest_edition }
-import ./transcript { Span, Transcript }
+import ./transcript { Span }
 
 pub data Saved {
   edition: Edition,
@@ -74,7 +74,7 @@ pub fn Saved.restore(self) -> Project? {
       name: tape.name,
       date: tape.date,
       source: tape.source,
-      transcript: try reread(tape.source),
+      transcript: try reading.reread(tape.source),
     }
 
     if not project.add_recording(tape.id, recording) { return none }
@@ -91,26 +91,19 @@ pub fn Saved.restore(self) -> Project? {
   project
 }
 
-// A transcript that was once accepted, but would be refused today, keeps the first edition's
-// reading until it's corrected. Its quotes go on counting those words.
-fn reread(source: Str) -> Transcript? {
-  reading.read(source) catch _ {
-    reading.read(source, edition: :first) catch _ { return none }
-  }
-}
-
 // Moves each quote to where the latest edition has its spoken words. One that has none, since it
 // was all stamps or names, goes with its clips.
 fn Saved.recounted(self) -> Saved? {
-  var moves = Map<Int, List<Size>>()
+  var moves = Map<Int, List<(Size, Size)>>()
   for tape in @recordings {
-    moves[tape.id] = reading.latest_positions(tape.source, @edition) catch _ { continue }
+    moves[tape.id] = reading.latest_positions(tape.source, @edition) else continue
   }
 
   var latest = Saved { ..self, edition: latest_edition }
   for id, quote in @quotes {
     positions = moves.get(quote.recording) else continue
-    (start, end) = (try positions.get(quote.span.start), try positions.get(quote.span.end))
+    (start, end) =
+      ((try positions.get(quote.span.start)).0, (try positions.get(quote.span.end - 1)).1)
     if start < end {
       latest.quotes[id] = Quote { ..quote, span: Span { start, end } }
     } else {

@@ -1,5 +1,6 @@
 import ../sample/sample
 import ./parts
+import ./transcript
 import ./fixtures { first_version_file, recording_of, stamps_after_names, story_of }
 
 test "a project reads back as it was saved" {
@@ -104,4 +105,71 @@ test "a file that was saved under the second edition opens with all that it had"
   expect opened.story[3].content == :narration("Later.")
   expect opened.story[12].content == :sound(parts.Sound { description: "Gulls", seconds: 8 })
   expect from_file(to_file(opened)) == opened
+}
+
+// Opens a story that was saved under an earlier edition, with a quote of each of these spans.
+fn reopened_from(edition: Edition, source: Str, spans: [Span]) -> List<Text> {
+  file = json.encode(Saved {
+    edition,
+    title: "",
+    target: none,
+    recordings: [SavedRecording { id: 0, name: "tape", date: none, source }],
+    quotes: Map.of(
+      List.filled_by(spans.size, at => at),
+      at => (at + 1, Quote { recording: 0, span: spans[at] }),
+    ),
+    story: [],
+  })
+
+  opened = from_file(file) else panic("an old story has to open")
+  expect from_file(to_file(opened)) == opened
+  opened.quotes.keys().map(id => opened.clip(id).text())
+}
+
+// Each has one word that the earlier editions kept, and `lost` is speech that they left out.
+table OldCaption | text: Str                               | words_lost: Int {
+  plain          | " #"                                    | 0
+  in_tags        | " <i>#</i>"                             | 0
+  new_voice      | " <v.loud Jo Park>#</v>"                | 0
+  after_brackets | " < lost\u{a0}lost > #"                 | 4
+  after_stray    | "\n\nlost.\n\n0:01 --> 0:01\n#"         | 1
+  after_times    | "\n\n0:01 --> 0:01 <i>lost lost</i>\n#" | 2
+}
+
+type OldCaptions = List<OldCaption> where it.size <= 8
+
+test "an old quote keeps its first and last words, and gains any that were lost between them" (
+  captions: OldCaptions,
+) {
+  var source = "0:01 --> 0:01\n", places = List<Int>(), size = 0
+  for index, caption in captions {
+    source.add(caption.text.replace("#", "w{index}"))
+    size += caption.words_lost + 1
+    places.push(size - 1)
+  }
+
+  words = reading.read(source).words
+  var spans = List<Span>(), expected = List<Text>()
+  for end in 1..=captions.size {
+    expect words[places[end - 1]].text == "w{end - 1}"
+    for start in 0..end {
+      spans.push(Span { start, end })
+      expected.push(transcript.text_of(words[places[start]..places[end - 1] + 1]))
+    }
+  }
+
+  expect reopened_from(:first, source, spans) == expected
+  expect reopened_from(:second, source, spans) == expected
+}
+
+test "an old quote of two words that were run together has both" {
+  source = "0:01 --> 0:02\n<v Ann>So why?</v><v Tom>Rocks ahead."
+  expect reopened_from(:second, source, [Span { start: 1, end: 2 }]) == ["why? Rocks"]
+}
+
+test "a transcript that only the latest edition refuses is read by the one before" {
+  source = "0:05 --> 0:09\n[0:06 → 0:08] Hello there.\n\n[0:01] Oops."
+  expect reading.read(source) fails reading.BackwardStamp { line_number: 4, .. }
+  expect reopened_from(:first, source, [Span { start: 4, end: 5 }]) == ["there."]
+  expect reopened_from(:second, source, [Span { start: 1, end: 2 }]) == ["there."]
 }

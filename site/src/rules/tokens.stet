@@ -13,9 +13,13 @@ const times_and_spaces = ascii_set_where(c => c.is_space() or c is '0'..='9' | '
 
 // The rules for what counts as a word. Saved quotes count words, so an edition never changes.
 // editions.tests holds each one to that.
-pub type Edition = first | second
+pub type Edition = first | second | third
 
-pub const latest_edition = Edition.second
+pub const latest_edition = Edition.third
+
+// These editions read only the lines straight under a cue's times, take anything in angle brackets
+// for a tag, and know a voice only where "<v " opens a line.
+pub fn Edition.skims_subtitles(self) -> Bool { self is :first | :second }
 
 // `from_end` counts the bytes from a word's start to its line's end, apart from spaces. So it's the
 // same however the line is read.
@@ -106,6 +110,8 @@ fn speech(pieces: [Str], edition: Edition) -> List<Token> {
 
   tokens
 }
+
+pub fn size_without_spaces(text: Str) -> Int { unicode.words(text).sum(piece => piece.size) }
 
 // A stamp may touch its neighbors, as in "home.[03:10]Then".
 fn space_out_stamps(line: Str, edition: Edition) -> Text {

@@ -1,0 +1,108 @@
+import ./reading
+import ./transcript
+
+fn heard_in(source: Str) -> Text {
+  turns = transcript.turns(reading.read(source).words)
+  turns.map(turn => "<{turn.speaker}> {turn.text}").join(" ")
+}
+
+fn stamps_in(source: Str) -> List<(Int, Int)> {
+  reading.read(source).stamps.all.map(stamp => (stamp.position, stamp.seconds))
+}
+
+test "one line of times doesn't cost an interview its other paragraphs" {
+  source = "Ann: Before.\n0:03 --> 0:07\nWe lost it.\n\nAll of it.\n\n[0:30] Tom: And then?"
+  expect heard_in(source) == "<ANN> Before. We lost it. All of it. <TOM> And then?"
+  expect stamps_in(source) == [(1, 3), (7, 7), (7, 30)]
+}
+
+test "a stamp inside a cue still can't be later than its end" {
+  expect reading.read("0:03 --> 0:07\nWe left at\n4:30") fails reading.BackwardStamp { .. }
+}
+
+test "a cue's words may be on its line of times, or after a blank one" {
+  source = each(
+    "00:01.000 --> 00:04.000  Ann: We lost\nit.",
+    "WEBVTT\nKind: captions\n\n00:01.000 --> 00:04.000 align:start line:0%\n \nAnn: We lost it.",
+    "1\n\n00:00:01,000 --> 00:00:04,000  X1:40 X2:600\n\nAnn: We lost\n\nit.",
+    "Ann:\n0:01 --> 0:04\nWe lost it.",
+  )
+  expect heard_in(source) == "<ANN> We lost it."
+  expect stamps_in(source) == [(0, 1), (3, 4)]
+}
+
+test "angle brackets that aren't a tag keep their words" {
+  said = each("if x < 5 and y > 3", "under <5 or over >9", "I <3 it >>", "<I can't hear you>")
+  expect heard_in("0:01 --> 0:02\n<i>{said}</i>") == "<SPEAKER> {said}"
+}
+
+test "a voice counts wherever it is on a line, and whatever its classes" {
+  tom = each("\n<v.first.loud Tom>", "</v><v Tom>", " <v\tTom >", "\n<i><v Tom>")
+  expect heard_in("0:01 --> 0:02\n<v Ann>Hi.{tom}I sank it.") == "<ANN> Hi. <TOM> I sank it."
+}
+
+type Voice = ann | tom | jo
+type Place = in_cue | on_times_line | after_blank_line
+
+table Naming    | before: Str | after: Str {
+  label         | "\n"        | ": "
+  voice         | "<v "       | ">"
+  classed_voice | "<v.loud "  | ">"
+}
+
+table Markup | open: Str                | close: Str {
+  plain      | ""                       | ""
+  italic     | "<i>"                    | "</i>"
+  font       | "<font color=\"#fff\">"  | "</font>"
+  language   | "<lang en-GB>"           | "</lang>"
+  timed      | "<00:00:01.500><c.blue>" | "</c>"
+}
+
+table Remark | text: Str {
+  plain      | "we sail"
+  number     | "in 1984"
+  less       | "x < 5"
+  more       | "y > 3"
+  note       | "Note the style"
+}
+
+data Phrase { name: (Voice, Naming)?, markup: Markup, remark: Remark }
+data Cue { place: Place, has_note: Bool, is_numbered: Bool, first: Phrase, second: Phrase? }
+
+// Text with no cue in it is prose.
+type Cues = List<Cue> where 1 <= it.size <= 8
+
+test "however subtitles are laid out, every word is kept for whoever said it" (
+  drawn: Cues,
+  has_header: Bool,
+) {
+  var source = if has_header { "WEBVTT - harbor\nLanguage: en\n\nSTYLE\n::cue \{}\n\n" } else { "" }
+  var said = List<(Text, Text)>(), speaker = "SPEAKER"
+  for index, cue in drawn {
+    if cue.has_note { source.add("NOTE Ann: check\nthis one\n\n") }
+    if cue.is_numbered {
+      source.add(if has_header { "intro\n" } else { "{index + 1}\n" })
+    }
+
+    source.add("0:0{index} --> 0:0{index + 1}")
+    source.add(match cue.place {
+      :in_cue => " align:start\n"
+      :on_times_line => " "
+      :after_blank_line => "\n\n"
+    })
+
+    for phrase in [some(cue.first), cue.second].filter_map(it => it) {
+      if phrase.name is some((voice, naming)) {
+        speaker = voice.name.upper_ascii()
+        source.add("{naming.before}{speaker}{naming.after}")
+      }
+
+      source.add("{phrase.markup.open}{phrase.remark.text}{phrase.markup.close} ")
+      for word in phrase.remark.text.words() { said.push((speaker, word)) }
+    }
+
+    source.add("\n\n")
+  }
+
+  expect reading.read(source).words.map(word => (word.speaker, word.text)) == said
+}
