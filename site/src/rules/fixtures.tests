@@ -35,10 +35,11 @@ pub const recorded_call = """
   Jo Park (she/her): I saw him.
   """
 
-// The page saved this while the second edition was its latest, so it's never to be written again.
+// One story, as the page saved it while each edition was its latest. Never write these again.
 pub const second_edition_file: Str = embed "golden/second-edition.json"
+pub const third_edition_file: Str = embed "golden/third-edition.json"
 
-pub const second_edition_clips: List<Text> = [
+pub const saved_clips: List<Text> = [
   "It rained, a lot.", "4:30 was early.", "Home at last.", "And then?", "Far out.", "I sank it.",
   "she said: no.", "we sail.", "Why", "ahead.", "first sailing.",
 ]

@@ -95,9 +95,15 @@ test "an old file whose quote is outside its transcripts is refused" {
   expect from_file(first_version_file([stamps_after_names], [each((1, 11, 15), (2, 0, 1))])) is none
 }
 
-test "a file that was saved under the second edition opens with all that it had" {
-  opened = from_file(fixtures.second_edition_file) else panic("an old story has to open")
-  expect heard(opened) == fixtures.second_edition_clips
+// When this fails, keep its file for the test below, and add one as the page now saves it.
+test "there's a file as today's page saves it" {
+  expect from_file(fixtures.third_edition_file).map(to_file) == fixtures.third_edition_file
+}
+
+test "a file that the page has saved opens with all that it had" {
+  file = each(fixtures.second_edition_file, fixtures.third_edition_file)
+  opened = from_file(file) else panic("an old story has to open")
+  expect heard(opened) == fixtures.saved_clips
   expect opened.title == "Tides" and opened.target == 90
   expect opened.recordings[1].name == "interview.wav"
   expect opened.recordings[1].date == time.Date.parse("2026-05-01")

@@ -75,8 +75,8 @@ test "a story that the second edition left in the browser keeps its clips" {
   tab = open_tab("/")
   tab.store(:unsent, "paper-edit", fixtures.second_edition_file)
   tab.reload()
-  expect clips_in(tab) == fixtures.second_edition_clips
+  expect clips_in(tab) == fixtures.saved_clips
   tab.type("Story title", "Bells")
   tab.reload()
-  expect tab.value("Story title") == "Bells" and clips_in(tab) == fixtures.second_edition_clips
+  expect tab.value("Story title") == "Bells" and clips_in(tab) == fixtures.saved_clips
 }
