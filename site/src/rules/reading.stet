@@ -1,10 +1,10 @@
 // Reads a pasted transcript, or a file of subtitles.
 import ./clock { Seconds }
 import ./cues
-import ./lines { Line }
+import ./lines { Kind, Line }
 import ./sentences
 import ./stamps { Stamp, Stamps }
-import ./tokens { Edition, latest_edition }
+import ./tokens { Edition, Token, latest_edition }
 import ./transcript { Transcript, Word }
 
 // Whoever speaks before any name is given.
@@ -17,15 +17,61 @@ const long_paragraph = 120
 pub data BackwardStamp { line_number: Int, seconds: Seconds, previous: Seconds }
 
 pub fn read(source: Str, edition: Edition = latest_edition) -> Transcript fails BackwardStamp {
+  claim if succeeds {
+    is_faithful(result.words, tokens_in(lines.of(source, edition)))
+  }
+
   Reader { words, stamps, .. } = scan(source, edition)
   Transcript { words: with_breaks(words), stamps }
+}
+
+// The words are just the tokens' words, in order, and each is by whoever was last named. This goes
+// by bytes, since a stray full stop is joined to the word before it.
+spec fn is_faithful(words: [Word], found: [Token]) -> Bool {
+  words.flat_map(word => credited(word.text, word.speaker)) == said_in(found)
+    and are_turns_numbered(words)
+}
+
+spec fn credited(text: [u8], speaker: Text) -> [(u8, Text)] { text.map(byte => (byte, speaker)) }
+
+spec fn said_in(found: [Token]) -> [(u8, Text)] {
+  last = found.last() else return []
+  before = found[..found.size - 1]
+  if last is :word(text, _) {
+    said_in(before) + credited(text, last_named(before))
+  } else {
+    said_in(before)
+  }
+}
+
+spec fn last_named(found: [Token]) -> Text {
+  last = found.last() else return unnamed_speaker
+  if last is :speaker(name) { name } else { last_named(found[..found.size - 1]) }
+}
+
+// The flags go by turns, to tell whether someone else spoke in a cut.
+spec fn are_turns_numbered(words: [Word]) -> Bool {
+  every at in 1..words.size {
+    words[at].turn
+      == words[at - 1].turn + if words[at].speaker == words[at - 1].speaker { 0 } else { 1 }
+  }
+}
+
+spec fn tokens_in(found: [Line]) -> [Token] { found.flat_map(line => line.tokens) }
+
+spec fn Reader.has_read(self, found: [Token]) -> Bool {
+  is_faithful(@words, found) and @speaker == last_named(found)
 }
 
 // A transcript that was once accepted, but would be refused today, is read by the newest edition
 // that accepts it. Saved quotes go on counting those words until it's corrected.
 pub fn reread(source: Str) -> Transcript? {
-  (_, reader) = try newest_scan(source, latest_edition)
-  Transcript { words: with_breaks(reader.words), stamps: reader.stamps }
+  for edition in Edition.all.reversed() {
+    tape = read(source, edition: edition) catch _ { continue }
+    return tape
+  }
+
+  none
 }
 
 // For each word that a story saved under `edition` counted, the positions before and after it
@@ -65,8 +111,23 @@ fn newest_scan(source: Str, newest: Edition) -> (Edition, Reader)? {
 }
 
 fn scan(source: Str, edition: Edition) -> Reader {
+  claim if succeeds {
+    is_faithful(result.words, tokens_in(lines.of(source, edition)))
+  }
+
   var reader = Reader {}
-  for line in lines.of(source, edition) { reader.add_line(line) }
+  found = lines.of(source, edition)
+  for index, line in found {
+    invariant reader.has_read(tokens_in(found[..index]))
+
+    reader.begin_line(line.kind)
+    for at, token in line.tokens {
+      invariant reader.has_read(tokens_in(found[..index]) + line.tokens[..at])
+
+      reader.add(token)
+    }
+  }
+
   reader.end_cue()
   reader.end_range()
   reader
@@ -85,19 +146,17 @@ type Reader {
   line_number: Int = 0,
 }
 
-fn Reader.add_line(edit self, line: Line) {
+fn Reader.begin_line(edit self, kind: Kind) {
   @line_number += 1
-  @is_in_cue = line.kind == :within_cue
-  match line.kind {
+  @is_in_cue = kind == :within_cue
+  match kind {
     :paragraph_break => @is_new_paragraph = true
     :cue(start, end) => @begin_cue(start, end)
     :prose | :within_cue => {}
   }
-
-  for token in line.tokens { @add(token) }
 }
 
-fn Reader.add(edit self, token: tokens.Token) {
+fn Reader.add(edit self, token: Token) {
   match token {
     :stamp(seconds) => @add_stamp(seconds)
     :range(start, end) => @begin_range(start, end)
@@ -148,6 +207,14 @@ fn Reader.push_stamp(edit self, seconds: Seconds) {
 }
 
 fn Reader.add_word(edit self, text: Str, from_end: Int) {
+  claim @words.flat_map(word => credited(word.text, word.speaker))
+    == (old @words).flat_map(word => credited(word.text, word.speaker)) + credited(text, @speaker)
+  claim if are_turns_numbered(old @words) { are_turns_numbered(@words) }
+  claim @speaker == old @speaker
+  claim if any byte in text.bytes { byte is not ('.' | ',' | ';' | ':' | '?' | '!') } {
+    @words.size == (old @words).size + 1 and @words[@words.size - 1].text == text
+  }
+
   var turn = 0
   if edit @words.last() is some(last) {
     is_new_turn = last.speaker != @speaker
@@ -167,6 +234,13 @@ fn Reader.add_word(edit self, text: Str, from_end: Int) {
 
 // Marks the end of each sentence, and breaks up long paragraphs.
 fn with_breaks(take words: List<Word>) -> List<Word> {
+  claim result.size == (old words).size
+  claim every at, word in old words {
+    result[at].text == word.text
+      and result[at].speaker == word.speaker
+      and result[at].turn == word.turn
+  }
+
   var paragraph_size = 0, sentence_start = 0
   for at in 0..words.size {
     follows_end = at > 0 and words[at - 1].ends_sentence
