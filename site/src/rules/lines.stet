@@ -1,6 +1,7 @@
 // The first half of reading, which finds the stamps, names and words on each line.
 import ./clock { Seconds }
 import ./cues
+import ./fidelity { untimed }
 import ./tokens { Edition, Habits, Token }
 
 pub type Kind = prose | paragraph_break | cue(start: Seconds, end: Seconds) | within_cue
@@ -13,6 +14,11 @@ pub fn of(source: Str, edition: Edition) -> List<Line> {
 }
 
 fn of_prose(texts: [Str], edition: Edition) -> List<Line> {
+  claim result.size == texts.size
+  claim every index, text in texts {
+    fidelity.is_line(untimed(result[index].tokens), text, edition)
+  }
+
   var found = List<Line>(), habits = Habits {}
   for text in texts {
     on_line = tokens.of_line(text, edit habits, edition)

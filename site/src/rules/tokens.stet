@@ -1,6 +1,7 @@
 // Tells the stamps and the speaker's name on a line of a transcript from the words that were said.
 import unicode
 import ./clock { Seconds }
+import ./fidelity { unspaced, untimed }
 import ./sentences
 
 const longest_name = 4
@@ -34,31 +35,45 @@ pub type Token =
 pub data Habits { stamp_opens_line: Bool = false, stamp_follows_name: Bool = false }
 
 pub fn of_line(line: Str, edit habits: Habits, edition: Edition) -> List<Token> {
+  claim fidelity.is_line(untimed(result), line, edition)
+
   spaced = space_out_stamps(line, edition)
   pieces = unicode.words(spaced)
-  if edition != :first
-      and pieces.size <= 3
-      and two_times(pieces.join(" "), dashes) is some((start, end)) {
-    return [:range(start, end)]
+  if bare_range(pieces, edition) is some((start, end)) { return [:range(start, end)] }
+  stamp = opening_stamp(pieces, habits.stamp_opens_line, edition) else {
+    prove fidelity.is_lead_in(pieces[..0], edition)
+    return turn(pieces, edit habits, edition)
   }
 
-  var tokens = List<Token>(), rest = pieces[..]
-  if opening_stamp(rest, habits.stamp_opens_line, edition) is some(stamp) {
-    tokens.push(stamp)
-    rest = rest[1..]
-    if rest is ["-" | "–" | ":" | "|", ..] { rest = rest[1..] }
+  count = if pieces[1..] is ["-" | "–" | ":" | "|", ..] { 2 } else { 1 }
+  prove fidelity.is_lead_in(pieces[..count], edition)
+  [stamp] + turn(pieces[count..], edit habits, edition)
+}
+
+pub fn bare_range(pieces: [Str], edition: Edition) -> (Seconds, Seconds)? {
+  if edition != :first and pieces.size <= 3 { two_times(pieces.join(" "), dashes) } else { none }
+}
+
+// Reads speech, and any name before it.
+fn turn(pieces: [Str], edit habits: Habits, edition: Edition) -> List<Token> {
+  claim fidelity.is_turn(untimed(result), pieces, edition)
+
+  found = heading(pieces, edition) else return speech(pieces, edition)
+  rest = pieces[found.piece_count..]
+  said = if found.stamp is some(stamp) {
+    [stamp] + speech(rest, edition)
+  } else {
+    after_name(rest, edit habits, edition)
   }
 
-  found = heading(rest, edition) else return tokens + speech(rest, edition)
-  tokens.push(:speaker(unicode.upper(found.name)))
-  rest = rest[found.piece_count..]
-  stamp = found.stamp else return tokens + after_name(rest, edit habits, edition)
-  tokens.push(stamp)
-  tokens + speech(rest, edition)
+  prove fidelity.is_speech(untimed(said), pieces[found.name_size..], edition)
+  [Token.speaker(unicode.upper(found.name))] + said
 }
 
 // Reads a line whose label is a name, however it's spelled. Returns none if it has no label.
 pub fn of_labeled_line(line: Str, edit habits: Habits, edition: Edition) -> List<Token>? {
+  claim if result is some(found) { fidelity.is_labeled_line(untimed(found), line, edition) }
+
   (label, said) = try split_label(line, edition)
   label + after_name(unicode.words(space_out_stamps(said, edition)), edit habits, edition)
 }
@@ -67,6 +82,10 @@ pub fn has_label(line: Str, edition: Edition) -> Bool { split_label(line, editio
 
 // A label is the text before a line's first colon and space. A stamp there is still a stamp.
 fn split_label(line: Str, edition: Edition) -> (List<Token>, Str)? {
+  claim if result is some((found, said)) {
+    line.cut_text(": ").1 == said and untimed(found).size == 1 and untimed(found)[0].is_name
+  }
+
   if edition == :first { return none }
   (label, some(said)) = line.cut_text(": ") else return none
   var tokens = List<Token>(), name_parts = List<Text>(), no_habits = Habits {}
@@ -94,6 +113,8 @@ pub fn opens_with_bare_stamp(line: Str, found: [Token]) -> Bool {
 
 // Reads what comes straight after a name and its colon.
 fn after_name(pieces: [Str], edit habits: Habits, edition: Edition) -> List<Token> {
+  claim fidelity.is_speech(untimed(result), pieces, edition)
+
   first = pieces.first() else return []
   time = if habits.stamp_follows_name { clock.read(first) } else { unmistakable(first) }
   seconds = time else return speech(pieces, edition)
@@ -102,6 +123,8 @@ fn after_name(pieces: [Str], edit habits: Habits, edition: Edition) -> List<Toke
 }
 
 fn speech(pieces: [Str], edition: Edition) -> List<Token> {
+  claim untimed(result) == fidelity.spoken(pieces, edition)
+
   var tokens = List<Token>(), from_end = pieces.sum(piece => piece.size)
   for piece in pieces {
     tokens.push(bracketed(piece, edition) else :word(piece, from_end))
@@ -114,14 +137,21 @@ fn speech(pieces: [Str], edition: Edition) -> List<Token> {
 pub fn size_without_spaces(text: Str) -> Int { unicode.words(text).sum(piece => piece.size) }
 
 // A stamp may touch its neighbors, as in "home.[03:10]Then".
-fn space_out_stamps(line: Str, edition: Edition) -> Text {
+pub fn space_out_stamps(line: Str, edition: Edition) -> Text {
+  claim unspaced(result) == unspaced(line)
+
   var spaced = "", copied = 0, opened = 0
   for at, byte in line.bytes {
+    invariant copied <= at
+    invariant unspaced(spaced) == unspaced(line.bytes[..copied])
+
     if byte is '[' | '(' { opened = at }
     if byte is ']' | ')'
         and opened >= copied
         and bracketed(line[opened..at + 1], edition) is not none {
-      spaced.add("{line[copied..opened]} {line[opened..at + 1].replace(" ", "")} ")
+      spaced.add(line[copied..opened])
+      prove unspaced(spaced) == unspaced(line.bytes[..opened])
+      spaced.add(set_apart(line[opened..at + 1]))
       copied = at + 1
     }
   }
@@ -129,8 +159,21 @@ fn space_out_stamps(line: Str, edition: Edition) -> Text {
   spaced + line[copied..]
 }
 
+fn set_apart(stamp: Str) -> Text {
+  claim unspaced(result) == unspaced(stamp)
+
+  proof fidelity.closing_up_keeps_the_rest(stamp)
+  " {stamp.replace(" ", "")} "
+}
+
 // Reads a stamp such as [00:07], or a range such as [00:07 --> 00:12].
-fn bracketed(piece: Str, edition: Edition) -> Token? {
+pub fn bracketed(piece: Str, edition: Edition) -> Token? {
+  claim if result is some(token) {
+    token is :stamp(_) | :range(_, _)
+      and piece[0] is '[' | '('
+      and piece[piece.size - 1] is ']' | ')'
+  }
+
   inside =
     try (piece.strip_prefix("[")?.strip_suffix("]") else piece.strip_prefix("(")?.strip_suffix(")"))
   if clock.read(inside.trim()) is some(seconds) { return :stamp(seconds) }
@@ -164,27 +207,43 @@ fn opening_stamp(pieces: [Str], expects_stamp: Bool, edition: Edition) -> Token?
   if is_stamp { :stamp(seconds) } else { none }
 }
 
-data Heading { name: Text, stamp: Token?, piece_count: Int }
+data Heading { name: Text, stamp: Token?, name_size: Int, piece_count: Int }
 
 // Reads "Ann Lee:", "Ann Lee (00:12):", or a whole line such as "Ann Lee  0:12".
 fn heading(pieces: [Str], edition: Edition) -> Heading? {
+  claim if result is some(found) {
+    fidelity.is_name(found.name, pieces, found.name_size, edition)
+      and found.name_size <= found.piece_count <= pieces.size
+      and fidelity.is_lead_in(pieces[found.name_size..found.piece_count], edition)
+      and if found.stamp is some(token) {
+        token is :stamp(_) | :range(_, _)
+      } else {
+        found.piece_count == found.name_size
+      }
+  }
+
   for count in 1..=min(pieces.size, longest_name) {
     piece = pieces[count - 1]
     if not is_name_part(piece.trim_suffix(":"), is_first: count == 1) { return none }
     (name, after) = (pieces[..count].join(" "), pieces[count..])
     if piece.ends_with(":") {
-      return Heading { name: name.trim_suffix(":"), stamp: none, piece_count: count }
+      return Heading {
+        name: name.trim_suffix(":"),
+        stamp: none,
+        name_size: count,
+        piece_count: count,
+      }
     }
 
     if after is [time, ":", ..] and bracketed(time, edition) is some(stamp) {
-      return Heading { name, stamp, piece_count: count + 2 }
+      return Heading { name, stamp, name_size: count, piece_count: count + 2 }
     }
 
     if after is [time]
         and (clock.read(time).map(seconds => Token.stamp(seconds)) else bracketed(time, edition))
           is some(stamp)
         and not prepositions.has(piece) {
-      return Heading { name, stamp, piece_count: count + 1 }
+      return Heading { name, stamp, name_size: count, piece_count: count + 1 }
     }
   }
 
