@@ -12,9 +12,21 @@ pub type Role = times(start: Seconds, end: Seconds) | cue_text | stray_text | un
 pub fn are_in(lines: [Str]) -> Bool { lines.any(line => times_on(line) is not none) }
 
 pub fn roles(lines: [Str], edition: Edition) -> List<Role> {
+  claim result.size == lines.size
+  claim every index, line in lines {
+    match result[index] {
+      :times(start, end) => times_on(line) == some((start, end))
+      :unspoken => edition.skims_subtitles() or is_furniture(lines, index)
+      :cue_text | :stray_text => times_on(line) is none
+    }
+  }
+
   is_webvtt = lines.first_where(line => not line.is_blank())?.starts_with("WEBVTT") == true
   var found = List<Role>(), is_in_cue = false, is_in_note = false
+  spec var note_start = 0
   for index, line in lines {
+    invariant if is_in_note { note_start < index and is_note(lines, note_start, index) }
+
     if times_on(line) is some((start, end)) {
       (is_in_cue, is_in_note) = (true, false)
       found.push(:times(start, end))
@@ -24,7 +36,12 @@ pub fn roles(lines: [Str], edition: Edition) -> List<Role> {
     } else if is_in_cue {
       found.push(:cue_text)
     } else {
-      if opens_note(line) { is_in_note = true }
+      if opens_note(line) {
+        is_in_note = true
+        spec note_start = index
+      }
+
+      prove if is_in_note { is_note(lines, note_start, index + 1) }
       is_left_out = edition.skims_subtitles() or is_in_note or names_a_cue(lines, index, is_webvtt)
       found.push(if is_left_out { :unspoken } else { :stray_text })
     }
@@ -33,10 +50,31 @@ pub fn roles(lines: [Str], edition: Edition) -> List<Role> {
   found
 }
 
+// All that may be left out: a blank line, a header or a note, and a cue's number or name.
+spec fn is_furniture(lines: [Str], index: Size) -> Bool {
+  lines[index].is_blank()
+    or (any start in 0..=index { is_note(lines, start, index + 1) })
+    or is_above_times(lines, index)
+}
+
+spec fn is_above_times(lines: [Str], index: Size) -> Bool {
+  any below in index + 1..lines.size {
+    times_on(lines[below]) is not none and every at in index + 1..below { lines[at].is_blank() }
+  }
+}
+
+spec fn is_note(lines: [Str], start: Int, end: Int) -> Bool {
+  0 <= start < end <= lines.size
+    and opens_note(lines[start])
+    and every at in start..end { not lines[at].is_blank() and times_on(lines[at]) is none }
+}
+
 fn opens_note(line: Str) -> Bool { note_openers.has(line.trim().cut_in(spaces).0) }
 
 // A cue's number or name stands above its times. Only WebVTT has names that aren't numbered.
 fn names_a_cue(lines: [Str], index: Size, is_webvtt: Bool) -> Bool {
+  claim if result { is_above_times(lines, index) }
+
   (name, below) = (lines[index].trim(), lines[index + 1..])
   next = if name.parse_digits(10) is none {
     below.first()
@@ -55,8 +93,19 @@ fn times_on(line: Str) -> (Seconds, Seconds)? {
   (try clock.read(start), try clock.read(end))
 }
 
+// The part of a line that may have speech in it.
+pub fn said_on(line: Str, role: Role, edition: Edition) -> Str {
+  claim if role is :cue_text | :stray_text { result == line }
+
+  match role {
+    :times(_, _) => said_after_times(line, edition)
+    :cue_text | :stray_text => line
+    :unspoken => ""
+  }
+}
+
 // Whatever follows a cue's times on their line, unless it's all settings, such as "align:start".
-pub fn said_after_times(line: Str, edition: Edition) -> Str {
+fn said_after_times(line: Str, edition: Edition) -> Str {
   if edition.skims_subtitles() { return "" }
   rest = line.cut_text("-->").1?.trim().cut_in(spaces).1 else return ""
   if rest.words().list().all(is_setting) { "" } else { rest }
@@ -85,12 +134,17 @@ pub fn are_labeled(lines: [Str], roles_found: [Role], edition: Edition) -> Bool 
 pub data Stretch { voice: Text?, text: Text }
 
 pub fn stretches(line: Str, edition: Edition) -> List<Stretch> {
+  claim result.flat_map(stretch => stretch.text.bytes) == untagged(runs(line, edition))
+
   var found = List<Stretch>(), current = Stretch { voice: none, text: "" }
   if edition.skims_subtitles() and line.trim().strip_prefix("<v ") is some(rest) {
     current.voice = unicode.upper(rest.cut('>').0.trim())
   }
 
-  for run in runs(line, edition) {
+  for at, run in runs(line, edition) {
+    invariant found.flat_map(stretch => stretch.text.bytes) + current.text
+      == untagged(runs(line, edition)[..at])
+
     if not run.is_tag {
       current.text.add(run.text)
     } else if voice_in(run.text, edition) is some(name) {
@@ -118,9 +172,23 @@ fn split_tag(tag: Str) -> (Str, Str?)? {
 
 data Run { text: Str, is_tag: Bool }
 
+spec fn untagged(found: [Run]) -> [u8] {
+  found.flat_map(run => if run.is_tag { "".bytes } else { run.text.bytes })
+}
+
 fn runs(line: Str, edition: Edition) -> List<Run> {
+  claim result.flat_map(run => run.text.bytes) == line
+  claim every run in result {
+    if run.is_tag {
+      run.text.starts_with("<") and run.text.ends_with(">") and is_tag(run.text, edition)
+    }
+  }
+
   var found = List<Run>(), copied = 0, opened: Size? = none
   for at, byte in line.bytes {
+    invariant copied <= at and found.flat_map(run => run.text.bytes) == line.bytes[..copied]
+    invariant if opened is some(from) { copied <= from < at and line[from] == '<' }
+
     if byte == '<' and (opened is none or not edition.skims_subtitles()) { opened = at }
     if byte == '>' and opened.take() is some(from) and is_tag(line[from..at + 1], edition) {
       found.push(Run { text: line[copied..from], is_tag: false })

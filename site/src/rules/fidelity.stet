@@ -1,6 +1,7 @@
 // What reading promises about a line, whatever is on it. Nothing here runs.
 import unicode
 import ./clock
+import ./cues { Stretch }
 import ./tokens { Edition, Token }
 
 pub spec data Item { is_name: Bool, text: [u8] }
@@ -36,6 +37,7 @@ pub spec fn is_lead_in(pieces: [Str], edition: Edition) -> Bool {
 }
 
 pub spec fn is_speech(items: [Item], pieces: [Str], edition: Edition) -> Bool {
+  opaque
   any count in 0..=pieces.size {
     is_lead_in(pieces[..count], edition) and items == spoken(pieces[count..], edition)
   }
@@ -43,6 +45,7 @@ pub spec fn is_speech(items: [Item], pieces: [Str], edition: Edition) -> Bool {
 
 // The first `count` pieces are a name, which a colon or a time sets off from the speech.
 pub spec fn is_name(name: [u8], pieces: [Str], count: Int, edition: Edition) -> Bool {
+  opaque
   1 <= count <= min(pieces.size, 4)
     and if pieces[count - 1].ends_with(":") {
       name + ":" == pieces[..count].join(" ")
@@ -52,6 +55,7 @@ pub spec fn is_name(name: [u8], pieces: [Str], count: Int, edition: Edition) -> 
 }
 
 pub spec fn is_turn(items: [Item], pieces: [Str], edition: Edition) -> Bool {
+  opaque
   items == spoken(pieces, edition)
     or (items.size > 0 and items[0].is_name and any count in 1..=pieces.size {
       any name: Text {
@@ -62,6 +66,7 @@ pub spec fn is_turn(items: [Item], pieces: [Str], edition: Edition) -> Bool {
 
 // A line is a range alone, or speech after any time and any name that open it.
 pub spec fn is_line(items: [Item], line: Str, edition: Edition) -> Bool {
+  opaque
   pieces = unicode.words(tokens.space_out_stamps(line, edition))
   (items.size == 0 and tokens.bare_range(pieces, edition) is not none)
     or any count in 0..=pieces.size {
@@ -71,10 +76,36 @@ pub spec fn is_line(items: [Item], line: Str, edition: Edition) -> Bool {
 
 // All that follows a label is speech.
 pub spec fn is_labeled_line(items: [Item], line: Str, edition: Edition) -> Bool {
+  opaque
   line.cut_text(": ").1 is some(said)
     and items.size > 0
     and items[0].is_name
     and is_speech(items[1..], unicode.words(tokens.space_out_stamps(said, edition)), edition)
+}
+
+// A stretch is any voice that its tag names, and then a line.
+pub spec fn is_stretch(items: [Item], stretch: Stretch, edition: Edition) -> Bool {
+  opaque
+  name = stretch.voice else return is_cue_text(items, stretch.text, edition)
+  items.size > 0
+    and items[0] == Item { is_name: true, text: name }
+    and is_cue_text(items[1..], stretch.text, edition)
+}
+
+pub spec fn is_cue_text(items: [Item], text: Str, edition: Edition) -> Bool {
+  is_line(items, text, edition) or is_labeled_line(items, text, edition)
+}
+
+// There's a group of tokens for each stretch.
+pub spec fn is_tagged_line(groups: [List<Token>], line: Str, edition: Edition) -> Bool {
+  if line.is_empty() { return groups.size == 0 }
+  stretches = cues.stretches(line, edition)
+  groups.size == stretches.size
+    and every at, stretch in stretches { is_stretch(untimed(groups[at]), stretch, edition) }
+}
+
+pub spec fn is_prose_line(groups: [List<Token>], line: Str, edition: Edition) -> Bool {
+  groups.size == 1 and is_line(untimed(groups[0]), line, edition)
 }
 
 pub spec fn unspaced(text: [u8]) -> [u8] { text.filter(byte => byte != ' ') }

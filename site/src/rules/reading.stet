@@ -57,7 +57,9 @@ spec fn are_turns_numbered(words: [Word]) -> Bool {
   }
 }
 
-spec fn tokens_in(found: [Line]) -> [Token] { found.flat_map(line => line.tokens) }
+spec fn tokens_in(found: [Line]) -> [Token] { found.flat_map(line => flat(line.groups)) }
+
+spec fn flat(groups: [List<Token>]) -> [Token] { groups.flat_map(group => group) }
 
 spec fn Reader.has_read(self, found: [Token]) -> Bool {
   is_faithful(@words, found) and @speaker == last_named(found)
@@ -121,10 +123,16 @@ fn scan(source: Str, edition: Edition) -> Reader {
     invariant reader.has_read(tokens_in(found[..index]))
 
     reader.begin_line(line.kind)
-    for at, token in line.tokens {
-      invariant reader.has_read(tokens_in(found[..index]) + line.tokens[..at])
+    for count, group in line.groups {
+      invariant reader.has_read(tokens_in(found[..index]) + flat(line.groups[..count]))
 
-      reader.add(token)
+      for at, token in group {
+        invariant reader.has_read(
+          tokens_in(found[..index]) + flat(line.groups[..count]) + group[..at]
+        )
+
+        reader.add(token)
+      }
     }
   }
 

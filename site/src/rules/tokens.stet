@@ -40,14 +40,16 @@ pub fn of_line(line: Str, edit habits: Habits, edition: Edition) -> List<Token> 
   spaced = space_out_stamps(line, edition)
   pieces = unicode.words(spaced)
   if bare_range(pieces, edition) is some((start, end)) { return [:range(start, end)] }
-  stamp = opening_stamp(pieces, habits.stamp_opens_line, edition) else {
-    prove fidelity.is_lead_in(pieces[..0], edition)
-    return turn(pieces, edit habits, edition)
+  var found = List<Token>(), count = 0
+  if opening_stamp(pieces, habits.stamp_opens_line, edition) is some(stamp) {
+    found.push(stamp)
+    count = if pieces[1..] is ["-" | "–" | ":" | "|", ..] { 2 } else { 1 }
   }
 
-  count = if pieces[1..] is ["-" | "–" | ":" | "|", ..] { 2 } else { 1 }
-  prove fidelity.is_lead_in(pieces[..count], edition)
-  [stamp] + turn(pieces[count..], edit habits, edition)
+  prove untimed(found).size == 0 and fidelity.is_lead_in(pieces[..count], edition)
+  said = turn(pieces[count..], edit habits, edition)
+  prove identical(untimed(found + said), untimed(said))
+  found + said
 }
 
 pub fn bare_range(pieces: [Str], edition: Edition) -> (Seconds, Seconds)? {
@@ -67,7 +69,9 @@ fn turn(pieces: [Str], edit habits: Habits, edition: Edition) -> List<Token> {
   }
 
   prove fidelity.is_speech(untimed(said), pieces[found.name_size..], edition)
-  [Token.speaker(unicode.upper(found.name))] + said
+  name = Token.speaker(unicode.upper(found.name))
+  prove identical(untimed([name] + said)[1..], untimed(said))
+  [name] + said
 }
 
 // Reads a line whose label is a name, however it's spelled. Returns none if it has no label.
