@@ -8,6 +8,7 @@ import ./parts { Sound }
 import ./project { Project }
 import ./pull_list
 import ./rundown
+import ./saved
 import ./script
 import ./transcript { Span }
 
@@ -338,4 +339,9 @@ test "the drawn stories get every kind of warning and note" {
     "serious Order reversed",
     "serious Two recordings joined",
   ]
+}
+
+test "a drawn story reads back as it was saved" (seed: Int) {
+  made = draw_story(seed).project()
+  expect saved.from_file(saved.to_file(made)) == made
 }
