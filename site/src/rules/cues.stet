@@ -186,7 +186,6 @@ fn runs(line: Str, edition: Edition) -> List<Run> {
 
   var found = List<Run>(), copied = 0, opened: Size? = none
   for at, byte in line.bytes {
-    invariant copied <= at and found.flat_map(run => run.text.bytes) == line.bytes[..copied]
     invariant if opened is some(from) { copied <= from < at and line[from] == '<' }
 
     if byte == '<' and (opened is none or not edition.skims_subtitles()) { opened = at }

@@ -1,4 +1,5 @@
 // What reading promises about a line, whatever is on it. Nothing here runs.
+// Each of these builds on the ones above it, and `opaque` keeps a proof from opening them all.
 import unicode
 import ./clock
 import ./cues { Stretch }
@@ -92,7 +93,7 @@ pub spec fn is_stretch(items: [Item], stretch: Stretch, edition: Edition) -> Boo
     and is_cue_text(items[1..], stretch.text, edition)
 }
 
-pub spec fn is_cue_text(items: [Item], text: Str, edition: Edition) -> Bool {
+spec fn is_cue_text(items: [Item], text: Str, edition: Edition) -> Bool {
   is_line(items, text, edition) or is_labeled_line(items, text, edition)
 }
 

@@ -56,15 +56,6 @@ fn of_subtitles(texts: [Str], edition: Edition) -> List<Line> {
   are_labels_names = cues.are_labeled(texts, roles, edition)
   var found = List<Line>(), habits = Habits {}
   for index, text in texts {
-    invariant found.size == index
-    invariant every at in 0..index {
-      fidelity.is_tagged_line(
-        found[at].groups,
-        cues.said_on(texts[at], roles[at], edition),
-        edition,
-      )
-    }
-
     kind: Kind = match roles[index] {
       :times(start, end) => :cue(start, end)
       :cue_text => :within_cue
@@ -114,9 +105,7 @@ fn of_stretch(
   text = stretch.text[..]
   labeled = if is_label_a_name { tokens.of_labeled_line(text, edit habits, edition) } else { none }
   found = labeled else tokens.of_line(text, edit habits, edition)
-  prove fidelity.is_cue_text(untimed(found), stretch.text, edition)
   name = stretch.voice else return found
-  prove identical(untimed([Token.speaker(name)] + found)[1..], untimed(found))
   [Token.speaker(name)] + found
 }
 

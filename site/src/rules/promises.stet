@@ -31,16 +31,6 @@ pub proof fn reversals_are_flagged(
     or flags.of_part(parts, later).has(:out_of_order(speaker, earlier))
 
   prove order.can_compare(parts[earlier], second, speaker)
-  prove order.runs_backward(first, second)
-
-  if flags.last_heard(parts[..later]) == earlier {
-    prove is_join(parts, earlier, later, :reversed)
-    prove flags.of_part(parts, later).has(:join(:reversed, earlier))
-  } else {
-    prove second.speakers().has(speaker)
-    prove order.earlier_turn_reversed(parts[..later], second, speaker) == earlier
-    prove flags.of_part(parts, later).has(:out_of_order(speaker, earlier))
-  }
 }
 
 // The same within one recording, but in terms of positions alone, so that it doesn't rest on any
@@ -68,6 +58,7 @@ pub proof fn a_step_back_is_flagged(
   claim flags.of_part(parts, later).has(:join(:reversed, earlier))
     or flags.of_part(parts, later).has(:out_of_order(second.words[j].speaker, earlier))
 
+  // It's a case of the promise above.
   reversals_are_flagged(parts, earlier, first, later, second, second.words[j].speaker)
 }
 

@@ -1,5 +1,5 @@
 // A project as it's kept in the browser or in a file. Transcripts are kept as they were pasted, and
-// quotes count their words. So a change to what reading.stet takes for a word needs a new Edition.
+// quotes count their words. So a change to what the reader takes for a word needs a new Edition.
 import json { Json }
 import time
 import ./clips { Quote, Recording }

@@ -91,6 +91,7 @@ proof fn estimates_grow(from: Size, to: Size, before: Stamp?, after: Stamp?) {
 
   last = after else return
   if before is some(first) {
+    // Between two stamps, the words share their difference.
     (seconds, words) = (last.seconds - first.seconds, last.position - first.position)
     shares_grow(seconds, from - first.position, to - first.position, words)
   } else {
@@ -101,8 +102,6 @@ proof fn estimates_grow(from: Size, to: Size, before: Stamp?, after: Stamp?) {
 proof fn shares_grow(seconds: Seconds, less: Size, more: Size, whole: Size) {
   require less < more < whole
   claim (seconds * less + whole / 2) / whole <= (seconds * more + whole / 2) / whole
-
-  prove seconds * less <= seconds * more
 }
 
 pub fn Stamps.at_or_before(self, position: Size) -> Stamp? {

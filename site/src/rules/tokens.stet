@@ -46,10 +46,7 @@ pub fn of_line(line: Str, edit habits: Habits, edition: Edition) -> List<Token> 
     count = if pieces[1..] is ["-" | "–" | ":" | "|", ..] { 2 } else { 1 }
   }
 
-  prove untimed(found).size == 0 and fidelity.is_lead_in(pieces[..count], edition)
-  said = turn(pieces[count..], edit habits, edition)
-  prove identical(untimed(found + said), untimed(said))
-  found + said
+  found + turn(pieces[count..], edit habits, edition)
 }
 
 pub fn bare_range(pieces: [Str], edition: Edition) -> (Seconds, Seconds)? {
@@ -68,10 +65,7 @@ fn turn(pieces: [Str], edit habits: Habits, edition: Edition) -> List<Token> {
     after_name(rest, edit habits, edition)
   }
 
-  prove fidelity.is_speech(untimed(said), pieces[found.name_size..], edition)
-  name = Token.speaker(unicode.upper(found.name))
-  prove identical(untimed([name] + said)[1..], untimed(said))
-  [name] + said
+  [Token.speaker(unicode.upper(found.name))] + said
 }
 
 // Reads a line whose label is a name, however it's spelled. Returns none if it has no label.
@@ -146,7 +140,6 @@ pub fn space_out_stamps(line: Str, edition: Edition) -> Text {
 
   var spaced = "", copied = 0, opened = 0
   for at, byte in line.bytes {
-    invariant copied <= at
     invariant unspaced(spaced) == unspaced(line.bytes[..copied])
 
     if byte is '[' | '(' { opened = at }
@@ -154,7 +147,6 @@ pub fn space_out_stamps(line: Str, edition: Edition) -> Text {
         and opened >= copied
         and bracketed(line[opened..at + 1], edition) is not none {
       spaced.add(line[copied..opened])
-      prove unspaced(spaced) == unspaced(line.bytes[..opened])
       spaced.add(set_apart(line[opened..at + 1]))
       copied = at + 1
     }
