@@ -25,30 +25,56 @@ The browser keeps one story. **File** saves it to a file, and opens one again.
 
 ## The rules that it keeps
 
-These are proved for every transcript that has been read, and every story:
+These are proved, for every transcript and every story. Each says where its proof stops.
 
+- **Reading.** The words are what's written, in order, and each goes to whoever was last named. All
+  that a line can lose is its stamps, a mark after one, and a name or label that opens it. Subtitles
+  can also lose tags, a header or note, a line above a cue's times, and what's on the line of times.
+  Telling which text is one of those is only tested, and is partly a guess (see below). So is a
+  label's spelling, and the library's splitting of a line at its spaces is taken on trust.
 - **Times.** A clip's start or end is an estimate unless it's a stamp at that very place. It's never
   before an earlier stamp or after a later one, and a clip leaves out the silence between two stamps
-  at its edge. An estimate is written with a `~`.
+  at its edge. A clip never ends before it starts. A time has a `~` just when it's an estimate, and
+  the running time is one if any part's length is. The value and place that reading gives each
+  stamp, where an estimate falls between two, and how a time's digits are written are only tested.
 - **Reversals.** If a speaker's next clip goes back to something earlier in the same recording, it's
   flagged, even across narration or other voices. So is one that goes back to a recording with an
   earlier date.
 - **Splices.** Two clips from one recording that play back to back get a warning or a note if the
-  join skips any word, or goes back past the last one heard, whatever the names and stamps say.
+  join skips any word, or goes back past the last one heard, whatever the names and stamps say. A
+  join is called distant just when it goes on by 30 seconds or 75 words. A shorter cut is a warning
+  just when it skips a whole turn. One speaker joined across two recordings is flagged.
+- **Cuts.** An edge inside a sentence is flagged, unless the clip that's joined to it has the next
+  word. Finding where sentences end is only tested.
+- **No false alarms.** What each flag says is so. A story gets no warning if its clips are whole
+  sentences in the order that they were said, and each join is either unbroken tape with a pause of
+  under 30 seconds, or different people on different recordings.
 - **Words.** A clip has exactly the words from the first one selected to the last. No quote points
   outside its transcript, and no clip outlives its quote. Moving a part never loses or repeats one.
 - **Reuse.** A word that's in two clips is reported on both.
+- **The rundown and the script.** Each part has a row, with its length, its start and a notice for
+  every flag. All but a short cut and loose timing count as warnings. The script's text has every
+  row in order, with the running time and each clip's recording, times, speakers, words and notices.
+  The wording of a notice is only tested.
+- **The pull list.** It has every clip of the story and no other, under its recording and in tape
+  order. Its text has each one's times and words, and so do the cells that are made for the CSV.
+  Writing those cells out is only tested, and so are the printed clip numbers and stamps. It has no
+  warnings, and on the page a long clip shows only its first and last words.
+- **Corrections.** If correcting a transcript changes a quote's text or removes the quote, that's
+  in the list that's worked out for the form. Labels, notes and other recordings' quotes are left
+  alone. That a quote stays on the very same words is only tested, and that it lands on words that
+  exist is checked on every correction.
 
-These are only tested:
+No proof covers what's drawn, the gestures that select, saving or Undo. The tests that matter most:
 
-- Reading a transcript into words, speakers, stamps and sentences, which the proofs all start from.
-  That includes making a stamp of a range's end.
-- Which joins count as distant, cuts in midsentence, and that a clean edit gets no warning.
-- The estimates' arithmetic, that a clip doesn't end before it starts, and the running time.
-- That quotes follow their words when a transcript is corrected. That they land on words that exist
-  is checked on every correction.
-- That a story saved under the earlier rules for reading opens with its quotes on the same words.
-- The gestures that select, all that's drawn or exported, saving and Undo.
+- model.tests works out the script, the pull list and the CSV for drawn interviews and stories, by a
+  plain model of this page's rules. A page test finds each kind of notice, and every time, on the
+  story and on the script's sheet.
+- revision.tests follows every possible quote through drawn corrections.
+- reading.tests and cues.tests write interviews and subtitles in many forms, and read them back.
+- Saved quotes count words, so each *edition* of the rules for reading has to stay as it is.
+  editions.tests has a fingerprint of the words that each one finds in some 24,000 odd transcripts,
+  and rules/golden has files as the page saved them. To change what's a word, add an edition.
 
 ## Where the brief was silent
 
@@ -61,9 +87,9 @@ These are only tested:
   begin at `Ann: 10:15`, they're taken for speech. And once they've begun, `Ann: 4:30 was early` has
   a stamp, and is refused if that runs backward. A stamp in brackets after the name mends either.
 - A range is two times in brackets with a dash or an arrow between them, as in `[0:07 --> 0:12]`, or
-  alone on a line with a dash. It covers the words after it, until the next range, a stamp later than
-  its end, or the end of the text. Its end is a stamp after those words, unless the next range has
-  begun by then. One that ends at an earlier second than it starts is refused, with its line.
+  alone on a line with a dash. It covers the words after it, until the next range, a stamp later
+  than its end, or the end of the text. Its end is a stamp after those words, unless the next range
+  has begun by then. One that ends at an earlier second than it starts is refused, with its line.
 - Two clips are joined unless narration with words in it, three seconds of sound or another clip
   comes between them. They're distant if the join skips 30 seconds or 75 words. A shorter cut gets a
   note, or a warning if someone else spoke in it. Warnings can't be dismissed, and go in the script.
@@ -72,25 +98,38 @@ These are only tested:
 - A speaker is known by name, apart from capitals. "Ann Lee" and "Lee" are two people, and "Speaker
   1" is the same person in every recording. The form lists the names that it found.
 - A cue's label is the text on its first line before the first colon that's followed by a space,
-  apart from tags and stamps. If more than half of the cues have one, and at least two do, each label
-  is a name, however it's spelled. That's a guess. There, a cue that begins `she said: no` gets a
-  speaker SHE SAID. Anywhere else a name is up to four capitalized words, so `tom baker:` is speech.
+  apart from tags and stamps. If more than half of the cues have one, and at least two do, each
+  label is a name, however it's spelled. That's a guess. There, a cue that begins `she said: no`
+  gets a speaker SHE SAID. Anywhere else a name is up to four capitalized words, so `tom baker:` is
+  speech.
+- A line of just a name and a time, such as `Ann Lee 0:12`, begins a turn. That's a guess too, and
+  `Okay [12:40]` alone on a line gets a speaker OKAY. A full stop after the word mends it.
+- Text with a line such as `0:07 --> 0:12` is read as subtitles. Words on that line, or outside any
+  cue, are speech. What's left out is a block that begins WEBVTT, NOTE, STYLE or REGION, settings
+  such as `align:start`, and a cue's name. That's a line outside any cue, straight above the times,
+  if it ends in a digit or the file begins WEBVTT. A bare number may have blank lines below it.
+- In subtitles, `<v Ann>` names a speaker wherever it is. Angle brackets are a tag if they hold a
+  time, one word as in `<i>` or `<laughs>`, a voice, a language, or an attribute as in `<font
+  color=red>`. So `x < 5 and y > 3` is speech.
 - Recordings have no order unless they have different dates. One speaker joined across two
   recordings is flagged either way.
 - Sentences go by punctuation, with English abbreviations. The end of a turn ends one, unless it has
   a comma, a semicolon or a dash. Words are what's between spaces.
 - Trimming a quote changes each of its clips. Correcting a transcript first shows any quotes whose
-  words would change.
-- A story that was saved under the earlier rules for reading is read again, and each quote stays on
-  its spoken words. A quote of nothing but a stamp or a name goes, with its clips. A transcript that
-  today's rules would refuse keeps its old reading until it's corrected, and the form names the line.
+  words would change. Quotes follow whole sentences first, and then words. If one person said the
+  same thing twice running and one is deleted, it's a guess which. Moving a passage counts as
+  deleting it, or what it was moved past, and the form shows that.
+- A story that was saved under earlier rules for reading is read again, and each quote stays on its
+  spoken words. It gains any that those rules had lost between its first word and its last. A quote
+  of nothing but a stamp or a name goes, with its clips. A transcript that today's rules would
+  refuse is read by the newest that accept it until it's corrected, and the form names the line.
 - Tabs share the story. If two change it at the same moment, one of the changes is lost.
 
 ## The code
 
 In site/src, rules/ has no vars or views, and holds the claims. Begin with stamps.stet, project.stet
-and promises.stet. desk.stet holds the open story, place.stet what's showing, and marker.stet the
-selection. views/ draws them.
+and promises.stet, and for reading with lines.stet and fidelity.stet. desk.stet holds the open
+story, place.stet what's showing, and marker.stet the selection. views/ draws them.
 
 It uses Stet's look, icons, uploads, sortable, panes, data_table, diff_view and undo, and its
 dialogs, toasts, tabs, menus, tooltips, shortcuts and MultiSelect. The quotes are a plain list and
