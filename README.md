@@ -30,8 +30,8 @@ These are proved, for every transcript and every story. Each says where its proo
 - **Reading.** The words are what's written, in order, and each goes to whoever was last named. All
   that a line can lose is its stamps, a mark after one, and a name or label that opens it. Subtitles
   can also lose tags, a header or note, a line above a cue's times, and what's on the line of times.
-  Telling which text is one of those is only tested, and is partly a guess (see below). So is a
-  label's spelling, and the library's splitting of a line at its spaces is taken on trust.
+  Telling which text is one of those is partly a guess (see below). That's only tested, as are the
+  name that a label or a voice tag gives, and splitting a line at its spaces.
 - **Times.** A clip's start or end is an estimate unless it's a stamp at that very place. It's never
   before an earlier stamp or after a later one, and a clip leaves out the silence between two stamps
   at its edge. A clip never ends before it starts. A time has a `~` just when it's an estimate, and
@@ -47,13 +47,13 @@ These are proved, for every transcript and every story. Each says where its proo
 - **Cuts.** An edge inside a sentence is flagged, unless the clip that's joined to it has the next
   word. Finding where sentences end is only tested.
 - **No false alarms.** What each flag says is so. A story gets no warning if its clips are whole
-  sentences in the order that they were said, and each join is either unbroken tape with a pause of
-  under 30 seconds, or different people on different recordings.
+  sentences, each used once, in the order that they were said, and each join is either unbroken tape
+  with a pause of under 30 seconds, or different people on different recordings.
 - **Words.** A clip has exactly the words from the first one selected to the last. No quote points
   outside its transcript, and no clip outlives its quote. Moving a part never loses or repeats one.
 - **Reuse.** A word that's in two clips is reported on both.
 - **The rundown and the script.** Each part has a row, with its length, its start and a notice for
-  every flag. All but a short cut and loose timing count as warnings. The script's text has every
+  every flag. All but "Shortened" and "Loose timing" count as warnings. The script's text has every
   row in order, with the running time and each clip's recording, times, speakers, words and notices.
   The wording of a notice is only tested.
 - **The pull list.** It has every clip of the story and no other, under its recording and in tape
