@@ -1,4 +1,4 @@
-import ./fixtures { quote_of, recording_of, story_of }
+import ./fixtures { quote_of, recording_of, story_from, story_of }
 import ./parts { Sound }
 import ./project { Item, Project }
 
@@ -88,6 +88,20 @@ test "a cut inside a sentence is flagged at the end where it's made" {
   expect last_flags(["started young."]) == [:starts_midsentence]
   expect last_flags(["I loved it"]) == [:ends_midsentence]
   expect last_flags(["I started", ">very", "young."]) == [:starts_midsentence]
+}
+
+fn flags_on(phrase: Str, source: Str) -> List<Flag> { flags_in(story_from([source], [phrase]))[0] }
+
+test "a sentence that someone else interrupts is still one sentence" {
+  source = "Ann: I would never{each(",", "—", "...", "")}\nTom: Mm-hm.\nAnn: have taken the money."
+  expect flags_on("have taken the money.", source) == [:starts_midsentence]
+  expect flags_on("Mm-hm.", source) == []
+}
+
+test "a cut is flagged after an abbreviation or an aside" {
+  expect flags_on("I was never in the U.S.", "I was never in the U.S. Army.") == [:ends_midsentence]
+  expect flags_on("Lee lied.”", "He said, “Dr. Lee lied.”") == [:starts_midsentence]
+  expect flags_on("took the money.", "[inaudible] took the money.") == [:starts_midsentence]
 }
 
 test "reused words are reported on both clips" {
