@@ -1,3 +1,7 @@
+import ./clips { Quote }
+import ./fixtures { recording_of }
+import ./transcript { Span }
+
 test "a full stop, a question or an exclamation ends a sentence" {
   expect ends_sentence(each("home.", "home?", "home!", "home.”", "I.", "1984."), "Then")
 }
@@ -11,4 +15,84 @@ test "titles, initials and trailing off don't" {
 test "a speaker who stops has finished, unless they were cut off" {
   expect ends_sentence("home", none)
   expect not ends_sentence(each("was—", "was--", "was,"), none)
+}
+
+table Opening | text: Str {
+  pronoun     | "I saw"
+  name        | "Dennis saw"
+  quoted      | "“Mrs. Bain saw"
+  inaudible   | "[inaudible] saw"
+  supplied    | "[The mayor] saw"
+}
+
+// Each of these looks as if it might have the end of a sentence in it.
+table Phrase | text: Str {
+  plain      | "the boat"
+  title      | "Dr. Lee"
+  bracketed  | "(Col. Lee)"
+  initial    | "J. Lee"
+  initials   | "J.R. Lee"
+  country    | "the U.S. Army"
+  suffix     | "King Jr. Day"
+  date       | "Sept. 11"
+  hour       | "at 5 p.m. Tuesday"
+  aside      | "the [laughs] boat"
+}
+
+// How a speaker breaks off for someone else's remark, and takes up again.
+table Interruption | before: Str     | after: Str {
+  bare             | ""              | ""
+  comma            | ","             | ""
+  dash             | "—"             | ""
+  dashes           | " --"           | "-- "
+  dots             | "..."           | "..."
+  crosstalk        | ", [crosstalk]" | ""
+}
+
+data Stretch { phrase: Phrase, interruption: Interruption? }
+type Stretches = List<Stretch> where it.size <= 3
+data Sentence { opening: Opening, stretches: Stretches, ends_abbreviated: Bool, is_answered: Bool }
+type Sentences = List<Sentence> where it.size <= 5
+
+data Written { source: Text = "Ann:", is_first: List<Bool> = [], is_last: List<Bool> = [] }
+
+fn Written.say(edit self, text: Str, opens: Bool = false, closes: Bool = false) {
+  @source.add(" {text}")
+  size = text.words().list().size
+  @is_first += List.filled_by(size, at => opens and at == 0)
+  @is_last += List.filled_by(size, at => closes and at == size - 1)
+}
+
+fn Written.hear_from_tom(edit self) {
+  @source.add("\nTom:")
+  @say("Mm-hm.", opens: true, closes: true)
+  @source.add("\nAnn:")
+}
+
+test "a clip is cut in midsentence just where its speaker was in the middle of one" (
+  drawn: Sentences,
+) {
+  var written = Written {}
+  for sentence in drawn {
+    written.say(sentence.opening.text, opens: true)
+    for stretch in sentence.stretches {
+      written.say(stretch.phrase.text + (stretch.interruption?.before else ""))
+      if stretch.interruption is not none { written.hear_from_tom() }
+      written.say("{stretch.interruption?.after else ""}and")
+    }
+
+    written.say(if sentence.ends_abbreviated { "the U.S." } else { "home." }, closes: true)
+
+    // After "U.S.", a name could go either way.
+    if sentence.ends_abbreviated { written.say("Then we left.", opens: true, closes: true) }
+    if sentence.is_answered { written.hear_from_tom() }
+  }
+
+  tape = recording_of("tape", written.source)
+  expect tape.size() == written.is_first.size
+  for at in 0..tape.size() {
+    clip = tape.cut(Quote { recording: 1, span: Span { start: at, end: at + 1 } })
+    expect (written.source, at, not clip.starts_midsentence, not clip.ends_midsentence)
+      == (written.source, at, written.is_first[at], written.is_last[at])
+  }
 }
