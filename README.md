@@ -113,8 +113,12 @@ No proof covers what's drawn, the gestures that select, saving or Undo. The test
   color=red>`. So `x < 5 and y > 3` is speech.
 - Recordings have no order unless they have different dates. One speaker joined across two
   recordings is flagged either way.
-- Sentences go by punctuation, with English abbreviations. The end of a turn ends one, unless it has
-  a comma, a semicolon or a dash. Words are what's between spaces.
+- Sentences go by punctuation, with English abbreviations. One such as `U.S.` ends a sentence only
+  before a common first word, such as `Then`. An aside such as `[laughs]` stands alone unless it's
+  inside a sentence, or lower case follows it. Words are what's between spaces.
+- The end of a turn ends a sentence, unless it has a comma, a semicolon or a dash. A sentence with no
+  full stop also runs on past other speakers, if its speaker's next turn begins in lower case or
+  with a dash or dots. If that turn begins with a capital, even `I`, it's taken for a new sentence.
 - Trimming a quote changes each of its clips. Correcting a transcript first shows any quotes whose
   words would change. Quotes follow whole sentences first, and then words. If one person said the
   same thing twice running and one is deleted, it's a guess which. Moving a passage counts as

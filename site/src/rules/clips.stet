@@ -43,7 +43,8 @@ pub fn Recording.cut(self, quote: Quote) -> Clip {
     end: stamps.time_at(span.end, :end),
     stamp_before: stamps.at_or_before(span.start)?.seconds,
     stamp_after: stamps.at_or_after(span.end)?.seconds,
-    starts_midsentence: not @transcript.starts_sentence(span.start),
+    starts_midsentence: words[span.start].resumes_sentence
+      or not @transcript.starts_sentence(span.start),
     ends_midsentence: not words[span.end - 1].ends_sentence,
   }
 }
@@ -61,9 +62,10 @@ pub spec fn Clip.is_cut_from(self, recording: Recording, quote: Quote) -> Bool {
     and @stamp_before == stamps.at_or_before(start)?.seconds
     and @stamp_after == stamps.at_or_after(end)?.seconds
     and @starts_midsentence
-      == (start > 0
-        and not words[start - 1].ends_sentence
-        and words[start - 1].turn == words[start].turn)
+      == (words[start].resumes_sentence
+        or (start > 0
+          and not words[start - 1].ends_sentence
+          and words[start - 1].turn == words[start].turn))
     and @ends_midsentence == not words[end - 1].ends_sentence
 }
 

@@ -22,7 +22,7 @@ pub fn read(source: Str, edition: Edition = latest_edition) -> Transcript fails 
   }
 
   Reader { words, stamps, .. } = scan(source, edition)
-  Transcript { words: with_breaks(words), stamps }
+  Transcript { words: with_interruptions(with_breaks(words)), stamps }
 }
 
 // The words are just the tokens' words, in order, and each is by whoever was last named. This goes
@@ -242,12 +242,7 @@ fn Reader.add_word(edit self, text: Str, from_end: Int) {
 
 // Marks the end of each sentence, and breaks up long paragraphs.
 fn with_breaks(take words: List<Word>) -> List<Word> {
-  claim result.size == (old words).size
-  claim every at, word in old words {
-    result[at].text == word.text
-      and result[at].speaker == word.speaker
-      and result[at].turn == word.turn
-  }
+  claim say_the_same(result, old words)
 
   var paragraph_size = 0, sentence_start = 0
   for at in 0..words.size {
@@ -256,7 +251,7 @@ fn with_breaks(take words: List<Word>) -> List<Word> {
     next = words.get(at + 1)
     next_in_turn = if next?.turn == words[at].turn { next?.text } else { none }
     is_end = sentences.ends_sentence(words[at].text, next_in_turn)
-      or sentences.is_aside(words[sentence_start].text, words[at].text)
+      or sentences.is_aside(words[sentence_start].text, words[at].text, next_in_turn)
 
     edit word = words[at]
     word.ends_sentence = is_end
@@ -268,4 +263,32 @@ fn with_breaks(take words: List<Word>) -> List<Word> {
   }
 
   words
+}
+
+// Marks each sentence that runs on past someone else's remark, such as "Mm-hm."
+fn with_interruptions(take words: List<Word>) -> List<Word> {
+  claim say_the_same(result, old words)
+
+  // With no full stops at all, every turn would seem to be unfinished.
+  if not words.any(word => sentences.has_stop(word.text)) { return words }
+  var broke_off_at = Map<Text, Size>()
+  for at in 1..words.size {
+    if words[at - 1].turn == words[at].turn { continue }
+    broke_off_at[words[at - 1].speaker] = at - 1
+    last = broke_off_at.get(words[at].speaker) else continue
+    if sentences.resumes(words[last].text, words[at].text) {
+      words[last].ends_sentence = false
+      words[at].resumes_sentence = true
+    }
+  }
+
+  words
+}
+
+spec fn say_the_same(marked: [Word], words: [Word]) -> Bool {
+  marked.size == words.size and every at, word in words {
+    marked[at].text == word.text
+      and marked[at].speaker == word.speaker
+      and marked[at].turn == word.turn
+  }
 }

@@ -1,19 +1,64 @@
 // Where sentences end, going by a transcript's punctuation.
 import unicode
 
+// Names are read by these too, so they're part of every Edition. Add any others below.
 const titles: List<Text> = [
   "mr.", "mrs.", "ms.", "dr.", "prof.", "rev.", "st.", "mt.", "capt.", "sgt.", "lt.", "gen.",
   "gov.", "sen.", "rep.", "vs.", "e.g.", "i.e.",
 ]
 
+// These may come last in a sentence, as may letters with stops between them, such as "U.S.".
+const short_forms: List<Text> = [
+  "jr.", "sr.", "col.", "maj.", "cpl.", "pvt.", "det.", "fr.", "hon.", "inc.", "co.", "corp.",
+  "ltd.", "ave.", "ft.", "jan.", "feb.", "aug.", "sept.", "oct.", "nov.", "dec.",
+]
+
+// Words that have a capital only because they begin a sentence, and "I".
+const openers: List<Text> = [
+  "I", "We", "You", "He", "She", "It", "They", "My", "Our", "His", "Her", "The", "A", "This",
+  "That", "There", "And", "But", "So", "Or", "Then", "Now", "Because", "If", "In", "At", "When",
+  "What", "Why", "How", "Well", "Yes", "Yeah", "No", "Oh", "Um",
+]
+
 // `next` is the same speaker's next word, or none if they stop here.
 pub fn ends_sentence(word: Str, next: Str?) -> Bool {
-  (bare, _) = unicode.split_suffix_where(word, c => c is '"' | '\'' | '”' | '’' | '»' | ')' | ']')
-  following = next else return not ends_with_any(bare, [",", ";", "-", "–", "—"])
-  ends_with_any(bare, [".", "?", "!", "。", "؟", "।"])
-    and not bare.ends_with("..")
-    and not is_abbreviation(bare)
+  following = next else return not ends_with_any(bare(word), [",", ";", "-", "–", "—"])
+  has_stop(word)
     and not starts_in_lower_case(following)
+    and not (is_short_form(bare(word)) and is_name_or_number(following))
+}
+
+// Whether a speaker who broke off at `last` for someone else goes on with that sentence at `next`.
+pub fn resumes(last: Str, next: Str) -> Bool {
+  not has_stop(last)
+    and (starts_in_lower_case(next)
+      or ["--", "–", "—", "..", "…"].any(mark => next.starts_with(mark)))
+}
+
+pub fn has_stop(word: Str) -> Bool {
+  text = bare(word)
+  ends_with_any(text, [".", "?", "!", "。", "؟", "।"])
+    and not text.ends_with("..")
+    and not is_abbreviation(text)
+}
+
+fn bare(word: Str) -> Str {
+  unicode.trim_where(
+    word,
+    c => c is '"' | '\'' | '“' | '”' | '‘' | '’' | '«' | '»' | '(' | ')' | '[' | ']',
+  )
+}
+
+fn is_short_form(word: Str) -> Bool {
+  parts = word.trim_suffix(".").split('.').list()
+  short_forms.has(word.lower_ascii())
+    or (parts.size > 1
+      and parts.all(part => part.size <= 2 and part.char_list().all(unicode.is_letter)))
+}
+
+fn is_name_or_number(word: Str) -> Bool {
+  (start, _) = unicode.split_prefix_where(word, unicode.is_word_char)
+  not start.is_empty() and not openers.has(start)
 }
 
 // A title or an initial, whose full stop ends nothing. "So did I." is a whole sentence, though.
@@ -22,12 +67,11 @@ pub fn is_abbreviation(word: Str) -> Bool {
   is_initial or titles.has(word.lower_ascii())
 }
 
-pub fn starts_in_lower_case(word: Str) -> Bool {
-  word.first_chars(1).char_list().any(unicode.is_lower)
-}
+fn starts_in_lower_case(word: Str) -> Bool { word.first_chars(1).char_list().any(unicode.is_lower) }
 
 // Whether a sentence that runs from `first` to `last` is just a note, such as [long pause].
-pub fn is_aside(first: Str, last: Str) -> Bool {
+pub fn is_aside(first: Str, last: Str, next: Str?) -> Bool {
+  if next is some(following) and starts_in_lower_case(following) { return false }
   (first.starts_with("[") and last.ends_with("]"))
     or (first.starts_with("(") and last.ends_with(")"))
 }

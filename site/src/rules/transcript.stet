@@ -8,6 +8,8 @@ pub data Word {
   turn: Size,
   starts_paragraph: Bool,
   ends_sentence: Bool = false,
+  // It begins a turn, but goes on with a sentence that someone else interrupted.
+  resumes_sentence: Bool = false,
 }
 
 // The words from `start` up to, but not including, `end`. It's never empty.

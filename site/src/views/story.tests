@@ -1,5 +1,6 @@
 import test_tabs { css }
-import ../helpers { clips_in, notices_in, open_story, running_time }
+import ../helpers { clips_in, notices_in, open_project, open_story, running_time }
+import ../rules/fixtures { story_from }
 
 with test_tabs
 
@@ -57,6 +58,14 @@ test "each end of a cut sentence can be put back" {
   expect clips_in(tab) == ["loved it anyway."]
   tab.click("Start at its beginning")
   expect clips_in(tab) == ["I loved it anyway."] and notices_in(tab) == []
+}
+
+test "a sentence that began before an interruption has no button to put its start back" {
+  source = "Ann: I would never,\nTom: Mm-hm.\nAnn: have taken it."
+  tab = open_project(story_from([source], ["taken it."]))
+  tab.click("Start at its beginning")
+  expect clips_in(tab) == ["have taken it."] and notices_in(tab) == ["Starts midsentence."]
+  expect not tab.is_visible("Start at its beginning")
 }
 
 test "an exchange names each speaker" {
