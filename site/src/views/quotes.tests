@@ -16,6 +16,18 @@ test "quotes are filtered by label and by use, and added from the list" {
   expect clips_in(tab).last() == line and tab.is_visible("All of these are in the story already.")
 }
 
+test "a quote that was widened to another's words is still added as itself" {
+  tab = open_story(["Sit down.", "Sit"])
+  tab.click("Let it finish")
+  tab.click("Remove Clip 2")
+  tab.click("Quotes")
+  tab.click(in_row("Add to story", "Trim or label"))
+  tab.type("Note", "Kettle behind")
+  tab.click("Save")
+  tab.click("Add to story")
+  expect tab.texts(css(".part .note")) == ["Kettle behind"]
+}
+
 test "a trim only counts once it's saved" {
   tab = open_story(["Sit down."])
   for button in ["Cancel", "Save"] {
