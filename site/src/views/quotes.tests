@@ -1,5 +1,8 @@
 import test_tabs { css, in_row, open_tab }
-import ../helpers { clips_in, open_story, selected }
+import ../helpers { clips_in, open_project, open_story, selected }
+import ../rules/clips { Quote }
+import ../rules/fixtures { quote_of, two_recordings }
+import ../rules/saved
 
 with test_tabs
 
@@ -26,6 +29,34 @@ test "a quote that was widened to another's words is still added as itself" {
   tab.click("Save")
   tab.click("Add to story")
   expect tab.texts(css(".part .note")) == ["Kettle behind"]
+}
+
+test "every button on a quote acts on that quote alone, though others have its words" {
+  set_time_limit(120s)
+  var made = two_recordings()
+  for id in 10..13 {
+    made.set_quote(id, Quote {
+      ..quote_of(made, "Sit down."),
+      labels: ["l{id}"],
+      note: "Take {id}",
+    })
+  }
+
+  tab = open_project(made)
+  tab.click("Quotes")
+  for id in [11, 12, 10] {
+    // The first press is "Add to story", and the second "Add again".
+    for _ in 0..2 {
+      tab.click(css(".quote:nth-child({id - 9}) header button"))
+      made.append(:clip(id))
+      expect tab.stored(:unsent, "paper-edit") == saved.to_file(made)
+    }
+  }
+
+  tab.click(css(".quote:nth-child(2) .link"))
+  tab.click("Delete quote and 2 clips")
+  made.remove_quote(11)
+  expect tab.stored(:unsent, "paper-edit") == saved.to_file(made)
 }
 
 test "a trim only counts once it's saved" {
