@@ -15,6 +15,11 @@ pub fn highlight(quote: Quote, is_for_story: Bool) {
   if is_for_story { point_out_last_clip() }
 }
 
+pub fn add_to_story(quote_id: Int) {
+  desk.change(it => it.append(:clip(quote_id)))
+  point_out_last_clip()
+}
+
 // The story may be scrolled away, or on a phone not showing at all.
 fn point_out_last_clip() {
   row = desk.rows.last() else return

@@ -54,7 +54,7 @@ view QuoteCard(id: Int) {
       <Labels labels={@clip.quote.labels}/>
       <b class="end"><TimeText time={@clip.length()}/></b>
       if @numbers.is_empty() {
-        <button class="small" on.click={edits.highlight(@clip.quote, is_for_story: true)}>
+        <button class="small" on.click={edits.add_to_story(id)}>
           <Icon name={icons.plus}/>"Add to story"
         </button>
       } else {
@@ -63,7 +63,7 @@ view QuoteCard(id: Int) {
           icon={icons.plus}
           label="Add again"
           tip="Add again"
-          on.click={edits.highlight(@clip.quote, is_for_story: true)}
+          on.click={edits.add_to_story(id)}
         />
       }
     </header>
