@@ -1,6 +1,6 @@
-import test_tabs { css, role }
+import test_tabs { css, open_tab, role }
 import ../helpers { clips_in, notices_in, open_project, open_story, selected, word }
-import ../rules/fixtures { kitchen, recorded_call }
+import ../rules/fixtures { harbor, kitchen, recorded_call }
 import ../rules/project { Project }
 
 with test_tabs
@@ -83,4 +83,18 @@ test "giving a recording a later date reveals a reversal" {
   tab.type(css("input[type=date]"), "2026-05-03")
   tab.click("Save")
   expect notices_in(tab) == ["Order reversed."]
+}
+
+test "a form that was left open says that another tab has since corrected its transcript" {
+  set_time_limit(120s)
+  (first, second) = (open_story([]), open_tab("/"))
+  for tab in [first, second] {
+    tab.click("This transcript")
+    tab.click("Correct or rename")
+  }
+
+  second.type(css(".source"), harbor.replace("young", "at ten"))
+  expect not first.has_text(css("dialog"), "Another tab has changed")
+  second.click("Save")
+  expect first.has_text(css("dialog"), "Another tab has changed")
 }
