@@ -1,4 +1,8 @@
-import test_tabs { css, open_tab, role, wait }
+import test_tabs { BrowserTab, css, open_tab, role, wait }
+import ./helpers { open_project }
+import ./rules/clips { Quote }
+import ./rules/fixtures { harbor, recording_of, story_of }
+import ./rules/saved
 
 with test_tabs
 
@@ -39,6 +43,43 @@ test "two tabs share the story, and neither can undo the other's work" {
   second.press("enter")
   expect first.value("Target length") == "7:00" and second.value("Story title") == "Tides"
   expect first.is_disabled("Undo")
+}
+
+// Every form that holds a copy of something while she works on it.
+type Form = transcript | quote
+
+fn Form.open(self, tab: BrowserTab) {
+  match self {
+    :transcript => {
+      tab.click("This transcript")
+      tab.click("Correct or rename")
+    }
+    :quote => tab.click("Trim or label")
+  }
+}
+
+test "a form warns just while saving it would replace what another tab did" {
+  set_time_limit(120s)
+  (form, before) = (each(Form.transcript, Form.quote), story_of(["It was cold."]))
+  (id, quote) = (before.quotes.keys()[0], before.quotes.values()[0])
+  var retitled = before, redated = before, corrected = before, noted = before, labeled = before
+  retitled.title = "Tides"
+  redated.revise_recording(1, recording_of("harbor.wav", harbor, date: "2026-06-01"))
+  corrected.revise_recording(1, recording_of("harbor.wav", "{harbor} Bye.", date: "2026-05-01"))
+  noted.set_quote(id, Quote { ..quote, note: "Windy." })
+  labeled.set_quote(id, Quote { ..quote, labels: ["end"] })
+
+  tab = open_project(before)
+  form.open(tab)
+  for after in [redated, retitled, corrected, noted, labeled, before] {
+    tab.store(:unsent, "paper-edit", saved.to_file(after))
+    is_at_risk = match form {
+      :transcript => after.recordings != before.recordings
+      :quote => after.quotes != before.quotes
+    }
+
+    expect tab.has_text(css("dialog"), "Another tab has changed") == is_at_risk
+  }
 }
 
 test "a target that can't be read is refused, and a blank one is cleared" {
