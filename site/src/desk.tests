@@ -71,6 +71,8 @@ test "a form warns just while saving it would replace what another tab did" {
 
   tab = open_project(before)
   form.open(tab)
+  field = if form == :quote { "Note" } else { css("textarea") }
+  tab.type(field, "Half a thought")
   for after in [redated, retitled, corrected, noted, labeled, before] {
     tab.store(:unsent, "paper-edit", saved.to_file(after))
     is_at_risk = match form {
@@ -79,6 +81,7 @@ test "a form warns just while saving it would replace what another tab did" {
     }
 
     expect tab.has_text(css("dialog"), "Another tab has changed") == is_at_risk
+    expect tab.value(field) == "Half a thought"
   }
 }
 

@@ -41,6 +41,13 @@ pub view Words(clip: Clip) {
   </blockquote>
 }
 
+// For a form that works on a copy of something, once the original has changed.
+pub view ChangedElsewhere(thing: Str) {
+  <p class="alert danger" role="alert">
+    "Another tab has changed this {thing} since you opened it. Saving here will replace that."
+  </p>
+}
+
 // `label` tells a screen reader which row the button is for, and `tip` is the short form.
 pub view IconButton(icon: icons.Drawing, label: Str, tip: Str, ...button) {
   <button type="button" class="ghost icon small" aria-label={label} data-tip={tip} ...>

@@ -4,13 +4,18 @@ import widgets/dialog { AlertDialog }
 import ../desk
 import ../rules/clips { Quote, Recording }
 import ../rules/transcript { Span, Word }
-import ./bits { InAndOut, TimeText }
+import ./bits { ChangedElsewhere, InAndOut, TimeText }
 import ./label_field { LabelField }
 
 const context_words = 18
 
 pub view QuoteDialog(id: Int, on.close) {
   live saved = desk.project.quotes.get(id)
+  var original = @saved
+
+  // A trim starts over if another tab corrects the transcript, but these don't.
+  var labels: List<Text> = @saved?.labels else []
+  var note: Text = @saved?.note else ""
 
   // Another tab may delete the quote while this is open.
   task close_when_gone {
@@ -28,32 +33,37 @@ pub view QuoteDialog(id: Int, on.close) {
       id={id}
       quote={quote}
       recording={recording}
+      labels={edit @labels}
+      note={edit @note}
+      is_outdated={@saved != @original}
       on.close={on.close()}
     />
   </AlertDialog>
 }
 
-view QuoteForm(id: Int, quote: Quote, recording: Frozen<Recording>, on.close) {
-  var draft = quote
+view QuoteForm(id: Int, quote: Quote, recording: Frozen<Recording>, edit labels: List<Text>, edit note: Text, is_outdated: Bool, on.close) {
+  var span = quote.span
+  live draft = Quote { ..quote, span: @span, labels: @labels, note: @note.trim() }
   live clip = recording.cut(@draft)
   live use_count = desk.project.clip_numbers(id).size
 
   fn save() {
-    edited = Quote { ..@draft, note: @draft.note.trim() }
+    edited = @draft
     desk.change(it => it.set_quote(id, edited))
     on.close()
   }
 
   <form on.submit={save()}>
     <h2>"Trim or label"</h2>
-    <InContext span={@draft.span} recording={recording}/>
-    <Trimmers span={edit @draft.span} word_count={recording.size()}>
+    <InContext span={@span} recording={recording}/>
+    <Trimmers span={edit @span} word_count={recording.size()}>
       <span class="timing">
         <b><TimeText time={@clip.length()}/></b>" at "<InAndOut clip={@clip}/>
       </span>
     </Trimmers>
-    <LabelField labels={edit @draft.labels}/>
-    <label>"Note"<input value={edit @draft.note} placeholder="Keep the laugh at the end"/></label>
+    <LabelField labels={edit @labels}/>
+    <label>"Note"<input value={edit @note} placeholder="Keep the laugh at the end"/></label>
+    if is_outdated { <ChangedElsewhere thing="quote"/> }
     if @use_count > 1 {
       <p class="alert">"This changes all {@use_count} of its clips in the story."</p>
     }

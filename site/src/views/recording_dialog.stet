@@ -6,6 +6,7 @@ import widgets/dialog { AlertDialog }
 import ../desk
 import ../place
 import ../rules/clips { Recording }
+import ./bits { ChangedElsewhere }
 import ./preview { ChangedQuotes, Outcome }
 
 const example = """
@@ -22,6 +23,7 @@ pub view RecordingDialog(recording_id: Int?, on.close) {
     none
   }
 
+  var original = @existing
   var name: Text = @existing?.name else ""
   var date: time.Date? = @existing?.date
   var source: Text = @existing?.source else ""
@@ -50,7 +52,7 @@ pub view RecordingDialog(recording_id: Int?, on.close) {
   action cancel() {
     skip if running
 
-    if @source == (@existing?.source else "")
+    if @source == (@original?.source else "")
         or await dialog.confirm(
           "Discard what you’ve entered?",
           accept: "Discard",
@@ -115,6 +117,7 @@ pub view RecordingDialog(recording_id: Int?, on.close) {
         </label>
       </DropZone>
       if not @file_problem.is_empty() { <p class="alert danger" role="alert">{@file_problem}</p> }
+      if @existing != @original { <ChangedElsewhere thing="transcript"/> }
       <Outcome outcome={@outcome}/>
       <ChangedQuotes changes={@changes}/>
       <footer>
