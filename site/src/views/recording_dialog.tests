@@ -98,3 +98,17 @@ test "a form that was left open says that another tab has since corrected its tr
   second.click("Save")
   expect first.has_text(css("dialog"), "Another tab has changed")
 }
+
+test "corrections that aren't saved yet aren't lost to a reload or a file without a question" {
+  tab = open_story([])
+  tab.add_file("other.txt", "text/plain", "Al: Hello.".bytes)
+  tab.click("This transcript")
+  tab.click("Correct or rename")
+  corrected = harbor.replace("young", "at ten")
+  tab.type(css(".source"), corrected)
+  tab.drop_files(css(".source"), ["other.txt"])
+  expect tab.value(css(".source")) == corrected
+  tab.click("Keep editing")
+  tab.reload()
+  expect tab.browser_messages() == ["Leave site?"]
+}
