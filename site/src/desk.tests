@@ -85,6 +85,43 @@ test "a form warns just while saving it would replace what another tab did" {
   }
 }
 
+// Every state that she can leave the page in.
+type Work =
+  | all_saved
+  | form_untouched
+  | transcript_typed
+  | recording_named
+  | quote_noted
+  | storage_full
+
+test "leaving the page asks first just when it would lose something" {
+  set_time_limit(180s)
+  work = each(Work.all)
+  tab = open_project(story_of(["It was cold."]))
+  match work {
+    :all_saved => tab.click("Add narration")
+    :form_untouched => Form.transcript.open(tab)
+    :transcript_typed | :recording_named => {
+      Form.transcript.open(tab)
+      tab.type(
+        if work == :transcript_typed { css("textarea") } else { css("dialog input[placeholder]") },
+        "So",
+      )
+    }
+    :quote_noted => {
+      Form.quote.open(tab)
+      tab.type("Note", "So")
+    }
+    :storage_full => {
+      tab.set_storage_full(true)
+      tab.click("Add narration")
+    }
+  }
+
+  tab.reload()
+  expect tab.browser_messages().has("Leave site?") == (work is not (:all_saved | :form_untouched))
+}
+
 test "a target that can't be read is refused, and a blank one is cleared" {
   tab = open_tab("/")
   tab.type("Target length", "soon")
