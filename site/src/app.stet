@@ -4,6 +4,7 @@ import widgets/toasts
 import widgets/tooltips
 import ./desk
 import ./place
+import ./views/bits { UnsavedWork }
 import ./views/masthead { Masthead }
 import ./views/quote_dialog { QuoteDialog }
 import ./views/recording_dialog { RecordingDialog }
@@ -37,6 +38,7 @@ view Page() {
       </p>
     }
     if desk.is_unsaved {
+      <UnsavedWork/>
       <p class="alert danger" role="alert">
         "This browser couldn’t save your latest changes. Use File to save the story to a file."
       </p>

@@ -1,5 +1,6 @@
 // Small pieces that several views share.
 import icons { Icon }
+import router
 import ../desk
 import ../rules/clips { Clip }
 import ../rules/clock { Time }
@@ -39,6 +40,11 @@ pub view Words(clip: Clip) {
       </p>
     }
   </blockquote>
+}
+
+// While this is drawn, the browser asks before it reloads or closes the page.
+pub view UnsavedWork() {
+  task ask { await router.ask_before_leaving("Leave without saving?") }
 }
 
 // For a form that works on a copy of something, once the original has changed.

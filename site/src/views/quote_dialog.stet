@@ -4,7 +4,7 @@ import widgets/dialog { AlertDialog }
 import ../desk
 import ../rules/clips { Quote, Recording }
 import ../rules/transcript { Span, Word }
-import ./bits { ChangedElsewhere, InAndOut, TimeText }
+import ./bits { ChangedElsewhere, InAndOut, TimeText, UnsavedWork }
 import ./label_field { LabelField }
 
 const context_words = 18
@@ -63,6 +63,7 @@ view QuoteForm(id: Int, quote: Quote, recording: Frozen<Recording>, edit labels:
     </Trimmers>
     <LabelField labels={edit @labels}/>
     <label>"Note"<input value={edit @note} placeholder="Keep the laugh at the end"/></label>
+    if @draft != quote { <UnsavedWork/> }
     if is_outdated { <ChangedElsewhere thing="quote"/> }
     if @use_count > 1 {
       <p class="alert">"This changes all {@use_count} of its clips in the story."</p>

@@ -6,7 +6,7 @@ import widgets/dialog { AlertDialog }
 import ../desk
 import ../place
 import ../rules/clips { Recording }
-import ./bits { ChangedElsewhere }
+import ./bits { ChangedElsewhere, UnsavedWork }
 import ./preview { ChangedQuotes, Outcome }
 
 const example = """
@@ -28,6 +28,8 @@ pub view RecordingDialog(recording_id: Int?, on.close) {
   var date: time.Date? = @existing?.date
   var source: Text = @existing?.source else ""
   var file_problem = ""
+  live has_new_text = @source != (@original?.source else "")
+  live has_edits = @has_new_text or @name != (@original?.name else "") or @date != @original?.date
   live outcome = preview.try_reading(@source)
   live changes = if recording_id is some(id) and @outcome is :understood(tape) {
     desk.project.changed_quotes(id, tape)
@@ -45,22 +47,16 @@ pub view RecordingDialog(recording_id: Int?, on.close) {
       ""
     }
 
-    @source = text else return
+    contents = text else return
+    if @has_new_text and not await confirm_discard() { return }
+    @source = contents
     if @name.is_blank() { @name = Files.name(file).cut_last('.').0 }
   }
 
   action cancel() {
     skip if running
 
-    if @source == (@original?.source else "")
-        or await dialog.confirm(
-          "Discard what you’ve entered?",
-          accept: "Discard",
-          decline: "Keep editing",
-          is_destructive: true,
-        ) {
-      await on.close()
-    }
+    if not @has_edits or await confirm_discard() { await on.close() }
   }
 
   fn save() {
@@ -118,6 +114,7 @@ pub view RecordingDialog(recording_id: Int?, on.close) {
       </DropZone>
       if not @file_problem.is_empty() { <p class="alert danger" role="alert">{@file_problem}</p> }
       if @existing != @original { <ChangedElsewhere thing="transcript"/> }
+      if @has_edits { <UnsavedWork/> }
       <Outcome outcome={@outcome}/>
       <ChangedQuotes changes={@changes}/>
       <footer>
@@ -140,4 +137,13 @@ pub view RecordingDialog(recording_id: Int?, on.close) {
       </footer>
     </form>
   </AlertDialog>
+}
+
+fn confirm_discard() -> Bool {
+  await dialog.confirm(
+    "Discard what you’ve entered?",
+    accept: "Discard",
+    decline: "Keep editing",
+    is_destructive: true,
+  )
 }
