@@ -140,6 +140,17 @@ test "a damaged save is reported" {
   expect tab.has_text(role(:alert), "couldn’t be read")
 }
 
+fn newer_story() -> Text {
+  saved.to_file(story_of(["Sit down."])).replace(`"edition":"`, `"edition":"after the `)
+}
+
+test "a tab that's too old to read the story doesn't save over it" {
+  tab = open_project(story_of(["It was cold."]))
+  tab.store(:unsent, "paper-edit", newer_story())
+  tab.click("Add narration")
+  expect tab.stored(:unsent, "paper-edit") == newer_story()
+}
+
 test "work that can't be saved stays on the page, with a warning" {
   tab = open_tab("/")
   tab.set_storage_full(true)
