@@ -151,6 +151,32 @@ test "a tab that's too old to read the story doesn't save over it" {
   expect tab.stored(:unsent, "paper-edit") == newer_story()
 }
 
+test "nothing replaces a save that can't be read until she has a copy of it" {
+  set_time_limit(180s)
+  (unread, is_reloaded) = each((newer_story(), false), (newer_story()[..90], true))
+  tab = open_tab("/")
+  tab.store(:unsent, "paper-edit", unread)
+  if is_reloaded { tab.reload() }
+  always(
+    () => tab.stored(:unsent, "paper-edit") == unread,
+    () => {
+      tab.click("Start your own")
+      tab.click("Undo")
+      tab.click("Redo")
+      tab.type("Story title", "Tides")
+      wait(1s)
+    },
+  )
+
+  expect tab.is_visible(
+    "This browser couldn’t save your latest changes. Use File to save the story to a file."
+  )
+  tab.click("Download it, and keep this story instead")
+  expect tab.downloads().map(file => file.text()) == [unread] and tab.count(role(:alert)) == 0
+  tab.reload()
+  expect tab.value("Story title") == "Tides"
+}
+
 test "work that can't be saved stays on the page, with a warning" {
   tab = open_tab("/")
   tab.set_storage_full(true)
