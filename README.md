@@ -127,6 +127,8 @@ No proof covers what's drawn, the gestures that select, saving or Undo. The test
   spoken words. It gains any that those rules had lost between its first word and its last. A quote
   of nothing but a stamp or a name goes, with its clips. A transcript that today's rules would
   refuse is read by the newest that accept it until it's corrected, and the form names the line.
+- If the browser holds a story that this page can't read, nothing is saved over it until you press
+  the button that downloads it.
 - Tabs share the story. If two change it at the same moment, one of the changes is lost. A form
   that's open says so if another tab changes its transcript or quote.
 

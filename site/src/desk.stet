@@ -10,9 +10,10 @@ import ./rules/transcript
 import ./sample/sample
 
 const hue_count = 6
+const slot_key = "paper-edit"
 
 live slot = storage.slot(
-  "paper-edit",
+  slot_key,
   saved.of(sample.story()),
   from_text: read_saved,
   area: :unsent,
@@ -27,9 +28,12 @@ var history = History<Project>.new(max_steps: 200)
 var typing_in: Text? = none
 var unsaved_keys = 0
 
+// Changes wait while the browser holds a story that can't be read, since they'd replace it.
+var is_held_back = false
+
 pub live can_undo = @history.can_undo()
 pub live can_redo = @history.can_redo()
-pub live is_unsaved = @slot.has_failed
+pub live is_unsaved = @slot.has_failed or @is_held_back
 pub live is_unreadable = @slot.is_unreadable
 
 pub live title: Text = if @project.title.is_blank() {
@@ -87,8 +91,18 @@ fn save() {
 }
 
 fn store() {
-  @slot.set(saved.of(@project))
+  @is_held_back = @slot.is_unreadable
+  if not @is_held_back { @slot.set(saved.of(@project)) }
   @unsaved_keys = 0
+}
+
+pub fn replace_unreadable() {
+  if Storage.get(:unsent, slot_key) is some(text) {
+    Files.download(File([text], "Unreadable story - paper edit.json"))
+  }
+
+  @slot.set(saved.of(@project))
+  @is_held_back = false
 }
 
 fn read_saved(text: Str) -> Saved? { saved.of(try saved.from_file(text)) }
@@ -100,6 +114,7 @@ fn stored_project() -> Project {
 // Undo would otherwise erase what the other tab did.
 fn take_outside_change() {
   @project = stored_project()
+  @is_held_back = false
   @history.clear()
   @typing_in = none
 }
