@@ -12,3 +12,26 @@ test "a phrase is found across a dash or a sign that stands alone" {
   expect index.find(each("was – well", "was well")).map(span => (span.start, span.end)) == [(1, 4)]
   expect index.find("cold & wet").map(span => (span.start, span.end)) == [(5, 8)]
 }
+
+table Piece | text: Str | is_said: Bool {
+  plain     | "so"      | true
+  accented  | "Café,"   | true
+  quoted    | "“we’re"  | true
+  dash      | "–"       | false
+  sign      | "&"       | false
+  music     | "♪"       | false
+}
+
+type Pieces = List<Piece> where it.size <= 10
+
+test "every phrase is found where it is, with or without its marks" (pieces: Pieces) {
+  index = Index(reading.read(pieces.map(piece => piece.text).join(" ")).words)
+  for end in 1..=pieces.size {
+    for start in 0..end {
+      if not (pieces[start].is_said and pieces[end - 1].is_said) { continue }
+      for typed in [pieces[start..end].list(), pieces[start..end].filter(piece => piece.is_said)] {
+        expect index.find(typed.map(piece => piece.text).join(" ")).has(Span { start, end })
+      }
+    }
+  }
+}
