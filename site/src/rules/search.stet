@@ -3,9 +3,20 @@ import text_search
 import unicode
 import ./transcript { Span, Word }
 
-pub type Index { keys: List<Text> }
+// A word that's all punctuation, such as a dash, has no key. `positions` says whose each key is.
+pub type Index { keys: List<Text> = [], positions: List<Size> = [] }
 
-pub fn Index.new(words: [Word]) -> Index { Index { keys: words.map(word => key_of(word.text)) } }
+pub fn Index.new(words: [Word]) -> Index {
+  var index = Index {}
+  for position, word in words {
+    folded = key_of(word.text)
+    if folded.is_empty() { continue }
+    index.keys.push(folded)
+    index.positions.push(position)
+  }
+
+  index
+}
 
 // The last word of the query may be unfinished.
 pub fn Index.find(self, query: Str) -> List<Span> {
@@ -15,7 +26,7 @@ pub fn Index.find(self, query: Str) -> List<Span> {
   for end in wanted.size..=@keys.size {
     start = end - wanted.size
     if @keys[end - 1].starts_with(last) and @keys[start..end - 1] == wanted[..wanted.size - 1] {
-      found.push(Span { start, end })
+      found.push(Span { start: @positions[start], end: @positions[end - 1] + 1 })
     }
   }
 
