@@ -20,6 +20,12 @@ test "a stamp inside a cue still can't be later than its end" {
   expect reading.read("0:03 --> 0:07\nWe left at\n4:30") fails reading.BackwardStamp { .. }
 }
 
+test "a cue that ends before it starts is refused at its own line" {
+  expect reading.read(
+    "1\n0:10 --> 0:05\nHello\n\n2\n0:12 --> 0:14\nthere"
+  ) fails reading.BackwardStamp { line_number: 2, seconds: 5, previous: 10 }
+}
+
 test "a cue's words may be on its line of times, or after a blank one" {
   source = each(
     "00:01.000 --> 00:04.000  Ann: We lost\nit.",
