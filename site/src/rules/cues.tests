@@ -112,3 +112,25 @@ test "however subtitles are laid out, every word is kept for whoever said it" (
 
   expect reading.read(source).words.map(word => (word.speaker, word.text)) == said
 }
+
+table Timed | pattern: Str {
+  cue       | "A --> B"
+  range     | "[A - B] so"
+  stamp     | "so [A] so"
+  blank     | ""
+}
+
+type Minute = Int where 0 <= it <= 9
+
+test "a refusal names a line that has the time that goes back" (
+  drawn: List<(Timed, Minute, Minute)>,
+) {
+  lines = drawn.map(((timed, a, b)) => timed.pattern.replace("A", "{a}:00").replace("B", "{b}:00"))
+  refusal = refusal_of(lines.join("\n")) else return
+  expect lines[refusal.line_number - 1].contains(clock.write(refusal.seconds))
+}
+
+fn refusal_of(source: Str) -> reading.BackwardStamp? {
+  _ = reading.read(source) catch refusal { return refusal }
+  none
+}
