@@ -148,6 +148,7 @@ type Reader {
   // The end of the range that covers the words being read.
   range_end: Seconds? = none,
   cue_end: Seconds? = none,
+  cue_line_number: Int = 0,
   is_in_cue: Bool = false,
   speaker: Text = unnamed_speaker,
   is_new_paragraph: Bool = true,
@@ -175,11 +176,14 @@ fn Reader.add(edit self, token: Token) {
 
 fn Reader.begin_cue(edit self, start: Seconds, end: Seconds) {
   @add_stamp(start)
-  (@cue_end, @is_in_cue) = (end, true)
+  (@cue_end, @cue_line_number, @is_in_cue) = (end, @line_number, true)
 }
 
 fn Reader.end_cue(edit self) {
-  if @cue_end.take() is some(end) { @stamp_after_range(end) }
+  end = @cue_end.take() else return
+  @stamp_after_range(end) catch stamp {
+    fail BackwardStamp { ..stamp, line_number: @cue_line_number }
+  }
 }
 
 fn Reader.begin_range(edit self, start: Seconds, end: Seconds) {
