@@ -42,6 +42,11 @@ test "angle brackets that aren't a tag keep their words" {
   expect heard_in("0:01 --> 0:02\n<i>{said}</i>") == "<SPEAKER> {said}"
 }
 
+test "a character that subtitles have to escape is read as itself" {
+  expect heard_in("WEBVTT\n\n0:01 --> 0:02\n<v Jos&#233;>R&amp;D isn&#39;t&nbsp;cheap.&nbsp;")
+    == "<JOSÉ> R&D isn't cheap."
+}
+
 test "a voice counts wherever it is on a line, and whatever its classes" {
   tom = each("\n<v.first.loud Tom>", "</v><v Tom>", " <v\tTom >", "\n<i><v Tom>")
   expect heard_in("0:01 --> 0:02\n<v Ann>Hi.{tom}I sank it.") == "<ANN> Hi. <TOM> I sank it."
