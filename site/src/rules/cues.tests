@@ -75,9 +75,34 @@ table Remark | text: Str {
   less       | "x < 5"
   more       | "y > 3"
   note       | "Note the style"
+  signs      | "AT&T isn't café"
 }
 
-data Phrase { name: (Voice, Naming)?, markup: Markup, remark: Remark }
+// Whether each character that isn't a plain letter or digit is written as a reference.
+type Escaping = none_escaped | by_name | decimal | hexadecimal
+
+table entity_name(character: Char) -> Str? {
+  '&'  => "amp"
+  '<'  => "lt"
+  '>'  => "gt"
+  ' '  => "nbsp"
+  'é'  => "eacute"
+  '\'' => "apos"
+  else => none
+}
+
+fn escaped(text: Str, escaping: Escaping) -> Text {
+  text.char_list()
+    .map(character => match (escaping, entity_name(character)) {
+      (:none_escaped, _) | (_, none) => "{character}"
+      (:by_name, some(name)) => "&{name};"
+      (:decimal, _) => "&#{Int(character)};"
+      (:hexadecimal, _) => "&#x{Int(character).hex(2)};"
+    })
+    .join("")
+}
+
+data Phrase { name: (Voice, Naming)?, markup: Markup, remark: Remark, escaping: Escaping }
 data Cue { place: Place, has_note: Bool, is_numbered: Bool, first: Phrase, second: Phrase? }
 
 // Text with no cue in it is prose.
@@ -108,7 +133,8 @@ test "however subtitles are laid out, every word is kept for whoever said it" (
         source.add("{naming.before}{speaker}{naming.after}")
       }
 
-      source.add("{phrase.markup.open}{phrase.remark.text}{phrase.markup.close} ")
+      text = escaped(phrase.remark.text, phrase.escaping)
+      source.add("{phrase.markup.open}{text}{phrase.markup.close} ")
       for word in phrase.remark.text.words() { said.push((speaker, word)) }
     }
 
