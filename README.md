@@ -110,7 +110,8 @@ No proof covers what's drawn, the gestures that select, saving or Undo. The test
   if it ends in a digit or the file begins WEBVTT. A bare number may have blank lines below it.
 - In subtitles, `<v Ann>` names a speaker wherever it is. Angle brackets are a tag if they hold a
   time, one word as in `<i>` or `<laughs>`, a voice, a language, or an attribute as in `<font
-  color=red>`. So `x < 5 and y > 3` is speech.
+  color=red>`. So `x < 5 and y > 3` is speech. An escape such as `&amp;` or `&#233;` is read as its
+  character.
 - Recordings have no order unless they have different dates. One speaker joined across two
   recordings is flagged either way.
 - Sentences go by punctuation, with English abbreviations. One such as `U.S.` ends a sentence only

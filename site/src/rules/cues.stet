@@ -1,6 +1,7 @@
 // The layout of a file of subtitles: its cues, and the tags in their text.
 import unicode
 import ./clock { Seconds }
+import ./escapes
 import ./tokens { Edition }
 
 const note_openers: List<Text> = ["WEBVTT", "NOTE", "STYLE", "REGION"]
@@ -130,11 +131,12 @@ pub fn are_labeled(lines: [Str], roles_found: [Role], edition: Edition) -> Bool 
   labeled >= 2 and 2 * labeled > cues
 }
 
-// Some of a line, without its tags. `voice` is who a tag such as <v Ann> says that it's by.
+// Some of a line, without its tags or escapes. `voice` is who a tag such as <v Ann> says that it's
+// by.
 pub data Stretch { voice: Text?, text: Text }
 
 pub fn stretches(line: Str, edition: Edition) -> List<Stretch> {
-  claim result.flat_map(stretch => stretch.text.bytes) == untagged(runs(line, edition))
+  claim result.flat_map(stretch => stretch.text.bytes) == untagged(runs(line, edition), edition)
 
   var found = List<Stretch>(), current = Stretch { voice: none, text: "" }
   if edition.skims_subtitles() and line.trim().strip_prefix("<v ") is some(rest) {
@@ -143,10 +145,10 @@ pub fn stretches(line: Str, edition: Edition) -> List<Stretch> {
 
   for at, run in runs(line, edition) {
     invariant found.flat_map(stretch => stretch.text.bytes) + current.text
-      == untagged(runs(line, edition)[..at])
+      == untagged(runs(line, edition)[..at], edition)
 
     if not run.is_tag {
-      current.text.add(run.text)
+      current.text.add(escapes.read(run.text, edition))
     } else if voice_in(run.text, edition) is some(name) {
       if not current.text.is_empty() { found.push(current) }
       current = Stretch { voice: name, text: "" }
@@ -161,7 +163,7 @@ pub fn stretches(line: Str, edition: Edition) -> List<Stretch> {
 fn voice_in(tag: Str, edition: Edition) -> Text? {
   if edition.skims_subtitles() { return none }
   (kind, name) = try split_tag(tag)
-  if kind == "v" { unicode.upper(try name) } else { none }
+  if kind == "v" { unicode.upper(escapes.read(try name, edition)) } else { none }
 }
 
 // Returns "v" and "Ann Lee" for <v.loud Ann Lee>.
@@ -172,8 +174,8 @@ fn split_tag(tag: Str) -> (Str, Str?)? {
 
 data Run { text: Str, is_tag: Bool }
 
-spec fn untagged(found: [Run]) -> [u8] {
-  found.flat_map(run => if run.is_tag { "".bytes } else { run.text.bytes })
+spec fn untagged(found: [Run], edition: Edition) -> [u8] {
+  found.flat_map(run => if run.is_tag { "".bytes } else { escapes.read(run.text, edition).bytes })
 }
 
 fn runs(line: Str, edition: Edition) -> List<Run> {
@@ -211,14 +213,21 @@ fn is_tag(text: Str, edition: Edition) -> Bool {
   rest is none or kind is "v" | "lang" or text.has('=')
 }
 
-// Editions disagree about what's a tag. So this adds the tags back into a token's `from_end`.
-pub fn from_end_with_tags(line: Str, from_end: Int, edition: Edition) -> Int {
-  var text_size = 0, tag_size = 0
+// Editions disagree about tags and escapes. So this adds those back into a token's `from_end`.
+pub fn from_end_as_written(line: Str, from_end: Int, edition: Edition) -> Int {
+  var said_size = 0, written_size = 0
   for _, run in reverse runs(line, edition) {
-    size = tokens.size_without_spaces(run.text)
-    if run.is_tag { tag_size += size } else { text_size += size }
-    if text_size >= from_end { break }
+    if run.is_tag {
+      written_size += tokens.size_without_spaces(run.text)
+      continue
+    }
+
+    for _, piece in reverse escapes.pieces(run.text, edition) {
+      said_size += tokens.size_without_spaces(piece.said)
+      written_size += tokens.size_without_spaces(piece.written)
+      if said_size >= from_end { return from_end + written_size - said_size }
+    }
   }
 
-  from_end + tag_size
+  panic("a word is within its line")
 }

@@ -79,6 +79,10 @@ table recorded_fingerprint(edition: Edition, setting: Setting) -> Str {
   :third  | :bare_stamps  => "ed74f85b23f2"
   :third  | :cue          => "a82fbddcc853"
   :third  | :labeled_cues => "ce77b9f81991"
+  :fourth | :prose        => "bff050e2f75a"
+  :fourth | :bare_stamps  => "96b641456667"
+  :fourth | :cue          => "6b3981da294f"
+  :fourth | :labeled_cues => "37d5f582ba15"
 }
 
 test "an edition finds the same words as it always has, in thousands of odd transcripts" {

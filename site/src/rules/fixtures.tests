@@ -38,6 +38,7 @@ pub const recorded_call = """
 // One story, as the page saved it while each edition was its latest. Never write these again.
 pub const second_edition_file: Str = embed "golden/second-edition.json"
 pub const third_edition_file: Str = embed "golden/third-edition.json"
+pub const fourth_edition_file: Str = embed "golden/fourth-edition.json"
 
 pub const saved_clips: List<Text> = [
   "It rained, a lot.", "4:30 was early.", "Home at last.", "And then?", "Far out.", "I sank it.",

@@ -98,8 +98,8 @@ fn origins(source: Str, newest: Edition) -> List<Origin>? {
   if not cues.are_in(texts) { return reader.origins }
   reader.origins.map(origin => Origin {
     line: origin.line,
-    first: -cues.from_end_with_tags(texts[origin.line - 1], -origin.first, edition),
-    last: -cues.from_end_with_tags(texts[origin.line - 1], -origin.last, edition),
+    first: -cues.from_end_as_written(texts[origin.line - 1], -origin.first, edition),
+    last: -cues.from_end_as_written(texts[origin.line - 1], -origin.last, edition),
   })
 }
 

@@ -97,11 +97,12 @@ test "an old file whose quote is outside its transcripts is refused" {
 
 // When this fails, keep its file for the test below, and add one as the page now saves it.
 test "there's a file as today's page saves it" {
-  expect from_file(fixtures.third_edition_file).map(to_file) == fixtures.third_edition_file
+  expect from_file(fixtures.fourth_edition_file).map(to_file) == fixtures.fourth_edition_file
 }
 
 test "a file that the page has saved opens with all that it had" {
-  file = each(fixtures.second_edition_file, fixtures.third_edition_file)
+  file =
+    each(fixtures.second_edition_file, fixtures.third_edition_file, fixtures.fourth_edition_file)
   opened = from_file(file) else panic("an old story has to open")
   expect heard(opened) == fixtures.saved_clips
   expect opened.title == "Tides" and opened.target == 90
@@ -173,7 +174,37 @@ test "an old quote of two words that were run together has both" {
   expect reopened_from(:second, source, [Span { start: 1, end: 2 }]) == ["why? Rocks"]
 }
 
-test "a transcript that only the latest edition refuses is read by the one before" {
+// Each was one word while escapes were left as they were typed.
+table OldEscape | text: Str          | said: Str {
+  plain         | "so"               | "so"
+  inside        | "R&amp;D"          | "R&D"
+  at_both_ends  | "&quot;so&#8221;"  | "\"so”"
+  alone         | "&gt;"             | ">"
+  two_words     | "so&nbsp;so"       | "so so"
+  padded        | "&nbsp;so.&nbsp;"  | "so."
+  only_space    | "&nbsp;"           | ""
+  in_tags       | "<i>&eacute;</i>a" | "éa"
+  not_one       | "Q&notes;"         | "Q&notes;"
+}
+
+type OldEscapes = List<OldEscape> where it.size <= 8
+
+test "an old quote stays on its words once their escapes are read" (drawn: OldEscapes) {
+  var spans = List<Span>(), expected = List<Text>()
+  for end in 1..=drawn.size {
+    for start in 0..end {
+      spans.push(Span { start, end })
+      said = drawn[start..end].map(word => word.said).filter(text => not text.is_empty())
+      if not said.is_empty() { expected.push(said.join(" ")) }
+    }
+  }
+
+  source = "0:01 --> 0:02\n{drawn.map(word => word.text).join(" ")}"
+  expect reopened_from(each(Edition.first, Edition.second, Edition.third), source, spans)
+    == expected
+}
+
+test "a transcript that newer editions refuse is read by the last that accepts it" {
   source = "0:05 --> 0:09\n[0:06 → 0:08] Hello there.\n\n[0:01] Oops."
   expect reading.read(source) fails reading.BackwardStamp { line_number: 4, .. }
   expect reopened_from(:first, source, [Span { start: 4, end: 5 }]) == ["there."]

@@ -14,13 +14,16 @@ const times_and_spaces = ascii_set_where(c => c.is_space() or c is '0'..='9' | '
 
 // The rules for what counts as a word. Saved quotes count words, so an edition never changes.
 // editions.tests holds each one to that.
-pub type Edition = first | second | third
+pub type Edition = first | second | third | fourth
 
-pub const latest_edition = Edition.third
+pub const latest_edition = Edition.fourth
 
 // These editions read only the lines straight under a cue's times, take anything in angle brackets
 // for a tag, and know a voice only where "<v " opens a line.
 pub fn Edition.skims_subtitles(self) -> Bool { self is :first | :second }
+
+// These editions leave a reference such as &amp; as it was typed.
+pub fn Edition.reads_as_typed(self) -> Bool { self is :first | :second | :third }
 
 // `from_end` counts the bytes from a word's start to its line's end, apart from spaces. So it's the
 // same however the line is read.
