@@ -45,6 +45,11 @@ test "a name that's spelled two ways can't hide a reversal" {
   expect joined("Ann Lee: Two.\nLee: One.") == [:join(:reversed, 0)]
 }
 
+test "a name is the same person whichever apostrophe or accent was typed" {
+  expect joined(each("O'Neil: One.|O’Neil: Two.", "José: One.|Jose\u{301}: Two."))
+    == [:join(:other_recording, 0)]
+}
+
 test "dates put recordings in order" {
   expect last_flags(["Sit down.", "It was cold."]) == [:join(:reversed, 0)]
   expect last_flags(["Sit down.", ">Before,", "It was cold."]) == [:out_of_order("ANN", 0)]
