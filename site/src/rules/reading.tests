@@ -279,3 +279,16 @@ test "in subtitles, each word goes to the person who said it" (cues: Cues) {
 
   expect read(source).words.map(word => (word.speaker, word.text)) == said
 }
+
+// Each place where a name can be written.
+table NamePlace | pattern: Str {
+  before_colon  | "#: So."
+  before_stamp  | "# 0:05\nSo."
+  in_label      | "0:01 --> 0:02\n#: So.\n\n0:02 --> 0:03\n#: So."
+  in_voice      | "0:01 --> 0:02\n<v #>So."
+}
+
+test "a name that looks the same is one speaker, however and wherever it's typed" {
+  name = each("Éva", "E\u{301}va", "ÉVA") + each(" ", "  ", "\u{a0}") + each("O'Neil", "O’Neil")
+  expect speakers(read(each(NamePlace.all).pattern.replace("#", name)).words) == ["ÉVA O'NEIL"]
+}
