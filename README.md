@@ -95,7 +95,8 @@ No proof covers what's drawn, the gestures that select, saving or Undo. The test
   note, or a warning if someone else spoke in it. Warnings can't be dismissed, and go in the script.
 - A clip is compared with its speaker's previous one, so a cold open is flagged once, and not at
   every later clip.
-- A speaker is known by name, apart from capitals. "Ann Lee" and "Lee" are two people, and "Speaker
+- A speaker is known by name, apart from capitals and how an accent, an apostrophe or a space was
+  typed. "Ann Lee" and "Lee" are two people, and "Speaker
   1" is the same person in every recording. The form lists the names that it found.
 - A cue's label is the text on its first line before the first colon that's followed by a space,
   apart from tags and stamps. If more than half of the cues have one, and at least two do, each

@@ -163,7 +163,11 @@ pub fn stretches(line: Str, edition: Edition) -> List<Stretch> {
 fn voice_in(tag: Str, edition: Edition) -> Text? {
   if edition.skims_subtitles() { return none }
   (kind, name) = try split_tag(tag)
-  if kind == "v" { unicode.upper(escapes.read(try name, edition)) } else { none }
+  if kind == "v" {
+    tokens.speaker_named(escapes.read(try name, edition), edition)
+  } else {
+    none
+  }
 }
 
 // Returns "v" and "Ann Lee" for <v.loud Ann Lee>.

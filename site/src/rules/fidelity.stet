@@ -60,7 +60,8 @@ pub spec fn is_turn(items: [Item], pieces: [Str], edition: Edition) -> Bool {
   items == spoken(pieces, edition)
     or (items.size > 0 and items[0].is_name and any count in 1..=pieces.size {
       any name: Text {
-        is_name(name, pieces, count, edition) and items[0].text == unicode.upper(name)
+        is_name(name, pieces, count, edition)
+          and items[0].text == tokens.speaker_named(name, edition)
       } and is_speech(items[1..], pieces[count..], edition)
     })
 }

@@ -22,7 +22,7 @@ pub const latest_edition = Edition.fourth
 // for a tag, and know a voice only where "<v " opens a line.
 pub fn Edition.skims_subtitles(self) -> Bool { self is :first | :second }
 
-// These editions leave a reference such as &amp; as it was typed.
+// These editions leave an escape such as &amp;, and all but the case of a name, as they were typed.
 pub fn Edition.reads_as_typed(self) -> Bool { self is :first | :second | :third }
 
 // `from_end` counts the bytes from a word's start to its line's end, apart from spaces. So it's the
@@ -68,7 +68,13 @@ fn turn(pieces: [Str], edit habits: Habits, edition: Edition) -> List<Token> {
     after_name(rest, edit habits, edition)
   }
 
-  [Token.speaker(unicode.upper(found.name))] + said
+  [Token.speaker(speaker_named(found.name, edition))] + said
+}
+
+// Names that look the same have to be one person, or a join between them would go unflagged.
+pub fn speaker_named(name: Str, edition: Edition) -> Text {
+  if edition.reads_as_typed() { return unicode.upper(name) }
+  unicode.nfc(unicode.upper(unicode.words(name).join(" ").replace("’", "'")))
 }
 
 // Reads a line whose label is a name, however it's spelled. Returns none if it has no label.
@@ -99,7 +105,7 @@ fn split_label(line: Str, edition: Edition) -> (List<Token>, Str)? {
 
   name = name_parts.join(" ").trim_suffix(":").trim()
   if name.is_empty() { return none }
-  tokens.push(:speaker(unicode.upper(name)))
+  tokens.push(:speaker(speaker_named(name, edition)))
   (tokens, said)
 }
 
