@@ -37,6 +37,15 @@ test "the form lists everyone on a recorded call" {
     == ["10 words, spoken by ANN LEE, TOM BAKER, JO PARK (SHE/HER). 4 stamps, from 0:03 to 0:11."]
 }
 
+test "the form points out a name that it took for speech" {
+  tab = open_project(Project())
+  tab.click("Add a transcript")
+  tab.type(css(".source"), "Tom: Hi.\nAnn: I saw it.\nTOM (laughing): I sank it.")
+  expect tab.has_text(css("dialog"), "“TOM (laughing):” on line 3")
+  tab.type(css(".source"), "Tom: Hi.\nAnn: I saw it.\nTOM: (laughing) I sank it.")
+  expect not tab.has_text(css("dialog"), "on line")
+}
+
 test "a file fills the form, and Escape asks before losing it" {
   tab = open_story([])
   tab.add_file("harbor.wav.txt", "text/plain", "Al: Hello.".bytes)
