@@ -103,6 +103,8 @@ No proof covers what's drawn, the gestures that select, saving or Undo. The test
   label is a name, however it's spelled. That's a guess. There, a cue that begins `she said: no`
   gets a speaker SHE SAID. Anywhere else a name is up to four capitalized words, so `tom baker:` is
   speech.
+- The form points out a line that looks as if it begins a turn but was read as speech, such as
+  `TOM (laughing):`, `Tom:Yes` or `- TOM:`. Until it's corrected, its words are the last speaker's.
 - A line of just a name and a time, such as `Ann Lee 0:12`, begins a turn. That's a guess too, and
   `Okay [12:40]` alone on a line gets a speaker OKAY. A full stop after the word mends it.
 - Text with a line such as `0:07 --> 0:12` is read as subtitles. Words on that line, or outside any

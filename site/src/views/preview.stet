@@ -2,9 +2,12 @@
 import extra/diff_view
 import extra/prose_diff
 import ../rules/clock
+import ../rules/missed_names
 import ../rules/project { ChangedQuote }
 import ../rules/reading
 import ../rules/transcript { Transcript }
+
+const most_names_shown = 3
 
 pub type Reading = blank | refused(Text) | understood(Transcript)
 
@@ -40,6 +43,21 @@ pub fn try_reading(source: Str) -> Reading {
     :refused("There are no spoken words here yet.")
   } else {
     :understood(tape)
+  }
+}
+
+pub view MissedNames(source: Str) {
+  live missed = missed_names.of(source)
+  live shown = @missed[..min(@missed.size, most_names_shown)]
+    .map(name => "“{name.label}” on line {name.line_number}")
+  live others = @missed.size - @shown.size
+
+  if not @missed.is_empty() {
+    <p class="alert warning" role="status">
+      "Taken for speech, and given to whoever spoke last: {@shown.join(", ")}"
+      if @others > 0 { ", and {@others} more" }
+      ". If it’s a name, start a line with it, in up to four plain capitalized words, as in “Tom Lee: Hello.”"
+    </p>
   }
 }
 

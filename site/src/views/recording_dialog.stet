@@ -7,7 +7,7 @@ import ../desk
 import ../place
 import ../rules/clips { Recording }
 import ./bits { ChangedElsewhere, UnsavedWork }
-import ./preview { ChangedQuotes, Outcome }
+import ./preview { ChangedQuotes, MissedNames, Outcome }
 
 const example = """
   [00:15] ANA: Where were you when the lights went out?
@@ -116,6 +116,7 @@ pub view RecordingDialog(recording_id: Int?, on.close) {
       if @existing != @original { <ChangedElsewhere thing="transcript"/> }
       if @has_edits { <UnsavedWork/> }
       <Outcome outcome={@outcome}/>
+      <MissedNames source={@source}/>
       <ChangedQuotes changes={@changes}/>
       <footer>
         <FileButton
