@@ -41,7 +41,15 @@ pub view QuoteDialog(id: Int, on.close) {
   </AlertDialog>
 }
 
-view QuoteForm(id: Int, quote: Quote, recording: Frozen<Recording>, edit labels: List<Text>, edit note: Text, is_outdated: Bool, on.close) {
+view QuoteForm(
+  id: Int,
+  quote: Quote,
+  recording: Frozen<Recording>,
+  edit labels: List<Text>,
+  edit note: Text,
+  is_outdated: Bool,
+  on.close,
+) {
   var span = quote.span
   live draft = Quote { ..quote, span: @span, labels: @labels, note: @note.trim() }
   live clip = recording.cut(@draft)
