@@ -10,6 +10,30 @@ It's written in Stet, whose pages are experimental. It has only been tried in Ch
     stet release        # writes the site to site/dist
     stet prove --thorough && stet test --thorough --scripts
 
+## Questions for the owner
+
+In each of these the page can mislead a producer, and SPEC.md doesn't say what it should do.
+
+1. **Should she be able to say that two names are one person?** "Ann Lee" and "Lee" are two, so a
+   reversal between them across narration isn't flagged, nor is a join of their two recordings.
+   "Speaker 1" is one person everywhere, which can raise a false alarm.
+2. **Should recordings without different dates have an order?** They have none, so going back from
+   one to another across narration isn't flagged. The order they were added in could stand in.
+3. **Should an answer be checked against its question across narration?** "Did you take it?", some
+   narration and a "Yes." that answered something else get no warning.
+4. **Should more kinds of text count as names, or fewer?** `TOM (laughing):`, `J.R.:` and `Tom:Yes`
+   are speech, and the form warns of them. It doesn't for `Tom [0:12] Hello`. But `Okay [12:40]`
+   alone on a line, and `Look:` at the start of one, even after `<v Ann>`, are names and so aren't
+   in any clip. Only the form's list of speakers shows that.
+5. **Should a bare `10:15` count as a stamp more often?** After a name or at the start of a line
+   it's speech, until a stamp such as `09:50` has been found in the same place.
+6. **Should a correction's form show more?** It doesn't list a quote whose speaker or times change.
+   And moving a passage removes its quotes, which the form shows, where they could follow it.
+7. **Should times keep fractions?** A cue that begins at 1.6 seconds is shown as 0:02 with no `~`,
+   so cutting there would lose the start of a word.
+8. **Should a transcript that's added twice be noticed?** It's two recordings, so words that are
+   used from both aren't reported as reused.
+
 ## Using it
 
 It opens on an invented story with some faults left in. Press **Start your own**, and then:
@@ -21,7 +45,8 @@ It opens on an invented story with some faults left in. Press **Start your own**
 3. **Order the story** by the handles, and write narration between the clips.
 4. **Export** the Script and the Pull list, as text, a printout or (for the pull list) CSV.
 
-The browser keeps one story. **File** saves it to a file, and opens one again.
+The browser keeps one story. **File** saves it to a file, and opens one again. The page asks before
+you leave it with anything unsaved in a form.
 
 ## The rules that it keeps
 
@@ -31,7 +56,8 @@ These are proved, for every transcript and every story. Each says where its proo
   that a line can lose is its stamps, a mark after one, and a name or label that opens it. Subtitles
   can also lose tags, a header or note, a line above a cue's times, and what's on the line of times.
   Telling which text is one of those is partly a guess (see below). That's only tested, as are the
-  name that a label or a voice tag gives, and splitting a line at its spaces.
+  name that a label or a voice tag gives, which spellings are one name, the character that an escape
+  such as `&amp;` stands for, and splitting a line at its spaces.
 - **Times.** A clip's start or end is an estimate unless it's a stamp at that very place. It's never
   before an earlier stamp or after a later one, and a clip leaves out the silence between two stamps
   at its edge. A clip never ends before it starts. A time has a `~` just when it's an estimate, and
@@ -39,19 +65,20 @@ These are proved, for every transcript and every story. Each says where its proo
   stamp, where an estimate falls between two, and how a time's digits are written are only tested.
 - **Reversals.** If a speaker's next clip goes back to something earlier in the same recording, it's
   flagged, even across narration or other voices. So is one that goes back to a recording with an
-  earlier date.
+  earlier date. A speaker is known only by the name that was read.
 - **Splices.** Two clips from one recording that play back to back get a warning or a note if the
   join skips any word, or goes back past the last one heard, whatever the names and stamps say. A
   join is called distant just when it goes on by 30 seconds or 75 words. A shorter cut is a warning
   just when it skips a whole turn. One speaker joined across two recordings is flagged.
-- **Cuts.** An edge inside a sentence is flagged, unless the clip that's joined to it has the next
-  word. Finding where sentences end is only tested.
+- **Cuts.** A clip that starts or stops inside its speaker's sentence is flagged, unless the clip
+  that's joined to it has the next word. Finding where sentences begin and end is only tested. A
+  clip that stops on someone else's "Mm-hm." isn't flagged for the sentence that it interrupted.
 - **No false alarms.** What each flag says is so. A story gets no warning if its clips are whole
   sentences, each used once, in the order that they were said, and each join is either unbroken tape
   with a pause of under 30 seconds, or different people on different recordings.
 - **Words.** A clip has exactly the words from the first one selected to the last. No quote points
   outside its transcript, and no clip outlives its quote. Moving a part never loses or repeats one.
-- **Reuse.** A word that's in two clips is reported on both.
+- **Reuse.** A word of a recording that's in two clips is reported on both.
 - **The rundown and the script.** Each part has a row, with its length, its start and a notice for
   every flag. All but "Shortened" and "Loose timing" count as warnings. The script's text has every
   row in order, with the running time and each clip's recording, times, speakers, words and notices.
@@ -70,6 +97,8 @@ No proof covers what's drawn, the gestures that select, saving or Undo. The test
 - model.tests works out the script, the pull list and the CSV for drawn interviews and stories, by a
   plain model of this page's rules. A page test finds each kind of notice, and every time, on the
   story and on the script's sheet.
+- sentences.tests cuts drawn sentences at every word, through interruptions and abbreviations.
+- desk.tests has two tabs, forms left open, a full browser and saves that can't be read.
 - revision.tests follows every possible quote through drawn corrections.
 - reading.tests and cues.tests write interviews and subtitles in many forms, and read them back.
 - Saved quotes count words, so each *edition* of the rules for reading has to stay as it is.
@@ -96,8 +125,8 @@ No proof covers what's drawn, the gestures that select, saving or Undo. The test
 - A clip is compared with its speaker's previous one, so a cold open is flagged once, and not at
   every later clip.
 - A speaker is known by name, apart from capitals and how an accent, an apostrophe or a space was
-  typed. "Ann Lee" and "Lee" are two people, and "Speaker
-  1" is the same person in every recording. The form lists the names that it found.
+  typed. "Ann Lee" and "Lee" are two people, and "Speaker 1" is the same person in every recording.
+  The form lists the names that it found.
 - A cue's label is the text on its first line before the first colon that's followed by a space,
   apart from tags and stamps. If more than half of the cues have one, and at least two do, each
   label is a name, however it's spelled. That's a guess. There, a cue that begins `she said: no`
@@ -120,8 +149,8 @@ No proof covers what's drawn, the gestures that select, saving or Undo. The test
 - Sentences go by punctuation, with English abbreviations. One such as `U.S.` ends a sentence only
   before a common first word, such as `Then`. An aside such as `[laughs]` stands alone unless it's
   inside a sentence, or lower case follows it. Words are what's between spaces.
-- The end of a turn ends a sentence, unless it has a comma, a semicolon or a dash. A sentence with no
-  full stop also runs on past other speakers, if its speaker's next turn begins in lower case or
+- The end of a turn ends a sentence, unless it has a comma, a semicolon or a dash. A sentence with
+  no full stop also runs on past other speakers, if its speaker's next turn begins in lower case or
   with a dash or dots. If that turn begins with a capital, even `I`, it's taken for a new sentence.
 - Trimming a quote changes each of its clips. Correcting a transcript first shows any quotes whose
   words would change. Quotes follow whole sentences first, and then words. If one person said the
