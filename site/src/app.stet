@@ -35,7 +35,9 @@ view Page() {
     if desk.is_unreadable {
       <p class="alert danger" role="alert">
         "The story that was saved in this browser couldn’t be read, so this isn’t it. If a newer version of the page saved it, reload. "
-        <button class="small" on.click={desk.replace_unreadable()}>"Download it, and keep this story instead"</button>
+        <button class="small" on.click={desk.replace_unreadable()}>
+          "Download it, and keep this story instead"
+        </button>
       </p>
     }
     if desk.is_unsaved {

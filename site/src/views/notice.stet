@@ -26,7 +26,8 @@ pub view ClipNotices(row: Row, quote_id: Int, quote: Quote) {
   for index, notice in row.notices.filter(notice => not notice.is_at_join()) key index {
     <NoticeLine notice={notice}>
       // Where a speaker was interrupted, this turn has no more of the sentence to add.
-      if notice.flag is :starts_midsentence and edits.whole_sentences(quote).start < quote.span.start {
+      if notice.flag is :starts_midsentence
+          and edits.whole_sentences(quote).start < quote.span.start {
         <button class="link" on.click={edits.extend_start(quote_id)}>
           "Start at its beginning"
         </button>

@@ -48,8 +48,9 @@ pub fn try_reading(source: Str) -> Reading {
 
 pub view MissedNames(source: Str) {
   live missed = missed_names.of(source)
-  live shown = @missed[..min(@missed.size, most_names_shown)]
-    .map(name => "“{name.label}” on line {name.line_number}")
+  live shown = @missed[..min(@missed.size, most_names_shown)].map(
+    name => "“{name.label}” on line {name.line_number}"
+  )
   live others = @missed.size - @shown.size
 
   if not @missed.is_empty() {
