@@ -10,30 +10,6 @@ It's written in Stet, whose pages are experimental. It has only been tried in Ch
     stet release        # writes the site to site/dist
     stet prove --thorough && stet test --thorough --scripts
 
-## Questions for the owner
-
-In each of these the page can mislead a producer, and SPEC.md doesn't say what it should do.
-
-1. **Should she be able to say that two names are one person?** "Ann Lee" and "Lee" are two, so a
-   reversal between them across narration isn't flagged, nor is a join of their two recordings.
-   "Speaker 1" is one person everywhere, which can raise a false alarm.
-2. **Should recordings without different dates have an order?** They have none, so going back from
-   one to another across narration isn't flagged. The order they were added in could stand in.
-3. **Should an answer be checked against its question across narration?** "Did you take it?", some
-   narration and a "Yes." that answered something else get no warning.
-4. **Should more kinds of text count as names, or fewer?** `TOM (laughing):`, `J.R.:` and `Tom:Yes`
-   are speech, and the form warns of them. It doesn't for `Tom [0:12] Hello`. But `Okay [12:40]`
-   alone on a line, and `Look:` at the start of one, even after `<v Ann>`, are names and so aren't
-   in any clip. Only the form's list of speakers shows that.
-5. **Should a bare `10:15` count as a stamp more often?** After a name or at the start of a line
-   it's speech, until a stamp such as `09:50` has been found in the same place.
-6. **Should a correction's form show more?** It doesn't list a quote whose speaker or times change.
-   And moving a passage removes its quotes, which the form shows, where they could follow it.
-7. **Should times keep fractions?** A cue that begins at 1.6 seconds is shown as 0:02 with no `~`,
-   so cutting there would lose the start of a word.
-8. **Should a transcript that's added twice be noticed?** It's two recordings, so words that are
-   used from both aren't reported as reused.
-
 ## Using it
 
 It opens on an invented story with some faults left in. Press **Start your own**, and then:
@@ -109,12 +85,15 @@ No proof covers what's drawn, the gestures that select, saving or Undo. The test
 
 - Times are whole seconds. Words between two stamps share the time evenly. Narration, and speech
   beyond the first or last stamp, run at 150 words a minute. A clip counts for at least a second.
+  A cue that begins at 1.6 seconds is shown as 0:02 with no `~`, so cutting just there would lose
+  the start of a word.
 - A transcript whose stamps run backward is refused, with the line to correct. A time without
   brackets inside a sentence is taken to be spoken.
 - A time without brackets straight after `Name:` is a stamp if nobody would say it that way, as with
   `09:50` or `1:09:50`. From then on, every time in that place is one. That's a guess. If the stamps
   begin at `Ann: 10:15`, they're taken for speech. And once they've begun, `Ann: 4:30 was early` has
   a stamp, and is refused if that runs backward. A stamp in brackets after the name mends either.
+  Likewise, a bare `10:15` that opens a line of speech is spoken until a stamp has opened one.
 - A range is two times in brackets with a dash or an arrow between them, as in `[0:07 --> 0:12]`, or
   alone on a line with a dash. It covers the words after it, until the next range, a stamp later
   than its end, or the end of the text. Its end is a stamp after those words, unless the next range
@@ -122,6 +101,8 @@ No proof covers what's drawn, the gestures that select, saving or Undo. The test
 - Two clips are joined unless narration with words in it, three seconds of sound or another clip
   comes between them. They're distant if the join skips 30 seconds or 75 words. A shorter cut gets a
   note, or a warning if someone else spoke in it. Warnings can't be dismissed, and go in the script.
+- An answer isn't checked against its question across narration. "Did you take it?", some narration
+  and a "Yes." that answered something else get no warning.
 - A clip is compared with its speaker's previous one, so a cold open is flagged once, and not at
   every later clip.
 - A speaker is known by name, apart from capitals and how an accent, an apostrophe or a space was
@@ -134,8 +115,11 @@ No proof covers what's drawn, the gestures that select, saving or Undo. The test
   speech.
 - The form points out a line that looks as if it begins a turn but was read as speech, such as
   `TOM (laughing):`, `Tom:Yes` or `- TOM:`. Until it's corrected, its words are the last speaker's.
+  It does so for `J.R.:` too, but not for `Tom [0:12] Hello`.
 - A line of just a name and a time, such as `Ann Lee 0:12`, begins a turn. That's a guess too, and
-  `Okay [12:40]` alone on a line gets a speaker OKAY. A full stop after the word mends it.
+  `Okay [12:40]` alone on a line gets a speaker OKAY. A full stop after the word mends it. `Look:`
+  at the start of a line is a name too, even after `<v Ann>`. Such words aren't in any clip, and
+  only the form's list of speakers shows that.
 - Text with a line such as `0:07 --> 0:12` is read as subtitles. Words on that line, or outside any
   cue, are speech. What's left out is a block that begins WEBVTT, NOTE, STYLE or REGION, settings
   such as `align:start`, and a cue's name. That's a line outside any cue, straight above the times,
@@ -144,8 +128,9 @@ No proof covers what's drawn, the gestures that select, saving or Undo. The test
   time, one word as in `<i>` or `<laughs>`, a voice, a language, or an attribute as in `<font
   color=red>`. So `x < 5 and y > 3` is speech. An escape such as `&amp;` or `&#233;` is read as its
   character.
-- Recordings have no order unless they have different dates. One speaker joined across two
-  recordings is flagged either way.
+- Recordings have no order unless they have different dates, so going back from one to another
+  across narration isn't flagged without them. One speaker joined across two recordings is flagged
+  either way.
 - Sentences go by punctuation, with English abbreviations. One such as `U.S.` ends a sentence only
   before a common first word, such as `Then`. An aside such as `[laughs]` stands alone unless it's
   inside a sentence, or lower case follows it. Words are what's between spaces.
@@ -155,7 +140,8 @@ No proof covers what's drawn, the gestures that select, saving or Undo. The test
 - Trimming a quote changes each of its clips. Correcting a transcript first shows any quotes whose
   words would change. Quotes follow whole sentences first, and then words. If one person said the
   same thing twice running and one is deleted, it's a guess which. Moving a passage counts as
-  deleting it, or what it was moved past, and the form shows that.
+  deleting it, or what it was moved past, and the form shows that. It doesn't list a quote whose
+  speaker or times change.
 - A story that was saved under earlier rules for reading is read again, and each quote stays on its
   spoken words. It gains any that those rules had lost between its first word and its last. A quote
   of nothing but a stamp or a name goes, with its clips. A transcript that today's rules would
