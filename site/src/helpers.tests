@@ -13,6 +13,12 @@ pub fn open_project(made: Project) -> BrowserTab {
 // Opens a story that's made from the fixtures' two recordings.
 pub fn open_story(lines: [Str]) -> BrowserTab { open_project(fixtures.story_of(lines)) }
 
+// Opens the form for the transcript that's showing.
+pub fn open_correction(tab: BrowserTab) {
+  tab.click("This transcript")
+  tab.click("Correct or rename")
+}
+
 pub fn clips_in(tab: BrowserTab) -> List<Text> { tab.texts(css(".part .words")) }
 
 pub fn notices_in(tab: BrowserTab) -> List<Text> { tab.texts(css(".notice strong")) }

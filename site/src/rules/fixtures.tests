@@ -22,6 +22,12 @@ pub const stamps_after_names = """
   Tom: 25:00 Was it far?
   """
 
+pub const two_names = """
+  [0:10] Ann Lee: We lost the boat.
+  [0:20] Tom: And then?
+  [0:30] Lee: We swam home. [0:32]
+  """
+
 pub const recorded_call = """
   WEBVTT
 

@@ -1,0 +1,1 @@
+// The part of a transcript's form where its speakers are renamed.
