@@ -2,6 +2,7 @@
 import ./clock { Seconds }
 import ./cues
 import ./lines { Kind, Line }
+import ./names { Names }
 import ./sentences
 import ./stamps { Stamp, Stamps }
 import ./tokens { Edition, Token, latest_edition }
@@ -23,6 +24,15 @@ pub fn read(source: Str, edition: Edition = latest_edition) -> Transcript fails 
 
   Reader { words, stamps, .. } = scan(source, edition)
   Transcript { words: with_interruptions(with_breaks(words)), stamps }
+}
+
+// The transcript as if each turn had been written with its speaker's new name. It isn't read again,
+// since a lone mark that opens a turn could then join the word before it, and move every quote.
+pub fn renamed(take tape: Transcript, given: Names) -> Transcript {
+  claim result.is_renaming_of(old tape, given)
+  claim if are_turns_numbered((old tape).words) { are_turns_numbered(result.words) }
+
+  tape
 }
 
 // The words are just the tokens' words, in order, and each is by whoever was last named. This goes
@@ -239,7 +249,7 @@ fn Reader.add_word(edit self, text: Str, from_end: Int) {
     if is_new_turn { @is_new_paragraph = true }
   }
 
-  @words.push(Word { text, speaker: @speaker, turn, starts_paragraph: @is_new_paragraph })
+  @words.push(Word { text, speaker: @speaker, written_name: @speaker, turn, starts_paragraph: @is_new_paragraph })
   @origins.push(Origin { line: @line_number, first: -from_end, last: text.size - 1 - from_end })
   @is_new_paragraph = false
 }

@@ -1,9 +1,12 @@
+import ./names { Names }
 import ./stamps { Stamps }
 
 pub data Word {
   text: Text,
   // Names are kept in capitals, so that Ann and ANN are one person.
   speaker: Text,
+  // The speaker's name in the transcript's text, whatever they've been called since.
+  written_name: Text,
   // This goes up by one whenever the speaker changes.
   turn: Size,
   starts_paragraph: Bool,
@@ -28,7 +31,19 @@ pub fn Span.overlap(self, other: Span) -> Span? {
   if start < end { Span { start, end } } else { none }
 }
 
-pub data Transcript { words: List<Word>, stamps: Stamps }
+pub data Transcript { words: List<Word>, stamps: Stamps, names: Names = Map() }
+
+// No word or stamp has changed. A word goes to the name that's given for its written one, if any.
+pub spec fn Transcript.is_renaming_of(self, before: Transcript, given: Names) -> Bool {
+  @names == given
+    and @stamps == before.stamps
+    and @words.size == before.words.size
+    and every at, word in before.words {
+      @words[at].text == word.text
+        and @words[at].written_name == word.written_name
+        and @words[at].speaker == (given.get(word.written_name) else word.written_name)
+    }
+}
 
 // In the order that they first speak.
 pub fn speakers(words: [Word]) -> List<Text> {
