@@ -69,6 +69,13 @@ pub spec fn Clip.is_cut_from(self, recording: Recording, quote: Quote) -> Bool {
     and @ends_midsentence == not words[end - 1].ends_sentence
 }
 
+pub spec fn Clip.is_same_cut_as(self, other: Clip) -> Bool {
+  @start == other.start
+    and @end == other.end
+    and @words.size == other.words.size
+    and every at, word in @words { word.text == other.words[at].text }
+}
+
 pub fn Clip.text(self) -> Text { transcript.text_of(@words) }
 
 pub fn Clip.speakers(self) -> List<Text> { transcript.speakers(@words) }

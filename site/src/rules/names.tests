@@ -1,3 +1,4 @@
+import ./fixtures { story_from }
 import ./reading
 import ./transcript { Transcript, Word }
 
@@ -52,4 +53,11 @@ test "a recording is just as if its turns had their new names, whatever they wer
   tape = reading.renamed(reading.renamed(tape_of(exchange), earlier.names()), latest.names())
   retyped = tape_of(exchange.map(((person, saying)) => (latest.of(person), saying)))
   expect as_shown(tape) == as_shown(retyped)
+}
+
+test "a lone mark stays a word when its turn joins the one before, so that no quote moves" {
+  var made = story_from(["Ann: We lost\nLee: ... the boat. We swam."], ["... the", "We swam."])
+  made.rename_speakers(1, Recasting { ann: :ann, lee: :ann, tom: :tom }.names())
+  expect made.quotes.keys().map(id => made.clip(id).text()) == ["... the", "We swam."]
+  expect transcript.speakers(made.recordings[1].transcript.words) == ["ANN"]
 }

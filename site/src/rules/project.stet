@@ -1,7 +1,9 @@
 // All of a producer's work on one story.
 import ./clips { Clip, Quote, Recording }
 import ./clock { Seconds }
+import ./names { Names }
 import ./parts { Part, Sound }
+import ./reading
 import ./revision { Revision }
 import ./transcript { Span, Transcript }
 
@@ -152,6 +154,23 @@ pub fn Project.revise_recording(edit self, id: Int, take recording: Recording) {
 
   @quotes = kept
   @story = @story.filter(item => has_quote_for(@quotes, item.content))
+}
+
+// `given` takes the place of any names that were given before.
+pub fn Project.rename_speakers(edit self, id: Int, given: Names) {
+  require @recordings.has(id)
+  claim @recordings[id].transcript.is_renaming_of((old @recordings)[id].transcript, given)
+  claim every other, recording in old @recordings {
+    if other != id { @recordings.get(other) == recording }
+  }
+
+  // The harm is a clip that says something else, or is cut somewhere else.
+  claim @quotes == old @quotes and @story == old @story
+  claim every quote_id, _ in @quotes { @clip(quote_id).is_same_cut_as((old self).clip(quote_id)) }
+
+  recording = @recordings[id].value
+  transcript = reading.renamed(copy recording.transcript, given)
+  @recordings[id] = Frozen.of(Recording { ..recording, transcript })
 }
 
 // Its quotes and their clips go with it.

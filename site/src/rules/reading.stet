@@ -2,7 +2,7 @@
 import ./clock { Seconds }
 import ./cues
 import ./lines { Kind, Line }
-import ./names { Names }
+import ./names { Names, called }
 import ./sentences
 import ./stamps { Stamp, Stamps }
 import ./tokens { Edition, Token, latest_edition }
@@ -32,7 +32,33 @@ pub fn renamed(take tape: Transcript, given: Names) -> Transcript {
   claim result.is_renaming_of(old tape, given)
   claim if are_turns_numbered((old tape).words) { are_turns_numbered(result.words) }
 
-  tape
+  if tape.words.all(word => word.speaker == called(given, word.written_name)) {
+    return Transcript { ..tape, names: given }
+  }
+
+  words = with_interruptions(with_breaks(with_speakers(tape.words, given)))
+  Transcript { words, stamps: tape.stamps, names: given }
+}
+
+fn with_speakers(take words: List<Word>, given: Names) -> List<Word> {
+  claim are_turns_numbered(result)
+  claim result.size == (old words).size and every at, word in old words {
+    result[at].text == word.text
+      and result[at].written_name == word.written_name
+      and result[at].speaker == called(given, word.written_name)
+  }
+
+  for at in 0..words.size {
+    invariant are_turns_numbered(words[..at])
+
+    words[at].speaker = called(given, words[at].written_name)
+    if at > 0 {
+      is_new_turn = words[at].speaker != words[at - 1].speaker
+      words[at].turn = words[at - 1].turn + if is_new_turn { 1 } else { 0 }
+    }
+  }
+
+  words
 }
 
 // The words are just the tokens' words, in order, and each is by whoever was last named. This goes
@@ -161,7 +187,7 @@ type Reader {
   cue_line_number: Int = 0,
   is_in_cue: Bool = false,
   speaker: Text = unnamed_speaker,
-  is_new_paragraph: Bool = true,
+  follows_blank_line: Bool = false,
   line_number: Int = 0,
 }
 
@@ -169,7 +195,7 @@ fn Reader.begin_line(edit self, kind: Kind) {
   @line_number += 1
   @is_in_cue = kind == :within_cue
   match kind {
-    :paragraph_break => @is_new_paragraph = true
+    :paragraph_break => @follows_blank_line = true
     :cue(start, end) => @begin_cue(start, end)
     :prose | :within_cue => {}
   }
@@ -246,22 +272,29 @@ fn Reader.add_word(edit self, text: Str, from_end: Int) {
     }
 
     turn = if is_new_turn { last.turn + 1 } else { last.turn }
-    if is_new_turn { @is_new_paragraph = true }
   }
 
-  @words.push(Word { text, speaker: @speaker, written_name: @speaker, turn, starts_paragraph: @is_new_paragraph })
+  @words.push(Word {
+    text,
+    speaker: @speaker,
+    written_name: @speaker,
+    turn,
+    follows_blank_line: @follows_blank_line,
+  })
+
   @origins.push(Origin { line: @line_number, first: -from_end, last: text.size - 1 - from_end })
-  @is_new_paragraph = false
+  @follows_blank_line = false
 }
 
-// Marks the end of each sentence, and breaks up long paragraphs.
+// Marks the end of each sentence and the start of each paragraph, in place of any earlier marks.
 fn with_breaks(take words: List<Word>) -> List<Word> {
   claim say_the_same(result, old words)
 
   var paragraph_size = 0, sentence_start = 0
   for at in 0..words.size {
     follows_end = at > 0 and words[at - 1].ends_sentence
-    if follows_end or (at > 0 and words[at - 1].turn != words[at].turn) { sentence_start = at }
+    starts_turn = at == 0 or words[at - 1].turn != words[at].turn
+    if follows_end or starts_turn { sentence_start = at }
     next = words.get(at + 1)
     next_in_turn = if next?.turn == words[at].turn { next?.text } else { none }
     is_end = sentences.ends_sentence(words[at].text, next_in_turn)
@@ -269,10 +302,10 @@ fn with_breaks(take words: List<Word>) -> List<Word> {
 
     edit word = words[at]
     word.ends_sentence = is_end
-    if paragraph_size >= (if follows_end { long_paragraph } else { 2 * long_paragraph }) {
-      word.starts_paragraph = true
-    }
-
+    word.resumes_sentence = false
+    word.starts_paragraph = starts_turn
+      or word.follows_blank_line
+      or paragraph_size >= (if follows_end { long_paragraph } else { 2 * long_paragraph })
     paragraph_size = if word.starts_paragraph { 1 } else { paragraph_size + 1 }
   }
 
@@ -303,6 +336,7 @@ spec fn say_the_same(marked: [Word], words: [Word]) -> Bool {
   marked.size == words.size and every at, word in words {
     marked[at].text == word.text
       and marked[at].speaker == word.speaker
+      and marked[at].written_name == word.written_name
       and marked[at].turn == word.turn
   }
 }

@@ -9,7 +9,8 @@ pub data Word {
   written_name: Text,
   // This goes up by one whenever the speaker changes.
   turn: Size,
-  starts_paragraph: Bool,
+  follows_blank_line: Bool,
+  starts_paragraph: Bool = false,
   ends_sentence: Bool = false,
   // It begins a turn, but goes on with a sentence that someone else interrupted.
   resumes_sentence: Bool = false,
