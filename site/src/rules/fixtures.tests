@@ -46,6 +46,9 @@ pub const second_edition_file: Str = embed "golden/second-edition.json"
 pub const third_edition_file: Str = embed "golden/third-edition.json"
 pub const fourth_edition_file: Str = embed "golden/fourth-edition.json"
 
+// The same story once speakers could be renamed, with two of them given one name.
+pub const renamed_file: Str = embed "golden/renamed.json"
+
 pub const saved_clips: List<Text> = [
   "It rained, a lot.", "4:30 was early.", "Home at last.", "And then?", "Far out.", "I sank it.",
   "she said: no.", "we sail.", "Why", "ahead.", "first sailing.",

@@ -4,6 +4,7 @@ import csv
 import random { Rng }
 import ./clips { Quote }
 import ./fixtures { recording_of }
+import ./names { Name, Names }
 import ./parts { Sound }
 import ./project { Project }
 import ./pull_list
@@ -21,6 +22,7 @@ data Tape {
   words: List<Said> = [],
   marks: List<Mark> = [],
   source: Text = "",
+  names: Names = Map(),
 }
 
 data Cut { tape: Int, start: Int, end: Int }
@@ -37,7 +39,11 @@ fn draw_tape(edit rng: Rng, number: Int) -> Tape {
   for position in 0..=size {
     if position == 0 or (position < size and rng.below(4) == 0) {
       speaker = pick(edit rng, ["ANN", "TOM", "JO"])
-      tape.source.add("\n{speaker}:")
+
+      // Some turns are written under another name, which she corrects.
+      label = pick(edit rng, [speaker, speaker, "{speaker} LEE"])
+      if label != speaker { tape.names[label] = Name(speaker) }
+      tape.source.add("\n{label}:")
     }
 
     while rng.below(words_a_stamp) == 0 {
@@ -81,6 +87,7 @@ fn Story.project(self) -> Project {
   for index, tape in @tapes {
     date = tape.day.map(day => "2026-05-0{day}") else ""
     made.add_recording(index + 1, recording_of(tape.name, tape.source, date: date))
+    made.rename_speakers(index + 1, tape.names)
   }
 
   for piece in @pieces {

@@ -4,6 +4,7 @@ import json { Json }
 import time
 import ./clips { Quote, Recording }
 import ./clock { Seconds }
+import ./names { Names }
 import ./project { Item, Project }
 import ./reading
 import ./tokens { Edition, latest_edition }
@@ -18,12 +19,36 @@ pub data Saved {
   story: List<Item>,
 }
 
-// A page that only knows version 1 refuses this, and so can't misplace its quotes.
+// A page that only knows an earlier version refuses this, and so can't misplace its quotes, or save
+// it again without the names that she gave.
 pub Saved is Json {
   is_saved = true
-  version = 2
-  fn upgrade(take old: SavedV1) -> Saved {
+  version = 3
+  fn upgrade(take old: SavedV2) -> Saved {
     Saved {
+      edition: old.edition,
+      title: old.title,
+      target: old.target,
+      recordings: old.recordings,
+      quotes: old.quotes,
+      story: old.story,
+    }
+  }
+}
+
+data SavedV2 {
+  edition: Edition,
+  title: Text,
+  target: Seconds?,
+  recordings: List<SavedRecording>,
+  quotes: Map<Int, Quote>,
+  story: List<Item>,
+}
+
+pub SavedV2 is Json {
+  version = 2
+  fn upgrade(take old: SavedV1) -> SavedV2 {
+    SavedV2 {
       edition: :first,
       title: old.title,
       target: old.target,
@@ -44,7 +69,13 @@ data SavedV1 {
 
 pub SavedV1 is Json
 
-pub data SavedRecording { id: Int, name: Text, date: time.Date?, source: Text }
+pub data SavedRecording {
+  id: Int,
+  name: Text,
+  date: time.Date?,
+  source: Text,
+  names: Names = Map(),
+}
 
 pub fn of(project: Project) -> Saved {
   Saved {
@@ -56,6 +87,7 @@ pub fn of(project: Project) -> Saved {
       name: tape.name,
       date: tape.date,
       source: tape.source,
+      names: tape.transcript.names,
     }),
     quotes: project.quotes,
     story: project.story,
@@ -74,7 +106,7 @@ pub fn Saved.restore(self) -> Project? {
       name: tape.name,
       date: tape.date,
       source: tape.source,
-      transcript: try reading.reread(tape.source),
+      transcript: reading.renamed(try reading.reread(tape.source), tape.names),
     }
 
     if not project.add_recording(tape.id, recording) { return none }

@@ -97,12 +97,14 @@ test "an old file whose quote is outside its transcripts is refused" {
 
 // When this fails, keep its file for the test below, and add one as the page now saves it.
 test "there's a file as today's page saves it" {
-  expect from_file(fixtures.fourth_edition_file).map(to_file) == fixtures.fourth_edition_file
+  expect from_file(fixtures.renamed_file).map(to_file) == fixtures.renamed_file
 }
 
 test "a file that the page has saved opens with all that it had" {
-  file =
-    each(fixtures.second_edition_file, fixtures.third_edition_file, fixtures.fourth_edition_file)
+  file = each(
+    fixtures.second_edition_file, fixtures.third_edition_file, fixtures.fourth_edition_file,
+    fixtures.renamed_file,
+  )
   opened = from_file(file) else panic("an old story has to open")
   expect heard(opened) == fixtures.saved_clips
   expect opened.title == "Tides" and opened.target == 90
@@ -112,6 +114,14 @@ test "a file that the page has saved opens with all that it had" {
   expect opened.story[3].content == :narration("Later.")
   expect opened.story[12].content == :sound(parts.Sound { description: "Gulls", seconds: 8 })
   expect from_file(to_file(opened)) == opened
+}
+
+test "a file keeps the names that were given, and is refused if one is empty" {
+  opened = from_file(fixtures.renamed_file) else panic("an old story has to open")
+  expect transcript.speakers(opened.recordings[1].transcript.words)
+    == ["DR. ÉVA DE VRIES", "TOM BAKER"]
+  expect transcript.speakers(opened.recordings[2].transcript.words) == ["ANN", "TOM"]
+  expect from_file(fixtures.renamed_file.replace("DR. ÉVA DE VRIES", "")) is none
 }
 
 // Opens a story that was saved under an earlier edition, with a quote of each of these spans.
