@@ -15,7 +15,8 @@ It's written in Stet, whose pages are experimental. It has only been tried in Ch
 It opens on an invented story with some faults left in. Press **Start your own**, and then:
 
 1. **Add a transcript.** Paste it, or open a text, SRT or VTT file. Begin each turn with `Name:`,
-   and put stamps such as `[12:40]` wherever you have them.
+   and put stamps such as `[12:40]` wherever you have them. The form lists its speakers, and you
+   can give any of them another name, then or later.
 2. **Select a line** by dragging, by clicking its first and last words, or with Shift and the arrow
    keys. Label it, and highlight it for later or add it straight to the story.
 3. **Order the story** by the handles, and write narration between the clips.
@@ -41,7 +42,10 @@ These are proved, for every transcript and every story. Each says where its proo
   stamp, where an estimate falls between two, and how a time's digits are written are only tested.
 - **Reversals.** If a speaker's next clip goes back to something earlier in the same recording, it's
   flagged, even across narration or other voices. So is one that goes back to a recording with an
-  earlier date. A speaker is known only by the name that was read.
+  earlier date. A speaker is known only by name, so one person has to be given one name.
+- **Renaming.** It changes no quote's words, no clip's times and no other recording. Each word goes
+  to the name that's given for its written one, or else keeps that. Working out those names from the
+  form's fields, and the sentences and paragraphs that result, is only tested.
 - **Splices.** Two clips from one recording that play back to back get a warning or a note if the
   join skips any word, or goes back past the last one heard, whatever the names and stamps say. A
   join is called distant just when it goes on by 30 seconds or 75 words. A shorter cut is a warning
@@ -74,6 +78,7 @@ No proof covers what's drawn, the gestures that select, saving or Undo. The test
   plain model of this page's rules. A page test finds each kind of notice, and every time, on the
   story and on the script's sheet.
 - sentences.tests cuts drawn sentences at every word, through interruptions and abbreviations.
+- names.tests renames the speakers of drawn exchanges, and compares that with retyping each turn.
 - desk.tests has two tabs, forms left open, a full browser and saves that can't be read.
 - revision.tests follows every possible quote through drawn corrections.
 - reading.tests and cues.tests write interviews and subtitles in many forms, and read them back.
@@ -106,8 +111,15 @@ No proof covers what's drawn, the gestures that select, saving or Undo. The test
 - A clip is compared with its speaker's previous one, so a cold open is flagged once, and not at
   every later clip.
 - A speaker is known by name, apart from capitals and how an accent, an apostrophe or a space was
-  typed. "Ann Lee" and "Lee" are two people, and "Speaker 1" is the same person in every recording.
-  The form lists the names that it found.
+  typed. "Ann Lee" and "Lee" are two people, and "Speaker 1" is the same person in every recording,
+  until you rename them. The form says that two may be one person if one name is a single word that
+  begins or ends the other. It never merges them itself.
+- A speaker can be given any name that isn't blank, in that recording alone. It's then as if each of
+  their turns had that name, except that no word changes. So a lone `...` that opens a turn stays a
+  word, though it would have joined the one before if the two names had been written alike.
+- The transcript's text keeps its own names. A given name goes with the written one, so it covers
+  turns that a correction adds, but not a turn whose name you retype. Two speakers who were given
+  one name are listed and renamed as one, and **Separate them** gives back their written names.
 - A cue's label is the text on its first line before the first colon that's followed by a space,
   apart from tags and stamps. If more than half of the cues have one, and at least two do, each
   label is a name, however it's spelled. That's a guess. There, a cue that begins `she said: no`

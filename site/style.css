@@ -60,7 +60,7 @@ body { background: var(--desk) }
 
 .wide-dialog { width: min(46rem, 100vw - 1rem); max-width: none }
 .wide-dialog .columns { --gap: 1rem; --column-width: 14rem }
-.wide-dialog .source { height: min(18rem, 34dvh); field-sizing: fixed; font: 0.85rem/1.5 var(--font-time) }
+.wide-dialog .source { height: min(18rem, 25dvh); field-sizing: fixed; font: 0.85rem/1.5 var(--font-time) }
 .wide-dialog .apart { margin-right: auto }
 
 .document { --background: var(--paper); --row-background: var(--paper); max-width: 50rem; padding: 0.75rem 1rem 3rem; overflow-wrap: break-word }

@@ -1,5 +1,5 @@
 import test_tabs { BrowserTab, css, open_tab, role, wait }
-import ./helpers { open_project }
+import ./helpers { open_correction, open_project }
 import ./rules/clips { Quote }
 import ./rules/fixtures { harbor, recording_of, story_of }
 import ./rules/saved
@@ -50,10 +50,7 @@ type Form = transcript | quote
 
 fn Form.open(self, tab: BrowserTab) {
   match self {
-    :transcript => {
-      tab.click("This transcript")
-      tab.click("Correct or rename")
-    }
+    :transcript => open_correction(tab)
     :quote => tab.click("Trim or label")
   }
 }
@@ -91,6 +88,7 @@ type Work =
   | form_untouched
   | transcript_typed
   | recording_named
+  | speaker_renamed
   | quote_noted
   | storage_full
 
@@ -107,6 +105,10 @@ test "leaving the page asks first just when it would lose something" {
         if work == :transcript_typed { css("textarea") } else { css("dialog input[placeholder]") },
         "So",
       )
+    }
+    :speaker_renamed => {
+      Form.transcript.open(tab)
+      tab.type("Name for ANN", "So")
     }
     :quote_noted => {
       Form.quote.open(tab)

@@ -61,3 +61,47 @@ test "a lone mark stays a word when its turn joins the one before, so that no qu
   expect made.quotes.keys().map(id => made.clip(id).text()) == ["... the", "We swam."]
   expect transcript.speakers(made.recordings[1].transcript.words) == ["ANN"]
 }
+
+type Sittings = List<Recasting> where it.size <= 4
+
+test "renaming whoever the form lists, time after time, is like retyping their turns" (
+  exchange: Exchange,
+  sittings: Sittings,
+) {
+  var tape = tape_of(exchange), retyped = exchange
+  written = transcript.speakers(tape.words)
+  for sitting in sittings {
+    typed = Map.of(Person.all, person => (person.text(), " {sitting.of(person).name} "))
+    given = Renaming { saved: tape.names, typed }.given(written) else panic("no name is blank")
+    tape = reading.renamed(tape, given)
+    retyped = retyped.map(((person, saying)) => (sitting.of(person), saying))
+    expect as_shown(tape) == as_shown(tape_of(retyped))
+  }
+}
+
+fn given_for_ann(typed: Text, written: [Text] = ["ANN"]) -> Names? {
+  Renaming { saved: Map(), typed: Map.of([typed], text => ("ANN", text)) }.given(written)
+}
+
+test "a name is any text that isn't blank, and is spelled as a written one would be" {
+  expect given_for_ann("o’neil\u{a0} the 3rd: [0:10]")?.get("ANN") == "O'NEIL THE 3RD: [0:10]"
+  expect given_for_ann(each("", " \t", "\u{a0}\u{3000}")) is none
+}
+
+test "a blank name for someone who's no longer listed doesn't hold up the form" {
+  expect given_for_ann("", written: ["TOM"])?.size == 0
+}
+
+test "a name outlasts its turns, and one that was only ever given isn't renamed if it's written" {
+  saved: Names = Map.of(["LEE", "SPEAKER 1"], written => (written, Name("JO")))
+  renaming = Renaming { saved, typed: Map.of(["JO"], listed => (listed, "Ann")) }
+  given = renaming.given(["SPEAKER 1"]) else panic("no name is blank")
+  expect ["SPEAKER 1", "LEE", "JO"].map(written => called(given, written)) == ["ANN", "ANN", "JO"]
+}
+
+test "a single word may be the person whose name it begins or ends" {
+  expect lookalikes(["ANN LEE", "LEE", "ANN", "BO LEE", "JO JO", "JO"])
+    == [("ANN", "ANN LEE"), ("LEE", "ANN LEE"), ("LEE", "BO LEE"), ("JO", "JO JO")]
+  expect lookalikes(["ANN LEE PARK", "LEE", "ANN LEE", "AN", "ARK"]) == [("LEE", "ANN LEE")]
+  expect lookalikes(["SPEAKER 1", "SPEAKER 2", "LEE", "ASHLEE"]) == []
+}

@@ -12,17 +12,16 @@ const most_names_shown = 3
 pub type Reading = blank | refused(Text) | understood(Transcript)
 
 // Shows what was understood, so that a name or a stamp that was misread is noticed before saving.
-pub view Outcome(outcome: Reading) {
+pub view Outcome(outcome: Reading, speakers: [Text]) {
   match outcome {
     :blank => {}
     :refused(reason) => <p class="alert danger" role="alert">{reason}</p>
-    :understood(tape) => <p class="alert outcome">{summary(tape)}</p>
+    :understood(tape) => <p class="alert outcome">{summary(tape, speakers)}</p>
   }
 }
 
-fn summary(tape: Transcript) -> Text {
-  speakers = transcript.speakers(tape.words).join(", ")
-  words = "{tape.words.size.with_noun("word", "words")}, spoken by {speakers}."
+fn summary(tape: Transcript, speakers: [Text]) -> Text {
+  words = "{tape.words.size.with_noun("word", "words")}, spoken by {speakers.join(", ")}."
   match tape.stamps.all {
     [] => "{words} No stamps were found, so every time will be a rough guess."
     [only] => "{words} 1 stamp, at {clock.write(only.seconds)}."

@@ -6,8 +6,12 @@ import widgets/dialog { AlertDialog }
 import ../desk
 import ../place
 import ../rules/clips { Recording }
+import ../rules/names { Names, Renaming }
+import ../rules/reading
+import ../rules/transcript { Transcript }
 import ./bits { ChangedElsewhere, UnsavedWork }
 import ./preview { ChangedQuotes, MissedNames, Outcome }
+import ./speaker_fields { SpeakerFields }
 
 const example = """
   [00:15] ANA: Where were you when the lights went out?
@@ -27,11 +31,32 @@ pub view RecordingDialog(recording_id: Int?, on.close) {
   var name: Text = @existing?.name else ""
   var date: time.Date? = @existing?.date
   var source: Text = @existing?.source else ""
+  var renaming = Renaming { saved: names_in(@existing) }
   var file_problem = ""
   live has_new_text = @source != (@original?.source else "")
-  live has_edits = @has_new_text or @name != (@original?.name else "") or @date != @original?.date
+  live has_edits = @has_new_text
+    or @name != (@original?.name else "")
+    or @date != @original?.date
+    or @given != names_in(@original)
   live outcome = preview.try_reading(@source)
-  live changes = if recording_id is some(id) and @outcome is :understood(tape) {
+  live written: List<Text> = if @outcome is :understood(tape) {
+    transcript.speakers(tape.words)
+  } else {
+    []
+  }
+
+  live given = @renaming.given(@written)
+  live speakers =
+    Set.of(@written.map(name => names.called(@given else @renaming.saved, name))).keys()
+
+  // Quotes follow a correction partly by who's speaking, so it's made before anyone is renamed.
+  live corrected: Transcript? = if @outcome is :understood(tape) {
+    reading.renamed(tape, names_in(@existing))
+  } else {
+    none
+  }
+
+  live changes = if recording_id is some(id) and @corrected is some(tape) {
     desk.project.changed_quotes(id, tape)
   } else {
     []
@@ -60,7 +85,7 @@ pub view RecordingDialog(recording_id: Int?, on.close) {
   }
 
   fn save() {
-    :understood(tape) = @outcome else return
+    (some(tape), some(new_names)) = (@corrected, @given) else return
     id = recording_id else desk.project.unused_id()
     recording = Recording {
       name: desk.project.unused_name(unicode.trim(@name), id),
@@ -75,6 +100,8 @@ pub view RecordingDialog(recording_id: Int?, on.close) {
       } else {
         it.add_recording(id, recording)
       }
+
+      it.rename_speakers(id, new_names)
     })
 
     place.open_recording(id)
@@ -115,8 +142,12 @@ pub view RecordingDialog(recording_id: Int?, on.close) {
       if not @file_problem.is_empty() { <p class="alert danger" role="alert">{@file_problem}</p> }
       if @existing != @original { <ChangedElsewhere thing="transcript"/> }
       if @has_edits { <UnsavedWork/> }
-      <Outcome outcome={@outcome}/>
+      <Outcome outcome={@outcome} speakers={@speakers}/>
       <MissedNames source={@source}/>
+      <SpeakerFields written={@written} speakers={@speakers} renaming={edit @renaming}/>
+      if @given is none {
+        <p class="alert danger" role="alert">"A speaker’s name can’t be blank."</p>
+      }
       <ChangedQuotes changes={@changes}/>
       <footer>
         <FileButton
@@ -128,7 +159,7 @@ pub view RecordingDialog(recording_id: Int?, on.close) {
           "Open a text file"
         </FileButton>
         <button type="button" on.click={cancel()}>"Cancel"</button>
-        <button class="primary" disabled={@outcome is not :understood(_)}>
+        <button class="primary" disabled={@corrected is none or @given is none}>
           if @changes.is_empty() {
             "Save"
           } else {
@@ -139,6 +170,8 @@ pub view RecordingDialog(recording_id: Int?, on.close) {
     </form>
   </AlertDialog>
 }
+
+fn names_in(recording: Frozen<Recording>?) -> Names { recording?.transcript.names else Map() }
 
 fn confirm_discard() -> Bool {
   await dialog.confirm(
