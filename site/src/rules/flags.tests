@@ -103,6 +103,30 @@ test "a sentence that someone else interrupts is still one sentence" {
   expect flags_on("Mm-hm.", source) == []
 }
 
+const interrupted = "[0:10] Ann: I would never,\nTom: Mm-hm.\nAnn: have taken the money. [0:14]"
+
+test "a clip with half of a sentence is flagged, though its edge is someone else's remark" {
+  expect flags_on("I would never, Mm-hm.", interrupted) == [:ends_midsentence]
+  expect flags_on("Mm-hm. have taken the money.", interrupted) == [:starts_midsentence]
+  expect flags_on(each("Mm-hm.", "I would never, Mm-hm. have taken the money."), interrupted) == []
+}
+
+test "clips that are unbroken tape are flagged as one, at the first or the last" {
+  expect flags_in(story_from([interrupted], ["I would never,", "Mm-hm."]))
+    == [[], [:ends_midsentence]]
+  expect flags_in(story_from([interrupted], ["Mm-hm.", "have taken the money."]))
+    == [[:starts_midsentence], []]
+  expect flags_in(story_from([interrupted], ["I would never,", "Mm-hm.", "have taken the money."]))
+    == [[], [], []]
+}
+
+test "a sentence goes on with I, if its speaker broke off at a comma" {
+  rest = each("I took the money.", "I’d taken the money.")
+  expect flags_on(rest, "Ann: I would never say,\nTom: Mm-hm.\nAnn: {rest}")
+    == [:starts_midsentence]
+  expect flags_on(rest, "Ann: I would never say.\nTom: Mm-hm.\nAnn: {rest}") == []
+}
+
 test "a cut is flagged after an abbreviation or an aside" {
   expect flags_on("I was never in the U.S.", "I was never in the U.S. Army.") == [:ends_midsentence]
   expect flags_on("Lee lied.”", "He said, “Dr. Lee lied.”") == [:starts_midsentence]
