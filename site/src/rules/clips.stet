@@ -69,6 +69,18 @@ pub spec fn Clip.is_cut_from(self, recording: Recording, quote: Quote) -> Bool {
     and @ends_midsentence == not words[end - 1].ends_sentence
 }
 
+// Whether this is its speaker's first word in the clip, and its sentence began before it.
+pub spec fn Clip.comes_in_midsentence(self, at: Size) -> Bool {
+  (if at == 0 { @starts_midsentence } else { @words[at].resumes_sentence })
+    and every before in 0..at { @words[before].speaker != @words[at].speaker }
+}
+
+// Whether this is its speaker's last word in the clip, and its sentence isn't over.
+pub spec fn Clip.leaves_off_midsentence(self, at: Size) -> Bool {
+  not @words[at].ends_sentence
+    and every after in at + 1..@words.size { @words[after].speaker != @words[at].speaker }
+}
+
 pub spec fn Clip.is_same_cut_as(self, other: Clip) -> Bool {
   @start == other.start
     and @end == other.end

@@ -34,11 +34,11 @@ pub fn of_part(parts: [Part], index: Size) -> List<Flag> {
     }
   }
 
-  claim if parts[index] is :clip(clip) and promises.is_cut_at_start(parts, index, clip) {
+  claim if parts[index] is :clip(_) and promises.is_cut_at_start(parts, index) {
     result.has(:starts_midsentence)
   }
 
-  claim if parts[index] is :clip(clip) and promises.is_cut_at_end(parts, index, clip) {
+  claim if parts[index] is :clip(_) and promises.is_cut_at_end(parts, index) {
     result.has(:ends_midsentence)
   }
 
@@ -146,8 +146,8 @@ fn shared_words(clip: Clip, part: Part) -> Span? {
 // A sentence that carries straight on in the next clip hasn't been cut.
 fn cut_flags(parts: [Part], index: Size, clip: Clip) -> List<Flag> {
   proved require index < parts.size and parts[index] == :clip(clip)
-  claim result.has(:starts_midsentence) == promises.is_cut_at_start(parts, index, clip)
-  claim result.has(:ends_midsentence) == promises.is_cut_at_end(parts, index, clip)
+  claim result.has(:starts_midsentence) == promises.is_cut_at_start(parts, index)
+  claim result.has(:ends_midsentence) == promises.is_cut_at_end(parts, index)
   claim every flag in result {
     flag is :starts_midsentence | :ends_midsentence
       or (flag is :loose_timing and is_loosely_timed(clip))

@@ -53,7 +53,7 @@ fn draw_tape(edit rng: Rng, number: Int) -> Tape {
     }
 
     if position < size {
-      text = "W{position}{pick(edit rng, ["", "", ".", "?", ","])}"
+      text = "{pick(edit rng, ["W", "I’w"])}{position}{pick(edit rng, ["", "", ".", "?", ","])}"
       tape.words.push(Said { speaker, text })
       tape.source.add(" {text}")
     }
@@ -223,9 +223,30 @@ fn Story.steps_back(self, index: Int, cut: Cut, speaker: Str) -> Bool {
   false
 }
 
+// The first or last clip of the unbroken tape that this one is in, for a step of -1 or 1.
+fn Story.run_edge(self, index: Int, cut: Cut, step: Int) -> Cut {
+  at = @neighbor(index, step) else return cut
+  other = @cut_at(at) else return cut
+  touches = if step > 0 { other.start == cut.end } else { other.end == cut.start }
+  if other.tape == cut.tape and touches { @run_edge(at, other, step) } else { cut }
+}
+
+fn Tape.ends_sentence(self, at: Int) -> Bool {
+  Said { speaker, text } = @words[at]
+  is_last_of_turn = @words.get(at + 1)?.speaker != speaker
+  text.ends_with(".") or text.ends_with("?") or (is_last_of_turn and not text.ends_with(","))
+}
+
+fn Tape.begins_sentence(self, at: Int) -> Bool {
+  Said { speaker, text } = @words[at]
+  last = @words[..at].find_last_where(word => word.speaker == speaker) else return true
+  if last == at - 1 { return @ends_sentence(last) }
+  not (@words[last].text.ends_with(",") and text.starts_with("I’"))
+}
+
 fn Story.titles(self, index: Int, cut: Cut) -> List<Text> {
   var titles = List<Text>()
-  (previous, next) = (@cut_at(@neighbor(index, -1)), @cut_at(@neighbor(index, 1)))
+  previous = @cut_at(@neighbor(index, -1))
   if previous is some(first) and @join_title(first, cut) is some(title) { titles.push(title) }
   for speaker in ["ANN", "TOM", "JO"] {
     if @steps_back(index, cut, speaker) { titles.push("Order reversed") }
@@ -238,19 +259,19 @@ fn Story.titles(self, index: Int, cut: Cut) -> List<Text> {
     }
   }
 
-  words = @tapes[cut.tape].words[..]
-  stops_at = List.filled_by(words.size, at => words.get(at + 1)?.speaker != words[at].speaker)
-  has_stop = words.map(word => word.text.ends_with(".") or word.text.ends_with("?"))
-  if cut.start > 0
-      and not has_stop[cut.start - 1]
-      and not stops_at[cut.start - 1]
-      and not (previous?.tape == cut.tape and previous?.end == cut.start) {
+  // Sentences are judged by the whole run of unbroken tape that the clip is in.
+  (tape, run) = (
+    @tapes[cut.tape],
+    Cut { ..cut, start: @run_edge(index, cut, -1).start, end: @run_edge(index, cut, 1).end },
+  )
+  voices = ["ANN", "TOM", "JO"]
+    .map(speaker => @positions(run, speaker))
+    .filter(said => not said.is_empty())
+  if run.start == cut.start and voices.any(said => not tape.begins_sentence(said[0])) {
     titles.push("Starts midsentence")
   }
 
-  last = cut.end - 1
-  is_over = has_stop[last] or (stops_at[last] and not words[last].text.ends_with(","))
-  if not is_over and not (next?.tape == cut.tape and next?.start == cut.end) {
+  if run.end == cut.end and voices.any(said => not tape.ends_sentence(said[said.size - 1])) {
     titles.push("Ends midsentence")
   }
 

@@ -150,14 +150,39 @@ spec fn runs_on(parts: [Part], earlier: Size, later: Size) -> Bool {
     and first.quote.span.end == second.quote.span.start
 }
 
-// An edge inside a sentence is a cut, unless the clip that's heard beside it has the next word.
-pub spec fn is_cut_at_start(parts: [Part], index: Size, clip: Clip) -> Bool {
-  clip.starts_midsentence and every earlier in 0..index { not runs_on(parts, earlier, index) }
+// Whether the part at `later` takes up from the clip that's heard before it.
+pub spec fn is_run_into(parts: [Part], later: Size) -> Bool {
+  any earlier in 0..later { runs_on(parts, earlier, later) }
 }
 
-pub spec fn is_cut_at_end(parts: [Part], index: Size, clip: Clip) -> Bool {
-  clip.ends_midsentence
-    and every later in index + 1..parts.size { not runs_on(parts, index, later) }
+// Whether all that's heard from one part to another is a single run of tape.
+pub spec fn is_unbroken(parts: [Part], from: Size, to: Size) -> Bool {
+  every at in from + 1..to + 1 { if parts[at].is_heard() { is_run_into(parts, at) } }
+}
+
+pub spec fn is_silent_in(parts: [Part], from: Size, end: Size, speaker: Text) -> Bool {
+  every at in from..end {
+    if parts[at] is :clip(clip) { every word in clip.words { word.speaker != speaker } }
+  }
+}
+
+// A run of tape starts with the part at `index`, and someone's first word in it begins no sentence.
+pub spec fn is_cut_at_start(parts: [Part], index: Size) -> Bool {
+  not is_run_into(parts, index) and any at in index..parts.size {
+    is_unbroken(parts, index, at) and parts[at] is :clip(clip) and any i, word in clip.words {
+      clip.comes_in_midsentence(i) and is_silent_in(parts, index, at, word.speaker)
+    }
+  }
+}
+
+// A run of tape stops with the part at `index`, and someone's last word in it ends no sentence.
+pub spec fn is_cut_at_end(parts: [Part], index: Size) -> Bool {
+  (every later in index + 1..parts.size { not runs_on(parts, index, later) })
+    and any at in 0..index + 1 {
+      is_unbroken(parts, at, index) and parts[at] is :clip(clip) and any i, word in clip.words {
+        clip.leaves_off_midsentence(i) and is_silent_in(parts, at + 1, index + 1, word.speaker)
+      }
+    }
 }
 
 // Whether the two parts are clips that play back to back, and their join hides this.
@@ -184,8 +209,8 @@ pub spec fn is_true(flag: Flag, parts: [Part], index: Size) -> Bool {
       and is_same_tape(clip, again)
       and words.start == max(clip.quote.span.start, again.quote.span.start)
       and words.end == min(clip.quote.span.end, again.quote.span.end)
-    :starts_midsentence => is_cut_at_start(parts, index, clip)
-    :ends_midsentence => is_cut_at_end(parts, index, clip)
+    :starts_midsentence => is_cut_at_start(parts, index)
+    :ends_midsentence => is_cut_at_end(parts, index)
     :loose_timing => clip.end.seconds - clip.start.seconds > clip.words.size + 10
   }
 }
@@ -195,13 +220,19 @@ pub spec fn is_true(flag: Flag, parts: [Part], index: Size) -> Bool {
 spec fn is_clean(parts: [Part]) -> Bool {
   every later in 0..parts.size {
     if parts[later] is :clip(second) {
-      not second.starts_midsentence and not second.ends_midsentence and every earlier in 0..later {
+      is_whole(second) and every earlier in 0..later {
         if parts[earlier] is :clip(first) {
           is_in_order(first, second)
             and if are_joined(parts, earlier, later) { is_fair_join(first, second) }
         }
       }
     }
+  }
+}
+
+spec fn is_whole(clip: Clip) -> Bool {
+  every at in 0..clip.words.size {
+    not clip.comes_in_midsentence(at) and not clip.leaves_off_midsentence(at)
   }
 }
 

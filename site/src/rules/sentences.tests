@@ -1,5 +1,7 @@
-import ./clips { Quote }
+import ./clips { Quote, Recording }
 import ./fixtures { recording_of }
+import ./flags { Flag }
+import ./parts { Part }
 import ./transcript { Span }
 
 test "a full stop, a question or an exclamation ends a sentence" {
@@ -47,6 +49,8 @@ table Interruption | before: Str     | after: Str {
   dashes           | " --"           | "-- "
   dots             | "..."           | "..."
   crosstalk        | ", [crosstalk]" | ""
+  then_i           | ","             | "I left "
+  then_i_had       | ","             | "I'd left "
 }
 
 data Stretch { phrase: Phrase, interruption: Interruption? }
@@ -54,24 +58,33 @@ type Stretches = List<Stretch> where it.size <= 3
 data Sentence { opening: Opening, stretches: Stretches, ends_abbreviated: Bool, is_answered: Bool }
 type Sentences = List<Sentence> where it.size <= 5
 
-data Written { source: Text = "Ann:", is_first: List<Bool> = [], is_last: List<Bool> = [] }
+data Written {
+  source: Text = "Ann:",
+  is_first: List<Bool> = [],
+  is_last: List<Bool> = [],
+  // For each word, the position at which its sentence begins.
+  sentences: List<Int> = [],
+  open_sentence: Int = 0,
+}
 
 fn Written.say(edit self, text: Str, opens: Bool = false, closes: Bool = false) {
   @source.add(" {text}")
   size = text.words().list().size
+  if opens { @open_sentence = @sentences.size }
+  @sentences += List.filled(size, @open_sentence)
   @is_first += List.filled_by(size, at => opens and at == 0)
   @is_last += List.filled_by(size, at => closes and at == size - 1)
 }
 
 fn Written.hear_from_tom(edit self) {
+  interrupted = @open_sentence
   @source.add("\nTom:")
   @say("Mm-hm.", opens: true, closes: true)
   @source.add("\nAnn:")
+  @open_sentence = interrupted
 }
 
-test "a clip is cut in midsentence just where its speaker was in the middle of one" (
-  drawn: Sentences,
-) {
+fn written_out(drawn: Sentences) -> Written {
   var written = Written {}
   for sentence in drawn {
     written.say(sentence.opening.text, opens: true)
@@ -88,11 +101,50 @@ test "a clip is cut in midsentence just where its speaker was in the middle of o
     if sentence.is_answered { written.hear_from_tom() }
   }
 
+  written
+}
+
+test "a clip is cut in midsentence just where its speaker was in the middle of one" (
+  drawn: Sentences,
+) {
+  written = written_out(drawn)
   tape = recording_of("tape", written.source)
   expect tape.size() == written.is_first.size
   for at in 0..tape.size() {
     clip = tape.cut(Quote { recording: 1, span: Span { start: at, end: at + 1 } })
     expect (written.source, at, not clip.starts_midsentence, not clip.ends_midsentence)
       == (written.source, at, written.is_first[at], written.is_last[at])
+  }
+}
+
+// Plays one run of tape, as a clip from each of `edges` to the next.
+fn expect_cuts(written: Written, tape: Recording, edges: [Int]) {
+  story = List.filled_by(edges.size - 1, at => {
+    span = Span { start: edges[at], end: edges[at + 1] }
+    Part.clip(tape.cut(Quote { recording: 1, span }))
+  })
+
+  (start, end) = (edges[0], edges[edges.size - 1])
+  heard = written.sentences[start..end]
+  is_unbegun = written.sentences[..start].any(sentence => heard.has(sentence))
+  is_unfinished = written.sentences[end..].any(sentence => heard.has(sentence))
+  for index in 0..story.size {
+    var expected = List<Flag>()
+    if is_unbegun and index == 0 { expected.push(:starts_midsentence) }
+    if is_unfinished and index == story.size - 1 { expected.push(:ends_midsentence) }
+    expect (written.source, edges, flags.of_part(story, index)) == (written.source, edges, expected)
+  }
+}
+
+test "a run of tape is flagged just if it leaves out part of a sentence, however it's split" (
+  drawn: Sentences,
+) {
+  written = written_out(drawn)
+  tape = recording_of("tape", written.source)
+  for start in 0..tape.size() {
+    for end in start + 1..=min(start + 5, tape.size()) {
+      expect_cuts(written, tape, [start, end])
+      expect_cuts(written, tape, List.filled_by(end - start + 1, at => start + at))
+    }
   }
 }
