@@ -50,11 +50,12 @@ These are proved, for every transcript and every story. Each says where its proo
   join skips any word, or goes back past the last one heard, whatever the names and stamps say. A
   join is called distant just when it goes on by 30 seconds or 75 words. A shorter cut is a warning
   just when it skips a whole turn. One speaker joined across two recordings is flagged.
-- **Cuts.** A clip that starts or stops inside its speaker's sentence is flagged, unless the clip
-  that's joined to it has the next word. Finding where sentences begin and end is only tested. A
-  clip that stops on someone else's "Mm-hm." isn't flagged for the sentence that it interrupted.
-- **No false alarms.** What each flag says is so. A story gets no warning if its clips are whole
-  sentences, each used once, in the order that they were said, and each join is either unbroken tape
+- **Cuts.** Take any run of unbroken tape, whether it's one clip or several that are joined. Its
+  first clip is flagged just when someone's first word in the run is partway through a sentence, and
+  its last clip just when someone's last word leaves one unfinished. That's so even if the run starts
+  or stops on someone else's "Mm-hm." Finding where sentences begin and end is only tested.
+- **No false alarms.** What each flag says is so. A story gets no warning if its clips have only
+  whole sentences, each used once, in the order that they were said, and each join is either unbroken tape
   with a pause of under 30 seconds, or different people on different recordings.
 - **Words.** A clip has exactly the words from the first one selected to the last. No quote points
   outside its transcript, and no clip outlives its quote. Moving a part never loses or repeats one.
@@ -148,7 +149,13 @@ No proof covers what's drawn, the gestures that select, saving or Undo. The test
   inside a sentence, or lower case follows it. Words are what's between spaces.
 - The end of a turn ends a sentence, unless it has a comma, a semicolon or a dash. A sentence with
   no full stop also runs on past other speakers, if its speaker's next turn begins in lower case or
-  with a dash or dots. If that turn begins with a capital, even `I`, it's taken for a new sentence.
+  with a dash or dots.
+- After a turn that ends in a comma, the sentence also goes on if that speaker's next begins with
+  `I`, alone or before an apostrophe. That's a guess. It's made however much was said in between, so
+  a new sentence that begins with `I` can get a false warning. And one that goes on with any other
+  capital, as with a name or `I-I`, or with `I` after a dash or dots, is taken for a new sentence.
+- A sentence that's broken off and never taken up, as with `I was—`, has no end. Tape that has it is
+  flagged unless it runs on to that speaker's next sentence.
 - Trimming a quote changes each of its clips. Correcting a transcript first shows any quotes whose
   words would change. Quotes follow whole sentences first, and then words. If one person said the
   same thing twice running and one is deleted, it's a guess which. Moving a passage counts as

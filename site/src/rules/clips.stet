@@ -17,8 +17,8 @@ pub data Clip {
   // The nearest stamps on either side, between which the clip is sure to be found.
   stamp_before: Seconds?,
   stamp_after: Seconds?,
+  // Whether the first word's sentence began before it, which the words alone don't show.
   starts_midsentence: Bool,
-  ends_midsentence: Bool,
 } where words.size == quote.span.size()
 
 pub fn Recording.size(self) -> Size { @transcript.words.size }
@@ -45,7 +45,6 @@ pub fn Recording.cut(self, quote: Quote) -> Clip {
     stamp_after: stamps.at_or_after(span.end)?.seconds,
     starts_midsentence: words[span.start].resumes_sentence
       or not @transcript.starts_sentence(span.start),
-    ends_midsentence: not words[span.end - 1].ends_sentence,
   }
 }
 
@@ -66,7 +65,6 @@ pub spec fn Clip.is_cut_from(self, recording: Recording, quote: Quote) -> Bool {
         or (start > 0
           and not words[start - 1].ends_sentence
           and words[start - 1].turn == words[start].turn))
-    and @ends_midsentence == not words[end - 1].ends_sentence
 }
 
 // Whether this is its speaker's first word in the clip, and its sentence began before it.

@@ -1,5 +1,6 @@
 // What a producer should be told about each clip of her story.
 import ./clips { Clip }
+import ./cuts
 import ./order
 import ./parts { Part }
 import ./promises
@@ -143,7 +144,6 @@ fn shared_words(clip: Clip, part: Part) -> Span? {
   }
 }
 
-// A sentence that carries straight on in the next clip hasn't been cut.
 fn cut_flags(parts: [Part], index: Size, clip: Clip) -> List<Flag> {
   proved require index < parts.size and parts[index] == :clip(clip)
   claim result.has(:starts_midsentence) == promises.is_cut_at_start(parts, index)
@@ -153,25 +153,11 @@ fn cut_flags(parts: [Part], index: Size, clip: Clip) -> List<Flag> {
       or (flag is :loose_timing and is_loosely_timed(clip))
   }
 
-  previous: read Part? = parts[..index].last_where(part => part.is_heard())
-  next: read Part? = parts[index + 1..].first_where(part => part.is_heard())
-
   var found = List<Flag>()
-  if clip.starts_midsentence and not (previous is some(:clip(first)) and carries_on(first, clip)) {
-    found.push(:starts_midsentence)
-  }
-
-  if clip.ends_midsentence and not (next is some(:clip(second)) and carries_on(clip, second)) {
-    found.push(:ends_midsentence)
-  }
-
+  if cuts.late_start(parts, index) is not none { found.push(:starts_midsentence) }
+  if cuts.early_end(parts, index) is not none { found.push(:ends_midsentence) }
   if is_loosely_timed(clip) { found.push(:loose_timing) }
   found
-}
-
-pub fn carries_on(first: Clip, second: Clip) -> Bool {
-  first.quote.recording == second.quote.recording
-    and first.quote.span.end == second.quote.span.start
 }
 
 // Nobody speaks this slowly, so the stamps must span a silence or tape that wasn't transcribed.

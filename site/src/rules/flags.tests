@@ -127,6 +127,17 @@ test "a sentence goes on with I, if its speaker broke off at a comma" {
   expect flags_on(rest, "Ann: I would never say.\nTom: Mm-hm.\nAnn: {rest}") == []
 }
 
+test "that's so even in a transcript that has no full stops" {
+  expect flags_on("I took it", "Ann: I would never say,\nTom: Mm-hm\nAnn: I took it")
+    == [:starts_midsentence]
+}
+
+test "a sentence that's broken off for good is unfinished until its speaker begins another" {
+  source = "Ann: I was—\nTom: Stop.\nAnn: Fine."
+  expect flags_on("I was— Stop.", source) == [:ends_midsentence]
+  expect flags_on(each("I was— Stop. Fine.", "Stop. Fine."), source) == []
+}
+
 test "a cut is flagged after an abbreviation or an aside" {
   expect flags_on("I was never in the U.S.", "I was never in the U.S. Army.") == [:ends_midsentence]
   expect flags_on("Lee lied.”", "He said, “Dr. Lee lied.”") == [:starts_midsentence]

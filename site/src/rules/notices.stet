@@ -1,6 +1,7 @@
 // Puts each flag into words, for the page and for the exported script.
 import ./clips { Clip }
 import ./clock { Time }
+import ./cuts
 import ./flags { Flag, Join }
 import ./parts { Part }
 import ./transcript { Span, Word }
@@ -23,7 +24,7 @@ pub fn of_part(parts: [Part], index: Size) -> List<Notice> {
 
   flags.of_part(parts, index).map(flag => {
     (severity, title) = heading(flag)
-    Notice { flag, severity, title, detail: detail(flag, clip_at(parts, index), parts) }
+    Notice { flag, severity, title, detail: detail(flag, parts, index) }
   })
 }
 
@@ -42,16 +43,28 @@ fn heading(flag: Flag) -> (Severity, Text) {
   }
 }
 
-fn detail(flag: Flag, clip: Clip, parts: [Part]) -> Text {
+fn detail(flag: Flag, parts: [Part], index: Size) -> Text {
+  clip = clip_at(parts, index)
   match flag {
     :join(kind, earlier) => join_detail(kind, clip_at(parts, earlier), clip, "clip {earlier + 1}")
     :out_of_order(speaker, earlier) =>
       "{speaker} said this before the end of clip {earlier + 1}, which plays first."
     :reused(words, other) => "Clip {other + 1} also has “{excerpt(words_in(clip, words))}” ({words.size().with_noun("word", "words")})."
-    :starts_midsentence => "The sentence begins before “{clip.words[0].text}”"
-    :ends_midsentence => "The sentence isn’t over at “{clip.words[clip.words.size - 1].text}”"
+    :starts_midsentence => {
+      word = cuts.late_start(parts, index) else panic("only a cut is flagged")
+      "{sentence_of(word, clip.words[0])} begins before “{word.text}”"
+    }
+    :ends_midsentence => {
+      word = cuts.early_end(parts, index) else panic("only a cut is flagged")
+      "{sentence_of(word, clip.words[clip.words.size - 1])} isn’t over at “{word.text}”"
+    }
     :loose_timing => "That’s a long time for these words. Another stamp nearby would help."
   }
+}
+
+// It says whose sentence was cut, if someone else is speaking at the clip's edge.
+fn sentence_of(word: Word, edge: Word) -> Text {
+  if word.speaker == edge.speaker { "The sentence" } else { "{word.speaker}’s sentence" }
 }
 
 fn join_detail(kind: Join, first: Clip, second: Clip, first_name: Str) -> Text {

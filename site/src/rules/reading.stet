@@ -316,14 +316,15 @@ fn with_breaks(take words: List<Word>) -> List<Word> {
 fn with_interruptions(take words: List<Word>) -> List<Word> {
   claim say_the_same(result, old words)
 
-  // With no full stops at all, every turn would seem to be unfinished.
-  if not words.any(word => sentences.has_stop(word.text)) { return words }
+  // With no full stops at all, every turn in lower case would seem to be unfinished.
+  has_stops = words.any(word => sentences.has_stop(word.text))
   var broke_off_at = Map<Text, Size>()
   for at in 1..words.size {
     if words[at - 1].turn == words[at].turn { continue }
     broke_off_at[words[at - 1].speaker] = at - 1
     last = broke_off_at.get(words[at].speaker) else continue
-    if sentences.resumes(words[last].text, words[at].text) {
+    if (has_stops and sentences.resumes(words[last].text, words[at].text))
+        or sentences.resumes_with_i(words[last].text, words[at].text) {
       words[last].ends_sentence = false
       words[at].resumes_sentence = true
     }

@@ -35,6 +35,15 @@ pub fn resumes(last: Str, next: Str) -> Bool {
       or ["--", "–", "—", "..", "…"].any(mark => next.starts_with(mark)))
 }
 
+// "I" has a capital wherever it comes, so after a comma it's guessed to go on with the sentence.
+pub fn resumes_with_i(last: Str, next: Str) -> Bool {
+  rest = bare(next).strip_prefix("I") else return false
+  bare(last).ends_with(",")
+    and (rest.starts_with("'")
+      or rest.starts_with("’")
+      or not rest.char_list().any(unicode.is_word_char))
+}
+
 pub fn has_stop(word: Str) -> Bool {
   text = bare(word)
   ends_with_any(text, [".", "?", "!", "。", "؟", "।"])

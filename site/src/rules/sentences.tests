@@ -19,6 +19,12 @@ test "a speaker who stops has finished, unless they were cut off" {
   expect not ends_sentence(each("was—", "was--", "was,"), none)
 }
 
+test "only the word I goes on with a sentence, and only after a comma" {
+  expect resumes_with_i(each("say,", "say,”"), each("I", "I,", "I...", "I'm", "I’d", "“I"))
+  expect not resumes_with_i("say,", each("It", "Ivy’s", "I-95", "I.B.M.", "We"))
+  expect not resumes_with_i(each("say", "say.", "say;", "say—"), "I")
+}
+
 table Opening | text: Str {
   pronoun     | "I saw"
   name        | "Dennis saw"
@@ -112,7 +118,7 @@ test "a clip is cut in midsentence just where its speaker was in the middle of o
   expect tape.size() == written.is_first.size
   for at in 0..tape.size() {
     clip = tape.cut(Quote { recording: 1, span: Span { start: at, end: at + 1 } })
-    expect (written.source, at, not clip.starts_midsentence, not clip.ends_midsentence)
+    expect (written.source, at, not clip.starts_midsentence, clip.words[0].ends_sentence)
       == (written.source, at, written.is_first[at], written.is_last[at])
   }
 }

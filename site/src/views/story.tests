@@ -68,6 +68,15 @@ test "a sentence that began before an interruption has no button to put its star
   expect not tab.is_visible("Start at its beginning")
 }
 
+test "a cut beside an interruption says whose sentence it is" {
+  source = "Ann: I would never,\nTom: Mm-hm.\nAnn: have taken it.\nJo: You,\nTom: Oh.\nJo: I know."
+  tab = open_project(story_from([source], ["I would never,", "Mm-hm.", ">So", "Oh. I know."]))
+  expect tab.texts(css(".notice")) == [
+    "Ends midsentence. ANN’s sentence isn’t over at “never,”",
+    "Starts midsentence. JO’s sentence begins before “I”",
+  ]
+}
+
 test "an exchange names each speaker" {
   expect clips_in(open_story(["And now? Now I am tired."])) == ["TOM And now? ANN Now I am tired."]
 }
