@@ -97,6 +97,39 @@ pub proof fn reuse_is_reported(
   }
 }
 
+// The harm is someone left in the middle of a sentence with no warning. So unless that clip or a
+// later one is flagged, the last word that's heard from anyone ends a sentence.
+pub proof fn nobody_is_cut_off_unflagged(parts: [Part], index: Size, clip: Clip, i: Size) {
+  require index < parts.size and parts[index] == :clip(clip)
+  require i < clip.words.size
+  require every after in i + 1..clip.words.size {
+    clip.words[after].speaker != clip.words[i].speaker
+  }
+
+  require is_silent_in(parts, index + 1, parts.size, clip.words[i].speaker)
+  claim if every later in index..parts.size { flags.of_part(parts, later) returns _ } {
+    clip.words[i].ends_sentence
+      or any later in index..parts.size { flags.of_part(parts, later).has(:ends_midsentence) }
+  }
+
+  // It's the last clip of its run that's flagged.
+  if clip.words[i].ends_sentence { return }
+  last = end_of_run(parts, index)
+  prove is_cut_at_end(parts, last)
+  prove if flags.of_part(parts, last) returns found { found.has(:ends_midsentence) }
+}
+
+spec fn end_of_run(parts: [Part], index: Size) -> Size {
+  require index < parts.size and parts[index] is :clip(_)
+  claim index <= result < parts.size and parts[result] is :clip(_)
+  claim is_unbroken(parts, index, result)
+  claim every later in result + 1..parts.size { not runs_on(parts, result, later) }
+  decreases parts.size - index
+
+  gap = parts[index + 1..].find_where(part => part.is_heard()) else return index
+  if runs_on(parts, index, index + 1 + gap) { end_of_run(parts, index + 1 + gap) } else { index }
+}
+
 // These give the README's limits again, so that a slip in the code's constants can't pass.
 spec fn are_distant(first: Clip, second: Clip) -> Bool {
   second.start.seconds - first.end.seconds >= 30
@@ -157,12 +190,16 @@ pub spec fn is_run_into(parts: [Part], later: Size) -> Bool {
 
 // Whether all that's heard from one part to another is a single run of tape.
 pub spec fn is_unbroken(parts: [Part], from: Size, to: Size) -> Bool {
-  every at in from + 1..to + 1 { if parts[at].is_heard() { is_run_into(parts, at) } }
+  every at in from + 1..to + 1 {
+    if parts[at].is_heard() { is_run_into(parts, at) }
+  }
 }
 
 pub spec fn is_silent_in(parts: [Part], from: Size, end: Size, speaker: Text) -> Bool {
   every at in from..end {
-    if parts[at] is :clip(clip) { every word in clip.words { word.speaker != speaker } }
+    if parts[at] is :clip(clip) {
+      every word in clip.words { word.speaker != speaker }
+    }
   }
 }
 
