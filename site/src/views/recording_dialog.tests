@@ -1,6 +1,8 @@
 import test_tabs { css, open_tab, role }
-import ../helpers { clips_in, notices_in, open_project, open_story, selected, word }
-import ../rules/fixtures { harbor, kitchen, recorded_call }
+import ../helpers {
+  clips_in, notices_in, open_correction, open_project, open_story, selected, word,
+}
+import ../rules/fixtures { harbor, kitchen, recorded_call, recording_of }
 import ../rules/project { Project }
 
 with test_tabs
@@ -44,6 +46,23 @@ test "the form points out a name that it took for speech" {
   expect tab.has_text(css("dialog"), "“TOM (laughing):” on line 3")
   tab.type(css(".source"), "Tom: Hi.\nAnn: I saw it.\nTOM: (laughing) I sank it.")
   expect not tab.has_text(css("dialog"), "on line")
+}
+
+test "the form names a recording that has the same words, and still saves" {
+  var made = Project()
+  made.add_recording(1, recording_of("ann.wav", "[0:10] Ann: We lost the boat. [0:12]"))
+  tab = open_project(made)
+  open_correction(tab)
+  expect not tab.has_text(css("dialog"), "same words")
+  tab.click("Cancel")
+
+  tab.click("Add a transcript")
+  tab.type(css(".source"), "Ann: We lost the oar.")
+  expect not tab.has_text(css("dialog"), "same words")
+  tab.type(css(".source"), "Ann Lee: We lost the boat.")
+  expect tab.has_text(css("dialog"), "This has the same words as ann.wav.")
+  tab.click("Save")
+  expect tab.texts(css("option")) == ["ann.wav", "Recording"]
 }
 
 test "a file fills the form, and Escape asks before losing it" {
