@@ -55,6 +55,18 @@ pub fn Project.add_recording(edit self, id: Int, take recording: Recording) -> i
   true
 }
 
+// The names of the other recordings that have just these words. Reuse is only found within one
+// recording, so a copy would hide it.
+pub fn Project.copies_of(self, tape: Transcript, own_id: Int?) -> List<Text> {
+  claim every id, other in @recordings {
+    if id != own_id and texts_in(other.transcript) == texts_in(tape) { result.has(other.name) }
+  }
+
+  []
+}
+
+spec fn texts_in(tape: Transcript) -> [Text] { tape.words.map(word => word.text) }
+
 // `after` is empty for a quote that would be removed.
 pub data ChangedQuote { before: Text, after: Text }
 

@@ -84,3 +84,43 @@ test "any correction leaves each quote on words that exist" (before: List<u8>, a
   made.revise_recording(1, recording_of("tape", after.map(n => "w{n % 4}").join(" ")))
   expect made.quotes.all((_, quote) => quote.span.end <= after.size)
 }
+
+// A lone mark is a word if it opens a turn, and otherwise part of the word before it.
+table Spoken | text: Str {
+  a          | "a"
+  part       | "part"
+  apart      | "apart"
+  capital    | "A"
+  lone_mark  | "..."
+}
+
+table Lead  | text: Str {
+  space     | " "
+  paragraph | "\n\n"
+  stamp     | " [0:05] "
+  ann       | "\nAnn: "
+  tom       | "\n[0:05] Tom Lee: "
+}
+
+type Typed = List<(Lead, Lead, Spoken)> where 1 <= it.size <= 4
+
+fn typed_as(words: [(Lead, Spoken)]) -> Recording {
+  recording_of(
+    "tape",
+    "So" + words.map(((lead, word)) => "{lead.text}{word.text}").join("") + " ends",
+  )
+}
+
+test "a copy is noticed just if it has the same words, whatever its stamps and names" (
+  typed: Typed,
+  other: Typed,
+) {
+  var made = Project()
+  made.add_recording(1, typed_as(typed.map(((lead, _, word)) => (lead, word))))
+  for retyped in [typed, other, typed[1..], typed.reversed()] {
+    tape = typed_as(retyped.map(((_, lead, word)) => (lead, word))).transcript
+    is_copy = retyped.map(said => said.2) == typed.map(said => said.2)
+    expect made.copies_of(tape, none) == if is_copy { ["tape"] } else { [] }
+    expect made.copies_of(tape, 1) == []
+  }
+}
