@@ -59,7 +59,9 @@ These are proved, for every transcript and every story. Each says where its proo
   with a pause of under 30 seconds, or different people on different recordings.
 - **Words.** A clip has exactly the words from the first one selected to the last. No quote points
   outside its transcript, and no clip outlives its quote. Moving a part never loses or repeats one.
-- **Reuse.** A word of a recording that's in two clips is reported on both.
+- **Reuse.** A word of a recording that's in two clips is reported on both. Two copies of a
+  transcript are two recordings, so any other recording with the same words is in the list that's
+  worked out for the form's warning. That the list has no others is only tested.
 - **The rundown and the script.** Each part has a row, with its length, its start and a notice for
   every flag. All but "Shortened" and "Loose timing" count as warnings. The script's text has every
   row in order, with the running time and each clip's recording, times, speakers, words and notices.
@@ -144,6 +146,9 @@ No proof covers what's drawn, the gestures that select, saving or Undo. The test
 - Recordings have no order unless they have different dates, so going back from one to another
   across narration isn't flagged without them. One speaker joined across two recordings is flagged
   either way.
+- The form warns if another recording has exactly the same words in the same order, whatever its
+  stamps and names, but you can still save it. A copy that differs by a word isn't noticed, even if
+  it's only by a capital or a comma. Either way, words used from both aren't reported as reused.
 - Sentences go by punctuation, with English abbreviations. One such as `U.S.` ends a sentence only
   before a common first word, such as `Then`. An aside such as `[laughs]` stands alone unless it's
   inside a sentence, or lower case follows it. Words are what's between spaces.

@@ -62,7 +62,13 @@ pub fn Project.copies_of(self, tape: Transcript, own_id: Int?) -> List<Text> {
     if id != own_id and texts_in(other.transcript) == texts_in(tape) { result.has(other.name) }
   }
 
-  []
+  wording = tape.wording()
+  var found = List<Text>()
+  for id, other in @recordings {
+    if id != own_id and other.transcript.wording() == wording { found.push(other.name) }
+  }
+
+  found
 }
 
 spec fn texts_in(tape: Transcript) -> [Text] { tape.words.map(word => word.text) }

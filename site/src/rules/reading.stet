@@ -266,7 +266,7 @@ fn Reader.add_word(edit self, text: Str, from_end: Int) {
   var turn = 0
   if edit @words.last() is some(last) {
     is_new_turn = last.speaker != @speaker
-    if not is_new_turn and text.bytes.all(byte => ".,;:?!".has(byte)) {
+    if not is_new_turn and transcript.is_lone_mark(text) {
       last.text.add(text)
       return
     }

@@ -63,6 +63,16 @@ pub fn speakers(words: [Word]) -> List<Text> {
 
 pub fn text_of(words: [Word]) -> Text { words.map(word => word.text).join(" ") }
 
+// A mark such as "..." that stands alone is a word only where it opens a turn.
+pub fn is_lone_mark(text: Str) -> Bool { text.bytes.all(byte => ".,;:?!".has(byte)) }
+
+// The words in a form that doesn't depend on who says them, so each lone mark is closed up.
+pub fn Transcript.wording(self) -> Text { closed_up(@words.map(word => word.text)) }
+
+fn closed_up(texts: [Text]) -> Text {
+  texts.map(text => if is_lone_mark(text) { text } else { " {text}" }).join("")
+}
+
 pub fn Transcript.starts_sentence(self, position: Size) -> Bool {
   position == 0
     or @words[position - 1].ends_sentence

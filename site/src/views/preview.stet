@@ -61,6 +61,14 @@ pub view MissedNames(source: Str) {
   }
 }
 
+pub view Copies(names: [Text]) {
+  if not names.is_empty() {
+    <p class="alert warning" role="status">
+      "This has the same words as {names.join(" and ")}. A line that’s used from more than one of them won’t be reported as reused."
+    </p>
+  }
+}
+
 pub view ChangedQuotes(changes: [ChangedQuote]) {
   if not changes.is_empty() {
     <div class="changed-quotes">

@@ -10,7 +10,7 @@ import ../rules/names { Names, Renaming }
 import ../rules/reading
 import ../rules/transcript { Transcript }
 import ./bits { ChangedElsewhere, UnsavedWork }
-import ./preview { ChangedQuotes, MissedNames, Outcome }
+import ./preview { ChangedQuotes, Copies, MissedNames, Outcome }
 import ./speaker_fields { SpeakerFields }
 
 const example = """
@@ -58,6 +58,12 @@ pub view RecordingDialog(recording_id: Int?, on.close) {
 
   live changes = if recording_id is some(id) and @corrected is some(tape) {
     desk.project.changed_quotes(id, tape)
+  } else {
+    []
+  }
+
+  live copies = if @outcome is :understood(tape) {
+    desk.project.copies_of(tape, recording_id)
   } else {
     []
   }
@@ -143,6 +149,7 @@ pub view RecordingDialog(recording_id: Int?, on.close) {
       if @existing != @original { <ChangedElsewhere thing="transcript"/> }
       if @has_edits { <UnsavedWork/> }
       <Outcome outcome={@outcome} speakers={@speakers}/>
+      <Copies names={@copies}/>
       <MissedNames source={@source}/>
       <SpeakerFields written={@written} speakers={@speakers} renaming={edit @renaming}/>
       if @given is none {
