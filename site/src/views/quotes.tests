@@ -76,6 +76,17 @@ test "a trim only counts once it's saved" {
   expect clips_in(tab) == ["ready. Sit"] and tab.texts(css(".note")) == ["Kettle behind"]
 }
 
+test "Escape asks before it loses a note" {
+  tab = open_story(["Sit down."])
+  tab.click("Trim or label")
+  tab.type("Note", "Kettle behind")
+  tab.press("escape")
+  expect tab.is_visible("Discard what you’ve entered?")
+  tab.click("Keep editing")
+  tab.click("Save")
+  expect tab.texts(css(".note")) == ["Kettle behind"]
+}
+
 test "deleting a quote takes each of its clips" {
   tab = open_story(["Sit down.", "And now?", "Sit down."])
   tab.click("Quotes")
