@@ -124,6 +124,73 @@ test "leaving the page asks first just when it would lose something" {
   expect tab.browser_messages().has("Leave site?") == (work is not (:all_saved | :form_untouched))
 }
 
+// Every change that a form can hold.
+table Entry      | form: Form {
+  recording_name | :transcript
+  date           | :transcript
+  text           | :transcript
+  speaker        | :transcript
+  note           | :quote
+  label          | :quote
+  half_a_label   | :quote
+  start          | :quote
+  end            | :quote
+}
+
+fn Entry.make(self, tab: BrowserTab) {
+  match self {
+    :recording_name => tab.type(css("dialog input[placeholder]"), "So")
+    :date => tab.type(css("input[type=date]"), "2026-06-01")
+    :text => tab.type(css("textarea"), "So")
+    :speaker => tab.type("Name for ANN", "So")
+    :note => tab.type("Note", "So")
+    :label | :half_a_label => tab.type("Labels", "So")
+    :start => tab.click("Start a word earlier")
+    :end => tab.click("End a word later")
+  }
+
+  if self == :label { tab.press("enter") }
+}
+
+type Exit = escape | cancel
+
+fn Exit.take_in(self, tab: BrowserTab) {
+  match self {
+    :escape => tab.press("escape")
+    :cancel => tab.click("Cancel")
+  }
+}
+
+test "closing a form asks first just when it would lose something" {
+  set_time_limit(240s)
+  (exit, before) = (each(Exit.all), story_of(["It was cold."]))
+  tab = open_project(before)
+  for entry in Entry.all {
+    entry.form.open(tab)
+    exit.take_in(tab)
+    expect tab.count(css("dialog")) == 0
+
+    entry.form.open(tab)
+    entry.make(tab)
+    entered = tab.screen()
+    exit.take_in(tab)
+    expect (entry, tab.is_visible("Discard what you’ve entered?")) == (entry, true)
+    tab.click("Keep editing")
+
+    // Leaving the field makes a label of what's typed there.
+    if entry == :half_a_label {
+      expect tab.has_text(css("dialog"), "So")
+    } else {
+      expect tab.screen() == entered
+    }
+
+    exit.take_in(tab)
+    tab.click("Discard")
+    expect tab.count(css("dialog")) == 0
+    expect tab.stored(:unsent, "paper-edit") == saved.to_file(before)
+  }
+}
+
 test "a target that can't be read is refused, and a blank one is cleared" {
   tab = open_tab("/")
   tab.type("Target length", "soon")
