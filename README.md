@@ -23,7 +23,7 @@ It opens on an invented story with some faults left in. Press **Start your own**
 4. **Export** the Script and the Pull list, as text, a printout or (for the pull list) CSV.
 
 The browser keeps one story. **File** saves it to a file, and opens one again. The page asks before
-you leave it with anything unsaved in a form.
+you leave it, or close a form by Escape or Cancel, with anything unsaved in that form.
 
 ## The rules that it keeps
 
@@ -82,7 +82,7 @@ No proof covers what's drawn, the gestures that select, saving or Undo. The test
   story and on the script's sheet.
 - sentences.tests cuts drawn sentences at every word, through interruptions and abbreviations.
 - names.tests renames the speakers of drawn exchanges, and compares that with retyping each turn.
-- desk.tests has two tabs, forms left open, a full browser and saves that can't be read.
+- desk.tests has two tabs, forms left open or closed unsaved, a full browser and saves that can't be read.
 - revision.tests follows every possible quote through drawn corrections.
 - reading.tests and cues.tests write interviews and subtitles in many forms, and read them back.
 - Saved quotes count words, so each *edition* of the rules for reading has to stay as it is.

@@ -1,6 +1,7 @@
 // Small pieces that several views share.
 import icons { Icon }
 import router
+import widgets/dialog
 import ../desk
 import ../rules/clips { Clip }
 import ../rules/clock { Time }
@@ -45,6 +46,15 @@ pub view Words(clip: Clip) {
 // While this is drawn, the browser asks before it reloads or closes the page.
 pub view UnsavedWork() {
   task ask { await router.ask_before_leaving("Leave without saving?") }
+}
+
+pub fn confirm_discard() -> Bool {
+  await dialog.confirm(
+    "Discard what you’ve entered?",
+    accept: "Discard",
+    decline: "Keep editing",
+    is_destructive: true,
+  )
 }
 
 // For a form that works on a copy of something, once the original has changed.

@@ -4,7 +4,7 @@ import widgets/dialog { AlertDialog }
 import ../desk
 import ../rules/clips { Quote, Recording }
 import ../rules/transcript { Span, Word }
-import ./bits { ChangedElsewhere, InAndOut, TimeText, UnsavedWork }
+import ./bits { ChangedElsewhere, InAndOut, TimeText, UnsavedWork, confirm_discard }
 import ./label_field { LabelField }
 
 const context_words = 18
@@ -27,18 +27,17 @@ pub view QuoteDialog(id: Int, on.close) {
   quote = @saved else return
   recording = desk.recordings[quote.recording]
 
-  <AlertDialog class="wide-dialog" aria-label="A quote" on.close={on.close()}>
-    <QuoteForm
-      key={recording.source}
-      id={id}
-      quote={quote}
-      recording={recording}
-      labels={edit @labels}
-      note={edit @note}
-      is_outdated={@saved != @original}
-      on.close={on.close()}
-    />
-  </AlertDialog>
+  <QuoteForm
+    key={recording.source}
+    id={id}
+    quote={quote}
+    recording={recording}
+    labels={edit @labels}
+    note={edit @note}
+    has_new_text={@labels != @original?.labels or @note.trim() != @original?.note}
+    is_outdated={@saved != @original}
+    on.close={on.close()}
+  />
 }
 
 view QuoteForm(
@@ -47,13 +46,23 @@ view QuoteForm(
   recording: Frozen<Recording>,
   edit labels: List<Text>,
   edit note: Text,
+  has_new_text: Bool,
   is_outdated: Bool,
   on.close,
 ) {
+  var first_span = quote.span
   var span = quote.span
+  var half_a_label = ""
+  live has_edits = has_new_text or @span != @first_span or not @half_a_label.is_blank()
   live draft = Quote { ..quote, span: @span, labels: @labels, note: @note.trim() }
   live clip = recording.cut(@draft)
   live use_count = desk.project.clip_numbers(id).size
+
+  action cancel() {
+    skip if running
+
+    if not @has_edits or await confirm_discard() { await on.close() }
+  }
 
   fn save() {
     edited = @draft
@@ -61,37 +70,39 @@ view QuoteForm(
     on.close()
   }
 
-  <form on.submit={save()}>
-    <h2>"Trim or label"</h2>
-    <InContext span={@span} recording={recording}/>
-    <Trimmers span={edit @span} word_count={recording.size()}>
-      <span class="timing">
-        <b><TimeText time={@clip.length()}/></b>" at "<InAndOut clip={@clip}/>
-      </span>
-    </Trimmers>
-    <LabelField labels={edit @labels}/>
-    <label>"Note"<input value={edit @note} placeholder="Keep the laugh at the end"/></label>
-    if @draft != quote { <UnsavedWork/> }
-    if is_outdated { <ChangedElsewhere thing="quote"/> }
-    if @use_count > 1 {
-      <p class="alert">"This changes all {@use_count} of its clips in the story."</p>
-    }
-    <footer>
-      <button
-        type="button"
-        class="ghost danger apart"
-        on.click={desk.change(it => it.remove_quote(id))}
-      >
-        if @use_count == 0 {
-          "Delete quote"
-        } else {
-          "Delete quote and {@use_count.with_noun("clip", "clips")}"
-        }
-      </button>
-      <button type="button" on.click={on.close()}>"Cancel"</button>
-      <button class="primary">"Save"</button>
-    </footer>
-  </form>
+  <AlertDialog class="wide-dialog" aria-label="A quote" on.close={cancel()}>
+    <form on.submit={save()}>
+      <h2>"Trim or label"</h2>
+      <InContext span={@span} recording={recording}/>
+      <Trimmers span={edit @span} word_count={recording.size()}>
+        <span class="timing">
+          <b><TimeText time={@clip.length()}/></b>" at "<InAndOut clip={@clip}/>
+        </span>
+      </Trimmers>
+      <LabelField labels={edit @labels} on.draft={@half_a_label = value}/>
+      <label>"Note"<input value={edit @note} placeholder="Keep the laugh at the end"/></label>
+      if @has_edits { <UnsavedWork/> }
+      if is_outdated { <ChangedElsewhere thing="quote"/> }
+      if @use_count > 1 {
+        <p class="alert">"This changes all {@use_count} of its clips in the story."</p>
+      }
+      <footer>
+        <button
+          type="button"
+          class="ghost danger apart"
+          on.click={desk.change(it => it.remove_quote(id))}
+        >
+          if @use_count == 0 {
+            "Delete quote"
+          } else {
+            "Delete quote and {@use_count.with_noun("clip", "clips")}"
+          }
+        </button>
+        <button type="button" on.click={cancel()}>"Cancel"</button>
+        <button class="primary">"Save"</button>
+      </footer>
+    </form>
+  </AlertDialog>
 }
 
 view InContext(span: Span, recording: Frozen<Recording>) {

@@ -71,6 +71,7 @@ test "a trim only counts once it's saved" {
     expect tab.texts(css(".timing")) == ["~0:02 at ~1:03 – ~1:05"]
     tab.type("Note", "Kettle behind")
     tab.click(button)
+    if button == "Cancel" { tab.click("Discard") }
   }
 
   expect clips_in(tab) == ["ready. Sit"] and tab.texts(css(".note")) == ["Kettle behind"]
@@ -85,6 +86,19 @@ test "Escape asks before it loses a note" {
   tab.click("Keep editing")
   tab.click("Save")
   expect tab.texts(css(".note")) == ["Kettle behind"]
+}
+
+test "a form whose changes were all taken back closes at once" {
+  tab = open_story(["Sit down."])
+  tab.click("Trim or label")
+  for button in ["Start a word earlier", "Start a word later"] { tab.click(button) }
+  tab.type("Labels", "home")
+  tab.press("enter")
+  tab.press("backspace")
+  tab.type("Labels", "")
+  tab.press("enter")
+  tab.click("Cancel")
+  expect tab.count(css("dialog")) == 0
 }
 
 test "deleting a quote takes each of its clips" {

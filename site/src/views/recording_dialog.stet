@@ -9,7 +9,7 @@ import ../rules/clips { Recording }
 import ../rules/names { Names, Renaming }
 import ../rules/reading
 import ../rules/transcript { Transcript }
-import ./bits { ChangedElsewhere, UnsavedWork }
+import ./bits { ChangedElsewhere, UnsavedWork, confirm_discard }
 import ./preview { ChangedQuotes, Copies, MissedNames, Outcome }
 import ./speaker_fields { SpeakerFields }
 
@@ -179,12 +179,3 @@ pub view RecordingDialog(recording_id: Int?, on.close) {
 }
 
 fn names_in(recording: Frozen<Recording>?) -> Names { recording?.transcript.names else Map() }
-
-fn confirm_discard() -> Bool {
-  await dialog.confirm(
-    "Discard what you’ve entered?",
-    accept: "Discard",
-    decline: "Keep editing",
-    is_destructive: true,
-  )
-}
