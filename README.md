@@ -10,6 +10,14 @@ It's written in Stet, whose pages are experimental. It has only been tried in Ch
     stet release        # writes the site to site/dist
     stet prove --thorough && stet test --thorough --scripts
 
+## A question for the owner
+
+**Should a sentence that's broken off for good count as cut?** Say that Ann says "I was—", Tom says
+"Stop.", and she never finishes. Her sentence has no end, so "I was— Stop." gets "Ends midsentence",
+as "I was—" does, though no trim can mend it. The warning goes once the tape runs on to her next
+sentence. Taking the dash for the sentence's end would be quieter, but would miss a real cut
+wherever she does go on and the page can't tell, as when her next word is a name.
+
 ## Using it
 
 It opens on an invented story with some faults left in. Press **Start your own**, and then:
@@ -45,18 +53,19 @@ These are proved, for every transcript and every story. Each says where its proo
   earlier date. A speaker is known only by name, so one person has to be given one name.
 - **Renaming.** It changes no quote's words, no clip's times and no other recording. Each word goes
   to the name that's given for its written one, or else keeps that. Working out those names from the
-  form's fields, and the sentences and paragraphs that result, is only tested.
+  form's fields is only tested, as are the sentences and paragraphs that result. The form first
+  saves its text as a correction, and that an unchanged text moves no quote is only tested too.
 - **Splices.** Two clips from one recording that play back to back get a warning or a note if the
   join skips any word, or goes back past the last one heard, whatever the names and stamps say. A
   join is called distant just when it goes on by 30 seconds or 75 words. A shorter cut is a warning
   just when it skips a whole turn. One speaker joined across two recordings is flagged.
 - **Cuts.** Take any run of unbroken tape, whether it's one clip or several that are joined. Its
   first clip is flagged just when someone's first word in the run is partway through a sentence, and
-  its last clip just when someone's last word leaves one unfinished. That's so even if the run starts
-  or stops on someone else's "Mm-hm." Finding where sentences begin and end is only tested.
+  its last clip just when someone's last word leaves one unfinished. That's so even if the run
+  starts or stops on someone else's "Mm-hm." Finding where sentences begin and end is only tested.
 - **No false alarms.** What each flag says is so. A story gets no warning if its clips have only
-  whole sentences, each used once, in the order that they were said, and each join is either unbroken tape
-  with a pause of under 30 seconds, or different people on different recordings.
+  whole sentences, each used once, in the order that they were said, and each join is either
+  unbroken tape with a pause of under 30 seconds, or different people on different recordings.
 - **Words.** A clip has exactly the words from the first one selected to the last. No quote points
   outside its transcript, and no clip outlives its quote. Moving a part never loses or repeats one.
 - **Reuse.** A word of a recording that's in two clips is reported on both. Two copies of a
@@ -80,9 +89,11 @@ No proof covers what's drawn, the gestures that select, saving or Undo. The test
 - model.tests works out the script, the pull list and the CSV for drawn interviews and stories, by a
   plain model of this page's rules. A page test finds each kind of notice, and every time, on the
   story and on the script's sheet.
-- sentences.tests cuts drawn sentences at every word, through interruptions and abbreviations.
+- sentences.tests cuts drawn sentences at every word, through interruptions and abbreviations, and
+  plays each short stretch of them as one clip and as several.
 - names.tests renames the speakers of drawn exchanges, and compares that with retyping each turn.
-- desk.tests has two tabs, forms left open or closed unsaved, a full browser and saves that can't be read.
+- desk.tests has two tabs, forms left open or closed unsaved, a full browser and saves that can't be
+  read.
 - revision.tests follows every possible quote through drawn corrections.
 - reading.tests and cues.tests write interviews and subtitles in many forms, and read them back.
 - Saved quotes count words, so each *edition* of the rules for reading has to stay as it is.
@@ -170,6 +181,8 @@ No proof covers what's drawn, the gestures that select, saving or Undo. The test
   spoken words. It gains any that those rules had lost between its first word and its last. A quote
   of nothing but a stamp or a name goes, with its clips. A transcript that today's rules would
   refuse is read by the newest that accept it until it's corrected, and the form names the line.
+- A page from before speakers could be renamed can't open a story that this one has saved, since it
+  would lose the names.
 - If the browser holds a story that this page can't read, nothing is saved over it until you press
   the button that downloads it.
 - Tabs share the story. If two change it at the same moment, one of the changes is lost. A form

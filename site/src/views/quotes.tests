@@ -94,9 +94,7 @@ test "a form whose changes were all taken back closes at once" {
   for button in ["Start a word earlier", "Start a word later"] { tab.click(button) }
   tab.type("Labels", "home")
   tab.press("enter")
-  tab.press("backspace")
-  tab.type("Labels", "")
-  tab.press("enter")
+  tab.click("Remove: home")
   tab.click("Cancel")
   expect tab.count(css("dialog")) == 0
 }
