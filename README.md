@@ -10,14 +10,6 @@ It's written in Stet, whose pages are experimental. It has only been tried in Ch
     stet release        # writes the site to site/dist
     stet prove --thorough && stet test --thorough --scripts
 
-## A question for the owner
-
-**Should a sentence that's broken off for good count as cut?** Say that Ann says "I was—", Tom says
-"Stop.", and she never finishes. Her sentence has no end, so "I was— Stop." gets "Ends midsentence",
-as "I was—" does, though no trim can mend it. The warning goes once the tape runs on to her next
-sentence. Taking the dash for the sentence's end would be quieter, but would miss a real cut
-wherever she does go on and the page can't tell, as when her next word is a name.
-
 ## Using it
 
 It opens on an invented story with some faults left in. Press **Start your own**, and then:
@@ -32,6 +24,39 @@ It opens on an invented story with some faults left in. Press **Start your own**
 
 The browser keeps one story. **File** saves it to a file, and opens one again. The page asks before
 you leave it, or close a form by Escape or Cancel, with anything unsaved in that form.
+
+## Striking words
+
+**Trim or label** strikes and restores words inside a quote, which changes all of its clips. Struck
+words side by side are one *strike*. The rest are *kept*, and each unbroken stretch of them is a
+*piece*. On saving, struck words at either edge are trimmed off and forgotten. A quote with no kept
+word can't be saved.
+
+- **Times.** A piece has the start and end that a clip of its words would. A clip's length is the
+  sum of its pieces' lengths, and at least a second. It's an estimate if any of their times is, or
+  if the sum is zero.
+- **Notices.** Each strike gets one that quotes its words. It's "Distant remarks joined" if it skips
+  30 seconds or 75 words. Otherwise it's "Someone else spoke in between" if it takes a whole turn,
+  unless the kept words on both sides are in one sentence. Otherwise it's the note "Shortened".
+- **"Meaning may change"** is also given if a strike has no, not, never, none, nobody, nothing,
+  neither, nor, cannot or a word that ends in n't, whatever its capitals, its apostrophe and the
+  punctuation around it. That's a guess, from those English words alone. It misses "hardly",
+  "without", "nowhere", "dont", "shouldn't've", any other language, and a hedge such as "I think".
+  And it warns of a harmless "no, no," or "no-brainer". So no warning doesn't mean that a cut is fair.
+- **Sentences.** A strike doesn't end a run of tape. A run that has kept words of a sentence but not
+  its first word "Starts midsentence", and one without its last word "Ends midsentence". If that
+  word is struck in the run, the warning goes on the clip that strikes it. A clip gets each once at
+  most.
+- **Only kept words count** for reuse, reversals, joins, loose timing and a clip's speakers.
+- **What shows.** The story and the list of quotes cross out struck words. The script and the pull
+  list give the kept words, with `//` at each strike. A clip is one pull, with each strike's times
+  and words under it, or in the CSV's last column. The transcript highlights the whole quote.
+- **Corrections.** Strikes stay on their words. A word that a correction adds or retypes is kept,
+  unless it's between two words of one strike. Struck words that are left at an edge are trimmed
+  off, and a quote with no kept word goes. The form lists every quote whose kept or struck words
+  would change.
+- Selecting a tightened quote's words again in the transcript makes a second quote, with nothing
+  struck, since a new clip has exactly the words that were selected.
 
 ## The rules that it keeps
 
@@ -170,8 +195,8 @@ No proof covers what's drawn, the gestures that select, saving or Undo. The test
   `I`, alone or before an apostrophe. That's a guess. It's made however much was said in between, so
   a new sentence that begins with `I` can get a false warning. And one that goes on with any other
   capital, as with a name or `I-I`, or with `I` after a dash or dots, is taken for a new sentence.
-- A sentence that's broken off and never taken up, as with `I was—`, has no end. Tape that has it is
-  flagged unless it runs on to that speaker's next sentence.
+- A sentence that's broken off for good, as with `I was—`, counts as cut. Tape that has it is flagged
+  unless it runs on to more words that are kept from that speaker.
 - Trimming a quote changes each of its clips. Correcting a transcript first shows any quotes whose
   words would change. Quotes follow whole sentences first, and then words. If one person said the
   same thing twice running and one is deleted, it's a guess which. Moving a passage counts as
@@ -181,8 +206,8 @@ No proof covers what's drawn, the gestures that select, saving or Undo. The test
   spoken words. It gains any that those rules had lost between its first word and its last. A quote
   of nothing but a stamp or a name goes, with its clips. A transcript that today's rules would
   refuse is read by the newest that accept it until it's corrected, and the form names the line.
-- A page from before speakers could be renamed can't open a story that this one has saved, since it
-  would lose the names.
+- A page from before words could be struck can't open a story that this one has saved, since it
+  would lose the strikes.
 - If the browser holds a story that this page can't read, nothing is saved over it until you press
   the button that downloads it.
 - Tabs share the story. If two change it at the same moment, one of the changes is lost. A form
