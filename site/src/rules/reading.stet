@@ -23,7 +23,7 @@ pub fn read(source: Str, edition: Edition = latest_edition) -> Transcript fails 
   }
 
   Reader { words, stamps, .. } = scan(source, edition)
-  Transcript { words: with_interruptions(with_breaks(words)), stamps }
+  Transcript { words: with_sentences(with_interruptions(with_breaks(words))), stamps }
 }
 
 // The transcript as if each turn had been written with its speaker's new name. It isn't read again,
@@ -36,7 +36,7 @@ pub fn renamed(take tape: Transcript, given: Names) -> Transcript {
     return Transcript { ..tape, names: given }
   }
 
-  words = with_interruptions(with_breaks(with_speakers(tape.words, given)))
+  words = with_sentences(with_interruptions(with_breaks(with_speakers(tape.words, given))))
   Transcript { words, stamps: tape.stamps, names: given }
 }
 
@@ -328,6 +328,33 @@ fn with_interruptions(take words: List<Word>) -> List<Word> {
       words[last].ends_sentence = false
       words[at].resumes_sentence = true
     }
+  }
+
+  words
+}
+
+// Tells each word where its sentence begins and ends, through any interruptions.
+fn with_sentences(take words: List<Word>) -> List<Word> {
+  claim say_the_same(result, old words)
+
+  var broke_off_at = Map<Text, Size>()
+  for at in 0..words.size {
+    starts_turn = at == 0 or words[at - 1].turn != words[at].turn
+    if starts_turn and at > 0 { broke_off_at[words[at - 1].speaker] = at - 1 }
+    first = if words[at].resumes_sentence {
+      words[broke_off_at[words[at].speaker]].first_of_sentence
+    } else if starts_turn or words[at - 1].ends_sentence {
+      at
+    } else {
+      words[at - 1].first_of_sentence
+    }
+
+    words[at].first_of_sentence = first
+    words[first].last_of_sentence = at
+  }
+
+  for at in 0..words.size {
+    words[at].last_of_sentence = words[words[at].first_of_sentence].last_of_sentence
   }
 
   words

@@ -123,6 +123,15 @@ test "a clip is cut in midsentence just where its speaker was in the middle of o
   }
 }
 
+test "each word knows its sentence's first and last words" (drawn: Sentences) {
+  written = written_out(drawn)
+  for at, word in recording_of("tape", written.source).transcript.words {
+    first = written.sentences[at]
+    expect (written.source, at, word.first_of_sentence) == (written.source, at, first)
+    expect word.last_of_sentence == written.sentences.find_last_where(other => other == first)
+  }
+}
+
 // Plays one run of tape, as a clip from each of `edges` to the next.
 fn expect_cuts(written: Written, tape: Recording, edges: [Int]) {
   story = List.filled_by(edges.size - 1, at => {

@@ -14,6 +14,9 @@ pub data Word {
   ends_sentence: Bool = false,
   // It begins a turn, but goes on with a sentence that someone else interrupted.
   resumes_sentence: Bool = false,
+  // The positions of its sentence's first and last words. Others may speak between them.
+  first_of_sentence: Size = 0,
+  last_of_sentence: Size = 0,
 }
 
 // The words from `start` up to, but not including, `end`. It's never empty.
