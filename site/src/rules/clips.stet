@@ -5,7 +5,65 @@ import ./transcript { Span, Transcript, Word }
 
 pub data Recording { name: Text, date: time.Date?, source: Text, transcript: Transcript }
 
-pub data Quote { recording: Int, span: Span, labels: List<Text> = [], note: Text = "" }
+pub data Quote {
+  recording: Int,
+  span: Span,
+  labels: List<Text> = [],
+  note: Text = "",
+  strikes: List<Span> = [],
+} where are_inside(strikes, span)
+
+// There are kept words on both sides of every strike.
+fn are_inside(strikes: [Span], span: Span) -> Bool {
+  claim result == every at, strike in strikes {
+    span.start < strike.start
+      and strike.end < span.end
+      and every earlier in strikes[..at] { earlier.end < strike.start }
+  }
+
+  var piece_start = span.start
+  for strike in strikes {
+    if strike.start <= piece_start { return false }
+    piece_start = strike.end
+  }
+
+  piece_start < span.end
+}
+
+pub fn Quote.is_struck(self, position: Int) -> Bool { @strikes.any(strike => strike.has(position)) }
+
+pub fn Quote.keeps(self, position: Int) -> Bool { @span.has(position) and not @is_struck(position) }
+
+pub fn Quote.struck(self) -> Set<Size> { Set.of(@strikes.flat_map(strike => strike.positions())) }
+
+// The quote with other words, less any struck ones at its edges. Returns none if it would keep
+// none.
+pub fn Quote.reworded(self, span: Span, struck: Set<Size>) -> Quote? {
+  claim (result is none) == every at in span.start..span.end { struck.has(at) }
+  claim if result is some(quote) {
+    quote.is_rewording_of(self)
+      and every at: Size { quote.keeps(at) == (span.has(at) and not struck.has(at)) }
+  }
+
+  var start = span.start
+  while struck.has(start) {
+    start += 1
+    if start == span.end { return none }
+  }
+
+  var strikes = List<Span>(), end = start + 1
+  for at in start + 1..span.end {
+    if struck.has(at) { continue }
+    if end < at { strikes.push(Span { start: end, end: at }) }
+    end = at + 1
+  }
+
+  Quote { ..self, span: Span { start, end }, strikes }
+}
+
+pub spec fn Quote.is_rewording_of(self, other: Quote) -> Bool {
+  @recording == other.recording and @labels == other.labels and @note == other.note
+}
 
 pub data Clip {
   quote: Quote,

@@ -15,6 +15,9 @@ pub const harbor = """
 
 pub const kitchen = "[1:00] Ann: The tea is ready. Sit down. [1:06]"
 
+pub const boat = "[0:10] Ann: We lost, um, the boat, you know, that night. [0:19]"
+pub const tightened = `We lost, {um,} the boat, {you know,} that night.`
+
 pub const stamps_after_names = """
   Ann: 09:50 We lost the boat.
   Tom: 09:58 And then?
@@ -49,6 +52,9 @@ pub const fourth_edition_file: Str = embed "golden/fourth-edition.json"
 // The same story once speakers could be renamed, with two of them given one name.
 pub const renamed_file: Str = embed "golden/renamed.json"
 
+// And once words could be struck, with one more quote that has two strikes.
+pub const struck_file: Str = embed "golden/struck.json"
+
 pub const saved_clips: List<Text> = [
   "It rained, a lot.", "4:30 was early.", "Home at last.", "And then?", "Far out.", "I sank it.",
   "she said: no.", "we sail.", "Why", "ahead.", "first sailing.",
@@ -67,7 +73,34 @@ pub fn two_recordings() -> Project {
   made
 }
 
-pub fn quote_of(made: Project, phrase: Str) -> Quote {
+// Words between braces are struck, as in "We lost, {um,} the boat".
+pub fn quote_of(made: Project, marked: Str) -> Quote {
+  whole = whole_quote_of(made, marked.replace(`{`, "").replace(`}`, ""))
+  var struck = Set<Size>(), is_in_strike = false
+  for at, word in marked.words().list() {
+    if word.starts_with(`{`) { is_in_strike = true }
+    if is_in_strike { struck.add(whole.span.start + at) }
+    if word.ends_with(`}`) { is_in_strike = false }
+  }
+
+  whole.reworded(whole.span, struck) else panic("every word is struck")
+}
+
+// Each quote, in the form that `quote_of` reads.
+pub fn marked_quotes(made: Project) -> List<Text> {
+  made.quotes.values().map(quote => {
+    words = made.recordings[quote.recording].transcript.words[..]
+    marked = quote.span.positions().map(at => {
+      opening = if quote.strikes.any(strike => strike.start == at) { `{` } else { "" }
+      closing = if quote.strikes.any(strike => strike.end == at + 1) { `}` } else { "" }
+      "{opening}{words[at].text}{closing}"
+    })
+
+    marked.join(" ")
+  })
+}
+
+fn whole_quote_of(made: Project, phrase: Str) -> Quote {
   size = phrase.words().list().size
   for id, recording in made.recordings {
     words = recording.transcript.words
@@ -82,6 +115,12 @@ pub fn quote_of(made: Project, phrase: Str) -> Quote {
 }
 
 pub fn story_of(lines: [Str]) -> Project { with_story(two_recordings(), lines) }
+
+pub fn tightened_story() -> Project {
+  var made = Project()
+  made.add_recording(1, recording_of("ann.wav", boat))
+  with_story(made, [tightened])
+}
 
 pub fn story_from(sources: [Str], lines: [Str]) -> Project {
   var made = Project()

@@ -208,15 +208,19 @@ pub fn Project.set_quote(edit self, id: Int, quote: Quote) -> ignorable Bool {
   true
 }
 
-// Returns the quote's id. Words that are highlighted again stay one quote, with any new labels.
+// Returns the quote's id. Words that are highlighted again stay one quote, with any new labels. But
+// a quote that has been tightened no longer has just those words.
 pub fn Project.highlight(edit self, quote: Quote) -> Int {
   require has_words_for(@recordings, quote)
   claim @quotes.get(result) is some(kept)
     and kept.recording == quote.recording
     and kept.span == quote.span
+    and kept.strikes == quote.strikes
 
   for id, other in copy @quotes {
-    if other.recording == quote.recording and other.span == quote.span {
+    if other.recording == quote.recording
+        and other.span == quote.span
+        and other.strikes == quote.strikes {
       labels = other.labels + quote.labels.filter(label => not other.labels.has(label))
       @set_quote(id, Quote { ..other, labels })
       return id

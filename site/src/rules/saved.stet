@@ -20,12 +20,35 @@ pub data Saved {
 }
 
 // A page that only knows an earlier version refuses this, and so can't misplace its quotes, or save
-// it again without the names that she gave.
+// it again without the names that she gave or the words that she struck.
 pub Saved is Json {
   is_saved = true
-  version = 3
-  fn upgrade(take old: SavedV2) -> Saved {
+  version = 4
+  fn upgrade(take old: SavedV3) -> Saved {
     Saved {
+      edition: old.edition,
+      title: old.title,
+      target: old.target,
+      recordings: old.recordings,
+      quotes: old.quotes,
+      story: old.story,
+    }
+  }
+}
+
+data SavedV3 {
+  edition: Edition,
+  title: Text,
+  target: Seconds?,
+  recordings: List<SavedRecording>,
+  quotes: Map<Int, Quote>,
+  story: List<Item>,
+}
+
+pub SavedV3 is Json {
+  version = 3
+  fn upgrade(take old: SavedV2) -> SavedV3 {
+    SavedV3 {
       edition: old.edition,
       title: old.title,
       target: old.target,
@@ -134,10 +157,9 @@ fn Saved.recounted(self) -> Saved? {
   var latest = Saved { ..self, edition: latest_edition }
   for id, quote in @quotes {
     positions = moves.get(quote.recording) else continue
-    (start, end) =
-      ((try positions.get(quote.span.start)).0, (try positions.get(quote.span.end - 1)).1)
-    if start < end {
-      latest.quotes[id] = Quote { ..quote, span: Span { start, end } }
+    if quote.span.end > positions.size { return none }
+    if recount(quote, positions) is some(moved) {
+      latest.quotes[id] = moved
     } else {
       latest.quotes.retain((other, _) => other != id)
       latest.story.retain(item => item.content != :clip(id))
@@ -145,6 +167,19 @@ fn Saved.recounted(self) -> Saved? {
   }
 
   latest
+}
+
+fn recount(quote: Quote, positions: [(Size, Size)]) -> Quote? {
+  struck = quote.strikes.filter_map(strike => latest_span(strike, positions))
+  quote.reworded(
+    try latest_span(quote.span, positions),
+    Set.of(struck.flat_map(strike => strike.positions())),
+  )
+}
+
+fn latest_span(span: Span, positions: [(Size, Size)]) -> Span? {
+  (start, end) = (positions[span.start].0, positions[span.end - 1].1)
+  if start < end { Span { start, end } } else { none }
 }
 
 pub fn to_file(project: Project) -> Text { json.encode(of(project)) }

@@ -97,13 +97,13 @@ test "an old file whose quote is outside its transcripts is refused" {
 
 // When this fails, keep its file for the test below, and add one as the page now saves it.
 test "there's a file as today's page saves it" {
-  expect from_file(fixtures.renamed_file).map(to_file) == fixtures.renamed_file
+  expect from_file(fixtures.struck_file).map(to_file) == fixtures.struck_file
 }
 
 test "a file that the page has saved opens with all that it had" {
   file = each(
     fixtures.second_edition_file, fixtures.third_edition_file, fixtures.fourth_edition_file,
-    fixtures.renamed_file,
+    fixtures.renamed_file, fixtures.struck_file,
   )
   opened = from_file(file) else panic("an old story has to open")
   expect heard(opened) == fixtures.saved_clips
@@ -219,4 +219,20 @@ test "a transcript that newer editions refuse is read by the last that accepts i
   expect reading.read(source) fails reading.BackwardStamp { line_number: 4, .. }
   expect reopened_from(:first, source, [Span { start: 4, end: 5 }]) == ["there."]
   expect reopened_from(:second, source, [Span { start: 1, end: 2 }]) == ["there."]
+}
+
+test "a file keeps its strikes, and is refused if one has no kept word beside it" {
+  expect from_file(fixtures.struck_file).map(opened => fixtures.marked_quotes(opened)[11])
+    == `We left. {It rained, a lot.} 4:30 {was} early.`
+  file = to_file(fixtures.tightened_story())
+  expect from_file(file).map(fixtures.marked_quotes) == some([fixtures.tightened])
+  misplaced = each(`"start":0,"end":3`, `"start":2,"end":5`, `"start":8,"end":9`)
+  expect from_file(file.replace(`"start":2,"end":3`, misplaced)) is none
+}
+
+test "a strike stays on its words when an earlier edition's are counted again" {
+  file = first_version_file([stamps_after_names], [(1, 0, 14)])
+    .replace(`"note":""`, `"note":"","strikes":[{"start":6,"end":7},{"start":9,"end":12}]`)
+  expect from_file(file).map(fixtures.marked_quotes)
+    == some([`We lost the boat. And then? We swam {home. Was} it far?`])
 }

@@ -26,6 +26,8 @@ pub fn Span.size(self) -> Size { @end - @start }
 
 pub fn Span.has(self, position: Int) -> Bool { @start <= position < @end }
 
+pub fn Span.positions(self) -> List<Size> { List.filled_by(@size(), at => @start + at) }
+
 pub fn Span.overlap(self, other: Span) -> Span? {
   claim every position: Int {
     (result is some(both) and both.has(position)) == (@has(position) and other.has(position))
