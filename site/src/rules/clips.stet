@@ -36,6 +36,30 @@ pub fn Quote.keeps(self, position: Int) -> Bool { @span.has(position) and not @i
 
 pub fn Quote.struck(self) -> Set<Size> { Set.of(@strikes.flat_map(strike => strike.positions())) }
 
+// Each unbroken stretch of kept words.
+pub fn Quote.pieces(self) -> List<Span> {
+  List.filled_by(@strikes.size + 1, at => Span {
+    start: if at == 0 { @span.start } else { @strikes[at - 1].end },
+    end: if at == @strikes.size { @span.end } else { @strikes[at].start },
+  })
+}
+
+// Each stretch of positions that both quotes keep.
+pub fn Quote.kept_with(self, other: Quote) -> List<Span> {
+  claim every position: Size {
+    (any span in result { span.has(position) }) == (@keeps(position) and other.keeps(position))
+  }
+
+  others = other.pieces()
+  @pieces().flat_map(piece => others.filter_map(again => piece.overlap(again)))
+}
+
+fn Quote.kept(self) -> List<Size> {
+  claim are_kept_by(result, self)
+
+  @pieces().flat_map(piece => piece.positions())
+}
+
 // The quote with other words, less any struck ones at its edges. Returns none if it would keep
 // none.
 pub fn Quote.reworded(self, span: Span, struck: Set<Size>) -> Quote? {
@@ -65,19 +89,49 @@ pub spec fn Quote.is_rewording_of(self, other: Quote) -> Bool {
   @recording == other.recording and @labels == other.labels and @note == other.note
 }
 
-pub data Clip {
-  quote: Quote,
-  recording_name: Text,
-  date: time.Date?,
+pub data Strike {
+  span: Span,
   words: List<Word>,
-  start: Time,
-  end: Time,
+  // The kept words on either side.
+  before: Word,
+  after: Word,
+  // The end of the piece before it, and the start of the piece after it.
+  from: Time,
+  to: Time,
+}
+
+pub type Clip {
+  pub readonly quote: Quote,
+  pub readonly recording_name: Text,
+  pub readonly date: time.Date?,
+  // The kept words, and where each of them is in the transcript.
+  pub readonly words: List<Word>,
+  pub readonly positions: List<Size>,
+  pub readonly strikes: List<Strike>,
+  pub readonly start: Time,
+  pub readonly end: Time,
   // The nearest stamps on either side, between which the clip is sure to be found.
-  stamp_before: Seconds?,
-  stamp_after: Seconds?,
+  pub readonly stamp_before: Seconds?,
+  pub readonly stamp_after: Seconds?,
   // Whether the first word's sentence began before it, which the words alone don't show.
-  starts_midsentence: Bool,
-} where words.size == quote.span.size()
+  pub readonly starts_midsentence: Bool,
+}
+  claim are_kept_by(@positions, @quote) and @words.size == @positions.size
+  claim @strikes.size == @quote.strikes.size
+    and every at, strike in @strikes { strike.span == @quote.strikes[at] }
+
+// They're every position that the quote keeps and no other, in order.
+spec fn are_kept_by(positions: [Size], quote: Quote) -> Bool {
+  positions.first() == quote.span.start
+    and positions.last() == quote.span.end - 1
+    and (every position in positions { quote.keeps(position) })
+    and (every position: Size {
+      if quote.keeps(position) { positions.has(position) }
+    })
+    and every later in 0..positions.size {
+      every earlier in 0..later { positions[earlier] < positions[later] }
+    }
+}
 
 pub fn Recording.size(self) -> Size { @transcript.words.size }
 
@@ -92,11 +146,21 @@ pub fn Recording.cut(self, quote: Quote) -> Clip {
 
   (words, stamps, span) = (@transcript.words[..], @transcript.stamps, quote.span)
   proof stamps.time_runs_forward(span.start, span.end)
+  positions = quote.kept()
   Clip {
     quote,
     recording_name: @name,
     date: @date,
-    words: words[span.start..span.end],
+    words: positions.map(position => words[position]),
+    positions,
+    strikes: quote.strikes.map(struck => Strike {
+      span: struck,
+      words: words[struck.start..struck.end],
+      before: words[struck.start - 1],
+      after: words[struck.end],
+      from: stamps.time_at(struck.start, :end),
+      to: stamps.time_at(struck.end, :start),
+    }),
     start: stamps.time_at(span.start, :start),
     end: stamps.time_at(span.end, :end),
     stamp_before: stamps.at_or_before(span.start)?.seconds,
@@ -106,14 +170,15 @@ pub fn Recording.cut(self, quote: Quote) -> Clip {
   }
 }
 
-// The clip has exactly the selected words, and the times of the gaps on either side of them.
+// The clip has exactly the kept words, and the times of the gaps on either side of each piece.
 pub spec fn Clip.is_cut_from(self, recording: Recording, quote: Quote) -> Bool {
   (words, stamps) = (recording.transcript.words, recording.transcript.stamps)
   (start, end) = (quote.span.start, quote.span.end)
   @quote == quote
     and @recording_name == recording.name
     and @date == recording.date
-    and @words == words[start..end]
+    and (every at, position in @positions { @words[at] == words[position] })
+    and (every strike in @strikes { strike.is_cut_from(recording.transcript) })
     and @start == stamps.time_at(start, :start)
     and @end == stamps.time_at(end, :end)
     and @stamp_before == stamps.at_or_before(start)?.seconds
@@ -123,6 +188,14 @@ pub spec fn Clip.is_cut_from(self, recording: Recording, quote: Quote) -> Bool {
         or (start > 0
           and not words[start - 1].ends_sentence
           and words[start - 1].turn == words[start].turn))
+}
+
+spec fn Strike.is_cut_from(self, tape: Transcript) -> Bool {
+  @words == tape.words[@span.start..@span.end]
+    and @before == tape.words[@span.start - 1]
+    and @after == tape.words[@span.end]
+    and @from == tape.stamps.time_at(@span.start, :end)
+    and @to == tape.stamps.time_at(@span.end, :start)
 }
 
 // Whether this is its speaker's first word in the clip, and its sentence began before it.
@@ -141,22 +214,48 @@ pub spec fn Clip.is_same_cut_as(self, other: Clip) -> Bool {
   @start == other.start
     and @end == other.end
     and @words.size == other.words.size
-    and every at, word in @words { word.text == other.words[at].text }
+    and (every at, word in @words { word.text == other.words[at].text })
+    and @strikes.size == other.strikes.size
+    and every at, strike in @strikes {
+      strike.from == other.strikes[at].from and strike.to == other.strikes[at].to
+    }
 }
 
 pub fn Clip.text(self) -> Text { transcript.text_of(@words) }
 
 pub fn Clip.speakers(self) -> List<Text> { transcript.speakers(@words) }
 
+// The words of a stretch that has no strike in it.
+pub fn Clip.words_in(self, span: Span) -> [Word] {
+  first = @positions.partition_point(position => position < span.start)
+  @words[first..first + span.size()]
+}
+
 // Times are in whole seconds, so a word or two could otherwise seem to take no time at all.
 pub fn Clip.length(self) -> Time {
-  claim result.seconds >= 1
-  claim if @end.seconds > @start.seconds { result.seconds == @end.seconds - @start.seconds }
-  claim if @start.is_estimate or @end.is_estimate { result.is_estimate }
+  claim result.seconds == max(@seconds_played(), 1)
+  claim result.is_estimate
+    == (@start.is_estimate
+      or @end.is_estimate
+      or @seconds_played() < 1
+      or any strike in @strikes { strike.from.is_estimate or strike.to.is_estimate })
 
-  seconds = @end.seconds - @start.seconds
+  // The pieces add up to the whole clip, less what's between them.
+  seconds = @end.seconds - @start.seconds - @strikes.sum(strike => strike.skipped().seconds)
   Time {
     seconds: max(seconds, 1),
-    is_estimate: @start.is_estimate or @end.is_estimate or seconds < 1,
+    is_estimate: @start.is_estimate
+      or @end.is_estimate
+      or seconds < 1
+      or @strikes.any(strike => strike.skipped().is_estimate),
   }
 }
+
+// The sum of each piece's end, less each one's start.
+pub spec fn Clip.seconds_played(self) -> Int {
+  ends = @strikes.sum(strike => strike.from.seconds) + @end.seconds
+  starts = @start.seconds + @strikes.sum(strike => strike.to.seconds)
+  ends - starts
+}
+
+pub fn Strike.skipped(self) -> Time { clock.between(@from, @to) }

@@ -14,6 +14,10 @@ pub fn Time.text(self, with_hours: Bool = false) -> Text {
   if @is_estimate { "~{write(@seconds, with_hours)}" } else { write(@seconds, with_hours) }
 }
 
+pub fn between(from: Time, to: Time) -> Time {
+  Time { seconds: to.seconds - from.seconds, is_estimate: from.is_estimate or to.is_estimate }
+}
+
 // Writes 3:07, or 1:03:07 from an hour on. A spreadsheet needs 0:03:07, or it reads three hours.
 pub fn write(seconds: Int, with_hours: Bool = false) -> Text {
   (hours, minutes, rest) = (seconds / 3600, seconds / 60 % 60, (seconds % 60).zero_pad(2))

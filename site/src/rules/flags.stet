@@ -13,7 +13,8 @@ const distant_words = 75
 // What a listener can't hear about two clips that play back to back.
 pub type Join = reversed | other_recording | distant | other_answer | shortened
 
-// `earlier` and `other` are indexes in the story.
+// `earlier` and `other` are indexes in the story. Of `words`, those that both clips keep are
+// reused.
 pub type Flag =
   | join(kind: Join, earlier: Size)
   | out_of_order(speaker: Text, earlier: Size)
@@ -137,11 +138,9 @@ fn reuse_flags(parts: [Part], index: Size, clip: Clip) -> List<Flag> {
 
 fn shared_words(clip: Clip, part: Part) -> Span? {
   :clip(other) = part else return none
-  if other.quote.recording == clip.quote.recording {
-    clip.quote.span.overlap(other.quote.span)
-  } else {
-    none
-  }
+  if other.quote.recording != clip.quote.recording { return none }
+  both = try clip.quote.span.overlap(other.quote.span)
+  if clip.quote.kept_with(other.quote).is_empty() { none } else { both }
 }
 
 fn cut_flags(parts: [Part], index: Size, clip: Clip) -> List<Flag> {

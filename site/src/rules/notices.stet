@@ -1,6 +1,6 @@
 // Puts each flag into words, for the page and for the exported script.
 import ./clips { Clip }
-import ./clock { Time }
+import ./clock
 import ./cuts
 import ./flags { Flag, Join }
 import ./parts { Part }
@@ -49,7 +49,11 @@ fn detail(flag: Flag, parts: [Part], index: Size) -> Text {
     :join(kind, earlier) => join_detail(kind, clip_at(parts, earlier), clip, "clip {earlier + 1}")
     :out_of_order(speaker, earlier) =>
       "{speaker} said this before the end of clip {earlier + 1}, which plays first."
-    :reused(words, other) => "Clip {other + 1} also has “{excerpt(words_in(clip, words))}” ({words.size().with_noun("word", "words")})."
+    :reused(_, other) => {
+      shared = clip.quote.kept_with(clip_at(parts, other).quote)
+      count = shared.sum(span => span.size()).with_noun("word", "words")
+      "Clip {other + 1} also has “{excerpts(clip, shared)}” ({count})."
+    }
     :starts_midsentence => {
       word = cuts.late_start(parts, index) else panic("only a cut is flagged")
       "{sentence_of(word, clip.words[0])} begins before “{word.text}”"
@@ -80,12 +84,7 @@ fn join_detail(kind: Join, first: Clip, second: Clip, first_name: Str) -> Text {
 
 fn gap(first: Clip, second: Clip) -> Text {
   words = second.quote.span.start - first.quote.span.end
-  time = Time {
-    seconds: second.start.seconds - first.end.seconds,
-    is_estimate: second.start.is_estimate or first.end.is_estimate,
-  }
-
-  "{time.text()} of tape ({words.with_noun("word", "words")})"
+  "{clock.between(first.end, second.start).text()} of tape ({words.with_noun("word", "words")})"
 }
 
 // A long passage is given by its first and last words, as on a cue sheet.
@@ -94,8 +93,9 @@ pub fn excerpt(words: [Word], each_end: Int = 6) -> Text {
   "{transcript.text_of(words[..each_end])} … {transcript.text_of(words[words.size - each_end..])}"
 }
 
-fn words_in(clip: Clip, span: Span) -> [Word] {
-  clip.words[span.start - clip.quote.span.start..span.end - clip.quote.span.start]
+// Each piece is shortened by itself, so that no strike's mark is lost.
+pub fn excerpts(clip: Clip, pieces: [Span]) -> Text {
+  pieces.map(piece => excerpt(clip.words_in(piece))).join(" // ")
 }
 
 fn clip_at(parts: [Part], index: Size) -> read Clip {

@@ -5,9 +5,7 @@ import ./parts { Part }
 // Compares word `i` of one clip with word `j` of another. Two recordings only have an order if
 // both have dates.
 fn was_said_before(clip: Clip, i: Int, other: Clip, j: Int) -> Bool {
-  if clip.quote.recording == other.quote.recording {
-    return clip.quote.span.start + i < other.quote.span.start + j
-  }
+  if clip.quote.recording == other.quote.recording { return clip.positions[i] < other.positions[j] }
 
   clip.date is some(day) and other.date is some(other_day) and day < other_day
 }

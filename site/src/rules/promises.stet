@@ -48,7 +48,7 @@ pub proof fn a_step_back_is_flagged(
   require first.quote.recording == second.quote.recording
   require i < first.words.size and j < second.words.size
   require first.words[i].speaker == second.words[j].speaker
-  require second.quote.span.start + j < first.quote.span.start + i
+  require second.positions[j] < first.positions[i]
   require every between in earlier + 1..later {
     if parts[between] is :clip(other) {
       every word in other.words { word.speaker != second.words[j].speaker }
@@ -90,8 +90,7 @@ pub proof fn reuse_is_reported(
   require index < parts.size and other < parts.size and index != other
   require parts[index] == :clip(clip) and parts[other] == :clip(again)
   require clip.quote.recording == again.quote.recording
-  require clip.quote.span.start <= word < clip.quote.span.end
-  require again.quote.span.start <= word < again.quote.span.end
+  require clip.positions.has(word) and again.positions.has(word)
   claim any flag in flags.of_part(parts, index) {
     flag is :reused(words, at) and at == other and words.start <= word < words.end
   }
@@ -246,9 +245,10 @@ pub spec fn is_true(flag: Flag, parts: [Part], index: Size) -> Bool {
       and is_same_tape(clip, again)
       and words.start == max(clip.quote.span.start, again.quote.span.start)
       and words.end == min(clip.quote.span.end, again.quote.span.end)
+      and any position in clip.positions { again.positions.has(position) }
     :starts_midsentence => is_cut_at_start(parts, index)
     :ends_midsentence => is_cut_at_end(parts, index)
-    :loose_timing => clip.end.seconds - clip.start.seconds > clip.words.size + 10
+    :loose_timing => clip.seconds_played() > clip.words.size + 10
   }
 }
 

@@ -26,7 +26,7 @@ view PlaceInTranscript(clip: Clip) {
   <span class="reel">
     <span
       style.left="{percent(clip.quote.span.start, size)}%"
-      style.width="{percent(clip.words.size, size)}%"
+      style.width="{percent(clip.quote.span.size(), size)}%"
     ></span>
   </span>
 }
