@@ -1,6 +1,7 @@
 // What a producer should be told about each clip of her story.
-import ./clips { Clip }
+import ./clips { Clip, Strike }
 import ./cuts
+import ./negations
 import ./order
 import ./parts { Part }
 import ./promises
@@ -10,11 +11,11 @@ import ./transcript { Span }
 const distant_seconds = 30
 const distant_words = 75
 
-// What a listener can't hear about two clips that play back to back.
+// What a listener can't hear about two clips that play back to back, or the pieces of one.
 pub type Join = reversed | other_recording | distant | other_answer | shortened
 
 // `earlier` and `other` are indexes in the story. Of `words`, those that both clips keep are
-// reused.
+// reused. `which` is an index among the clip's strikes.
 pub type Flag =
   | join(kind: Join, earlier: Size)
   | out_of_order(speaker: Text, earlier: Size)
@@ -22,6 +23,8 @@ pub type Flag =
   | starts_midsentence
   | ends_midsentence
   | loose_timing
+  | strike(kind: Join, which: Size)
+  | negation_struck(which: Size)
 
 pub fn of_part(parts: [Part], index: Size) -> List<Flag> {
   require index < parts.size
@@ -58,11 +61,16 @@ pub fn of_part(parts: [Part], index: Size) -> List<Flag> {
     }
   }
 
+  claim if parts[index] is :clip(clip) {
+    every flag in strike_flags(clip) { result.has(flag) }
+  }
+
   :clip(clip) = parts[index] else return []
   join_flags(parts[..index], clip)
     + order_flags(parts[..index], clip)
     + reuse_flags(parts, index, clip)
     + cut_flags(parts, index, clip)
+    + strike_flags(clip)
 }
 
 pub fn join_of(first: Clip, second: Clip) -> Join? {
@@ -77,10 +85,44 @@ pub fn join_of(first: Clip, second: Clip) -> Join? {
 
   words_skipped = second.quote.span.start - first.quote.span.end
   seconds_skipped = second.start.seconds - first.end.seconds
-  if seconds_skipped >= distant_seconds or words_skipped >= distant_words { return :distant }
+  if is_distant(seconds_skipped, words_skipped) { return :distant }
   if words_skipped <= 0 { return none }
   turns_passed = second.words[0].turn - first.words[first.words.size - 1].turn
   if turns_passed > 1 { :other_answer } else { :shortened }
+}
+
+fn is_distant(seconds_skipped: Int, words_skipped: Int) -> Bool {
+  seconds_skipped >= distant_seconds or words_skipped >= distant_words
+}
+
+fn strike_flags(clip: Clip) -> List<Flag> {
+  claim every which, strike in clip.strikes {
+    result.has(:strike(promises.hidden_by(strike), which))
+      and if promises.has_negation(strike) { result.has(:negation_struck(which)) }
+  }
+
+  claim every flag in result { promises.is_true_of_strikes(flag, clip) }
+
+  var found = List<Flag>()
+  for which, strike in clip.strikes {
+    found.push(:strike(join_at(strike), which))
+    if negation_in(strike) is not none { found.push(:negation_struck(which)) }
+  }
+
+  found
+}
+
+fn join_at(strike: Strike) -> Join {
+  claim result == promises.hidden_by(strike)
+
+  if is_distant(strike.skipped().seconds, strike.span.size()) { return :distant }
+  is_one_sentence = strike.before.first_of_sentence == strike.after.first_of_sentence
+  turns_passed = strike.after.turn - strike.before.turn
+  if turns_passed > 1 and not is_one_sentence { :other_answer } else { :shortened }
+}
+
+pub fn negation_in(strike: Strike) -> Size? {
+  strike.words.find_where(word => negations.is_in(word.text))
 }
 
 pub fn last_heard(before: [Part]) -> Size? { before.find_last_where(part => part.is_heard()) }

@@ -1,5 +1,5 @@
 // Puts each flag into words, for the page and for the exported script.
-import ./clips { Clip }
+import ./clips { Clip, Strike }
 import ./clock
 import ./cuts
 import ./flags { Flag, Join }
@@ -19,7 +19,8 @@ pub fn Notice.is_at_join(self) -> Bool { @flag is :join(_, _) | :out_of_order(_,
 pub fn of_part(parts: [Part], index: Size) -> List<Notice> {
   claim result.map(notice => notice.flag) == flags.of_part(parts, index)
   claim every notice in result {
-    notice.is_warning() == (notice.flag is not (:join(:shortened, _) | :loose_timing))
+    notice.is_warning()
+      == (notice.flag is not (:join(:shortened, _) | :strike(:shortened, _) | :loose_timing))
   }
 
   flags.of_part(parts, index).map(flag => {
@@ -30,16 +31,23 @@ pub fn of_part(parts: [Part], index: Size) -> List<Notice> {
 
 fn heading(flag: Flag) -> (Severity, Text) {
   match flag {
-    :join(:reversed, _) => (:serious, "Order reversed")
-    :join(:distant, _) => (:serious, "Distant remarks joined")
-    :join(:other_recording, _) => (:serious, "Two recordings joined")
-    :join(:other_answer, _) => (:caution, "Someone else spoke in between")
-    :join(:shortened, _) => (:note, "Shortened")
+    :join(kind, _) | :strike(kind, _) => join_heading(kind)
+    :negation_struck(_) => (:caution, "Meaning may change")
     :out_of_order(_, _) => (:caution, "Order reversed")
     :reused(_, _) => (:caution, "Words reused")
     :starts_midsentence => (:caution, "Starts midsentence")
     :ends_midsentence => (:caution, "Ends midsentence")
     :loose_timing => (:note, "Loose timing")
+  }
+}
+
+fn join_heading(kind: Join) -> (Severity, Text) {
+  match kind {
+    :reversed => (:serious, "Order reversed")
+    :distant => (:serious, "Distant remarks joined")
+    :other_recording => (:serious, "Two recordings joined")
+    :other_answer => (:caution, "Someone else spoke in between")
+    :shortened => (:note, "Shortened")
   }
 }
 
@@ -62,6 +70,12 @@ fn detail(flag: Flag, parts: [Part], index: Size) -> Text {
       word = cuts.early_end(parts, index) else panic("only a cut is flagged")
       "{sentence_of(word, clip.words[clip.words.size - 1])} isn’t over at “{word.text}”"
     }
+    :strike(kind, which) => strike_detail(kind, clip.strikes[which])
+    :negation_struck(which) => {
+      strike = clip.strikes[which]
+      at = flags.negation_in(strike) else panic("only a negation is flagged")
+      "Without “{strike.words[at].text}” this may say something else."
+    }
     :loose_timing => "That’s a long time for these words. Another stamp nearby would help."
   }
 }
@@ -79,6 +93,15 @@ fn join_detail(kind: Join, first: Clip, second: Clip, first_name: Str) -> Text {
     :distant => "This sounds continuous with {first_name}, but skips {gap(first, second)}."
     :other_answer => "The join skips {gap(first, second)}, so this may answer another question."
     :shortened => "The join skips {gap(first, second)}."
+  }
+}
+
+fn strike_detail(kind: Join, strike: Strike) -> Text {
+  skipped = "{strike.skipped().text()} of tape: “{transcript.text_of(strike.words)}”"
+  match kind {
+    :distant => "This sounds continuous, but a strike skips {skipped}"
+    :other_answer => "What follows may answer another question, since a strike skips {skipped}"
+    else => "A strike skips {skipped}"
   }
 }
 

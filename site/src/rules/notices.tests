@@ -1,4 +1,4 @@
-import ./fixtures { story_from }
+import ./fixtures { boat, story_from, tightened }
 
 fn notices_on(source: Str, lines: [Str]) -> List<List<Notice>> {
   all = story_from([source], lines).parts()
@@ -12,6 +12,57 @@ fn findings(source: Str, lines: [Str]) -> List<List<Text>> {
 fn warnings(source: Str, lines: [Str]) -> List<List<Text>> {
   notices_on(source, lines)
     .map(found => found.filter(notice => notice.is_warning()).map(notice => notice.title))
+}
+
+fn titles(source: Str, marked: Str) -> List<Text> {
+  notices_on(source, [marked])[0].map(notice => notice.title)
+}
+
+test "each strike gets a note that quotes it" {
+  expect findings(boat, [tightened])[0] == [
+    "Shortened. A strike skips ~0:01 of tape: “um,”",
+    "Shortened. A strike skips ~0:02 of tape: “you know,”",
+  ]
+  expect warnings(boat, [tightened]) == [[]]
+}
+
+test "a strike is distant from 30 seconds" {
+  source = "[0:00] Ann: I took it. [0:03] It was a long winter. [0:33] I’m sorry. [0:35]"
+  marked = `I took it. {It was a long winter.} I’m sorry.`
+  expect findings(source, [marked])[0] == [
+    "Distant remarks joined. This sounds continuous, but a strike skips 0:30 of tape: “It was a long winter.”",
+  ]
+  sooner = source.replace("[0:33]", "[0:32]")
+  expect titles(sooner, marked) == ["Shortened"]
+  expect [source, sooner].map(text => story_from([text], [marked]).parts()[0].length().text())
+    == ["0:05", "0:06"]
+}
+
+test "or from 75 words" {
+  (count, title) = each((74, "Shortened"), (75, "Distant remarks joined"))
+  struck = List.filled(count, "Um.").join(" ")
+  expect titles("One. [0:01] {struck} [0:02] Two.", `One. {` + struck + `} Two.`) == [title]
+}
+
+test "striking a whole turn is a warning, unless it only interrupted a sentence" {
+  source = "Ann: I would never,\nTom: Mm-hm.\nAnn: have taken the money."
+  expect titles(source, `I would never, {Mm-hm.} have taken the money.`) == ["Shortened"]
+  expect titles(source, `I would never, {Mm-hm. have} taken the money.`) == ["Shortened"]
+
+  asked = "Ann: I was there.\nTom: Did you take it?\nAnn: Yes."
+  expect titles(asked, `I was there. {Did you take it?} Yes.`) == ["Someone else spoke in between"]
+  expect titles("Tom: Why? Well?\nAnn: Um. Yes.", `Why? {Well? Um.} Yes.`) == ["Shortened"]
+}
+
+test "striking a negation may change the meaning" {
+  source = "Ann: I did not tie a knot there, I DON’T, honestly."
+  expect findings(source, [`I did {not} tie a knot there, I DON’T, honestly.`])[0] == [
+    "Shortened. A strike skips ~0:00 of tape: “not”",
+    "Meaning may change. Without “not” this may say something else.",
+  ]
+  expect warnings(source, [`I did not tie a knot there, {I DON’T,} honestly.`])
+    == [["Meaning may change"]]
+  expect titles(source, `I did not tie {a knot} there, I DON’T, honestly.`) == ["Shortened"]
 }
 
 const old_boat = "Ann: We lost the boat. It was old. We swam home."
@@ -32,14 +83,13 @@ test "a notice of reuse quotes and counts just the words that both clips keep" {
 test "a speaker who's struck out neither makes a reversal nor hides one" {
   source = "Tom: Why?\nAnn: We left.\nTom: Mm.\nAnn: It rained.\nTom: I see."
   lines = ["I see.", ">So", `We left. {Mm.} It rained.`, ">So", "Why?"]
-  expect not warnings(source, lines)[2].has("Order reversed")
+  expect warnings(source, lines)[2] == ["Someone else spoke in between"]
   expect findings(source, lines)[4]
     == ["Order reversed. TOM said this before the end of clip 1, which plays first."]
 }
 
 test "loose timing goes by the kept words and their own time" {
-  expect findings("[0:00] One. [0:01] Um. [0:20] Two. [0:21]", [`One. {Um.} Two.`])[0]
-    .all(finding => not finding.starts_with("Loose"))
-  expect findings("[0:00] One. [0:06] Um. Um. [0:07] Two. [0:14]", [`One. {Um. Um.} Two.`])[0]
-    .any(finding => finding.starts_with("Loose"))
+  expect titles("[0:00] One. [0:01] Um. [0:20] Two. [0:21]", `One. {Um.} Two.`) == ["Shortened"]
+  expect titles("[0:00] One. [0:06] Um. Um. [0:07] Two. [0:14]", `One. {Um. Um.} Two.`)
+    == ["Loose timing", "Shortened"]
 }

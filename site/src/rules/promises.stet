@@ -1,6 +1,7 @@
 // What the flags promise about any story. Nothing here runs. It's all checked by `stet prove`.
-import ./clips { Clip }
+import ./clips { Clip, Strike }
 import ./flags { Flag, Join }
+import ./negations
 import ./order
 import ./parts { Part }
 
@@ -76,6 +77,16 @@ pub proof fn no_splice_goes_unmarked(
   require second.quote.span.start > first.quote.span.end
     or second.quote.span.start < first.quote.span.end - 1
   claim any flag in flags.of_part(parts, later) { flag is :join(_, index) and index == earlier }
+}
+
+// The same harm inside a clip. Any word that's missing between its first and its last is in a
+// strike that's flagged.
+pub proof fn no_strike_goes_unmarked(parts: [Part], index: Size, clip: Clip, word: Size) {
+  require index < parts.size and parts[index] == :clip(clip)
+  require clip.quote.span.has(word) and not clip.positions.has(word)
+  claim any flag in flags.of_part(parts, index) {
+    flag is :strike(_, which) and clip.strikes[which].span.has(word)
+  }
 }
 
 // A word that's in two clips is reported on each of them, however far apart they are.
@@ -172,6 +183,29 @@ pub spec fn is_hidden_by_join(kind: Join, first: Clip, second: Clip) -> Bool {
   }
 }
 
+// What a strike hides from a listener.
+pub spec fn hidden_by(strike: Strike) -> Join {
+  if strike.to.seconds - strike.from.seconds >= 30 or strike.span.end - strike.span.start >= 75 {
+    return :distant
+  }
+
+  takes_a_whole_turn = strike.after.turn >= strike.before.turn + 2
+  is_between_sentences = strike.before.first_of_sentence != strike.after.first_of_sentence
+  if takes_a_whole_turn and is_between_sentences { :other_answer } else { :shortened }
+}
+
+pub spec fn has_negation(strike: Strike) -> Bool {
+  any word in strike.words { negations.is_in(word.text) }
+}
+
+pub spec fn is_true_of_strikes(flag: Flag, clip: Clip) -> Bool {
+  match flag {
+    :strike(kind, which) => clip.strikes.get(which) is some(strike) and kind == hidden_by(strike)
+    :negation_struck(which) => clip.strikes.get(which) is some(strike) and has_negation(strike)
+    else => false
+  }
+}
+
 // Whether the clip at `later` takes up at the very word where the one at `earlier` stopped.
 spec fn runs_on(parts: [Part], earlier: Size, later: Size) -> Bool {
   earlier < later < parts.size
@@ -249,11 +283,13 @@ pub spec fn is_true(flag: Flag, parts: [Part], index: Size) -> Bool {
     :starts_midsentence => is_cut_at_start(parts, index)
     :ends_midsentence => is_cut_at_end(parts, index)
     :loose_timing => clip.seconds_played() > clip.words.size + 10
+    :strike(_, _) | :negation_struck(_) => is_true_of_strikes(flag, clip)
   }
 }
 
-// Each clip is whole sentences. No clip goes back in its recording, or to an earlier date. And two
-// that are joined are either unbroken tape, or different people on different recordings.
+// Each clip is whole sentences, with nothing struck. No clip goes back in its recording, or to an
+// earlier date. And two that are joined are either unbroken tape, or different people on different
+// recordings.
 spec fn is_clean(parts: [Part]) -> Bool {
   every later in 0..parts.size {
     if parts[later] is :clip(second) {
@@ -268,7 +304,7 @@ spec fn is_clean(parts: [Part]) -> Bool {
 }
 
 spec fn is_whole(clip: Clip) -> Bool {
-  every at in 0..clip.words.size {
+  clip.strikes.is_empty() and every at in 0..clip.words.size {
     not clip.comes_in_midsentence(at) and not clip.leaves_off_midsentence(at)
   }
 }
