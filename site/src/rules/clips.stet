@@ -113,8 +113,6 @@ pub type Clip {
   // The nearest stamps on either side, between which the clip is sure to be found.
   pub readonly stamp_before: Seconds?,
   pub readonly stamp_after: Seconds?,
-  // Whether the first word's sentence began before it, which the words alone don't show.
-  pub readonly starts_midsentence: Bool,
 }
   claim are_kept_by(@positions, @quote) and @words.size == @positions.size
   claim @strikes.size == @quote.strikes.size
@@ -165,8 +163,6 @@ pub fn Recording.cut(self, quote: Quote) -> Clip {
     end: stamps.time_at(span.end, :end),
     stamp_before: stamps.at_or_before(span.start)?.seconds,
     stamp_after: stamps.at_or_after(span.end)?.seconds,
-    starts_midsentence: words[span.start].resumes_sentence
-      or not @transcript.starts_sentence(span.start),
   }
 }
 
@@ -183,11 +179,6 @@ pub spec fn Clip.is_cut_from(self, recording: Recording, quote: Quote) -> Bool {
     and @end == stamps.time_at(end, :end)
     and @stamp_before == stamps.at_or_before(start)?.seconds
     and @stamp_after == stamps.at_or_after(end)?.seconds
-    and @starts_midsentence
-      == (words[start].resumes_sentence
-        or (start > 0
-          and not words[start - 1].ends_sentence
-          and words[start - 1].turn == words[start].turn))
 }
 
 spec fn Strike.is_cut_from(self, tape: Transcript) -> Bool {
@@ -198,10 +189,9 @@ spec fn Strike.is_cut_from(self, tape: Transcript) -> Bool {
     and @to == tape.stamps.time_at(@span.end, :start)
 }
 
-// Whether this is its speaker's first word in the clip, and its sentence began before it.
-pub spec fn Clip.comes_in_midsentence(self, at: Size) -> Bool {
-  (if at == 0 { @starts_midsentence } else { @words[at].resumes_sentence })
-    and every before in 0..at { @words[before].speaker != @words[at].speaker }
+// Whether this word's sentence began before the clip.
+pub fn Clip.comes_in_midsentence(self, at: Size) -> Bool {
+  @words[at].first_of_sentence < @quote.span.start
 }
 
 // Whether this is its speaker's last word in the clip, and its sentence isn't over.

@@ -5,38 +5,44 @@ import ./parts { Part }
 import ./promises
 import ./transcript { Word }
 
-// If a run starts with this clip, the first word that's heard of a sentence that began before it.
+// The first word that's heard of a sentence whose first word this clip strikes, or which began
+// before the run that this clip opens.
 pub fn late_start(parts: [Part], index: Size) -> read Word? {
   require index < parts.size and parts[index] is :clip(_)
   claim (result is not none) == promises.is_cut_at_start(parts, index)
 
-  if carries_on(parts, index) { return none }
+  :clip(own) = parts[index] else panic("only a clip is cut")
+  is_first = not carries_on(parts, index)
+  if not is_first and own.quote.strikes.is_empty() { return none }
   for at in index..parts.size {
     if at > index and parts[at].is_heard() and not carries_on(parts, at) { break }
     :clip(clip) = parts[at] else continue
-    for i, word in clip.words {
-      is_under_way = if i == 0 { clip.starts_midsentence } else { word.resumes_sentence }
-      if is_under_way and not speaks_in(word.speaker, clip.words[..i], parts[index..at]) {
-        return word
-      }
+    for word in clip.words {
+      if own.quote.is_struck(word.first_of_sentence) { return word }
+      if is_first and word.first_of_sentence < own.quote.span.start { return word }
     }
   }
 
   none
 }
 
-// If a run stops with this clip, the last word that's heard of a sentence that isn't over.
+// The last word that's heard of a sentence whose last word this clip strikes, or which isn't over
+// when this clip closes the run.
 pub fn early_end(parts: [Part], index: Size) -> read Word? {
   require index < parts.size and parts[index] is :clip(_)
   claim (result is not none) == promises.is_cut_at_end(parts, index)
 
-  next = parts[index + 1..].find_where(part => part.is_heard())
-  if next is some(gap) and carries_on(parts, index + 1 + gap) { return none }
+  :clip(own) = parts[index] else panic("only a clip is cut")
+  is_last = not is_carried_on(parts, index)
+  if not is_last and own.quote.strikes.is_empty() { return none }
   for at in reverse 0..index + 1 {
     if parts[at] is :clip(clip) {
       for i, word in reverse clip.words {
-        if not word.ends_sentence
-            and not speaks_in(word.speaker, clip.words[i + 1..], parts[at + 1..index + 1]) {
+        if own.quote.is_struck(word.last_of_sentence) { return word }
+        if is_last
+            and not word.ends_sentence
+            and not speaks_in(word.speaker, clip.words[i + 1..], parts[at + 1..index + 1])
+            and not is_struck_in(word.last_of_sentence, parts[at..index + 1]) {
           return word
         }
       }
@@ -48,8 +54,17 @@ pub fn early_end(parts: [Part], index: Size) -> read Word? {
   none
 }
 
+// Whether the next part that's heard takes up at the very word where this one stops.
+pub fn is_carried_on(parts: [Part], index: Size) -> Bool {
+  require index < parts.size
+  claim result == promises.runs_into_another(parts, index)
+
+  gap = parts[index + 1..].find_where(part => part.is_heard()) else return false
+  parts[index].is_heard() and carries_on(parts, index + 1 + gap)
+}
+
 // Whether this part is a clip that takes up at the very word where the last one heard stopped.
-fn carries_on(parts: [Part], index: Size) -> Bool {
+pub fn carries_on(parts: [Part], index: Size) -> Bool {
   require index < parts.size
   claim result == promises.is_run_into(parts, index)
 
@@ -63,4 +78,8 @@ fn carries_on(parts: [Part], index: Size) -> Bool {
 fn speaks_in(speaker: Text, words: [Word], parts: [Part]) -> Bool {
   words.any(word => word.speaker == speaker)
     or parts.any(part => part is :clip(clip) and clip.words.any(word => word.speaker == speaker))
+}
+
+fn is_struck_in(position: Size, parts: [Part]) -> Bool {
+  parts.any(part => part is :clip(clip) and clip.quote.is_struck(position))
 }

@@ -65,6 +65,36 @@ test "striking a negation may change the meaning" {
   expect titles(source, `I did not tie {a knot} there, I DON’T, honestly.`) == ["Shortened"]
 }
 
+test "a strike that takes a sentence's first or last word cuts it" {
+  source = "Ann: We lost the boat at sea. Then Tom swam home."
+  expect titles(source, `We lost {the boat} at sea. Then Tom swam home.`) == ["Shortened"]
+  expect titles(source, `We lost the boat {at sea.} Then Tom swam home.`)
+    == ["Ends midsentence", "Shortened"]
+  expect titles(source, `We lost the boat at sea. {Then} Tom swam home.`)
+    == ["Starts midsentence", "Shortened"]
+  expect titles(source, `We lost the boat {at sea. Then Tom} swam home.`)
+    == ["Starts midsentence", "Ends midsentence", "Shortened"]
+  expect titles(source, `lost the boat {at sea. Then Tom} swam`)
+    == ["Starts midsentence", "Ends midsentence", "Shortened"]
+  expect titles(boat, `the boat, {you know,} that night.`) == ["Starts midsentence", "Shortened"]
+}
+
+test "the warning goes on the clip that strikes the word, though another has the rest" {
+  source = "Tom: Oh.\nAnn: I would never,\nTom: Mm. Go on.\nAnn: have.\nJo: Ha. So."
+  expect warnings(source, ["Oh.", `I would never, Mm.`, `Go on. {have.} Ha.`, "So."])
+    == [[], [], ["Ends midsentence", "Someone else spoke in between"], []]
+  expect warnings(source, [`Oh. {I would never,} Mm.`, "Go on. have."])
+    == [["Starts midsentence", "Someone else spoke in between", "Meaning may change"], []]
+}
+
+test "a sentence that's broken off for good is cut unless its speaker is heard again" {
+  source = "Ann: I was—\nTom: Stop.\nAnn: Fine. Go.\nTom: Good."
+  expect titles(source, `I was— Stop. {Fine.} Go. Good.`) == ["Shortened"]
+  expect titles(source, `I was— Stop. {Fine. Go.} Good.`)
+    == ["Ends midsentence", "Someone else spoke in between"]
+  expect titles(source, `I {was—} Stop. Fine.`) == ["Ends midsentence", "Shortened"]
+}
+
 const old_boat = "Ann: We lost the boat. It was old. We swam home."
 
 test "struck words aren't reused, but playing them later is a reversal" {

@@ -14,7 +14,7 @@ test "a clip has its words, its times and the stamps around it" {
   expect (clip.text(), clip.speakers()) == ("was cold.", ["ANN"])
   expect (clip.start.text(), clip.end.text(), clip.length().text()) == ("~0:08", "0:10", "~0:02")
   expect clip.stamp_before == 0 and clip.stamp_after == 10
-  expect clip.starts_midsentence and clip.words[1].ends_sentence
+  expect clip.comes_in_midsentence(0) and clip.words[1].ends_sentence
 }
 
 test "the running time adds up tape, narration and sound" {

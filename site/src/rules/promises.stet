@@ -122,11 +122,14 @@ pub proof fn nobody_is_cut_off_unflagged(parts: [Part], index: Size, clip: Clip,
       or any later in index..parts.size { flags.of_part(parts, later).has(:ends_midsentence) }
   }
 
-  // It's the last clip of its run that's flagged.
+  // The clip that's flagged is the one that strikes the sentence's end, or else the last of its
+  // run.
   if clip.words[i].ends_sentence { return }
-  last = end_of_run(parts, index)
-  prove is_cut_at_end(parts, last)
-  prove if flags.of_part(parts, last) returns found { found.has(:ends_midsentence) }
+  (last, end) = (end_of_run(parts, index), clip.words[i].last_of_sentence)
+  striker = parts[index..last + 1].find_where(part => part is :clip(it) and it.quote.is_struck(end))
+  flagged = if striker is some(gap) { index + gap } else { last }
+  prove is_cut_at_end(parts, flagged)
+  prove if flags.of_part(parts, flagged) returns found { found.has(:ends_midsentence) }
 }
 
 spec fn end_of_run(parts: [Part], index: Size) -> Size {
@@ -221,6 +224,10 @@ pub spec fn is_run_into(parts: [Part], later: Size) -> Bool {
   any earlier in 0..later { runs_on(parts, earlier, later) }
 }
 
+pub spec fn runs_into_another(parts: [Part], earlier: Size) -> Bool {
+  any later in earlier + 1..parts.size { runs_on(parts, earlier, later) }
+}
+
 // Whether all that's heard from one part to another is a single run of tape.
 pub spec fn is_unbroken(parts: [Part], from: Size, to: Size) -> Bool {
   every at in from + 1..to + 1 {
@@ -236,23 +243,36 @@ pub spec fn is_silent_in(parts: [Part], from: Size, end: Size, speaker: Text) ->
   }
 }
 
-// A run of tape starts with the part at `index`, and someone's first word in it begins no sentence.
+spec fn is_struck_in(parts: [Part], from: Size, end: Size, position: Size) -> Bool {
+  any at in from..end { parts[at] is :clip(clip) and clip.quote.is_struck(position) }
+}
+
+// A run of tape has kept words of a sentence, but not its first. Either the clip at `index` strikes
+// that word, or the run starts with this clip and after that word.
 pub spec fn is_cut_at_start(parts: [Part], index: Size) -> Bool {
-  not is_run_into(parts, index) and any at in index..parts.size {
-    is_unbroken(parts, index, at) and parts[at] is :clip(clip) and any i, word in clip.words {
-      clip.comes_in_midsentence(i) and is_silent_in(parts, index, at, word.speaker)
+  :clip(own) = parts[index] else return false
+  any at in index..parts.size {
+    is_unbroken(parts, index, at) and parts[at] is :clip(clip) and any word in clip.words {
+      own.quote.is_struck(word.first_of_sentence)
+        or (not is_run_into(parts, index) and word.first_of_sentence < own.quote.span.start)
     }
   }
 }
 
-// A run of tape stops with the part at `index`, and someone's last word in it ends no sentence.
+// A run of tape has kept words of a sentence, and the clip at `index` strikes its last. Or the run
+// stops with this clip, and someone's last word in it ends no sentence, though no strike is to
+// blame.
 pub spec fn is_cut_at_end(parts: [Part], index: Size) -> Bool {
-  (every later in index + 1..parts.size { not runs_on(parts, index, later) })
-    and any at in 0..index + 1 {
-      is_unbroken(parts, at, index) and parts[at] is :clip(clip) and any i, word in clip.words {
-        clip.leaves_off_midsentence(i) and is_silent_in(parts, at + 1, index + 1, word.speaker)
-      }
+  :clip(own) = parts[index] else return false
+  any at in 0..index + 1 {
+    is_unbroken(parts, at, index) and parts[at] is :clip(clip) and any i, word in clip.words {
+      own.quote.is_struck(word.last_of_sentence)
+        or (not runs_into_another(parts, index)
+          and clip.leaves_off_midsentence(i)
+          and is_silent_in(parts, at + 1, index + 1, word.speaker)
+          and not is_struck_in(parts, at, index + 1, word.last_of_sentence))
     }
+  }
 }
 
 // Whether the two parts are clips that play back to back, and their join hides this.

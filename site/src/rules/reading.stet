@@ -336,6 +336,9 @@ fn with_interruptions(take words: List<Word>) -> List<Word> {
 // Tells each word where its sentence begins and ends, through any interruptions.
 fn with_sentences(take words: List<Word>) -> List<Word> {
   claim say_the_same(result, old words)
+  claim every at, word in result {
+    word.first_of_sentence <= at and (word.first_of_sentence < at) == goes_on(result, at)
+  }
 
   var broke_off_at = Map<Text, Size>()
   for at in 0..words.size {
@@ -358,6 +361,12 @@ fn with_sentences(take words: List<Word>) -> List<Word> {
   }
 
   words
+}
+
+// Whether the word is partway through a sentence.
+spec fn goes_on(words: [Word], at: Size) -> Bool {
+  words[at].resumes_sentence
+    or (at > 0 and not words[at - 1].ends_sentence and words[at - 1].turn == words[at].turn)
 }
 
 spec fn say_the_same(marked: [Word], words: [Word]) -> Bool {

@@ -1,5 +1,6 @@
 // The story as it's shown and exported, with each part's number, times and notices.
 import ./clock { Seconds, Time }
+import ./cuts
 import ./flags
 import ./notices { Notice }
 import ./parts { Part }
@@ -14,6 +15,9 @@ pub data Row {
   notices: List<Notice>,
   // The words that are left out between this clip and the one that it's joined to.
   skipped: Text?,
+  // Whether the tape runs unbroken into this part, and out of it.
+  carries_on: Bool,
+  is_carried_on: Bool,
 }
 
 pub fn of(project: Project) -> List<Row> {
@@ -29,6 +33,8 @@ pub fn of(project: Project) -> List<Row> {
     length: lengths[index],
     notices: notices.of_part(all, index),
     skipped: skipped_words(project, all, index),
+    carries_on: cuts.carries_on(all, index),
+    is_carried_on: cuts.is_carried_on(all, index),
   })
 }
 

@@ -1,3 +1,4 @@
+import random
 import ./clips { Quote, Recording }
 import ./fixtures { recording_of }
 import ./flags { Flag }
@@ -118,7 +119,7 @@ test "a clip is cut in midsentence just where its speaker was in the middle of o
   expect tape.size() == written.is_first.size
   for at in 0..tape.size() {
     clip = tape.cut(Quote { recording: 1, span: Span { start: at, end: at + 1 } })
-    expect (written.source, at, not clip.starts_midsentence, clip.words[0].ends_sentence)
+    expect (written.source, at, not clip.comes_in_midsentence(0), clip.words[0].ends_sentence)
       == (written.source, at, written.is_first[at], written.is_last[at])
   }
 }
@@ -160,6 +161,51 @@ test "a run of tape is flagged just if it leaves out part of a sentence, however
     for end in start + 1..=min(start + 5, tape.size()) {
       expect_cuts(written, tape, [start, end])
       expect_cuts(written, tape, List.filled_by(end - start + 1, at => start + at))
+    }
+  }
+}
+
+// Plays the quotes as one run. A cut is on the clip that strikes the word, or else at the run's
+// edge.
+fn expect_cuts_at_strikes(written: Written, tape: Recording, quotes: [Quote]) {
+  story = quotes.map(quote => Part.clip(tape.cut(quote)))
+  var expected = Set<(Int, Flag)>()
+  for heard in quotes.flat_map(quote => quote.span.positions().filter(at => quote.keeps(at))) {
+    first = written.sentences[heard]
+    last = written.sentences.find_last_where(other => other == first) else panic("it has a word")
+    for (word, edge, flag) in [
+      (first, 0, Flag.starts_midsentence),
+      (last, quotes.size - 1, Flag.ends_midsentence),
+    ] {
+      if quotes.any(quote => quote.keeps(word)) { continue }
+      expected.add((quotes.find_where(quote => quote.span.has(word)) else edge, flag))
+    }
+  }
+
+  for index in 0..story.size {
+    cuts = [Flag.starts_midsentence, Flag.ends_midsentence]
+    found = flags.of_part(story, index).filter(flag => cuts.has(flag))
+    expect (written.source, quotes, found)
+      == (written.source, quotes, cuts.filter(flag => expected.has((index, flag))))
+  }
+}
+
+test "a run with strikes is flagged just if it lacks a sentence's first or last word" (
+  drawn: Sentences,
+  seed: Int,
+) {
+  written = written_out(drawn)
+  tape = recording_of("tape", written.source)
+  var rng = random.new(seed)
+  for from in 0..tape.size() {
+    var quotes = List<Quote>(), start = from
+    while start < tape.size() and quotes.size < 3 {
+      span = Span { start, end: min(start + 1 + rng.below(8), tape.size()) }
+      struck = span.positions().filter(at => start < at < span.end - 1 and rng.below(2) == 0)
+      quote = Quote { recording: 1, span }.reworded(span, Set.of(struck))
+      quotes.push(quote else panic("its edges are kept"))
+      expect_cuts_at_strikes(written, tape, quotes)
+      start = span.end
     }
   }
 }

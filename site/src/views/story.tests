@@ -68,6 +68,20 @@ test "a sentence that began before an interruption has no button to put its star
   expect not tab.is_visible("Start at its beginning")
 }
 
+test "a cut at a strike has no button to add words that the next or last clip plays" {
+  lines = ["We lost", `the {boat. Then} Tom`, "swam home."]
+  tab = open_project(story_from(["Ann: We lost the boat. Then Tom swam home."], lines))
+  expect notices_in(tab) == ["Starts midsentence.", "Ends midsentence.", "Shortened."]
+  expect not tab.is_visible("Start at its beginning") and not tab.is_visible("Let it finish")
+  for name in ["Remove Clip 3", "Remove Clip 1"] { tab.click(name) }
+  for name in ["Start at its beginning", "Let it finish"] { tab.click(name) }
+  expect tab.texts(css(".notice")) == [
+    "Starts midsentence. The sentence begins before “Tom”",
+    "Ends midsentence. The sentence isn’t over at “the”",
+    "Shortened. A strike skips ~0:01 of tape: “boat. Then”",
+  ]
+}
+
 test "a cut beside an interruption says whose sentence it is" {
   source = "Ann: I would never,\nTom: Mm-hm.\nAnn: have taken it.\nJo: You,\nTom: Oh.\nJo: I know."
   tab = open_project(story_from([source], ["I would never,", "Mm-hm.", ">So", "Oh. I know."]))
