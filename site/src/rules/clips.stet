@@ -211,7 +211,22 @@ pub spec fn Clip.is_same_cut_as(self, other: Clip) -> Bool {
     }
 }
 
-pub fn Clip.text(self) -> Text { transcript.text_of(@words) }
+// The kept words as they're exported. A strike's mark goes with the word before it, so that it ends
+// that speaker's line.
+pub fn Clip.marked_words(self) -> List<Word> {
+  claim result.size == @words.size and every at, word in @words {
+    result[at].speaker == word.speaker
+      and result[at].text
+        == if @quote.is_struck(@positions[at] + 1) { "{word.text} //" } else { word.text }
+  }
+
+  List.filled_by(@words.size, at => {
+    is_at_strike = @positions.get(at + 1) is some(next) and next > @positions[at] + 1
+    if is_at_strike { Word { ..@words[at], text: "{@words[at].text} //" } } else { @words[at] }
+  })
+}
+
+pub fn Clip.text(self) -> Text { transcript.text_of(@marked_words()) }
 
 pub fn Clip.speakers(self) -> List<Text> { transcript.speakers(@words) }
 

@@ -25,7 +25,7 @@ data Tape {
   names: Names = Map(),
 }
 
-data Cut { tape: Int, start: Int, end: Int }
+data Cut { tape: Int, start: Int, end: Int, struck: List<Int> = [] }
 type Piece = cut(Cut) | narration(words: Int) | sound(seconds: Int)
 data Story { tapes: List<Tape>, pieces: List<Piece> }
 data Timing { seconds: Int, is_guess: Bool }
@@ -53,7 +53,9 @@ fn draw_tape(edit rng: Rng, number: Int) -> Tape {
     }
 
     if position < size {
-      text = "{pick(edit rng, ["W", "I’w"])}{position}{pick(edit rng, ["", "", ".", "?", ","])}"
+      stem = pick(edit rng, ["W{position}", "I’w{position}"])
+      text =
+        (if rng.below(12) == 0 { "Never" } else { stem }) + pick(edit rng, ["", "", ".", "?", ","])
       tape.words.push(Said { speaker, text })
       tape.source.add(" {text}")
     }
@@ -62,16 +64,29 @@ fn draw_tape(edit rng: Rng, number: Int) -> Tape {
   tape
 }
 
+// Nearly everything inside it, or a few words.
+fn draw_strikes(edit rng: Rng, start: Int, end: Int) -> List<Int> {
+  odds = pick(edit rng, [2, 2, 1000])
+  between(start + 1, end - 1).filter(_ => rng.below(odds) > 0)
+}
+
+fn between(start: Int, end: Int) -> List<Int> {
+  List.filled_by(max(end - start, 0), at => start + at)
+}
+
 // Most clips begin near where the last one from their tape ended, which is where the rules differ.
-fn draw_story(seed: Int) -> Story {
+fn draw_story(seed: Int, has_strikes: Bool) -> Story {
   var rng = random.new(seed), pieces = List<Piece>(), ends = [0, 0]
   tapes = [draw_tape(edit rng, 1), draw_tape(edit rng, 2)]
   for _ in 0..rng.below(9) {
     tape = pick(edit rng, [0, 0, 0, 1])
     size = tapes[tape].words.size
     start = (ends[tape] + pick(edit rng, [-4, -2, -1, 0, 0, 1, 2, 6, 74, 75])).floor_mod(size)
-    ends[tape] = min(start + 1 + rng.below(4), size)
-    pieces.push(:cut(Cut { tape, start, end: ends[tape] }))
+    is_tightened = has_strikes and rng.below(3) > 0
+    length = if is_tightened { pick(edit rng, [3, 4, 5, 7, 10, 76, 77]) } else { 1 + rng.below(4) }
+    ends[tape] = min(start + length, size)
+    struck = if is_tightened { draw_strikes(edit rng, start, ends[tape]) } else { [] }
+    pieces.push(:cut(Cut { tape, start, end: ends[tape], struck }))
     match rng.below(8) {
       0 => pieces.push(:narration(pick(edit rng, [0, 1, 9])))
       1 => pieces.push(:sound(pick(edit rng, [2, 3])))
@@ -94,7 +109,11 @@ fn Story.project(self) -> Project {
     match piece {
       :cut(cut) => {
         span = Span { start: cut.start, end: cut.end }
-        id = made.highlight(Quote { recording: cut.tape + 1, span })
+        quote = Quote { recording: cut.tape + 1, span }.reworded(
+          span,
+          Set.of(cut.struck.map(at => Size(at))),
+        )
+        id = made.highlight(quote else panic("its edges are kept"))
         made.append(:clip(id))
       }
       :narration(words) => made.append(:narration(" so".repeat(words)))
@@ -145,13 +164,40 @@ fn Story.start(self, cut: Cut) -> Timing { @tapes[cut.tape].time(cut.start, is_s
 
 fn Story.end(self, cut: Cut) -> Timing { @tapes[cut.tape].time(cut.end, is_start: false) }
 
-fn Story.said(self, cut: Cut) -> List<Said> { @tapes[cut.tape].words[cut.start..cut.end] }
+fn Cut.kept(self) -> List<Int> { between(@start, @end).filter(at => not @struck.has(at)) }
+
+// Each stretch of these positions that are side by side.
+fn Cut.stretches(self, positions: [Int]) -> List<Cut> {
+  starts = positions.filter(at => not positions.has(at - 1))
+  lasts = positions.filter(at => not positions.has(at + 1))
+  List.filled_by(starts.size, at => Cut { tape: @tape, start: starts[at], end: lasts[at] + 1 })
+}
+
+fn Story.said(self, cut: Cut) -> List<Said> { cut.kept().map(at => @tapes[cut.tape].words[at]) }
+
+fn Story.words(self, cut: Cut) -> Text {
+  cut.stretches(cut.kept()).map(piece => @said(piece).map(word => word.text).join(" ")).join(" // ")
+}
+
+// The pieces before and after each strike.
+fn Cut.splices(self) -> List<(Cut, Cut)> {
+  pieces = @stretches(@kept())
+  List.filled_by(pieces.size - 1, at => (pieces[at], pieces[at + 1]))
+}
+
+fn Story.strikes(self, cut: Cut, with_hours: Bool) -> List<Text> {
+  cut.splices().map(((first, second)) => {
+    words = @words(Cut { tape: cut.tape, start: first.end, end: second.start })
+    "{@end(first).text(with_hours)} to {@start(second).text(with_hours)} {words}"
+  })
+}
 
 fn Story.length(self, piece: Piece) -> Timing {
   match piece {
     :cut(cut) => {
-      seconds = @end(cut).seconds - @start(cut).seconds
-      is_guess = @start(cut).is_guess or @end(cut).is_guess or seconds == 0
+      played = cut.stretches(cut.kept())
+      seconds = played.sum(it => @end(it).seconds - @start(it).seconds)
+      is_guess = played.any(it => @start(it).is_guess or @end(it).is_guess) or seconds == 0
       Timing { seconds: max(seconds, 1), is_guess }
     }
     :narration(0) => Timing { seconds: 0, is_guess: false }
@@ -181,9 +227,7 @@ fn Story.cut_at(self, index: Int?) -> Cut? {
 }
 
 fn Story.positions(self, cut: Cut, speaker: Str) -> List<Int> {
-  List
-    .filled_by(cut.end - cut.start, at => cut.start + at)
-    .filter(position => @tapes[cut.tape].words[position].speaker == speaker)
+  cut.kept().filter(position => @tapes[cut.tape].words[position].speaker == speaker)
 }
 
 // How many days later the second was recorded, or 0 if that isn't known.
@@ -223,12 +267,12 @@ fn Story.steps_back(self, index: Int, cut: Cut, speaker: Str) -> Bool {
   false
 }
 
-// The first or last clip of the unbroken tape that this one is in, for a step of -1 or 1.
-fn Story.run_edge(self, index: Int, cut: Cut, step: Int) -> Cut {
-  at = @neighbor(index, step) else return cut
-  other = @cut_at(at) else return cut
+// The clips of the unbroken tape before or after this one, nearest first, for a step of -1 or 1.
+fn Story.rest_of_run(self, index: Int, cut: Cut, step: Int) -> List<Cut> {
+  at = @neighbor(index, step) else return []
+  other = @cut_at(at) else return []
   touches = if step > 0 { other.start == cut.end } else { other.end == cut.start }
-  if other.tape == cut.tape and touches { @run_edge(at, other, step) } else { cut }
+  if other.tape == cut.tape and touches { [other] + @rest_of_run(at, other, step) } else { [] }
 }
 
 fn Tape.ends_sentence(self, at: Int) -> Bool {
@@ -244,6 +288,22 @@ fn Tape.begins_sentence(self, at: Int) -> Bool {
   not (@words[last].text.ends_with(",") and text.starts_with("I’"))
 }
 
+// The position of each word in the same sentence.
+fn Tape.sentence_at(self, at: Int) -> List<Int> {
+  var sentence = List<Int>()
+  for other, word in @words {
+    if word.speaker != @words[at].speaker { continue }
+    if @begins_sentence(other) {
+      if other > at { break }
+      sentence.clear()
+    }
+
+    sentence.push(other)
+  }
+
+  sentence
+}
+
 fn Story.titles(self, index: Int, cut: Cut) -> List<Text> {
   var titles = List<Text>()
   previous = @cut_at(@neighbor(index, -1))
@@ -254,36 +314,52 @@ fn Story.titles(self, index: Int, cut: Cut) -> List<Text> {
 
   for at, piece in @pieces {
     :cut(other) = piece else continue
-    if at != index and other.tape == cut.tape and other.start < cut.end and cut.start < other.end {
+    if at != index and other.tape == cut.tape and other.kept().any(word => cut.kept().has(word)) {
       titles.push("Words reused")
     }
   }
 
   // Sentences are judged by the whole run of unbroken tape that the clip is in.
-  (tape, run) = (
-    @tapes[cut.tape],
-    Cut { ..cut, start: @run_edge(index, cut, -1).start, end: @run_edge(index, cut, 1).end },
-  )
-  voices = ["ANN", "TOM", "JO"]
-    .map(speaker => @positions(run, speaker))
-    .filter(said => not said.is_empty())
-  if run.start == cut.start and voices.any(said => not tape.begins_sentence(said[0])) {
+  tape = @tapes[cut.tape]
+  run = @rest_of_run(index, cut, -1).reversed() + [cut] + @rest_of_run(index, cut, 1)
+  (start, end, heard) = (run[0].start, run[run.size - 1].end, run.flat_map(it => it.kept()))
+  sentences = heard.map(at => tape.sentence_at(at))
+  (firsts, lasts) = (sentences.map(it => it[0]), sentences.map(it => it[it.size - 1]))
+  if firsts.any(first => cut.struck.has(first) or (cut.start == start and first < start)) {
     titles.push("Starts midsentence")
   }
 
-  if run.end == cut.end and voices.any(said => not tape.ends_sentence(said[said.size - 1])) {
+  // One that's broken off for good counts as cut, unless its speaker is heard again.
+  is_broken_off = lasts.any(
+    last => not tape.ends_sentence(last)
+      and heard.last_where(at => tape.words[at].speaker == tape.words[last].speaker) == last
+  )
+  if lasts.any(last => cut.struck.has(last))
+      or (cut.end == end and (is_broken_off or lasts.any(last => last >= end))) {
     titles.push("Ends midsentence")
   }
 
-  if @length(:cut(cut)).seconds > cut.end - cut.start + 10 { titles.push("Loose timing") }
+  if @length(:cut(cut)).seconds > cut.kept().size + 10 { titles.push("Loose timing") }
+  for (first, second) in cut.splices() {
+    title = @join_title(first, second) else panic("a strike skips a word")
+    is_one_sentence = tape.sentence_at(first.end - 1).has(second.start)
+    is_only_an_interruption = title == "Someone else spoke in between" and is_one_sentence
+    titles.push(if is_only_an_interruption { "Shortened" } else { title })
+    if tape.words[first.end..second.start].any(word => word.text.starts_with("Never")) {
+      titles.push("Meaning may change")
+    }
+  }
+
   titles
 }
 
 fn Story.dialogue(self, cut: Cut) -> Text {
   var text = "", speaker = ""
-  for word in @said(cut) {
+  for at in cut.kept() {
+    word = @tapes[cut.tape].words[at]
     if word.speaker != speaker { text.add("\n{word.speaker}:") }
     text.add(" {word.text}")
+    if cut.struck.has(at + 1) { text.add(" //") }
     speaker = word.speaker
   }
 
@@ -291,7 +367,7 @@ fn Story.dialogue(self, cut: Cut) -> Text {
 }
 
 test "the script has the times, words and warnings that a plain model works out" (seed: Int) {
-  story = draw_story(seed)
+  story = draw_story(seed, has_strikes: each(false, true))
   var expected = "T\nRunning time {story.total(story.pieces).text()}. Times with a ~ are estimates."
   for index, piece in story.pieces {
     expected.add("\n\n{index + 1}. [{story.total(story.pieces[..index]).text()}] ")
@@ -314,7 +390,7 @@ test "the script has the times, words and warnings that a plain model works out"
 }
 
 test "the pull list and its spreadsheet have the clips that a plain model works out" (seed: Int) {
-  story = draw_story(seed)
+  story = draw_story(seed, has_strikes: each(false, true))
   cuts = story.pieces.filter_map(piece => if piece is :cut(cut) { some(cut) } else { none })
   var text = "T\nClips to pull. Times with a ~ are estimates.\n", sheet = List<Text>()
   for index, tape in story.tapes {
@@ -335,10 +411,11 @@ test "the pull list and its spreadsheet have the clips that a plain model works 
       times = [story.start(cut), story.end(cut), story.length(:cut(cut))]
       text.add("\nClip {numbers}: {times[0].text()} to {times[1].text()}, {bounds}")
       text.add("{story.dialogue(cut)}\n")
+      for strike in story.strikes(cut, with_hours: false) { text.add("  Strike {strike}\n") }
       cells = times.map(time => time.text(with_hours: true)).join("|")
       speakers = Set.of(story.said(cut).map(word => word.speaker)).keys().join(", ")
-      words = story.said(cut).map(word => word.text).join(" ")
-      sheet.push("{tape.name}|{numbers}|{cells}|{bounds}|{speakers}|{words}||")
+      strikes = story.strikes(cut, with_hours: true).join(" | ")
+      sheet.push("{tape.name}|{numbers}|{cells}|{bounds}|{speakers}|{story.words(cut)}|||{strikes}")
     }
   }
 
@@ -348,12 +425,25 @@ test "the pull list and its spreadsheet have the clips that a plain model works 
 }
 
 test "the drawn stories get every kind of warning and note" {
-  var titles = Set<Text>()
+  var titles = Set<Text>(), at_strikes = Set<Text>()
   for seed in 0..100 {
-    for row in rundown.of(draw_story(seed).project()) {
+    for row in rundown.of(draw_story(seed, has_strikes: false).project()) {
       for notice in row.notices { titles.add("{notice.severity.name} {notice.title}") }
     }
+
+    for row in rundown.of(draw_story(seed, has_strikes: true).project()) {
+      for notice in row.notices.filter(it => it.flag is :strike(_, _) | :negation_struck(_)) {
+        at_strikes.add("{notice.severity.name} {notice.title}")
+      }
+    }
   }
+
+  expect at_strikes.keys().sorted() == [
+    "caution Meaning may change",
+    "caution Someone else spoke in between",
+    "note Shortened",
+    "serious Distant remarks joined",
+  ]
 
   expect titles.keys().sorted() == [
     "caution Ends midsentence",
@@ -370,6 +460,21 @@ test "the drawn stories get every kind of warning and note" {
 }
 
 test "a drawn story reads back as it was saved" (seed: Int) {
-  made = draw_story(seed).project()
+  made = draw_story(seed, has_strikes: each(false, true)).project()
   expect saved.from_file(saved.to_file(made)) == made
+}
+
+test "striking more words never makes a clip longer" (seed: Int) {
+  var rng = random.new(seed)
+  tape = recording_of("tape", draw_tape(edit rng, 1).source)
+  span = Span { start: 0, end: tape.size() }
+  var order = span.positions(), struck = Set<Size>()
+  rng.shuffle(edit order)
+  var seconds = tape.cut(Quote { recording: 1, span }).length().seconds
+  for position in order {
+    struck.add(position)
+    quote = Quote { recording: 1, span }.reworded(span, struck) else break
+    expect tape.cut(quote).length().seconds <= seconds
+    seconds = tape.cut(quote).length().seconds
+  }
 }

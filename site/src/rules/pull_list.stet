@@ -1,11 +1,12 @@
 // The clips to cut from each recording, in the order that they come on it.
 import csv
 import unicode
-import ./clips { Clip }
+import ./clips { Clip, Strike }
 import ./clock { Time }
 import ./parts
 import ./rundown { Row }
 import ./script
+import ./transcript
 
 // Words that the story plays twice only need pulling once, so a pull may have several numbers.
 pub data Pull { numbers: List<Int>, clip: Clip }
@@ -120,15 +121,29 @@ fn entry(pull: Pull) -> Text {
   claim result.starts_with(
     "\nClip {pull.numbers_text()}: {pull.clip.start.text()} to {pull.clip.end.text()},"
   )
-  claim result.ends_with("\n{script.spoken(pull.clip)}\n")
+  claim result.ends_with(
+    "\n{script.spoken(pull.clip)}\n{pull.clip.strikes.map(strike_line).join("")}"
+  )
 
   clip = pull.clip
   times = "{clip.start.text()} to {clip.end.text()}, {pull.bounds_text()}"
-  "\nClip {pull.numbers_text()}: {times}\n{script.spoken(clip)}\n"
+  strikes = clip.strikes.map(strike_line).join("")
+  "\nClip {pull.numbers_text()}: {times}\n{script.spoken(clip)}\n{strikes}"
+}
+
+fn strike_line(strike: Strike) -> Text { "  Strike {strike_text(strike)}\n" }
+
+pub fn strike_text(strike: Strike, with_hours: Bool = false) -> Text {
+  spec times = "{strike.from.text(with_hours)} to {strike.to.text(with_hours)}"
+  claim result == "{times} {strike.words.map(word => word.text).join(" ")}"
+
+  (from, to) = (strike.from.text(with_hours), strike.to.text(with_hours))
+  "{from} to {to} {transcript.text_of(strike.words)}"
 }
 
 const columns: List<Text> = [
   "Recording", "Clip", "In", "Out", "Length", "Stamps", "Speaker", "Words", "Labels", "Note",
+  "Strikes",
 ]
 
 // Excel needs the byte-order mark to read accents.
@@ -150,7 +165,9 @@ fn cells_of(pull: Pull) -> List<Text> {
       "In" => result[at] == pull.clip.start.text(with_hours: true)
       "Out" => result[at] == pull.clip.end.text(with_hours: true)
       "Length" => result[at] == pull.clip.length().text(with_hours: true)
-      "Words" => result[at] == pull.clip.words.map(word => word.text).join(" ")
+      "Words" => result[at] == pull.clip.marked_words().map(word => word.text).join(" ")
+      "Strikes" => result[at]
+        == pull.clip.strikes.map(strike => strike_text(strike, with_hours: true)).join(" | ")
       else => true
     }
   }
@@ -167,5 +184,6 @@ fn cells_of(pull: Pull) -> List<Text> {
     clip.text(),
     clip.quote.labels.join(", "),
     clip.quote.note,
+    clip.strikes.map(strike => strike_text(strike, with_hours: true)).join(" | "),
   ]
 }

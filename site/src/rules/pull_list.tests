@@ -1,4 +1,4 @@
-import ./fixtures { story_of }
+import ./fixtures { story_of, tightened_story }
 
 fn reels() -> List<Reel> {
   of(rundown.of(story_of(["Sit down.", "Now I am tired.", ">So", "It was cold.", "Sit down."])))
@@ -29,5 +29,24 @@ test "the spreadsheet has a row for each pull, with its estimates marked" {
   rows = csv.rows(as_csv(reels()), ',')
   expect rows.size == 4
   expect rows[2].join("|")
-    == "harbor.wav|2|0:05:00|~0:05:04|~0:00:04|between 5:00 and 5:08|ANN|Now I am tired.||"
+    == "harbor.wav|2|0:05:00|~0:05:04|~0:00:04|between 5:00 and 5:08|ANN|Now I am tired.|||"
+}
+
+test "a clip with strikes is one pull, with each strike under it and in the last column" {
+  tightened = of(rundown.of(tightened_story()))
+  expect as_text("Tides", tightened).lines()[3..] == [
+    "== ann.wav (1 clip, ~0:06) ==",
+    "",
+    "Clip 1: 0:10 to 0:19, between 0:10 and 0:19",
+    "ANN: We lost, // the boat, // that night.",
+    "  Strike ~0:12 to ~0:13 um,",
+    "  Strike ~0:15 to ~0:17 you know,",
+  ]
+
+  [names, cells] = csv.rows(as_csv(tightened), ',') else panic("there's one pull")
+  expect [4, 7, names.size - 1].map(at => "{names[at]}: {cells[at]}") == [
+    "Length: ~0:00:06",
+    "Words: We lost, // the boat, // that night.",
+    "Strikes: ~0:00:12 to ~0:00:13 um, | ~0:00:15 to ~0:00:17 you know,",
+  ]
 }

@@ -51,9 +51,10 @@ fn lines_of(row: Row) -> List<Text> {
 
 pub fn spoken(clip: Clip) -> Text {
   spec note = if clip.quote.note.is_empty() { "" } else { "\n  Note: {clip.quote.note}" }
-  claim result == transcript.dialogue(clip.words) + note
+  claim result == transcript.dialogue(clip.marked_words()) + note
 
-  words = transcript.turns(clip.words).map(turn => "{turn.speaker}: {turn.text}").join("\n")
+  words =
+    transcript.turns(clip.marked_words()).map(turn => "{turn.speaker}: {turn.text}").join("\n")
   if clip.quote.note.is_empty() { words } else { "{words}\n  Note: {clip.quote.note}" }
 }
 

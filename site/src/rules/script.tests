@@ -1,4 +1,4 @@
-import ./fixtures { recorded_call, stamps_after_names, story_from, story_of }
+import ./fixtures { recorded_call, stamps_after_names, story_from, story_of, tightened_story }
 
 test "the script has each part, its times and its warnings" {
   rows = rundown.of(story_of(["I loved it anyway. And now?", ">She began at ten.", "It was"]))
@@ -75,4 +75,21 @@ test "a range gives way to one that begins before it ends" {
 test "a cue's words belong to whoever its label names" {
   expect script_for(recorded_call, ["I sank it."])
     == ["1. [0:00] TAPE (0:02) tape 1, 0:06 to 0:08", "TOM BAKER: I sank it."]
+}
+
+test "the script marks each strike, and has its notice" {
+  expect rundown.of(tightened_story()).flat_map(lines_of) == [
+    "1. [0:00] TAPE (~0:06) ann.wav, 0:10 to 0:19",
+    "ANN: We lost, // the boat, // that night.",
+    "  ! Shortened. A strike skips ~0:01 of tape: “um,”",
+    "  ! Shortened. A strike skips ~0:02 of tape: “you know,”",
+  ]
+}
+
+test "a struck turn leaves one line, and a strike between two speakers ends the first one's" {
+  source = "Ann: I would never,\nTom: Mm-hm.\nAnn: have taken the money."
+  expect script_for(source, [`I would never, {Mm-hm.} have taken the money.`])[1]
+    == "ANN: I would never, // have taken the money."
+  expect script_for("Tom: Why?\nAnn: Um. We left.", [`Why? {Um.} We left.`])[1]
+    == "TOM: Why? //\nANN: We left."
 }
