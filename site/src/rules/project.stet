@@ -73,8 +73,10 @@ pub fn Project.copies_of(self, tape: Transcript, own_id: Int?) -> List<Text> {
 
 spec fn texts_in(tape: Transcript) -> [Text] { tape.words.map(word => word.text) }
 
+pub data QuotedWord { text: Text, is_struck: Bool }
+
 // `after` is empty for a quote that would be removed.
-pub data ChangedQuote { before: Text, after: Text }
+pub data ChangedQuote { before: List<QuotedWord>, after: List<QuotedWord> }
 
 // What `revise_recording` would do to the words of the recording's quotes.
 pub fn Project.changed_quotes(self, id: Int, corrected: Transcript) -> List<ChangedQuote> {
@@ -84,8 +86,8 @@ pub fn Project.changed_quotes(self, id: Int, corrected: Transcript) -> List<Chan
       tape = @recordings[id].transcript
       is_same_or_in(
         result,
-        said_at(tape, quote.span),
-        said_at(corrected, Revision(tape, corrected).follow(quote.span)),
+        said_in(tape, quote),
+        said_in(corrected, Revision(tape, corrected).follow_quote(quote)),
       )
     }
   }
@@ -95,39 +97,44 @@ pub fn Project.changed_quotes(self, id: Int, corrected: Transcript) -> List<Chan
   var changes = List<ChangedQuote>()
   for _, quote in @quotes {
     if quote.recording != id { continue }
-    (before, after) = (text_at(tape, quote.span), text_at(corrected, moves.follow(quote.span)))
+    (before, after) = (words_of(tape, quote), words_of(corrected, moves.follow_quote(quote)))
     if before != after { changes.push(ChangedQuote { before, after }) }
   }
 
   changes
 }
 
-fn text_at(tape: Transcript, place: Span?) -> Text {
-  claim result == said_at(tape, place)
+fn words_of(tape: Transcript, found: read Quote?) -> List<QuotedWord> {
+  claim result == said_in(tape, found)
 
-  span = place else return ""
-  transcript.text_of(tape.words[span.start..span.end])
+  quote = found else return []
+  words = tape.words[quote.span.start..quote.span.end]
+  List.filled_by(words.size, at => QuotedWord {
+    text: words[at].text,
+    is_struck: quote.is_struck(quote.span.start + at),
+  })
 }
 
-spec fn said_at(tape: Transcript, place: Span?) -> [u8] {
-  if place is some(span) and span.end <= tape.words.size {
-    tape.words[span.start..span.end].map(word => word.text).join(" ")
+spec fn said_in(tape: Transcript, found: Quote?) -> [QuotedWord] {
+  if found is some(quote) and quote.span.end <= tape.words.size {
+    range_list(quote.span.start, quote.span.end)
+      .map(at => QuotedWord { text: tape.words[at].text, is_struck: not quote.keeps(at) })
   } else {
-    ""
+    []
   }
 }
 
-spec fn is_same_or_in(changes: [ChangedQuote], before: [u8], after: [u8]) -> Bool {
+spec fn is_same_or_in(changes: [ChangedQuote], before: [QuotedWord], after: [QuotedWord]) -> Bool {
   before == after or any change in changes { change.before == before and change.after == after }
 }
 
 // It's empty if there's no such quote.
-spec fn Project.quoted(self, quote_id: Int) -> [u8] {
-  quote = @quotes.get(quote_id) else return ""
-  said_at(@recordings[quote.recording].transcript, quote.span)
+spec fn Project.quoted(self, quote_id: Int) -> [QuotedWord] {
+  quote = @quotes.get(quote_id) else return []
+  said_in(@recordings[quote.recording].transcript, quote)
 }
 
-// Its quotes follow their words. One whose words were all deleted goes, along with its clips.
+// Its quotes follow their words. One with no kept word left goes, along with its clips.
 pub fn Project.revise_recording(edit self, id: Int, take recording: Recording) {
   require @recordings.has(id)
 
@@ -138,13 +145,13 @@ pub fn Project.revise_recording(edit self, id: Int, take recording: Recording) {
     }
   }
 
-  // Nothing but a quote's place changes, and only in this recording.
+  // Nothing but a quote's place and strikes change, and only in this recording.
   claim every quote_id, quote in old @quotes {
     if quote.recording != id { @quotes.get(quote_id) == quote }
   }
 
   claim every quote_id, quote in @quotes {
-    (old @quotes).get(quote_id) is some(before) and quote == Quote { ..before, span: quote.span }
+    (old @quotes).get(quote_id) is some(before) and quote.is_rewording_of(before)
   }
 
   claim @story == (old @story).filter(item => has_quote_for(@quotes, item.content))
@@ -157,15 +164,14 @@ pub fn Project.revise_recording(edit self, id: Int, take recording: Recording) {
     invariant every done, before in @quotes {
       if not _rest.has(done) {
         if before.recording == id {
-          moves.follow(before.span) returns _ and kept.get(done)?.span == moves.follow(before.span)
+          moves.follow_quote(before) returns _ and kept.get(done) == moves.follow_quote(before)
         } else {
           kept.get(done) == before
         }
       }
     }
 
-    span = if quote.recording == id { moves.follow(quote.span) else continue } else { quote.span }
-    moved = Quote { ..quote, span }
+    moved = if quote.recording == id { moves.follow_quote(quote) else continue } else { quote }
     if not has_words_for(@recordings, moved) { panic("a revision only leads to words that exist") }
     kept[quote_id] = moved
   }

@@ -1,4 +1,7 @@
-import ./fixtures { harbor, quote_of, recording_of, story_of, two_recordings }
+import ./fixtures {
+  boat, harbor, marked_quotes, quote_of, recording_of, story_from, story_of, tightened,
+  two_recordings,
+}
 import ./transcript { Span }
 
 fn heard(made: Project) -> List<Text> {
@@ -72,6 +75,53 @@ test "a correction inside a quote reaches its clip, even at its edge" {
   expect heard_after("It was", "'Twas")[0] == "'Twas cold."
   expect heard_after("was", "was so")[0] == "It was so cold."
   expect heard_after("It was cold.", "") == ["Sit down.", "I will stop soon."]
+}
+
+// Whether the form lists the quote, and what's left of it.
+fn corrected(marked: Str, before: Str, after: Str) -> (Bool, Text) {
+  var made = story_from([before], [marked])
+  recording = recording_of("tape", after)
+  is_listed = not made.changed_quotes(1, recording.transcript).is_empty()
+  made.revise_recording(1, recording)
+  expect made.story.size == made.quotes.size
+  (is_listed, marked_quotes(made).join(""))
+}
+
+fn boat_with(part: Str, correction: Str) -> (Bool, Text) {
+  corrected(tightened, boat, boat.replace(part, correction))
+}
+
+test "strikes stay on their words, and the form lists a quote if any of its words change" {
+  expect boat_with("We", "Listen. We") == (false, tightened)
+  expect boat_with("um, ", "") == (true, `We lost, the boat, {you know,} that night.`)
+  expect boat_with("you", "you all")
+    == (true, `We lost, {um,} the boat, {you all know,} that night.`)
+  expect boat_with("um,", "uh,") == (true, `We lost, uh, the boat, {you know,} that night.`)
+  expect boat_with("you", "ya") == (true, `We lost, {um,} the boat, ya {know,} that night.`)
+  expect boat_with("the boat, ", "") == (true, `We lost, {um, you know,} that night.`)
+}
+
+test "struck words that a correction leaves at an edge go, as does a quote with no others" {
+  expect boat_with("We lost, ", "") == (true, `the boat, {you know,} that night.`)
+  expect corrected(tightened, boat, "Ann: um, you know,") == (true, "")
+}
+
+test "words that are added beside a strike are kept, though they begin as it does" {
+  expect boat_with("you", "you see, you")
+    == (true, `We lost, {um,} the boat, you see, {you know,} that night.`)
+}
+
+test "deleting a struck stutter leaves the word that was kept" {
+  marked = each(`So {I} I was sad.`, `So I {I} was sad.`)
+  expect corrected(marked, "So I I was sad.", "So I was sad.") == (true, "So I was sad.")
+  expect corrected(marked, "So I I was sad.", "Oh. So I I was sad.") == (false, marked)
+}
+
+test "strikes stay through renaming" {
+  var made = fixtures.tightened_story()
+  made.rename_speakers(1, Map.of(["ANN"], written => (written, names.Name("JO"))))
+  expect marked_quotes(made) == [tightened]
+    and heard(made) == ["We lost, // the boat, // that night."]
 }
 
 test "any correction leaves each quote on words that exist" (before: List<u8>, after: List<u8>) {

@@ -1,5 +1,6 @@
 // Follows words through a correction to their transcript, so that quotes stay on them.
 import diff
+import ./clips { Quote }
 import ./transcript { Span, Transcript, text_of }
 
 pub type Revision {
@@ -90,14 +91,57 @@ pub fn Revision.follow(self, span: Span) -> Span? {
   // If words that were added or deleted beside the span begin or end as it does, the comparison may
   // have paired the wrong two. So look for the span unchanged at either end first.
   for from in [start, end - size] {
-    if 0 <= from <= @after.size - size
-        and @after[from..from + size] == @before[span.start..span.end] {
-      unchanged = Span { start: from, end: from + size }
-      if @anchors.all(anchor => anchor.allows(span, unchanged)) { return unchanged }
+    if 0 <= from <= @after.size - size {
+      moved = Span { start: from, end: from + size }
+      if @is_unchanged(span, moved) and @anchors.all(anchor => anchor.allows(span, moved)) {
+        return moved
+      }
     }
   }
 
   Span { start, end }
+}
+
+fn Revision.is_unchanged(self, from: Span, to: Span) -> Bool {
+  @after[to.start..to.end] == @before[from.start..from.end]
+}
+
+// Returns none if the quote is left with no kept word.
+pub fn Revision.follow_quote(self, quote: Quote) -> Quote? {
+  claim if result is some(moved) { moved.is_rewording_of(quote) }
+
+  span = try @follow(quote.span)
+  quote.reworded(span, @struck_words(quote, span))
+}
+
+fn Revision.struck_words(self, quote: Quote, span: Span) -> Set<Size> {
+  if quote.strikes.is_empty() or @is_unchanged(quote.span, span) {
+    return Set.of(quote.struck().keys().map(at => Size(at - quote.span.start + span.start)))
+  }
+
+  strikes = quote.strikes.filter_map(strike => @follow_strike(strike))
+  var struck = Set.of(strikes.flat_map(strike => strike.positions()))
+
+  // If one word of a stutter is deleted, either could be paired. It's taken to be the struck one.
+  for piece in quote.pieces() {
+    if @follow(piece) is some(moved) and @is_unchanged(piece, moved) {
+      for at in moved.positions() { _ = struck.swap_remove(at) }
+    }
+  }
+
+  struck
+}
+
+// It runs from the first of its words that wasn't deleted or retyped to the last.
+fn Revision.follow_strike(self, strike: Span) -> Span? {
+  moved = try @follow(strike)
+  if @is_unchanged(strike, moved) { return moved }
+  left = strike.positions().filter_map(at => {
+    place = try @places[at]
+    if @is_unchanged(Span { start: at, end: at + 1 }, place) { some(place) } else { none }
+  })
+
+  Span { start: (try left.first()).start, end: (try left.last()).end }
 }
 
 // A span that has any of an anchor's words has to move just as the anchor did.

@@ -104,3 +104,42 @@ test "quotes stay on their very words through many small corrections at once" (f
 
   expect_quotes_to_follow(before, after, places)
 }
+
+// Each is followed by a word that stays, and each of the two may be struck.
+type StruckFates = List<(Fate, Bool, Bool)> where 1 <= it.size <= 10
+
+test "a word is struck after a correction just if it's from one word of a strike to another" (
+  fates: StruckFates,
+) {
+  var before = "", after = "", struck = Set<Size>(), size = 0, strike = 0
+
+  // For each new word, the number of its strike if it was struck and is as it was.
+  var survivors = List<Int?>()
+  for index, (fate, is_struck, is_next_struck) in fates {
+    for (word, change, wanted) in [
+      ("W{index}", fate, is_struck),
+      ("S{index}", Fate.kept, is_next_struck),
+    ] {
+      if change != :added {
+        before.add(" {word}")
+        if wanted { struck.add(size) } else { strike += 1 }
+        size += 1
+      }
+
+      if change == :deleted { continue }
+      after.add(if change == :kept { " {word}" } else { " New{word}" })
+      survivors.push(if change == :kept and wanted { strike } else { none })
+    }
+  }
+
+  // The quote has one more word at each edge, which is kept.
+  span = Span { start: 0, end: size + 2 }
+  quote = Quote { recording: 1, span }.reworded(span, Set.of(struck.keys().map(at => at + 1)))
+  moved = revision_of("First{before} Last", "First{after} Last")
+    .follow_quote(quote else panic("its edges are kept"))
+  expect moved?.span == Span { start: 0, end: survivors.size + 2 }
+  for at in 0..survivors.size {
+    is_struck = survivors[..at + 1].any(first => first is not none and survivors[at..].has(first))
+    expect (before, after, at, moved?.is_struck(at + 1)) == (before, after, at, some(is_struck))
+  }
+}

@@ -3,7 +3,7 @@ import extra/diff_view
 import extra/prose_diff
 import ../rules/clock
 import ../rules/missed_names
-import ../rules/project { ChangedQuote }
+import ../rules/project { ChangedQuote, QuotedWord }
 import ../rules/reading
 import ../rules/transcript { Transcript }
 
@@ -75,11 +75,24 @@ pub view ChangedQuotes(changes: [ChangedQuote]) {
       <strong>"This changes words that you’ve highlighted:"</strong>
       for index, change in changes key index {
         <diff_view.Prose
-          before={prose_diff.from_text(change.before)}
-          after={prose_diff.from_text(change.after)}
+          before={prose_diff.from_text(spelled_out(change.before))}
+          after={prose_diff.from_text(spelled_out(change.after))}
           whole_text={true}
         />
       }
     </div>
   }
+}
+
+// Crossing out already means "deleted" here, so strikes are named.
+fn spelled_out(words: [QuotedWord]) -> Text {
+  var text = ""
+  for at, word in words {
+    if at > 0 { text.add(" ") }
+    if word.is_struck and not words[at - 1].is_struck { text.add("[struck: ") }
+    text.add(word.text)
+    if word.is_struck and not words[at + 1].is_struck { text.add("]") }
+  }
+
+  text
 }

@@ -2,7 +2,7 @@ import test_tabs { css, open_tab, role }
 import ../helpers {
   clips_in, notices_in, open_correction, open_project, open_story, selected, word,
 }
-import ../rules/fixtures { harbor, kitchen, recorded_call, recording_of }
+import ../rules/fixtures { harbor, kitchen, recorded_call, recording_of, boat, tightened_story }
 import ../rules/project { Project }
 
 with test_tabs
@@ -90,6 +90,18 @@ test "a correction shows the quotes that it would change, and drops the selectio
   expect tab.texts(css(".changed-quotes del, .changed-quotes ins")) == ["tea", "Soup"]
   tab.click("Save and change 1 quote")
   expect clips_in(tab) == ["Soup is ready.", "Sit down."] and selected(tab) == ""
+}
+
+test "a correction shows a change to struck words, and says which they are" {
+  tab = open_project(tightened_story())
+  open_correction(tab)
+  tab.type(css("dialog .source"), boat.replace("We", "Listen. We"))
+  expect tab.count(css(".changed-quotes")) == 0
+  tab.type(css("dialog .source"), boat.replace("you", "you all"))
+  expect tab.has_text(css(".changed-quotes"), "the boat, [struck: you all know,] that night.")
+  expect tab.texts(css(".changed-quotes ins")) == ["all"]
+  tab.click("Save and change 1 quote")
+  expect tab.has_text(css(".part"), "“you all know,”")
 }
 
 test "removing a transcript takes its clips, and can be undone" {
