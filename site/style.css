@@ -45,6 +45,7 @@ body { background: var(--desk) }
 }
 
 .words p { margin: 0 }
+.words del { background: none; color: var(--muted-foreground); text-decoration: line-through var(--serious) }
 
 @media screen {
   .app { display: flex; flex-direction: column; height: 100dvh }

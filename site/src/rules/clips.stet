@@ -228,6 +228,33 @@ pub fn Clip.marked_words(self) -> List<Word> {
 
 pub fn Clip.text(self) -> Text { transcript.text_of(@marked_words()) }
 
+// Words side by side from one speaker, which are all kept or all struck.
+pub data Stretch { text: Text, is_struck: Bool }
+
+pub data MarkedTurn { speaker: Text, stretches: List<Stretch> }
+
+// Every turn from the first word to the last, even one that's all struck.
+pub fn Clip.marked_turns(self) -> List<MarkedTurn> {
+  var found = List<MarkedTurn>()
+  for at, piece in @quote.pieces() {
+    if at > 0 { add_turns(edit found, @strikes[at - 1].words, is_struck: true) }
+    add_turns(edit found, @words_in(piece), is_struck: false)
+  }
+
+  found
+}
+
+fn add_turns(edit found: List<MarkedTurn>, words: [Word], is_struck: Bool) {
+  for turn in transcript.turns(words) {
+    stretch = Stretch { text: turn.text, is_struck }
+    if edit found.last() is some(last) and last.speaker == turn.speaker {
+      last.stretches.push(stretch)
+    } else {
+      found.push(MarkedTurn { speaker: turn.speaker, stretches: [stretch] })
+    }
+  }
+}
+
 pub fn Clip.speakers(self) -> List<Text> { transcript.speakers(@words) }
 
 // The words of a stretch that has no strike in it.

@@ -5,7 +5,6 @@ import widgets/dialog
 import ../desk
 import ../rules/clips { Clip }
 import ../rules/clock { Time }
-import ../rules/transcript
 
 pub view TimeText(time: Time) {
   <span
@@ -29,15 +28,22 @@ pub view Labels(labels: [Text]) {
   for label in labels { <span class="badge label">{label}</span> }
 }
 
-// A clip of an exchange names each speaker in turn.
+// A clip of an exchange names each speaker in turn. Struck words are crossed out.
 pub view Words(clip: Clip) {
-  live turns = transcript.turns(clip.words)
+  live turns = clip.marked_turns()
 
   <blockquote class="words">
     for index, turn in @turns key index {
       <p>
-        if @turns.size > 1 { <Speaker name={turn.speaker}/> " " }
-        {turn.text}
+        if turn.stretches.all(stretch => stretch.is_struck) {
+          <del>"{turn.speaker}: "</del>
+        } else if @turns.size > 1 {
+          <Speaker name={turn.speaker}/> " "
+        }
+        for at, stretch in turn.stretches key at {
+          if at > 0 { " " }
+          if stretch.is_struck { <del>{stretch.text}</del> } else { {stretch.text} }
+        }
       </p>
     }
   </blockquote>

@@ -1,6 +1,6 @@
 import test_tabs { css, open_tab }
 import ../helpers { clips_in, open_project, open_story }
-import ../rules/fixtures { harbor, kitchen, story_from }
+import ../rules/fixtures { harbor, kitchen, story_from, tightened_story }
 import ../rules/rundown
 
 with test_tabs
@@ -33,6 +33,27 @@ test "the pull list has each recording's clips in tape order" {
   files = tab.downloads()
   expect files[0].text().contains("Clip 3: ~0:07 to 0:10")
   expect files[1].name.ends_with(".csv") and files[1].text().contains("~0:00:07")
+}
+
+test "both sheets give the kept words, and mark each strike" {
+  tab = open_project(tightened_story())
+  tab.click("Script")
+  expect tab.texts(css(".line .words")) == ["We lost, // the boat, // that night."]
+  expect tab.texts(css(".tape > .words ~ small")) == [
+    "Shortened. A strike skips ~0:01 of tape: “um,”",
+    "Shortened. A strike skips ~0:02 of tape: “you know,”",
+  ]
+  tab.click("Pull list")
+  expect tab.texts(css("tr .words")) == ["We lost, // the boat, // that night."]
+  expect tab.texts(css(".strike"))
+    == ["Strike ~0:12 to ~0:13 um,", "Strike ~0:15 to ~0:17 you know,"]
+}
+
+test "a long clip's strike is still marked where the pull list leaves out its middle" {
+  half = "a b c d e f g h i j k l m n o"
+  tab = open_project(story_from(["{half} um {half}"], [half + ` {um} ` + half]))
+  tab.click("Pull list")
+  expect tab.texts(css("tr .words")) == ["a b c d e f … j k l m n o // a b c d e f … j k l m n o"]
 }
 
 test "a printout has the whole script and nothing else" {

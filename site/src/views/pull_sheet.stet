@@ -8,7 +8,7 @@ import ../rules/pull_list { Pull, Reel }
 import ../rules/script { estimate_note }
 import ./exports { ExportBar, download }
 
-data Cue { numbers: Text, start: Text, end: Text, words: Text, details: Text }
+data Cue { numbers: Text, start: Text, end: Text, words: Text, details: Text, strikes: List<Text> }
 Cue is fields.Fields
 
 pub view PullSheet() {
@@ -48,6 +48,9 @@ view ReelTable(reel: Reel) {
       match field {
         "words" => <div>
           <div class="words">{cue.words}</div><small class="muted">{cue.details}</small>
+          for index, strike in cue.strikes key index {
+            <div class="strike"><small>"Strike {strike}"</small></div>
+          }
         </div>
         else => <span class.time={field != "numbers"}>{@table.cell_text(cue, field)}</span>
       }
@@ -61,7 +64,8 @@ fn cue_for(pull: Pull) -> Cue {
     numbers: pull.numbers_text(),
     start: clip.start.text(),
     end: clip.end.text(),
-    words: notices.excerpt(clip.words),
+    words: notices.excerpts(clip, clip.quote.pieces()),
     details: "{clip.speakers().join(" and ")}, {pull.bounds_text()}. {clip.quote.note}",
+    strikes: clip.strikes.map(strike => pull_list.strike_text(strike)),
   }
 }

@@ -1,8 +1,10 @@
 // The story laid out for reading aloud or printing.
 import ../desk
+import ../rules/clips { Clip }
 import ../rules/rundown { Row }
 import ../rules/script { estimate_note, or_to_come }
-import ./bits { InAndOut, Speaker, TimeText, Words }
+import ../rules/transcript
+import ./bits { InAndOut, Speaker, TimeText }
 import ./exports { ExportBar }
 
 pub view ScriptSheet() {
@@ -28,7 +30,7 @@ view Line(row: Row) {
             for name in clip.speakers() { <Speaker name={name}/>" " }
             "{clip.recording_name}, "<InAndOut clip={clip}/>
           </small>
-          <Words clip={clip}/>
+          <KeptWords clip={clip}/>
           if not clip.quote.note.is_empty() { <small>"Note: {clip.quote.note}"</small> }
         }
         :narration(text) => <p>{or_to_come(text)}</p>
@@ -41,4 +43,17 @@ view Line(row: Row) {
       }
     </div>
   </div>
+}
+
+view KeptWords(clip: Clip) {
+  live turns = transcript.turns(clip.marked_words())
+
+  <blockquote class="words">
+    for index, turn in @turns key index {
+      <p>
+        if @turns.size > 1 { <Speaker name={turn.speaker}/> " " }
+        {turn.text}
+      </p>
+    }
+  </blockquote>
 }

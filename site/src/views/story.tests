@@ -1,6 +1,6 @@
 import test_tabs { css }
 import ../helpers { clips_in, notices_in, open_project, open_story, running_time }
-import ../rules/fixtures { story_from }
+import ../rules/fixtures { story_from, tightened_story }
 
 with test_tabs
 
@@ -93,6 +93,24 @@ test "a cut beside an interruption says whose sentence it is" {
 
 test "an exchange names each speaker" {
   expect clips_in(open_story(["And now? Now I am tired."])) == ["TOM And now? ANN Now I am tired."]
+}
+
+test "the story and the list of quotes cross out struck words" {
+  tab = open_project(tightened_story())
+  expect clips_in(tab) == ["We lost, um, the boat, you know, that night."]
+  expect tab.texts(css(".part del")) == ["um,", "you know,"]
+  expect notices_in(tab) == ["Shortened.", "Shortened."] and tab.is_visible("No warnings")
+  expect running_time(tab) == "~0:06"
+  tab.click("Quotes")
+  expect tab.texts(css(".quote del")) == ["um,", "you know,"]
+  expect tab.texts(css(".quote header .time")) == ["~0:06"]
+}
+
+test "a speaker who's struck out is crossed out, and isn't among the clip's" {
+  source = "Ann: I would never,\nTom: Mm-hm.\nAnn: have taken it."
+  tab = open_project(story_from([source], [`I would {never, Mm-hm.} have taken it.`]))
+  expect tab.texts(css(".part del")) == ["never,", "TOM:", "Mm-hm."]
+  expect tab.texts(css(".part .names")) == ["ANN"]
 }
 
 test "an empty story says how to begin" {
