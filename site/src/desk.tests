@@ -135,6 +135,7 @@ table Entry      | form: Form {
   half_a_label   | :quote
   start          | :quote
   end            | :quote
+  strike         | :quote
 }
 
 fn Entry.make(self, tab: BrowserTab) {
@@ -147,6 +148,7 @@ fn Entry.make(self, tab: BrowserTab) {
     :label | :half_a_label => tab.type("Labels", "So")
     :start => tab.click("Start a word earlier")
     :end => tab.click("End a word later")
+    :strike => for target in [css("#quoted-8"), "Strike"] { tab.click(target) }
   }
 
   if self == :label { tab.press("enter") }

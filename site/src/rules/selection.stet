@@ -6,12 +6,27 @@ pub data Selection { anchor: Size, focus: Size, awaits_last_word: Bool = false }
 
 pub type Step = word_back | word_on | sentence_back | sentence_on
 
+pub table step_for(key: Str) -> Step? {
+  "ArrowLeft"  => :word_back
+  "ArrowRight" => :word_on
+  "ArrowUp"    => :sentence_back
+  "ArrowDown"  => :sentence_on
+  else         => none
+}
+
 pub fn Selection.span(self) -> Span {
   claim every word: Int {
     result.has(word) == (@anchor <= word <= @focus or @focus <= word <= @anchor)
   }
 
   Span { start: min(@anchor, @focus), end: max(@anchor, @focus) + 1 }
+}
+
+pub fn Selection.within(self, span: Span) -> Selection {
+  claim span.has(result.anchor) and span.has(result.focus)
+
+  (first, last) = (span.start, span.end - 1)
+  Selection { ..self, anchor: @anchor.clamp(first, last), focus: @focus.clamp(first, last) }
 }
 
 pub fn of_span(span: Span) -> Selection {

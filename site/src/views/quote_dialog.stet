@@ -1,13 +1,12 @@
-// The form for trimming and labeling a quote.
+// The form for trimming, tightening and labeling a quote.
 import icons { Icon }
 import widgets/dialog { AlertDialog }
 import ../desk
 import ../rules/clips { Quote, Recording }
-import ../rules/transcript { Span, Word }
+import ../rules/transcript { Span }
 import ./bits { ChangedElsewhere, InAndOut, TimeText, UnsavedWork, confirm_discard }
 import ./label_field { LabelField }
-
-const context_words = 18
+import ./striker { Striker }
 
 pub view QuoteDialog(id: Int, on.close) {
   live saved = desk.project.quotes.get(id)
@@ -50,12 +49,17 @@ view QuoteForm(
   is_outdated: Bool,
   on.close,
 ) {
-  var first_span = quote.span
+  var first_cut = (quote.span, quote.strikes)
   var span = quote.span
+
+  // Until it's saved, words stay struck even at an edge or beyond it.
+  var struck = quote.struck()
   var half_a_label = ""
-  live has_edits = has_new_text or @span != @first_span or not @half_a_label.is_blank()
-  live draft = Quote { ..quote, span: @span, labels: @labels, note: @note.trim() }
-  live clip = recording.cut(@draft)
+  live trimmed = quote.reworded(@span, @struck)
+  live clip = @trimmed.map(it => recording.cut(it))
+  live has_edits = has_new_text
+    or @trimmed.map(it => (it.span, it.strikes)) != @first_cut
+    or not @half_a_label.is_blank()
   live use_count = desk.project.clip_numbers(id).size
 
   action cancel() {
@@ -65,7 +69,7 @@ view QuoteForm(
   }
 
   fn save() {
-    edited = @draft
+    edited = Quote { ..(@trimmed else return), labels: @labels, note: @note.trim() }
     desk.change(it => it.set_quote(id, edited))
     on.close()
   }
@@ -73,10 +77,14 @@ view QuoteForm(
   <AlertDialog class="wide-dialog" aria-label="A quote" on.close={cancel()}>
     <form on.submit={save()}>
       <h2>"Trim or label"</h2>
-      <InContext span={@span} recording={recording}/>
+      <Striker span={@span} recording={recording} struck={edit @struck}/>
       <Trimmers span={edit @span} word_count={recording.size()}>
-        <span class="timing">
-          <b><TimeText time={@clip.length()}/></b>" at "<InAndOut clip={@clip}/>
+        <span class="timing" role="status">
+          if @clip is some(clip) {
+            <b><TimeText time={clip.length()}/></b>" at "<InAndOut clip={clip}/>
+          } else {
+            <b class="refusal">"Restore a word to save this quote."</b>
+          }
         </span>
       </Trimmers>
       <LabelField labels={edit @labels} on.draft={@half_a_label = value}/>
@@ -99,36 +107,10 @@ view QuoteForm(
           }
         </button>
         <button type="button" on.click={cancel()}>"Cancel"</button>
-        <button class="primary">"Save"</button>
+        <button class="primary" disabled={@trimmed is none}>"Save"</button>
       </footer>
     </form>
   </AlertDialog>
-}
-
-view InContext(span: Span, recording: Frozen<Recording>) {
-  // The context holds still until an edge reaches it, so the buttons don't move between clicks.
-  var first_span = span
-
-  words = recording.transcript.words[..]
-  from = min(max(@first_span.start - context_words, 0), span.start)
-  to = max(min(@first_span.end + context_words, words.size), span.end)
-
-  <p class="context" aria-live="polite">
-    "{with_names(words, from, span.start)} "
-    <mark>{with_names(words, span.start, span.end)}</mark>
-    " {with_names(words, span.end, to)}"
-  </p>
-}
-
-// A name shows where an edge would cross into someone else's words.
-fn with_names(words: [Word], start: Size, end: Size) -> Text {
-  var pieces = List<Text>()
-  for at in start..end {
-    if at > 0 and words[at - 1].turn != words[at].turn { pieces.push("{words[at].speaker}:") }
-    pieces.push(words[at].text)
-  }
-
-  pieces.join(" ")
 }
 
 view Trimmers(edit span: Span, word_count: Size, children: view()) {

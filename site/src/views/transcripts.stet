@@ -6,7 +6,7 @@ import ../edits
 import ../marker
 import ../place
 import ../rules/clips { Recording }
-import ../rules/selection { Step }
+import ../rules/selection
 import ./finder { Finder }
 import ./paragraph { Mark, Paragraph }
 import ./selection_bar { SelectionBar }
@@ -62,17 +62,9 @@ view OpenTranscript(id: Int, recording: Frozen<Recording>) {
   </div>
 }
 
-table step_for(key: Str) -> Step? {
-  "ArrowLeft"  => :word_back
-  "ArrowRight" => :word_on
-  "ArrowUp"    => :sentence_back
-  "ArrowDown"  => :sentence_on
-  else         => none
-}
-
 fn press_key(event: KeyEvent) {
   if event.key == "Escape" { marker.clear() }
-  step = step_for(event.key) else return
+  step = selection.step_for(event.key) else return
   event.prevent_default()
   marker.step(step, extends: event.shift)
 }
