@@ -3,6 +3,8 @@ import time
 import ./clock { Seconds, Time }
 import ./transcript { Span, Transcript, Word }
 
+part shortening
+
 pub data Recording { name: Text, date: time.Date?, source: Text, transcript: Transcript }
 
 pub data Quote {
@@ -38,26 +40,82 @@ pub fn Quote.struck(self) -> Set<Size> { Set.of(@strikes.flat_map(strike => stri
 
 // Each unbroken stretch of kept words.
 pub fn Quote.pieces(self) -> List<Span> {
-  List.filled_by(@strikes.size + 1, at => Span {
-    start: if at == 0 { @span.start } else { @strikes[at - 1].end },
-    end: if at == @strikes.size { @span.end } else { @strikes[at].start },
-  })
+  claim every position: Size { is_in_any(result, position) == @keeps(position) }
+  claim result.first()?.start == @span.start and result.last()?.end == @span.end
+  claim every later in 0..result.size {
+    every earlier in 0..later { result[earlier].end < result[later].start }
+  }
+
+  var pieces = List<Span>(), start = @span.start
+  for at, strike in @strikes {
+    invariant start == if at == 0 { @span.start } else { @strikes[at - 1].end }
+    invariant every position: Size {
+      is_in_any(pieces, position) == (position < start and @keeps(position))
+    }
+
+    pieces.push(Span { start, end: strike.start })
+    start = strike.end
+  }
+
+  pieces.push(Span { start, end: @span.end })
+  pieces
+}
+
+pub spec fn is_in_any(spans: [Span], position: Size) -> Bool {
+  any span in spans { span.has(position) }
 }
 
 // Each stretch of positions that both quotes keep.
 pub fn Quote.kept_with(self, other: Quote) -> List<Span> {
   claim every position: Size {
-    (any span in result { span.has(position) }) == (@keeps(position) and other.keeps(position))
+    is_in_any(result, position) == (@keeps(position) and other.keeps(position))
   }
 
-  others = other.pieces()
-  @pieces().flat_map(piece => others.filter_map(again => piece.overlap(again)))
+  (own, others) = (@pieces(), other.pieces())
+  var shared = List<Span>()
+  for at, piece in own {
+    invariant every position: Size {
+      is_in_any(shared, position) == (is_in_any(own[..at], position) and other.keeps(position))
+    }
+
+    shared += overlaps(piece, others)
+  }
+
+  shared
+}
+
+fn overlaps(span: Span, others: [Span]) -> List<Span> {
+  claim every position: Size {
+    is_in_any(result, position) == (span.has(position) and is_in_any(others, position))
+  }
+
+  others.filter_map(other => span.overlap(other))
 }
 
 fn Quote.kept(self) -> List<Size> {
+  claim result == @kept_before(@span.end)
   claim are_kept_by(result, self)
 
-  @pieces().flat_map(piece => piece.positions())
+  var positions = List<Size>(), passed = 0
+  for position in @span.start..@span.end {
+    invariant positions == @kept_before(position)
+    invariant are_kept_before(positions, self, position)
+    invariant 0 <= passed <= @strikes.size
+    invariant every at, strike in @strikes { (at < passed) == (strike.end <= position) }
+
+    if @strikes.get(passed) is some(strike) and strike.has(position) {
+      if position == strike.end - 1 { passed += 1 }
+    } else {
+      positions.push(position)
+    }
+  }
+
+  prove @keeps(@span.start) and @keeps(@span.end - 1)
+  positions
+}
+
+spec fn Quote.kept_before(self, end: Size) -> [Int] {
+  range_list(@span.start, end).filter(position => @keeps(position))
 }
 
 // The quote with other words, less any struck ones at its edges. Returns none if it would keep
@@ -122,8 +180,12 @@ pub type Clip {
 spec fn are_kept_by(positions: [Size], quote: Quote) -> Bool {
   positions.first() == quote.span.start
     and positions.last() == quote.span.end - 1
-    and (every position in positions { quote.keeps(position) })
-    and (every position: Size {
+    and are_kept_before(positions, quote, quote.span.end)
+}
+
+spec fn are_kept_before(positions: [Size], quote: Quote, end: Size) -> Bool {
+  (every position in positions { position < end and quote.keeps(position) })
+    and (every position in 0..end {
       if quote.keeps(position) { positions.has(position) }
     })
     and every later in 0..positions.size {
@@ -145,24 +207,35 @@ pub fn Recording.cut(self, quote: Quote) -> Clip {
   (words, stamps, span) = (@transcript.words[..], @transcript.stamps, quote.span)
   proof stamps.time_runs_forward(span.start, span.end)
   positions = quote.kept()
+  var kept = List<Word>(), strikes = List<Strike>()
+  for position in positions { kept.push(words[position]) }
+  for struck in quote.strikes { strikes.push(strike_at(@transcript, struck)) }
+  (start, end) = (stamps.time_at(span.start, :start), stamps.time_at(span.end, :end))
   Clip {
     quote,
     recording_name: @name,
     date: @date,
-    words: positions.map(position => words[position]),
+    words: kept,
     positions,
-    strikes: quote.strikes.map(struck => Strike {
-      span: struck,
-      words: words[struck.start..struck.end],
-      before: words[struck.start - 1],
-      after: words[struck.end],
-      from: stamps.time_at(struck.start, :end),
-      to: stamps.time_at(struck.end, :start),
-    }),
-    start: stamps.time_at(span.start, :start),
-    end: stamps.time_at(span.end, :end),
+    strikes,
+    start,
+    end,
     stamp_before: stamps.at_or_before(span.start)?.seconds,
     stamp_after: stamps.at_or_after(span.end)?.seconds,
+  }
+}
+
+fn strike_at(tape: Transcript, span: Span) -> Strike {
+  require 0 < span.start and span.end < tape.words.size
+  claim result.span == span and result.is_cut_from(tape)
+
+  Strike {
+    span,
+    words: tape.words[span.start..span.end],
+    before: tape.words[span.start - 1],
+    after: tape.words[span.end],
+    from: tape.stamps.time_at(span.start, :end),
+    to: tape.stamps.time_at(span.end, :start),
   }
 }
 
@@ -173,6 +246,7 @@ pub spec fn Clip.is_cut_from(self, recording: Recording, quote: Quote) -> Bool {
   @quote == quote
     and @recording_name == recording.name
     and @date == recording.date
+    and @positions == quote.kept_before(end)
     and (every at, position in @positions { @words[at] == words[position] })
     and (every strike in @strikes { strike.is_cut_from(recording.transcript) })
     and @start == stamps.time_at(start, :start)
@@ -237,7 +311,10 @@ pub data MarkedTurn { speaker: Text, stretches: List<Stretch> }
 pub fn Clip.marked_turns(self) -> List<MarkedTurn> {
   var found = List<MarkedTurn>()
   for at, piece in @quote.pieces() {
-    if at > 0 { add_turns(edit found, @strikes[at - 1].words, is_struck: true) }
+    if at > 0 {
+      add_turns(edit found, @strikes[at - 1].words, is_struck: true)
+    }
+
     add_turns(edit found, @words_in(piece), is_struck: false)
   }
 

@@ -55,22 +55,29 @@ pub fn of_part(parts: [Part], index: Size) -> List<Flag> {
 
   claim if parts[index] is :clip(clip) {
     every other in 0..parts.size {
-      if other != index and shared_words(clip, parts[other]) is some(words) {
+      if other != index and promises.reused_from(clip, parts[other]) is some(words) {
         result.has(:reused(words, other))
       }
     }
   }
 
   claim if parts[index] is :clip(clip) {
-    every flag in strike_flags(clip) { result.has(flag) }
+    every which, strike in clip.strikes {
+      result.has(:strike(promises.hidden_by(strike), which))
+        and if promises.has_negation(strike) { result.has(:negation_struck(which)) }
+    }
   }
 
   :clip(clip) = parts[index] else return []
-  join_flags(parts[..index], clip)
-    + order_flags(parts[..index], clip)
+  reversals = order_flags(parts[..index], clip)
+  spec each_reversal = reversals
+  found = join_flags(parts[..index], clip)
+    + reversals
     + reuse_flags(parts, index, clip)
     + cut_flags(parts, index, clip)
     + strike_flags(clip)
+  prove every flag in each_reversal { found.has(flag) }
+  found
 }
 
 pub fn join_of(first: Clip, second: Clip) -> Join? {
@@ -156,7 +163,7 @@ fn order_flag(before: [Part], clip: Clip, speaker: Str) -> Flag? {
 
 fn reuse_flags(parts: [Part], index: Size, clip: Clip) -> List<Flag> {
   claim every other in 0..parts.size {
-    if other != index and shared_words(clip, parts[other]) is some(words) {
+    if other != index and promises.reused_from(clip, parts[other]) is some(words) {
       result.has(:reused(words, other))
     }
   }
@@ -165,7 +172,7 @@ fn reuse_flags(parts: [Part], index: Size, clip: Clip) -> List<Flag> {
     flag is :reused(words, other)
       and other != index
       and other < parts.size
-      and shared_words(clip, parts[other]) == words
+      and promises.reused_from(clip, parts[other]) == words
   }
 
   var found = List<Flag>()
@@ -179,6 +186,8 @@ fn reuse_flags(parts: [Part], index: Size, clip: Clip) -> List<Flag> {
 }
 
 fn shared_words(clip: Clip, part: Part) -> Span? {
+  claim result == promises.reused_from(clip, part)
+
   :clip(other) = part else return none
   if other.quote.recording != clip.quote.recording { return none }
   both = try clip.quote.span.overlap(other.quote.span)

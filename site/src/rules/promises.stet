@@ -4,6 +4,7 @@ import ./flags { Flag, Join }
 import ./negations
 import ./order
 import ./parts { Part }
+import ./transcript { Span }
 
 spec fn are_at(parts: [Part], earlier: Size, first: Clip, later: Size, second: Clip) -> Bool {
   earlier < later < parts.size and parts[earlier] == :clip(first) and parts[later] == :clip(second)
@@ -87,6 +88,12 @@ pub proof fn no_strike_goes_unmarked(parts: [Part], index: Size, clip: Clip, wor
   claim any flag in flags.of_part(parts, index) {
     flag is :strike(_, which) and clip.strikes[which].span.has(word)
   }
+
+  prove not clip.quote.keeps(word)
+
+  which = clip.quote.strikes.find_where(strike => strike.has(word)) else return
+  prove clip.strikes[which].span.has(word)
+  prove flags.of_part(parts, index).has(:strike(hidden_by(clip.strikes[which]), which))
 }
 
 // A word that's in two clips is reported on each of them, however far apart they are.
@@ -105,6 +112,9 @@ pub proof fn reuse_is_reported(
   claim any flag in flags.of_part(parts, index) {
     flag is :reused(words, at) and at == other and words.start <= word < words.end
   }
+
+  prove clip.quote.keeps(word) and again.quote.keeps(word)
+  prove reused_from(clip, parts[other]) is some(words) and words.has(word)
 }
 
 // The harm is someone left in the middle of a sentence with no warning. So unless that clip or a
@@ -129,6 +139,15 @@ pub proof fn nobody_is_cut_off_unflagged(parts: [Part], index: Size, clip: Clip,
   striker = parts[index..last + 1].find_where(part => part is :clip(it) and it.quote.is_struck(end))
   flagged = if striker is some(gap) { index + gap } else { last }
   prove is_cut_at_end(parts, flagged)
+  a_cut_is_flagged(parts, index, flagged)
+}
+
+proof fn a_cut_is_flagged(parts: [Part], from: Size, flagged: Size) {
+  require from <= flagged < parts.size and is_cut_at_end(parts, flagged)
+  claim if every later in from..parts.size { flags.of_part(parts, later) returns _ } {
+    any later in from..parts.size { flags.of_part(parts, later).has(:ends_midsentence) }
+  }
+
   prove if flags.of_part(parts, flagged) returns found { found.has(:ends_midsentence) }
 }
 
@@ -183,6 +202,17 @@ pub spec fn is_hidden_by_join(kind: Join, first: Clip, second: Clip) -> Bool {
     :distant => not is_backward and are_distant(first, second)
     :other_answer => is_short_cut and skips_a_whole_turn(first, second)
     :shortened => is_short_cut and not skips_a_whole_turn(first, second)
+  }
+}
+
+// Where two clips overlap, if there's a word that they both keep.
+pub spec fn reused_from(clip: Clip, part: Part) -> Span? {
+  :clip(again) = part else return none
+  (first, second) = (clip.quote, again.quote)
+  if is_same_tape(clip, again) and any word: Size { first.keeps(word) and second.keeps(word) } {
+    first.span.overlap(second.span)
+  } else {
+    none
   }
 }
 
@@ -294,12 +324,8 @@ pub spec fn is_true(flag: Flag, parts: [Part], index: Size) -> Bool {
       and starts_before_the_end_of(clip, first)
       and any word in first.words { word.speaker == speaker }
       and any word in clip.words { word.speaker == speaker }
-    :reused(words, other) => other != index
-      and parts.get(other) is some(:clip(again))
-      and is_same_tape(clip, again)
-      and words.start == max(clip.quote.span.start, again.quote.span.start)
-      and words.end == min(clip.quote.span.end, again.quote.span.end)
-      and any position in clip.positions { again.positions.has(position) }
+    :reused(words, other) =>
+      other != index and other < parts.size and reused_from(clip, parts[other]) == words
     :starts_midsentence => is_cut_at_start(parts, index)
     :ends_midsentence => is_cut_at_end(parts, index)
     :loose_timing => clip.seconds_played() > clip.words.size + 10
@@ -349,4 +375,32 @@ spec fn is_fair_join(first: Clip, second: Clip) -> Bool {
 pub proof fn a_clean_edit_gets_no_warning(parts: [Part], index: Size) {
   require index < parts.size and is_clean(parts)
   claim every flag in flags.of_part(parts, index) { flag == :loose_timing }
+
+  :clip(clip) = parts[index] else return
+  prove is_whole(clip) and clip.quote.strikes.is_empty()
+  prove not is_cut_at_end(parts, index)
+  prove every at in index..parts.size {
+    if parts[at] is :clip(later) and is_unbroken(parts, index, at) {
+      every word in later.words { word.first_of_sentence >= clip.quote.span.start }
+    }
+  } by {
+    runs_forward(parts, index, at)
+  }
+
+  prove not is_cut_at_start(parts, index)
+  prove every other in 0..parts.size { other == index or reused_from(clip, parts[other]) is none }
+}
+
+proof fn runs_forward(parts: [Part], from: Size, to: Size) {
+  require from <= to < parts.size and is_unbroken(parts, from, to)
+  claim if parts[from] is :clip(first) and parts[to] is :clip(second) {
+    first.quote.span.start <= second.quote.span.start
+  }
+
+  decreases to
+
+  if from == to or parts[to] is not :clip(_) or parts[from] is not :clip(_) { return }
+  earlier = parts[..to].find_last_where(part => part.is_heard()) else return
+  prove runs_on(parts, earlier, to)
+  runs_forward(parts, from, earlier)
 }

@@ -131,7 +131,11 @@ fn entry(pull: Pull) -> Text {
   "\nClip {pull.numbers_text()}: {times}\n{script.spoken(clip)}\n{strikes}"
 }
 
-fn strike_line(strike: Strike) -> Text { "  Strike {strike_text(strike)}\n" }
+fn strike_line(strike: Strike) -> Text {
+  claim result.ends_with(" {strike_text(strike)}\n")
+
+  "  Strike {strike_text(strike)}\n"
+}
 
 pub fn strike_text(strike: Strike, with_hours: Bool = false) -> Text {
   spec times = "{strike.from.text(with_hours)} to {strike.to.text(with_hours)}"

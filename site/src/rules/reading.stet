@@ -336,12 +336,13 @@ fn with_interruptions(take words: List<Word>) -> List<Word> {
 // Tells each word where its sentence begins and ends, through any interruptions.
 fn with_sentences(take words: List<Word>) -> List<Word> {
   claim say_the_same(result, old words)
-  claim every at, word in result {
-    word.first_of_sentence <= at and (word.first_of_sentence < at) == goes_on(result, at)
-  }
+  claim are_firsts_marked(result, result.size)
 
   var broke_off_at = Map<Text, Size>()
   for at in 0..words.size {
+    invariant are_firsts_marked(words, at)
+    invariant every _, last in broke_off_at { last < at }
+
     starts_turn = at == 0 or words[at - 1].turn != words[at].turn
     if starts_turn and at > 0 { broke_off_at[words[at - 1].speaker] = at - 1 }
     first = if words[at].resumes_sentence {
@@ -357,16 +358,22 @@ fn with_sentences(take words: List<Word>) -> List<Word> {
   }
 
   for at in 0..words.size {
+    invariant are_firsts_marked(words, words.size)
+
     words[at].last_of_sentence = words[words[at].first_of_sentence].last_of_sentence
   }
 
   words
 }
 
-// Whether the word is partway through a sentence.
-spec fn goes_on(words: [Word], at: Size) -> Bool {
-  words[at].resumes_sentence
-    or (at > 0 and not words[at - 1].ends_sentence and words[at - 1].turn == words[at].turn)
+// A word is the first of its sentence unless it resumes one, or follows an unfinished one in its
+// turn.
+spec fn are_firsts_marked(words: [Word], count: Size) -> Bool {
+  every at in 0..count {
+    goes_on = words[at].resumes_sentence
+      or (at > 0 and not words[at - 1].ends_sentence and words[at - 1].turn == words[at].turn)
+    if goes_on { words[at].first_of_sentence < at } else { words[at].first_of_sentence == at }
+  }
 }
 
 spec fn say_the_same(marked: [Word], words: [Word]) -> Bool {

@@ -25,8 +25,8 @@ pub view JoinNotices(row: Row) {
 pub view ClipNotices(row: Row, quote_id: Int, quote: Quote) {
   for index, notice in row.notices.filter(notice => not notice.is_at_join()) key index {
     <NoticeLine notice={notice}>
-      // Where a speaker was interrupted, this turn has no more of the sentence to add. And where the
-      // tape runs on, the cut is at a strike and not at the edge.
+      // Where a speaker was interrupted, this turn has no more of the sentence to add. And where
+      // the tape runs on, the cut is at a strike and not at the edge.
       if notice.flag is :starts_midsentence
           and not row.carries_on
           and edits.whole_sentences(quote).start < quote.span.start {
@@ -34,7 +34,9 @@ pub view ClipNotices(row: Row, quote_id: Int, quote: Quote) {
           "Start at its beginning"
         </button>
       }
-      if notice.flag is :ends_midsentence and not row.is_carried_on and edits.whole_sentences(quote).end > quote.span.end {
+      if notice.flag is :ends_midsentence
+          and not row.is_carried_on
+          and edits.whole_sentences(quote).end > quote.span.end {
         <button class="link" on.click={edits.extend_end(quote_id)}>"Let it finish"</button>
       }
     </NoticeLine>
