@@ -36,8 +36,14 @@ pub fn early_end(parts: [Part], index: Size) -> read Word? {
   is_last = not is_carried_on(parts, index)
   if not is_last and own.quote.strikes.is_empty() { return none }
   for at in reverse 0..index + 1 {
+    invariant every done in at..index + 1 { not promises.has_cut_end(parts, done, index) }
+
     if parts[at] is :clip(clip) {
       for i, word in reverse clip.words {
+        invariant every done in i..clip.words.size {
+          not promises.is_cut_end(parts, at, done, index)
+        }
+
         if own.quote.is_struck(word.last_of_sentence) { return word }
         if is_last
             and not word.ends_sentence

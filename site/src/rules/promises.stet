@@ -138,6 +138,7 @@ pub proof fn nobody_is_cut_off_unflagged(parts: [Part], index: Size, clip: Clip,
   (last, end) = (end_of_run(parts, index), clip.words[i].last_of_sentence)
   striker = parts[index..last + 1].find_where(part => part is :clip(it) and it.quote.is_struck(end))
   flagged = if striker is some(gap) { index + gap } else { last }
+  prove is_cut_end(parts, index, i, flagged)
   prove is_cut_at_end(parts, flagged)
   a_cut_is_flagged(parts, index, flagged)
 }
@@ -293,16 +294,24 @@ pub spec fn is_cut_at_start(parts: [Part], index: Size) -> Bool {
 // stops with this clip, and someone's last word in it ends no sentence, though no strike is to
 // blame.
 pub spec fn is_cut_at_end(parts: [Part], index: Size) -> Bool {
-  :clip(own) = parts[index] else return false
   any at in 0..index + 1 {
-    is_unbroken(parts, at, index) and parts[at] is :clip(clip) and any i, word in clip.words {
-      own.quote.is_struck(word.last_of_sentence)
-        or (not runs_into_another(parts, index)
-          and clip.leaves_off_midsentence(i)
-          and is_silent_in(parts, at + 1, index + 1, word.speaker)
-          and not is_struck_in(parts, at, index + 1, word.last_of_sentence))
-    }
+    is_unbroken(parts, at, index) and has_cut_end(parts, at, index)
   }
+}
+
+// Whether the part at `at` has a word of such a sentence.
+pub spec fn has_cut_end(parts: [Part], at: Size, index: Size) -> Bool {
+  parts[at] is :clip(clip) and any i in 0..clip.words.size { is_cut_end(parts, at, i, index) }
+}
+
+pub spec fn is_cut_end(parts: [Part], at: Size, i: Size, index: Size) -> Bool {
+  (:clip(clip), :clip(own)) = (parts[at], parts[index]) else return false
+  word = clip.words[i]
+  own.quote.is_struck(word.last_of_sentence)
+    or (not runs_into_another(parts, index)
+      and clip.leaves_off_midsentence(i)
+      and is_silent_in(parts, at + 1, index + 1, word.speaker)
+      and not is_struck_in(parts, at, index + 1, word.last_of_sentence))
 }
 
 // Whether the two parts are clips that play back to back, and their join hides this.
