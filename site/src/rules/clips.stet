@@ -98,9 +98,7 @@ fn Quote.kept(self) -> List<Size> {
 
   var positions = List<Size>(), passed = 0
   for position in @span.start..@span.end {
-    invariant positions == @kept_before(position)
-    invariant are_kept_before(positions, self, position)
-    invariant 0 <= passed <= @strikes.size
+    // `passed` counts the strikes that are over, so only the next one can have this word.
     invariant every at, strike in @strikes { (at < passed) == (strike.end <= position) }
 
     if @strikes.get(passed) is some(strike) and strike.has(position) {

@@ -40,10 +40,6 @@ pub fn early_end(parts: [Part], index: Size) -> read Word? {
 
     if parts[at] is :clip(clip) {
       for i, word in reverse clip.words {
-        invariant every done in i..clip.words.size {
-          not promises.is_cut_end(parts, at, done, index)
-        }
-
         if own.quote.is_struck(word.last_of_sentence) { return word }
         if is_last
             and not word.ends_sentence

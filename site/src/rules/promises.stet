@@ -88,12 +88,6 @@ pub proof fn no_strike_goes_unmarked(parts: [Part], index: Size, clip: Clip, wor
   claim any flag in flags.of_part(parts, index) {
     flag is :strike(_, which) and clip.strikes[which].span.has(word)
   }
-
-  prove not clip.quote.keeps(word)
-
-  which = clip.quote.strikes.find_where(strike => strike.has(word)) else return
-  prove clip.strikes[which].span.has(word)
-  prove flags.of_part(parts, index).has(:strike(hidden_by(clip.strikes[which]), which))
 }
 
 // A word that's in two clips is reported on each of them, however far apart they are.
@@ -112,9 +106,6 @@ pub proof fn reuse_is_reported(
   claim any flag in flags.of_part(parts, index) {
     flag is :reused(words, at) and at == other and words.start <= word < words.end
   }
-
-  prove clip.quote.keeps(word) and again.quote.keeps(word)
-  prove reused_from(clip, parts[other]) is some(words) and words.has(word)
 }
 
 // The harm is someone left in the middle of a sentence with no warning. So unless that clip or a
@@ -138,8 +129,6 @@ pub proof fn nobody_is_cut_off_unflagged(parts: [Part], index: Size, clip: Clip,
   (last, end) = (end_of_run(parts, index), clip.words[i].last_of_sentence)
   striker = parts[index..last + 1].find_where(part => part is :clip(it) and it.quote.is_struck(end))
   flagged = if striker is some(gap) { index + gap } else { last }
-  prove is_cut_end(parts, index, i, flagged)
-  prove is_cut_at_end(parts, flagged)
   a_cut_is_flagged(parts, index, flagged)
 }
 
@@ -395,9 +384,6 @@ pub proof fn a_clean_edit_gets_no_warning(parts: [Part], index: Size) {
   } by {
     runs_forward(parts, index, at)
   }
-
-  prove not is_cut_at_start(parts, index)
-  prove every other in 0..parts.size { other == index or reused_from(clip, parts[other]) is none }
 }
 
 proof fn runs_forward(parts: [Part], from: Size, to: Size) {
@@ -410,6 +396,5 @@ proof fn runs_forward(parts: [Part], from: Size, to: Size) {
 
   if from == to or parts[to] is not :clip(_) or parts[from] is not :clip(_) { return }
   earlier = parts[..to].find_last_where(part => part.is_heard()) else return
-  prove runs_on(parts, earlier, to)
   runs_forward(parts, from, earlier)
 }

@@ -358,8 +358,6 @@ fn with_sentences(take words: List<Word>) -> List<Word> {
   }
 
   for at in 0..words.size {
-    invariant are_firsts_marked(words, words.size)
-
     words[at].last_of_sentence = words[words[at].first_of_sentence].last_of_sentence
   }
 

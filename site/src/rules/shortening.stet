@@ -27,6 +27,7 @@ pub proof fn striking_never_lengthens(recording: Recording, first: Clip, second:
     starts: range_list(0, size + 1).map(at => stamps.time_at(at, :start).seconds),
   }
 
+  // Time runs forward, through each gap and from one to the next.
   prove every at in 0..size { gaps.ends[at] <= gaps.starts[at] }
   prove every to in 0..size + 1 {
     every from in 0..to { gaps.starts[from] <= gaps.ends[to] }
@@ -68,14 +69,6 @@ proof fn fewer_count_for_less(first: Quote, second: Quote, gaps: Gaps, end: Size
   claim counted(second, gaps, end) <= counted(first, gaps, end)
 
   if end > 0 { fewer_count_for_less(first, second, gaps, end - 1) }
-}
-
-proof fn unkept_count_for_nothing(quote: Quote, gaps: Gaps, from: Size, to: Size) {
-  require from <= to < gaps.ends.size and to < gaps.starts.size
-  require every at in from..to { not quote.keeps(at) }
-  claim counted(quote, gaps, to) == counted(quote, gaps, from)
-
-  if from < to { unkept_count_for_nothing(quote, gaps, from, to - 1) }
 }
 
 proof fn kept_count_in_full(quote: Quote, gaps: Gaps, from: Size, to: Size) {
@@ -125,13 +118,10 @@ proof fn pieces_are_counted(clip: Clip, gaps: Gaps, count: Size, end: Size) {
 
   quote = clip.quote
   if count == 0 {
-    unkept_count_for_nothing(quote, gaps, 0, quote.span.start)
     kept_count_in_full(quote, gaps, quote.span.start, end)
   } else {
     strike = quote.strikes[count - 1]
-    prove clip.strikes[count - 1].span == strike
     pieces_are_counted(clip, gaps, count - 1, strike.start)
-    unkept_count_for_nothing(quote, gaps, strike.start, strike.end)
     kept_count_in_full(quote, gaps, strike.end, end)
   }
 }
@@ -142,5 +132,4 @@ proof fn all_is_counted(clip: Clip, gaps: Gaps, size: Size) {
   claim counted(clip.quote, gaps, size) == clip.seconds_played()
 
   pieces_are_counted(clip, gaps, clip.strikes.size, clip.quote.span.end)
-  unkept_count_for_nothing(clip.quote, gaps, clip.quote.span.end, size)
 }
