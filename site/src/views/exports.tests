@@ -94,3 +94,18 @@ test "the story and the script's sheet show every kind of notice, and every time
   expect tab.texts(css(".line .in-and-out")) == times
   expect tab.texts(css(".line .words")) == clips.map(clip => clip.text())
 }
+
+test "the story and the script's sheet show every kind of notice that a strike can get" {
+  source = "Ann: I did not go. Well.\nTom: Why?\nAnn: It rained. [0:05] Um. [0:40] Hard."
+  tab = open_project(story_from([source], [`I did {not} go. Well. {Why?} It rained. {Um.} Hard.`]))
+  findings: List<Text> = [
+    "Shortened. A strike skips ~0:00 of tape: “not”",
+    "Meaning may change. Without “not” this may say something else.",
+    "Someone else spoke in between. What follows may answer another question, since a strike skips ~0:00 of tape: “Why?”",
+    "Distant remarks joined. This sounds continuous, but a strike skips 0:35 of tape: “Um.”",
+  ]
+  expect tab.texts(css(".part .finding")) == findings and tab.is_visible("3 warnings")
+  tab.click("Script")
+  expect tab.texts(css(".tape > .words ~ small")) == findings
+  expect tab.count(css(".tape > .flag")) == 3
+}
