@@ -19,8 +19,10 @@ It opens on an invented story with some faults left in. Press **Start your own**
    can give any of them another name, then or later.
 2. **Select a line** by dragging, by clicking its first and last words, or with Shift and the arrow
    keys. Label it, and highlight it for later or add it straight to the story.
-3. **Order the story** by the handles, and write narration between the clips.
-4. **Export** the Script and the Pull list, as text, a printout or (for the pull list) CSV.
+3. **Tighten it** in "Trim or label". Select words there in the same ways, and press Strike or
+   Restore. Space does either, and Delete strikes.
+4. **Order the story** by the handles, and write narration between the clips.
+5. **Export** the Script and the Pull list, as text, a printout or (for the pull list) CSV.
 
 The browser keeps one story. **File** saves it to a file, and opens one again. The page asks before
 you leave it, or close a form by Escape or Cancel, with anything unsaved in that form.
@@ -42,7 +44,7 @@ word can't be saved.
   neither, nor, cannot or a word that ends in n't, whatever its capitals, its apostrophe and the
   punctuation around it. That's a guess, from those English words alone. It misses "hardly",
   "without", "nowhere", "dont", "shouldn't've", any other language, and a hedge such as "I think".
-  And it warns of a harmless "no, no," or "no-brainer". So no warning doesn't mean that a cut is fair.
+  And it warns of a harmless "no, no," or "no-brainer". So a strike with no warning may be unfair.
 - **Sentences.** A strike doesn't end a run of tape. A run that has kept words of a sentence but not
   its first word "Starts midsentence", and one without its last word "Ends midsentence". If that
   word is struck in the run, the warning goes on the clip that strikes it. A clip gets each once at
@@ -54,7 +56,8 @@ word can't be saved.
 - **Corrections.** Strikes stay on their words. A word that a correction adds or retypes is kept,
   unless it's between two words of one strike. Struck words that are left at an edge are trimmed
   off, and a quote with no kept word goes. The form lists every quote whose kept or struck words
-  would change.
+  would change. If one of two like words side by side is deleted, it's a guess which. It's usually
+  taken to be the struck one.
 - Selecting a tightened quote's words again in the transcript makes a second quote, with nothing
   struck, since a new clip has exactly the words that were selected.
 
@@ -76,24 +79,33 @@ These are proved, for every transcript and every story. Each says where its proo
 - **Reversals.** If a speaker's next clip goes back to something earlier in the same recording, it's
   flagged, even across narration or other voices. So is one that goes back to a recording with an
   earlier date. A speaker is known only by name, so one person has to be given one name.
-- **Renaming.** It changes no quote's words, no clip's times and no other recording. Each word goes
-  to the name that's given for its written one, or else keeps that. Working out those names from the
-  form's fields is only tested, as are the sentences and paragraphs that result. The form first
-  saves its text as a correction, and that an unchanged text moves no quote is only tested too.
+- **Renaming.** It changes no quote's words or strikes, no clip's times and no other recording. Each
+  word goes to the name that's given for its written one, or else keeps that. Working out those
+  names from the form's fields is only tested, as are the sentences and paragraphs that result. The
+  form first saves its text as a correction, and that an unchanged text moves no quote is only
+  tested too.
 - **Splices.** Two clips from one recording that play back to back get a warning or a note if the
   join skips any word, or goes back past the last one heard, whatever the names and stamps say. A
   join is called distant just when it goes on by 30 seconds or 75 words. A shorter cut is a warning
   just when it skips a whole turn. One speaker joined across two recordings is flagged.
-- **Cuts.** Take any run of unbroken tape, whether it's one clip or several that are joined. Its
-  first clip is flagged just when someone's first word in the run is partway through a sentence, and
-  its last clip just when someone's last word leaves one unfinished. That's so even if the run
-  starts or stops on someone else's "Mm-hm." Finding where sentences begin and end is only tested.
+- **Cuts.** Take any run of unbroken tape, whether it's one clip or several that are joined. A clip
+  is flagged if it strikes the first or last word of a sentence that's heard in the run. Otherwise,
+  the run's first clip is flagged just when it has a sentence that began before it. Its last is
+  flagged just when someone's last word leaves one unfinished, and the run doesn't strike its end.
+  That's so even if the run starts or stops on someone else's "Mm-hm." Finding where sentences
+  begin and end is only tested.
 - **No false alarms.** What each flag says is so. A story gets no warning if its clips have only
-  whole sentences, each used once, in the order that they were said, and each join is either
-  unbroken tape with a pause of under 30 seconds, or different people on different recordings.
-- **Words.** A clip has exactly the words from the first one selected to the last. No quote points
-  outside its transcript, and no clip outlives its quote. Moving a part never loses or repeats one.
-- **Reuse.** A word of a recording that's in two clips is reported on both. Two copies of a
+  whole sentences with nothing struck, each used once, in the order that they were said, and each
+  join is either unbroken tape with a pause of under 30 seconds, or different people on different
+  recordings.
+- **Words.** A clip has exactly the words from the first one selected to the last that aren't
+  struck, in order. No quote points outside its transcript or has a strike at its edge, and no clip
+  outlives its quote. Moving a part never loses or repeats one.
+- **Strikes.** Any word that's missing from inside a clip is in a strike, and each strike gets the
+  notice that its rule gives, and a `//` among the words that are exported. A clip's length is the
+  sum of its pieces', and striking or trimming more words never makes it longer. A strike is warned
+  of just when it has a negation. Telling which words are negations is only tested.
+- **Reuse.** A word of a recording that two clips keep is reported on both. Two copies of a
   transcript are two recordings, so any other recording with the same words is in the list that's
   worked out for the form's warning. That the list has no others is only tested.
 - **The rundown and the script.** Each part has a row, with its length, its start and a notice for
@@ -101,25 +113,26 @@ These are proved, for every transcript and every story. Each says where its proo
   row in order, with the running time and each clip's recording, times, speakers, words and notices.
   The wording of a notice is only tested.
 - **The pull list.** It has every clip of the story and no other, under its recording and in tape
-  order. Its text has each one's times and words, and so do the cells that are made for the CSV.
-  Writing those cells out is only tested, and so are the printed clip numbers and stamps. It has no
-  warnings, and on the page a long clip shows only its first and last words.
-- **Corrections.** If correcting a transcript changes a quote's text or removes the quote, that's
-  in the list that's worked out for the form. Labels, notes and other recordings' quotes are left
-  alone. That a quote stays on the very same words is only tested, and that it lands on words that
-  exist is checked on every correction.
+  order. Its text has the times and words of each clip and each strike, and so do the cells that are
+  made for the CSV. Writing those cells out is only tested, and so are the printed clip numbers and
+  stamps. It has no warnings, and on the page a long piece shows only its first and last words.
+- **Corrections.** If correcting a transcript changes a quote's kept or struck words, or removes the
+  quote, that's in the list that's worked out for the form. Labels, notes and other recordings'
+  quotes are left alone. That a quote and its strikes stay on the very same words is only tested,
+  and that it lands on words that exist is checked on every correction.
 
 No proof covers what's drawn, the gestures that select, saving or Undo. The tests that matter most:
 
-- model.tests works out the script, the pull list and the CSV for drawn interviews and stories, by a
-  plain model of this page's rules. A page test finds each kind of notice, and every time, on the
-  story and on the script's sheet.
+- model.tests works out the script, the pull list and the CSV for drawn interviews and stories, with
+  and without strikes, by a plain model of this page's rules. Page tests find each kind of notice,
+  and every time, on the story and on the script's sheet.
 - sentences.tests cuts drawn sentences at every word, through interruptions and abbreviations, and
-  plays each short stretch of them as one clip and as several.
+  plays each short stretch of them as one clip and as several, and with words struck.
+- striker.tests strikes and restores by pointer and keyboard, and through Undo, a reload and a file.
 - names.tests renames the speakers of drawn exchanges, and compares that with retyping each turn.
 - desk.tests has two tabs, forms left open or closed unsaved, a full browser and saves that can't be
   read.
-- revision.tests follows every possible quote through drawn corrections.
+- revision.tests follows every possible quote, and drawn strikes, through drawn corrections.
 - reading.tests and cues.tests write interviews and subtitles in many forms, and read them back.
 - Saved quotes count words, so each *edition* of the rules for reading has to stay as it is.
   editions.tests has a fingerprint of the words that each one finds in some 24,000 odd transcripts,
@@ -195,8 +208,8 @@ No proof covers what's drawn, the gestures that select, saving or Undo. The test
   `I`, alone or before an apostrophe. That's a guess. It's made however much was said in between, so
   a new sentence that begins with `I` can get a false warning. And one that goes on with any other
   capital, as with a name or `I-I`, or with `I` after a dash or dots, is taken for a new sentence.
-- A sentence that's broken off for good, as with `I was—`, counts as cut. Tape that has it is flagged
-  unless it runs on to more words that are kept from that speaker.
+- A sentence that's broken off for good, as with `I was—`, counts as cut. Tape that has it is
+  flagged unless it runs on to more of that speaker's words, which have to be kept.
 - Trimming a quote changes each of its clips. Correcting a transcript first shows any quotes whose
   words would change. Quotes follow whole sentences first, and then words. If one person said the
   same thing twice running and one is deleted, it's a guess which. Moving a passage counts as
@@ -215,11 +228,12 @@ No proof covers what's drawn, the gestures that select, saving or Undo. The test
 
 ## The code
 
-In site/src, rules/ has no vars or views, and holds the claims. Begin with stamps.stet, project.stet
-and promises.stet, and for reading with lines.stet and fidelity.stet. desk.stet holds the open
-story, place.stet what's showing, and marker.stet the selection. views/ draws them.
+In site/src, rules/ has no vars or views, and holds the claims. Begin with stamps.stet, clips.stet,
+project.stet and promises.stet, and for reading with lines.stet and fidelity.stet. desk.stet holds
+the open story, place.stet what's showing, and marker.stet the selection. views/ draws them.
 
 It uses Stet's look, icons, uploads, sortable, panes, data_table, diff_view and undo, and its
 dialogs, toasts, tabs, menus, tooltips, shortcuts and MultiSelect. The quotes are a plain list and
 not a data_table, since they're passages to read and have no columns to compare. Nothing here is a
-tree, a picture or code, so tree_view, zoomable and code_view have no use.
+tree, a picture or code, so tree_view, zoomable and code_view have no use. Words are selected by the
+page's own keys and not by list_keys, which has no stretches or sentences.
