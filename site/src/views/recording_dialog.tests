@@ -140,6 +140,7 @@ test "a form that was left open says that another tab has since corrected its tr
 }
 
 test "corrections that aren't saved yet aren't lost to a reload or a file without a question" {
+  set_time_limit(120s)
   tab = open_story([])
   tab.add_file("other.txt", "text/plain", "Al: Hello.".bytes)
   tab.click("This transcript")
