@@ -61,6 +61,24 @@ word can't be saved.
 - Selecting a tightened quote's words again in the transcript makes a second quote, with nothing
   struck, since a new clip has exactly the words that were selected.
 
+## Accepting a clip
+
+A clip that has a notice, counting those on the join into it, offers **Accept**. That accepts the
+notices that it has just then, on that clip alone and not on its quote's others.
+
+- **What shows.** In the story they fold into one line, which opens to show them and **Take back
+  acceptance**. They leave the count of warnings and the timeline. The script still has them all,
+  with `OK` in place of `!`, or on the sheet with "OK" and no red. The pull list doesn't change.
+- **It lasts** through moving parts, narration, labels, notes, new names for speakers or recordings,
+  and corrections that leave the clip's words alone. It's saved, and Undo takes it back. A notice
+  that goes away and comes back, as when a clip is moved and moved back, is still accepted.
+- **A new notice isn't accepted,** since nobody has listened to it. It shows and counts as usual,
+  the others stay folded, and the clip offers Accept again. A notice is new if it's of another kind,
+  or is about another clip, strike or cut. So is "Distant remarks joined" once a correction changes
+  the time that it skips, and a reversal once it gains or loses something in between.
+- **Changing a clip's words takes its acceptance back,** whether by a trim, a strike or a correction
+  to its kept or struck words. Other clips' notices that are about that clip come back too.
+
 ## The rules that it keeps
 
 These are proved, for every transcript and every story. Each says where its proof stops.
@@ -157,7 +175,7 @@ No proof covers what's drawn, the gestures that select, saving or Undo. The test
   has begun by then. One that ends at an earlier second than it starts is refused, with its line.
 - Two clips are joined unless narration with words in it, three seconds of sound or another clip
   comes between them. They're distant if the join skips 30 seconds or 75 words. A shorter cut gets a
-  note, or a warning if someone else spoke in it. Warnings can't be dismissed, and go in the script.
+  note, or a warning if someone else spoke in it. Every warning goes in the script, accepted or not.
 - An answer isn't checked against its question across narration. "Did you take it?", some narration
   and a "Yes." that answered something else get no warning.
 - A clip is compared with its speaker's previous one, so a cold open is flagged once, and not at
@@ -219,8 +237,8 @@ No proof covers what's drawn, the gestures that select, saving or Undo. The test
   spoken words. It gains any that those rules had lost between its first word and its last. A quote
   of nothing but a stamp or a name goes, with its clips. A transcript that today's rules would
   refuse is read by the newest that accept it until it's corrected, and the form names the line.
-- A page from before words could be struck can't open a story that this one has saved, since it
-  would lose the strikes.
+- A page from before clips could be accepted can't open a story that this one has saved, since it
+  would lose what was accepted.
 - If the browser holds a story that this page can't read, nothing is saved over it until you press
   the button that downloads it.
 - Tabs share the story. If two change it at the same moment, one of the changes is lost. A form
