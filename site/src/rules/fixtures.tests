@@ -18,6 +18,8 @@ pub const kitchen = "[1:00] Ann: The tea is ready. Sit down. [1:06]"
 pub const boat = "[0:10] Ann: We lost, um, the boat, you know, that night. [0:19]"
 pub const tightened = `We lost, {um,} the boat, {you know,} that night.`
 
+pub const winter = "[0:00] Ann: I took it. [0:03] It was a long winter. [0:40] I’m sorry. [0:42] Then we left the island. [0:47]"
+
 pub const stamps_after_names = """
   Ann: 09:50 We lost the boat.
   Tom: 09:58 And then?
@@ -54,6 +56,12 @@ pub const renamed_file: Str = embed "golden/renamed.json"
 
 // And once words could be struck, with one more quote that has two strikes.
 pub const struck_file: Str = embed "golden/struck.json"
+
+// And once clips could be accepted, with two more clips, and every kind of finding accepted.
+pub const accepted_file: Str = embed "golden/accepted.json"
+
+// `winter_story`, as the page saved it before clips could be accepted.
+pub const winter_file: Str = embed "golden/before-accepting.json"
 
 pub const saved_clips: List<Text> = [
   "It rained, a lot.", "4:30 was early.", "Home at last.", "And then?", "Far out.", "I sank it.",
@@ -120,6 +128,22 @@ pub fn tightened_story() -> Project {
   var made = Project()
   made.add_recording(1, recording_of("ann.wav", boat))
   with_story(made, [tightened])
+}
+
+// Its one clip starts midsentence, and is shortened.
+pub fn hesitant_story() -> Project {
+  story_from(["[0:10] Ann: Well, we lost, um, the boat. [0:16]"], [`we lost, {um,} the boat.`])
+}
+
+// Its second clip is a distant remark, and its third ends midsentence.
+pub fn winter_story() -> Project {
+  story_from([winter], ["I took it.", "I’m sorry.", "Then we left"])
+}
+
+// Clips are counted from 1.
+pub fn with_accepted(take made: Project, numbers: [Int]) -> Project {
+  for number in numbers { made.accept(made.story[number - 1].id) }
+  made
 }
 
 pub fn story_from(sources: [Str], lines: [Str]) -> Project {

@@ -121,7 +121,7 @@ pub fn excerpts(clip: Clip, pieces: [Span]) -> Text {
   pieces.map(piece => excerpt(clip.words_in(piece))).join(" // ")
 }
 
-fn clip_at(parts: [Part], index: Size) -> read Clip {
+pub fn clip_at(parts: [Part], index: Size) -> read Clip {
   :clip(clip) = parts[index] else panic("only clips are flagged")
   clip
 }

@@ -1,6 +1,8 @@
 // All of a producer's work on one story.
 import ./clips { Clip, Quote, Recording }
 import ./clock { Seconds }
+import ./findings { Finding }
+import ./flags
 import ./names { Names }
 import ./parts { Part, Sound }
 import ./reading
@@ -8,7 +10,9 @@ import ./revision { Revision }
 import ./transcript { Span, Transcript }
 
 pub type Content = clip(quote: Int) | narration(Text) | sound(Sound)
-pub data Item { key id: Int, content: Content }
+
+// `accepted` may have findings that don't hold just now, and would again if a move were undone.
+pub data Item { key id: Int, content: Content, accepted: Set<Finding> = Set() }
 
 pub type Project {
   pub title: Text = "",
@@ -32,8 +36,12 @@ fn has_quote_for(quotes: Map<Int, Quote>, content: Content) -> Bool {
 
 pub fn Project.new() -> Project { Project {} }
 
+// A removed clip's id isn't used again while a finding has it, or a new clip could pass for that
+// one.
 pub fn Project.unused_id(self) -> Int {
-  ((@recordings.keys() + @quotes.keys() + @story.map(item => item.id)).max() else 0) + 1
+  in_findings = @story.flat_map(item => item.accepted.filter_map(finding => finding.other))
+  ((@recordings.keys() + @quotes.keys() + @story.map(item => item.id) + in_findings).max() else 0)
+    + 1
 }
 
 // Two recordings with one name couldn't be told apart in the list of clips to pull.
@@ -269,6 +277,19 @@ pub fn Project.move_item(edit self, id: Int, to: Size) {
 
   item = @story.remove(@index_of(id) else return)
   @story.insert(min(to, @story.size), item)
+}
+
+// Accepts the notices that the clip has now, and no later ones.
+pub fn Project.accept(edit self, id: Int) {
+  index = @index_of(id) else return
+  all = @parts()
+  found = flags.of_part(all, index).map(flag => findings.of(flag, @story, all, index))
+  @story[index].accepted.extend(found)
+}
+
+pub fn Project.take_back_acceptance(edit self, id: Int) {
+  index = @index_of(id) else return
+  @story[index].accepted = Set()
 }
 
 pub fn Project.index_of(self, id: Int) -> Size? { @story.find_where(item => item.id == id) }

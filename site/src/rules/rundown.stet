@@ -1,7 +1,8 @@
 // The story as it's shown and exported, with each part's number, times and notices.
 import ./clock { Seconds, Time }
 import ./cuts
-import ./flags
+import ./findings
+import ./flags { Flag }
 import ./notices { Notice }
 import ./parts { Part }
 import ./project { Item, Project }
@@ -13,6 +14,8 @@ pub data Row {
   starts_at: Time,
   length: Time,
   notices: List<Notice>,
+  // The flags of those notices that she has accepted.
+  accepted: Set<Flag>,
   // The words that are left out between this clip and the one that it's joined to.
   skipped: Text?,
   // Whether the tape runs unbroken into this part, and out of it.
@@ -32,6 +35,7 @@ pub fn of(project: Project) -> List<Row> {
     starts_at: parts.total(lengths[..index]),
     length: lengths[index],
     notices: notices.of_part(all, index),
+    accepted: accepted_flags(project.story, all, index),
     skipped: skipped_words(project, all, index),
     carries_on: cuts.carries_on(all, index),
     is_carried_on: cuts.is_carried_on(all, index),
@@ -70,13 +74,26 @@ pub fn Row.name(self) -> Text {
   }
 }
 
-pub fn Row.warning_count(self) -> Int { @notices.count(notice => notice.is_warning()) }
+pub fn Row.is_accepted(self, notice: Notice) -> Bool { @accepted.has(notice.flag) }
+
+// The warnings that she still has to check.
+pub fn Row.warning_count(self) -> Int {
+  @notices.count(notice => notice.is_warning() and not @is_accepted(notice))
+}
 
 pub fn against_target(running: Time, target: Seconds) -> Text {
   claim result.starts_with("~") == running.is_estimate
 
   difference = Time { ..running, seconds: (running.seconds - target).abs() }.text()
   if running.seconds > target { "{difference} over" } else { "{difference} to spare" }
+}
+
+fn accepted_flags(story: [Item], all: [Part], index: Size) -> Set<Flag> {
+  accepted = story[index].accepted
+  if accepted.is_empty() { return Set() }
+  Set.of(
+    flags.of_part(all, index).filter(flag => accepted.has(findings.of(flag, story, all, index)))
+  )
 }
 
 fn skipped_words(project: Project, all: [Part], index: Size) -> Text? {

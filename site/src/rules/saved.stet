@@ -20,12 +20,35 @@ pub data Saved {
 }
 
 // A page that only knows an earlier version refuses this, and so can't misplace its quotes, or save
-// it again without the names that she gave or the words that she struck.
+// it again without the names that she gave, the words that she struck or the clips she accepted.
 pub Saved is Json {
   is_saved = true
-  version = 4
-  fn upgrade(take old: SavedV3) -> Saved {
+  version = 5
+  fn upgrade(take old: SavedV4) -> Saved {
     Saved {
+      edition: old.edition,
+      title: old.title,
+      target: old.target,
+      recordings: old.recordings,
+      quotes: old.quotes,
+      story: old.story,
+    }
+  }
+}
+
+data SavedV4 {
+  edition: Edition,
+  title: Text,
+  target: Seconds?,
+  recordings: List<SavedRecording>,
+  quotes: Map<Int, Quote>,
+  story: List<Item>,
+}
+
+pub SavedV4 is Json {
+  version = 4
+  fn upgrade(take old: SavedV3) -> SavedV4 {
+    SavedV4 {
       edition: old.edition,
       title: old.title,
       target: old.target,

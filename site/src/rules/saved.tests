@@ -1,5 +1,6 @@
 import ../sample/sample
 import ./parts
+import ./rundown
 import ./transcript
 import ./fixtures { first_version_file, recording_of, stamps_after_names, story_of }
 
@@ -97,7 +98,7 @@ test "an old file whose quote is outside its transcripts is refused" {
 
 // When this fails, keep its file for the test below, and add one as the page now saves it.
 test "there's a file as today's page saves it" {
-  expect from_file(fixtures.struck_file).map(to_file) == fixtures.struck_file
+  expect from_file(fixtures.accepted_file).map(to_file) == fixtures.accepted_file
 }
 
 test "a file that the page has saved opens with all that it had" {
@@ -235,4 +236,21 @@ test "a strike stays on its words when an earlier edition's are counted again" {
     .replace(`"note":""`, `"note":"","strikes":[{"start":6,"end":7},{"start":9,"end":12}]`)
   expect from_file(file).map(fixtures.marked_quotes)
     == some([`We lost the boat. And then? We swam {home. Was} it far?`])
+}
+
+test "a file keeps what was accepted" {
+  rows = rundown.of(from_file(fixtures.accepted_file) else panic("an old story has to open"))
+  expect rows.sum(row => row.notices.size) == 27
+  expect rows.all(row => row.notices.all(notice => row.is_accepted(notice)))
+}
+
+test "a file from before clips could be accepted opens with all its warnings" {
+  opened = from_file(fixtures.winter_file) else panic("an old story has to open")
+  expect opened == fixtures.winter_story()
+  expect rundown.of(opened).map(row => (row.warning_count(), row.accepted.size))
+    == [(0, 0), (1, 0), (1, 0)]
+}
+
+test "the page from before clips could be accepted refuses today's file" {
+  expect to_file(Project()).starts_with(`{"stet_version":5,`)
 }
