@@ -36,6 +36,10 @@ pub fn Quote.is_struck(self, position: Int) -> Bool { @strikes.any(strike => str
 
 pub fn Quote.keeps(self, position: Int) -> Bool { @span.has(position) and not @is_struck(position) }
 
+pub fn Quote.has_same_words_as(self, other: Quote) -> Bool {
+  @recording == other.recording and @span == other.span and @strikes == other.strikes
+}
+
 pub fn Quote.struck(self) -> Set<Size> { Set.of(@strikes.flat_map(strike => strike.positions())) }
 
 // Each unbroken stretch of kept words.

@@ -1,5 +1,8 @@
 import ./clips { Quote }
-import ./fixtures { hesitant_story, quote_of, story_from, story_of, winter_story, with_accepted }
+import ./fixtures {
+  hesitant_story, quote_of, recording_of, story_from, story_of, winter_story, with_accepted,
+}
+import ./names { Name }
 import ./project { Project }
 import ./pull_list
 import ./rundown
@@ -100,4 +103,79 @@ test "a reversal is new once the narration in it goes" {
   expect marks(made) == ["3 ! Order reversed"]
   made.set_content(made.story[1].id, :narration("But"))
   expect marks(made) == ["3 OK Order reversed"]
+}
+
+fn retighten(edit made: Project, index: Size, words: Str) {
+  :clip(quote_id) = made.story[index].content else panic("only a clip has words")
+  made.set_quote(quote_id, quote_of(made, words))
+}
+
+test "a trim or a strike takes the whole acceptance back, but saving the same words doesn't" {
+  var made = with_accepted(hesitant_story(), [1])
+  retighten(edit made, 0, `we lost, {um,} the boat.`)
+  expect marks(made) == ["1 OK Starts midsentence", "1 OK Shortened"]
+  retighten(edit made, 0, each(`we lost, {um, the} boat.`, `lost, {um,} the boat.`))
+  expect marks(made) == ["1 ! Starts midsentence", "1 ! Shortened"]
+}
+
+test "trimming a clip onto a second take of the same words takes its acceptance back" {
+  var made = with_accepted(story_from(["Ann: So we lost, we lost, see."], ["we lost,"]), [1])
+  made.set_quote(2, Quote { recording: 1, span: transcript.Span { start: 3, end: 5 } })
+  expect made.clip(2).text() == "we lost," and warning_counts(made) == [2]
+}
+
+test "changing a clip brings back only those of other clips' notices that are about it" {
+  var made = with_accepted(story_of(["It was cold.", "Now I am", "Sit down."]), [2, 3])
+  retighten(edit made, 0, "I started young. It was cold.")
+  expect marks(made)
+    == ["2 ! Distant remarks joined", "2 OK Ends midsentence", "3 OK Two recordings joined"]
+}
+
+fn corrected(take made: Project, part: Str, correction: Str) -> Project {
+  source = made.recordings[1].source
+  expect source.contains(part)
+  made.revise_recording(1, recording_of("renamed.wav", source.replace(part, correction)))
+  made
+}
+
+test "a correction that leaves the clips' words alone leaves them accepted" {
+  (part, correction) = each(
+    ("[0:00]", "[0:00] Tom: Who took it?\n"),
+    ("a long", "such a very long"),
+    ("Ann", "Jo"),
+    ("the island", "for good"),
+  )
+  expect marks(corrected(with_accepted(winter_story(), [2, 3]), part, correction))
+    == ["2 OK Distant remarks joined", "3 OK Ends midsentence"]
+}
+
+test "a correction to a kept or a struck word takes the acceptance back" {
+  made = with_accepted(hesitant_story(), [1])
+  expect marks(corrected(made, "boat", "vote")) == ["1 ! Starts midsentence", "1 ! Shortened"]
+  tightened = story_from(["Ann: So I, um, well, er, went."], [`I, {um, well, er,} went.`])
+  expect marks(corrected(with_accepted(tightened, [1]), "well", "never"))
+    == ["1 ! Starts midsentence", "1 ! Shortened", "1 ! Meaning may change"]
+  expect marks(corrected(with_accepted(winter_story(), [2, 3]), "took", "shook"))
+    == ["2 ! Distant remarks joined", "3 OK Ends midsentence"]
+}
+
+test "a corrected stamp brings back a skip that's now distant, or distant by another time" {
+  lines = [`One. {Um.} Two.`, "Three."]
+  source = "Ann: One. [0:01] Um. [0:03] Two. [0:04] So. [0:50] Three."
+  made = with_accepted(story_from([source], lines), [1, 2])
+  expect marks(corrected(made, "0:01", "0:02")) == ["1 OK Shortened", "2 OK Distant remarks joined"]
+  expect marks(corrected(made, "0:50", "9:50")) == ["1 OK Shortened", "2 ! Distant remarks joined"]
+  expect marks(corrected(made, "[0:03] Two. [0:04]", "[0:43] Two. [0:44]"))
+    == ["1 ! Distant remarks joined", "2 ! Shortened"]
+}
+
+test "new names for speakers and recordings leave notices accepted" {
+  lines = ["It was cold.", ">So", "I started young.", "Sit down."]
+  var made = corrected(with_accepted(story_of(lines), [3, 4]), "Ann", "Ann")
+  for id in [1, 2] {
+    made.rename_speakers(id, Map.of(["ANN"], name => (Text(name), Name("JO"))))
+  }
+
+  expect rundown.of(made)[2].notices[0].detail.starts_with("JO said")
+  expect marks(made) == ["3 OK Order reversed", "4 OK Two recordings joined"]
 }

@@ -162,9 +162,13 @@ pub fn Project.revise_recording(edit self, id: Int, take recording: Recording) {
     (old @quotes).get(quote_id) is some(before) and quote.is_rewording_of(before)
   }
 
-  claim @story == (old @story).filter(item => has_quote_for(@quotes, item.content))
+  claim @story.map(item => (item.id, item.content))
+    == (old @story)
+      .filter(item => has_quote_for(@quotes, item.content))
+      .map(item => (item.id, item.content))
 
   moves = Revision(@recordings[id].transcript, recording.transcript)
+  reworded = @reworded_quotes(id, recording.transcript, moves)
   @recordings[id] = Frozen.of(recording)
   var kept = Map<Int, Quote>()
   for quote_id, quote in @quotes {
@@ -185,7 +189,31 @@ pub fn Project.revise_recording(edit self, id: Int, take recording: Recording) {
   }
 
   @quotes = kept
-  @story = @story.filter(item => has_quote_for(@quotes, item.content))
+  @story =
+    without_acceptance_of(reworded, @story).filter(item => has_quote_for(@quotes, item.content))
+}
+
+// The ids of the recording's quotes whose kept or struck words a correction changes.
+fn Project.reworded_quotes(self, id: Int, corrected: Transcript, moves: Revision) -> List<Int> {
+  tape = @recordings[id].transcript
+  @quotes.keys().filter(quote_id => {
+    quote = @quotes[quote_id]
+    quote.recording == id
+      and words_of(tape, quote) != words_of(corrected, moves.follow_quote(quote))
+  })
+}
+
+// Nobody has listened to these quotes as they now are. So their clips lose what was accepted, and
+// other clips lose what was accepted about them.
+fn without_acceptance_of(quote_ids: [Int], story: [Item]) -> List<Item> {
+  changed =
+    story.filter(item => item.content is :clip(id) and quote_ids.has(id)).map(item => item.id)
+  story.map(item => Item {
+    ..item,
+    accepted: item.accepted.filter(
+      finding => not changed.any(id => id == item.id or finding.other == id)
+    ),
+  })
 }
 
 // `given` takes the place of any names that were given before.
@@ -218,6 +246,10 @@ pub fn Project.set_quote(edit self, id: Int, quote: Quote) -> ignorable Bool {
   claim if result { @quotes.get(id) == quote } else { identical(self, old self) }
 
   if not has_words_for(@recordings, quote) { return false }
+  if @quotes.get(id) is some(before) and not before.has_same_words_as(quote) {
+    @story = without_acceptance_of([id], @story)
+  }
+
   @quotes[id] = quote
   true
 }
@@ -232,9 +264,7 @@ pub fn Project.highlight(edit self, quote: Quote) -> Int {
     and kept.strikes == quote.strikes
 
   for id, other in copy @quotes {
-    if other.recording == quote.recording
-        and other.span == quote.span
-        and other.strikes == quote.strikes {
+    if other.has_same_words_as(quote) {
       labels = other.labels + quote.labels.filter(label => not other.labels.has(label))
       @set_quote(id, Quote { ..other, labels })
       return id
