@@ -46,7 +46,10 @@ fn lines_of(row: Row) -> List<Text> {
     :sound(sound) => ["{cue} SOUND {length}", or_to_come(sound.description)]
   }
 
-  lines + row.notices.map(notice => "  ! {notice.title}. {notice.detail}")
+  lines + row.notices.map(notice => {
+    mark = if row.is_accepted(notice) { "OK" } else { "!" }
+    "  {mark} {notice.title}. {notice.detail}"
+  })
 }
 
 pub fn spoken(clip: Clip) -> Text {

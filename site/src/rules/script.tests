@@ -93,3 +93,13 @@ test "a struck turn leaves one line, and a strike between two speakers ends the 
   expect script_for("Tom: Why?\nAnn: Um. We left.", [`Why? {Um.} We left.`])[1]
     == "TOM: Why? //\nANN: We left."
 }
+
+test "an accepted notice keeps its place and its words, with OK for its mark" {
+  made = fixtures.with_accepted(fixtures.hesitant_story(), [1])
+  expect rundown.of(made).flat_map(lines_of) == [
+    "1. [0:00] TAPE (~0:04) tape 1, ~0:11 to 0:16",
+    "ANN: we lost, // the boat.",
+    "  OK Starts midsentence. The sentence begins before “we”",
+    "  OK Shortened. A strike skips ~0:01 of tape: “um,”",
+  ]
+}

@@ -1,6 +1,8 @@
 import test_tabs { css, open_tab }
 import ../helpers { clips_in, open_project, open_story }
-import ../rules/fixtures { harbor, kitchen, story_from, tightened_story }
+import ../rules/fixtures {
+  harbor, kitchen, story_from, tightened_story, winter_story, with_accepted,
+}
 import ../rules/rundown
 
 with test_tabs
@@ -108,4 +110,20 @@ test "the story and the script's sheet show every kind of notice that a strike c
   tab.click("Script")
   expect tab.texts(css(".tape > .words ~ small")) == findings
   expect tab.count(css(".tape > .flag")) == 3
+}
+
+test "on the sheet and the printout, an accepted notice begins with OK and isn't red" {
+  tab = open_project(with_accepted(winter_story(), [2]))
+  distant =
+    "Distant remarks joined. This sounds continuous with clip 1, but skips 0:37 of tape (5 words)."
+  cut = "Ends midsentence. The sentence isn’t over at “left”"
+  tab.click("Script")
+  tab.click("Download")
+  expect tab.downloads()[0].text().contains("ANN: I’m sorry.\n  OK {distant}\n")
+  expect tab.downloads()[0].text().ends_with("ANN: Then we left\n  ! {cut}\n")
+  for is_printing in [false, true] {
+    tab.set_printing(is_printing)
+    expect tab.texts(css(".tape > .words ~ small")) == ["OK {distant}", cut]
+    expect tab.texts(css(".tape > .flag")) == [cut]
+  }
 }

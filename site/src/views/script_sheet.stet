@@ -39,7 +39,10 @@ view Line(row: Row) {
         </p>
       }
       for index, notice in row.notices key index {
-        <small class.flag={notice.is_warning()}>"{notice.title}. {notice.detail}"</small>
+        <small class.flag={notice.is_warning() and not row.is_accepted(notice)}>
+          if row.is_accepted(notice) { "OK " }
+          "{notice.title}. {notice.detail}"
+        </small>
       }
     </div>
   </div>
