@@ -40,6 +40,17 @@ pub fn rewrite(item_id: Int, content: Content) {
   desk.type_in("item {item_id}", it => it.set_content(item_id, content))
 }
 
+// Each of these removes the button that was pressed, so the focus goes to what takes its place.
+pub fn accept(item_id: Int) {
+  desk.change(it => it.accept(item_id))
+  Window.focus("accepted-{item_id}")
+}
+
+pub fn take_back_acceptance(item_id: Int) {
+  desk.change(it => it.take_back_acceptance(item_id))
+  Window.focus("accept-{item_id}")
+}
+
 pub fn extend_start(quote_id: Int) {
   var quote = copy desk.project.quotes[quote_id]
   quote.span.start = whole_sentences(quote).start

@@ -76,6 +76,8 @@ pub fn Row.name(self) -> Text {
 
 pub fn Row.is_accepted(self, notice: Notice) -> Bool { @accepted.has(notice.flag) }
 
+pub fn Row.unaccepted(self) -> List<Notice> { @notices.filter(notice => not @is_accepted(notice)) }
+
 // The warnings that she still has to check.
 pub fn Row.warning_count(self) -> Int {
   @notices.count(notice => notice.is_warning() and not @is_accepted(notice))

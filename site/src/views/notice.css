@@ -25,3 +25,10 @@ details:not([open]) { display: inline-block }
 summary { width: fit-content }
 .skipped { margin: 0.3rem 0; color: var(--foreground); font: italic 0.95rem/1.5 var(--font-text) }
 button { margin-right: 0.75rem; color: var(--tone); font-size: inherit; text-decoration: underline }
+
+.accept { justify-self: start; margin: 0; color: var(--foreground); font-size: 0.8rem; text-decoration: none }
+
+/* What's accepted has no warning's color, even when it's opened. */
+.accepted, .accepted .notice { --tone: var(--muted-foreground) }
+.accepted > summary { color: var(--tone); font-weight: 400 }
+.accepted .notice { margin: 0.3rem 0; border: 0; background: color-mix(in srgb, var(--tone) 10%, var(--paper)) }

@@ -1,12 +1,12 @@
-// The warnings on a clip, each with the usual way to mend it.
+// The warnings on a clip, each with the usual way to mend it, and the way to accept them.
 import icons { Icon }
 import ../edits
 import ../rules/clips { Quote }
 import ../rules/notices { Notice }
 import ../rules/rundown { Row }
 
-pub view JoinNotices(row: Row) {
-  for index, notice in row.notices.filter(notice => notice.is_at_join()) key index {
+pub view JoinNotices(row: Row, notices: [Notice]) {
+  for index, notice in notices.filter(notice => notice.is_at_join()) key index {
     <NoticeLine notice={notice}>
       if notice.flag is :join(_, _) {
         if notice.is_warning() {
@@ -22,8 +22,8 @@ pub view JoinNotices(row: Row) {
   }
 }
 
-pub view ClipNotices(row: Row, quote_id: Int, quote: Quote) {
-  for index, notice in row.notices.filter(notice => not notice.is_at_join()) key index {
+pub view ClipNotices(row: Row, notices: [Notice], quote_id: Int, quote: Quote) {
+  for index, notice in notices.filter(notice => not notice.is_at_join()) key index {
     <NoticeLine notice={notice}>
       // Where a speaker was interrupted, this turn has no more of the sentence to add. And where
       // the tape runs on, the cut is at a strike and not at the edge.
@@ -40,6 +40,38 @@ pub view ClipNotices(row: Row, quote_id: Int, quote: Quote) {
         <button class="link" on.click={edits.extend_end(quote_id)}>"Let it finish"</button>
       }
     </NoticeLine>
+  }
+}
+
+// A clip has both the button and the folded line if it has gained a notice since it was accepted.
+pub view Acceptance(row: Row, quote_id: Int, quote: Quote) {
+  live accepted = row.notices.filter(notice => row.is_accepted(notice))
+
+  if @accepted.size < row.notices.size {
+    <button
+      id="accept-{row.item.id}"
+      class="small accept"
+      aria-label="Accept {row.name()}"
+      on.click={edits.accept(row.item.id)}
+    >
+      <Icon name={icons.check}/>"Accept"
+    </button>
+  }
+  if not @accepted.is_empty() {
+    <details class="accepted">
+      <summary id="accepted-{row.item.id}">
+        "{@accepted.size.with_noun("notice", "notices")} accepted"
+      </summary>
+      <JoinNotices row={row} notices={@accepted}/>
+      <ClipNotices row={row} notices={@accepted} quote_id={quote_id} quote={quote}/>
+      <button
+        class="link"
+        aria-label="Take back acceptance of {row.name()}"
+        on.click={edits.take_back_acceptance(row.item.id)}
+      >
+        "Take back acceptance"
+      </button>
+    </details>
   }
 }
 

@@ -7,7 +7,7 @@ import ../rules/clips { Clip }
 import ../rules/parts { Sound }
 import ../rules/rundown { Row }
 import ./bits { IconButton, Labels, Speaker, TimeText, Words }
-import ./notice { ClipNotices, JoinNotices }
+import ./notice { Acceptance, ClipNotices, JoinNotices }
 import ./source_line { SourceLine }
 
 // Every change makes the rows afresh. A live value passes one on only if it differs.
@@ -19,7 +19,7 @@ pub view PartCard(row: Row) {
 
 view Card(row: Row) {
   <div class="part" id="part-{row.item.id}" tabindex="-1">
-    <JoinNotices row={row}/>
+    <JoinNotices row={row} notices={row.unaccepted()}/>
     match row.part {
       :clip(clip) => <ClipSlip row={row} clip={clip}/>
       :narration(text) => <NarrationSlip row={row} text={text}/>
@@ -38,7 +38,8 @@ view ClipSlip(row: Row, clip: Clip) {
     </Heading>
     <Words clip={clip}/>
     <SourceLine quote_id={quote_id} clip={clip}/>
-    <ClipNotices row={row} quote_id={quote_id} quote={clip.quote}/>
+    <ClipNotices row={row} notices={row.unaccepted()} quote_id={quote_id} quote={clip.quote}/>
+    <Acceptance row={row} quote_id={quote_id} quote={clip.quote}/>
   </article>
 }
 
