@@ -6,7 +6,7 @@ import ./clips { Quote }
 import ./fixtures { recording_of }
 import ./names { Name, Names }
 import ./parts { Sound }
-import ./project { Project }
+import ./project { Item, Project }
 import ./pull_list
 import ./rundown
 import ./saved
@@ -477,4 +477,108 @@ test "striking more words never makes a clip longer" (seed: Int) {
     expect tape.cut(quote).length().seconds <= seconds
     seconds = tape.cut(quote).length().seconds
   }
+}
+
+// A clip gets a new name whenever its words change. `seen` has each line that was accepted on it,
+// with the names of other clips in place of their numbers.
+data Checked { name: Int, seen: List<Text> = [] }
+
+// The script's notices, each after the index of its part.
+fn notice_lines(made: Project) -> List<(Size, Text)> {
+  var found = List<(Size, Text)>()
+  for index, entry in script.as_text("t", rundown.of(made)).split_text("\n\n").list()[1..] {
+    for line in entry.lines() {
+      // A short join's notice doesn't say which clip it's about.
+      if line.contains("The join skips") {
+        earlier = made.story[..index].find_last_where(item => item.content is :clip(_))
+        found.push((index, "{line} After clip {(earlier else panic("a join has two clips")) + 1}."))
+      } else if line.starts_with("  ") {
+        found.push((index, line))
+      }
+    }
+  }
+
+  found
+}
+
+fn with_names(line: Str, clips: [Checked]) -> Text {
+  var text: Text = line.trim().cut(' ').1 else panic("a notice has a mark")
+  for at, clip in reverse clips { text = text.replace("lip {at + 1}", "lip #{clip.name}") }
+
+  text
+}
+
+// No two words are alike, so that a notice's wording says which it's about.
+fn with_distinct_words(take story: Story) -> Story {
+  for edit tape in story.tapes {
+    for at in 0..tape.words.size {
+      (before, some(after)) = tape.source.cut_text(" Never") else break
+      tape.source = "{before} never-{at}{after}"
+    }
+  }
+
+  story
+}
+
+test "a notice is OK just if she accepted it as it stands, whatever she has done since" (
+  seed: Int,
+) {
+  set_time_limit(120s)
+  var rng = random.new(seed)
+  var made = with_distinct_words(draw_story(seed, has_strikes: each(false, true))).project()
+  var clips = List.filled_by(made.story.size, name => Checked { name }), next_name = 100
+  for _ in 0..16 {
+    if made.story.is_empty() { break }
+    (at, to) = (rng.below(made.story.size), rng.below(made.story.size))
+    Item { id, content, .. } = copy made.story[at]
+    match rng.below(12) {
+      0..=3 => {
+        lines = notice_lines(made).filter(((index, _)) => index == at)
+        clips[at].seen += lines.map(((_, line)) => with_names(line, clips))
+        before = (made.parts(), pull_list.of(rundown.of(made)))
+        made.accept(id)
+        expect (made.parts(), pull_list.of(rundown.of(made))) == before
+      }
+      4 => {
+        made.take_back_acceptance(id)
+        clips[at].seen = []
+      }
+      5 | 6 => {
+        made.move_item(id, to)
+        moved = clips.remove(at)
+        clips.insert(to, moved)
+      }
+      7 => {
+        made.remove_item(id)
+        _ = clips.remove(at)
+      }
+      8 | 9 => {
+        added = pick(edit rng, [content, :narration(""), :narration("So")])
+        made.insert(to, Item { id: made.unused_id(), content: added })
+        clips.insert(to, Checked { name: next_name })
+        next_name += 1
+      }
+      else => {
+        :clip(quote_id) = content else continue
+        quote = copy made.quotes[quote_id]
+        var struck = quote.struck()
+        struck.add(pick(edit rng, quote.span.positions()))
+        tighter = pick(edit rng, [none, quote.reworded(quote.span, struck)]) else quote
+        made.set_quote(quote_id, Quote { ..tighter, labels: ["apology"] })
+        for index, item in made.story {
+          if item.content == content and tighter != quote {
+            clips[index] = Checked { name: next_name }
+            next_name += 1
+          }
+        }
+      }
+    }
+
+    for (index, line) in notice_lines(made) {
+      is_accepted = clips[index].seen.has(with_names(line, clips))
+      expect line.starts_with(if is_accepted { "  OK " } else { "  ! " })
+    }
+  }
+
+  expect saved.from_file(saved.to_file(made)) == made
 }
