@@ -24,6 +24,18 @@ pub type Fault =
 
 // The flag is one that the part at `index` has.
 pub fn of(flag: Flag, story: [Item], parts: [Part], index: Size) -> Finding {
+  // The harm is a notice that passes for an accepted one of another kind, clip or strike.
+  claim match flag {
+    :join(kind, at) => result.fault is :join(it, _) and it == kind and result.other == story[at].id
+    :out_of_order(_, at) => result.fault is :out_of_order(_) and result.other == story[at].id
+    :reused(_, at) => result.fault is :reused and result.other == story[at].id
+    :starts_midsentence => result.fault is :starts_midsentence(_, _)
+    :ends_midsentence => result.fault is :ends_midsentence(_, _)
+    :loose_timing => result.fault is :loose_timing
+    :strike(kind, which) => result.fault is :strike(it, at, _) and it == kind and at == which
+    :negation_struck(which) => result.fault == :negation_struck(which)
+  }
+
   other = match flag {
     :join(_, at) | :out_of_order(_, at) | :reused(_, at) => some(story[at].id)
     else => none

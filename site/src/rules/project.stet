@@ -162,10 +162,20 @@ pub fn Project.revise_recording(edit self, id: Int, take recording: Recording) {
     (old @quotes).get(quote_id) is some(before) and quote.is_rewording_of(before)
   }
 
-  claim @story.map(item => (item.id, item.content))
-    == (old @story)
+  spec corrected = (old recording).transcript
+  claim if (old self).reworded_quotes(
+    id,
+    corrected,
+    Revision((old @recordings)[id].transcript, corrected),
+  ) returns changed {
+    @story == without_acceptance_of(changed, old @story)
       .filter(item => has_quote_for(@quotes, item.content))
-      .map(item => (item.id, item.content))
+  }
+
+  // The harm is an OK on words that nobody has listened to.
+  claim every quote_id, _ in @quotes {
+    if (old self).quoted(quote_id) != @quoted(quote_id) { has_no_acceptance_of(quote_id, @story) }
+  }
 
   moves = Revision(@recordings[id].transcript, recording.transcript)
   reworded = @reworded_quotes(id, recording.transcript, moves)
@@ -195,6 +205,13 @@ pub fn Project.revise_recording(edit self, id: Int, take recording: Recording) {
 
 // The ids of the recording's quotes whose kept or struck words a correction changes.
 fn Project.reworded_quotes(self, id: Int, corrected: Transcript, moves: Revision) -> List<Int> {
+  claim every quote_id, quote in @quotes {
+    result.has(quote_id)
+      == (quote.recording == id
+        and said_in(@recordings[id].transcript, quote)
+          != said_in(corrected, moves.follow_quote(quote)))
+  }
+
   tape = @recordings[id].transcript
   @quotes.keys().filter(quote_id => {
     quote = @quotes[quote_id]
@@ -206,6 +223,22 @@ fn Project.reworded_quotes(self, id: Int, corrected: Transcript, moves: Revision
 // Nobody has listened to these quotes as they now are. So their clips lose what was accepted, and
 // other clips lose what was accepted about them.
 fn without_acceptance_of(quote_ids: [Int], story: [Item]) -> List<Item> {
+  claim result.size == story.size and every at, item in story {
+    result[at].id == item.id and result[at].content == item.content
+  }
+
+  claim every id in quote_ids { has_no_acceptance_of(id, result) }
+  claim every at, item in story {
+    every finding: Finding {
+      result[at].accepted.has(finding)
+        == (item.accepted.has(finding) and not any clip in story {
+          clip.content is :clip(id)
+            and quote_ids.has(id)
+            and (clip.id == item.id or finding.other == clip.id)
+        })
+    }
+  }
+
   changed =
     story.filter(item => item.content is :clip(id) and quote_ids.has(id)).map(item => item.id)
   story.map(item => Item {
@@ -214,6 +247,16 @@ fn without_acceptance_of(quote_ids: [Int], story: [Item]) -> List<Item> {
       finding => not changed.any(id => id == item.id or finding.other == id)
     ),
   })
+}
+
+spec fn has_no_acceptance_of(quote_id: Int, story: [Item]) -> Bool {
+  every clip in story {
+    if clip.content == :clip(quote_id) {
+      every item in story {
+        every finding in item.accepted { item.id != clip.id and finding.other != clip.id }
+      }
+    }
+  }
 }
 
 // `given` takes the place of any names that were given before.
@@ -244,6 +287,17 @@ pub fn Project.remove_recording(edit self, id: Int) {
 pub fn Project.set_quote(edit self, id: Int, quote: Quote) -> ignorable Bool {
   claim result == has_words_for(@recordings, quote)
   claim if result { @quotes.get(id) == quote } else { identical(self, old self) }
+
+  // The harm is an OK on words that nobody has listened to, or one that's lost to a label.
+  claim if result and (old @quotes).get(id) is some(before) {
+    if before.recording == quote.recording
+        and before.span == quote.span
+        and before.strikes == quote.strikes {
+      @story == old @story
+    } else {
+      has_no_acceptance_of(id, @story)
+    }
+  }
 
   if not has_words_for(@recordings, quote) { return false }
   if @quotes.get(id) is some(before) and not before.has_same_words_as(quote) {
@@ -311,13 +365,41 @@ pub fn Project.move_item(edit self, id: Int, to: Size) {
 
 // Accepts the notices that the clip has now, and no later ones.
 pub fn Project.accept(edit self, id: Int) {
+  claim @differs_only_in_acceptance_of(id, old self)
+  claim if (old self).index_of(id) is some(index) {
+    (story, all) = (old @story, (old self).parts())
+    every finding: Finding {
+      @story[index].accepted.has(finding)
+        == (story[index].accepted.has(finding) or any flag in flags.of_part(all, index) {
+          findings.of(flag, story, all, index) == finding
+        })
+    }
+  }
+
   index = @index_of(id) else return
   all = @parts()
   found = flags.of_part(all, index).map(flag => findings.of(flag, @story, all, index))
   @story[index].accepted.extend(found)
 }
 
+// The harm is a story that plays differently, or another clip that's accepted along with this one.
+spec fn Project.differs_only_in_acceptance_of(self, id: Int, before: Project) -> Bool {
+  @title == before.title
+    and @target == before.target
+    and identical(@recordings, before.recordings)
+    and identical(@quotes, before.quotes)
+    and @story.size == before.story.size
+    and every at, item in before.story {
+      @story[at].id == item.id
+        and @story[at].content == item.content
+        and if item.id != id { @story[at].accepted == item.accepted }
+    }
+}
+
 pub fn Project.take_back_acceptance(edit self, id: Int) {
+  claim @differs_only_in_acceptance_of(id, old self)
+  claim if (old self).index_of(id) is some(index) { @story[index].accepted.is_empty() }
+
   index = @index_of(id) else return
   @story[index].accepted = Set()
 }

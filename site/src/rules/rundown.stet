@@ -25,6 +25,9 @@ pub data Row {
 
 pub fn of(project: Project) -> List<Row> {
   claim are_rows_of(result, project)
+  claim every index, row in result {
+    are_accepted_flags(row.accepted, project.story, project.parts(), index)
+  }
 
   all = project.parts()
   lengths = all.map(part => part.length())
@@ -80,6 +83,8 @@ pub fn Row.unaccepted(self) -> List<Notice> { @notices.filter(notice => not @is_
 
 // The warnings that she still has to check.
 pub fn Row.warning_count(self) -> Int {
+  claim result == @notices.count(notice => notice.is_warning() and not @accepted.has(notice.flag))
+
   @notices.count(notice => notice.is_warning() and not @is_accepted(notice))
 }
 
@@ -90,7 +95,16 @@ pub fn against_target(running: Time, target: Seconds) -> Text {
   if running.seconds > target { "{difference} over" } else { "{difference} to spare" }
 }
 
+spec fn are_accepted_flags(accepted: Set<Flag>, story: [Item], all: [Part], index: Size) -> Bool {
+  if story[index].accepted.is_empty() { return accepted.is_empty() }
+  every flag in flags.of_part(all, index) {
+    accepted.has(flag) == story[index].accepted.has(findings.of(flag, story, all, index))
+  }
+}
+
 fn accepted_flags(story: [Item], all: [Part], index: Size) -> Set<Flag> {
+  claim are_accepted_flags(result, story, all, index)
+
   accepted = story[index].accepted
   if accepted.is_empty() { return Set() }
   Set.of(

@@ -33,6 +33,9 @@ fn lines_of(row: Row) -> List<Text> {
 
   claim every index, notice in row.notices {
     result[2 + index].ends_with("{notice.title}. {notice.detail}")
+      and result[2 + index].starts_with(
+        if row.accepted.has(notice.flag) { "  OK " } else { "  ! " }
+      )
   }
 
   cue = "{row.number}. [{row.starts_at.text()}]"
