@@ -22,7 +22,8 @@ It opens on an invented story with some faults left in. Press **Start your own**
 3. **Tighten it** in "Trim or label". Select words there in the same ways, and press Strike or
    Restore. Space does either, and Delete strikes.
 4. **Order the story** by the handles, and write narration between the clips.
-5. **Export** the Script and the Pull list, as text, a printout or (for the pull list) CSV.
+5. **Accept** a clip once you've listened to it, to fold its notices away and clear its warnings.
+6. **Export** the Script and the Pull list, as text, a printout or (for the pull list) CSV.
 
 The browser keeps one story. **File** saves it to a file, and opens one again. The page asks before
 you leave it, or close a form by Escape or Cancel, with anything unsaved in that form.
@@ -127,9 +128,17 @@ These are proved, for every transcript and every story. Each says where its proo
   transcript are two recordings, so any other recording with the same words is in the list that's
   worked out for the form's warning. That the list has no others is only tested.
 - **The rundown and the script.** Each part has a row, with its length, its start and a notice for
-  every flag. All but "Shortened" and "Loose timing" count as warnings. The script's text has every
-  row in order, with the running time and each clip's recording, times, speakers, words and notices.
-  The wording of a notice is only tested.
+  every flag. All but "Shortened" and "Loose timing" count as warnings, unless they're accepted. The
+  script's text has every row in order, with the running time and each clip's recording, times,
+  speakers, words and notices. The wording of a notice is only tested.
+- **Accepting.** It accepts the notices that the clip has then. Neither that nor taking it back
+  changes a recording, a quote, the story's parts and their order, or another clip's acceptance. A
+  notice has `OK` in the script's text just if it's accepted, and otherwise `!`. It never passes for
+  an accepted one of another kind or strike, or one about a clip with another id. Once a trim, a
+  strike or a correction changes a clip's words, nothing is accepted on it or about it. Labels,
+  notes and a correction that changes no quote's words take no acceptance away. The finer ways that
+  a notice is new are only tested: its cut, speaker or time, and that a removed clip's id isn't used
+  again. So is that an accepted notice is still recognized after a move, a renaming or a correction.
 - **The pull list.** It has every clip of the story and no other, under its recording and in tape
   order. Its text has the times and words of each clip and each strike, and so do the cells that are
   made for the CSV. Writing those cells out is only tested, and so are the printed clip numbers and
@@ -143,7 +152,10 @@ No proof covers what's drawn, the gestures that select, saving or Undo. The test
 
 - model.tests works out the script, the pull list and the CSV for drawn interviews and stories, with
   and without strikes, by a plain model of this page's rules. Page tests find each kind of notice,
-  and every time, on the story and on the script's sheet.
+  and every time, on the story and on the script's sheet. The model also says which notices are
+  accepted as drawn stories are reordered, added to, tightened and labeled.
+- findings.tests has what an acceptance outlasts and what ends it. notice.tests accepts by pointer
+  and keyboard, and through Undo, a reload, a file and a second tab.
 - sentences.tests cuts drawn sentences at every word, through interruptions and abbreviations, and
   plays each short stretch of them as one clip and as several, and with words struck.
 - striker.tests strikes and restores by pointer and keyboard, and through Undo, a reload and a file.
