@@ -82,73 +82,89 @@ notices that it has just then, on that clip alone and not on its quote's others.
 
 ## The rules that it keeps
 
-These are proved, for every transcript and every story. Each says where its proof stops.
+These are proved, for every transcript and every story, except where one says that a part is only
+tested. Three gaps are shared:
+
+- The rules go by the speakers, stamps and sentences that the page finds in a transcript. Finding
+  those is partly a guess (see "Where the brief was silent"), and is only tested. A speaker is known
+  only by name, so one person has to be given one name.
+- It's proved which notices a clip gets. Their wording, with the words and times that they quote, is
+  only tested.
+- No proof covers what's drawn, the gestures that select, saving or Undo.
+
+REVIEWS.md has the bugs that are known.
 
 - **Reading.** The words are what's written, in order, and each goes to whoever was last named. All
   that a line can lose is its stamps, a mark after one, and a name or label that opens it. Subtitles
   can also lose tags, a header or note, a line above a cue's times, and what's on the line of times.
-  Telling which text is one of those is partly a guess (see below). That's only tested, as are the
-  name that a label or a voice tag gives, which spellings are one name, the character that an escape
-  such as `&amp;` stands for, and splitting a line at its spaces.
-- **Times.** A clip's start or end is an estimate unless it's a stamp at that very place. It's never
-  before an earlier stamp or after a later one, and a clip leaves out the silence between two stamps
-  at its edge. A clip never ends before it starts. A time has a `~` just when it's an estimate, and
-  the running time is one if any part's length is. The value and place that reading gives each
-  stamp, where an estimate falls between two, and how a time's digits are written are only tested.
+  Telling which text is one of those is only tested, as are splitting a line at its spaces and
+  reading an escape such as `&amp;`.
+- **Times.** A clip's start or end is an estimate unless there's a stamp at that very place. It's
+  never before an earlier stamp or after a later one, and a clip leaves out the silence between two
+  stamps at its edge. A clip never ends before it starts. A time has a `~` just when it's an
+  estimate, and the running time is one if any part's length is. Where an estimate falls between two
+  stamps, and how a time's digits are written, are only tested. A time with no `~` can still be
+  wrong: where two cues or ranges overlap, the first is taken to end when the second starts.
 - **Reversals.** If a speaker's next clip goes back to something earlier in the same recording, it's
   flagged, even across narration or other voices. So is one that goes back to a recording with an
-  earlier date. A speaker is known only by name, so one person has to be given one name.
-- **Renaming.** It changes no quote's words or strikes, no clip's times and no other recording. Each
-  word goes to the name that's given for its written one, or else keeps that. Working out those
-  names from the form's fields is only tested, as are the sentences and paragraphs that result. The
-  form first saves its text as a correction, and that an unchanged text moves no quote is only
-  tested too.
+  earlier date.
+- **Renaming.** Giving speakers new names changes no quote's words or strikes, no clip's times and
+  no other recording. Each word goes to its speaker's new name, if there is one. Reading the new
+  names from the form is only tested, and so is that saving the form with its text unchanged moves
+  no quote.
 - **Splices.** Two clips from one recording that play back to back get a warning or a note if the
   join skips any word, or goes back past the last one heard, whatever the names and stamps say. A
-  join is called distant just when it goes on by 30 seconds or 75 words. A shorter cut is a warning
-  just when it skips a whole turn. One speaker joined across two recordings is flagged.
-- **Cuts.** Take any run of unbroken tape, whether it's one clip or several that are joined. A clip
-  is flagged if it strikes the first or last word of a sentence that's heard in the run. Otherwise,
-  the run's first clip is flagged just when it has a sentence that began before it. Its last is
-  flagged just when someone's last word leaves one unfinished, and the run doesn't strike its end.
-  That's so even if the run starts or stops on someone else's "Mm-hm." Finding where sentences
-  begin and end is only tested.
-- **No false alarms.** What each flag says is so. A story gets no warning if its clips have only
-  whole sentences with nothing struck, each used once, in the order that they were said, and each
-  join is either unbroken tape with a pause of under 30 seconds, or different people on different
-  recordings.
+  join is called distant just when it skips ahead by 30 seconds or 75 words. A shorter skip is a
+  warning just when it leaves out a whole turn. One speaker joined across two recordings is flagged.
+- **Cuts.** A *run* is unbroken tape, whether it's one clip or several that are joined. If a run
+  plays part of a sentence that began before it, its first clip is flagged. If it stops while anyone
+  is in midsentence, its last clip is. That's so even if it starts or stops on someone else's
+  "Mm-hm." If the sentence's first or last word is struck in the run, the clip that strikes it is
+  flagged instead. A clip gets one notice for all its cut starts and one for all its cut ends, and
+  each names just one sentence.
+- **No false alarms.** A clip is flagged only for something that it does. A story gets no warning if
+  its clips have only whole sentences with nothing struck, each used once, in the order that they
+  were said, and each join is either unbroken tape with a pause of under 30 seconds, or different
+  people on different recordings.
 - **Words.** A clip has exactly the words from the first one selected to the last that aren't
   struck, in order. No quote points outside its transcript or has a strike at its edge, and no clip
-  outlives its quote. Moving a part never loses or repeats one.
-- **Strikes.** Any word that's missing from inside a clip is in a strike, and each strike gets the
-  notice that its rule gives, and a `//` among the words that are exported. A clip's length is the
-  sum of its pieces', and striking or trimming more words never makes it longer. A strike is warned
-  of just when it has a negation. Telling which words are negations is only tested.
-- **Reuse.** A word of a recording that two clips keep is reported on both. Two copies of a
-  transcript are two recordings, so any other recording with the same words is in the list that's
-  worked out for the form's warning. That the list has no others is only tested.
-- **The rundown and the script.** Each part has a row, with its length, its start and a notice for
-  every flag. All but "Shortened" and "Loose timing" count as warnings, unless they're accepted. The
-  script's text has every row in order, with the running time and each clip's recording, times,
-  speakers, words and notices. The wording of a notice is only tested.
-- **Accepting.** It accepts the notices that the clip has then. Neither that nor taking it back
+  outlives its quote. Reordering the story never loses or repeats a part.
+- **Strikes.** Any word that's missing from inside a clip is in a strike. Each strike gets the
+  notice that "Striking words" gives it, and a `//` among the words that are exported. A clip's
+  length is the sum of its pieces', or a second if that's more, and striking or trimming more words
+  never makes it longer. A strike gets "Meaning may change" just when it has a negation. Telling
+  which words are negations is only tested.
+- **Reuse.** A word of a recording that two clips keep is reported on both. That doesn't reach
+  across two copies of a transcript, but every recording with the same words is found for the form's
+  warning. That no other recording is named there is only tested.
+- **The story and the script.** Each part has its length, its start and all of its notices. All but
+  "Shortened" and "Loose timing" count as warnings, unless they're accepted. The script's text has
+  every part in order, with the running time and each clip's recording, times, speakers, words and
+  notices. How long narration takes, and the script's text for narration and sound, are only tested.
+- **Accepting.** Accept takes in the notices that the clip has then. Neither that nor taking it back
   changes a recording, a quote, the story's parts and their order, or another clip's acceptance. A
-  notice has `OK` in the script's text just if it's accepted, and otherwise `!`. It never passes for
-  an accepted one of another kind or strike, or one about a clip with another id. Once a trim, a
-  strike or a correction changes a clip's words, nothing is accepted on it or about it. Labels,
-  notes and a correction that changes no quote's words take no acceptance away. The finer ways that
-  a notice is new are only tested: its cut, speaker or time, and that a removed clip's id isn't used
-  again. So is that an accepted notice is still recognized after a move, a renaming or a correction.
+  notice has `OK` in the script's text if it's accepted, and otherwise `!`.
+- **A new notice isn't accepted.** That's proved for a notice of another kind or about another
+  strike, and for a join, a reversal or a reuse with another clip. It's only tested for one about
+  another cut, speaker or time, or about a clip that was added in a removed one's place. For cuts it
+  doesn't always hold: an accepted "Starts midsentence" or "Ends midsentence" can hide a new cut in
+  someone else's sentence.
+- **Changed words end an acceptance.** Once a trim, a strike or a correction changes a clip's words,
+  nothing is accepted on it, and nor is another clip's join, reversal or reuse with it. But a notice
+  on another clip about a sentence that's cut in this one can stay accepted. Labels, notes and a
+  correction that changes no quote's words erase no acceptance. That a notice still shows as
+  accepted after those, a move or a renaming is only tested.
 - **The pull list.** It has every clip of the story and no other, under its recording and in tape
-  order. Its text has the times and words of each clip and each strike, and so do the cells that are
-  made for the CSV. Writing those cells out is only tested, and so are the printed clip numbers and
-  stamps. It has no warnings, and on the page a long piece shows only its first and last words.
+  order. Its text and the CSV's cells have the times and words of each clip and each strike. Writing
+  the cells out as CSV is only tested, and so are the printed clip numbers and stamps. It has no
+  warnings, and on the page a long piece shows only its first and last words.
 - **Corrections.** If correcting a transcript changes a quote's kept or struck words, or removes the
-  quote, that's in the list that's worked out for the form. Labels, notes and other recordings'
-  quotes are left alone. That a quote and its strikes stay on the very same words is only tested,
-  and that it lands on words that exist is checked on every correction.
+  quote, that's found for the form to list. Labels, notes and other recordings' quotes are left
+  alone. That a quote lands on words that exist is checked on every correction. That it and its
+  strikes stay at the same place on the tape is only tested, and can fail if a speaker says a
+  sentence twice and one is deleted. A quote that moves to the same words elsewhere isn't listed.
 
-No proof covers what's drawn, the gestures that select, saving or Undo. The tests that matter most:
+The tests that matter most:
 
 - model.tests works out the script, the pull list and the CSV for drawn interviews and stories, with
   and without strikes, by a plain model of this page's rules. Page tests find each kind of notice,
