@@ -1,6 +1,10 @@
-import ./fixtures { story_from }
+import random
+import ./clips { Quote }
+import ./clock { Time }
+import ./fixtures { recording_of, story_from }
 import ./pull_list
 import ./rundown
+import ./transcript { Span }
 
 const long_answer = "We left before dawn and by the time we reached the point the wind had turned and there was nothing that any of us could do."
 
@@ -43,4 +47,105 @@ test "a cue or a range keeps its times when someone talks over it" {
 test "one speaker's cue still ends when their next begins" {
   source = "0:00 --> 0:05\nAnn: We lost the boat.\n\n0:02 --> 0:07\nIt was dark."
   expect timing(source, "We lost the boat.") == "0:02, 0:00 to 0:02, between 0:00 and 0:02"
+}
+
+type Voice = ann | tom | jo
+type Layout = cues | ranges
+type Wait = Int where 0 <= it <= 20
+type WordCount = Int where 1 <= it <= 4
+
+// It begins `delay` after the one before began, whether or not that's over.
+data Remark { voice: Voice, delay: Wait, length: Wait, word_count: WordCount }
+type Talk = List<Remark> where 1 <= it.size <= 6
+
+// When a word is said, and the times of its cue.
+data Said { start: Time, end: Time, cue_start: Int, cue_end: Int }
+
+fn written_out(talk: Talk, layout: Layout) -> (Text, List<Said>) {
+  starts = List.filled_by(talk.size, at => talk[..at + 1].sum(remark => remark.delay))
+  var source = "", said = List<Said>()
+  for at, remark in talk {
+    (start, count) = (starts[at], remark.word_count)
+    (from, to) = (clock.write(start), clock.write(start + remark.length))
+    source.add(if layout == :cues { "{from} --> {to}\n" } else { "[{from} - {to}] " })
+    source.add("{remark.voice.name.upper_ascii()}:{" So.".repeat(count)}\n\n")
+
+    var end = start + remark.length
+    for later in at + 1..talk.size {
+      if talk[later].voice == remark.voice { end = min(end, starts[later]) }
+    }
+
+    gaps = List.filled_by(count + 1, gap => Time {
+      seconds: start + (2 * (end - start) * gap + count) / (2 * count),
+      is_estimate: 0 < gap < count,
+    })
+
+    said += List.filled_by(count, word => Said {
+      start: gaps[word],
+      end: gaps[word + 1],
+      cue_start: start,
+      cue_end: end,
+    })
+  }
+
+  (source, said)
+}
+
+fn earliest(words: [Said]) -> Time { words.sorted_by(word => word.start.seconds)[0].start }
+
+fn latest(words: [Said]) -> Time {
+  words.sorted_by(word => word.end.seconds)[words.size - 1].end
+}
+
+test "however people talk over each other, a clip runs for as long as its words do" (
+  talk: Talk,
+  layout: Layout,
+) {
+  (source, said) = written_out(talk, layout)
+  tape = recording_of("tape", source)
+  for end in 1..=said.size {
+    for start in 0..end {
+      (clip, words) =
+        (tape.cut(Quote { recording: 1, span: Span { start, end } }), said[start..end])
+      expect (source, start, end, clip.start, clip.end)
+        == (source, start, end, earliest(words), latest(words))
+      expect clip.length().seconds == max(clip.end.seconds - clip.start.seconds, 1)
+      expect clip.stamp_before == words.map(word => word.cue_start).min()
+      expect clip.stamp_after == words.map(word => word.cue_end).max()
+    }
+  }
+}
+
+test "strikes among overlaps cut no kept word, count no second twice and never lengthen a clip" (
+  talk: Talk,
+  layout: Layout,
+  seed: Int,
+) {
+  (source, said) = written_out(talk, layout)
+  (tape, span) = (recording_of("tape", source), Span { start: 0, end: said.size })
+  var rng = random.new(seed), order = span.positions(), struck = Set<Size>()
+  var seconds = tape.cut(Quote { recording: 1, span }).length().seconds
+  rng.shuffle(edit order)
+  for position in order {
+    struck.add(position)
+    quote = Quote { recording: 1, span }.reworded(span, struck) else break
+    (clip, kept) = (tape.cut(quote), span.positions().filter(at => not struck.has(at)))
+    expect clip.start == earliest(kept.map(at => said[at]))
+    expect clip.end == latest(kept.map(at => said[at]))
+
+    var heard = Set<Int>()
+    for piece in quote.pieces() {
+      words = said[piece.start..piece.end]
+      for second in earliest(words).seconds..latest(words).seconds { heard.add(second) }
+    }
+
+    expect clip.length().seconds == max(heard.size, 1) and clip.length().seconds <= seconds
+    seconds = clip.length().seconds
+
+    for strike in clip.strikes {
+      (from, to) = (strike.from.seconds, strike.to.seconds)
+      expect clip.start.seconds <= from <= to <= clip.end.seconds
+      expect kept.all(at => max(said[at].start.seconds, from) >= min(said[at].end.seconds, to))
+    }
+  }
 }
