@@ -36,8 +36,8 @@ words side by side are one *strike*. The rest are *kept*, and each unbroken stre
 word can't be saved.
 
 - **Times.** A piece has the start and end that a clip of its words would. A clip's length is the
-  sum of its pieces' lengths, and at least a second. It's an estimate if any of their times is, or
-  if the sum is zero.
+  time that its pieces cover, and at least a second. It's an estimate if any of their times is, or
+  if they cover none.
 - **Notices.** Each strike gets one that quotes its words. It's "Distant remarks joined" if it skips
   30 seconds or 75 words. Otherwise it's "Someone else spoke in between" if it takes a whole turn,
   unless the kept words on both sides are in one sentence. Otherwise it's the note "Shortened".
@@ -61,6 +61,23 @@ word can't be saved.
   taken to be the struck one.
 - Selecting a tightened quote's words again in the transcript makes a second quote, with nothing
   struck, since a new clip has exactly the words that were selected.
+
+## When people talk at once
+
+A cue or a range keeps its own start and end when someone else's begins during it, and its words
+share that time. A clip runs from its kept words' earliest start to their latest end.
+
+- **Nobody talks over themselves.** A cue or range ends early at the start of a later one in which
+  any of its speakers talks, as in rolling captions, even with other people's in between. A plain
+  stamp before that speaker's next words does the same. This goes by the names that are written,
+  since renaming changes no time.
+- **Strikes.** A second that two pieces share counts once. A strike's times are the tape that can be
+  cut: from when all the kept words before it are over, until a kept word is next heard. So striking
+  a "Mm-hm." that's said under kept words skips 0:00, and it will still be on the tape.
+- A piece lasts from its earliest word to its latest. So if it has the end of a long answer and then
+  an early "Mm-hm.", it covers what's between them, and a strike there doesn't shorten the clip.
+- **Order and joins** go by the transcript's order of words. Two clips each count in full in the
+  running time, even if they share tape, and a join to a clip that overlaps the last skips 0:00.
 
 ## Accepting a clip
 
@@ -99,12 +116,13 @@ REVIEWS.md has the bugs that are known.
   can also lose tags, a header or note, a line above a cue's times, and what's on the line of times.
   Telling which text is one of those is only tested, as are splitting a line at its spaces and
   reading an escape such as `&amp;`.
-- **Times.** A clip's start or end is an estimate unless there's a stamp at that very place. It's
-  never before an earlier stamp or after a later one, and a clip leaves out the silence between two
-  stamps at its edge. A clip never ends before it starts. A time has a `~` just when it's an
-  estimate, and the running time is one if any part's length is. Where an estimate falls between two
-  stamps, and how a time's digits are written, are only tested. A time with no `~` can still be
-  wrong: where two cues or ranges overlap, the first is taken to end when the second starts.
+- **Times.** A word's start or end is an estimate unless there's a stamp at that very place. It's
+  never before an earlier stamp or after a later one, except that words which are talked over run on
+  as far as their own end. A clip runs from its kept words' earliest start to their latest end,
+  within the stamps that the pull list gives, and leaves out the silence between two stamps at its
+  edge. A time has a `~` just when it's an estimate, and the running time is one if any part's
+  length is. Finding which cues are talked over and until when is only tested, as are where an
+  estimate falls between two stamps and how a time's digits are written.
 - **Reversals.** If a speaker's next clip goes back to something earlier in the same recording, it's
   flagged, even across narration or other voices. So is one that goes back to a recording with an
   earlier date.
@@ -131,8 +149,8 @@ REVIEWS.md has the bugs that are known.
   outlives its quote. Reordering the story never loses or repeats a part.
 - **Strikes.** Any word that's missing from inside a clip is in a strike. Each strike gets the
   notice that "Striking words" gives it, and a `//` among the words that are exported. A clip's
-  length is the sum of its pieces', or a second if that's more, and striking or trimming more words
-  never makes it longer. A strike gets "Meaning may change" just when it has a negation. Telling
+  length is the seconds that its pieces cover, or one if that's more, and striking or trimming more
+  words never makes it longer. That a strike's times cut no kept word is only tested. A strike gets "Meaning may change" just when it has a negation. Telling
   which words are negations is only tested.
 - **Reuse.** A word of a recording that two clips keep is reported on both. That doesn't reach
   across two copies of a transcript, but every recording with the same words is found for the form's
@@ -174,6 +192,7 @@ The tests that matter most:
   and keyboard, and through Undo, a reload, a file and a second tab.
 - sentences.tests cuts drawn sentences at every word, through interruptions and abbreviations, and
   plays each short stretch of them as one clip and as several, and with words struck.
+- overlaps.tests draws people talking over each other, and times every clip from its own cues.
 - striker.tests strikes and restores by pointer and keyboard, and through Undo, a reload and a file.
 - names.tests renames the speakers of drawn exchanges, and compares that with retyping each turn.
 - desk.tests has two tabs, forms left open or closed unsaved, a full browser and saves that can't be
@@ -199,8 +218,9 @@ The tests that matter most:
   Likewise, a bare `10:15` that opens a line of speech is spoken until a stamp has opened one.
 - A range is two times in brackets with a dash or an arrow between them, as in `[0:07 --> 0:12]`, or
   alone on a line with a dash. It covers the words after it, until the next range, a stamp later
-  than its end, or the end of the text. Its end is a stamp after those words, unless the next range
-  has begun by then. One that ends at an earlier second than it starts is refused, with its line.
+  than its end, or the end of the text. Its end is a stamp after those words, unless its speaker's
+  next range has begun by then. One that ends at an earlier second than it starts is refused, with
+  its line.
 - Two clips are joined unless narration with words in it, three seconds of sound or another clip
   comes between them. They're distant if the join skips 30 seconds or 75 words. A shorter cut gets a
   note, or a warning if someone else spoke in it. Every warning goes in the script, accepted or not.

@@ -1,6 +1,8 @@
 // A quote says which words were selected, and a clip is that quote cut from its recording.
 import time
 import ./clock { Seconds, Time }
+import ./periods { Period }
+import ./stamps { Stamps }
 import ./transcript { Span, Transcript, Word }
 
 part shortening
@@ -155,7 +157,7 @@ pub data Strike {
   // The kept words on either side.
   before: Word,
   after: Word,
-  // The end of the piece before it, and the start of the piece after it.
+  // The tape that it skips, from when the kept words before it are over until one is next heard.
   from: Time,
   to: Time,
 }
@@ -168,6 +170,8 @@ pub type Clip {
   pub readonly words: List<Word>,
   pub readonly positions: List<Size>,
   pub readonly strikes: List<Strike>,
+  // When each piece is heard.
+  pub readonly pieces: List<Period>,
   pub readonly start: Time,
   pub readonly end: Time,
   // The nearest stamps on either side, between which the clip is sure to be found.
@@ -207,12 +211,15 @@ pub fn Recording.cut(self, quote: Quote) -> Clip {
   claim if result.stamp_after is some(seconds) { result.end.seconds <= seconds }
 
   (words, stamps, span) = (@transcript.words[..], @transcript.stamps, quote.span)
-  proof stamps.time_runs_forward(span.start, span.end)
   positions = quote.kept()
+  times = stamps.of_words(positions)
   var kept = List<Word>(), strikes = List<Strike>()
   for position in positions { kept.push(words[position]) }
-  for struck in quote.strikes { strikes.push(strike_at(@transcript, struck)) }
-  (start, end) = (stamps.time_at(span.start, :start), stamps.time_at(span.end, :end))
+  for struck in quote.strikes {
+    strikes.push(strike_at(words, struck, skipped_by(struck, positions, times)))
+  }
+
+  Period { start, end } = periods.extent(times)
   Clip {
     quote,
     recording_name: @name,
@@ -220,49 +227,74 @@ pub fn Recording.cut(self, quote: Quote) -> Clip {
     words: kept,
     positions,
     strikes,
+    pieces: quote.pieces().map(piece => period_of(piece, stamps)),
     start,
     end,
     stamp_before: stamps.at_or_before(span.start)?.seconds,
-    stamp_after: stamps.at_or_after(span.end)?.seconds,
+    stamp_after: stamps.closing_of(positions),
   }
 }
 
-fn strike_at(tape: Transcript, span: Span) -> Strike {
-  require 0 < span.start and span.end < tape.words.size
-  claim result.span == span and result.is_cut_from(tape)
+fn period_of(piece: Span, stamps: Stamps) -> Period {
+  claim is_time_of(result, piece, stamps)
+
+  times = stamps.of_words(piece.positions())
+  prove every at in piece.start..piece.end { times[at - piece.start] == stamps.of_word(at) }
+  periods.extent(times)
+}
+
+spec fn is_time_of(period: Period, piece: Span, stamps: Stamps) -> Bool {
+  (any at in piece.start..piece.end { stamps.of_word(at).start == period.start })
+    and (any at in piece.start..piece.end { stamps.of_word(at).end == period.end })
+    and every at in piece.start..piece.end { stamps.of_word(at).is_within(period) }
+}
+
+// `times` has the period of the kept word at each of `positions`.
+fn skipped_by(strike: Span, positions: [Size], times: [Period]) -> Period {
+  count = positions.partition_point(position => position < strike.start)
+  periods.gap_between(times[..count], times[count..])
+}
+
+fn strike_at(words: [Word], span: Span, skipped: Period) -> Strike {
+  require 0 < span.start and span.end < words.size
+  claim result.span == span and result.is_cut_from(words, skipped)
 
   Strike {
     span,
-    words: tape.words[span.start..span.end],
-    before: tape.words[span.start - 1],
-    after: tape.words[span.end],
-    from: tape.stamps.time_at(span.start, :end),
-    to: tape.stamps.time_at(span.end, :start),
+    words: words[span.start..span.end],
+    before: words[span.start - 1],
+    after: words[span.end],
+    from: skipped.start,
+    to: skipped.end,
   }
 }
 
-// The clip has exactly the kept words, and the times of the gaps on either side of each piece.
+// The clip has exactly the kept words, and runs from their earliest start to their latest end.
 pub spec fn Clip.is_cut_from(self, recording: Recording, quote: Quote) -> Bool {
   (words, stamps) = (recording.transcript.words, recording.transcript.stamps)
-  (start, end) = (quote.span.start, quote.span.end)
+  (start, end, times) = (quote.span.start, quote.span.end, stamps.of_words(@positions))
   @quote == quote
     and @recording_name == recording.name
     and @date == recording.date
     and @positions == quote.kept_before(end)
     and (every at, position in @positions { @words[at] == words[position] })
-    and (every strike in @strikes { strike.is_cut_from(recording.transcript) })
-    and @start == stamps.time_at(start, :start)
-    and @end == stamps.time_at(end, :end)
+    and (every strike in @strikes {
+      strike.is_cut_from(words, skipped_by(strike.span, @positions, times))
+    })
+    and @pieces.size == quote.pieces().size
+    and (every at, piece in quote.pieces() { @pieces[at] == period_of(piece, stamps) })
+    and @start == periods.extent(times).start
+    and @end == periods.extent(times).end
     and @stamp_before == stamps.at_or_before(start)?.seconds
-    and @stamp_after == stamps.at_or_after(end)?.seconds
+    and @stamp_after == stamps.closing_of(@positions)
 }
 
-spec fn Strike.is_cut_from(self, tape: Transcript) -> Bool {
-  @words == tape.words[@span.start..@span.end]
-    and @before == tape.words[@span.start - 1]
-    and @after == tape.words[@span.end]
-    and @from == tape.stamps.time_at(@span.start, :end)
-    and @to == tape.stamps.time_at(@span.end, :start)
+spec fn Strike.is_cut_from(self, words: [Word], skipped: Period) -> Bool {
+  @words == words[@span.start..@span.end]
+    and @before == words[@span.start - 1]
+    and @after == words[@span.end]
+    and @from == skipped.start
+    and @to == skipped.end
 }
 
 // Whether this word's sentence began before the clip.
@@ -279,6 +311,7 @@ pub spec fn Clip.leaves_off_midsentence(self, at: Size) -> Bool {
 pub spec fn Clip.is_same_cut_as(self, other: Clip) -> Bool {
   @start == other.start
     and @end == other.end
+    and @pieces == other.pieces
     and @words.size == other.words.size
     and (every at, word in @words { word.text == other.words[at].text })
     and @strikes.size == other.strikes.size
@@ -346,27 +379,18 @@ pub fn Clip.words_in(self, span: Span) -> [Word] {
 pub fn Clip.length(self) -> Time {
   claim result.seconds == max(@seconds_played(), 1)
   claim result.is_estimate
-    == (@start.is_estimate
-      or @end.is_estimate
-      or @seconds_played() < 1
-      or any strike in @strikes { strike.from.is_estimate or strike.to.is_estimate })
+    == (@seconds_played() < 1
+      or any piece in @pieces { piece.start.is_estimate or piece.end.is_estimate })
 
-  // The pieces add up to the whole clip, less what's between them.
-  seconds = @end.seconds - @start.seconds - @strikes.sum(strike => strike.skipped().seconds)
+  seconds = periods.seconds_in(@pieces)
   Time {
     seconds: max(seconds, 1),
-    is_estimate: @start.is_estimate
-      or @end.is_estimate
-      or seconds < 1
-      or @strikes.any(strike => strike.skipped().is_estimate),
+    is_estimate: seconds < 1
+      or @pieces.any(piece => piece.start.is_estimate or piece.end.is_estimate),
   }
 }
 
-// The sum of each piece's end, less each one's start.
-pub spec fn Clip.seconds_played(self) -> Int {
-  ends = @strikes.sum(strike => strike.from.seconds) + @end.seconds
-  starts = @start.seconds + @strikes.sum(strike => strike.to.seconds)
-  ends - starts
-}
+// Each second of the recording that's in any of the pieces.
+pub spec fn Clip.seconds_played(self) -> Int { periods.seconds_heard(@pieces) }
 
 pub fn Strike.skipped(self) -> Time { clock.between(@from, @to) }

@@ -14,8 +14,12 @@ pub fn Time.text(self, with_hours: Bool = false) -> Text {
   if @is_estimate { "~{write(@seconds, with_hours)}" } else { write(@seconds, with_hours) }
 }
 
+// No time is between two clips if the second talks over the first.
 pub fn between(from: Time, to: Time) -> Time {
-  Time { seconds: to.seconds - from.seconds, is_estimate: from.is_estimate or to.is_estimate }
+  Time {
+    seconds: max(to.seconds - from.seconds, 0),
+    is_estimate: from.is_estimate or to.is_estimate,
+  }
 }
 
 // Writes 3:07, or 1:03:07 from an hour on. A spreadsheet needs 0:03:07, or it reads three hours.

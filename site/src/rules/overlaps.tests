@@ -2,6 +2,7 @@ import random
 import ./clips { Quote }
 import ./clock { Time }
 import ./fixtures { recording_of, story_from }
+import ./names
 import ./pull_list
 import ./rundown
 import ./transcript { Span }
@@ -47,6 +48,41 @@ test "a cue or a range keeps its times when someone talks over it" {
 test "one speaker's cue still ends when their next begins" {
   source = "0:00 --> 0:05\nAnn: We lost the boat.\n\n0:02 --> 0:07\nIt was dark."
   expect timing(source, "We lost the boat.") == "0:02, 0:00 to 0:02, between 0:00 and 0:02"
+}
+
+test "that's so even if someone else spoke in between" {
+  source = in_ranges.replace("[0:22 -", "[0:20 -")
+  expect timing(source, long_answer) == "0:10, 0:10 to 0:20, between 0:10 and 0:20"
+  stamped = in_ranges.replace("[0:22 - 0:25]", "[0:30]")
+  expect timing(stamped, long_answer) == "0:12, 0:10 to 0:22, between 0:10 and 0:22"
+}
+
+test "giving two people one name changes no time" {
+  var made = story_from([in_ranges], [long_answer])
+  made.rename_speakers(1, Map.of(["TOM"], written => (Text(written), names.Name("ANN"))))
+  expect made.parts()[0].length().text() == "0:12"
+}
+
+fn skipped(marked: Str) -> List<Text> {
+  [:clip(clip)] = story_from([in_cues], [marked]).parts() else panic("there's one clip")
+  clip.strikes.map(strike => pull_list.strike_text(strike))
+}
+
+test "a strike skips only tape that has no kept word" {
+  whole = "{long_answer} Mm-hm. So we swam home."
+  unanswered = whole.replace("Mm-hm.", `{Mm-hm.}`)
+  expect skipped(unanswered) == ["0:22 to 0:22 Mm-hm."]
+  expect timing(in_cues, unanswered) == "0:15, 0:10 to 0:25, between 0:10 and 0:25"
+  expect skipped(whole.replace("So we", `{So we}`)) == ["0:22 to ~0:24 So we"]
+  expect skipped(whole.replace("the wind had turned", `{the wind had turned}`))
+    == ["~0:16 to ~0:17 the wind had turned"]
+  expect skipped(whole.replace("us could do.", `{us could do.}`)) == ["~0:21 to 0:22 us could do."]
+}
+
+test "a join to a clip that talks over the last skips no time" {
+  rows = rundown.of(story_from([in_cues], ["the wind had turned", "Mm-hm."]))
+  expect rows[1].notices.map(notice => notice.detail)
+    == ["The join skips ~0:00 of tape (10 words)."]
 }
 
 type Voice = ann | tom | jo

@@ -3,6 +3,7 @@ import ./clock { Seconds }
 import ./cues
 import ./lines { Kind, Line }
 import ./names { Names, called }
+import ./overlaps
 import ./sentences
 import ./stamps { Stamp, Stamps }
 import ./tokens { Edition, Token, latest_edition }
@@ -22,8 +23,11 @@ pub fn read(source: Str, edition: Edition = latest_edition) -> Transcript fails 
     is_faithful(result.words, tokens_in(lines.of(source, edition)))
   }
 
-  Reader { words, stamps, .. } = scan(source, edition)
-  Transcript { words: with_sentences(with_interruptions(with_breaks(words))), stamps }
+  Reader { words, stamps, open_ends, .. } = scan(source, edition)
+  Transcript {
+    stamps: overlaps.marked(stamps, words, open_ends),
+    words: with_sentences(with_interruptions(with_breaks(words))),
+  }
 }
 
 // The transcript as if each turn had been written with its speaker's new name. It isn't read again,
@@ -184,6 +188,8 @@ type Reader {
   // The end of the range that covers the words being read.
   range_end: Seconds? = none,
   cue_end: Seconds? = none,
+  // The end that was still to come when a cue or a range began, by the index of that one's stamp.
+  open_ends: Map<Size, Seconds> = Map(),
   cue_line_number: Int = 0,
   is_in_cue: Bool = false,
   speaker: Text = unnamed_speaker,
@@ -211,7 +217,7 @@ fn Reader.add(edit self, token: Token) {
 }
 
 fn Reader.begin_cue(edit self, start: Seconds, end: Seconds) {
-  @add_stamp(start)
+  @add_start(start)
   (@cue_end, @cue_line_number, @is_in_cue) = (end, @line_number, true)
 }
 
@@ -227,10 +233,14 @@ fn Reader.begin_range(edit self, start: Seconds, end: Seconds) {
     fail BackwardStamp { line_number: @line_number, seconds: end, previous: start }
   }
 
-  @add_stamp(start)
-
-  // A range that's still open overlaps this one, so its end is dropped.
+  @add_start(start)
   @range_end = end
+}
+
+fn Reader.add_start(edit self, seconds: Seconds) {
+  @add_stamp(seconds)
+  end = [@cue_end, @range_end].filter_map(open => open).min() else return
+  if seconds < end { @open_ends[@stamps.all.size - 1] = end }
 }
 
 fn Reader.end_range(edit self) {

@@ -236,8 +236,16 @@ test "however a range is written, its words play within it" (passages: Passages,
 
   tape = read(source)
   expect text_of(tape.words) == passages.map(_ => "we swam.").join(" ")
+
+  // Until Ann is named, it's someone else who speaks, and she may talk over them.
+  first_named = passages.find_where(passage => passage.layout is not (:touching | :own_line))
   for index, (start, end) in ranges {
-    next_start = ranges.get(index + 1).map(next => next.0) else end
+    next_start = if first_named == index + 1 {
+      end
+    } else {
+      ranges.get(index + 1).map(next => next.0) else end
+    }
+
     expect tape.stamps.time_at(2 * index, :start).text() == clock.write(start)
     expect tape.stamps.time_at(2 * index + 2, :end).text() == clock.write(min(end, next_start))
   }

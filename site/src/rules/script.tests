@@ -62,12 +62,12 @@ test "a range may have a line to itself" {
   ]
 }
 
-test "a range gives way to one that begins before it ends" {
+test "a range keeps its end when someone else's begins before that" {
   source = "[0:00 - 0:05] Ann: We lost the boat.\n[0:04 - 0:08] Tom: And then?"
   expect script_for(source, ["We lost the boat.", "And then?"]) == [
-    "1. [0:00] TAPE (0:04) tape 1, 0:00 to 0:04",
+    "1. [0:00] TAPE (0:05) tape 1, 0:00 to 0:05",
     "ANN: We lost the boat.",
-    "2. [0:04] TAPE (0:04) tape 1, 0:04 to 0:08",
+    "2. [0:05] TAPE (0:04) tape 1, 0:04 to 0:08",
     "TOM: And then?",
   ]
 }

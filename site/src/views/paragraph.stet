@@ -2,7 +2,7 @@
 import ../marker
 import ../rules/clips { Recording }
 import ../rules/clock
-import ../rules/stamps { Stamp }
+import ../rules/stamps { Stamp, with_ends }
 import ../rules/transcript { Span, Transcript }
 import ./bits { Speaker, TimeText }
 
@@ -56,7 +56,7 @@ view WordSpan(position: Size, text: Str, marks: [Mark]) {
 
 // The stamp that opens the next paragraph is left for that one's gutter.
 fn stamps_within(tape: Transcript, span: Span) -> List<Stamp> {
-  var found = tape.stamps.all.filter(stamp => span.start < stamp.position <= span.end)
+  var found = with_ends(tape.stamps.all.filter(stamp => span.start < stamp.position <= span.end))
   if span.end < tape.words.size and found.last()?.position == span.end { _ = found.pop() }
   found
 }

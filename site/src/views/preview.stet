@@ -5,6 +5,7 @@ import ../rules/clock
 import ../rules/missed_names
 import ../rules/project { ChangedQuote, QuotedWord }
 import ../rules/reading
+import ../rules/stamps
 import ../rules/transcript { Transcript }
 
 const most_names_shown = 3
@@ -22,10 +23,12 @@ pub view Outcome(outcome: Reading, speakers: [Text]) {
 
 fn summary(tape: Transcript, speakers: [Text]) -> Text {
   words = "{tape.words.size.with_noun("word", "words")}, spoken by {speakers.join(", ")}."
-  match tape.stamps.all {
+  times = stamps.with_ends(tape.stamps.all).map(stamp => stamp.seconds).sorted()
+  match times {
     [] => "{words} No stamps were found, so every time will be a rough guess."
-    [only] => "{words} 1 stamp, at {clock.write(only.seconds)}."
-    [first, .., last] => "{words} {tape.stamps.all.size} stamps, from {clock.write(first.seconds)} to {clock.write(last.seconds)}."
+    [only] => "{words} 1 stamp, at {clock.write(only)}."
+    [first, .., last] =>
+      "{words} {times.size} stamps, from {clock.write(first)} to {clock.write(last)}."
   }
 }
 

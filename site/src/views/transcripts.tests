@@ -1,7 +1,7 @@
 import test_tabs { css }
-import ../helpers { open_project, open_story, selected, word }
+import ../helpers { open_correction, open_project, open_story, running_time, selected, word }
 import ../rules/clock
-import ../rules/fixtures { recording_of }
+import ../rules/fixtures { recording_of, story_from }
 import ../rules/project { Project }
 
 with test_tabs
@@ -15,6 +15,15 @@ test "a transcript shows each stamp once, estimates the rest and marks the clips
 
   tab.type("Recording", "kitchen.wav")
   expect tab.texts(css(".clip-number, .used")) == ["1", "Sit", "down."]
+}
+
+test "words that are talked over are shown with their own end" {
+  source = "[0:10 - 0:22] Ann: We left before dawn.\n[0:11 - 0:12] Tom: Mm-hm."
+  tab = open_project(story_from([source], ["We left before dawn."]))
+  expect tab.texts(css(".gutter")) == ["0:10", "0:11"]
+  expect tab.texts(css(".stamp")) == ["0:22", "0:12"] and running_time(tab) == "0:12"
+  open_correction(tab)
+  expect tab.texts(css(".outcome")) == ["5 words, spoken by ANN, TOM. 4 stamps, from 0:10 to 0:22."]
 }
 
 test "Find reaches the far end of a two-hour interview, which keeps its place" {
