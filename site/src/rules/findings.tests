@@ -1,6 +1,7 @@
 import ./clips { Quote }
 import ./fixtures {
-  hesitant_story, quote_of, recording_of, story_from, story_of, winter_story, with_accepted,
+  hesitant_story, quote_of, recording_of, story_from, story_of, talked_across, winter_story,
+  with_accepted,
 }
 import ./names { Name }
 import ./project { Project }
@@ -94,6 +95,37 @@ test "a cut that's uncovered at a clip's edge is new, though one at its strike w
   expect marks(made) == ["2 OK Starts midsentence", "2 OK Ends midsentence", "2 OK Shortened"]
   for index in [2, 0] { made.remove_item(made.story[index].id) }
   expect marks(made) == ["1 ! Starts midsentence", "1 ! Ends midsentence", "1 OK Shortened"]
+}
+
+// Each cut's notice, after its clip's number and whether it's accepted.
+fn cuts_in(made: Project) -> List<Text> {
+  rundown.of(made).flat_map(
+    row => row.notices
+      .filter(notice => notice.title.ends_with("midsentence"))
+      .map(
+        notice => "{row.number} {if row.is_accepted(notice) { "OK" } else { "!" }} {notice.detail}"
+      )
+  )
+}
+
+test "an accepted cut doesn't hide one that another clip brings" {
+  expect warning_counts(story_from([talked_across], ["go on.", "take the money."])) == [2, 0]
+  var made = with_accepted(story_from([talked_across], ["go on."]), [1])
+  add_clip(edit made, 1, "take the money.")
+  expect cuts_in(made)
+    == ["1 OK The sentence begins before “go”", "1 ! ANN’s sentence begins before “take”"]
+  expect warning_counts(made) == [1, 0] and warning_counts(with_accepted(made, [1])) == [0, 0]
+}
+
+test "nor one that's left when a clip is removed" {
+  source =
+    "[0:00] Ann: I took the money,\nTom: You took it, right? Okay.\nAnn: back to the bank. [0:08]"
+  lines = [`I took the money, You took it, {right?} Okay.`, "back to the bank."]
+  var made = with_accepted(story_from([source], lines), [1])
+  made.remove_item(made.story[1].id)
+  expect cuts_in(made)
+    == ["1 ! ANN’s sentence isn’t over at “money,”", "1 OK The sentence isn’t over at “it,”"]
+  expect warning_counts(made) == [1]
 }
 
 test "a reversal is new once the narration in it goes" {

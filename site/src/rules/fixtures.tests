@@ -20,6 +20,8 @@ pub const tightened = `We lost, {um,} the boat, {you know,} that night.`
 
 pub const winter = "[0:00] Ann: I took it. [0:03] It was a long winter. [0:40] I’m sorry. [0:42] Then we left the island. [0:47]"
 
+pub const talked_across = "[0:00] Ann: I would never,\nTom: Sorry, go on.\nAnn: take the money. [0:06]"
+
 pub const stamps_after_names = """
   Ann: 09:50 We lost the boat.
   Tom: 09:58 And then?
