@@ -1,3 +1,4 @@
+import random { Rng }
 import ./clips { Quote }
 import ./fixtures {
   hesitant_story, quote_of, recording_of, story_from, story_of, talked_across, winter_story,
@@ -210,4 +211,86 @@ test "new names for speakers and recordings leave notices accepted" {
 
   expect rundown.of(made)[2].notices[0].detail.starts_with("JO said")
   expect marks(made) == ["3 OK Order reversed", "4 OK Two recordings joined"]
+}
+
+// Three people break off and go on, all in the same words, so that one cut looks like another.
+fn draw_crosstalk(edit rng: Rng) -> Text {
+  var source = "Ann: so."
+  for _ in 0..10 {
+    source.add(
+      "\n{["Ann", "Tom", "Jo"][rng.below(3)]}: {["so", "so so", "so. So so"][rng.below(3)]}"
+    )
+  }
+
+  source
+}
+
+// Each first or last word that's missing from a sentence of which a run plays some, after the id of
+// the clip that's to blame.
+fn missing_ends(made: Project) -> List<(Int, Size, Bool)> {
+  quotes =
+    made.parts().filter_map(part => if part is :clip(clip) { some(clip.quote) } else { none })
+  var found = Set<(Int, Size, Bool)>(), first = 0
+  for last in 0..quotes.size {
+    if quotes.get(last + 1)?.span.start == quotes[last].span.end { continue }
+    run = quotes[first..last + 1]
+    for heard in run.flat_map(quote => quote.span.positions().filter(at => quote.keeps(at))) {
+      word = made.recordings[1].transcript.words[heard]
+      for (at, is_start) in [(word.first_of_sentence, true), (word.last_of_sentence, false)] {
+        if run.any(quote => quote.keeps(at)) { continue }
+        edge = if is_start { 0 } else { run.size - 1 }
+        index = first + (run.find_where(quote => quote.span.has(at)) else edge)
+        found.add((made.story[index].id, at, is_start))
+      }
+    }
+
+    first = last + 1
+  }
+
+  found.keys()
+}
+
+test "a cut that she hasn't accepted is always a warning, however like an accepted one it is" (
+  seed: Int,
+) {
+  var rng = random.new(seed), accepted = List<(Int, Size, Bool)>()
+  var made = story_from([draw_crosstalk(edit rng)], [])
+  size = made.recordings[1].size()
+  for _ in 0..30 {
+    (index, length) = (rng.below(max(made.story.size, 1)), 1 + rng.below(4))
+    id = made.story.get(index)?.id
+    match (rng.below(4), id) {
+      (0, some(chosen)) => {
+        accepted += missing_ends(made).filter(cut => cut.0 == chosen)
+        made.accept(chosen)
+      }
+      (1, some(chosen)) => {
+        accepted.retain(cut => cut.0 != chosen)
+        made.remove_item(chosen)
+      }
+      (step, _) => {
+        // It carries the tape on, before the story's first clip or after its last.
+        spans = made.parts()
+          .filter_map(it => if it is :clip(clip) { some(clip.quote.span) } else { none })
+        from = (if step == 2 {
+          spans.first().map(it => it.start - length)
+        } else {
+          spans.last().map(it => Int(it.end))
+        }) else rng.below(size)
+
+        if from < 0 or from + length > size { continue }
+        span = transcript.Span { start: from, end: from + length }
+        struck = span.positions().filter(at => from < at < span.end - 1 and rng.below(2) == 0)
+        quote = Quote { recording: 1, span }.reworded(span, Set.of(struck))
+        content = project.Content.clip(made.highlight(quote else panic("its edges are kept")))
+        made.insert(if step == 2 { 0 } else { spans.size }, Item { id: made.unused_id(), content })
+      }
+    }
+
+    unheard = missing_ends(made).filter(cut => not accepted.has(cut))
+    for row in rundown.of(made) {
+      warnings = row.unaccepted().count(notice => notice.title.ends_with("midsentence"))
+      expect warnings >= unheard.count(cut => cut.0 == row.item.id)
+    }
+  }
 }

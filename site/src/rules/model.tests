@@ -323,20 +323,20 @@ fn Story.titles(self, index: Int, cut: Cut) -> List<Text> {
   tape = @tapes[cut.tape]
   run = @rest_of_run(index, cut, -1).reversed() + [cut] + @rest_of_run(index, cut, 1)
   (start, end, heard) = (run[0].start, run[run.size - 1].end, run.flat_map(it => it.kept()))
-  sentences = heard.map(at => tape.sentence_at(at))
-  (firsts, lasts) = (sentences.map(it => it[0]), sentences.map(it => it[it.size - 1]))
-  if firsts.any(first => cut.struck.has(first) or (cut.start == start and first < start)) {
-    titles.push("Starts midsentence")
+  sentences = Set.of(heard.map(at => tape.sentence_at(at))).keys()
+  for first in sentences.map(it => it[0]) {
+    if cut.struck.has(first) or (cut.start == start and first < start) {
+      titles.push("Starts midsentence")
+    }
   }
 
-  // One that's broken off for good counts as cut, unless its speaker is heard again.
-  is_broken_off = lasts.any(
-    last => not tape.ends_sentence(last)
+  for last in sentences.map(it => it[it.size - 1]) {
+    // One that's broken off for good counts as cut, unless its speaker is heard again.
+    is_broken_off = not tape.ends_sentence(last)
       and heard.last_where(at => tape.words[at].speaker == tape.words[last].speaker) == last
-  )
-  if lasts.any(last => cut.struck.has(last))
-      or (cut.end == end and (is_broken_off or lasts.any(last => last >= end))) {
-    titles.push("Ends midsentence")
+    if cut.struck.has(last) or (cut.end == end and (is_broken_off or last >= end)) {
+      titles.push("Ends midsentence")
+    }
   }
 
   if @length(:cut(cut)).seconds > cut.kept().size + 10 { titles.push("Loose timing") }
