@@ -48,8 +48,8 @@ word can't be saved.
   And it warns of a harmless "no, no," or "no-brainer". So a strike with no warning may be unfair.
 - **Sentences.** A strike doesn't end a run of tape. A run that has kept words of a sentence but not
   its first word "Starts midsentence", and one without its last word "Ends midsentence". If that
-  word is struck in the run, the warning goes on the clip that strikes it. A clip gets each once at
-  most.
+  word is struck in the run, the warning goes on the clip that strikes it. Each cut end of each
+  sentence gets its own notice, so a clip may have several.
 - **Only kept words count** for reuse, reversals, joins, loose timing and a clip's speakers.
 - **What shows.** The story and the list of quotes cross out struck words. The script and the pull
   list give the kept words, with `//` at each strike. A clip is one pull, with each strike's times
@@ -138,8 +138,8 @@ REVIEWS.md has the bugs that are known.
   plays part of a sentence that began before it, its first clip is flagged. If it stops while anyone
   is in midsentence, its last clip is. That's so even if it starts or stops on someone else's
   "Mm-hm." If the sentence's first or last word is struck in the run, the clip that strikes it is
-  flagged instead. A clip gets one notice for all its cut starts and one for all its cut ends, and
-  each names just one sentence.
+  flagged instead. Each cut end of each sentence has a notice about that sentence. That it has only
+  one, which quotes the nearest word that's heard, is only tested.
 - **No false alarms.** A clip is flagged only for something that it does. A story gets no warning if
   its clips have only whole sentences with nothing struck, each used once, in the order that they
   were said, and each join is either unbroken tape with a pause of under 30 seconds, or different
@@ -163,10 +163,9 @@ REVIEWS.md has the bugs that are known.
   changes a recording, a quote, the story's parts and their order, or another clip's acceptance. A
   notice has `OK` in the script's text if it's accepted, and otherwise `!`.
 - **A new notice isn't accepted.** That's proved for a notice of another kind or about another
-  strike, and for a join, a reversal or a reuse with another clip. It's only tested for one about
-  another cut, speaker or time, or about a clip that was added in a removed one's place. For cuts it
-  doesn't always hold: an accepted "Starts midsentence" or "Ends midsentence" can hide a new cut in
-  someone else's sentence.
+  strike, for a join, a reversal or a reuse with another clip, and for a cut at another word of the
+  same transcript. It's only tested for one about another speaker or time, or about a clip that was
+  added in a removed one's place.
 - **Changed words end an acceptance.** Once a trim, a strike or a correction changes a clip's words,
   nothing is accepted on it, and nor is another clip's join, reversal or reuse with it. But a notice
   on another clip about a sentence that's cut in this one can stay accepted. Labels, notes and a
@@ -188,8 +187,9 @@ The tests that matter most:
   and without strikes, by a plain model of this page's rules. Page tests find each kind of notice,
   and every time, on the story and on the script's sheet. The model also says which notices are
   accepted as drawn stories are reordered, added to, tightened and labeled.
-- findings.tests has what an acceptance outlasts and what ends it. notice.tests accepts by pointer
-  and keyboard, and through Undo, a reload, a file and a second tab.
+- findings.tests has what an acceptance outlasts and what ends it, and draws crosstalk in which every
+  cut looks alike. notice.tests accepts by pointer and keyboard, and through Undo, a reload, a file
+  and a second tab.
 - sentences.tests cuts drawn sentences at every word, through interruptions and abbreviations, and
   plays each short stretch of them as one clip and as several, and with words struck.
 - overlaps.tests draws people talking over each other, and times every clip from its own cues.

@@ -5,47 +5,81 @@ import ./parts { Part }
 import ./promises
 import ./transcript { Word }
 
-// The first word that's heard of a sentence whose first word this clip strikes, or which began
+// A kept word of a sentence that's cut. `part` is an index in the story, and `word` is one among
+// that clip's words. A sentence is known by the position of its first word.
+pub data Cut { part: Size, word: Size, sentence: Size }
+
+// The first word that's heard of each sentence whose first word this clip strikes, or which began
 // before the run that this clip opens.
-pub fn late_start(parts: [Part], index: Size) -> read Word? {
+pub fn late_starts(parts: [Part], index: Size) -> List<Cut> {
   require index < parts.size and parts[index] is :clip(_)
-  claim (result is not none) == promises.is_cut_at_start(parts, index)
+  claim every cut in result { promises.is_cut_start(parts, cut, index) }
+  claim every cut: Cut {
+    if promises.is_cut_start(parts, cut, index) { has_sentence(result, cut.sentence) }
+  }
 
   :clip(own) = parts[index] else panic("only a clip is cut")
   is_first = not carries_on(parts, index)
-  if not is_first and own.quote.strikes.is_empty() { return none }
+  if not is_first and own.quote.strikes.is_empty() { return [] }
+  var found = List<Cut>()
   for at in index..parts.size {
+    invariant at == index or promises.is_unbroken(parts, index, at - 1)
+    invariant every cut: Cut {
+      found.has(cut) == (cut.part < at and promises.is_cut_start(parts, cut, index))
+    }
+
     if at > index and parts[at].is_heard() and not carries_on(parts, at) { break }
     :clip(clip) = parts[at] else continue
-    for word in clip.words {
-      if own.quote.is_struck(word.first_of_sentence) { return word }
-      if is_first and word.first_of_sentence < own.quote.span.start { return word }
+    for i, word in clip.words {
+      invariant every cut: Cut {
+        found.has(cut)
+          == ((cut.part < at or (cut.part == at and cut.word < i))
+            and promises.is_cut_start(parts, cut, index))
+      }
+
+      if own.quote.is_struck(word.first_of_sentence)
+          or (is_first and word.first_of_sentence < own.quote.span.start) {
+        found.push(Cut { part: at, word: i, sentence: word.first_of_sentence })
+      }
     }
   }
 
-  none
+  first_of_each_sentence(found)
 }
 
-// The last word that's heard of a sentence whose last word this clip strikes, or which isn't over
-// when this clip closes the run.
-pub fn early_end(parts: [Part], index: Size) -> read Word? {
+// The last word that's heard of each sentence whose last word this clip strikes, or which isn't
+// over when this clip closes the run.
+pub fn early_ends(parts: [Part], index: Size) -> List<Cut> {
   require index < parts.size and parts[index] is :clip(_)
-  claim (result is not none) == promises.is_cut_at_end(parts, index)
+  claim every cut in result { promises.is_cut_end(parts, cut, index) }
+  claim every cut: Cut {
+    if promises.is_cut_end(parts, cut, index) { has_sentence(result, cut.sentence) }
+  }
 
   :clip(own) = parts[index] else panic("only a clip is cut")
   is_last = not is_carried_on(parts, index)
-  if not is_last and own.quote.strikes.is_empty() { return none }
+  if not is_last and own.quote.strikes.is_empty() { return [] }
+  var found = List<Cut>()
   for at in reverse 0..index + 1 {
-    invariant every done in at..index + 1 { not promises.has_cut_end(parts, done, index) }
+    invariant at == 0 or promises.is_unbroken(parts, at - 1, index)
+    invariant every cut: Cut {
+      found.has(cut) == (cut.part >= at and promises.is_cut_end(parts, cut, index))
+    }
 
     if parts[at] is :clip(clip) {
       for i, word in reverse clip.words {
-        if own.quote.is_struck(word.last_of_sentence) { return word }
-        if is_last
-            and not word.ends_sentence
-            and not speaks_in(word.speaker, clip.words[i + 1..], parts[at + 1..index + 1])
-            and not is_struck_in(word.last_of_sentence, parts[at..index + 1]) {
-          return word
+        invariant every cut: Cut {
+          found.has(cut)
+            == ((cut.part > at or (cut.part == at and cut.word >= i))
+              and promises.is_cut_end(parts, cut, index))
+        }
+
+        if own.quote.is_struck(word.last_of_sentence)
+            or (is_last
+              and not word.ends_sentence
+              and not speaks_in(word.speaker, clip.words[i + 1..], parts[at + 1..index + 1])
+              and not is_struck_in(word.last_of_sentence, parts[at..index + 1])) {
+          found.push(Cut { part: at, word: i, sentence: word.first_of_sentence })
         }
       }
     }
@@ -53,7 +87,23 @@ pub fn early_end(parts: [Part], index: Size) -> read Word? {
     if parts[at].is_heard() and not carries_on(parts, at) { break }
   }
 
-  none
+  first_of_each_sentence(found).reversed()
+}
+
+fn first_of_each_sentence(cuts: [Cut]) -> List<Cut> {
+  claim every cut in result { cuts.has(cut) }
+  claim every cut in cuts { has_sentence(result, cut.sentence) }
+
+  var firsts = List<Cut>()
+  for cut in cuts {
+    if not firsts.any(first => first.sentence == cut.sentence) { firsts.push(cut) }
+  }
+
+  firsts
+}
+
+pub spec fn has_sentence(cuts: [Cut], sentence: Size) -> Bool {
+  any cut in cuts { cut.sentence == sentence }
 }
 
 // Whether the next part that's heard takes up at the very word where this one stops.

@@ -5,7 +5,7 @@ import ./fixtures {
   with_accepted,
 }
 import ./names { Name }
-import ./project { Project }
+import ./project { Item, Project }
 import ./pull_list
 import ./rundown
 import ./transcript
@@ -95,7 +95,13 @@ test "a cut that's uncovered at a clip's edge is new, though one at its strike w
   var made = with_accepted(story_from(["Ann: We lost the boat. Then the sea rose."], lines), [2])
   expect marks(made) == ["2 OK Starts midsentence", "2 OK Ends midsentence", "2 OK Shortened"]
   for index in [2, 0] { made.remove_item(made.story[index].id) }
-  expect marks(made) == ["1 ! Starts midsentence", "1 ! Ends midsentence", "1 OK Shortened"]
+  expect marks(made) == [
+    "1 ! Starts midsentence",
+    "1 OK Starts midsentence",
+    "1 OK Ends midsentence",
+    "1 ! Ends midsentence",
+    "1 OK Shortened",
+  ]
 }
 
 // Each cut's notice, after its clip's number and whether it's accepted.

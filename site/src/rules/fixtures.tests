@@ -20,7 +20,8 @@ pub const tightened = `We lost, {um,} the boat, {you know,} that night.`
 
 pub const winter = "[0:00] Ann: I took it. [0:03] It was a long winter. [0:40] I’m sorry. [0:42] Then we left the island. [0:47]"
 
-pub const talked_across = "[0:00] Ann: I would never,\nTom: Sorry, go on.\nAnn: take the money. [0:06]"
+pub const talked_across =
+  "[0:00] Ann: I would never,\nTom: Sorry, go on.\nAnn: take the money. [0:06]"
 
 pub const stamps_after_names = """
   Ann: 09:50 We lost the boat.
@@ -61,6 +62,9 @@ pub const struck_file: Str = embed "golden/struck.json"
 
 // And once clips could be accepted, with two more clips, and every kind of finding accepted.
 pub const accepted_file: Str = embed "golden/accepted.json"
+
+// And once each cut had its own notice.
+pub const each_cut_file: Str = embed "golden/each-cut.json"
 
 // `winter_story`, as the page saved it before clips could be accepted.
 pub const winter_file: Str = embed "golden/before-accepting.json"

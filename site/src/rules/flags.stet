@@ -1,6 +1,6 @@
 // What a producer should be told about each clip of her story.
 import ./clips { Clip, Strike }
-import ./cuts
+import ./cuts { Cut }
 import ./negations
 import ./order
 import ./parts { Part }
@@ -20,8 +20,8 @@ pub type Flag =
   | join(kind: Join, earlier: Size)
   | out_of_order(speaker: Text, earlier: Size)
   | reused(words: Span, other: Size)
-  | starts_midsentence
-  | ends_midsentence
+  | starts_midsentence(Cut)
+  | ends_midsentence(Cut)
   | loose_timing
   | strike(kind: Join, which: Size)
   | negation_struck(which: Size)
@@ -39,12 +39,12 @@ pub fn of_part(parts: [Part], index: Size) -> List<Flag> {
     }
   }
 
-  claim if parts[index] is :clip(_) and promises.is_cut_at_start(parts, index) {
-    result.has(:starts_midsentence)
+  claim every cut: Cut {
+    if promises.is_cut_start(parts, cut, index) { promises.flags_start_of(result, cut.sentence) }
   }
 
-  claim if parts[index] is :clip(_) and promises.is_cut_at_end(parts, index) {
-    result.has(:ends_midsentence)
+  claim every cut: Cut {
+    if promises.is_cut_end(parts, cut, index) { promises.flags_end_of(result, cut.sentence) }
   }
 
   claim if parts[index] is :clip(clip) {
@@ -196,16 +196,18 @@ fn shared_words(clip: Clip, part: Part) -> Span? {
 
 fn cut_flags(parts: [Part], index: Size, clip: Clip) -> List<Flag> {
   proved require index < parts.size and parts[index] == :clip(clip)
-  claim result.has(:starts_midsentence) == promises.is_cut_at_start(parts, index)
-  claim result.has(:ends_midsentence) == promises.is_cut_at_end(parts, index)
-  claim every flag in result {
-    flag is :starts_midsentence | :ends_midsentence
-      or (flag is :loose_timing and is_loosely_timed(clip))
+  claim every cut: Cut {
+    if promises.is_cut_start(parts, cut, index) { promises.flags_start_of(result, cut.sentence) }
   }
 
-  var found = List<Flag>()
-  if cuts.late_start(parts, index) is not none { found.push(:starts_midsentence) }
-  if cuts.early_end(parts, index) is not none { found.push(:ends_midsentence) }
+  claim every cut: Cut {
+    if promises.is_cut_end(parts, cut, index) { promises.flags_end_of(result, cut.sentence) }
+  }
+
+  claim every flag in result { promises.is_true(flag, parts, index) }
+
+  var found = cuts.late_starts(parts, index).map(cut => Flag.starts_midsentence(cut))
+    + cuts.early_ends(parts, index).map(cut => Flag.ends_midsentence(cut))
   if is_loosely_timed(clip) { found.push(:loose_timing) }
   found
 }

@@ -89,59 +89,66 @@ test "it takes words or three seconds of sound to part two clips" {
   expect flags_in(made)[2].is_empty() == (seconds == 3)
 }
 
+fn cut_start(word: Size = 0, part: Size = 0, sentence: Size = 0) -> Flag {
+  :starts_midsentence(Cut { part, word, sentence })
+}
+
+fn cut_end(word: Size = 0, part: Size = 0, sentence: Size = 0) -> Flag {
+  :ends_midsentence(Cut { part, word, sentence })
+}
+
 test "a cut inside a sentence is flagged at the end where it's made" {
-  expect last_flags(["started young."]) == [:starts_midsentence]
-  expect last_flags(["I loved it"]) == [:ends_midsentence]
-  expect last_flags(["I started", ">very", "young."]) == [:starts_midsentence]
+  expect last_flags(["started young."]) == [cut_start(sentence: 4)]
+  expect last_flags(["I loved it"]) == [cut_end(word: 2, sentence: 10)]
+  expect last_flags(["I started", ">very", "young."]) == [cut_start(part: 2, sentence: 4)]
 }
 
 fn flags_on(phrase: Str, source: Str) -> List<Flag> { flags_in(story_from([source], [phrase]))[0] }
 
 test "a sentence that someone else interrupts is still one sentence" {
   source = "Ann: I would never{each(",", "—", "...", "")}\nTom: Mm-hm.\nAnn: have taken the money."
-  expect flags_on("have taken the money.", source) == [:starts_midsentence]
+  expect flags_on("have taken the money.", source) == [cut_start()]
   expect flags_on("Mm-hm.", source) == []
 }
 
 const interrupted = "[0:10] Ann: I would never,\nTom: Mm-hm.\nAnn: have taken the money. [0:14]"
 
 test "a clip with half of a sentence is flagged, though its edge is someone else's remark" {
-  expect flags_on("I would never, Mm-hm.", interrupted) == [:ends_midsentence]
-  expect flags_on("Mm-hm. have taken the money.", interrupted) == [:starts_midsentence]
+  expect flags_on("I would never, Mm-hm.", interrupted) == [cut_end(word: 2)]
+  expect flags_on("Mm-hm. have taken the money.", interrupted) == [cut_start(word: 1)]
   expect flags_on(each("Mm-hm.", "I would never, Mm-hm. have taken the money."), interrupted) == []
 }
 
 test "clips that are unbroken tape are flagged as one, at the first or the last" {
   expect flags_in(story_from([interrupted], ["I would never,", "Mm-hm."]))
-    == [[], [:ends_midsentence]]
+    == [[], [cut_end(word: 2)]]
   expect flags_in(story_from([interrupted], ["Mm-hm.", "have taken the money."]))
-    == [[:starts_midsentence], []]
+    == [[cut_start(part: 1)], []]
   expect flags_in(story_from([interrupted], ["I would never,", "Mm-hm.", "have taken the money."]))
     == [[], [], []]
 }
 
 test "a sentence goes on with I, if its speaker broke off at a comma" {
   rest = each("I took the money.", "I’d taken the money.")
-  expect flags_on(rest, "Ann: I would never say,\nTom: Mm-hm.\nAnn: {rest}")
-    == [:starts_midsentence]
+  expect flags_on(rest, "Ann: I would never say,\nTom: Mm-hm.\nAnn: {rest}") == [cut_start()]
   expect flags_on(rest, "Ann: I would never say.\nTom: Mm-hm.\nAnn: {rest}") == []
 }
 
 test "that's so even in a transcript that has no full stops" {
   expect flags_on("I took it", "Ann: I would never say,\nTom: Mm-hm\nAnn: I took it")
-    == [:starts_midsentence]
+    == [cut_start()]
 }
 
 test "a sentence that's broken off for good is unfinished until its speaker begins another" {
   source = "Ann: I was—\nTom: Stop.\nAnn: Fine."
-  expect flags_on("I was— Stop.", source) == [:ends_midsentence]
+  expect flags_on("I was— Stop.", source) == [cut_end(word: 1)]
   expect flags_on(each("I was— Stop. Fine.", "Stop. Fine."), source) == []
 }
 
 test "a cut is flagged after an abbreviation or an aside" {
-  expect flags_on("I was never in the U.S.", "I was never in the U.S. Army.") == [:ends_midsentence]
-  expect flags_on("Lee lied.”", "He said, “Dr. Lee lied.”") == [:starts_midsentence]
-  expect flags_on("took the money.", "[inaudible] took the money.") == [:starts_midsentence]
+  expect flags_on("I was never in the U.S.", "I was never in the U.S. Army.") == [cut_end(word: 5)]
+  expect flags_on("Lee lied.”", "He said, “Dr. Lee lied.”") == [cut_start()]
+  expect flags_on("took the money.", "[inaudible] took the money.") == [cut_start()]
 }
 
 test "reused words are reported on both clips" {

@@ -1,7 +1,7 @@
 // Puts each flag into words, for the page and for the exported script.
 import ./clips { Clip, Strike }
 import ./clock
-import ./cuts
+import ./cuts { Cut }
 import ./flags { Flag, Join }
 import ./parts { Part }
 import ./transcript { Span, Word }
@@ -35,8 +35,8 @@ fn heading(flag: Flag) -> (Severity, Text) {
     :negation_struck(_) => (:caution, "Meaning may change")
     :out_of_order(_, _) => (:caution, "Order reversed")
     :reused(_, _) => (:caution, "Words reused")
-    :starts_midsentence => (:caution, "Starts midsentence")
-    :ends_midsentence => (:caution, "Ends midsentence")
+    :starts_midsentence(_) => (:caution, "Starts midsentence")
+    :ends_midsentence(_) => (:caution, "Ends midsentence")
     :loose_timing => (:note, "Loose timing")
   }
 }
@@ -62,12 +62,12 @@ fn detail(flag: Flag, parts: [Part], index: Size) -> Text {
       count = shared.sum(span => span.size()).with_noun("word", "words")
       "Clip {other + 1} also has “{excerpts(clip, shared)}” ({count})."
     }
-    :starts_midsentence => {
-      word = cuts.late_start(parts, index) else panic("only a cut is flagged")
+    :starts_midsentence(cut) => {
+      word = word_at(parts, cut)
       "{sentence_of(word, clip.words[0])} begins before “{word.text}”"
     }
-    :ends_midsentence => {
-      word = cuts.early_end(parts, index) else panic("only a cut is flagged")
+    :ends_midsentence(cut) => {
+      word = word_at(parts, cut)
       "{sentence_of(word, clip.words[clip.words.size - 1])} isn’t over at “{word.text}”"
     }
     :strike(kind, which) => strike_detail(kind, clip.strikes[which])
@@ -79,6 +79,8 @@ fn detail(flag: Flag, parts: [Part], index: Size) -> Text {
     :loose_timing => "That’s a long time for these words. Another stamp nearby would help."
   }
 }
+
+fn word_at(parts: [Part], cut: Cut) -> read Word { clip_at(parts, cut.part).words[cut.word] }
 
 // It says whose sentence was cut, if someone else is speaking at the clip's edge.
 fn sentence_of(word: Word, edge: Word) -> Text {

@@ -74,8 +74,9 @@ test "a strike that takes a sentence's first or last word cuts it" {
     == ["Starts midsentence", "Shortened"]
   expect titles(source, `We lost the boat {at sea. Then Tom} swam home.`)
     == ["Starts midsentence", "Ends midsentence", "Shortened"]
-  expect titles(source, `lost the boat {at sea. Then Tom} swam`)
-    == ["Starts midsentence", "Ends midsentence", "Shortened"]
+  expect titles(source, `lost the boat {at sea. Then Tom} swam`) == [
+    "Starts midsentence", "Starts midsentence", "Ends midsentence", "Ends midsentence", "Shortened",
+  ]
   expect titles(boat, `the boat, {you know,} that night.`) == ["Starts midsentence", "Shortened"]
 }
 

@@ -371,14 +371,14 @@ pub fn Project.accept(edit self, id: Int) {
     every finding: Finding {
       @story[index].accepted.has(finding)
         == (story[index].accepted.has(finding) or any flag in flags.of_part(all, index) {
-          findings.of(flag, story, all, index) == finding
+          findings.of(flag, old self, all, index) == finding
         })
     }
   }
 
   index = @index_of(id) else return
   all = @parts()
-  found = flags.of_part(all, index).map(flag => findings.of(flag, @story, all, index))
+  found = flags.of_part(all, index).map(flag => findings.of(flag, self, all, index))
   @story[index].accepted.extend(found)
 }
 

@@ -1,5 +1,6 @@
 // What the flags promise about any story. Nothing here runs. It's all checked by `stet prove`.
 import ./clips { Clip, Strike }
+import ./cuts { Cut }
 import ./flags { Flag, Join }
 import ./negations
 import ./order
@@ -109,7 +110,8 @@ pub proof fn reuse_is_reported(
 }
 
 // The harm is someone left in the middle of a sentence with no warning. So unless that clip or a
-// later one is flagged, the last word that's heard from anyone ends a sentence.
+// later one is flagged for that very sentence, the last word that's heard from anyone ends a
+// sentence.
 pub proof fn nobody_is_cut_off_unflagged(parts: [Part], index: Size, clip: Clip, i: Size) {
   require index < parts.size and parts[index] == :clip(clip)
   require i < clip.words.size
@@ -119,8 +121,9 @@ pub proof fn nobody_is_cut_off_unflagged(parts: [Part], index: Size, clip: Clip,
 
   require is_silent_in(parts, index + 1, parts.size, clip.words[i].speaker)
   claim if every later in index..parts.size { flags.of_part(parts, later) returns _ } {
-    clip.words[i].ends_sentence
-      or any later in index..parts.size { flags.of_part(parts, later).has(:ends_midsentence) }
+    clip.words[i].ends_sentence or any later in index..parts.size {
+      flags_end_of(flags.of_part(parts, later), clip.words[i].first_of_sentence)
+    }
   }
 
   // The clip that's flagged is the one that strikes the sentence's end, or else the last of its
@@ -129,16 +132,20 @@ pub proof fn nobody_is_cut_off_unflagged(parts: [Part], index: Size, clip: Clip,
   (last, end) = (end_of_run(parts, index), clip.words[i].last_of_sentence)
   striker = parts[index..last + 1].find_where(part => part is :clip(it) and it.quote.is_struck(end))
   flagged = if striker is some(gap) { index + gap } else { last }
-  a_cut_is_flagged(parts, index, flagged)
+  a_cut_is_flagged(
+    parts,
+    Cut { part: index, word: i, sentence: clip.words[i].first_of_sentence },
+    flagged,
+  )
 }
 
-proof fn a_cut_is_flagged(parts: [Part], from: Size, flagged: Size) {
-  require from <= flagged < parts.size and is_cut_at_end(parts, flagged)
-  claim if every later in from..parts.size { flags.of_part(parts, later) returns _ } {
-    any later in from..parts.size { flags.of_part(parts, later).has(:ends_midsentence) }
+proof fn a_cut_is_flagged(parts: [Part], cut: Cut, flagged: Size) {
+  require is_cut_end(parts, cut, flagged)
+  claim if every later in cut.part..parts.size { flags.of_part(parts, later) returns _ } {
+    any later in cut.part..parts.size { flags_end_of(flags.of_part(parts, later), cut.sentence) }
   }
 
-  prove if flags.of_part(parts, flagged) returns found { found.has(:ends_midsentence) }
+  prove if flags.of_part(parts, flagged) returns found { flags_end_of(found, cut.sentence) }
 }
 
 spec fn end_of_run(parts: [Part], index: Size) -> Size {
@@ -267,40 +274,41 @@ spec fn is_struck_in(parts: [Part], from: Size, end: Size, position: Size) -> Bo
   any at in from..end { parts[at] is :clip(clip) and clip.quote.is_struck(position) }
 }
 
-// A run of tape has kept words of a sentence, but not its first. Either the clip at `index` strikes
+// A run of tape has this word of a sentence, but not its first. Either the clip at `index` strikes
 // that word, or the run starts with this clip and after that word.
-pub spec fn is_cut_at_start(parts: [Part], index: Size) -> Bool {
-  :clip(own) = parts[index] else return false
-  any at in index..parts.size {
-    is_unbroken(parts, index, at) and parts[at] is :clip(clip) and any word in clip.words {
-      own.quote.is_struck(word.first_of_sentence)
-        or (not is_run_into(parts, index) and word.first_of_sentence < own.quote.span.start)
-    }
+pub spec fn is_cut_start(parts: [Part], cut: Cut, index: Size) -> Bool {
+  (some(:clip(clip)), some(:clip(own))) = (parts.get(cut.part), parts.get(index)) else return false
+  clip.words.get(cut.word)?.first_of_sentence == cut.sentence
+    and index <= cut.part
+    and is_unbroken(parts, index, cut.part)
+    and (own.quote.is_struck(cut.sentence)
+      or (not is_run_into(parts, index) and cut.sentence < own.quote.span.start))
+}
+
+// A run of tape has this word of a sentence, and the clip at `index` strikes its last. Or the run
+// stops with this clip, and this is someone's last word in it and ends no sentence, though no
+// strike is to blame.
+pub spec fn is_cut_end(parts: [Part], cut: Cut, index: Size) -> Bool {
+  (some(:clip(clip)), some(:clip(own))) = (parts.get(cut.part), parts.get(index)) else return false
+  word = clip.words.get(cut.word) else return false
+  word.first_of_sentence == cut.sentence
+    and cut.part <= index
+    and is_unbroken(parts, cut.part, index)
+    and (own.quote.is_struck(word.last_of_sentence)
+      or (not runs_into_another(parts, index)
+        and clip.leaves_off_midsentence(cut.word)
+        and is_silent_in(parts, cut.part + 1, index + 1, word.speaker)
+        and not is_struck_in(parts, cut.part, index + 1, word.last_of_sentence)))
+}
+
+pub spec fn flags_start_of(found: [Flag], sentence: Size) -> Bool {
+  any flag in found {
+    flag is :starts_midsentence(cut) and cut.sentence == sentence
   }
 }
 
-// A run of tape has kept words of a sentence, and the clip at `index` strikes its last. Or the run
-// stops with this clip, and someone's last word in it ends no sentence, though no strike is to
-// blame.
-pub spec fn is_cut_at_end(parts: [Part], index: Size) -> Bool {
-  any at in 0..index + 1 {
-    is_unbroken(parts, at, index) and has_cut_end(parts, at, index)
-  }
-}
-
-// Whether the part at `at` has a word of such a sentence.
-pub spec fn has_cut_end(parts: [Part], at: Size, index: Size) -> Bool {
-  parts[at] is :clip(clip) and any i in 0..clip.words.size { is_cut_end(parts, at, i, index) }
-}
-
-pub spec fn is_cut_end(parts: [Part], at: Size, i: Size, index: Size) -> Bool {
-  (:clip(clip), :clip(own)) = (parts[at], parts[index]) else return false
-  word = clip.words[i]
-  own.quote.is_struck(word.last_of_sentence)
-    or (not runs_into_another(parts, index)
-      and clip.leaves_off_midsentence(i)
-      and is_silent_in(parts, at + 1, index + 1, word.speaker)
-      and not is_struck_in(parts, at, index + 1, word.last_of_sentence))
+pub spec fn flags_end_of(found: [Flag], sentence: Size) -> Bool {
+  any flag in found { flag is :ends_midsentence(cut) and cut.sentence == sentence }
 }
 
 // Whether the two parts are clips that play back to back, and their join hides this.
@@ -324,8 +332,8 @@ pub spec fn is_true(flag: Flag, parts: [Part], index: Size) -> Bool {
       and any word in clip.words { word.speaker == speaker }
     :reused(words, other) =>
       other != index and other < parts.size and reused_from(clip, parts[other]) == words
-    :starts_midsentence => is_cut_at_start(parts, index)
-    :ends_midsentence => is_cut_at_end(parts, index)
+    :starts_midsentence(cut) => is_cut_start(parts, cut, index)
+    :ends_midsentence(cut) => is_cut_end(parts, cut, index)
     :loose_timing => clip.seconds_played() > clip.words.size + 10
     :strike(_, _) | :negation_struck(_) => is_true_of_strikes(flag, clip)
   }
@@ -376,7 +384,7 @@ pub proof fn a_clean_edit_gets_no_warning(parts: [Part], index: Size) {
 
   :clip(clip) = parts[index] else return
   prove is_whole(clip) and clip.quote.strikes.is_empty()
-  prove not is_cut_at_end(parts, index)
+  prove every cut: Cut { not is_cut_end(parts, cut, index) }
   prove every at in index..parts.size {
     if parts[at] is :clip(later) and is_unbroken(parts, index, at) {
       every word in later.words { word.first_of_sentence >= clip.quote.span.start }

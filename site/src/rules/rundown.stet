@@ -26,7 +26,7 @@ pub data Row {
 pub fn of(project: Project) -> List<Row> {
   claim are_rows_of(result, project)
   claim every index, row in result {
-    are_accepted_flags(row.accepted, project.story, project.parts(), index)
+    are_accepted_flags(row.accepted, project, project.parts(), index)
   }
 
   all = project.parts()
@@ -38,7 +38,7 @@ pub fn of(project: Project) -> List<Row> {
     starts_at: parts.total(lengths[..index]),
     length: lengths[index],
     notices: notices.of_part(all, index),
-    accepted: accepted_flags(project.story, all, index),
+    accepted: accepted_flags(project, all, index),
     skipped: skipped_words(project, all, index),
     carries_on: cuts.carries_on(all, index),
     is_carried_on: cuts.is_carried_on(all, index),
@@ -95,20 +95,26 @@ pub fn against_target(running: Time, target: Seconds) -> Text {
   if running.seconds > target { "{difference} over" } else { "{difference} to spare" }
 }
 
-spec fn are_accepted_flags(accepted: Set<Flag>, story: [Item], all: [Part], index: Size) -> Bool {
+spec fn are_accepted_flags(
+  accepted: Set<Flag>,
+  project: Project,
+  all: [Part],
+  index: Size,
+) -> Bool {
+  story = project.story
   if story[index].accepted.is_empty() { return accepted.is_empty() }
   every flag in flags.of_part(all, index) {
-    accepted.has(flag) == story[index].accepted.has(findings.of(flag, story, all, index))
+    accepted.has(flag) == story[index].accepted.has(findings.of(flag, project, all, index))
   }
 }
 
-fn accepted_flags(story: [Item], all: [Part], index: Size) -> Set<Flag> {
-  claim are_accepted_flags(result, story, all, index)
+fn accepted_flags(project: Project, all: [Part], index: Size) -> Set<Flag> {
+  claim are_accepted_flags(result, project, all, index)
 
-  accepted = story[index].accepted
+  accepted = project.story[index].accepted
   if accepted.is_empty() { return Set() }
   Set.of(
-    flags.of_part(all, index).filter(flag => accepted.has(findings.of(flag, story, all, index)))
+    flags.of_part(all, index).filter(flag => accepted.has(findings.of(flag, project, all, index)))
   )
 }
 

@@ -4,6 +4,7 @@ import json { Json }
 import time
 import ./clips { Quote, Recording }
 import ./clock { Seconds }
+import ./findings
 import ./names { Names }
 import ./project { Item, Project }
 import ./reading
@@ -164,6 +165,21 @@ pub fn Saved.restore(self) -> Project? {
 
   for item in @story {
     if not project.insert(project.story.size, item) { return none }
+  }
+
+  with_cuts_completed(project)
+}
+
+fn with_cuts_completed(take project: Project) -> Project {
+  if not project.story.any(item => item.accepted.any(finding => finding.lacks_repeats())) {
+    return project
+  }
+
+  all = project.parts()
+  for index, item in copy project.story {
+    accepted = item.accepted.keys().map(finding => findings.completed(finding, project, all, index))
+    project.remove_item(item.id)
+    project.insert(index, Item { ..item, accepted: Set.of(accepted) })
   }
 
   project

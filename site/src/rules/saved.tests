@@ -98,7 +98,7 @@ test "an old file whose quote is outside its transcripts is refused" {
 
 // When this fails, keep its file for the test below, and add one as the page now saves it.
 test "there's a file as today's page saves it" {
-  expect from_file(fixtures.accepted_file).map(to_file) == fixtures.accepted_file
+  expect from_file(fixtures.each_cut_file).map(to_file) == fixtures.each_cut_file
 }
 
 test "a file that the page has saved opens with all that it had" {
@@ -238,10 +238,41 @@ test "a strike stays on its words when an earlier edition's are counted again" {
     == some([`We lost the boat. And then? We swam {home. Was} it far?`])
 }
 
-test "a file keeps what was accepted" {
-  rows = rundown.of(from_file(fixtures.accepted_file) else panic("an old story has to open"))
-  expect rows.sum(row => row.notices.size) == 27
-  expect rows.all(row => row.notices.all(notice => row.is_accepted(notice)))
+fn unaccepted(opened: Project) -> List<Text> {
+  rundown.of(opened).flat_map(row => row.unaccepted().map(notice => notice.detail))
+}
+
+test "a file keeps what was accepted, and shows the cut that its page had hidden" {
+  file = each(fixtures.accepted_file, fixtures.each_cut_file)
+  opened = from_file(file) else panic("an old story has to open")
+  expect rundown.of(opened).sum(row => row.accepted.size) == 27
+  expect unaccepted(opened) == ["The sentence begins before “otherwise.”"]
+}
+
+// The story as a page that gave a clip one notice for its cut starts saved it, with that accepted.
+fn with_old_cut_accepted(made: Project, index: Size, word: Text, is_at_strike: Bool) -> Project {
+  var file = of(made)
+  file.story[index].accepted.add(findings.Finding {
+    fault: :starts_midsentence(word, is_at_strike),
+  })
+
+  from_file(json.encode(file)) else panic("an old story has to open")
+}
+
+test "an old acceptance goes to the one cut that was shown, though another quotes the same word" {
+  source = "Ann: So we left. And we swam. But we lived."
+  made = fixtures.story_from([source], [`So we left. {And} we swam. {But} we lived.`])
+  [row] = rundown.of(with_old_cut_accepted(made, 0, "we", true)) else panic("there's one clip")
+  expect row.notices[..2].map(notice => (notice.title, row.is_accepted(notice)))
+    == [("Starts midsentence", true), ("Starts midsentence", false)]
+}
+
+test "and to one that comes back when the clip before it is removed" {
+  source = "Ann: I would never\nTom: Just go on.\nAnn: go home."
+  made = fixtures.story_from([source], ["I would never", "Just go on. go home."])
+  var opened = with_old_cut_accepted(made, 1, "go", false)
+  opened.remove_item(opened.story[0].id)
+  expect rundown.of(opened).map(row => (row.notices.size, row.warning_count())) == [(1, 0)]
 }
 
 test "a file from before clips could be accepted opens with all its warnings" {

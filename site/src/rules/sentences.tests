@@ -133,6 +133,17 @@ test "each word knows its sentence's first and last words" (drawn: Sentences) {
   }
 }
 
+// The end that's cut, and the position at which its sentence begins.
+type Missing = start(Int) | end(Int)
+
+fn missing_in(flag: Flag) -> Missing? {
+  match flag {
+    :starts_midsentence(cut) => :start(cut.sentence)
+    :ends_midsentence(cut) => :end(cut.sentence)
+    else => none
+  }
+}
+
 // Plays one run of tape, as a clip from each of `edges` to the next.
 fn expect_cuts(written: Written, tape: Recording, edges: [Int]) {
   story = List.filled_by(edges.size - 1, at => {
@@ -142,13 +153,14 @@ fn expect_cuts(written: Written, tape: Recording, edges: [Int]) {
 
   (start, end) = (edges[0], edges[edges.size - 1])
   heard = written.sentences[start..end]
-  is_unbegun = written.sentences[..start].any(sentence => heard.has(sentence))
-  is_unfinished = written.sentences[end..].any(sentence => heard.has(sentence))
+  unbegun = written.sentences[..start].first_where(sentence => heard.has(sentence))
+  unfinished = written.sentences[end..].first_where(sentence => heard.has(sentence))
   for index in 0..story.size {
-    var expected = List<Flag>()
-    if is_unbegun and index == 0 { expected.push(:starts_midsentence) }
-    if is_unfinished and index == story.size - 1 { expected.push(:ends_midsentence) }
-    expect (written.source, edges, flags.of_part(story, index)) == (written.source, edges, expected)
+    var expected = List<Missing?>()
+    if index == 0 and unbegun is some(first) { expected.push(:start(first)) }
+    if index == story.size - 1 and unfinished is some(first) { expected.push(:end(first)) }
+    expect (written.source, edges, flags.of_part(story, index).map(missing_in))
+      == (written.source, edges, expected)
   }
 }
 
@@ -169,24 +181,24 @@ test "a run of tape is flagged just if it leaves out part of a sentence, however
 // edge.
 fn expect_cuts_at_strikes(written: Written, tape: Recording, quotes: [Quote]) {
   story = quotes.map(quote => Part.clip(tape.cut(quote)))
-  var expected = Set<(Int, Flag)>()
+  var expected = Set<(Int, Missing)>()
   for heard in quotes.flat_map(quote => quote.span.positions().filter(at => quote.keeps(at))) {
     first = written.sentences[heard]
     last = written.sentences.find_last_where(other => other == first) else panic("it has a word")
-    for (word, edge, flag) in [
-      (first, 0, Flag.starts_midsentence),
-      (last, quotes.size - 1, Flag.ends_midsentence),
+    for (word, edge, missing) in [
+      (first, 0, Missing.start(first)),
+      (last, quotes.size - 1, Missing.end(first)),
     ] {
       if quotes.any(quote => quote.keeps(word)) { continue }
-      expected.add((quotes.find_where(quote => quote.span.has(word)) else edge, flag))
+      expected.add((quotes.find_where(quote => quote.span.has(word)) else edge, missing))
     }
   }
 
   for index in 0..story.size {
-    cuts = [Flag.starts_midsentence, Flag.ends_midsentence]
-    found = flags.of_part(story, index).filter(flag => cuts.has(flag))
-    expect (written.source, quotes, found)
-      == (written.source, quotes, cuts.filter(flag => expected.has((index, flag))))
+    found = flags.of_part(story, index).filter_map(missing_in)
+    own = expected.keys().filter(it => it.0 == index).map(it => it.1)
+    expect (written.source, quotes, found.size, Set.of(found))
+      == (written.source, quotes, own.size, Set.of(own))
   }
 }
 

@@ -25,16 +25,20 @@ pub view JoinNotices(row: Row, notices: [Notice]) {
 pub view ClipNotices(row: Row, notices: [Notice], quote_id: Int, quote: Quote) {
   for index, notice in notices.filter(notice => not notice.is_at_join()) key index {
     <NoticeLine notice={notice}>
-      // Where a speaker was interrupted, this turn has no more of the sentence to add. And where
-      // the tape runs on, the cut is at a strike and not at the edge.
-      if notice.flag is :starts_midsentence
+      // Only the sentence at the clip's own edge can be mended here. Where its speaker was
+      // interrupted, this turn has no more of it to add. And where the tape runs on, the cut is at
+      // a strike and not at the edge.
+      if notice.flag is :starts_midsentence(cut)
+          and (cut.part, cut.word) == (row.number - 1, 0)
           and not row.carries_on
           and edits.whole_sentences(quote).start < quote.span.start {
         <button class="link" on.click={edits.extend_start(quote_id)}>
           "Start at its beginning"
         </button>
       }
-      if notice.flag is :ends_midsentence
+      if notice.flag is :ends_midsentence(cut)
+          and (cut.part, cut.word)
+            == (row.number - 1, quote.pieces().sum(piece => piece.size()) - 1)
           and not row.is_carried_on
           and edits.whole_sentences(quote).end > quote.span.end {
         <button class="link" on.click={edits.extend_end(quote_id)}>"Let it finish"</button>

@@ -1,6 +1,6 @@
 import test_tabs { BrowserTab, css, open_tab }
-import ../helpers { clips_in, notices_in, open_project, running_time }
-import ../rules/fixtures { hesitant_story, winter_story, with_accepted }
+import ../helpers { clips_in, notices_in, open_project, running_time, word }
+import ../rules/fixtures { hesitant_story, story_from, talked_across, winter_story, with_accepted }
 
 with test_tabs
 
@@ -117,6 +117,19 @@ test "a notice that's new shows beside the folded ones, until the clip is accept
   expect folded_lines(tab) == ["1 notice accepted"]
   tab.click("Accept Clip 2")
   expect folded_lines(tab) == ["2 notices accepted"] and count_at_top(tab) == "No warnings"
+}
+
+test "each cut sentence has its own notice, and only the one at the clip's edge can be mended there" {
+  tab = open_project(with_accepted(story_from([talked_across], ["go on."]), [1]))
+  for target in [word(6), word(8), "Add to story"] { tab.click(target) }
+  expect count_at_top(tab) == "1 warning" and folded_lines(tab) == ["1 notice accepted"]
+  expect tab.texts(css(".finding")) == ["Starts midsentence. ANN’s sentence begins before “take”"]
+  expect not tab.is_visible("Start at its beginning")
+  tab.click("Accept Clip 1")
+  expect count_at_top(tab) == "No warnings"
+  tab.click("2 notices accepted")
+  tab.click("Start at its beginning")
+  expect clips_in(tab) == ["Sorry, go on.", "take the money."] and count_at_top(tab) == "1 warning"
 }
 
 test "a strike takes the acceptance back, and Undo brings it again" {
