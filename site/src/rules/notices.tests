@@ -96,6 +96,27 @@ test "a sentence that's broken off for good is cut unless its speaker is heard a
   expect titles(source, `I {was—} Stop. Fine.`) == ["Ends midsentence", "Shortened"]
 }
 
+// The warnings on a clip of all of Ann's turn before Tom's, and on one of her turn after it.
+fn around_tom(before: Str, after: Str) -> (List<Text>, List<Text>) {
+  source = "[0:00] Ann: {before}\nTom: Mm-hm.\nAnn: {after}"
+  (warnings(source, [before])[0], warnings(source, [after])[0])
+}
+
+test "an aside or a quotation mark at the edge of a turn hides no cut" {
+  broken_off = "I took the money, but— [crosstalk]"
+  expect warnings("[0:00] Ann: {broken_off}\nTom: Mm-hm.", [broken_off]) == [["Ends midsentence"]]
+  (before, after) = each(
+    ("I never said,", `"take the money."`),
+    ("I never said,", "[sighs] take the money."),
+    ("I never said, [coughs]", "I took the money."),
+  )
+  expect around_tom(before, after) == (["Ends midsentence"], ["Starts midsentence"])
+}
+
+test "nor does it make one" {
+  expect around_tom("We lost it. [laughs]", `[sighs] "Go home," he said.`) == ([], [])
+}
+
 const old_boat = "Ann: We lost the boat. It was old. We swam home."
 
 test "struck words aren't reused, but playing them later is a reversal" {
