@@ -221,3 +221,63 @@ test "a run with strikes is flagged just if it lacks a sentence's first or last 
     }
   }
 }
+
+// How a turn may begin and end.
+table Start | text: Str {
+  capital   | "We"
+  lower     | "we"
+  pronoun   | "I"
+  dots      | "...We"
+}
+
+table Finish | text: Str {
+  stop       | "left."
+  bare       | "left"
+  comma      | "left,"
+  dash       | "left—"
+  dots       | "left..."
+}
+
+// What a transcriber may put around the speech, with or without a space.
+table Trimming | before: Str          | after: Str {
+  plain        | ""                   | ""
+  aside        | "[sighs] "           | " [crosstalk]"
+  touching     | "[sighs]"            | "[crosstalk]"
+  long_aside   | "(Long pause.) "     | " (Tom talks over her—)"
+  two_asides   | "[sighs], (coughs) " | " [Laughs.] [door]"
+  straight     | `"`                  | `"`
+  curly        | "“‘"                 | "’”"
+  spaced       | "« "                 | " »"
+  both         | "[sighs] “"          | "” [laughs]"
+}
+
+data Turn { is_toms: Bool, opening: Trimming, start: Start, finish: Finish, closing: Trimming }
+type Turns = List<Turn> where it.size <= 6
+
+// The cuts in a clip of each stretch of whole turns. Jo speaks after each, so that none run
+// together.
+fn cuts_by_turn(drawn: [Turn]) -> List<List<Bool>> {
+  lines = drawn.map(turn => {
+    said = "{turn.opening.before}{turn.start.text} {turn.finish.text}{turn.closing.after}"
+    "{if turn.is_toms { "Tom" } else { "Ann" }}: {said}\nJo: Mm-hm.\n"
+  })
+
+  tape = recording_of("tape", lines.join(""))
+  turns = tape.transcript.paragraphs()
+  var found = List<List<Bool>>()
+  for last, to in turns {
+    for from in turns[..last + 1] {
+      clip = tape.cut(Quote { recording: 1, span: Span { start: from.start, end: to.end } })
+      found.push(flags.of_part([:clip(clip)], 0).filter_map(missing_in).map(it => it is :start(_)))
+    }
+  }
+
+  found
+}
+
+test "turns are cut just as they would be with no asides or quotation marks at their edges" (
+  drawn: Turns,
+) {
+  plain = drawn.map(turn => Turn { ..turn, opening: :plain, closing: :plain })
+  expect cuts_by_turn(drawn) == cuts_by_turn(plain)
+}
