@@ -191,7 +191,8 @@ The tests that matter most:
   cut looks alike. notice.tests accepts by pointer and keyboard, and through Undo, a reload, a file
   and a second tab.
 - sentences.tests cuts drawn sentences at every word, through interruptions and abbreviations, and
-  plays each short stretch of them as one clip and as several, and with words struck.
+  plays each short stretch of them as one clip and as several, and with words struck. It also
+  compares drawn turns with and without asides and quotation marks at their edges.
 - overlaps.tests draws people talking over each other, and times every clip from its own cues.
 - striker.tests strikes and restores by pointer and keyboard, and through Undo, a reload and a file.
 - names.tests renames the speakers of drawn exchanges, and compares that with retyping each turn.
@@ -270,12 +271,17 @@ The tests that matter most:
 - The end of a turn ends a sentence, unless it has a comma, a semicolon or a dash. A sentence with
   no full stop also runs on past other speakers, if its speaker's next turn begins in lower case or
   with a dash or dots.
+- Whether a turn's last sentence is over, or goes on in its speaker's next turn, is judged as if no
+  aside or quotation mark were at the edge of either. An aside is anything in square or round
+  brackets. They're still words of a clip, and part of a sentence that runs through them. But a full
+  stop after one, as in `but— [crosstalk].`, ends the sentence.
 - After a turn that ends in a comma, the sentence also goes on if that speaker's next begins with
   `I`, alone or before an apostrophe. That's a guess. It's made however much was said in between, so
   a new sentence that begins with `I` can get a false warning. And one that goes on with any other
   capital, as with a name or `I-I`, or with `I` after a dash or dots, is taken for a new sentence.
 - A sentence that's broken off for good, as with `I was—`, counts as cut. Tape that has it is
-  flagged unless it runs on to more of that speaker's words, which have to be kept.
+  flagged unless it runs on to more of that speaker's words, which have to be kept. An aside in a
+  later turn of theirs is enough.
 - Trimming a quote changes each of its clips. Correcting a transcript first shows any quotes whose
   words would change. Quotes follow whole sentences first, and then words. If one person said the
   same thing twice running and one is deleted, it's a guess which. Moving a passage counts as

@@ -117,6 +117,18 @@ test "nor does it make one" {
   expect around_tom("We lost it. [laughs]", `[sighs] "Go home," he said.`) == ([], [])
 }
 
+test "a sentence goes on past a turn of its speaker's that's only an aside" {
+  source = "Ann: I never said,\nTom: Mm-hm.\nAnn: [coughs]\nTom: Go on.\nAnn: I took it."
+  expect warnings(source, ["I took it."]) == [["Starts midsentence"]]
+  expect warnings(source, ["I never said, Mm-hm. [coughs]"]) == [["Ends midsentence"]]
+  expect warnings(source, ["I never said, Mm-hm. [coughs] Go on. I took it."]) == [[]]
+}
+
+test "a clip needn't have the aside after a sentence that's over, with or without a full stop" {
+  said = each("We lost it.", "We lost it", "We (um) chose b)")
+  expect warnings("Ann: {said} [laughs]\nTom: Oh.", [said]) == [[]]
+}
+
 const old_boat = "Ann: We lost the boat. It was old. We swam home."
 
 test "struck words aren't reused, but playing them later is a reversal" {

@@ -4,10 +4,10 @@ import ./cues
 import ./lines { Kind, Line }
 import ./names { Names, called }
 import ./overlaps
-import ./sentences
+import ./sentences { Speech }
 import ./stamps { Stamp, Stamps }
 import ./tokens { Edition, Token, latest_edition }
-import ./transcript { Transcript, Word }
+import ./transcript { Span, Transcript, Word }
 
 // Whoever speaks before any name is given.
 pub const unnamed_speaker = "SPEAKER"
@@ -322,25 +322,62 @@ fn with_breaks(take words: List<Word>) -> List<Word> {
   words
 }
 
-// Marks each sentence that runs on past someone else's remark, such as "Mm-hm."
+// Marks whether each turn's last sentence is over, or runs on past someone else's remark, such as
+// "Mm-hm." That's judged by the speech alone, and any asides on the way are part of the sentence.
 fn with_interruptions(take words: List<Word>) -> List<Word> {
   claim say_the_same(result, old words)
 
+  turns = spoken_turns(words)
+
   // With no full stops at all, every turn in lower case would seem to be unfinished.
-  has_stops = words.any(word => sentences.has_stop(word.text))
-  var broke_off_at = Map<Text, Size>()
-  for at in 1..words.size {
-    if words[at - 1].turn == words[at].turn { continue }
-    broke_off_at[words[at - 1].speaker] = at - 1
-    last = broke_off_at.get(words[at].speaker) else continue
-    if (has_stops and sentences.resumes(words[last].text, words[at].text))
-        or sentences.resumes_with_i(words[last].text, words[at].text) {
-      words[last].ends_sentence = false
-      words[at].resumes_sentence = true
+  has_stops = turns.any(((_, said)) => said.words.any(word => sentences.has_stop(word)))
+  var latest_turns = Map<Text, Size>()
+  for index, (turn, said) in turns {
+    last = turn.start + said.last()
+    if sentences.ends_sentence(said.closing(), none) {
+      words[last].ends_sentence = true
+      words[turn.end - 1].ends_sentence = true
+    } else {
+      for at in last..turn.end { words[at].ends_sentence = false }
     }
+
+    if latest_turns.get(words[last].speaker) is some(earlier) {
+      (broken, before) = turns[earlier]
+      if (has_stops and sentences.resumes(before.closing(), said.opening()))
+          or sentences.resumes_with_i(before.closing(), said.opening()) {
+        run_on(edit words, broken.start + before.last(), turn.start + said.first)
+      }
+    }
+
+    latest_turns[words[last].speaker] = index
   }
 
   words
+}
+
+fn spoken_turns(words: [Word]) -> List<(Span, Speech)> {
+  var found = List<(Span, Speech)>(), start = 0
+  for end in 1..=words.size {
+    if end < words.size and words[end].turn == words[start].turn { continue }
+    if sentences.speech_in(transcript.text_of(words[start..end])) is some(said) {
+      found.push((Span { start, end }, said))
+    }
+
+    start = end
+  }
+
+  found
+}
+
+// Makes one sentence of a speaker's words from one position to another.
+fn run_on(edit words: List<Word>, from: Size, to: Size) {
+  claim say_the_same(words, old words)
+
+  for at in from..=to {
+    if words[at].speaker != words[to].speaker { continue }
+    if at < to { words[at].ends_sentence = false }
+    if at > from and words[at - 1].turn != words[at].turn { words[at].resumes_sentence = true }
+  }
 }
 
 // Tells each word where its sentence begins and ends, through any interruptions.

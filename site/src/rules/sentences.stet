@@ -52,10 +52,64 @@ pub fn has_stop(word: Str) -> Bool {
 }
 
 fn bare(word: Str) -> Str {
-  unicode.trim_where(
-    word,
-    c => c is '"' | '\'' | '“' | '”' | '‘' | '’' | '«' | '»' | '(' | ')' | '[' | ']',
-  )
+  unicode.trim_where(word, c => is_quotation_mark(c) or c is '(' | ')' | '[' | ']')
+}
+
+fn is_quotation_mark(c: Char) -> Bool {
+  c is '"' | '\'' | '“' | '”' | '„' | '‘' | '’' | '‚' | '«' | '»' | '‹' | '›'
+}
+
+// A turn without the asides and quotation marks at its edges. `first` is the index of the word that
+// it begins in.
+pub data Speech { first: Size, words: List<Text> }
+
+// Returns none for a turn that's only asides and marks.
+pub fn speech_in(turn: Str) -> Speech? {
+  rest = after_asides(turn)
+  said = before_asides(rest)
+  if said.is_empty() { return none }
+  Speech {
+    first: turn[..turn.size - rest.size].count(" "),
+    words: said.split(' ').list().map(word => copy word),
+  }
+}
+
+pub fn Speech.opening(self) -> Str { @words[0] }
+
+pub fn Speech.closing(self) -> Str { @words[@words.size - 1] }
+
+pub fn Speech.last(self) -> Size { @first + @words.size - 1 }
+
+fn after_asides(text: Str) -> Str {
+  var rest = text
+  loop {
+    rest = unicode.split_prefix_where(rest, c => c == ' ' or is_quotation_mark(c)).1
+    closer = if rest.starts_with("[") {
+      "]"
+    } else if rest.starts_with("(") {
+      ")"
+    } else {
+      return rest
+    }
+
+    rest = rest.cut_text(closer).1 else return rest
+
+    // The aside's own punctuation goes with it, but dots lead into the speech.
+    if not rest.starts_with("..") {
+      rest = unicode.split_prefix_where(rest, c => c is ',' | ';' | ':' | '.').1
+    }
+  }
+}
+
+fn before_asides(text: Str) -> Str {
+  var rest = text
+  loop {
+    rest = unicode.split_suffix_where(rest, c => c == ' ' or is_quotation_mark(c)).0
+    (opener, closer): (u8, u8) = if rest.ends_with("]") { ('[', ']') } else { ('(', ')') }
+    (before, some(aside)) = rest.cut_last(opener) else return rest
+    if aside.bytes.find(closer) != aside.size - 1 { return rest }
+    rest = before
+  }
 }
 
 fn is_short_form(word: Str) -> Bool {
