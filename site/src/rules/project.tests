@@ -117,6 +117,41 @@ test "deleting a struck stutter leaves the word that was kept" {
   expect corrected(marked, "So I I was sad.", "Oh. So I I was sad.") == (false, marked)
 }
 
+const first_take = """
+  [0:10] Ann: We lost the boat.
+  [0:13] Tom: Wait, a truck.
+  [0:16] Ann: Shall I start again?
+  [0:18] Tom: Please.
+  """
+
+const two_takes =
+  "[0:00] Tom: What happened?\n{first_take}\n[5:00] Ann: We lost the boat. It was dark. [5:05]"
+
+// How many quotes the form lists once the first take is deleted, and what's left of an accepted
+// clip.
+fn after_retake(
+  start: Size,
+  end: Size,
+  second_take: Str = "We lost the boat.",
+) -> (Int, List<Text>) {
+  var made = story_from([two_takes], [])
+  made.append(:clip(made.highlight(Quote { recording: 1, span: Span { start, end } })))
+  made.accept(made.story[0].id)
+  source = two_takes.replace("{first_take}\n", "").replace("We lost the boat.", second_take)
+  recording = recording_of("tape", source)
+  listed = made.changed_quotes(1, recording.transcript).size
+  made.revise_recording(1, recording)
+  expect made.story.size == made.quotes.size
+  clips = made.quotes.keys().map(id => made.clip(id))
+  (listed, clips.map(clip => "{clip.text()} {clip.start.text()} to {clip.end.text()}"))
+}
+
+test "deleting a first take leaves the quotes of the second, and lists its own as gone" {
+  expect after_retake(14, 21) == (0, ["We lost the boat. It was dark. 5:00 to 5:05"])
+  expect after_retake(14, 18) == (0, ["We lost the boat. 5:00 to ~5:03"])
+  expect after_retake(3, 6) == (1, [])
+}
+
 test "strikes stay through renaming" {
   var made = fixtures.tightened_story()
   made.rename_speakers(1, Map.of(["ANN"], written => (written, names.Name("JO"))))
