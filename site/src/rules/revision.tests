@@ -1,3 +1,4 @@
+import ./clock
 import ./reading
 
 fn revision_of(before: Str, after: Str) -> Revision {
@@ -67,6 +68,57 @@ test "quotes stay on their very words as sentences come and go, though they're m
 
   expect_quotes_to_follow(long, short, in_short)
   expect_quotes_to_follow(short, long, in_long)
+}
+
+// Each way to give a line its own time. `A` is when it starts, and `B` when it ends.
+table Stamping | pattern: Str {
+  opening      | "[A] #"
+  closing      | "# [B]"
+  both         | "[A] # [B]"
+  own_line     | "[A]\n#"
+  range        | "[A - B] #"
+  cue          | "A --> B\n#\n"
+}
+
+type Takes = List<(Remark, Bool)> where it.size <= 8
+
+test "where each line has a stamp, quotes stay on their own take as others come and go" (
+  drawn: Takes,
+  stamping: Stamping,
+  has_stops: Bool,
+) {
+  var long = "", short = "", in_short = List<Int?>(), in_long = List<Int?>()
+  for index, (remark, is_in_both) in drawn {
+    said = if has_stops { remark.line().trim() } else { remark.line().trim().replace(".", "") }
+    line = stamping.pattern
+      .replace("A", clock.write(10 * index))
+      .replace("B", clock.write(10 * index + 5))
+      .replace("#", said)
+    long.add("{line}\n")
+    if is_in_both { short.add("{line}\n") }
+    for _ in 0..remark.size() {
+      in_short.push(if is_in_both { in_long.size } else { none })
+      if is_in_both { in_long.push(in_short.size - 1) }
+    }
+  }
+
+  expect_quotes_to_follow(long, short, in_short)
+  expect_quotes_to_follow(short, long, in_long)
+}
+
+type Shift = Int where 0 <= it <= 3
+
+test "putting every stamp later moves no quote, though the same words now have an old time" (
+  drawn: Takes,
+  shift: Shift,
+) {
+  [before, after] = [0, shift].map(
+    later => List
+      .filled_by(drawn.size, at => "[{clock.write(at + later)}] {drawn[at].0.line()}")
+      .join("")
+  ) else panic("there are two")
+  size = drawn.sum(((remark, _)) => remark.size())
+  expect_quotes_to_follow(before, after, List.filled_by(size, at => some(at)))
 }
 
 type Retakes = List<(Remark, Voice)> where it.size <= 12
