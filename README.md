@@ -178,8 +178,8 @@ REVIEWS.md has the bugs that are known.
 - **Corrections.** If correcting a transcript changes a quote's kept or struck words, or removes the
   quote, that's found for the form to list. Labels, notes and other recordings' quotes are left
   alone. That a quote lands on words that exist is checked on every correction. That it and its
-  strikes stay at the same place on the tape is only tested, and can fail if a speaker says a
-  sentence twice and one is deleted. A quote that moves to the same words elsewhere isn't listed.
+  strikes stay at the same place on the tape is only tested, and is a guess where no stamp tells two
+  takes apart.
 
 The tests that matter most:
 
@@ -198,7 +198,8 @@ The tests that matter most:
 - names.tests renames the speakers of drawn exchanges, and compares that with retyping each turn.
 - desk.tests has two tabs, forms left open or closed unsaved, a full browser and saves that can't be
   read.
-- revision.tests follows every possible quote, and drawn strikes, through drawn corrections.
+- revision.tests follows every possible quote, and drawn strikes, through drawn corrections, and as
+  stamped takes of the same words come and go.
 - reading.tests and cues.tests write interviews and subtitles in many forms, and read them back.
 - Saved quotes count words, so each *edition* of the rules for reading has to stay as it is.
   editions.tests has a fingerprint of the words that each one finds in some 24,000 odd transcripts,
@@ -283,10 +284,14 @@ The tests that matter most:
   flagged unless it runs on to more of that speaker's words, which have to be kept. An aside in a
   later turn of theirs is enough.
 - Trimming a quote changes each of its clips. Correcting a transcript first shows any quotes whose
-  words would change. Quotes follow whole sentences first, and then words. If one person said the
-  same thing twice running and one is deleted, it's a guess which. Moving a passage counts as
-  deleting it, or what it was moved past, and the form shows that. It doesn't list a quote whose
+  words would change. Quotes follow whole sentences first, and then words. Moving a passage counts
+  as deleting it, or what it was moved past, and the form shows that. It doesn't list a quote whose
   speaker or times change.
+- Where stamps tell two takes of the same words apart, a quote stays on its own take, or goes with
+  it and is listed. A take is known by the stamp on its line, or else by those before and after it.
+  Where they don't, it's a guess which was deleted, as when both lie between the same two stamps, or
+  the one that's left has its stamp changed in the same correction. A quote may then move to the
+  other take, unlisted and still accepted. Correcting only stamps moves no quote.
 - A story that was saved under earlier rules for reading is read again, and each quote stays on its
   spoken words. It gains any that those rules had lost between its first word and its last. A quote
   of nothing but a stamp or a name goes, with its clips. A transcript that today's rules would

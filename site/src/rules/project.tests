@@ -152,6 +152,27 @@ test "deleting a first take leaves the quotes of the second, and lists its own a
   expect after_retake(3, 6) == (1, [])
 }
 
+test "that's so even if the second take is corrected too" {
+  second_take = each("So we lost the boat.", "They lost the boat.", "We lost the vote.")
+  expect after_retake(2, 6, second_take) == (1, [])
+  (listed, clips) = after_retake(14, 21, second_take)
+  expect listed == 1 and clips == ["{second_take} It was dark. 5:00 to 5:05"]
+}
+
+test "and if the correction gives the second take the very words of the first" {
+  before = "[0:10] Ann: We lost the boat.\n[5:00] Ann: We lost the bolt."
+  after = "[5:00] Ann: We lost the boat."
+  expect corrected("We lost the boat.", before, after) == (true, "")
+  expect corrected("We lost the bolt.", before, after) == (true, "We lost the boat.")
+}
+
+test "a take with no stamp of its own is known by the one after it" {
+  rest = "Ann: We lost it.\n[5:05] Tom: Oh."
+  before = "[0:10] Ann: We lost it.\n[0:13] Tom: Again?\n{rest}"
+  expect corrected("We lost it.", before, rest) == (true, "")
+  expect corrected("We lost it. Oh.", before, rest) == (false, "We lost it. Oh.")
+}
+
 test "strikes stay through renaming" {
   var made = fixtures.tightened_story()
   made.rename_speakers(1, Map.of(["ANN"], written => (written, names.Name("JO"))))

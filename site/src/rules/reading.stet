@@ -176,6 +176,8 @@ fn scan(source: Str, edition: Edition) -> Reader {
     }
   }
 
+  // These ends aren't written on the last line.
+  reader.unstamped_from = none
   reader.end_cue()
   reader.end_range()
   reader
@@ -194,11 +196,14 @@ type Reader {
   is_in_cue: Bool = false,
   speaker: Text = unnamed_speaker,
   follows_blank_line: Bool = false,
+  // The position at which this line begins, until it has a stamp.
+  unstamped_from: Size? = none,
   line_number: Int = 0,
 }
 
 fn Reader.begin_line(edit self, kind: Kind) {
   @line_number += 1
+  @unstamped_from = @words.size
   @is_in_cue = kind == :within_cue
   match kind {
     :paragraph_break => @follows_blank_line = true
@@ -259,7 +264,8 @@ fn Reader.stamp_after_range(edit self, seconds: Seconds) {
 }
 
 fn Reader.push_stamp(edit self, seconds: Seconds) {
-  if @stamps.add(Stamp { position: @words.size, seconds }) { return }
+  lead = @words.size - (@unstamped_from.take() else @words.size)
+  if @stamps.add(Stamp { position: @words.size, seconds, lead }) { return }
   last = @stamps.all.last() else panic("a first stamp is never out of order")
   fail BackwardStamp { line_number: @line_number, seconds, previous: last.seconds }
 }

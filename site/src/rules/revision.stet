@@ -1,15 +1,20 @@
 // Follows words through a correction to their transcript, so that quotes stay on them.
 import diff
 import ./clips { Quote }
+import ./takes { Takes }
 import ./transcript { Span, Transcript, text_of }
 
 pub type Revision {
   before: List<Text>,
   after: List<Text>,
   anchors: List<Anchor>,
+  takes: Takes,
   // For each of the old words, the new ones that stand for it, or none if it was deleted.
   places: List<Span?>,
 }
+
+// A position among the old words, and one among the new.
+pub type Pair = (Int, Int)
 
 // A whole sentence that the same person says in both transcripts.
 data Anchor { before: Span, after: Span }
@@ -26,15 +31,28 @@ pub fn Revision.new(old_tape: Transcript, new_tape: Transcript) -> Revision {
     if by_words_alone.size > pairs.size { (anchors, pairs) = ([], by_words_alone) }
   }
 
-  var places = List<Span?>(), next = 0
-  for (was_at, is_at) in pairs {
-    places += spread(was_at - places.size, next, is_at)
-    places.push(Span { start: is_at, end: is_at + 1 })
-    next = is_at + 1
+  takes = Takes(old_tape, new_tape)
+  places = places_by(takes.mended(pairs), takes, before.size, after.size)
+  anchors.retain(anchor => anchor.is_kept_in(places))
+  Revision { before, after, anchors, takes, places }
+}
+
+fn places_by(pairs: [Pair], takes: Takes, old_size: Size, new_size: Size) -> List<Span?> {
+  is_deleted = takes.deleted_whole(pairs)
+  var places = List<Span?>.filled(old_size, none), from: Pair = (0, 0)
+  for (was_at, is_at) in pairs + [(old_size, new_size)] {
+    if from.0 < was_at {
+      // What's typed beside a deleted take doesn't stand for it, unless it has a new stamp.
+      var replaced = Span { start: from.0, end: was_at }.positions()
+      if takes.has_old_stamps(from.1, is_at) { replaced.retain(at => not is_deleted[at]) }
+      for index, place in spread(replaced.size, from.1, is_at) { places[replaced[index]] = place }
+    }
+
+    if was_at < old_size { places[was_at] = Span { start: is_at, end: is_at + 1 } }
+    from = (was_at + 1, is_at + 1)
   }
 
-  places += spread(before.size - places.size, next, after.size)
-  Revision { before, after, anchors, places }
+  places
 }
 
 fn same_sentences(old_tape: Transcript, new_tape: Transcript) -> List<Anchor> {
@@ -50,8 +68,8 @@ fn said_in(tape: Transcript, sentences: [Span]) -> List<Text> {
 }
 
 // Pairs each anchor's words, and compares the words between one anchor and the next.
-fn same_words(before: [Text], after: [Text], anchors: [Anchor]) -> List<(Int, Int)> {
-  var pairs = List<(Int, Int)>(), old_from = 0, new_from = 0
+fn same_words(before: [Text], after: [Text], anchors: [Anchor]) -> List<Pair> {
+  var pairs = List<Pair>(), old_from = 0, new_from = 0
   for index in 0..=anchors.size {
     old_to = anchors.get(index)?.before.start else before.size
     new_to = anchors.get(index)?.after.start else after.size
@@ -66,7 +84,7 @@ fn same_words(before: [Text], after: [Text], anchors: [Anchor]) -> List<(Int, In
   pairs
 }
 
-fn same_items(before: [Text], after: [Text]) -> List<(Size, Size)> {
+pub fn same_items(before: [Text], after: [Text]) -> List<(Size, Size)> {
   diff.items(before, after)
     .filter_map(change => if change is :same(was_at, is_at) { some((was_at, is_at)) } else { none })
 }
@@ -93,7 +111,9 @@ pub fn Revision.follow(self, span: Span) -> Span? {
   for from in [start, end - size] {
     if 0 <= from <= @after.size - size {
       moved = Span { start: from, end: from + size }
-      if @is_unchanged(span, moved) and @anchors.all(anchor => anchor.allows(span, moved)) {
+      if @is_unchanged(span, moved)
+          and @anchors.all(anchor => anchor.allows(span, moved))
+          and @takes.allows(span, moved) {
         return moved
       }
     }
@@ -142,6 +162,10 @@ fn Revision.follow_strike(self, strike: Span) -> Span? {
   })
 
   Span { start: (try left.first()).start, end: (try left.last()).end }
+}
+
+fn Anchor.is_kept_in(self, places: [Span?]) -> Bool {
+  @before.positions().all(at => places[at]?.start == at - @before.start + @after.start)
 }
 
 // A span that has any of an anchor's words has to move just as the anchor did.

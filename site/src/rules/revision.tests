@@ -80,10 +80,10 @@ table Stamping | pattern: Str {
   cue          | "A --> B\n#\n"
 }
 
-type Takes = List<(Remark, Bool)> where it.size <= 8
+type Lines = List<(Remark, Bool)> where it.size <= 8
 
 test "where each line has a stamp, quotes stay on their own take as others come and go" (
-  drawn: Takes,
+  drawn: Lines,
   stamping: Stamping,
   has_stops: Bool,
 ) {
@@ -106,10 +106,16 @@ test "where each line has a stamp, quotes stay on their own take as others come 
   expect_quotes_to_follow(short, long, in_long)
 }
 
+test "a quote doesn't stop short at a take that's added inside it, though it begins alike" {
+  (before, after) =
+    ("[0:00] I was [0:20] I was cold", "[0:00] I was [0:10] I was [0:20] I was cold")
+  expect_quotes_to_follow(before, after, [0, 1, 4, 5, 6])
+}
+
 type Shift = Int where 0 <= it <= 3
 
 test "putting every stamp later moves no quote, though the same words now have an old time" (
-  drawn: Takes,
+  drawn: Lines,
   shift: Shift,
 ) {
   [before, after] = [0, shift].map(
