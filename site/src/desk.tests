@@ -259,3 +259,34 @@ test "work that can't be saved stays on the page, with a warning" {
   tab.press("ctrl+shift+z")
   expect tab.count(css(".part")) == 10
 }
+
+const conflict = "Another tab has changed the story"
+
+fn narration_in(tab: BrowserTab) -> List<Text> {
+  List.filled_by(tab.count(css(".narration")), at => tab.value("Narration {at + 2}"))
+}
+
+test "a tab that couldn't save asks which story to keep, once another tab has saved" {
+  set_time_limit(120s)
+  (first, second) = (open_project(story_of(["It was cold."])), open_tab("/"))
+  first.set_storage_full(true)
+  first.click("Add a transcript")
+  first.type(css("dialog .source"), "Jo: Hello.")
+  first.click("Save")
+  expect first.has_text(role(:alert), "couldn’t save")
+    and not first.has_text(role(:alert), conflict)
+  first.set_storage_full(false)
+  second.click("Add narration")
+  second.type("Narration 2", "That winter.")
+  wait(1s)
+  first.click("Undo")
+  expect narration_in(second) == ["That winter."] and narration_in(first) == []
+  second.reload()
+  expect narration_in(second) == ["That winter."] and first.has_text(role(:alert), conflict)
+
+  (choice, kept) = each(("Keep the other tab’s story", 1), ("Keep this tab’s story", 0))
+  first.click(choice)
+  for tab in [first, second] {
+    expect narration_in(tab) == List.filled(kept, "That winter.") and tab.count(role(:alert)) == 0
+  }
+}
