@@ -1,3 +1,4 @@
+import random
 import test_tabs { BrowserTab, css, open_tab, role, wait }
 import ./helpers { open_correction, open_project }
 import ./rules/clips { Quote }
@@ -288,5 +289,82 @@ test "a tab that couldn't save asks which story to keep, once another tab has sa
   first.click(choice)
   for tab in [first, second] {
     expect narration_in(tab) == List.filled(kept, "That winter.") and tab.count(role(:alert)) == 0
+  }
+}
+
+// What may happen to a tab. A story is known by its title.
+type Event = change | undo | fill_or_free | other_tab_saves | keep_this | keep_other
+
+data Tabs {
+  stored: Text = "",
+  shown: Text = "",
+  // A run of typing is one step.
+  undo_to: Text? = none,
+  is_full: Bool = false,
+  is_unsaved: Bool = false,
+  must_choose: Bool = false,
+}
+
+fn Tabs.save(edit self) {
+  @is_unsaved = @is_full or @must_choose
+  if not @is_unsaved { @stored = @shown }
+}
+
+fn Tabs.take_stored(edit self) {
+  self = Tabs { stored: @stored, shown: @stored, is_full: @is_full }
+}
+
+fn titled(title: Str) -> Text {
+  var made = Project()
+  made.title = title
+  saved.to_file(made)
+}
+
+fn Tabs.follow(edit self, event: Event, title: Text, tab: BrowserTab) {
+  match event {
+    :change => {
+      tab.type("Story title", title)
+      wait(1s)
+      if @undo_to is none { @undo_to = @shown }
+      @shown = title
+      @save()
+    }
+    :undo => {
+      @shown = @undo_to.take() else return
+      tab.click("Undo")
+      @save()
+    }
+    :fill_or_free => {
+      @is_full = not @is_full
+      tab.set_storage_full(@is_full)
+    }
+    :other_tab_saves => {
+      tab.store(:unsent, "paper-edit", titled(title))
+      @stored = title
+      if @is_unsaved { @must_choose = true } else { @take_stored() }
+    }
+    :keep_this => if @must_choose {
+      tab.click("Keep this tab’s story")
+      @must_choose = false
+      @save()
+    }
+    :keep_other => if @must_choose {
+      tab.click("Keep the other tab’s story")
+      @take_stored()
+    }
+  }
+}
+
+test "whatever happens, neither tab's story is lost unless she chooses the other" {
+  set_time_limit(240s)
+  tab = open_project(Project())
+  var rng = random.new(each(1, 2)), model = Tabs {}, events = List<Event>()
+  for step in 1..=60 {
+    events.push(Event.all[rng.below(Event.all.size)])
+    model.follow(events[step - 1], "Story {step}", tab)
+    expect (events, tab.stored(:unsent, "paper-edit")) == (events, some(titled(model.stored)))
+    expect (events, tab.value("Story title")) == (events, model.shown)
+    expect (events, tab.has_text(css(".app"), conflict)) == (events, model.must_choose)
+    expect (events, tab.has_text(css(".app"), "couldn’t save")) == (events, model.is_unsaved)
   }
 }
