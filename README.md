@@ -197,7 +197,7 @@ The tests that matter most:
 - striker.tests strikes and restores by pointer and keyboard, and through Undo, a reload and a file.
 - names.tests renames the speakers of drawn exchanges, and compares that with retyping each turn.
 - desk.tests has two tabs, forms left open or closed unsaved, a full browser and saves that can't be
-  read.
+  read. It checks a tab against a model through drawn changes, failed saves and another tab's.
 - revision.tests follows every possible quote, and drawn strikes, through drawn corrections, and as
   stamped takes of the same words come and go.
 - reading.tests and cues.tests write interviews and subtitles in many forms, and read them back.
@@ -302,6 +302,9 @@ The tests that matter most:
   the button that downloads it.
 - Tabs share the story. If two change it at the same moment, one of the changes is lost. A form
   that's open says so if another tab changes its transcript or quote.
+- If another tab saves while this one has changes that it couldn't save, this one says so, and saves
+  nothing until you choose which story to keep. Until then it keeps its own, which File can save.
+  Undo doesn't bring back the one that you give up.
 
 ## The code
 

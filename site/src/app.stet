@@ -40,8 +40,14 @@ view Page() {
         </button>
       </p>
     }
-    if desk.is_unsaved {
-      <UnsavedWork/>
+    if desk.is_unsaved { <UnsavedWork/> }
+    if desk.must_choose {
+      <p class="alert danger" role="alert">
+        "Another tab has changed the story, and this one has changes that it couldn’t save. Nothing here is saved until you choose. To have both, first use File to save this one to a file. "
+        <button class="small" on.click={desk.keep_own_story()}>"Keep this tab’s story"</button>" "
+        <button class="small" on.click={desk.keep_rival_story()}>"Keep the other tab’s story"</button>
+      </p>
+    } else if desk.is_unsaved {
       <p class="alert danger" role="alert">
         "This browser couldn’t save your latest changes. Use File to save the story to a file."
       </p>

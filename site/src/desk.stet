@@ -21,6 +21,9 @@ live slot = storage.slot(
   on.outside_change: take_outside_change(),
 )
 
+// Once a save has failed, the slot no longer tells of other tabs' saves.
+live other_tabs = storage.watch(slot_key, on.outside_change: look_for_rival())
+
 pub var project = stored_project()
 var history = History<Project>.new(max_steps: 200)
 
@@ -28,13 +31,25 @@ var history = History<Project>.new(max_steps: 200)
 var typing_in: Text? = none
 var unsaved_keys = 0
 
-// Changes wait while the browser holds a story that can't be read, since they'd replace it.
+// Changes wait while the browser holds a story that they mustn't replace.
 var is_held_back = false
+
+// While this tab has changes that aren't saved, this is the text that the browser was last seen to
+// hold. It's a rival if another tab has put it there since.
+var last_seen: Text? = none
+var has_rival = false
+
+live rival: Project? = if @has_rival and @last_seen is some(text) {
+  saved.from_file(text)
+} else {
+  none
+}
 
 pub live can_undo = @history.can_undo()
 pub live can_redo = @history.can_redo()
 pub live is_unsaved = @slot.has_failed or @is_held_back
-pub live is_unreadable = @slot.is_unreadable
+pub live is_unreadable = if @has_rival { @rival is none } else { @slot.is_unreadable }
+pub live must_choose = @rival is not none
 
 pub live title: Text = if @project.title.is_blank() {
   "Untitled story"
@@ -91,18 +106,52 @@ fn save() {
 }
 
 fn store() {
-  @is_held_back = @slot.is_unreadable
-  if not @is_held_back { @slot.set(saved.of(@project)) }
+  look_for_rival()
+  if @has_rival or @slot.is_unreadable {
+    @is_held_back = true
+    @last_seen = stored_text()
+  } else {
+    replace_stored()
+  }
+
   @unsaved_keys = 0
 }
 
+fn replace_stored() {
+  @slot.set(saved.of(@project))
+  @is_held_back = false
+  @has_rival = false
+  @last_seen = if @slot.has_failed { stored_text() } else { none }
+}
+
+fn stored_text() -> Text? { Storage.get(:unsent, slot_key) }
+
+fn look_for_rival() {
+  if not @is_unsaved { return }
+  text = stored_text()
+  if text == @last_seen { return }
+  @has_rival = text is not none
+  @last_seen = text
+}
+
+pub fn keep_own_story() {
+  @has_rival = false
+  store()
+}
+
+// Saving it again is what makes the slot follow other tabs once more.
+pub fn keep_rival_story() {
+  look_for_rival()
+  take_up(@rival else return)
+  replace_stored()
+}
+
 pub fn replace_unreadable() {
-  if Storage.get(:unsent, slot_key) is some(text) {
+  if stored_text() is some(text) {
     Files.download(File([text], "Unreadable story - paper edit.json"))
   }
 
-  @slot.set(saved.of(@project))
-  @is_held_back = false
+  replace_stored()
 }
 
 fn read_saved(text: Str) -> Saved? { saved.of(try saved.from_file(text)) }
@@ -111,10 +160,13 @@ fn stored_project() -> Project {
   @slot.value.restore() else panic("the slot only holds what can be restored")
 }
 
-// Undo would otherwise erase what the other tab did.
 fn take_outside_change() {
-  @project = stored_project()
-  @is_held_back = false
+  if @is_unsaved { look_for_rival() } else { take_up(stored_project()) }
+}
+
+// Undo would otherwise erase what the other tab did.
+fn take_up(take story: Project) {
+  @project = story
   @history.clear()
   @typing_in = none
 }

@@ -292,6 +292,41 @@ test "a tab that couldn't save asks which story to keep, once another tab has sa
   }
 }
 
+test "until she chooses, the tab keeps its own story, for a file, and asks before it's left" {
+  tab = open_project(Project())
+  tab.set_storage_full(true)
+  tab.type("Story title", "Tides")
+  wait(1s)
+  tab.store(:unsent, "paper-edit", titled("Bells"))
+  for name in ["File", "Save to a file"] { tab.click(name) }
+  expect tab.downloads().map(file => file.text()) == [titled("Tides")]
+  tab.reload()
+  expect tab.browser_messages() == ["Leave site?"]
+}
+
+test "changes that waited for a save that can't be read aren't lost to another tab's either" {
+  tab = open_project(Project())
+  tab.store(:unsent, "paper-edit", newer_story())
+  tab.type("Story title", "Tides")
+  wait(1s)
+  tab.store(:unsent, "paper-edit", titled("Bells"))
+  expect tab.value("Story title") == "Tides" and tab.has_text(role(:alert), conflict)
+  tab.click("Keep this tab’s story")
+  expect tab.stored(:unsent, "paper-edit") == titled("Tides") and tab.count(role(:alert)) == 0
+}
+
+test "a tab that couldn't save doesn't save over a story that it can't read" {
+  tab = open_project(Project())
+  tab.set_storage_full(true)
+  tab.click("Add narration")
+  tab.set_storage_full(false)
+  tab.store(:unsent, "paper-edit", newer_story())
+  tab.click("Undo")
+  expect tab.stored(:unsent, "paper-edit") == newer_story()
+  tab.click("Download it, and keep this story instead")
+  expect tab.stored(:unsent, "paper-edit") == titled("") and tab.count(role(:alert)) == 0
+}
+
 // What may happen to a tab. A story is known by its title.
 type Event = change | undo | fill_or_free | other_tab_saves | keep_this | keep_other
 
