@@ -52,6 +52,19 @@ test "a voice counts wherever it is on a line, and whatever its classes" {
   expect heard_in("0:01 --> 0:02\n<v Ann>Hi.{tom}I sank it.") == "<ANN> Hi. <TOM> I sank it."
 }
 
+test "what follows a voice's tag is that voice's speech" {
+  source = "WEBVTT\n\n00:01.000 --> 00:04.000\n<v Ann>Look: we lost it."
+  expect heard_in(source) == "<ANN> Look: we lost it." and stamps_in(source) == [(0, 1), (4, 4)]
+}
+
+test "a cue's number isn't a word, though no blank line comes before it" {
+  (first, second) =
+    ("1\n00:00:01,000 --> 00:00:04,000\nAnn: We lost\n2\n", "00:00:04,000 --> 00:00:06,000")
+  expect heard_in("{first}{second}\nthe boat.") == "<ANN> We lost the boat."
+  expect stamps_in("{first}{second}\nthe boat.") == [(0, 1), (2, 4), (4, 6)]
+  expect heard_in("{first}\n2\n{second}\nof them.") == "<ANN> We lost 2 of them."
+}
+
 type Voice = ann | tom | jo
 type Place = in_cue | on_times_line | after_blank_line
 
