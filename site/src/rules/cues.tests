@@ -157,6 +157,59 @@ test "however subtitles are laid out, every word is kept for whoever said it" (
   expect reading.read(source).words.map(word => (word.speaker, word.text)) == said
 }
 
+// Each would be a name, a label or a time if it opened a line with no voice.
+table Lookalike | text: Str {
+  name          | "Look: we lost it."
+  full_name     | "Tom Lee: no."
+  label         | "she said: no."
+  heading       | "Okay 4:30"
+  after_time    | "4:30 Tom: no."
+  time          | "10:30"
+}
+
+type VoicedCues = List<List<(Voice, Markup, Lookalike)>> where 1 <= it.size <= 5
+
+test "nothing after a voice on its line is taken for a name, whatever it looks like" (
+  drawn: VoicedCues,
+) {
+  var source = "WEBVTT\n", said = List<(Text, Text)>()
+  for index, phrases in drawn {
+    source.add("\n0:0{index} --> 0:0{index + 1}\n")
+    for (voice, markup, remark) in phrases {
+      source.add("<v {voice.name}>{markup.open}{remark.text}{markup.close}</v>")
+      for word in remark.text.words() { said.push((voice.name.upper_ascii(), word)) }
+    }
+
+    source.add("\n")
+  }
+
+  expect reading.read(source).words.map(word => (word.speaker, word.text)) == said
+}
+
+// A cue's last line may be a number that's spoken, even the next cue's.
+type Small = Int where 0 <= it <= 6
+data NumberedCue { has_words: Bool, spoken_number: Small?, has_blank_line: Bool }
+type NumberedCues = List<NumberedCue> where 1 <= it.size <= 5
+
+test "numbered cues have just their spoken words, with or without blank lines between them" (
+  drawn: NumberedCues,
+  first_number: Small,
+) {
+  var source: Text = each("", "\u{feff}", "WEBVTT\n"), said = List<Text>()
+  for index, cue in drawn {
+    source.add("{first_number + index}\r\n0:0{index} --> 0:0{index + 1}\r\n")
+    for word in [if cue.has_words { some("so") } else { none }, cue.spoken_number.map(n => "{n}")] {
+      text = word else continue
+      source.add("{text}\r\n")
+      said.push(text)
+    }
+
+    if cue.has_blank_line { source.add("\r\n") }
+  }
+
+  expect reading.read(source).words.map(word => word.text) == said
+}
+
 table Timed | pattern: Str {
   cue       | "A --> B"
   range     | "[A - B] so"
