@@ -114,7 +114,7 @@ REVIEWS.md has the bugs that are known.
 - **Reading.** The words are what's written, in order, and each goes to whoever was last named. All
   that a line can lose is its stamps, a mark after one, and a name or label that opens it. Subtitles
   can also lose tags, a header or note, a line above a cue's times, and what's on the line of times.
-  Telling which text is one of those is only tested, as are splitting a line at its spaces and
+  Nothing after a voice's tag on its line is lost as a name. Telling which text is one of those is only tested, as are splitting a line at its spaces and
   reading an escape such as `&amp;`.
 - **Times.** A word's start or end is an estimate unless there's a stamp at that very place. It's
   never before an earlier stamp or after a later one, except that words which are talked over run on
@@ -250,16 +250,21 @@ The tests that matter most:
   It does so for `J.R.:` too, but not for `Tom [0:12] Hello`.
 - A line of just a name and a time, such as `Ann Lee 0:12`, begins a turn. That's a guess too, and
   `Okay [12:40]` alone on a line gets a speaker OKAY. A full stop after the word mends it. `Look:`
-  at the start of a line is a name too, even after `<v Ann>`. Such words aren't in any clip, and
-  only the form's list of speakers shows that.
+  at the start of a line is a name too. Such words aren't in any clip, and only the form's list of
+  speakers shows that.
 - Text with a line such as `0:07 --> 0:12` is read as subtitles. Words on that line, or outside any
   cue, are speech. What's left out is a block that begins WEBVTT, NOTE, STYLE or REGION, settings
   such as `align:start`, and a cue's name. That's a line outside any cue, straight above the times,
   if it ends in a digit or the file begins WEBVTT. A bare number may have blank lines below it.
-- In subtitles, `<v Ann>` names a speaker wherever it is. Angle brackets are a tag if they hold a
-  time, one word as in `<i>` or `<laughs>`, a voice, a language, or an attribute as in `<font
-  color=red>`. So `x < 5 and y > 3` is speech. An escape such as `&amp;` or `&#233;` is read as its
-  character.
+- With no blank line between cues, a bare number straight above a cue's times is that cue's number
+  if it's one more than the previous cue's. Otherwise it's a word, and that cue has no number. So
+  once the numbering skips, the numbers are words until one has a blank line before it.
+- In subtitles, `<v Ann>` names a speaker wherever it is, and what follows on its line is her speech
+  and never a name or label. A time there is a stamp only if it's in brackets, or comes first and
+  nobody would say it that way.
+- Angle brackets are a tag if they hold a time, one word as in `<i>` or `<laughs>`, a voice, a
+  language, or an attribute as in `<font color=red>`. So `x < 5 and y > 3` is speech. An escape such
+  as `&amp;` or `&#233;` is read as its character.
 - Recordings have no order unless they have different dates, so going back from one to another
   across narration isn't flagged without them. One speaker joined across two recordings is flagged
   either way.

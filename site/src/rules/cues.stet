@@ -23,19 +23,21 @@ pub fn roles(lines: [Str], edition: Edition) -> List<Role> {
   }
 
   is_webvtt = lines.first_where(line => not line.is_blank())?.starts_with("WEBVTT") == true
-  var found = List<Role>(), is_in_cue = false, is_in_note = false
+  var found = List<Role>(), is_in_cue = false, is_in_note = false, cue_number: Int? = none
   spec var note_start = 0
   for index, line in lines {
     invariant if is_in_note { note_start < index and is_note(lines, note_start, index) }
 
     if times_on(line) is some((start, end)) {
       (is_in_cue, is_in_note) = (true, false)
+      cue_number = number_above(lines[..index], found)
       found.push(:times(start, end))
     } else if line.is_blank() {
       (is_in_cue, is_in_note) = (false, false)
       found.push(:unspoken)
     } else if is_in_cue {
-      found.push(:cue_text)
+      is_next_number = not edition.misreads_cues() and numbers_next_cue(lines, index, cue_number)
+      found.push(if is_next_number { :unspoken } else { :cue_text })
     } else {
       if opens_note(line) {
         is_in_note = true
@@ -88,6 +90,23 @@ fn names_a_cue(lines: [Str], index: Size, is_webvtt: Bool) -> Bool {
     and (is_webvtt or name.bytes.last()?.is_digit() == true)
 }
 
+// The number of the cue whose times come after these lines.
+fn number_above(lines: [Str], roles_found: [Role]) -> Int? {
+  at = try lines.find_last_where(line => not line.is_blank())
+  if roles_found[at] == :unspoken { bare_number(lines[at]) } else { none }
+}
+
+// With no blank line before it, only the number that's due can be told from one that's spoken.
+fn numbers_next_cue(lines: [Str], index: Size, previous: Int?) -> Bool {
+  claim if result { is_above_times(lines, index) }
+
+  number = bare_number(lines[index]) else return false
+  previous == number - 1 and lines.get(index + 1) is some(below) and times_on(below) is not none
+}
+
+// A file may open with a byte-order mark.
+fn bare_number(line: Str) -> Int? { line.trim_prefix("\u{feff}").trim().parse_digits(10) }
+
 // Reads "00:00:01,000 --> 00:00:04,000".
 fn times_on(line: Str) -> (Seconds, Seconds)? {
   [start, "-->", end, ..] = line.words().list() else return none
@@ -123,7 +142,7 @@ pub fn are_labeled(lines: [Str], roles_found: [Role], edition: Edition) -> Bool 
     if role is not :times(_, _) { continue }
     cues += 1
     if lines.get(index + 1) is some(first)
-        and stretches(first, edition).any(stretch => tokens.has_label(stretch.text, edition)) {
+        and stretches(first, edition).any(stretch => stretch.has_label(edition)) {
       labeled += 1
     }
   }
@@ -134,6 +153,10 @@ pub fn are_labeled(lines: [Str], roles_found: [Role], edition: Edition) -> Bool 
 // Some of a line, without its tags or escapes. `voice` is who a tag such as <v Ann> says that it's
 // by.
 pub data Stretch { voice: Text?, text: Text }
+
+fn Stretch.has_label(self, edition: Edition) -> Bool {
+  (@voice is none or edition.misreads_cues()) and tokens.has_label(@text, edition)
+}
 
 pub fn stretches(line: Str, edition: Edition) -> List<Stretch> {
   claim result.flat_map(stretch => stretch.text.bytes) == untagged(runs(line, edition), edition)

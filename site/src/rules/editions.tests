@@ -83,6 +83,10 @@ table recorded_fingerprint(edition: Edition, setting: Setting) -> Str {
   :fourth | :bare_stamps  => "96b641456667"
   :fourth | :cue          => "6b3981da294f"
   :fourth | :labeled_cues => "37d5f582ba15"
+  :fifth  | :prose        => "bff050e2f75a"
+  :fifth  | :bare_stamps  => "96b641456667"
+  :fifth  | :cue          => "eaeeebb233b3"
+  :fifth  | :labeled_cues => "08c3f1ae5249"
 }
 
 test "an edition finds the same words as it always has, in thousands of odd transcripts" {

@@ -85,13 +85,17 @@ pub spec fn is_labeled_line(items: [Item], line: Str, edition: Edition) -> Bool 
     and is_speech(items[1..], unicode.words(tokens.space_out_stamps(said, edition)), edition)
 }
 
-// A stretch is any voice that its tag names, and then a line.
+// A stretch is a line, or a voice that its tag names and then speech.
 pub spec fn is_stretch(items: [Item], stretch: Stretch, edition: Edition) -> Bool {
   opaque
   name = stretch.voice else return is_cue_text(items, stretch.text, edition)
   items.size > 0
     and items[0] == Item { is_name: true, text: name }
-    and is_cue_text(items[1..], stretch.text, edition)
+    and if edition.misreads_cues() {
+      is_cue_text(items[1..], stretch.text, edition)
+    } else {
+      is_speech(items[1..], unicode.words(tokens.space_out_stamps(stretch.text, edition)), edition)
+    }
 }
 
 spec fn is_cue_text(items: [Item], text: Str, edition: Edition) -> Bool {

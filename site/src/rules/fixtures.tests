@@ -66,6 +66,9 @@ pub const accepted_file: Str = embed "golden/accepted.json"
 // And once each cut had its own notice.
 pub const each_cut_file: Str = embed "golden/each-cut.json"
 
+// And under the fifth edition.
+pub const fifth_edition_file: Str = embed "golden/fifth-edition.json"
+
 // `winter_story`, as the page saved it before clips could be accepted.
 pub const winter_file: Str = embed "golden/before-accepting.json"
 

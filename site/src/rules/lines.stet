@@ -103,6 +103,10 @@ fn of_stretch(
   claim fidelity.is_stretch(untimed(result), stretch, edition)
 
   text = stretch.text[..]
+  if stretch.voice is some(name) and not edition.misreads_cues() {
+    return [Token.speaker(name)] + tokens.of_speech(text, edition)
+  }
+
   labeled = if is_label_a_name { tokens.of_labeled_line(text, edit habits, edition) } else { none }
   found = labeled else tokens.of_line(text, edit habits, edition)
   name = stretch.voice else return found

@@ -98,7 +98,7 @@ test "an old file whose quote is outside its transcripts is refused" {
 
 // When this fails, keep its file for the test below, and add one as the page now saves it.
 test "there's a file as today's page saves it" {
-  expect from_file(fixtures.each_cut_file).map(to_file) == fixtures.each_cut_file
+  expect from_file(fixtures.fifth_edition_file).map(to_file) == fixtures.fifth_edition_file
 }
 
 test "a file that the page has saved opens with all that it had" {
@@ -215,6 +215,20 @@ test "an old quote stays on its words once their escapes are read" (drawn: OldEs
     == expected
 }
 
+test "an old quote of what followed a name after a voice keeps its words, and the voice says them" {
+  source = "WEBVTT\n\n00:01.000 --> 00:04.000\n<v Ann>Look: we lost it."
+  expect reopened_from(each(Edition.all[..4]), source, [Span { start: 0, end: 3 }])
+    == ["we lost it."]
+  expect reopened(source, [(0, 3)]).clip(2).speakers() == ["ANN"]
+}
+
+test "an old quote loses a cue's number, and no word that's the same" {
+  source = "1\n0:01 --> 0:04\nWe lost\n2\n2\n0:04 --> 0:06\n2 boats."
+  spans = [(0, 6), (2, 3), (3, 4), (3, 6)].map(((start, end)) => Span { start, end })
+  expect reopened_from(each(Edition.all[..4]), source, spans)
+    == ["We lost 2 2 boats.", "2", "2 boats."]
+}
+
 test "a transcript that newer editions refuse is read by the last that accepts it" {
   source = "0:05 --> 0:09\n[0:06 → 0:08] Hello there.\n\n[0:01] Oops."
   expect reading.read(source) fails reading.BackwardStamp { line_number: 4, .. }
@@ -243,7 +257,7 @@ fn unaccepted(opened: Project) -> List<Text> {
 }
 
 test "a file keeps what was accepted, and shows the cut that its page had hidden" {
-  file = each(fixtures.accepted_file, fixtures.each_cut_file)
+  file = each(fixtures.accepted_file, fixtures.each_cut_file, fixtures.fifth_edition_file)
   opened = from_file(file) else panic("an old story has to open")
   expect rundown.of(opened).sum(row => row.accepted.size) == 27
   expect unaccepted(opened) == ["The sentence begins before “otherwise.”"]

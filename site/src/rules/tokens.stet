@@ -14,9 +14,9 @@ const times_and_spaces = ascii_set_where(c => c.is_space() or c is '0'..='9' | '
 
 // The rules for what counts as a word. Saved quotes count words, so an edition never changes.
 // editions.tests holds each one to that.
-pub type Edition = first | second | third | fourth
+pub type Edition = first | second | third | fourth | fifth
 
-pub const latest_edition = Edition.fourth
+pub const latest_edition = Edition.fifth
 
 // These editions read only the lines straight under a cue's times, take anything in angle brackets
 // for a tag, and know a voice only where "<v " opens a line.
@@ -24,6 +24,10 @@ pub fn Edition.skims_subtitles(self) -> Bool { self is :first | :second }
 
 // These editions leave an escape such as &amp;, and all but the case of a name, as they were typed.
 pub fn Edition.reads_as_typed(self) -> Bool { self is :first | :second | :third }
+
+// These editions look for a name after a voice's tag, and take a cue's number for a word unless a
+// blank line comes before it.
+pub fn Edition.misreads_cues(self) -> Bool { self is :first | :second | :third | :fourth }
 
 // `from_end` counts the bytes from a word's start to its line's end, apart from spaces. So it's the
 // same however the line is read.
@@ -43,13 +47,26 @@ pub fn of_line(line: Str, edit habits: Habits, edition: Edition) -> List<Token> 
   spaced = space_out_stamps(line, edition)
   pieces = unicode.words(spaced)
   if bare_range(pieces, edition) is some((start, end)) { return [:range(start, end)] }
-  var found = List<Token>(), count = 0
-  if opening_stamp(pieces, habits.stamp_opens_line, edition) is some(stamp) {
-    found.push(stamp)
-    count = if pieces[1..] is ["-" | "–" | ":" | "|", ..] { 2 } else { 1 }
-  }
+  stamp = opening_stamp(pieces, habits.stamp_opens_line, edition) else return turn(pieces, edit habits, edition)
+  [stamp] + turn(pieces[lead_in_size(pieces)..], edit habits, edition)
+}
 
-  found + turn(pieces[count..], edit habits, edition)
+// Reads text that has no name in it, though it may open with a stamp that nobody would say.
+pub fn of_speech(text: Str, edition: Edition) -> List<Token> {
+  claim fidelity.is_speech(untimed(result), unicode.words(space_out_stamps(text, edition)), edition)
+
+  spaced = space_out_stamps(text, edition)
+  pieces = unicode.words(spaced)
+  first = pieces.first() else return []
+  stamp = unmistakable(first).map(seconds => Token.stamp(seconds))
+    else bracketed(first, edition)
+    else return speech(pieces, edition)
+  [stamp] + speech(pieces[lead_in_size(pieces)..], edition)
+}
+
+// Counts an opening stamp, and any mark after it.
+fn lead_in_size(pieces: [Str]) -> Size {
+  if pieces[1..] is ["-" | "–" | ":" | "|", ..] { 2 } else { 1 }
 }
 
 pub fn bare_range(pieces: [Str], edition: Edition) -> (Seconds, Seconds)? {
