@@ -299,10 +299,11 @@ The tests that matter most:
   other take, unlisted and still accepted. Correcting only stamps moves no quote.
 - A story that was saved under earlier rules for reading is read again, and each quote stays on its
   spoken words. It gains any that those rules had lost between its first word and its last. A quote
-  of nothing but a stamp or a name goes, with its clips. A transcript that today's rules would
-  refuse is read by the newest that accept it until it's corrected, and the form names the line.
-- A page from before clips could be accepted can't open a story that this one has saved, since it
-  would lose what was accepted.
+  of nothing but a stamp, a name or a cue's number goes, with its clips. An accepted notice stays
+  accepted if it's still the same, and a cut that an earlier page didn't show is new. A transcript
+  that today's rules would refuse is read by the newest that accept it until it's corrected, and the
+  form names the line.
+- An earlier page can't open a story that this one has saved, since it would misplace its quotes.
 - If the browser holds a story that this page can't read, nothing is saved over it until you press
   the button that downloads it.
 - Tabs share the story. If two change it at the same moment, one of the changes is lost. A form

@@ -98,7 +98,7 @@ fn overlaps(span: Span, others: [Span]) -> List<Span> {
   others.filter_map(other => span.overlap(other))
 }
 
-fn Quote.kept(self) -> List<Size> {
+pub fn Quote.kept(self) -> List<Size> {
   claim result == @kept_before(@span.end)
   claim are_kept_by(result, self)
 

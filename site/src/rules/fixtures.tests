@@ -69,6 +69,9 @@ pub const each_cut_file: Str = embed "golden/each-cut.json"
 // And under the fifth edition.
 pub const fifth_edition_file: Str = embed "golden/fifth-edition.json"
 
+// A story of subtitles that the fourth edition misread, as its page saved it with all accepted.
+pub const misread_cues_file: Str = embed "golden/misread-cues.json"
+
 // `winter_story`, as the page saved it before clips could be accepted.
 pub const winter_file: Str = embed "golden/before-accepting.json"
 

@@ -4,7 +4,7 @@ import json { Json }
 import time
 import ./clips { Quote, Recording }
 import ./clock { Seconds }
-import ./findings
+import ./findings { Fault, Finding }
 import ./names { Names }
 import ./project { Item, Project }
 import ./reading
@@ -199,6 +199,13 @@ fn Saved.recounted(self) -> Saved? {
     if quote.span.end > positions.size { return none }
     if recount(quote, positions) is some(moved) {
       latest.quotes[id] = moved
+      for edit item in latest.story {
+        if item.content != :clip(id) { continue }
+        item.accepted = Set.of(item.accepted.filter_map(finding => Finding {
+          ..finding,
+          fault: try recount_fault(finding.fault, quote, moved, positions),
+        }))
+      }
     } else {
       latest.quotes.retain((other, _) => other != id)
       latest.story.retain(item => item.content != :clip(id))
@@ -214,6 +221,27 @@ fn recount(quote: Quote, positions: [(Size, Size)]) -> Quote? {
     try latest_span(quote.span, positions),
     Set.of(struck.flat_map(strike => strike.positions())),
   )
+}
+
+// A fault counts its clip's strikes or kept words. Returns none if it's about a strike that's gone.
+fn recount_fault(fault: Fault, quote: Quote, moved: Quote, positions: [(Size, Size)]) -> Fault? {
+  match fault {
+    :strike(kind, which, seconds) =>
+      :strike(kind, try recount_strike(which, quote, moved, positions), seconds)
+    :negation_struck(which) => :negation_struck(try recount_strike(which, quote, moved, positions))
+    :out_of_order(first_word) => {
+      // A word that's gained just before it was the start of the same turn.
+      at = try quote.kept().get(first_word)
+      start = if at == 0 { 0 } else { positions[at - 1].1 }
+      :out_of_order(moved.kept().count(position => position < start))
+    }
+    else => fault
+  }
+}
+
+fn recount_strike(which: Size, quote: Quote, moved: Quote, positions: [(Size, Size)]) -> Size? {
+  span = try latest_span(try quote.strikes.get(which), positions)
+  moved.strikes.find_where(strike => strike.has(span.start))
 }
 
 fn latest_span(span: Span, positions: [(Size, Size)]) -> Span? {

@@ -263,6 +263,23 @@ test "a file keeps what was accepted, and shows the cut that its page had hidden
   expect unaccepted(opened) == ["The sentence begins before “otherwise.”"]
 }
 
+test "notices stay accepted though their clips lose a cue's number, or gain a word" {
+  opened = from_file(fixtures.misread_cues_file) else panic("an old story has to open")
+  expect fixtures.marked_quotes(opened) == [
+    "I see.",
+    `We lost the boat, {not the oars,} that night. Oh dear.`,
+    "Just so.",
+    `Well? Look: we swam. {And} we lived.`,
+  ]
+  expect rundown.of(opened).map(row => row.accepted.size) == [0, 0, 3, 0, 0, 3]
+  expect unaccepted(opened) == []
+}
+
+test "and a strike doesn't take over the acceptance of one that's gone" {
+  file = fixtures.misread_cues_file.replace(`{"fault":{"strike":["shortened",1,null]}},`, "")
+  expect from_file(file).map(unaccepted) == some(["A strike skips ~0:03 of tape: “not the oars,”"])
+}
+
 // The story as a page that gave a clip one notice for its cut starts saved it, with that accepted.
 fn with_old_cut_accepted(made: Project, index: Size, word: Text, is_at_strike: Bool) -> Project {
   var file = of(made)
