@@ -47,6 +47,8 @@ body { background: var(--desk) }
 .words p { margin: 0 }
 .words del { background: none; color: var(--muted-foreground); text-decoration: line-through var(--serious) }
 
+.app > .alert { flex-wrap: wrap; align-items: center }
+
 @media screen {
   .app { display: flex; flex-direction: column; height: 100dvh }
   .app > main { flex: 1; min-height: 0 }

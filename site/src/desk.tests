@@ -298,6 +298,8 @@ test "until she chooses, the tab keeps its own story, for a file, and asks befor
   tab.type("Story title", "Tides")
   wait(1s)
   tab.store(:unsent, "paper-edit", titled("Bells"))
+  tab.resize(360, 740)
+  expect not tab.overflows_horizontally(css("html, .app > .alert"))
   for name in ["File", "Save to a file"] { tab.click(name) }
   expect tab.downloads().map(file => file.text()) == [titled("Tides")]
   tab.reload()
