@@ -109,13 +109,13 @@ tested. Three gaps are shared:
   only tested.
 - No proof covers what's drawn, the gestures that select, saving or Undo.
 
-REVIEWS.md has the bugs that are known.
+"Known limits" has the wrong answers that are left.
 
 - **Reading.** The words are what's written, in order, and each goes to whoever was last named. All
   that a line can lose is its stamps, a mark after one, and a name or label that opens it. Subtitles
   can also lose tags, a header or note, a line above a cue's times, and what's on the line of times.
-  Nothing after a voice's tag on its line is lost as a name. Telling which text is one of those is only tested, as are splitting a line at its spaces and
-  reading an escape such as `&amp;`.
+  Nothing after a voice's tag on its line is lost as a name. Telling which text is one of those is
+  only tested, as are splitting a line at its spaces and reading an escape such as `&amp;`.
 - **Times.** A word's start or end is an estimate unless there's a stamp at that very place. It's
   never before an earlier stamp or after a later one, except that words which are talked over run on
   as far as their own end. A clip runs from its kept words' earliest start to their latest end,
@@ -150,8 +150,9 @@ REVIEWS.md has the bugs that are known.
 - **Strikes.** Any word that's missing from inside a clip is in a strike. Each strike gets the
   notice that "Striking words" gives it, and a `//` among the words that are exported. A clip's
   length is the seconds that its pieces cover, or one if that's more, and striking or trimming more
-  words never makes it longer. That a strike's times cut no kept word is only tested. A strike gets "Meaning may change" just when it has a negation. Telling
-  which words are negations is only tested.
+  words never makes it longer. That a strike's times cut no kept word is only tested. A strike gets
+  "Meaning may change" just when it has a negation. Telling which words are negations is only
+  tested.
 - **Reuse.** A word of a recording that two clips keep is reported on both. That doesn't reach
   across two copies of a transcript, but every recording with the same words is found for the form's
   warning. That no other recording is named there is only tested.
@@ -187,9 +188,9 @@ The tests that matter most:
   and without strikes, by a plain model of this page's rules. Page tests find each kind of notice,
   and every time, on the story and on the script's sheet. The model also says which notices are
   accepted as drawn stories are reordered, added to, tightened and labeled.
-- findings.tests has what an acceptance outlasts and what ends it, and draws crosstalk in which every
-  cut looks alike. notice.tests accepts by pointer and keyboard, and through Undo, a reload, a file
-  and a second tab.
+- findings.tests has what an acceptance outlasts and what ends it, and draws crosstalk in which
+  every cut looks alike. notice.tests accepts by pointer and keyboard, and through Undo, a reload, a
+  file and a second tab.
 - sentences.tests cuts drawn sentences at every word, through interruptions and abbreviations, and
   plays each short stretch of them as one clip and as several, and with words struck. It also
   compares drawn turns with and without asides and quotation marks at their edges.
@@ -235,8 +236,8 @@ The tests that matter most:
   until you rename them. The form says that two may be one person if one name is a single word that
   begins or ends the other. It never merges them itself.
 - A speaker can be given any name that isn't blank, in that recording alone. It's then as if each of
-  their turns had that name, except that no word changes. So a lone `...` that opens a turn stays a
-  word, though it would have joined the one before if the two names had been written alike.
+  their turns had that name, except that no word or time changes. So a lone `...` that opens a turn
+  stays a word, though it would have joined the one before if the two names had been written alike.
 - The transcript's text keeps its own names. A given name goes with the written one, so it covers
   turns that a correction adds, but not a turn whose name you retype. Two speakers who were given
   one name are listed and renamed as one, and **Separate them** gives back their written names.
@@ -310,7 +311,38 @@ The tests that matter most:
   that's open says so if another tab changes its transcript or quote.
 - If another tab saves while this one has changes that it couldn't save, this one says so, and saves
   nothing until you choose which story to keep. Until then it keeps its own, which File can save.
-  Undo doesn't bring back the one that you give up.
+  Undo doesn't bring back the one that you give up. If you keep this tab's and it still doesn't fit,
+  it replaces the other at the next save that does.
+
+## Known limits
+
+These are wrong answers that the page still gives, beside the guesses above. REVIEWS.md has an input
+for most of them.
+
+- **Times.** Speech after a stamp at a range's very end, as with `[0:10 - 0:20]` and then `[0:20]`,
+  is taken to be in that range, and gets no time and no `~`. A plain stamp inside a range isn't
+  taken for talking over it, so `[0:11] Tom:` ends the words before it. In a log of highlights, a
+  line is taken to last until the next stamp, which can hide a distant join.
+- **Refusals.** Subtitles are refused if a spoken time such as `4:30` is alone on a line, with no
+  voice's tag, and doesn't fit its cue. So is a cue with a stamp inside it that's later than the
+  start of the next cue, even if that's someone else's.
+- **Misread text.** A time in round brackets is always a stamp, even in `John (3:16)`. A name alone
+  on a line under a range is speech, as is `Tom:` in the middle of a line, and the form doesn't say.
+- **Cuts.** None is found after `No.` or `approx.` before a number, at dots that end a turn for
+  good, or where an interrupted sentence goes on with a number. `plan B.` never ends a sentence
+  within a turn, so it gets false warnings.
+- **Joins.** Only a strike is checked for a negation, and a join that skips one isn't. An answer
+  that's joined to another question gets no warning if no whole turn is skipped, or if it's from
+  another recording. Narration of just "." is enough to part two clips.
+- **Accepting.** A cut's notice stays accepted when the words that it quotes are in another clip,
+  and that clip's other words change. So if a correction puts another cut sentence in that one's
+  place, at the very same word, it's taken for the accepted one. Giving two speakers one name can
+  bring back an accepted reversal.
+- **Forms.** A file that's opened over a discarded one keeps that one's name and speakers' names.
+  "Let it finish" lengthens every clip of its quote without saying so. A sound's length that isn't
+  whole seconds is dropped with no message.
+- **Showing.** From ten hours on, the pull list on screen cuts off an estimate's seconds, though the
+  printout has them. Find misses words that follow a dash or a hyphen with no space.
 
 ## The code
 

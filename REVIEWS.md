@@ -1,5 +1,8 @@
 # Reviews
 
+Bugs 1, 2, 3, 6 and 7 have since been fixed, as have the cue numbers that were read as words.
+README.md gives the rest as known limits.
+
 ## 2027-01-08, at 437832c
 
 I drove the built page in Chromium. I tried accepting and then adding, removing, striking, renaming
