@@ -45,7 +45,9 @@ view Page() {
       <p class="alert danger" role="alert">
         "Another tab has changed the story, and this one has changes that it couldn’t save. Nothing here is saved until you choose. To have both, first use File to save this one to a file. "
         <button class="small" on.click={desk.keep_own_story()}>"Keep this tab’s story"</button>
-        <button class="small" on.click={desk.keep_rival_story()}>"Keep the other tab’s story"</button>
+        <button class="small" on.click={desk.keep_rival_story()}>
+          "Keep the other tab’s story"
+        </button>
       </p>
     } else if desk.is_unsaved {
       <p class="alert danger" role="alert">

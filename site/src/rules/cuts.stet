@@ -24,9 +24,6 @@ pub fn late_starts(parts: [Part], index: Size) -> List<Cut> {
   var found = List<Cut>()
   for at in index..parts.size {
     invariant at == index or promises.is_unbroken(parts, index, at - 1)
-    invariant every cut: Cut {
-      found.has(cut) == (cut.part < at and promises.is_cut_start(parts, cut, index))
-    }
 
     if at > index and parts[at].is_heard() and not carries_on(parts, at) { break }
     :clip(clip) = parts[at] else continue
@@ -62,9 +59,6 @@ pub fn early_ends(parts: [Part], index: Size) -> List<Cut> {
   var found = List<Cut>()
   for at in reverse 0..index + 1 {
     invariant at == 0 or promises.is_unbroken(parts, at - 1, index)
-    invariant every cut: Cut {
-      found.has(cut) == (cut.part >= at and promises.is_cut_end(parts, cut, index))
-    }
 
     if parts[at] is :clip(clip) {
       for i, word in reverse clip.words {

@@ -71,6 +71,9 @@ pub fn of_part(parts: [Part], index: Size) -> List<Flag> {
   :clip(clip) = parts[index] else return []
   reversals = order_flags(parts[..index], clip)
   spec each_reversal = reversals
+
+  // This keeps the search for the first claim short.
+  prove every flag in reversals { promises.is_true(flag, parts, index) }
   found = join_flags(parts[..index], clip)
     + reversals
     + reuse_flags(parts, index, clip)

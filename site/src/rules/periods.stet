@@ -74,7 +74,6 @@ pub fn seconds_in(periods: [Period]) -> Int {
     total += reached - start
   }
 
-  proof all_is_heard_by(periods, reached)
   total
 }
 
@@ -115,13 +114,6 @@ proof fn sound_counts_in_full(periods: [Period], from: Int, to: Int) {
   if from < to { sound_counts_in_full(periods, from, to - 1) }
 }
 
-proof fn all_is_heard_by(periods: [Period], end: Int) {
-  require every period in periods { period.end.seconds <= end }
-  claim seconds_before(periods, end) == seconds_heard(periods)
-
-  silence_adds_nothing(periods, min(end, last_end(periods)), max(end, last_end(periods)))
-}
-
 pub spec fn Period.is_within(self, other: Period) -> Bool {
   other.start.seconds <= @start.seconds and @end.seconds <= other.end.seconds
 }
@@ -132,18 +124,4 @@ pub proof fn less_takes_no_longer(less: [Period], more: [Period]) {
   }
 
   claim seconds_heard(less) <= seconds_heard(more)
-
-  all_is_heard_by(less, last_end(more))
-  less_counts_for_less(less, more, last_end(more))
-}
-
-proof fn less_counts_for_less(less: [Period], more: [Period], end: Int) {
-  require every second: Int {
-    if is_heard(less, second) { is_heard(more, second) }
-  }
-
-  claim seconds_before(less, end) <= seconds_before(more, end)
-  decreases end
-
-  if end > 0 { less_counts_for_less(less, more, end - 1) }
 }

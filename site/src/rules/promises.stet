@@ -383,7 +383,6 @@ pub proof fn a_clean_edit_gets_no_warning(parts: [Part], index: Size) {
   claim every flag in flags.of_part(parts, index) { flag == :loose_timing }
 
   :clip(clip) = parts[index] else return
-  prove is_whole(clip) and clip.quote.strikes.is_empty()
   prove every cut: Cut { not is_cut_end(parts, cut, index) }
   prove every at in index..parts.size {
     if parts[at] is :clip(later) and is_unbroken(parts, index, at) {

@@ -26,6 +26,7 @@ pub proof fn striking_never_lengthens(recording: Recording, first: Clip, second:
     prove second.pieces[at].is_within(first.pieces[index])
   }
 
+  // And a clip's length is a count of its seconds.
   periods.less_takes_no_longer(second.pieces, first.pieces)
 }
 

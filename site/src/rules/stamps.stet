@@ -178,9 +178,7 @@ pub fn Stamps.closing_of(self, positions: [Size]) -> Seconds? {
   }
 
   var latest: Seconds = 0
-  for at, position in positions {
-    invariant every done in positions[..at] { @time_at(done + 1, :end).seconds <= latest }
-
+  for position in positions {
     latest = max(latest, (try @at_or_after(position + 1)).closing())
   }
 

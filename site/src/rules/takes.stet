@@ -8,13 +8,21 @@ data Stamped { text: Text, own: Int, next: Int }
 
 type Clue = own | next
 
-fn Stamped.stamp(self, clue: Clue) -> Int { if clue == :own { @own } else { @next } }
+fn Stamped.stamp(self, clue: Clue) -> Int {
+  if clue == :own { @own } else { @next }
+}
 
-pub type Takes { before: List<Stamped>, after: List<Stamped>, old_stamps: Set<Int>, new_stamps: Set<Int> }
+pub type Takes {
+  before: List<Stamped>,
+  after: List<Stamped>,
+  old_stamps: Set<Int>,
+  new_stamps: Set<Int>,
+}
 
 pub fn Takes.new(old_tape: Transcript, new_tape: Transcript) -> Takes {
   (before, after) = (stamped_words(old_tape), stamped_words(new_tape))
-  (old_stamps, new_stamps) = (Set.of(before.map(word => word.own)), Set.of(after.map(word => word.own)))
+  (old_stamps, new_stamps) =
+    (Set.of(before.map(word => word.own)), Set.of(after.map(word => word.own)))
   Takes { before, after, old_stamps, new_stamps }
 }
 

@@ -47,7 +47,8 @@ pub fn of_line(line: Str, edit habits: Habits, edition: Edition) -> List<Token> 
   spaced = space_out_stamps(line, edition)
   pieces = unicode.words(spaced)
   if bare_range(pieces, edition) is some((start, end)) { return [:range(start, end)] }
-  stamp = opening_stamp(pieces, habits.stamp_opens_line, edition) else return turn(pieces, edit habits, edition)
+  stamp = opening_stamp(pieces, habits.stamp_opens_line, edition)
+    else return turn(pieces, edit habits, edition)
   [stamp] + turn(pieces[lead_in_size(pieces)..], edit habits, edition)
 }
 
