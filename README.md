@@ -114,8 +114,8 @@ tested. Three gaps are shared:
 - **Reading.** The words are what's written, in order, and each goes to whoever was last named. All
   that a line can lose is its stamps, a mark after one, and a name or label that opens it. Subtitles
   can also lose tags, a header or note, a line above a cue's times, and what's on the line of times.
-  Nothing after a voice's tag on its line is lost as a name. Telling which text is one of those is
-  only tested, as are splitting a line at its spaces and reading an escape such as `&amp;`.
+  Telling which text is one of those is only tested, as are splitting a line at its spaces and
+  reading an escape such as `&amp;`. Nothing after a voice's tag on its line is lost as a name.
 - **Times.** A word's start or end is an estimate unless there's a stamp at that very place. It's
   never before an earlier stamp or after a later one, except that words which are talked over run on
   as far as their own end. A clip runs from its kept words' earliest start to their latest end,
