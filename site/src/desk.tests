@@ -292,6 +292,30 @@ test "a tab that couldn't save asks which story to keep, once another tab has sa
   }
 }
 
+test "keeping the other tab's story takes its latest save, and leaves nothing to undo" {
+  set_time_limit(120s)
+  (first, second) = (open_project(Project()), open_tab("/"))
+  first.set_storage_full(true)
+  first.click(css(".empty button"))
+  first.type(css("dialog .source"), "Jo: Hello.")
+  first.click("Save")
+  first.set_storage_full(false)
+  for index, text in ["That winter.", "That spring."] {
+    second.click("Add narration")
+    second.type("Narration {index + 1}", text)
+    wait(1s)
+  }
+
+  first.click("Keep the other tab’s story")
+  for tab in [first, second] {
+    expect ["Narration 1", "Narration 2"].map(field => tab.value(field))
+      == ["That winter.", "That spring."]
+    expect tab.count(css(".part")) == 2 and tab.is_visible("Start with your tape")
+  }
+
+  expect first.count(role(:alert)) == 0 and first.is_disabled("Undo")
+}
+
 test "until she chooses, the tab keeps its own story, for a file, and asks before it's left" {
   tab = open_project(Project())
   tab.set_storage_full(true)

@@ -28,3 +28,9 @@ pub fn running_time(tab: BrowserTab) -> Text { tab.texts(css(".running output"))
 pub fn word(position: Int) -> Text { css("#word-{position}") }
 
 pub fn selected(tab: BrowserTab) -> Text { tab.texts(css(".word.selected")).join(" ") }
+
+pub fn shift_click(tab: BrowserTab, target: Str) {
+  tab.key_down("shift")
+  tab.click(target)
+  tab.key_up("shift")
+}

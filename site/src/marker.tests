@@ -1,5 +1,6 @@
 import test_tabs { css }
-import ./helpers { clips_in, notices_in, open_story, selected, word }
+import ./helpers { clips_in, notices_in, open_project, open_story, selected, shift_click, word }
+import ./rules/fixtures { dark_night, story_from }
 
 with test_tabs
 
@@ -51,4 +52,11 @@ test "Escape ends a drag, and a selection doesn't follow to another recording" {
   tab.drag(word(1), word(20))
   tab.type("Recording", "kitchen.wav")
   expect selected(tab) == "" and not tab.is_visible("Add to story")
+}
+
+test "a click with Shift extends a drag in the transcript" {
+  tab = open_project(story_from([dark_night], []))
+  tab.drag(word(1), word(2))
+  shift_click(tab, word(5))
+  expect selected(tab) == "lost the boat. It was"
 }

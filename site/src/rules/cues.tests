@@ -65,6 +65,21 @@ test "a cue's number isn't a word, though no blank line comes before it" {
   expect heard_in("{first}\n2\n{second}\nof them.") == "<ANN> We lost 2 of them."
 }
 
+test "a number that isn't the one that's due is a word" {
+  source =
+    "1\n00:00:01,000 --> 00:00:04,000\nAnn: We lost\n3\n00:00:04,000 --> 00:00:06,000\nthe boat."
+  expect heard_in(source) == "<ANN> We lost 3 the boat."
+  expect stamps_in(source) == [(0, 1), (3, 4), (5, 6)]
+}
+
+test "a time straight after a voice's tag is a stamp only if nobody would say it that way" {
+  cue = "WEBVTT\n\n00:01.000 --> 00:09.000\n<v Ann>"
+  expect heard_in("{cue}00:03 We lost it.") == "<ANN> We lost it."
+  expect stamps_in("{cue}00:03 We lost it.") == [(0, 1), (0, 3), (3, 9)]
+  expect heard_in("{cue}4:30 was early.") == "<ANN> 4:30 was early."
+  expect stamps_in("{cue}4:30 was early.") == [(0, 1), (3, 9)]
+}
+
 type Voice = ann | tom | jo
 type Place = in_cue | on_times_line | after_blank_line
 

@@ -18,6 +18,8 @@ pub const kitchen = "[1:00] Ann: The tea is ready. Sit down. [1:06]"
 pub const boat = "[0:10] Ann: We lost, um, the boat, you know, that night. [0:19]"
 pub const tightened = `We lost, {um,} the boat, {you know,} that night.`
 
+pub const dark_night = "[0:00] Ann: We lost the boat. It was dark. [0:07]"
+
 pub const winter = "[0:00] Ann: I took it. [0:03] It was a long winter. [0:40] I’m sorry. [0:42] Then we left the island. [0:47]"
 
 pub const talked_across =

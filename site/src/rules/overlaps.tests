@@ -57,6 +57,21 @@ test "that's so even if someone else spoke in between" {
   expect timing(stamped, long_answer) == "0:12, 0:10 to 0:22, between 0:10 and 0:22"
 }
 
+test "three people who talk at once share their time in one clip, and not in three" {
+  source = """
+    [0:10 - 0:30] Ann: We rowed all night.
+    [0:12 - 0:16] Tom: No, you didn't.
+    [0:14 - 0:34] Jo: I saw them row.
+    """
+  turns = ["We rowed all night.", "No, you didn't.", "I saw them row."]
+  expect timing(source, turns.join(" ")) == "0:24, 0:10 to 0:34, between 0:10 and 0:34"
+  whole = rundown.of(story_from([source], [turns.join(" ")]))
+  apart = rundown.of(story_from([source], turns))
+  expect apart.map(row => row.length.text()) == ["0:20", "0:04", "0:20"]
+  expect rundown.running_time(apart).text() == "0:44"
+  expect (whole + apart).all(row => row.warning_count() == 0)
+}
+
 test "giving two people one name changes no time" {
   var made = story_from([in_ranges], [long_answer])
   made.rename_speakers(1, Map.of(["TOM"], written => (Text(written), names.Name("ANN"))))

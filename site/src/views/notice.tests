@@ -146,3 +146,11 @@ test "two tabs each accept a clip, and both keep both" {
   second.click("Accept Clip 3")
   expect count_at_top(first) == "No warnings" and count_at_top(second) == "No warnings"
 }
+
+test "mending an accepted cut leaves no notice and no folded line" {
+  tab = open_project(story_from(["[0:00] Ann: Then we left the island. [0:05]"], ["Then we left"]))
+  for name in ["Accept Clip 1", "1 notice accepted", "Let it finish"] { tab.click(name) }
+  expect clips_in(tab) == ["Then we left the island."]
+  expect tab.texts(css(".part .in-and-out")) == ["0:00 – 0:05"]
+  expect notices_in(tab) == [] and folded_lines(tab) == [] and count_at_top(tab) == "No warnings"
+}

@@ -2,7 +2,9 @@ import test_tabs { css, open_tab, role }
 import ../helpers {
   clips_in, notices_in, open_correction, open_project, open_story, selected, word,
 }
-import ../rules/fixtures { harbor, kitchen, recorded_call, recording_of, boat, tightened_story }
+import ../rules/fixtures {
+  harbor, kitchen, recorded_call, recording_of, boat, story_from, tightened_story,
+}
 import ../rules/project { Project }
 
 with test_tabs
@@ -102,6 +104,16 @@ test "a correction shows a change to struck words, and says which they are" {
   expect tab.texts(css(".changed-quotes ins")) == ["all"]
   tab.click("Save and change 1 quote")
   expect tab.has_text(css(".part"), "“you all know,”")
+}
+
+test "a quote follows a correction to both its stamp and a word, and its neighbor stays" {
+  source = "[0:10] Ann: We lost the bolt.\n[0:20] Tom: And then? [0:22]"
+  tab = open_project(story_from([source], ["We lost the bolt.", "And then?"]))
+  open_correction(tab)
+  tab.type(css("dialog .source"), source.replace("0:10", "0:12").replace("bolt.", "boat."))
+  tab.click("Save and change 1 quote")
+  expect clips_in(tab) == ["We lost the boat.", "And then?"]
+  expect tab.texts(css(".part .in-and-out")) == ["0:12 – 0:20", "0:20 – 0:22"]
 }
 
 test "removing a transcript takes its clips, and can be undone" {

@@ -1,6 +1,6 @@
 import test_tabs { BrowserTab, css }
-import ../helpers { clips_in, notices_in, open_correction, open_project, running_time }
-import ../rules/fixtures { boat, story_from, tightened_story }
+import ../helpers { clips_in, notices_in, open_correction, open_project, running_time, shift_click }
+import ../rules/fixtures { boat, dark_night, story_from, tightened_story }
 
 with test_tabs
 
@@ -120,4 +120,20 @@ test "strikes stay through renaming, a reload and a saved file" {
   tab.type(css("input[type=file]"), "story.json")
   tab.click("Replace")
   expect tab.texts(css(".part .names, .part del")) == ["JO", "um,", "you know,"]
+}
+
+test "a click with Shift extends a selection in the quote's form" {
+  tab = open_project(story_from([dark_night], ["We lost the boat. It was dark."]))
+  for target in ["Trim or label", quoted(1), quoted(2)] { tab.click(target) }
+  shift_click(tab, quoted(5))
+  expect tab.texts(css(".quoted.selected")).join(" ") == "lost the boat. It was"
+}
+
+test "two clicks on a word take its sentence, and striking the last one leaves no notice" {
+  tab = open_project(story_from([dark_night], ["We lost the boat. It was dark."]))
+  for target in ["Trim or label", quoted(5), quoted(5)] { tab.click(target) }
+  expect tab.texts(css(".quoted.selected")).join(" ") == "It was dark."
+  for name in ["Strike", "Save"] { tab.click(name) }
+  expect clips_in(tab) == ["We lost the boat."] and notices_in(tab) == []
+  expect tab.texts(css(".part .in-and-out")) == ["0:00 – ~0:04"]
 }
