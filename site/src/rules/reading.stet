@@ -1,19 +1,16 @@
 // Reads a pasted transcript, or a file of subtitles.
+import ./breaks
 import ./clock { Seconds }
 import ./cues
 import ./lines { Kind, Line }
 import ./names { Names, called }
 import ./overlaps
-import ./sentences { Speech }
 import ./stamps { Stamp, Stamps }
 import ./tokens { Edition, Token, latest_edition }
-import ./transcript { Span, Transcript, Word }
+import ./transcript { Transcript, Word }
 
 // Whoever speaks before any name is given.
 pub const unnamed_speaker = "SPEAKER"
-
-// A paragraph of this many words is broken at its next sentence, or else at twice as many.
-const long_paragraph = 120
 
 // No estimate could lie between a stamp and an earlier one, so such a transcript is refused.
 pub data BackwardStamp { line_number: Int, seconds: Seconds, previous: Seconds }
@@ -24,10 +21,7 @@ pub fn read(source: Str, edition: Edition = latest_edition) -> Transcript fails 
   }
 
   Reader { words, stamps, open_ends, .. } = scan(source, edition)
-  Transcript {
-    stamps: overlaps.marked(stamps, words, open_ends),
-    words: with_sentences(with_interruptions(with_breaks(words))),
-  }
+  Transcript { stamps: overlaps.marked(stamps, words, open_ends), words: breaks.marked(words) }
 }
 
 // The transcript as if each turn had been written with its speaker's new name. It isn't read again,
@@ -40,7 +34,7 @@ pub fn renamed(take tape: Transcript, given: Names) -> Transcript {
     return Transcript { ..tape, names: given }
   }
 
-  words = with_sentences(with_interruptions(with_breaks(with_speakers(tape.words, given))))
+  words = breaks.marked(with_speakers(tape.words, given))
   Transcript { words, stamps: tape.stamps, names: given }
 }
 
@@ -300,138 +294,4 @@ fn Reader.add_word(edit self, text: Str, from_end: Int) {
 
   @origins.push(Origin { line: @line_number, first: -from_end, last: text.size - 1 - from_end })
   @follows_blank_line = false
-}
-
-// Marks the end of each sentence and the start of each paragraph, in place of any earlier marks.
-fn with_breaks(take words: List<Word>) -> List<Word> {
-  claim say_the_same(result, old words)
-
-  var paragraph_size = 0, sentence_start = 0
-  for at in 0..words.size {
-    follows_end = at > 0 and words[at - 1].ends_sentence
-    starts_turn = at == 0 or words[at - 1].turn != words[at].turn
-    if follows_end or starts_turn { sentence_start = at }
-    next = words.get(at + 1)
-    next_in_turn = if next?.turn == words[at].turn { next?.text } else { none }
-    is_end = sentences.ends_sentence(words[at].text, next_in_turn)
-      or sentences.is_aside(words[sentence_start].text, words[at].text, next_in_turn)
-
-    edit word = words[at]
-    word.ends_sentence = is_end
-    word.resumes_sentence = false
-    word.starts_paragraph = starts_turn
-      or word.follows_blank_line
-      or paragraph_size >= (if follows_end { long_paragraph } else { 2 * long_paragraph })
-    paragraph_size = if word.starts_paragraph { 1 } else { paragraph_size + 1 }
-  }
-
-  words
-}
-
-// Marks whether each turn's last sentence is over, or runs on past someone else's remark, such as
-// "Mm-hm." That's judged by the speech alone, and any asides on the way are part of the sentence.
-fn with_interruptions(take words: List<Word>) -> List<Word> {
-  claim say_the_same(result, old words)
-
-  turns = spoken_turns(words)
-
-  // With no full stops at all, every turn in lower case would seem to be unfinished.
-  has_stops = turns.any(((_, said)) => said.words.any(word => sentences.has_stop(word)))
-  var latest_turns = Map<Text, Size>()
-  for index, (turn, said) in turns {
-    last = turn.start + said.last()
-    if sentences.ends_sentence(said.closing(), none) {
-      words[last].ends_sentence = true
-      words[turn.end - 1].ends_sentence = true
-    } else {
-      for at in last..turn.end { words[at].ends_sentence = false }
-    }
-
-    if latest_turns.get(words[last].speaker) is some(earlier) {
-      (broken, before) = turns[earlier]
-      if (has_stops and sentences.resumes(before.closing(), said.opening()))
-          or sentences.resumes_with_i(before.closing(), said.opening()) {
-        run_on(edit words, broken.start + before.last(), turn.start + said.first)
-      }
-    }
-
-    latest_turns[words[last].speaker] = index
-  }
-
-  words
-}
-
-fn spoken_turns(words: [Word]) -> List<(Span, Speech)> {
-  var found = List<(Span, Speech)>(), start = 0
-  for end in 1..=words.size {
-    if end < words.size and words[end].turn == words[start].turn { continue }
-    if sentences.speech_in(transcript.text_of(words[start..end])) is some(said) {
-      found.push((Span { start, end }, said))
-    }
-
-    start = end
-  }
-
-  found
-}
-
-// Makes one sentence of a speaker's words from one position to another.
-fn run_on(edit words: List<Word>, from: Size, to: Size) {
-  claim say_the_same(words, old words)
-
-  for at in from..=to {
-    if words[at].speaker != words[to].speaker { continue }
-    if at < to { words[at].ends_sentence = false }
-    if at > from and words[at - 1].turn != words[at].turn { words[at].resumes_sentence = true }
-  }
-}
-
-// Tells each word where its sentence begins and ends, through any interruptions.
-fn with_sentences(take words: List<Word>) -> List<Word> {
-  claim say_the_same(result, old words)
-  claim are_firsts_marked(result, result.size)
-
-  var broke_off_at = Map<Text, Size>()
-  for at in 0..words.size {
-    invariant are_firsts_marked(words, at)
-    invariant every _, last in broke_off_at { last < at }
-
-    starts_turn = at == 0 or words[at - 1].turn != words[at].turn
-    if starts_turn and at > 0 { broke_off_at[words[at - 1].speaker] = at - 1 }
-    first = if words[at].resumes_sentence {
-      words[broke_off_at[words[at].speaker]].first_of_sentence
-    } else if starts_turn or words[at - 1].ends_sentence {
-      at
-    } else {
-      words[at - 1].first_of_sentence
-    }
-
-    words[at].first_of_sentence = first
-    words[first].last_of_sentence = at
-  }
-
-  for at in 0..words.size {
-    words[at].last_of_sentence = words[words[at].first_of_sentence].last_of_sentence
-  }
-
-  words
-}
-
-// A word is the first of its sentence unless it resumes one, or follows an unfinished one in its
-// turn.
-spec fn are_firsts_marked(words: [Word], count: Size) -> Bool {
-  every at in 0..count {
-    goes_on = words[at].resumes_sentence
-      or (at > 0 and not words[at - 1].ends_sentence and words[at - 1].turn == words[at].turn)
-    if goes_on { words[at].first_of_sentence < at } else { words[at].first_of_sentence == at }
-  }
-}
-
-spec fn say_the_same(marked: [Word], words: [Word]) -> Bool {
-  marked.size == words.size and every at, word in words {
-    marked[at].text == word.text
-      and marked[at].speaker == word.speaker
-      and marked[at].written_name == word.written_name
-      and marked[at].turn == word.turn
-  }
 }

@@ -115,6 +115,12 @@ test "a long speech is broken into paragraphs between sentences" {
   expect read("and so ".repeat(150)).paragraphs().map(span => span.size()) == [240, 60]
 }
 
+test "a long paragraph is broken by its punctuation, and not by where its turn's speech ends" {
+  speech = "and so ".repeat(60).trim()
+  expect read("{speech} [laughs]").paragraphs().map(span => span.size()) == [121]
+  expect read("{speech}. [laughs]").paragraphs().map(span => span.size()) == [120, 1]
+}
+
 type Piece = word(u8) | full_stop(u8) | stamp(u8) | new_line | speaker(Bool)
 
 test "every word, speaker and stamp that's written is read back" (pieces: List<Piece>) {

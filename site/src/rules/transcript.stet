@@ -66,6 +66,10 @@ pub fn speakers(words: [Word]) -> List<Text> {
   found
 }
 
+pub fn starts_turn(words: [Word], position: Size) -> Bool {
+  position == 0 or words[position - 1].turn != words[position].turn
+}
+
 pub fn text_of(words: [Word]) -> Text { words.map(word => word.text).join(" ") }
 
 // A mark such as "..." that stands alone is a word only where it opens a turn.
@@ -79,9 +83,7 @@ fn closed_up(texts: [Text]) -> Text {
 }
 
 pub fn Transcript.starts_sentence(self, position: Size) -> Bool {
-  position == 0
-    or @words[position - 1].ends_sentence
-    or @words[position - 1].turn != @words[position].turn
+  starts_turn(@words, position) or @words[position - 1].ends_sentence
 }
 
 // Widens a span to the sentences that it touches, and never into another speaker's turn.

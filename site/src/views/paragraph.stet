@@ -20,7 +20,7 @@ pub view Paragraph(recording: Frozen<Recording>, span: Span, marks: [Mark]) {
       <TimeText time={recording.transcript.stamps.time_at(span.start, :start)}/>
     </div>
     <div>
-      if span.start == 0 or words[span.start - 1].turn != words[span.start].turn {
+      if transcript.starts_turn(words, span.start) {
         <Speaker name={words[span.start].speaker}/>
       }
       <p dir="auto">

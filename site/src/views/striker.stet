@@ -83,7 +83,7 @@ pub view Striker(span: Span, recording: Frozen<Recording>, edit struck: Set<Size
     "{with_names(words, from, span.start)} "
     <mark>
       for at in span.start..span.end {
-        if starts_turn(words, at) { "{words[at].speaker}: " }
+        if shows_name(words, at) { "{words[at].speaker}: " }
         <span
           id="quoted-{at}"
           class="quoted"
@@ -125,13 +125,13 @@ pub view Striker(span: Span, recording: Frozen<Recording>, edit struck: Set<Size
   </div>
 }
 
-fn starts_turn(words: [Word], at: Size) -> Bool { at > 0 and words[at - 1].turn != words[at].turn }
+// A name shows where an edge would cross into someone else's words, so the first speaker has none.
+fn shows_name(words: [Word], at: Size) -> Bool { at > 0 and transcript.starts_turn(words, at) }
 
-// A name shows where an edge would cross into someone else's words.
 fn with_names(words: [Word], start: Size, end: Size) -> Text {
   var pieces = List<Text>()
   for at in start..end {
-    if starts_turn(words, at) { pieces.push("{words[at].speaker}:") }
+    if shows_name(words, at) { pieces.push("{words[at].speaker}:") }
     pieces.push(words[at].text)
   }
 
