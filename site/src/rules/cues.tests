@@ -1,4 +1,5 @@
 import ./reading
+import ./scanner { BackwardStamp }
 import ./transcript
 
 fn heard_in(source: Str) -> Text {
@@ -17,13 +18,15 @@ test "one line of times doesn't cost an interview its other paragraphs" {
 }
 
 test "a stamp inside a cue still can't be later than its end" {
-  expect reading.read("0:03 --> 0:07\nWe left at\n4:30") fails reading.BackwardStamp { .. }
+  expect reading.read("0:03 --> 0:07\nWe left at\n4:30") fails BackwardStamp { .. }
 }
 
 test "a cue that ends before it starts is refused at its own line" {
-  expect reading.read(
-    "1\n0:10 --> 0:05\nHello\n\n2\n0:12 --> 0:14\nthere"
-  ) fails reading.BackwardStamp { line_number: 2, seconds: 5, previous: 10 }
+  expect reading.read("1\n0:10 --> 0:05\nHello\n\n2\n0:12 --> 0:14\nthere") fails BackwardStamp {
+    line_number: 2,
+    seconds: 5,
+    previous: 10,
+  }
 }
 
 test "a cue's words may be on its line of times, or after a blank one" {
@@ -242,7 +245,7 @@ test "a refusal names a line that has the time that goes back" (
   expect lines[refusal.line_number - 1].contains(clock.write(refusal.seconds))
 }
 
-fn refusal_of(source: Str) -> reading.BackwardStamp? {
+fn refusal_of(source: Str) -> BackwardStamp? {
   _ = reading.read(source) catch refusal { return refusal }
   none
 }

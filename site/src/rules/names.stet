@@ -1,5 +1,7 @@
 // The names that a producer gives to a recording's speakers, in place of those that are written.
+import ./breaks
 import ./tokens { latest_edition }
+import ./transcript { Transcript, Word, are_turns_numbered }
 
 pub type Name = Text where not it.is_empty()
 
@@ -7,6 +9,41 @@ pub type Name = Text where not it.is_empty()
 pub type Names = Map<Text, Name>
 
 pub fn called(names: Names, written: Text) -> Text { names.get(written) else written }
+
+// The transcript as if each turn had been written with its speaker's new name. It isn't read again,
+// since a lone mark that opens a turn could then join the word before it, and move every quote.
+pub fn renamed(take tape: Transcript, given: Names) -> Transcript {
+  claim result.is_renaming_of(old tape, given)
+  claim if are_turns_numbered((old tape).words) { are_turns_numbered(result.words) }
+
+  if tape.words.all(word => word.speaker == called(given, word.written_name)) {
+    return Transcript { ..tape, names: given }
+  }
+
+  words = breaks.marked(with_speakers(tape.words, given))
+  Transcript { words, stamps: tape.stamps, names: given }
+}
+
+fn with_speakers(take words: List<Word>, given: Names) -> List<Word> {
+  claim are_turns_numbered(result)
+  claim result.size == (old words).size and every at, word in old words {
+    result[at].text == word.text
+      and result[at].written_name == word.written_name
+      and result[at].speaker == called(given, word.written_name)
+  }
+
+  for at in 0..words.size {
+    invariant are_turns_numbered(words[..at])
+
+    words[at].speaker = called(given, words[at].written_name)
+    if at > 0 {
+      is_new_turn = words[at].speaker != words[at - 1].speaker
+      words[at].turn = words[at - 1].turn + if is_new_turn { 1 } else { 0 }
+    }
+  }
+
+  words
+}
 
 // Someone that the form lists, and each name that their turns are written under.
 pub data Listed { key name: Text, written: List<Text> }

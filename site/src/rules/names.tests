@@ -1,6 +1,5 @@
 import ./fixtures { story_from }
 import ./reading
-import ./transcript { Transcript, Word }
 
 type Person = ann | lee | tom
 
@@ -50,7 +49,7 @@ test "a recording is just as if its turns had their new names, whatever they wer
   earlier: Recasting,
   latest: Recasting,
 ) {
-  tape = reading.renamed(reading.renamed(tape_of(exchange), earlier.names()), latest.names())
+  tape = renamed(renamed(tape_of(exchange), earlier.names()), latest.names())
   retyped = tape_of(exchange.map(((person, saying)) => (latest.of(person), saying)))
   expect as_shown(tape) == as_shown(retyped)
 }
@@ -73,7 +72,7 @@ test "renaming whoever the form lists, time after time, is like retyping their t
   for sitting in sittings {
     typed = Map.of(Person.all, person => (person.text(), " {sitting.of(person).name} "))
     given = Renaming { saved: tape.names, typed }.given(written) else panic("no name is blank")
-    tape = reading.renamed(tape, given)
+    tape = renamed(tape, given)
     retyped = retyped.map(((person, saying)) => (sitting.of(person), saying))
     expect as_shown(tape) == as_shown(tape_of(retyped))
   }

@@ -272,7 +272,7 @@ pub fn Project.rename_speakers(edit self, id: Int, given: Names) {
   claim every quote_id, _ in @quotes { @clip(quote_id).is_same_cut_as((old self).clip(quote_id)) }
 
   recording = @recordings[id].value
-  transcript = reading.renamed(copy recording.transcript, given)
+  transcript = names.renamed(copy recording.transcript, given)
   @recordings[id] = Frozen.of(Recording { ..recording, transcript })
 }
 

@@ -1,3 +1,4 @@
+import ./clock
 import ./fixtures { stamps_after_names }
 import ./transcript { Span, speakers, text_of }
 

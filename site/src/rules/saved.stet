@@ -4,12 +4,12 @@ import json { Json }
 import time
 import ./clips { Quote, Recording }
 import ./clock { Seconds }
-import ./findings { Fault, Finding }
+import ./findings
 import ./names { Names }
+import ./old_saves/recounting
 import ./project { Item, Project }
 import ./reading
 import ./tokens { Edition, latest_edition }
-import ./transcript { Span }
 
 pub data Saved {
   edition: Edition,
@@ -143,7 +143,7 @@ pub fn of(project: Project) -> Saved {
 
 // Returns none if its parts don't fit together, as in a file that was changed by hand.
 pub fn Saved.restore(self) -> Project? {
-  if @edition != latest_edition { return (try @recounted()).restore() }
+  if @edition != latest_edition { return (try recounting.recounted(self)).restore() }
 
   var project = Project()
   project.title = @title
@@ -153,7 +153,7 @@ pub fn Saved.restore(self) -> Project? {
       name: tape.name,
       date: tape.date,
       source: tape.source,
-      transcript: reading.renamed(try reading.reread(tape.source), tape.names),
+      transcript: names.renamed(try reading.reread(tape.source), tape.names),
     }
 
     if not project.add_recording(tape.id, recording) { return none }
@@ -183,70 +183,6 @@ fn with_cuts_completed(take project: Project) -> Project {
   }
 
   project
-}
-
-// Moves each quote to where the latest edition has its spoken words. One that has none, since it
-// was all stamps or names, goes with its clips.
-fn Saved.recounted(self) -> Saved? {
-  var moves = Map<Int, List<(Size, Size)>>()
-  for tape in @recordings {
-    moves[tape.id] = reading.latest_positions(tape.source, @edition) else continue
-  }
-
-  var latest = Saved { ..self, edition: latest_edition }
-  for id, quote in @quotes {
-    positions = moves.get(quote.recording) else continue
-    if quote.span.end > positions.size { return none }
-    if recount(quote, positions) is some(moved) {
-      latest.quotes[id] = moved
-      for edit item in latest.story {
-        if item.content != :clip(id) { continue }
-        item.accepted = Set.of(item.accepted.filter_map(finding => Finding {
-          ..finding,
-          fault: try recount_fault(finding.fault, quote, moved, positions),
-        }))
-      }
-    } else {
-      latest.quotes.retain((other, _) => other != id)
-      latest.story.retain(item => item.content != :clip(id))
-    }
-  }
-
-  latest
-}
-
-fn recount(quote: Quote, positions: [(Size, Size)]) -> Quote? {
-  struck = quote.strikes.filter_map(strike => latest_span(strike, positions))
-  quote.reworded(
-    try latest_span(quote.span, positions),
-    Set.of(struck.flat_map(strike => strike.positions())),
-  )
-}
-
-// A fault counts its clip's strikes or kept words. Returns none if it's about a strike that's gone.
-fn recount_fault(fault: Fault, quote: Quote, moved: Quote, positions: [(Size, Size)]) -> Fault? {
-  match fault {
-    :strike(kind, which, seconds) =>
-      :strike(kind, try recount_strike(which, quote, moved, positions), seconds)
-    :negation_struck(which) => :negation_struck(try recount_strike(which, quote, moved, positions))
-    :out_of_order(first_word) => {
-      // A word that's gained just before it was the start of the same turn.
-      at = try quote.kept().get(first_word)
-      start = if at == 0 { 0 } else { positions[at - 1].1 }
-      :out_of_order(moved.kept().count(position => position < start))
-    }
-    else => fault
-  }
-}
-
-fn recount_strike(which: Size, quote: Quote, moved: Quote, positions: [(Size, Size)]) -> Size? {
-  span = try latest_span(try quote.strikes.get(which), positions)
-  moved.strikes.find_where(strike => strike.has(span.start))
-}
-
-fn latest_span(span: Span, positions: [(Size, Size)]) -> Span? {
-  (start, end) = (positions[span.start].0, positions[span.end - 1].1)
-  if start < end { Span { start, end } } else { none }
 }
 
 pub fn to_file(project: Project) -> Text { json.encode(of(project)) }

@@ -1,7 +1,8 @@
 import ../sample/sample
 import ./parts
 import ./rundown
-import ./transcript
+import ./scanner { BackwardStamp }
+import ./transcript { Span }
 import ./fixtures { first_version_file, recording_of, stamps_after_names, story_of }
 
 test "a project reads back as it was saved" {
@@ -85,7 +86,7 @@ test "an old story keeps all that was written about it" {
 
 test "an old transcript that would now be refused still opens, and can be corrected" {
   source = "Ann: 09:50 When?\nTom: 4:30 was the first sailing."
-  expect reading.read(source) fails reading.BackwardStamp { line_number: 2, .. }
+  expect reading.read(source) fails BackwardStamp { line_number: 2, .. }
   var opened = reopened(source, [(1, 3), (4, 6)])
   expect heard(opened) == ["4:30 was", "first sailing."]
   opened.revise_recording(1, recording_of("tape", source.replace("Tom:", "Tom: 10:15")))
@@ -231,7 +232,7 @@ test "an old quote loses a cue's number, and no word that's the same" {
 
 test "a transcript that newer editions refuse is read by the last that accepts it" {
   source = "0:05 --> 0:09\n[0:06 → 0:08] Hello there.\n\n[0:01] Oops."
-  expect reading.read(source) fails reading.BackwardStamp { line_number: 4, .. }
+  expect reading.read(source) fails BackwardStamp { line_number: 4, .. }
   expect reopened_from(:first, source, [Span { start: 4, end: 5 }]) == ["there."]
   expect reopened_from(:second, source, [Span { start: 1, end: 2 }]) == ["there."]
 }

@@ -11,7 +11,8 @@ pub data Stamp {
   seconds: Seconds,
   // How long the words before it go on, if it's where someone begins to talk over them.
   talked_over_until: Seconds? = none,
-  // How many words come before it on its line, if it's the first stamp there.
+  // How many words come before it on its line, if it's the first stamp there. No time depends on
+  // this. It's only for corrections, which know a take by the stamp on its line.
   lead: Size = 0,
 } where talked_over_until is not some(until) or seconds < until
 

@@ -66,6 +66,14 @@ pub fn speakers(words: [Word]) -> List<Text> {
   found
 }
 
+// The flags go by turns, to tell whether someone else spoke in a cut.
+pub spec fn are_turns_numbered(words: [Word]) -> Bool {
+  every at in 1..words.size {
+    words[at].turn
+      == words[at - 1].turn + if words[at].speaker == words[at - 1].speaker { 0 } else { 1 }
+  }
+}
+
 pub fn starts_turn(words: [Word], position: Size) -> Bool {
   position == 0 or words[position - 1].turn != words[position].turn
 }

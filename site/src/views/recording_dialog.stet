@@ -51,7 +51,7 @@ pub view RecordingDialog(recording_id: Int?, on.close) {
 
   // Quotes follow a correction partly by who's speaking, so it's made before anyone is renamed.
   live corrected: Transcript? = if @outcome is :understood(tape) {
-    reading.renamed(tape, names_in(@existing))
+    names.renamed(tape, names_in(@existing))
   } else {
     none
   }
