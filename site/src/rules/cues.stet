@@ -1,8 +1,9 @@
 // The layout of a file of subtitles: its cues, and the tags in their text.
 import unicode
 import ./clock { Seconds }
+import ./editions { Edition }
 import ./escapes
-import ./tokens { Edition }
+import ./tokens
 
 const note_openers: List<Text> = ["WEBVTT", "NOTE", "STYLE", "REGION"]
 const spaces = ascii_set(" \t")

@@ -4,7 +4,6 @@
 import codec
 import sha256
 import ./reading
-import ./tokens { Edition }
 
 // All that the reader treats specially, with near misses. `_` is a space. Never add to these, since
 // the fingerprints depend on them.

@@ -1,6 +1,6 @@
 // The references by which subtitles write a character, such as &amp; or &#233;.
 import html
-import ./tokens { Edition }
+import ./editions { Edition }
 
 pub data Piece { written: Str, said: Text }
 

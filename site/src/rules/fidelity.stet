@@ -3,7 +3,8 @@
 import unicode
 import ./clock
 import ./cues { Stretch }
-import ./tokens { Edition, Token }
+import ./editions { Edition }
+import ./tokens { Token }
 
 pub spec data Item { is_name: Bool, text: [u8] }
 

@@ -1,8 +1,9 @@
 // The first half of reading, which finds the stamps, names and words on each line.
 import ./clock { Seconds }
 import ./cues { Stretch }
+import ./editions { Edition }
 import ./fidelity { untimed }
-import ./tokens { Edition, Habits, Token }
+import ./tokens { Habits, Token }
 
 pub type Kind = prose | paragraph_break | cue(start: Seconds, end: Seconds) | within_cue
 

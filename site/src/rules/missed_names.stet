@@ -1,8 +1,9 @@
 // Finds text that looks like a speaker's name but was read as speech, so that the form can say so.
 // Unlike reading, this can afford to guess freely, since it changes no word.
 import unicode
+import ./editions { latest_edition }
 import ./lines
-import ./tokens { Token, latest_edition }
+import ./tokens { Token }
 
 const longest_label = 8
 

@@ -1,6 +1,7 @@
 // The names that a producer gives to a recording's speakers, in place of those that are written.
 import ./breaks
-import ./tokens { latest_edition }
+import ./editions { latest_edition }
+import ./tokens
 import ./transcript { Transcript, Word, are_turns_numbered }
 
 pub type Name = Text where not it.is_empty()

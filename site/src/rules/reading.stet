@@ -1,10 +1,10 @@
 // Reads a pasted transcript, or a file of subtitles. lines.stet finds the tokens on each line,
 // scanner.stet makes words and stamps of them, and breaks.stet marks sentences and paragraphs.
 import ./breaks
+import ./editions { Edition, latest_edition }
 import ./lines
 import ./overlaps
 import ./scanner { BackwardStamp, Scan }
-import ./tokens { Edition, latest_edition }
 import ./transcript { Transcript }
 
 pub fn read(source: Str, edition: Edition = latest_edition) -> Transcript fails BackwardStamp {

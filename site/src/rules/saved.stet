@@ -4,12 +4,12 @@ import json { Json }
 import time
 import ./clips { Quote, Recording }
 import ./clock { Seconds }
+import ./editions { Edition, latest_edition }
 import ./findings
 import ./names { Names }
 import ./old_saves/recounting
 import ./project { Item, Project }
 import ./reading
-import ./tokens { Edition, latest_edition }
 
 pub data Saved {
   edition: Edition,

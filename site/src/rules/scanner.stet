@@ -1,8 +1,9 @@
 // The second half of reading, which makes a transcript's words and stamps from its lines' tokens.
 import ./clock { Seconds }
+import ./editions { Edition }
 import ./lines { Kind, Line }
 import ./stamps { Stamp, Stamps }
-import ./tokens { Edition, Token }
+import ./tokens { Token }
 import ./transcript { Word, are_turns_numbered }
 
 // Whoever speaks before any name is given.

@@ -1,6 +1,7 @@
 // Tells the stamps and the speaker's name on a line of a transcript from the words that were said.
 import unicode
 import ./clock { Seconds }
+import ./editions { Edition }
 import ./fidelity { unspaced, untimed }
 import ./sentences
 
@@ -11,23 +12,6 @@ const dashes: List<Text> = ["-", "--", "–", "—"]
 const dashes_and_arrows: List<Text> = dashes + ["->", "-->", "→"]
 const first_edition_links: List<Text> = ["-", "-->"]
 const times_and_spaces = ascii_set_where(c => c.is_space() or c is '0'..='9' | ':' | '.' | ',')
-
-// The rules for what counts as a word. Saved quotes count words, so an edition never changes.
-// editions.tests holds each one to that.
-pub type Edition = first | second | third | fourth | fifth
-
-pub const latest_edition = Edition.fifth
-
-// These editions read only the lines straight under a cue's times, take anything in angle brackets
-// for a tag, and know a voice only where "<v " opens a line.
-pub fn Edition.skims_subtitles(self) -> Bool { self is :first | :second }
-
-// These editions leave an escape such as &amp;, and all but the case of a name, as they were typed.
-pub fn Edition.reads_as_typed(self) -> Bool { self is :first | :second | :third }
-
-// These editions look for a name after a voice's tag, and take a cue's number for a word unless a
-// blank line comes before it.
-pub fn Edition.misreads_cues(self) -> Bool { self is :first | :second | :third | :fourth }
 
 // `from_end` counts the bytes from a word's start to its line's end, apart from spaces. So it's the
 // same however the line is read.
@@ -71,7 +55,8 @@ fn lead_in_size(pieces: [Str]) -> Size {
 }
 
 pub fn bare_range(pieces: [Str], edition: Edition) -> (Seconds, Seconds)? {
-  if edition != :first and pieces.size <= 3 { two_times(pieces.join(" "), dashes) } else { none }
+  if edition.ignores_ranges() or pieces.size > 3 { return none }
+  two_times(pieces.join(" "), dashes)
 }
 
 // Reads speech, and any name before it.
@@ -111,7 +96,7 @@ fn split_label(line: Str, edition: Edition) -> (List<Token>, Str)? {
     line.cut_text(": ").1 == said and untimed(found).size == 1 and untimed(found)[0].is_name
   }
 
-  if edition == :first { return none }
+  if edition.ignores_labels() { return none }
   (label, some(said)) = line.cut_text(": ") else return none
   var tokens = List<Token>(), name_parts = List<Text>(), no_habits = Habits {}
   for token in of_line("{label}:", edit no_habits, edition) {
@@ -143,7 +128,7 @@ fn after_name(pieces: [Str], edit habits: Habits, edition: Edition) -> List<Toke
   first = pieces.first() else return []
   time = if habits.stamp_follows_name { clock.read(first) } else { unmistakable(first) }
   seconds = time else return speech(pieces, edition)
-  if edition != :first { habits.stamp_follows_name = true }
+  if not edition.forgets_stamps_after_names() { habits.stamp_follows_name = true }
   [Token.stamp(seconds)] + speech(pieces[1..], edition)
 }
 
@@ -200,7 +185,7 @@ pub fn bracketed(piece: Str, edition: Edition) -> Token? {
   inside =
     try (piece.strip_prefix("[")?.strip_suffix("]") else piece.strip_prefix("(")?.strip_suffix(")"))
   if clock.read(inside.trim()) is some(seconds) { return :stamp(seconds) }
-  if edition == :first {
+  if edition.ignores_ranges() {
     return :stamp((try two_times(inside, first_edition_links)).0)
   }
 

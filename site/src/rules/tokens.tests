@@ -1,3 +1,5 @@
+import ./editions { latest_edition }
+
 fn shown(line: Str, expects_stamp: Bool = false) -> Text {
   var habits = Habits { stamp_opens_line: expects_stamp }
   of_line(line, edit habits, latest_edition)

@@ -1,10 +1,10 @@
 // A saved quote counts words, and an earlier edition of reading may have found other ones.
 import ../clips { Quote }
 import ../cues
+import ../editions { Edition, latest_edition }
 import ../findings { Fault, Finding }
 import ../saved { Saved }
 import ../scanner { Origin, Scan }
-import ../tokens { Edition, latest_edition }
 import ../transcript { Span }
 
 // Moves each quote to where the latest edition has its spoken words. One that has none, since it
