@@ -1,5 +1,6 @@
 // A project as it's kept in the browser or in a file. Transcripts are kept as they were pasted, and
 // quotes count their words. So a change to what the reader takes for a word needs a new Edition.
+// All that's only for what earlier pages saved is in old_saves/.
 import json { Json }
 import time
 import ./clips { Quote, Recording }
@@ -8,6 +9,7 @@ import ./editions { Edition, latest_edition }
 import ./findings
 import ./names { Names }
 import ./old_saves/recounting
+import ./old_saves/versions { SavedV4 }
 import ./project { Item, Project }
 import ./reading
 
@@ -20,8 +22,8 @@ pub data Saved {
   story: List<Item>,
 }
 
-// A page that only knows an earlier version refuses this, and so can't misplace its quotes, or save
-// it again without the names that she gave, the words that she struck or the clips she accepted.
+// Version 5 added `Item.accepted`. A page that only knows an earlier version refuses this, and so
+// can't misplace its quotes, or save it again without something that she did.
 pub Saved is Json {
   is_saved = true
   version = 5
@@ -36,85 +38,6 @@ pub Saved is Json {
     }
   }
 }
-
-data SavedV4 {
-  edition: Edition,
-  title: Text,
-  target: Seconds?,
-  recordings: List<SavedRecording>,
-  quotes: Map<Int, Quote>,
-  story: List<Item>,
-}
-
-pub SavedV4 is Json {
-  version = 4
-  fn upgrade(take old: SavedV3) -> SavedV4 {
-    SavedV4 {
-      edition: old.edition,
-      title: old.title,
-      target: old.target,
-      recordings: old.recordings,
-      quotes: old.quotes,
-      story: old.story,
-    }
-  }
-}
-
-data SavedV3 {
-  edition: Edition,
-  title: Text,
-  target: Seconds?,
-  recordings: List<SavedRecording>,
-  quotes: Map<Int, Quote>,
-  story: List<Item>,
-}
-
-pub SavedV3 is Json {
-  version = 3
-  fn upgrade(take old: SavedV2) -> SavedV3 {
-    SavedV3 {
-      edition: old.edition,
-      title: old.title,
-      target: old.target,
-      recordings: old.recordings,
-      quotes: old.quotes,
-      story: old.story,
-    }
-  }
-}
-
-data SavedV2 {
-  edition: Edition,
-  title: Text,
-  target: Seconds?,
-  recordings: List<SavedRecording>,
-  quotes: Map<Int, Quote>,
-  story: List<Item>,
-}
-
-pub SavedV2 is Json {
-  version = 2
-  fn upgrade(take old: SavedV1) -> SavedV2 {
-    SavedV2 {
-      edition: :first,
-      title: old.title,
-      target: old.target,
-      recordings: old.recordings,
-      quotes: old.quotes,
-      story: old.story,
-    }
-  }
-}
-
-data SavedV1 {
-  title: Text,
-  target: Seconds?,
-  recordings: List<SavedRecording>,
-  quotes: Map<Int, Quote>,
-  story: List<Item>,
-}
-
-pub SavedV1 is Json
 
 pub data SavedRecording {
   id: Int,
