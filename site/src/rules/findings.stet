@@ -16,7 +16,7 @@ pub data Finding {
   // For a cut, how often its word is on the tape between the clip's edge and that place. This tells
   // apart two cuts that quote the same word.
   repeats: Size? = none,
-}
+} where (repeats is not none) == fault.is_cut()
 
 // `seconds` is what a distant join or strike skips. A speaker is known by their first word in the
 // clip, and a cut by the word that its notice quotes.
@@ -29,6 +29,8 @@ pub type Fault =
   | loose_timing
   | strike(kind: Join, which: Size, seconds: Int?)
   | negation_struck(which: Size)
+
+pub fn Fault.is_cut(self) -> Bool { self is :starts_midsentence(_, _) | :ends_midsentence(_, _) }
 
 // The flag is one that the part at `index` has.
 pub fn of(flag: Flag, project: Project, parts: [Part], index: Size) -> Finding {
@@ -105,28 +107,6 @@ pub proof fn cuts_are_told_apart(words: [Word], quote: Quote, first: Size, secon
   }
 
   claim if second < quote.span.end { of_end(words, quote, first) != of_end(words, quote, second) }
-}
-
-// An earlier page saved a cut without its `repeats`, and showed only the one nearest the clip's
-// edge. If another clip completes that sentence just now, it's the one that the clip would have
-// alone.
-pub fn completed(finding: Finding, project: Project, parts: [Part], index: Size) -> Finding {
-  if not finding.lacks_repeats() { return finding }
-  repeats = fewest_repeats(finding.fault, project, parts, index)
-    else fewest_repeats(finding.fault, project, parts[index..index + 1], 0)
-    else 0
-  Finding { ..finding, repeats }
-}
-
-pub fn Finding.lacks_repeats(self) -> Bool {
-  @repeats is none and @fault is :starts_midsentence(_, _) | :ends_midsentence(_, _)
-}
-
-fn fewest_repeats(fault: Fault, project: Project, parts: [Part], index: Size) -> Size? {
-  flags.of_part(parts, index)
-    .map(flag => of(flag, project, parts, index))
-    .filter_map(found => if found.fault == fault { found.repeats } else { none })
-    .min()
 }
 
 // A short skip's time is left out, since a correction nearby can move an estimate by a second.

@@ -404,6 +404,14 @@ pub fn Project.take_back_acceptance(edit self, id: Int) {
   @story[index].accepted = Set()
 }
 
+// Puts back what was accepted on a part of a story that's being opened.
+pub fn Project.restore_acceptance(edit self, index: Size, take accepted: Set<Finding>) {
+  require index < @story.size
+  claim @differs_only_in_acceptance_of((old @story)[index].id, old self)
+
+  @story[index].accepted = accepted
+}
+
 pub fn Project.index_of(self, id: Int) -> Size? { @story.find_where(item => item.id == id) }
 
 // Where a quote is used in the story, counting from 1.

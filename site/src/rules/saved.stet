@@ -6,11 +6,12 @@ import time
 import ./clips { Quote, Recording }
 import ./clock { Seconds }
 import ./editions { Edition, latest_edition }
-import ./findings
+import ./findings { Fault, Finding }
 import ./names { Names }
+import ./old_saves/old_cuts
 import ./old_saves/recounting
 import ./old_saves/versions { SavedV4 }
-import ./project { Item, Project }
+import ./project { Content, Item, Project }
 import ./reading
 
 pub data Saved {
@@ -19,11 +20,11 @@ pub data Saved {
   target: Seconds?,
   recordings: List<SavedRecording>,
   quotes: Map<Int, Quote>,
-  story: List<Item>,
+  story: List<SavedItem>,
 }
 
-// Version 5 added `Item.accepted`. A page that only knows an earlier version refuses this, and so
-// can't misplace its quotes, or save it again without something that she did.
+// Version 5 added `SavedItem.accepted`. A page that only knows an earlier version refuses this, and
+// so can't misplace its quotes, or save it again without something that she did.
 pub Saved is Json {
   is_saved = true
   version = 5
@@ -47,6 +48,11 @@ pub data SavedRecording {
   names: Names = Map(),
 }
 
+pub data SavedItem { id: Int, content: Content, accepted: Set<SavedFinding> = Set() }
+
+// Unlike a Finding, this may be a cut with no `repeats`, if an earlier page saved it.
+pub data SavedFinding { fault: Fault, other: Int? = none, repeats: Size? = none }
+
 pub fn of(project: Project) -> Saved {
   Saved {
     edition: latest_edition,
@@ -60,8 +66,14 @@ pub fn of(project: Project) -> Saved {
       names: tape.transcript.names,
     }),
     quotes: project.quotes,
-    story: project.story,
+    story: project.story.map(saved_item),
   }
+}
+
+fn saved_item(item: Item) -> SavedItem {
+  accepted = item.accepted.keys()
+    .map(found => SavedFinding { fault: found.fault, other: found.other, repeats: found.repeats })
+  SavedItem { id: item.id, content: item.content, accepted: Set.of(accepted) }
 }
 
 // Returns none if its parts don't fit together, as in a file that was changed by hand.
@@ -87,25 +99,23 @@ pub fn Saved.restore(self) -> Project? {
   }
 
   for item in @story {
-    if not project.insert(project.story.size, item) { return none }
+    if not project.insert(project.story.size, Item { id: item.id, content: item.content }) {
+      return none
+    }
   }
 
-  with_cuts_completed(project)
-}
-
-fn with_cuts_completed(take project: Project) -> Project {
-  if not project.story.any(item => item.accepted.any(finding => finding.lacks_repeats())) {
-    return project
-  }
-
-  all = project.parts()
-  for index, item in copy project.story {
-    accepted = item.accepted.keys().map(finding => findings.completed(finding, project, all, index))
-    project.remove_item(item.id)
-    project.insert(index, Item { ..item, accepted: Set.of(accepted) })
+  // An old cut can only be told from the whole story, so what's accepted comes last.
+  for index, item in old_cuts.completed(@story, project) {
+    project.restore_acceptance(index, Set.of(item.accepted.filter_map(found => found.restore())))
   }
 
   project
+}
+
+// Returns none for one that no notice could match.
+fn SavedFinding.restore(self) -> Finding? {
+  if (@repeats is not none) != @fault.is_cut() { return none }
+  Finding { fault: @fault, other: @other, repeats: @repeats }
 }
 
 pub fn to_file(project: Project) -> Text { json.encode(of(project)) }

@@ -1,9 +1,9 @@
 import ../sample/sample
+import ./fixtures { first_version_file, recording_of, stamps_after_names, story_of }
 import ./parts
 import ./rundown
 import ./scanner { BackwardStamp }
 import ./transcript { Span }
-import ./fixtures { first_version_file, recording_of, stamps_after_names, story_of }
 
 test "a project reads back as it was saved" {
   expect from_file(to_file(sample.story())) == sample.story()
@@ -284,9 +284,7 @@ test "and a strike doesn't take over the acceptance of one that's gone" {
 // The story as a page that gave a clip one notice for its cut starts saved it, with that accepted.
 fn with_old_cut_accepted(made: Project, index: Size, word: Text, is_at_strike: Bool) -> Project {
   var file = of(made)
-  file.story[index].accepted.add(findings.Finding {
-    fault: :starts_midsentence(word, is_at_strike),
-  })
+  file.story[index].accepted.add(SavedFinding { fault: :starts_midsentence(word, is_at_strike) })
 
   from_file(json.encode(file)) else panic("an old story has to open")
 }
@@ -305,6 +303,12 @@ test "and to one that comes back when the clip before it is removed" {
   var opened = with_old_cut_accepted(made, 1, "go", false)
   opened.remove_item(opened.story[0].id)
   expect rundown.of(opened).map(row => (row.notices.size, row.warning_count())) == [(1, 0)]
+}
+
+test "a file still opens if something other than a cut has repeats, and that isn't accepted" {
+  file = to_file(fixtures.with_accepted(fixtures.winter_story(), [2]))
+  opened = from_file(file.replace(`"other":`, `"repeats":0,"other":`))
+  expect opened.map(made => rundown.of(made).map(row => row.warning_count())) == some([0, 1, 1])
 }
 
 test "a file from before clips could be accepted opens with all its warnings" {

@@ -2,8 +2,8 @@
 import ../clips { Quote }
 import ../cues
 import ../editions { Edition, latest_edition }
-import ../findings { Fault, Finding }
-import ../saved { Saved }
+import ../findings { Fault }
+import ../saved { Saved, SavedFinding }
 import ../scanner { Origin, Scan }
 import ../transcript { Span }
 
@@ -23,7 +23,7 @@ pub fn recounted(file: Saved) -> Saved? {
       latest.quotes[id] = moved
       for edit item in latest.story {
         if item.content != :clip(id) { continue }
-        item.accepted = Set.of(item.accepted.filter_map(finding => Finding {
+        item.accepted = Set.of(item.accepted.filter_map(finding => SavedFinding {
           ..finding,
           fault: try recount_fault(finding.fault, quote, moved, positions),
         }))

@@ -5,8 +5,7 @@ import json { Json }
 import ../clips { Quote }
 import ../clock { Seconds }
 import ../editions { Edition }
-import ../project { Item }
-import ../saved { SavedRecording }
+import ../saved { SavedItem, SavedRecording }
 
 // Version 4 added `Quote.strikes`.
 pub data SavedV4 {
@@ -15,7 +14,7 @@ pub data SavedV4 {
   target: Seconds?,
   recordings: List<SavedRecording>,
   quotes: Map<Int, Quote>,
-  story: List<Item>,
+  story: List<SavedItem>,
 }
 
 pub SavedV4 is Json {
@@ -39,7 +38,7 @@ pub data SavedV3 {
   target: Seconds?,
   recordings: List<SavedRecording>,
   quotes: Map<Int, Quote>,
-  story: List<Item>,
+  story: List<SavedItem>,
 }
 
 pub SavedV3 is Json {
@@ -63,7 +62,7 @@ pub data SavedV2 {
   target: Seconds?,
   recordings: List<SavedRecording>,
   quotes: Map<Int, Quote>,
-  story: List<Item>,
+  story: List<SavedItem>,
 }
 
 pub SavedV2 is Json {
@@ -86,7 +85,7 @@ pub data SavedV1 {
   target: Seconds?,
   recordings: List<SavedRecording>,
   quotes: Map<Int, Quote>,
-  story: List<Item>,
+  story: List<SavedItem>,
 }
 
 pub SavedV1 is Json
