@@ -124,10 +124,10 @@ spec fn Quote.kept_before(self, end: Size) -> [Int] {
 
 // The quote with other words, less any struck ones at its edges. Returns none if it would keep
 // none.
-pub fn Quote.reworded(self, span: Span, struck: Set<Size>) -> Quote? {
+pub fn Quote.with_words(self, span: Span, struck: Set<Size>) -> Quote? {
   claim (result is none) == every at in span.start..span.end { struck.has(at) }
   claim if result is some(quote) {
-    quote.is_rewording_of(self)
+    quote.differs_only_in_words_from(self)
       and every at: Size { quote.keeps(at) == (span.has(at) and not struck.has(at)) }
   }
 
@@ -147,7 +147,8 @@ pub fn Quote.reworded(self, span: Span, struck: Set<Size>) -> Quote? {
   Quote { ..self, span: Span { start, end }, strikes }
 }
 
-pub spec fn Quote.is_rewording_of(self, other: Quote) -> Bool {
+// Its place and strikes may or may not have changed, and nothing else has.
+pub spec fn Quote.differs_only_in_words_from(self, other: Quote) -> Bool {
   @recording == other.recording and @labels == other.labels and @note == other.note
 }
 

@@ -13,7 +13,7 @@ test "struck words at either edge are trimmed off" {
 
 test "a quote has to keep a word" {
   span = Span { start: 2, end: 4 }
-  expect Quote { recording: 1, span }.reworded(span, Set.of([2, 3])) is none
+  expect Quote { recording: 1, span }.with_words(span, Set.of([2, 3])) is none
 }
 
 test "a tightened quote isn't given to someone who selects all of its words" {

@@ -287,7 +287,7 @@ test "a cut that she hasn't accepted is always a warning, however like an accept
         if from < 0 or from + length > size { continue }
         span = transcript.Span { start: from, end: from + length }
         struck = span.positions().filter(at => from < at < span.end - 1 and rng.below(2) == 0)
-        quote = Quote { recording: 1, span }.reworded(span, Set.of(struck))
+        quote = Quote { recording: 1, span }.with_words(span, Set.of(struck))
         content = project.Content.clip(made.highlight(quote else panic("its edges are kept")))
         made.insert(if step == 2 { 0 } else { spans.size }, Item { id: made.unused_id(), content })
       }

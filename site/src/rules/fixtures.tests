@@ -105,7 +105,7 @@ pub fn quote_of(made: Project, marked: Str) -> Quote {
     if word.ends_with(`}`) { is_in_strike = false }
   }
 
-  whole.reworded(whole.span, struck) else panic("every word is struck")
+  whole.with_words(whole.span, struck) else panic("every word is struck")
 }
 
 // Each quote, in the form that `quote_of` reads.

@@ -109,7 +109,7 @@ fn Story.project(self) -> Project {
     match piece {
       :cut(cut) => {
         span = Span { start: cut.start, end: cut.end }
-        quote = Quote { recording: cut.tape + 1, span }.reworded(
+        quote = Quote { recording: cut.tape + 1, span }.with_words(
           span,
           Set.of(cut.struck.map(at => Size(at))),
         )
@@ -473,7 +473,7 @@ test "striking more words never makes a clip longer" (seed: Int) {
   var seconds = tape.cut(Quote { recording: 1, span }).length().seconds
   for position in order {
     struck.add(position)
-    quote = Quote { recording: 1, span }.reworded(span, struck) else break
+    quote = Quote { recording: 1, span }.with_words(span, struck) else break
     expect tape.cut(quote).length().seconds <= seconds
     seconds = tape.cut(quote).length().seconds
   }
@@ -563,7 +563,7 @@ test "a notice is OK just if she accepted it as it stands, whatever she has done
         quote = copy made.quotes[quote_id]
         var struck = quote.struck()
         struck.add(pick(edit rng, quote.span.positions()))
-        tighter = pick(edit rng, [none, quote.reworded(quote.span, struck)]) else quote
+        tighter = pick(edit rng, [none, quote.with_words(quote.span, struck)]) else quote
         made.set_quote(quote_id, Quote { ..tighter, labels: ["apology"] })
         for index, item in made.story {
           if item.content == content and tighter != quote {

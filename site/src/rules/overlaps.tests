@@ -179,7 +179,7 @@ test "strikes among overlaps cut no kept word, count no second twice and never l
   rng.shuffle(edit order)
   for position in order {
     struck.add(position)
-    quote = Quote { recording: 1, span }.reworded(span, struck) else break
+    quote = Quote { recording: 1, span }.with_words(span, struck) else break
     (clip, kept) = (tape.cut(quote), span.positions().filter(at => not struck.has(at)))
     expect clip.start == earliest(kept.map(at => said[at]))
     expect clip.end == latest(kept.map(at => said[at]))

@@ -1,6 +1,7 @@
 // All of a producer's work on one story.
 import ./clips { Clip, Quote, Recording }
 import ./clock { Seconds }
+import ./corrections { ChangedQuote, Outcome, QuotedWord, said_in }
 import ./findings { Finding }
 import ./flags
 import ./names { Names }
@@ -81,11 +82,6 @@ pub fn Project.copies_of(self, tape: Transcript, own_id: Int?) -> List<Text> {
 
 spec fn texts_in(tape: Transcript) -> [Text] { tape.words.map(word => word.text) }
 
-pub data QuotedWord { text: Text, is_struck: Bool }
-
-// `after` is empty for a quote that would be removed.
-pub data ChangedQuote { before: List<QuotedWord>, after: List<QuotedWord> }
-
 // What `revise_recording` would do to the words of the recording's quotes.
 pub fn Project.changed_quotes(self, id: Int, corrected: Transcript) -> List<ChangedQuote> {
   claim every change in result { change.before != change.after }
@@ -101,35 +97,7 @@ pub fn Project.changed_quotes(self, id: Int, corrected: Transcript) -> List<Chan
   }
 
   tape = (@recordings.get(id) else return []).transcript
-  moves = Revision(tape, corrected)
-  var changes = List<ChangedQuote>()
-  for _, quote in @quotes {
-    if quote.recording != id { continue }
-    (before, after) = (words_of(tape, quote), words_of(corrected, moves.follow_quote(quote)))
-    if before != after { changes.push(ChangedQuote { before, after }) }
-  }
-
-  changes
-}
-
-fn words_of(tape: Transcript, found: read Quote?) -> List<QuotedWord> {
-  claim result == said_in(tape, found)
-
-  quote = found else return []
-  words = tape.words[quote.span.start..quote.span.end]
-  List.filled_by(words.size, at => QuotedWord {
-    text: words[at].text,
-    is_struck: quote.is_struck(quote.span.start + at),
-  })
-}
-
-spec fn said_in(tape: Transcript, found: Quote?) -> [QuotedWord] {
-  if found is some(quote) and quote.span.end <= tape.words.size {
-    range_list(quote.span.start, quote.span.end)
-      .map(at => QuotedWord { text: tape.words[at].text, is_struck: not quote.keeps(at) })
-  } else {
-    []
-  }
+  corrections.outcomes(@quotes, id, tape, corrected).values().filter_map(outcome => outcome.change)
 }
 
 spec fn is_same_or_in(changes: [ChangedQuote], before: [QuotedWord], after: [QuotedWord]) -> Bool {
@@ -159,15 +127,14 @@ pub fn Project.revise_recording(edit self, id: Int, take recording: Recording) {
   }
 
   claim every quote_id, quote in @quotes {
-    (old @quotes).get(quote_id) is some(before) and quote.is_rewording_of(before)
+    (old @quotes).get(quote_id) is some(before) and quote.differs_only_in_words_from(before)
   }
 
+  // Acceptance goes from just the quotes whose words change.
+  spec tape = (old @recordings)[id].transcript
   spec corrected = (old recording).transcript
-  claim if (old self).reworded_quotes(
-    id,
-    corrected,
-    Revision((old @recordings)[id].transcript, corrected),
-  ) returns changed {
+  claim if corrections.outcomes(old @quotes, id, tape, corrected) returns outcomes
+      and changed_ids(outcomes) returns changed {
     @story == without_acceptance_of(changed, old @story)
       .filter(item => has_quote_for(@quotes, item.content))
   }
@@ -177,47 +144,36 @@ pub fn Project.revise_recording(edit self, id: Int, take recording: Recording) {
     if (old self).quoted(quote_id) != @quoted(quote_id) { has_no_acceptance_of(quote_id, @story) }
   }
 
-  moves = Revision(@recordings[id].transcript, recording.transcript)
-  reworded = @reworded_quotes(id, recording.transcript, moves)
+  outcomes = corrections.outcomes(@quotes, id, @recordings[id].transcript, recording.transcript)
   @recordings[id] = Frozen.of(recording)
   var kept = Map<Int, Quote>()
   for quote_id, quote in @quotes {
     invariant every done, _ in kept { not _rest.has(done) }
     invariant every done, before in @quotes {
       if not _rest.has(done) {
-        if before.recording == id {
-          moves.follow_quote(before) returns _ and kept.get(done) == moves.follow_quote(before)
-        } else {
-          kept.get(done) == before
-        }
+        kept.get(done) == if outcomes.get(done) is some(outcome) { outcome.moved } else { before }
       }
     }
 
-    moved = if quote.recording == id { moves.follow_quote(quote) else continue } else { quote }
+    moved = if outcomes.get(quote_id) is some(outcome) {
+      outcome.moved else continue
+    } else {
+      quote
+    }
+
     if not has_words_for(@recordings, moved) { panic("a revision only leads to words that exist") }
     kept[quote_id] = moved
   }
 
   @quotes = kept
-  @story =
-    without_acceptance_of(reworded, @story).filter(item => has_quote_for(@quotes, item.content))
+  @story = without_acceptance_of(changed_ids(outcomes), @story)
+    .filter(item => has_quote_for(@quotes, item.content))
 }
 
-// The ids of the recording's quotes whose kept or struck words a correction changes.
-fn Project.reworded_quotes(self, id: Int, corrected: Transcript, moves: Revision) -> List<Int> {
-  claim every quote_id, quote in @quotes {
-    result.has(quote_id)
-      == (quote.recording == id
-        and said_in(@recordings[id].transcript, quote)
-          != said_in(corrected, moves.follow_quote(quote)))
-  }
+fn changed_ids(outcomes: Map<Int, Outcome>) -> List<Int> {
+  claim every id: Int { result.has(id) == (outcomes.get(id)?.change is not none) }
 
-  tape = @recordings[id].transcript
-  @quotes.keys().filter(quote_id => {
-    quote = @quotes[quote_id]
-    quote.recording == id
-      and words_of(tape, quote) != words_of(corrected, moves.follow_quote(quote))
-  })
+  outcomes.keys().filter(id => outcomes[id].change is not none)
 }
 
 // Nobody has listened to these quotes as they now are. So their clips lose what was accepted, and
@@ -408,6 +364,7 @@ pub fn Project.take_back_acceptance(edit self, id: Int) {
 pub fn Project.restore_acceptance(edit self, index: Size, take accepted: Set<Finding>) {
   require index < @story.size
   claim @differs_only_in_acceptance_of((old @story)[index].id, old self)
+  claim @story[index].accepted == old accepted
 
   @story[index].accepted = accepted
 }

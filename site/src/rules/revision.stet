@@ -128,10 +128,10 @@ fn Revision.is_unchanged(self, from: Span, to: Span) -> Bool {
 
 // Returns none if the quote is left with no kept word.
 pub fn Revision.follow_quote(self, quote: Quote) -> Quote? {
-  claim if result is some(moved) { moved.is_rewording_of(quote) }
+  claim if result is some(moved) { moved.differs_only_in_words_from(quote) }
 
   span = try @follow(quote.span)
-  quote.reworded(span, @struck_words(quote, span))
+  quote.with_words(span, @struck_words(quote, span))
 }
 
 fn Revision.struck_words(self, quote: Quote, span: Span) -> Set<Size> {

@@ -192,7 +192,7 @@ test "a word is struck after a correction just if it's from one word of a strike
 
   // The quote has one more word at each edge, which is kept.
   span = Span { start: 0, end: size + 2 }
-  quote = Quote { recording: 1, span }.reworded(span, Set.of(struck.keys().map(at => at + 1)))
+  quote = Quote { recording: 1, span }.with_words(span, Set.of(struck.keys().map(at => at + 1)))
   moved = revision_of("First{before} Last", "First{after} Last")
     .follow_quote(quote else panic("its edges are kept"))
   expect moved?.span == Span { start: 0, end: survivors.size + 2 }

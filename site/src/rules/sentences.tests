@@ -214,7 +214,7 @@ test "a run with strikes is flagged just if it lacks a sentence's first or last 
     while start < tape.size() and quotes.size < 3 {
       span = Span { start, end: min(start + 1 + rng.below(8), tape.size()) }
       struck = span.positions().filter(at => start < at < span.end - 1 and rng.below(2) == 0)
-      quote = Quote { recording: 1, span }.reworded(span, Set.of(struck))
+      quote = Quote { recording: 1, span }.with_words(span, Set.of(struck))
       quotes.push(quote else panic("its edges are kept"))
       expect_cuts_at_strikes(written, tape, quotes)
       start = span.end

@@ -2,8 +2,8 @@
 import extra/diff_view
 import extra/prose_diff
 import ../rules/clock
+import ../rules/corrections { ChangedQuote, QuotedWord }
 import ../rules/missed_names
-import ../rules/project { ChangedQuote, QuotedWord }
 import ../rules/reading
 import ../rules/stamps
 import ../rules/transcript { Transcript }

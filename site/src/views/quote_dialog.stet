@@ -55,7 +55,7 @@ view QuoteForm(
   // Until it's saved, words stay struck even at an edge or beyond it.
   var struck = quote.struck()
   var half_a_label = ""
-  live trimmed = quote.reworded(@span, @struck)
+  live trimmed = quote.with_words(@span, @struck)
   live clip = @trimmed.map(it => recording.cut(it))
   live has_edits = has_new_text
     or @trimmed.map(it => (it.span, it.strikes)) != @first_cut

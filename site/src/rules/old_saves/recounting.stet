@@ -39,7 +39,7 @@ pub fn recounted(file: Saved) -> Saved? {
 
 fn recount(quote: Quote, positions: [(Size, Size)]) -> Quote? {
   struck = quote.strikes.filter_map(strike => latest_span(strike, positions))
-  quote.reworded(
+  quote.with_words(
     try latest_span(quote.span, positions),
     Set.of(struck.flat_map(strike => strike.positions())),
   )
