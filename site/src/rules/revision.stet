@@ -1,40 +1,40 @@
 // Follows words through a correction to their transcript, so that quotes stay on them.
-import diff
 import ./clips { Quote }
+import ./pairing { Pair, Texts }
 import ./takes { Takes }
 import ./transcript { Span, Transcript, text_of }
 
 pub type Revision {
-  before: List<Text>,
-  after: List<Text>,
+  words: Texts,
   anchors: List<Anchor>,
   takes: Takes,
   // For each of the old words, the new ones that stand for it, or none if it was deleted.
   places: List<Span?>,
 }
 
-// A position among the old words, and one among the new.
-pub type Pair = (Int, Int)
-
 // A whole sentence that the same person says in both transcripts.
 data Anchor { before: Span, after: Span }
 
 pub fn Revision.new(old_tape: Transcript, new_tape: Transcript) -> Revision {
-  before = old_tape.words.map(word => word.text)
-  after = new_tape.words.map(word => word.text)
+  words = Texts {
+    before: old_tape.words.map(word => word.text),
+    after: new_tape.words.map(word => word.text),
+  }
+
+  (old_size, new_size) = (words.before.size, words.after.size)
 
   // Words alone can't tell one "No." from the next, so sentences are paired first. But those can
   // mislead, as when two names are swapped, and then they leave more of the words unpaired.
-  var anchors = same_sentences(old_tape, new_tape), pairs = same_words(before, after, anchors)
-  if not anchors.is_empty() and pairs.size < min(before.size, after.size) {
-    by_words_alone = same_words(before, after, [])
+  var anchors = same_sentences(old_tape, new_tape), pairs = paired_around(anchors, words)
+  if not anchors.is_empty() and pairs.size < min(old_size, new_size) {
+    by_words_alone = paired_around([], words)
     if by_words_alone.size > pairs.size { (anchors, pairs) = ([], by_words_alone) }
   }
 
-  takes = Takes(old_tape, new_tape)
-  places = places_by(takes.mended(pairs), takes, before.size, after.size)
+  takes = Takes(words, old_tape.stamps, new_tape.stamps)
+  places = places_by(takes.mended(pairs), takes, old_size, new_size)
   anchors.retain(anchor => anchor.is_kept_in(places))
-  Revision { before, after, anchors, takes, places }
+  Revision { words, anchors, takes, places }
 }
 
 fn places_by(pairs: [Pair], takes: Takes, old_size: Size, new_size: Size) -> List<Span?> {
@@ -57,7 +57,8 @@ fn places_by(pairs: [Pair], takes: Takes, old_size: Size, new_size: Size) -> Lis
 
 fn same_sentences(old_tape: Transcript, new_tape: Transcript) -> List<Anchor> {
   (before, after) = (old_tape.sentences(), new_tape.sentences())
-  same_items(said_in(old_tape, before), said_in(new_tape, after))
+  said = Texts { before: said_in(old_tape, before), after: said_in(new_tape, after) }
+  said.same_between((0, 0), said.end())
     .map(((was_at, is_at)) => Anchor { before: before[was_at], after: after[is_at] })
 }
 
@@ -68,25 +69,15 @@ fn said_in(tape: Transcript, sentences: [Span]) -> List<Text> {
 }
 
 // Pairs each anchor's words, and compares the words between one anchor and the next.
-fn same_words(before: [Text], after: [Text], anchors: [Anchor]) -> List<Pair> {
-  var pairs = List<Pair>(), old_from = 0, new_from = 0
-  for index in 0..=anchors.size {
-    old_to = anchors.get(index)?.before.start else before.size
-    new_to = anchors.get(index)?.after.start else after.size
-    pairs += same_items(before[old_from..old_to], after[new_from..new_to])
-      .map(((was_at, is_at)) => (old_from + was_at, new_from + is_at))
-
-    anchor = anchors.get(index) else break
-    pairs += List.filled_by(anchor.before.size(), at => (old_to + at, new_to + at))
-    (old_from, new_from) = (anchor.before.end, anchor.after.end)
+fn paired_around(anchors: [Anchor], words: Texts) -> List<Pair> {
+  var pairs = List<Pair>(), from: Pair = (0, 0)
+  for Anchor { before, after } in anchors {
+    pairs += words.same_between(from, (before.start, after.start))
+    pairs += List.filled_by(before.size(), at => (before.start + at, after.start + at))
+    from = (before.end, after.end)
   }
 
-  pairs
-}
-
-pub fn same_items(before: [Text], after: [Text]) -> List<(Size, Size)> {
-  diff.items(before, after)
-    .filter_map(change => if change is :same(was_at, is_at) { some((was_at, is_at)) } else { none })
+  pairs + words.same_between(from, words.end())
 }
 
 // Shares out the new words from `start` to `end` among the old ones that they replaced.
@@ -109,7 +100,7 @@ pub fn Revision.follow(self, span: Span) -> Span? {
   // If words that were added or deleted beside the span begin or end as it does, the comparison may
   // have paired the wrong two. So look for the span unchanged at either end first.
   for from in [start, end - size] {
-    if 0 <= from <= @after.size - size {
+    if 0 <= from <= @words.after.size - size {
       moved = Span { start: from, end: from + size }
       if @is_unchanged(span, moved)
           and @anchors.all(anchor => anchor.allows(span, moved))
@@ -123,7 +114,7 @@ pub fn Revision.follow(self, span: Span) -> Span? {
 }
 
 fn Revision.is_unchanged(self, from: Span, to: Span) -> Bool {
-  @after[to.start..to.end] == @before[from.start..from.end]
+  @words.after[to.start..to.end] == @words.before[from.start..from.end]
 }
 
 // Returns none if the quote is left with no kept word.
