@@ -32,7 +32,7 @@ view Page() {
   <div class="app" on.keydown={press(event)}>
     <Masthead/>
     <Timeline/>
-    if desk.is_unreadable {
+    if desk.saving.is_unreadable {
       <p class="alert danger" role="alert">
         "The story that was saved in this browser couldn’t be read, so this isn’t it. If a newer version of the page saved it, reload. "
         <button class="small" on.click={desk.replace_unreadable()}>
@@ -40,8 +40,8 @@ view Page() {
         </button>
       </p>
     }
-    if desk.is_unsaved { <UnsavedWork/> }
-    if desk.must_choose {
+    if desk.saving.is_unsaved { <UnsavedWork/> }
+    if desk.saving == :must_choose {
       <p class="alert danger" role="alert">
         "Another tab has changed the story, and this one has changes that it couldn’t save. Nothing here is saved until you choose. To have both, first use File to save this one to a file. "
         <button class="small" on.click={desk.keep_own_story()}>"Keep this tab’s story"</button>
@@ -49,7 +49,7 @@ view Page() {
           "Keep the other tab’s story"
         </button>
       </p>
-    } else if desk.is_unsaved {
+    } else if desk.saving.is_unsaved {
       <p class="alert danger" role="alert">
         "This browser couldn’t save your latest changes. Use File to save the story to a file."
       </p>

@@ -1,55 +1,26 @@
 // The project that's open, and all that's worked out from it. Every change goes through here, so
 // that it's saved and can be undone.
 import browser
-import storage
 import extra/undo { History }
+import ./keeper
 import ./rules/project { Project }
 import ./rules/rundown
-import ./rules/saved { Saved }
 import ./rules/transcript
-import ./sample/sample
 
 const hue_count = 6
-const slot_key = "paper-edit"
 
-live slot = storage.slot(
-  slot_key,
-  saved.of(sample.story()),
-  from_text: read_saved,
-  area: :unsent,
-  shows_notice: false,
-  on.outside_change: take_outside_change(),
-)
+live browser_copy = keeper.of_story(on.take_up: take_up(value))
 
-// Once a save has failed, the slot no longer tells of other tabs' saves.
-live other_tabs = storage.watch(slot_key, on.outside_change: look_for_rival())
-
-pub var project = stored_project()
+pub var project = @browser_copy.stored_story()
 var history = History<Project>.new(max_steps: 200)
 
 // The field that made the last change, if it was typed.
 var typing_in: Text? = none
 var unsaved_keys = 0
 
-// Changes wait while the browser holds a story that they mustn't replace.
-var is_held_back = false
-
-// While this tab has changes that aren't saved, this is the text that the browser was last seen to
-// hold. It's a rival if another tab has put it there since.
-var last_seen: Text? = none
-var has_rival = false
-
-live rival: Project? = if @has_rival and @last_seen is some(text) {
-  saved.from_file(text)
-} else {
-  none
-}
-
 pub live can_undo = @history.can_undo()
 pub live can_redo = @history.can_redo()
-pub live is_unsaved = @slot.has_failed or @is_held_back
-pub live is_unreadable = if @has_rival { @rival is none } else { @slot.is_unreadable }
-pub live must_choose = @rival is not none
+pub live saving = @browser_copy.status
 
 pub live title: Text = if @project.title.is_blank() {
   "Untitled story"
@@ -106,63 +77,18 @@ fn save() {
 }
 
 fn store() {
-  look_for_rival()
-  if @has_rival or @slot.is_unreadable {
-    @is_held_back = true
-    @last_seen = stored_text()
-  } else {
-    replace_stored()
-  }
-
+  @browser_copy.save(@project)
   @unsaved_keys = 0
 }
 
-fn replace_stored() {
-  @slot.set(saved.of(@project))
-  @is_held_back = false
-  @has_rival = false
-  @last_seen = if @slot.has_failed { stored_text() } else { none }
-}
-
-fn stored_text() -> Text? { Storage.get(:unsent, slot_key) }
-
-fn look_for_rival() {
-  if not @is_unsaved { return }
-  text = stored_text()
-  if text == @last_seen { return }
-  @has_rival = text is not none
-  @last_seen = text
-}
-
 pub fn keep_own_story() {
-  @has_rival = false
-  store()
+  @browser_copy.keep_own(@project)
+  @unsaved_keys = 0
 }
 
-// Saving it again is what makes the slot follow other tabs once more.
-pub fn keep_rival_story() {
-  look_for_rival()
-  take_up(@rival else return)
-  replace_stored()
-}
+pub fn keep_rival_story() { @browser_copy.keep_rival() }
 
-pub fn replace_unreadable() {
-  if stored_text() is some(text) {
-    Files.download(File([text], "Unreadable story - paper edit.json"))
-  }
-
-  replace_stored()
-}
-
-fn read_saved(text: Str) -> Saved? { saved.of(try saved.from_file(text)) }
-
-fn stored_project() -> Project {
-  @slot.value.restore() else panic("the slot only holds what can be restored")
-}
-
-fn take_outside_change() {
-  if @is_unsaved { look_for_rival() } else { take_up(stored_project()) }
-}
+pub fn replace_unreadable() { @browser_copy.replace_unreadable(@project) }
 
 // Undo would otherwise erase what the other tab did.
 fn take_up(take story: Project) {
