@@ -4,14 +4,15 @@ import ./place
 import ./rules/clips { Quote, Recording }
 import ./rules/selection { Selection, Step }
 import ./rules/transcript { Span }
+import ./selector
 
-// With `source`, a selection lapses if its transcript is edited, undone or replaced.
-data Held { recording: Int, source: Text, selection: Selection }
+live words = selector.of_words(on.hold: note_transcript())
 
-var held: Held? = none
+// The transcript that they were selected in. With `source`, a selection lapses if that's edited,
+// undone or replaced.
+data Origin { recording: Int, source: Text }
 
-// The word that the mouse went down on, for as long as it's down.
-var pressed: Size? = none
+var origin: Origin? = none
 
 live recording: Frozen<Recording>? = if place.recording_id is some(id) {
   desk.recordings.get(id)
@@ -19,56 +20,44 @@ live recording: Frozen<Recording>? = if place.recording_id is some(id) {
   none
 }
 
-live current: Selection? = if @held is some(held)
-    and held.recording == place.recording_id
-    and held.source == @recording?.source {
-  held.selection
+live current: Selection? = if @origin is some(origin)
+    and origin.recording == place.recording_id
+    and origin.source == @recording?.source {
+  @words.held
 } else {
   none
 }
 
 pub live span: Span? = @current?.span()
 
-task await_release {
-  run while @pressed is not none
+pub fn press(word: Size, event: PointerEvent) { @words.press(word, event) }
 
-  await Window.wait_for(["pointerup", "pointercancel", "blur"])
-  @pressed = none
-}
-
-pub fn press(word: Size) { @pressed = word }
-
-pub fn drag_over(word: Size) {
-  if @pressed is some(anchor) { hold(Selection { anchor, focus: word }) }
-}
+pub fn drag_over(word: Size) { @words.drag_over(word) }
 
 pub fn click(word: Size, extends: Bool) {
   tape = @recording else return
-  hold(selection.after_click(@current, word, extends, tape.transcript))
+  @words.hold(selection.after_click(@current, word, extends, tape.transcript))
 }
 
 pub fn step(direction: Step, extends: Bool) {
   tape = @recording else return
   moved = selection.after_step(@current, direction, extends, tape.transcript)
-  hold(moved)
+  @words.hold(moved)
   scroll_to(moved.focus)
 }
 
 // Opens a quote's transcript at its words, and selects them.
 pub fn show(quote: Quote) {
   place.open_recording(quote.recording)
-  hold(selection.of_span(quote.span))
+  @words.hold(selection.of_span(quote.span))
   scroll_to(quote.span.start)
 }
 
-pub fn clear() {
-  @held = none
-  @pressed = none
-}
+pub fn clear() { @words.clear() }
 
-fn hold(chosen: Selection) {
+fn note_transcript() {
   (some(id), some(tape)) = (place.recording_id, @recording) else return
-  @held = Held { recording: id, source: tape.source, selection: chosen }
+  @origin = Origin { recording: id, source: tape.source }
 }
 
 // Only the paragraphs in view are drawn, so the word's paragraph has to be brought there first.

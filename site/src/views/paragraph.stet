@@ -44,7 +44,7 @@ view WordSpan(position: Size, text: Str, marks: [Mark]) {
     class="word"
     role="presentation"
     class.selected={marker.span?.has(position) else false}
-    on.pointerdown={if event.button == 0 and not event.touch { marker.press(position) }}
+    on.pointerdown={marker.press(position, event)}
     on.pointerenter={marker.drag_over(position)}
     on.click={marker.click(position, extends: event.shift)}
     class.marked={marks.any(mark => mark.span.has(position))}

@@ -3,19 +3,18 @@ import icons { Icon }
 import ../rules/clips { Recording }
 import ../rules/selection { Selection }
 import ../rules/transcript { Span, Word }
+import ../selector
 
 const context_words = 18
 
 pub view Striker(span: Span, recording: Frozen<Recording>, edit struck: Set<Size>) {
   // The context holds still until an edge reaches it, so the buttons don't move between clicks.
   var first_span = span
-  var held: Selection? = none
-
-  // The word that the mouse went down on, for as long as it's down.
-  var pressed: Size? = none
+  live chooser = selector.of_words()
 
   // A trim may leave the selection partly or wholly outside the quote.
-  live current: Selection? = if @held is some(held) and held.span().overlap(span) is not none {
+  live current: Selection? = if @chooser.held is some(held)
+      and held.span().overlap(span) is not none {
     held.within(span)
   } else {
     none
@@ -26,13 +25,6 @@ pub view Striker(span: Span, recording: Frozen<Recording>, edit struck: Set<Size
   live can_strike = @positions.any(at => not @struck.has(at))
   live can_restore = @positions.any(at => @struck.has(at))
 
-  task await_release {
-    run while @pressed is not none
-
-    await Window.wait_for(["pointerup", "pointercancel", "blur"])
-    @pressed = none
-  }
-
   fn set_struck(is_struck: Bool) {
     chosen = @current else return
     for at in chosen.span().positions() {
@@ -40,7 +32,7 @@ pub view Striker(span: Span, recording: Frozen<Recording>, edit struck: Set<Size
     }
 
     // The next click begins another selection.
-    @held = Selection { ..chosen, awaits_last_word: false }
+    @chooser.hold(Selection { ..chosen, awaits_last_word: false })
     Window.focus("striker")
   }
 
@@ -51,7 +43,7 @@ pub view Striker(span: Span, recording: Frozen<Recording>, edit struck: Set<Size
       else => {
         step = selection.step_for(event.key) else return
         moved = selection.after_step(@current, step, event.shift, recording.transcript).within(span)
-        @held = moved
+        @chooser.hold(moved)
         Window.scroll_into_view("quoted-{moved.focus}")
       }
     }
@@ -60,11 +52,7 @@ pub view Striker(span: Span, recording: Frozen<Recording>, edit struck: Set<Size
   }
 
   fn click(word: Size, extends: Bool) {
-    @held = selection.after_click(@current, word, extends, recording.transcript).within(span)
-  }
-
-  fn drag_over(word: Size) {
-    if @pressed is some(anchor) { @held = Selection { anchor, focus: word } }
+    @chooser.hold(selection.after_click(@current, word, extends, recording.transcript).within(span))
   }
 
   words = recording.transcript.words[..]
@@ -90,8 +78,8 @@ pub view Striker(span: Span, recording: Frozen<Recording>, edit struck: Set<Size
           role="presentation"
           class.selected={@selected?.has(at) else false}
           class.struck={@struck.has(at)}
-          on.pointerdown={if event.button == 0 and not event.touch { @pressed = at }}
-          on.pointerenter={drag_over(at)}
+          on.pointerdown={@chooser.press(at, event)}
+          on.pointerenter={@chooser.drag_over(at)}
           on.click={click(at, extends: event.shift)}
         >
           "{words[at].text} "
