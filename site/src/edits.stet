@@ -3,8 +3,8 @@ import widgets/dialog
 import widgets/toasts
 import ./desk
 import ./rules/clips { Quote }
+import ./rules/mending { Mend }
 import ./rules/project { Content, Item }
-import ./rules/transcript { Span }
 
 pub fn highlight(quote: Quote, is_for_story: Bool) {
   desk.change(it => {
@@ -51,20 +51,10 @@ pub fn take_back_acceptance(item_id: Int) {
   Window.focus("accept-{item_id}")
 }
 
-pub fn extend_start(quote_id: Int) {
-  var quote = copy desk.project.quotes[quote_id]
-  quote.span.start = whole_sentences(quote).start
-  desk.change(it => it.set_quote(quote_id, quote))
-}
-
-pub fn extend_end(quote_id: Int) {
-  var quote = copy desk.project.quotes[quote_id]
-  quote.span.end = whole_sentences(quote).end
-  desk.change(it => it.set_quote(quote_id, quote))
-}
-
-pub fn whole_sentences(quote: Quote) -> Span {
-  desk.recordings[quote.recording].transcript.whole_sentences(quote.span)
+pub fn mend_cut(quote_id: Int, mend: Mend) {
+  quote = desk.project.quotes[quote_id]
+  mended = mend.applied_to(quote, desk.recordings[quote.recording].transcript)
+  desk.change(it => it.set_quote(quote_id, mended))
 }
 
 pub action remove_recording(id: Int) {

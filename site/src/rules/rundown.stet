@@ -1,8 +1,8 @@
 // The story as it's shown and exported, with each part's number, times and notices.
 import ./clock { Seconds, Time }
-import ./cuts
 import ./findings
 import ./flags { Flag }
+import ./mending { Mend }
 import ./notices { Notice }
 import ./parts { Part }
 import ./project { Item, Project }
@@ -18,9 +18,8 @@ pub data Row {
   accepted: Set<Flag>,
   // The words that are left out between this clip and the one that it's joined to.
   skipped: Text?,
-  // Whether the tape runs unbroken into this part, and out of it.
-  carries_on: Bool,
-  is_carried_on: Bool,
+  // The cuts that one press can mend, by their flags.
+  mends: Map<Flag, Mend>,
 }
 
 pub fn of(project: Project) -> List<Row> {
@@ -31,17 +30,19 @@ pub fn of(project: Project) -> List<Row> {
 
   all = project.parts()
   lengths = all.map(part => part.length())
-  List.filled_by(all.size, index => Row {
-    item: project.story[index],
-    number: index + 1,
-    part: all[index],
-    starts_at: parts.total(lengths[..index]),
-    length: lengths[index],
-    notices: notices.of_part(all, index),
-    accepted: accepted_flags(project, all, index),
-    skipped: skipped_words(project, all, index),
-    carries_on: cuts.carries_on(all, index),
-    is_carried_on: cuts.is_carried_on(all, index),
+  List.filled_by(all.size, index => {
+    found = notices.of_part(all, index)
+    Row {
+      item: project.story[index],
+      number: index + 1,
+      part: all[index],
+      starts_at: parts.total(lengths[..index]),
+      length: lengths[index],
+      mends: mends_for(found, project, all, index),
+      notices: found,
+      accepted: accepted_flags(project, all, index),
+      skipped: skipped_words(project, all, index),
+    }
   })
 }
 
@@ -116,6 +117,15 @@ fn accepted_flags(project: Project, all: [Part], index: Size) -> Set<Flag> {
   Set.of(
     flags.of_part(all, index).filter(flag => accepted.has(findings.of(flag, project, all, index)))
   )
+}
+
+fn mends_for(found: [Notice], project: Project, all: [Part], index: Size) -> Map<Flag, Mend> {
+  var mends = Map<Flag, Mend>()
+  for notice in found {
+    if mending.of(notice.flag, project, all, index) is some(mend) { mends[notice.flag] = mend }
+  }
+
+  mends
 }
 
 fn skipped_words(project: Project, all: [Part], index: Size) -> Text? {

@@ -1,7 +1,6 @@
 // The warnings on a clip, each with the usual way to mend it, and the way to accept them.
 import icons { Icon }
 import ../edits
-import ../rules/clips { Quote }
 import ../rules/notices { Notice }
 import ../rules/rundown { Row }
 
@@ -22,33 +21,20 @@ pub view JoinNotices(row: Row, notices: [Notice]) {
   }
 }
 
-pub view ClipNotices(row: Row, notices: [Notice], quote_id: Int, quote: Quote) {
+pub view ClipNotices(row: Row, notices: [Notice], quote_id: Int) {
   for index, notice in notices.filter(notice => not notice.is_at_join()) key index {
     <NoticeLine notice={notice}>
-      // Only the sentence at the clip's own edge can be mended here. Where its speaker was
-      // interrupted, this turn has no more of it to add. And where the tape runs on, the cut is at
-      // a strike and not at the edge.
-      if notice.flag is :starts_midsentence(cut)
-          and (cut.part, cut.word) == (row.number - 1, 0)
-          and not row.carries_on
-          and edits.whole_sentences(quote).start < quote.span.start {
-        <button class="link" on.click={edits.extend_start(quote_id)}>
-          "Start at its beginning"
+      if row.mends.get(notice.flag) is some(mend) {
+        <button class="link" on.click={edits.mend_cut(quote_id, mend)}>
+          if mend == :start { "Start at its beginning" } else { "Let it finish" }
         </button>
-      }
-      if notice.flag is :ends_midsentence(cut)
-          and (cut.part, cut.word)
-            == (row.number - 1, quote.pieces().sum(piece => piece.size()) - 1)
-          and not row.is_carried_on
-          and edits.whole_sentences(quote).end > quote.span.end {
-        <button class="link" on.click={edits.extend_end(quote_id)}>"Let it finish"</button>
       }
     </NoticeLine>
   }
 }
 
 // A clip has both the button and the folded line if it has gained a notice since it was accepted.
-pub view Acceptance(row: Row, quote_id: Int, quote: Quote) {
+pub view Acceptance(row: Row, quote_id: Int) {
   live accepted = row.notices.filter(notice => row.is_accepted(notice))
 
   if @accepted.size < row.notices.size {
@@ -67,7 +53,7 @@ pub view Acceptance(row: Row, quote_id: Int, quote: Quote) {
         "{@accepted.size.with_noun("notice", "notices")} accepted"
       </summary>
       <JoinNotices row={row} notices={@accepted}/>
-      <ClipNotices row={row} notices={@accepted} quote_id={quote_id} quote={quote}/>
+      <ClipNotices row={row} notices={@accepted} quote_id={quote_id}/>
       <button
         class="link"
         aria-label="Take back acceptance of {row.name()}"

@@ -38,8 +38,8 @@ view ClipSlip(row: Row, clip: Clip) {
     </Heading>
     <Words clip={clip}/>
     <SourceLine quote_id={quote_id} clip={clip}/>
-    <ClipNotices row={row} notices={row.unaccepted()} quote_id={quote_id} quote={clip.quote}/>
-    <Acceptance row={row} quote_id={quote_id} quote={clip.quote}/>
+    <ClipNotices row={row} notices={row.unaccepted()} quote_id={quote_id}/>
+    <Acceptance row={row} quote_id={quote_id}/>
   </article>
 }
 

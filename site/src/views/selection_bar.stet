@@ -26,6 +26,7 @@ pub view SelectionBar(recording_id: Int, recording: Frozen<Recording>) {
 view Selected(quote: Quote, recording: Frozen<Recording>) {
   var labels = List<Text>()
   live clip = recording.cut(quote)
+  live whole = recording.transcript.whole_sentences(quote.span)
 
   fn keep(is_for_story: Bool) {
     edits.highlight(Quote { ..quote, labels: @labels }, is_for_story)
@@ -41,11 +42,8 @@ view Selected(quote: Quote, recording: Frozen<Recording>) {
       " at "<InAndOut clip={@clip}/>
     </span>
     <span class="sr-only" aria-live="polite">{@clip.text()}</span>
-    if edits.whole_sentences(quote) != quote.span {
-      <button
-        class="link widen"
-        on.click={marker.show(Quote { ..quote, span: edits.whole_sentences(quote) })}
-      >
+    if @whole != quote.span {
+      <button class="link widen" on.click={marker.show(Quote { ..quote, span: @whole })}>
         "Take whole sentences"
       </button>
     }
