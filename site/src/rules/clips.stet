@@ -159,8 +159,7 @@ pub data Strike {
   before: Word,
   after: Word,
   // The tape that it skips, from when the kept words before it are over until one is next heard.
-  from: Time,
-  to: Time,
+  period: Period,
 }
 
 pub type Clip {
@@ -265,8 +264,7 @@ fn strike_at(words: [Word], span: Span, skipped: Period) -> Strike {
     words: words[span.start..span.end],
     before: words[span.start - 1],
     after: words[span.end],
-    from: skipped.start,
-    to: skipped.end,
+    period: skipped,
   }
 }
 
@@ -294,8 +292,7 @@ spec fn Strike.is_cut_from(self, words: [Word], skipped: Period) -> Bool {
   @words == words[@span.start..@span.end]
     and @before == words[@span.start - 1]
     and @after == words[@span.end]
-    and @from == skipped.start
-    and @to == skipped.end
+    and @period == skipped
 }
 
 // Whether this word's sentence began before the clip.
@@ -316,9 +313,7 @@ pub spec fn Clip.is_same_cut_as(self, other: Clip) -> Bool {
     and @words.size == other.words.size
     and (every at, word in @words { word.text == other.words[at].text })
     and @strikes.size == other.strikes.size
-    and every at, strike in @strikes {
-      strike.from == other.strikes[at].from and strike.to == other.strikes[at].to
-    }
+    and every at, strike in @strikes { strike.period == other.strikes[at].period }
 }
 
 // The kept words as they're exported. A strike's mark goes with the word before it, so that it ends
@@ -339,9 +334,9 @@ pub fn Clip.marked_words(self) -> List<Word> {
 pub fn Clip.text(self) -> Text { transcript.text_of(@marked_words()) }
 
 // Words side by side from one speaker, which are all kept or all struck.
-pub data Stretch { text: Text, is_struck: Bool }
+pub data MarkedText { text: Text, is_struck: Bool }
 
-pub data MarkedTurn { speaker: Text, stretches: List<Stretch> }
+pub data MarkedTurn { speaker: Text, texts: List<MarkedText> }
 
 // Every turn from the first word to the last, even one that's all struck.
 pub fn Clip.marked_turns(self) -> List<MarkedTurn> {
@@ -359,11 +354,11 @@ pub fn Clip.marked_turns(self) -> List<MarkedTurn> {
 
 fn add_turns(edit found: List<MarkedTurn>, words: [Word], is_struck: Bool) {
   for turn in transcript.turns(words) {
-    stretch = Stretch { text: turn.text, is_struck }
+    marked = MarkedText { text: turn.text, is_struck }
     if edit found.last() is some(last) and last.speaker == turn.speaker {
-      last.stretches.push(stretch)
+      last.texts.push(marked)
     } else {
-      found.push(MarkedTurn { speaker: turn.speaker, stretches: [stretch] })
+      found.push(MarkedTurn { speaker: turn.speaker, texts: [marked] })
     }
   }
 }
@@ -394,4 +389,4 @@ pub fn Clip.length(self) -> Time {
 // Each second of the recording that's in any of the pieces.
 pub spec fn Clip.seconds_played(self) -> Int { periods.seconds_heard(@pieces) }
 
-pub fn Strike.skipped(self) -> Time { clock.between(@from, @to) }
+pub fn Strike.skipped(self) -> Time { clock.between(@period.start, @period.end) }

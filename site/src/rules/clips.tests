@@ -34,7 +34,7 @@ test "a clip has its kept words, and lasts as long as its pieces" {
   clip = clip_of(tightened, boat)
   expect transcript.text_of(clip.words) == "We lost, the boat, that night."
   expect timing(clip) == "~0:06 at 0:10 to 0:19"
-  expect clip.strikes.map(strike => (strike.from.text(), strike.to.text()))
+  expect clip.strikes.map(strike => (strike.period.start.text(), strike.period.end.text()))
     == [("~0:12", "~0:13"), ("~0:15", "~0:17")]
   expect timing(clip_of(`{We lost, um,} the boat, {you know,} that night.`, boat))
     == "~0:04 at ~0:13 to 0:19"

@@ -77,7 +77,8 @@ pub fn of_part(parts: [Part], index: Size) -> List<Flag> {
   found = join_flags(parts[..index], clip)
     + reversals
     + reuse_flags(parts, index, clip)
-    + cut_flags(parts, index, clip)
+    + cut_flags(parts, index)
+    + timing_flags(clip)
     + strike_flags(clip)
   prove every flag in each_reversal { found.has(flag) }
   found
@@ -197,8 +198,8 @@ fn shared_words(clip: Clip, part: Part) -> Span? {
   if clip.quote.kept_with(other.quote).is_empty() { none } else { both }
 }
 
-fn cut_flags(parts: [Part], index: Size, clip: Clip) -> List<Flag> {
-  proved require index < parts.size and parts[index] == :clip(clip)
+fn cut_flags(parts: [Part], index: Size) -> List<Flag> {
+  proved require index < parts.size and parts[index] is :clip(_)
   claim every cut: Cut {
     if promises.is_cut_start(parts, cut, index) { promises.flags_start_of(result, cut.sentence) }
   }
@@ -209,11 +210,15 @@ fn cut_flags(parts: [Part], index: Size, clip: Clip) -> List<Flag> {
 
   claim every flag in result { promises.is_true(flag, parts, index) }
 
-  var found = cuts.late_starts(parts, index).map(cut => Flag.starts_midsentence(cut))
+  cuts.late_starts(parts, index).map(cut => Flag.starts_midsentence(cut))
     + cuts.early_ends(parts, index).map(cut => Flag.ends_midsentence(cut))
-  if is_loosely_timed(clip) { found.push(:loose_timing) }
-  found
 }
 
 // Nobody speaks this slowly, so the stamps must span a silence or tape that wasn't transcribed.
-fn is_loosely_timed(clip: Clip) -> Bool { clip.length().seconds > clip.words.size + 10 }
+fn timing_flags(clip: Clip) -> List<Flag> {
+  claim every flag in result {
+    flag == :loose_timing and clip.seconds_played() > clip.words.size + 10
+  }
+
+  if clip.length().seconds > clip.words.size + 10 { [:loose_timing] } else { [] }
+}

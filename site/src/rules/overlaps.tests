@@ -194,7 +194,7 @@ test "strikes among overlaps cut no kept word, count no second twice and never l
     seconds = clip.length().seconds
 
     for strike in clip.strikes {
-      (from, to) = (strike.from.seconds, strike.to.seconds)
+      (from, to) = (strike.period.start.seconds, strike.period.end.seconds)
       expect clip.start.seconds <= from <= to <= clip.end.seconds
       expect kept.all(at => max(said[at].start.seconds, from) >= min(said[at].end.seconds, to))
     }

@@ -215,7 +215,8 @@ pub spec fn reused_from(clip: Clip, part: Part) -> Span? {
 
 // What a strike hides from a listener.
 pub spec fn hidden_by(strike: Strike) -> Join {
-  if strike.to.seconds - strike.from.seconds >= 30 or strike.span.end - strike.span.start >= 75 {
+  if strike.period.end.seconds - strike.period.start.seconds >= 30
+      or strike.span.end - strike.span.start >= 75 {
     return :distant
   }
 

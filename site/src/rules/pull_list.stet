@@ -138,10 +138,10 @@ fn strike_line(strike: Strike) -> Text {
 }
 
 pub fn strike_text(strike: Strike, with_hours: Bool = false) -> Text {
-  spec times = "{strike.from.text(with_hours)} to {strike.to.text(with_hours)}"
+  spec times = "{strike.period.start.text(with_hours)} to {strike.period.end.text(with_hours)}"
   claim result == "{times} {strike.words.map(word => word.text).join(" ")}"
 
-  (from, to) = (strike.from.text(with_hours), strike.to.text(with_hours))
+  (from, to) = (strike.period.start.text(with_hours), strike.period.end.text(with_hours))
   "{from} to {to} {transcript.text_of(strike.words)}"
 }
 

@@ -35,14 +35,14 @@ pub view Words(clip: Clip) {
   <blockquote class="words">
     for index, turn in @turns key index {
       <p>
-        if turn.stretches.all(stretch => stretch.is_struck) {
+        if turn.texts.all(marked => marked.is_struck) {
           <del>"{turn.speaker}: "</del>
         } else if @turns.size > 1 {
           <Speaker name={turn.speaker}/> " "
         }
-        for at, stretch in turn.stretches key at {
+        for at, marked in turn.texts key at {
           if at > 0 { " " }
-          if stretch.is_struck { <del>{stretch.text}</del> } else { {stretch.text} }
+          if marked.is_struck { <del>{marked.text}</del> } else { {marked.text} }
         }
       </p>
     }
