@@ -30,6 +30,10 @@ pub fn outcomes(
       and outcome.is_true_of(quotes[id], tape, corrected)
   }
 
+  claim every id, outcome in result {
+    if outcome.moved is some(moved) { moved.differs_only_in_words_from(quotes[id]) }
+  }
+
   moves = Revision(tape, corrected)
   var found = Map<Int, Outcome>()
   for id, quote in quotes {
@@ -39,6 +43,46 @@ pub fn outcomes(
   }
 
   found
+}
+
+pub fn changes_in(found: Map<Int, Outcome>) -> List<ChangedQuote> {
+  claim every _, outcome in found {
+    if outcome.change is some(change) { result.has(change) }
+  }
+
+  claim every change in result {
+    any _, outcome in found { outcome.change == change }
+  }
+
+  found.values().filter_map(outcome => outcome.change)
+}
+
+pub fn changed_ids(found: Map<Int, Outcome>) -> List<Int> {
+  claim every id: Int { result.has(id) == (found.get(id)?.change is not none) }
+
+  found.keys().filter(id => found[id].change is not none)
+}
+
+// The quotes once the correction is made. One with no outcome is another recording's, and stays.
+pub fn moved_by(found: Map<Int, Outcome>, quotes: Map<Int, Quote>) -> Map<Int, Quote> {
+  claim every id, _ in result { quotes.has(id) }
+  claim every id, quote in quotes {
+    result.get(id) == if found.get(id) is some(outcome) { outcome.moved } else { quote }
+  }
+
+  var kept = Map<Int, Quote>()
+  for id, quote in quotes {
+    invariant every done, _ in kept { quotes.has(done) and not _rest.has(done) }
+    invariant every done, before in quotes {
+      if not _rest.has(done) {
+        kept.get(done) == if found.get(done) is some(outcome) { outcome.moved } else { before }
+      }
+    }
+
+    kept[id] = if found.get(id) is some(outcome) { outcome.moved else continue } else { quote }
+  }
+
+  kept
 }
 
 fn outcome_of(

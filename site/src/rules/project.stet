@@ -1,7 +1,7 @@
 // All of a producer's work on one story.
 import ./clips { Clip, Quote, Recording }
 import ./clock { Seconds }
-import ./corrections { ChangedQuote, Outcome, QuotedWord, said_in }
+import ./corrections { ChangedQuote, QuotedWord, said_in }
 import ./findings { Finding }
 import ./flags
 import ./names { Names }
@@ -97,7 +97,7 @@ pub fn Project.changed_quotes(self, id: Int, corrected: Transcript) -> List<Chan
   }
 
   tape = (@recordings.get(id) else return []).transcript
-  corrections.outcomes(@quotes, id, tape, corrected).values().filter_map(outcome => outcome.change)
+  corrections.changes_in(corrections.outcomes(@quotes, id, tape, corrected))
 }
 
 spec fn is_same_or_in(changes: [ChangedQuote], before: [QuotedWord], after: [QuotedWord]) -> Bool {
@@ -134,7 +134,7 @@ pub fn Project.revise_recording(edit self, id: Int, take recording: Recording) {
   spec tape = (old @recordings)[id].transcript
   spec corrected = (old recording).transcript
   claim if corrections.outcomes(old @quotes, id, tape, corrected) returns outcomes
-      and changed_ids(outcomes) returns changed {
+      and corrections.changed_ids(outcomes) returns changed {
     @story == without_acceptance_of(changed, old @story)
       .filter(item => has_quote_for(@quotes, item.content))
   }
@@ -146,34 +146,22 @@ pub fn Project.revise_recording(edit self, id: Int, take recording: Recording) {
 
   outcomes = corrections.outcomes(@quotes, id, @recordings[id].transcript, recording.transcript)
   @recordings[id] = Frozen.of(recording)
-  var kept = Map<Int, Quote>()
-  for quote_id, quote in @quotes {
-    invariant every done, _ in kept { not _rest.has(done) }
-    invariant every done, before in @quotes {
-      if not _rest.has(done) {
-        kept.get(done) == if outcomes.get(done) is some(outcome) { outcome.moved } else { before }
-      }
-    }
-
-    moved = if outcomes.get(quote_id) is some(outcome) {
-      outcome.moved else continue
-    } else {
-      quote
-    }
-
-    if not has_words_for(@recordings, moved) { panic("a revision only leads to words that exist") }
-    kept[quote_id] = moved
+  @quotes = corrections.moved_by(outcomes, @quotes)
+  if not @quotes.all((_, quote) => has_words_for(@recordings, quote)) {
+    panic("a revision only leads to words that exist")
   }
 
-  @quotes = kept
-  @story = without_acceptance_of(changed_ids(outcomes), @story)
+  @story = without_acceptance_of(corrections.changed_ids(outcomes), @story)
     .filter(item => has_quote_for(@quotes, item.content))
-}
 
-fn changed_ids(outcomes: Map<Int, Outcome>) -> List<Int> {
-  claim every id: Int { result.has(id) == (outcomes.get(id)?.change is not none) }
-
-  outcomes.keys().filter(id => outcomes[id].change is not none)
+  // Both harms are ruled out because each quote that now reads differently has its change.
+  prove every quote_id, _ in old @quotes {
+    (before, after) = ((old self).quoted(quote_id), @quoted(quote_id))
+    before == after
+      or (outcomes.get(quote_id)?.change is some(change)
+        and change.before == before
+        and change.after == after)
+  }
 }
 
 // Nobody has listened to these quotes as they now are. So their clips lose what was accepted, and

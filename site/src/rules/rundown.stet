@@ -114,9 +114,12 @@ fn accepted_flags(project: Project, all: [Part], index: Size) -> Set<Flag> {
 
   accepted = project.story[index].accepted
   if accepted.is_empty() { return Set() }
-  Set.of(
-    flags.of_part(all, index).filter(flag => accepted.has(findings.of(flag, project, all, index)))
-  )
+  var found = Set<Flag>()
+  for flag in flags.of_part(all, index) {
+    if accepted.has(findings.of(flag, project, all, index)) { found.add(flag) }
+  }
+
+  found
 }
 
 fn mends_for(found: [Notice], project: Project, all: [Part], index: Size) -> Map<Flag, Mend> {
