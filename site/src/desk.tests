@@ -1,6 +1,6 @@
 import random
 import test_tabs { BrowserTab, css, open_tab, role, wait }
-import ./helpers { open_correction, open_project }
+import ./helpers { open_correction, open_project, store_story, stored_story }
 import ./rules/clips { Quote }
 import ./rules/fixtures { harbor, recording_of, story_of }
 import ./rules/saved
@@ -72,7 +72,7 @@ test "a form warns just while saving it would replace what another tab did" {
   field = if form == :quote { "Note" } else { css("textarea") }
   tab.type(field, "Half a thought")
   for after in [redated, retitled, corrected, noted, labeled, before] {
-    tab.store(:unsent, "paper-edit", saved.to_file(after))
+    store_story(tab, saved.to_file(after))
     is_at_risk = match form {
       :transcript => after.recordings != before.recordings
       :quote => after.quotes != before.quotes
@@ -190,7 +190,7 @@ test "closing a form asks first just when it would lose something" {
     exit.take_in(tab)
     tab.click("Discard")
     expect tab.count(css("dialog")) == 0
-    expect tab.stored(:unsent, "paper-edit") == saved.to_file(before)
+    expect stored_story(tab) == saved.to_file(before)
   }
 }
 
@@ -207,7 +207,7 @@ test "a target that can't be read is refused, and a blank one is cleared" {
 
 test "a damaged save is reported" {
   tab = open_tab("/")
-  tab.store(:unsent, "paper-edit", "oops")
+  store_story(tab, "oops")
   tab.reload()
   expect tab.has_text(role(:alert), "couldn’t be read")
 }
@@ -218,19 +218,19 @@ fn newer_story() -> Text {
 
 test "a tab that's too old to read the story doesn't save over it" {
   tab = open_project(story_of(["It was cold."]))
-  tab.store(:unsent, "paper-edit", newer_story())
+  store_story(tab, newer_story())
   tab.click("Add narration")
-  expect tab.stored(:unsent, "paper-edit") == newer_story()
+  expect stored_story(tab) == newer_story()
 }
 
 test "nothing replaces a save that can't be read until she has a copy of it" {
   set_time_limit(180s)
   (unread, is_reloaded) = each((newer_story(), false), (newer_story()[..90], true))
   tab = open_tab("/")
-  tab.store(:unsent, "paper-edit", unread)
+  store_story(tab, unread)
   if is_reloaded { tab.reload() }
   always(
-    () => tab.stored(:unsent, "paper-edit") == unread,
+    () => stored_story(tab) == unread,
     () => {
       tab.click("Start your own")
       tab.click("Undo")
@@ -321,7 +321,7 @@ test "until she chooses, the tab keeps its own story, for a file, and asks befor
   tab.set_storage_full(true)
   tab.type("Story title", "Tides")
   wait(1s)
-  tab.store(:unsent, "paper-edit", titled("Bells"))
+  store_story(tab, titled("Bells"))
   tab.resize(360, 740)
   expect not tab.overflows_horizontally(css("html, .app > .alert"))
   for name in ["File", "Save to a file"] { tab.click(name) }
@@ -332,13 +332,13 @@ test "until she chooses, the tab keeps its own story, for a file, and asks befor
 
 test "changes that waited for a save that can't be read aren't lost to another tab's either" {
   tab = open_project(Project())
-  tab.store(:unsent, "paper-edit", newer_story())
+  store_story(tab, newer_story())
   tab.type("Story title", "Tides")
   wait(1s)
-  tab.store(:unsent, "paper-edit", titled("Bells"))
+  store_story(tab, titled("Bells"))
   expect tab.value("Story title") == "Tides" and tab.has_text(role(:alert), conflict)
   tab.click("Keep this tab’s story")
-  expect tab.stored(:unsent, "paper-edit") == titled("Tides") and tab.count(role(:alert)) == 0
+  expect stored_story(tab) == titled("Tides") and tab.count(role(:alert)) == 0
 }
 
 test "a tab that couldn't save doesn't save over a story that it can't read" {
@@ -346,11 +346,11 @@ test "a tab that couldn't save doesn't save over a story that it can't read" {
   tab.set_storage_full(true)
   tab.click("Add narration")
   tab.set_storage_full(false)
-  tab.store(:unsent, "paper-edit", newer_story())
+  store_story(tab, newer_story())
   tab.click("Undo")
-  expect tab.stored(:unsent, "paper-edit") == newer_story()
+  expect stored_story(tab) == newer_story()
   tab.click("Download it, and keep this story instead")
-  expect tab.stored(:unsent, "paper-edit") == titled("") and tab.count(role(:alert)) == 0
+  expect stored_story(tab) == titled("") and tab.count(role(:alert)) == 0
 }
 
 // What may happen to a tab. A story is known by its title.
@@ -400,7 +400,7 @@ fn Tabs.follow(edit self, event: Event, title: Text, tab: BrowserTab) {
       tab.set_storage_full(@is_full)
     }
     :other_tab_saves => {
-      tab.store(:unsent, "paper-edit", titled(title))
+      store_story(tab, titled(title))
       @stored = title
       if @is_unsaved { @must_choose = true } else { @take_stored() }
     }
@@ -423,7 +423,7 @@ test "whatever happens, neither tab's story is lost unless she chooses the other
   for step in 1..=60 {
     events.push(Event.all[rng.below(Event.all.size)])
     model.follow(events[step - 1], "Story {step}", tab)
-    expect (events, tab.stored(:unsent, "paper-edit")) == (events, some(titled(model.stored)))
+    expect (events, stored_story(tab)) == (events, some(titled(model.stored)))
     expect (events, tab.value("Story title")) == (events, model.shown)
     expect (events, tab.has_text(css(".app"), conflict)) == (events, model.must_choose)
     expect (events, tab.has_text(css(".app"), "couldn’t save")) == (events, model.is_unsaved)

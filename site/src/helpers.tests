@@ -3,9 +3,18 @@ import ./rules/fixtures
 import ./rules/project { Project }
 import ./rules/saved
 
+// This isn't taken from keeper.stet, so that a change there, which would lose every story, is
+// caught.
+const storage_key = "paper-edit"
+
+pub fn stored_story(tab: BrowserTab) -> Text? { tab.stored(:unsent, storage_key) }
+
+// The page hears this as another tab's save.
+pub fn store_story(tab: BrowserTab, text: Str) { tab.store(:unsent, storage_key, text) }
+
 pub fn open_project(made: Project) -> BrowserTab {
   tab = open_tab("/")
-  tab.store(:unsent, "paper-edit", saved.to_file(made))
+  store_story(tab, saved.to_file(made))
   tab.reload()
   tab
 }

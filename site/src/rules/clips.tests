@@ -1,4 +1,4 @@
-import ./fixtures { boat, marked_quotes, story_from, tightened }
+import ./fixtures { boat, marked_quotes, story_from, tightened, timing }
 
 fn saved_as(marked: Str) -> List<Text> { marked_quotes(story_from([boat], [marked])) }
 
@@ -26,28 +26,25 @@ fn clip_of(marked: Str, source: Str) -> Clip {
   made.clip(made.quotes.keys()[0])
 }
 
-fn timing(clip: Clip) -> Text {
-  "{clip.length().text()} at {clip.start.text()} to {clip.end.text()}"
-}
-
 test "a clip has its kept words, and lasts as long as its pieces" {
   clip = clip_of(tightened, boat)
   expect transcript.text_of(clip.words) == "We lost, the boat, that night."
-  expect timing(clip) == "~0:06 at 0:10 to 0:19"
+  expect timing(boat, tightened) == "~0:06, 0:10 to 0:19, between 0:10 and 0:19"
   expect clip.strikes.map(strike => (strike.period.start.text(), strike.period.end.text()))
     == [("~0:12", "~0:13"), ("~0:15", "~0:17")]
-  expect timing(clip_of(`{We lost, um,} the boat, {you know,} that night.`, boat))
-    == "~0:04 at ~0:13 to 0:19"
+  expect timing(boat, `{We lost, um,} the boat, {you know,} that night.`)
+    == "~0:04, ~0:13 to 0:19, between 0:10 and 0:19"
 }
 
 test "a strike between stamps gives an exact length, and takes the silence beside it" {
   source = "[0:00] Ann: I took it. [0:03] [0:09] Um. [0:10] [0:33] I’m sorry. [0:35]"
-  expect timing(clip_of(`I took it. {Um.} I’m sorry.`, source)) == "0:05 at 0:00 to 0:35"
+  expect timing(source, `I took it. {Um.} I’m sorry.`)
+    == "0:05, 0:00 to 0:35, between 0:00 and 0:35"
 }
 
 test "pieces that take no time count for one second in all, as an estimate" {
   source = "[0:00] One. [0:00] Um. [0:05] Two. [0:05]"
-  expect timing(clip_of(`One. {Um.} Two.`, source)) == "~0:01 at 0:00 to 0:05"
+  expect timing(source, `One. {Um.} Two.`) == "~0:01, 0:00 to 0:05, between 0:00 and 0:05"
 }
 
 test "someone whose words are all struck isn't in the clip" {

@@ -1,3 +1,4 @@
+import ./fixtures { stamps_in }
 import ./reading
 import ./scanner { BackwardStamp }
 import ./transcript
@@ -5,10 +6,6 @@ import ./transcript
 fn heard_in(source: Str) -> Text {
   turns = transcript.turns(reading.read(source).words)
   turns.map(turn => "<{turn.speaker}> {turn.text}").join(" ")
-}
-
-fn stamps_in(source: Str) -> List<(Int, Int)> {
-  reading.read(source).stamps.all.map(stamp => (stamp.position, stamp.seconds))
 }
 
 test "one line of times doesn't cost an interview its other paragraphs" {

@@ -1,8 +1,8 @@
 import random { Rng }
 import ./clips { Quote }
 import ./fixtures {
-  hesitant_story, quote_of, recording_of, story_from, story_of, talked_across, winter_story,
-  with_accepted,
+  all_notices, hesitant_story, quote_of, recording_of, story_from, story_of, talked_across,
+  winter_story, with_accepted,
 }
 import ./names { Name }
 import ./project { Item, Project }
@@ -12,11 +12,7 @@ import ./transcript
 
 // Each notice's title, after its clip's number and whether it's accepted.
 fn marks(made: Project) -> List<Text> {
-  rundown.of(made).flat_map(
-    row => row.notices.map(
-      notice => "{row.number} {if row.is_accepted(notice) { "OK" } else { "!" }} {notice.title}"
-    )
-  )
+  all_notices(made).map(seen => "{seen.mark()} {seen.title}")
 }
 
 fn warning_counts(made: Project) -> List<Int> { rundown.of(made).map(row => row.warning_count()) }
@@ -106,13 +102,9 @@ test "a cut that's uncovered at a clip's edge is new, though one at its strike w
 
 // Each cut's notice, after its clip's number and whether it's accepted.
 fn cuts_in(made: Project) -> List<Text> {
-  rundown.of(made).flat_map(
-    row => row.notices
-      .filter(notice => notice.title.ends_with("midsentence"))
-      .map(
-        notice => "{row.number} {if row.is_accepted(notice) { "OK" } else { "!" }} {notice.detail}"
-      )
-  )
+  all_notices(made)
+    .filter(seen => seen.title.ends_with("midsentence"))
+    .map(seen => "{seen.mark()} {seen.detail}")
 }
 
 test "an accepted cut doesn't hide one that another clip brings" {

@@ -2,7 +2,9 @@ import json
 import time
 import ./clips { Quote, Recording }
 import ./project { Project }
+import ./pull_list
 import ./reading
+import ./rundown
 import ./transcript { Span }
 
 // Each word takes a second, apart from the silence that ends at 5:00.
@@ -182,6 +184,48 @@ fn with_story(take made: Project, lines: [Str]) -> Project {
 
   made
 }
+
+// Each stamp's position and seconds.
+pub fn stamps_in(source: Str) -> List<(Int, Int)> {
+  reading.read(source).stamps.all.map(stamp => (stamp.position, stamp.seconds))
+}
+
+// Each part's words, or a sound's description.
+pub fn heard(made: Project) -> List<Text> {
+  made.parts().map(part => match part {
+    :clip(clip) => clip.text()
+    :narration(text) => text
+    :sound(sound) => sound.description
+  })
+}
+
+// The clip's length, and its times as the pull list gives them.
+pub fn timing(source: Str, marked: Str) -> Text {
+  [pull] = pull_list.of(rundown.of(story_from([source], [marked])))[0].pulls else panic("it's one")
+  clip = pull.clip
+  "{clip.length().text()}, {clip.start.text()} to {clip.end.text()}, {pull.bounds_text()}"
+}
+
+// A notice as the story shows it. `number` is its clip's.
+pub data Seen { number: Int, title: Text, detail: Text, is_warning: Bool, is_accepted: Bool }
+
+// The notices on each part of the story.
+pub fn notices_of(made: Project) -> List<List<Seen>> {
+  rundown.of(made).map(row => row.notices.map(notice => Seen {
+    number: row.number,
+    title: notice.title,
+    detail: notice.detail,
+    is_warning: notice.is_warning(),
+    is_accepted: row.is_accepted(notice),
+  }))
+}
+
+pub fn all_notices(made: Project) -> List<Seen> { notices_of(made).flat_map(seen => seen) }
+
+pub fn Seen.text(self) -> Text { "{@title}. {@detail}" }
+
+// Its clip's number, and the mark that the script gives it.
+pub fn Seen.mark(self) -> Text { "{@number} {if @is_accepted { "OK" } else { "!" }}" }
 
 // A file as version 1 wrote it, with a clip for each recording's number, start and end.
 pub fn first_version_file(sources: [Str], spans: [(Int, Int, Int)]) -> Text {

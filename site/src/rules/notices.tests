@@ -1,21 +1,16 @@
-import ./fixtures { boat, story_from, tightened }
-
-fn notices_on(source: Str, lines: [Str]) -> List<List<Notice>> {
-  all = story_from([source], lines).parts()
-  List.filled_by(all.size, index => of_part(all, index))
-}
+import ./fixtures { boat, notices_of, story_from, tightened }
 
 fn findings(source: Str, lines: [Str]) -> List<List<Text>> {
-  notices_on(source, lines).map(found => found.map(notice => "{notice.title}. {notice.detail}"))
+  notices_of(story_from([source], lines)).map(found => found.map(seen => seen.text()))
 }
 
 fn warnings(source: Str, lines: [Str]) -> List<List<Text>> {
-  notices_on(source, lines)
-    .map(found => found.filter(notice => notice.is_warning()).map(notice => notice.title))
+  notices_of(story_from([source], lines))
+    .map(found => found.filter(seen => seen.is_warning).map(seen => seen.title))
 }
 
 fn titles(source: Str, marked: Str) -> List<Text> {
-  notices_on(source, [marked])[0].map(notice => notice.title)
+  notices_of(story_from([source], [marked]))[0].map(seen => seen.title)
 }
 
 test "each strike gets a note that quotes it" {

@@ -1,7 +1,7 @@
 import random
 import ./clips { Quote }
 import ./clock { Time }
-import ./fixtures { recording_of, story_from }
+import ./fixtures { recording_of, story_from, timing }
 import ./names
 import ./pull_list
 import ./rundown
@@ -27,13 +27,6 @@ const in_ranges = """
   [0:11 - 0:12] Tom: Mm-hm.
   [0:22 - 0:25] Ann: So we swam home.
   """
-
-// The clip's length, and its times as the pull list gives them.
-fn timing(source: Str, marked: Str) -> Text {
-  [pull] = pull_list.of(rundown.of(story_from([source], [marked])))[0].pulls else panic("it's one")
-  clip = pull.clip
-  "{clip.length().text()}, {clip.start.text()} to {clip.end.text()}, {pull.bounds_text()}"
-}
 
 test "a cue or a range keeps its times when someone talks over it" {
   source = each(in_cues, in_ranges)

@@ -1,16 +1,8 @@
 import ./fixtures {
-  boat, harbor, marked_quotes, quote_of, recording_of, story_from, story_of, tightened,
+  boat, harbor, heard, marked_quotes, quote_of, recording_of, story_from, story_of, tightened,
   two_recordings,
 }
 import ./transcript { Span }
-
-fn heard(made: Project) -> List<Text> {
-  made.parts().map(part => match part {
-    :clip(clip) => clip.text()
-    :narration(text) => text
-    :sound(sound) => sound.description
-  })
-}
 
 test "a clip has its words, its times and the stamps around it" {
   [:clip(clip)] = story_of(["was cold."]).parts() else panic("there's one clip")

@@ -1,10 +1,6 @@
 import ./clock
-import ./fixtures { stamps_after_names }
+import ./fixtures { stamps_after_names, stamps_in }
 import ./transcript { Span, speakers, text_of }
-
-fn stamps_in(source: Str) -> List<(Int, Int)> {
-  read(source).stamps.all.map(stamp => (stamp.position, stamp.seconds))
-}
 
 test "a transcript has the spoken words, and nothing else" {
   source = "[00:10] Ann: We left[00:12].\r\nIt rained.\n\nANN: A lot.\nTom  0:20\nDid it?"

@@ -1,8 +1,4 @@
-import ./fixtures { story_of }
-
-fn last_notices(lines: [Str]) -> List<Text> {
-  of(story_of(lines))[lines.size - 1].notices.map(notice => "{notice.title}: {notice.detail}")
-}
+import ./fixtures { notices_of, story_of }
 
 test "each row starts where the last one ended" {
   rows =
@@ -15,20 +11,23 @@ test "each row starts where the last one ended" {
 
 test "a join says how much it skips, and which words" {
   lines = ["It was cold.", "Now I am tired."]
-  expect last_notices(lines) == [
-    "Distant remarks joined: This sounds continuous with clip 1, but skips 4:50 of tape (6 words).",
+  expect notices_of(story_of(lines))[1].map(seen => seen.text()) == [
+    "Distant remarks joined. This sounds continuous with clip 1, but skips 4:50 of tape (6 words).",
   ]
   expect of(story_of(lines))[1].skipped == "I loved it anyway. And now?"
-  expect last_notices(["I started young.", "I loved it anyway."])
-    == ["Shortened: The join skips ~0:03 of tape (3 words)."]
+  expect notices_of(story_of(["I started young.", "I loved it anyway."]))[1]
+      .map(seen => seen.text())
+    == ["Shortened. The join skips ~0:03 of tape (3 words)."]
 }
 
 test "a notice names the other clip and quotes the shared words" {
-  expect last_notices(["It was cold.", ">So", "I started young. It was"]) == [
-    "Order reversed: ANN said this before the end of clip 1, which plays first.",
-    "Words reused: Clip 1 also has “It was” (2 words).",
-    "Ends midsentence: The sentence isn’t over at “was”",
-  ]
-  expect last_notices(["It was cold.", "Sit down."])
-    == ["Two recordings joined: This sounds continuous with clip 1, which is from harbor.wav."]
+  expect notices_of(story_of(["It was cold.", ">So", "I started young. It was"]))[2]
+      .map(seen => seen.text())
+    == [
+      "Order reversed. ANN said this before the end of clip 1, which plays first.",
+      "Words reused. Clip 1 also has “It was” (2 words).",
+      "Ends midsentence. The sentence isn’t over at “was”",
+    ]
+  expect notices_of(story_of(["It was cold.", "Sit down."]))[1].map(seen => seen.text())
+    == ["Two recordings joined. This sounds continuous with clip 1, which is from harbor.wav."]
 }

@@ -1,5 +1,7 @@
 import ../sample/sample
-import ./fixtures { first_version_file, recording_of, stamps_after_names, story_of }
+import ./fixtures {
+  all_notices, first_version_file, heard, recording_of, stamps_after_names, story_of,
+}
 import ./parts
 import ./rundown
 import ./scanner { BackwardStamp }
@@ -25,10 +27,6 @@ fn reopened(source: Str, spans: [(Int, Int)]) -> Project {
   opened = from_file(file) else panic("an old story has to open")
   expect from_file(to_file(opened)) == opened
   opened
-}
-
-fn heard(opened: Project) -> List<Text> {
-  opened.parts().filter_map(part => if part is :clip(clip) { some(clip.text()) } else { none })
 }
 
 test "an old quote keeps its spoken words, and loses the stamps that passed for words" {
@@ -108,7 +106,8 @@ test "a file that the page has saved opens with all that it had" {
     fixtures.renamed_file, fixtures.struck_file,
   )
   opened = from_file(file) else panic("an old story has to open")
-  expect heard(opened) == fixtures.saved_clips
+  clips = fixtures.saved_clips
+  expect heard(opened) == clips[..3] + ["Later."] + clips[3..] + ["Gulls"]
   expect opened.title == "Tides" and opened.target == 90
   expect opened.recordings[1].name == "interview.wav"
   expect opened.recordings[1].date == time.Date.parse("2026-05-01")
@@ -254,7 +253,7 @@ test "a strike stays on its words when an earlier edition's are counted again" {
 }
 
 fn unaccepted(opened: Project) -> List<Text> {
-  rundown.of(opened).flat_map(row => row.unaccepted().map(notice => notice.detail))
+  all_notices(opened).filter(seen => not seen.is_accepted).map(seen => seen.detail)
 }
 
 test "a file keeps what was accepted, and shows the cut that its page had hidden" {

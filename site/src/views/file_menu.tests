@@ -1,5 +1,5 @@
 import test_tabs { css, open_tab }
-import ../helpers { clips_in, open_story }
+import ../helpers { clips_in, open_story, store_story }
 import ../rules/fixtures { first_version_file, recorded_call, stamps_after_names }
 
 with test_tabs
@@ -47,7 +47,7 @@ fn old_story() -> Text {
 
 test "a story that version 1 left in the browser keeps its clips, and again once it's saved" {
   tab = open_tab("/")
-  tab.store(:unsent, "paper-edit", old_story())
+  store_story(tab, old_story())
   tab.reload()
   expect clips_in(tab) == old_clips
   tab.type("Story title", "Tides")
@@ -73,7 +73,7 @@ test "a file from version 1 keeps its clips, and again once it's saved" {
 
 test "a story that the second edition left in the browser keeps its clips" {
   tab = open_tab("/")
-  tab.store(:unsent, "paper-edit", fixtures.second_edition_file)
+  store_story(tab, fixtures.second_edition_file)
   tab.reload()
   expect clips_in(tab) == fixtures.saved_clips
   tab.type("Story title", "Bells")

@@ -1,5 +1,5 @@
 import test_tabs { css, in_row, open_tab }
-import ../helpers { clips_in, open_project, open_story, selected }
+import ../helpers { clips_in, open_project, open_story, selected, stored_story }
 import ../rules/clips { Quote }
 import ../rules/fixtures { quote_of, two_recordings }
 import ../rules/saved
@@ -49,14 +49,14 @@ test "every button on a quote acts on that quote alone, though others have its w
     for _ in 0..2 {
       tab.click(css(".quote:nth-child({id - 9}) header button"))
       made.append(:clip(id))
-      expect tab.stored(:unsent, "paper-edit") == saved.to_file(made)
+      expect stored_story(tab) == saved.to_file(made)
     }
   }
 
   tab.click(css(".quote:nth-child(2) .link"))
   tab.click("Delete quote and 2 clips")
   made.remove_quote(11)
-  expect tab.stored(:unsent, "paper-edit") == saved.to_file(made)
+  expect stored_story(tab) == saved.to_file(made)
 }
 
 test "a trim only counts once it's saved" {
