@@ -316,7 +316,7 @@ test "keeping the other tab's story takes its latest save, and leaves nothing to
   expect first.count(role(:alert)) == 0 and first.is_disabled("Undo")
 }
 
-test "until she chooses, the tab keeps its own story, for a file, and asks before it's left" {
+test "a tab with a rival story keeps its own, for a file, and asks before it's left" {
   tab = open_project(Project())
   tab.set_storage_full(true)
   tab.type("Story title", "Tides")

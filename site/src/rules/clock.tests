@@ -7,7 +7,7 @@ test "stamps are read in the forms that transcripts use" {
   expect read("01:03:07:24") == 3787
 }
 
-test "other numbers aren't times" {
+test "a number that isn't written like a stamp isn't a time" {
   expect read(each("", "7", "3:7", "3:60", "1:60:00", "-1:00", "3:07pm", "3:07.", ":07")) is none
 }
 

@@ -116,7 +116,7 @@ test "an accepted cut doesn't hide one that another clip brings" {
   expect warning_counts(made) == [1, 0] and warning_counts(with_accepted(made, [1])) == [0, 0]
 }
 
-test "nor one that's left when a clip is removed" {
+test "an accepted cut doesn't hide one that's left when a clip is removed" {
   source =
     "[0:00] Ann: I took the money,\nTom: You took it, right? Okay.\nAnn: back to the bank. [0:08]"
   lines = [`I took the money, You took it, {right?} Okay.`, "back to the bank."]

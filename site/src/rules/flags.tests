@@ -134,7 +134,7 @@ test "a sentence goes on with I, if its speaker broke off at a comma" {
   expect flags_on(rest, "Ann: I would never say.\nTom: Mm-hm.\nAnn: {rest}") == []
 }
 
-test "that's so even in a transcript that has no full stops" {
+test "a sentence goes on with I after a comma, even in a transcript that has no full stops" {
   expect flags_on("I took it", "Ann: I would never say,\nTom: Mm-hm\nAnn: I took it")
     == [cut_start()]
 }

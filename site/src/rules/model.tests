@@ -25,9 +25,9 @@ data Tape {
   names: Names = Map(),
 }
 
-data Cut { tape: Int, start: Int, end: Int, struck: List<Int> = [] }
-type Piece = cut(Cut) | narration(words: Int) | sound(seconds: Int)
-data Story { tapes: List<Tape>, pieces: List<Piece> }
+data Clip { tape: Int, start: Int, end: Int, struck: List<Int> = [] }
+type Part = clip(Clip) | narration(words: Int) | sound(seconds: Int)
+data Story { tapes: List<Tape>, parts: List<Part> }
 data Timing { seconds: Int, is_guess: Bool }
 
 fn pick<T: Copy>(edit rng: Rng, choices: [T]) -> T { choices[rng.below(choices.size)] }
@@ -76,7 +76,7 @@ fn between(start: Int, end: Int) -> List<Int> {
 
 // Most clips begin near where the last one from their tape ended, which is where the rules differ.
 fn draw_story(seed: Int, has_strikes: Bool) -> Story {
-  var rng = random.new(seed), pieces = List<Piece>(), ends = [0, 0]
+  var rng = random.new(seed), parts = List<Part>(), ends = [0, 0]
   tapes = [draw_tape(edit rng, 1), draw_tape(edit rng, 2)]
   for _ in 0..rng.below(9) {
     tape = pick(edit rng, [0, 0, 0, 1])
@@ -86,15 +86,15 @@ fn draw_story(seed: Int, has_strikes: Bool) -> Story {
     length = if is_tightened { pick(edit rng, [3, 4, 5, 7, 10, 76, 77]) } else { 1 + rng.below(4) }
     ends[tape] = min(start + length, size)
     struck = if is_tightened { draw_strikes(edit rng, start, ends[tape]) } else { [] }
-    pieces.push(:cut(Cut { tape, start, end: ends[tape], struck }))
+    parts.push(:clip(Clip { tape, start, end: ends[tape], struck }))
     match rng.below(8) {
-      0 => pieces.push(:narration(pick(edit rng, [0, 1, 9])))
-      1 => pieces.push(:sound(pick(edit rng, [2, 3])))
+      0 => parts.push(:narration(pick(edit rng, [0, 1, 9])))
+      1 => parts.push(:sound(pick(edit rng, [2, 3])))
       else => {}
     }
   }
 
-  Story { tapes, pieces }
+  Story { tapes, parts }
 }
 
 fn Story.project(self) -> Project {
@@ -105,13 +105,13 @@ fn Story.project(self) -> Project {
     made.rename_speakers(index + 1, tape.names)
   }
 
-  for piece in @pieces {
-    match piece {
-      :cut(cut) => {
-        span = Span { start: cut.start, end: cut.end }
-        quote = Quote { recording: cut.tape + 1, span }.with_words(
+  for part in @parts {
+    match part {
+      :clip(clip) => {
+        span = Span { start: clip.start, end: clip.end }
+        quote = Quote { recording: clip.tape + 1, span }.with_words(
           span,
-          Set.of(cut.struck.map(at => Size(at))),
+          Set.of(clip.struck.map(at => Size(at))),
         )
         id = made.highlight(quote else panic("its edges are kept"))
         made.append(:clip(id))
@@ -160,42 +160,44 @@ fn Tape.time(self, position: Int, is_start: Bool) -> Timing {
   Timing { seconds: from.seconds + passed, is_guess: true }
 }
 
-fn Story.start(self, cut: Cut) -> Timing { @tapes[cut.tape].time(cut.start, is_start: true) }
+fn Story.start(self, clip: Clip) -> Timing { @tapes[clip.tape].time(clip.start, is_start: true) }
 
-fn Story.end(self, cut: Cut) -> Timing { @tapes[cut.tape].time(cut.end, is_start: false) }
+fn Story.end(self, clip: Clip) -> Timing { @tapes[clip.tape].time(clip.end, is_start: false) }
 
-fn Cut.kept(self) -> List<Int> { between(@start, @end).filter(at => not @struck.has(at)) }
+fn Clip.kept(self) -> List<Int> { between(@start, @end).filter(at => not @struck.has(at)) }
 
-// Each stretch of these positions that are side by side.
-fn Cut.stretches(self, positions: [Int]) -> List<Cut> {
+// Each stretch of these positions that are side by side, as a clip of its own.
+fn Clip.stretches(self, positions: [Int]) -> List<Clip> {
   starts = positions.filter(at => not positions.has(at - 1))
   lasts = positions.filter(at => not positions.has(at + 1))
-  List.filled_by(starts.size, at => Cut { tape: @tape, start: starts[at], end: lasts[at] + 1 })
+  List.filled_by(starts.size, at => Clip { tape: @tape, start: starts[at], end: lasts[at] + 1 })
 }
 
-fn Story.said(self, cut: Cut) -> List<Said> { cut.kept().map(at => @tapes[cut.tape].words[at]) }
+fn Story.said(self, clip: Clip) -> List<Said> { clip.kept().map(at => @tapes[clip.tape].words[at]) }
 
-fn Story.words(self, cut: Cut) -> Text {
-  cut.stretches(cut.kept()).map(piece => @said(piece).map(word => word.text).join(" ")).join(" // ")
+fn Story.words(self, clip: Clip) -> Text {
+  clip.stretches(clip.kept())
+    .map(piece => @said(piece).map(word => word.text).join(" "))
+    .join(" // ")
 }
 
 // The pieces before and after each strike.
-fn Cut.splices(self) -> List<(Cut, Cut)> {
+fn Clip.splices(self) -> List<(Clip, Clip)> {
   pieces = @stretches(@kept())
   List.filled_by(pieces.size - 1, at => (pieces[at], pieces[at + 1]))
 }
 
-fn Story.strikes(self, cut: Cut, with_hours: Bool) -> List<Text> {
-  cut.splices().map(((first, second)) => {
-    words = @words(Cut { tape: cut.tape, start: first.end, end: second.start })
+fn Story.strikes(self, clip: Clip, with_hours: Bool) -> List<Text> {
+  clip.splices().map(((first, second)) => {
+    words = @words(Clip { tape: clip.tape, start: first.end, end: second.start })
     "{@end(first).text(with_hours)} to {@start(second).text(with_hours)} {words}"
   })
 }
 
-fn Story.length(self, piece: Piece) -> Timing {
-  match piece {
-    :cut(cut) => {
-      played = cut.stretches(cut.kept())
+fn Story.length(self, part: Part) -> Timing {
+  match part {
+    :clip(clip) => {
+      played = clip.stretches(clip.kept())
       seconds = played.sum(it => @end(it).seconds - @start(it).seconds)
       is_guess = played.any(it => @start(it).is_guess or @end(it).is_guess) or seconds == 0
       Timing { seconds: max(seconds, 1), is_guess }
@@ -206,37 +208,37 @@ fn Story.length(self, piece: Piece) -> Timing {
   }
 }
 
-fn Story.total(self, pieces: [Piece]) -> Timing {
+fn Story.total(self, parts: [Part]) -> Timing {
   Timing {
-    seconds: pieces.sum(piece => @length(piece).seconds),
-    is_guess: pieces.any(piece => @length(piece).is_guess),
+    seconds: parts.sum(part => @length(part).seconds),
+    is_guess: parts.any(part => @length(part).is_guess),
   }
 }
 
 // The index of the clip that's heard straight before or after this one, for a step of -1 or 1.
 fn Story.neighbor(self, index: Int, step: Int) -> Int? {
-  match (try @pieces.get(index + step)) {
-    :cut(_) => index + step
+  match (try @parts.get(index + step)) {
+    :clip(_) => index + step
     :narration(0) | :sound(0..=2) => @neighbor(index + step, step)
     else => none
   }
 }
 
-fn Story.cut_at(self, index: Int?) -> Cut? {
-  if @pieces[try index] is :cut(cut) { cut } else { none }
+fn Story.clip_at(self, index: Int?) -> Clip? {
+  if @parts[try index] is :clip(clip) { clip } else { none }
 }
 
-fn Story.positions(self, cut: Cut, speaker: Str) -> List<Int> {
-  cut.kept().filter(position => @tapes[cut.tape].words[position].speaker == speaker)
+fn Story.positions(self, clip: Clip, speaker: Str) -> List<Int> {
+  clip.kept().filter(position => @tapes[clip.tape].words[position].speaker == speaker)
 }
 
 // How many days later the second was recorded, or 0 if that isn't known.
-fn Story.days_between(self, first: Cut, second: Cut) -> Int {
+fn Story.days_between(self, first: Clip, second: Clip) -> Int {
   (some(from), some(to)) = (@tapes[first.tape].day, @tapes[second.tape].day) else return 0
   to - from
 }
 
-fn Story.join_title(self, first: Cut, second: Cut) -> Text? {
+fn Story.join_title(self, first: Clip, second: Clip) -> Text? {
   if first.tape != second.tape {
     if @said(first).all(word => @positions(second, word.speaker).is_empty()) { return none }
     return if @days_between(first, second) < 0 { "Order reversed" } else { "Two recordings joined" }
@@ -254,13 +256,13 @@ fn Story.join_title(self, first: Cut, second: Cut) -> Text? {
 }
 
 // Whether the speaker goes back from their previous clip, other than at a join.
-fn Story.steps_back(self, index: Int, cut: Cut, speaker: Str) -> Bool {
-  next = @positions(cut, speaker).first() else return false
+fn Story.steps_back(self, index: Int, clip: Clip, speaker: Str) -> Bool {
+  next = @positions(clip, speaker).first() else return false
   for earlier in reverse 0..index {
-    first = @cut_at(earlier) else continue
+    first = @clip_at(earlier) else continue
     last = @positions(first, speaker).last() else continue
-    if first.tape != cut.tape and @days_between(first, cut) == 0 { continue }
-    is_back = if first.tape == cut.tape { next < last } else { @days_between(first, cut) < 0 }
+    if first.tape != clip.tape and @days_between(first, clip) == 0 { continue }
+    is_back = if first.tape == clip.tape { next < last } else { @days_between(first, clip) < 0 }
     return is_back and @neighbor(index, -1) != earlier
   }
 
@@ -268,11 +270,11 @@ fn Story.steps_back(self, index: Int, cut: Cut, speaker: Str) -> Bool {
 }
 
 // The clips of the unbroken tape before or after this one, nearest first, for a step of -1 or 1.
-fn Story.rest_of_run(self, index: Int, cut: Cut, step: Int) -> List<Cut> {
+fn Story.rest_of_run(self, index: Int, clip: Clip, step: Int) -> List<Clip> {
   at = @neighbor(index, step) else return []
-  other = @cut_at(at) else return []
-  touches = if step > 0 { other.start == cut.end } else { other.end == cut.start }
-  if other.tape == cut.tape and touches { [other] + @rest_of_run(at, other, step) } else { [] }
+  other = @clip_at(at) else return []
+  touches = if step > 0 { other.start == clip.end } else { other.end == clip.start }
+  if other.tape == clip.tape and touches { [other] + @rest_of_run(at, other, step) } else { [] }
 }
 
 fn Tape.ends_sentence(self, at: Int) -> Bool {
@@ -304,28 +306,28 @@ fn Tape.sentence_at(self, at: Int) -> List<Int> {
   sentence
 }
 
-fn Story.titles(self, index: Int, cut: Cut) -> List<Text> {
+fn Story.titles(self, index: Int, clip: Clip) -> List<Text> {
   var titles = List<Text>()
-  previous = @cut_at(@neighbor(index, -1))
-  if previous is some(first) and @join_title(first, cut) is some(title) { titles.push(title) }
+  previous = @clip_at(@neighbor(index, -1))
+  if previous is some(first) and @join_title(first, clip) is some(title) { titles.push(title) }
   for speaker in ["ANN", "TOM", "JO"] {
-    if @steps_back(index, cut, speaker) { titles.push("Order reversed") }
+    if @steps_back(index, clip, speaker) { titles.push("Order reversed") }
   }
 
-  for at, piece in @pieces {
-    :cut(other) = piece else continue
-    if at != index and other.tape == cut.tape and other.kept().any(word => cut.kept().has(word)) {
+  for at, part in @parts {
+    :clip(other) = part else continue
+    if at != index and other.tape == clip.tape and other.kept().any(word => clip.kept().has(word)) {
       titles.push("Words reused")
     }
   }
 
   // Sentences are judged by the whole run of unbroken tape that the clip is in.
-  tape = @tapes[cut.tape]
-  run = @rest_of_run(index, cut, -1).reversed() + [cut] + @rest_of_run(index, cut, 1)
+  tape = @tapes[clip.tape]
+  run = @rest_of_run(index, clip, -1).reversed() + [clip] + @rest_of_run(index, clip, 1)
   (start, end, heard) = (run[0].start, run[run.size - 1].end, run.flat_map(it => it.kept()))
   sentences = Set.of(heard.map(at => tape.sentence_at(at))).keys()
   for first in sentences.map(it => it[0]) {
-    if cut.struck.has(first) or (cut.start == start and first < start) {
+    if clip.struck.has(first) or (clip.start == start and first < start) {
       titles.push("Starts midsentence")
     }
   }
@@ -334,13 +336,13 @@ fn Story.titles(self, index: Int, cut: Cut) -> List<Text> {
     // One that's broken off for good counts as cut, unless its speaker is heard again.
     is_broken_off = not tape.ends_sentence(last)
       and heard.last_where(at => tape.words[at].speaker == tape.words[last].speaker) == last
-    if cut.struck.has(last) or (cut.end == end and (is_broken_off or last >= end)) {
+    if clip.struck.has(last) or (clip.end == end and (is_broken_off or last >= end)) {
       titles.push("Ends midsentence")
     }
   }
 
-  if @length(:cut(cut)).seconds > cut.kept().size + 10 { titles.push("Loose timing") }
-  for (first, second) in cut.splices() {
+  if @length(:clip(clip)).seconds > clip.kept().size + 10 { titles.push("Loose timing") }
+  for (first, second) in clip.splices() {
     title = @join_title(first, second) else panic("a strike skips a word")
     is_one_sentence = tape.sentence_at(first.end - 1).has(second.start)
     is_only_an_interruption = title == "Someone else spoke in between" and is_one_sentence
@@ -353,13 +355,13 @@ fn Story.titles(self, index: Int, cut: Cut) -> List<Text> {
   titles
 }
 
-fn Story.dialogue(self, cut: Cut) -> Text {
+fn Story.dialogue(self, clip: Clip) -> Text {
   var text = "", speaker = ""
-  for at in cut.kept() {
-    word = @tapes[cut.tape].words[at]
+  for at in clip.kept() {
+    word = @tapes[clip.tape].words[at]
     if word.speaker != speaker { text.add("\n{word.speaker}:") }
     text.add(" {word.text}")
-    if cut.struck.has(at + 1) { text.add(" //") }
+    if clip.struck.has(at + 1) { text.add(" //") }
     speaker = word.speaker
   }
 
@@ -368,15 +370,15 @@ fn Story.dialogue(self, cut: Cut) -> Text {
 
 test "the script has the times, words and warnings that a plain model works out" (seed: Int) {
   story = draw_story(seed, has_strikes: each(false, true))
-  var expected = "T\nRunning time {story.total(story.pieces).text()}. Times with a ~ are estimates."
-  for index, piece in story.pieces {
-    expected.add("\n\n{index + 1}. [{story.total(story.pieces[..index]).text()}] ")
-    length = story.length(piece).text()
-    match piece {
-      :cut(cut) => {
-        times = "{story.start(cut).text()} to {story.end(cut).text()}"
-        expected.add("TAPE ({length}) tape {cut.tape + 1}, {times}{story.dialogue(cut)}")
-        for title in story.titles(index, cut) { expected.add("\n  ! {title}") }
+  var expected = "T\nRunning time {story.total(story.parts).text()}. Times with a ~ are estimates."
+  for index, part in story.parts {
+    expected.add("\n\n{index + 1}. [{story.total(story.parts[..index]).text()}] ")
+    length = story.length(part).text()
+    match part {
+      :clip(clip) => {
+        times = "{story.start(clip).text()} to {story.end(clip).text()}"
+        expected.add("TAPE ({length}) tape {clip.tape + 1}, {times}{story.dialogue(clip)}")
+        for title in story.titles(index, clip) { expected.add("\n  ! {title}") }
       }
       :narration(0) => expected.add("NARRATION ({length})\n(To come.)")
       :narration(words) => expected.add("NARRATION ({length})\nso{" so".repeat(words - 1)}")
@@ -391,31 +393,33 @@ test "the script has the times, words and warnings that a plain model works out"
 
 test "the pull list and its spreadsheet have the clips that a plain model works out" (seed: Int) {
   story = draw_story(seed, has_strikes: each(false, true))
-  cuts = story.pieces.filter_map(piece => if piece is :cut(cut) { some(cut) } else { none })
+  clips = story.parts.filter_map(part => if part is :clip(clip) { some(clip) } else { none })
   var text = "T\nClips to pull. Times with a ~ are estimates.\n", sheet = List<Text>()
   for index, tape in story.tapes {
-    pulls = Set.of(cuts.filter(cut => cut.tape == index)).keys().sorted_by(cut => cut.start)
+    pulls = Set.of(clips.filter(clip => clip.tape == index)).keys().sorted_by(clip => clip.start)
     if pulls.is_empty() { continue }
-    length = story.total(pulls.map(cut => Piece.cut(cut))).text()
+    length = story.total(pulls.map(clip => Part.clip(clip))).text()
     text.add("\n== {tape.name} ({pulls.size.with_noun("clip", "clips")}, {length}) ==\n")
-    for cut in pulls {
+    for clip in pulls {
       numbers = List
-        .filled_by(story.pieces.size, at => at)
-        .filter(at => story.pieces[at] == :cut(cut))
+        .filled_by(story.parts.size, at => at)
+        .filter(at => story.parts[at] == :clip(clip))
         .map(at => "{at + 1}")
         .join(" and ")
-      from = tape.marks.last_where(mark => mark.position <= cut.start)
-      to = tape.marks.first_where(mark => mark.position >= cut.end)
+      from = tape.marks.last_where(mark => mark.position <= clip.start)
+      to = tape.marks.first_where(mark => mark.position >= clip.end)
       bounds = "between {from.map(mark => written(mark.seconds)) else "the start"}"
         + " and {to.map(mark => written(mark.seconds)) else "the end"}"
-      times = [story.start(cut), story.end(cut), story.length(:cut(cut))]
+      times = [story.start(clip), story.end(clip), story.length(:clip(clip))]
       text.add("\nClip {numbers}: {times[0].text()} to {times[1].text()}, {bounds}")
-      text.add("{story.dialogue(cut)}\n")
-      for strike in story.strikes(cut, with_hours: false) { text.add("  Strike {strike}\n") }
+      text.add("{story.dialogue(clip)}\n")
+      for strike in story.strikes(clip, with_hours: false) { text.add("  Strike {strike}\n") }
       cells = times.map(time => time.text(with_hours: true)).join("|")
-      speakers = Set.of(story.said(cut).map(word => word.speaker)).keys().join(", ")
-      strikes = story.strikes(cut, with_hours: true).join(" | ")
-      sheet.push("{tape.name}|{numbers}|{cells}|{bounds}|{speakers}|{story.words(cut)}|||{strikes}")
+      speakers = Set.of(story.said(clip).map(word => word.speaker)).keys().join(", ")
+      strikes = story.strikes(clip, with_hours: true).join(" | ")
+      sheet.push(
+        "{tape.name}|{numbers}|{cells}|{bounds}|{speakers}|{story.words(clip)}|||{strikes}"
+      )
     }
   }
 

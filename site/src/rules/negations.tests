@@ -7,6 +7,6 @@ test "each negation is found, whatever its capitals and the punctuation around i
   }
 }
 
-test "a word that only looks like one isn't" {
+test "a word that only looks like a negation isn't one" {
   expect not is_in(each("knot", "note", "know,", "north", "nor'easter", "Noël", "want", "—", "'"))
 }

@@ -33,7 +33,7 @@ test "a strike is distant from 30 seconds" {
     == ["0:05", "0:06"]
 }
 
-test "or from 75 words" {
+test "a strike is distant from 75 words" {
   (count, title) = each((74, "Shortened"), (75, "Distant remarks joined"))
   struck = List.filled(count, "Um.").join(" ")
   expect titles("One. [0:01] {struck} [0:02] Two.", `One. {` + struck + `} Two.`) == [title]
@@ -108,7 +108,7 @@ test "an aside or a quotation mark at the edge of a turn hides no cut" {
   expect around_tom(before, after) == (["Ends midsentence"], ["Starts midsentence"])
 }
 
-test "nor does it make one" {
+test "an aside or a quotation mark at the edge of a turn makes no cut" {
   expect around_tom("We lost it. [laughs]", `[sighs] "Go home," he said.`) == ([], [])
 }
 

@@ -43,7 +43,7 @@ test "one speaker's cue still ends when their next begins" {
   expect timing(source, "We lost the boat.") == "0:02, 0:00 to 0:02, between 0:00 and 0:02"
 }
 
-test "that's so even if someone else spoke in between" {
+test "one speaker's range ends when their next begins, though someone else spoke in between" {
   source = in_ranges.replace("[0:22 -", "[0:20 -")
   expect timing(source, long_answer) == "0:10, 0:10 to 0:20, between 0:10 and 0:20"
   stamped = in_ranges.replace("[0:22 - 0:25]", "[0:30]")

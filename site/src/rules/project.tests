@@ -144,14 +144,14 @@ test "deleting a first take leaves the quotes of the second, and lists its own a
   expect after_retake(3, 6) == (1, [])
 }
 
-test "that's so even if the second take is corrected too" {
+test "a deleted first take's quotes go, though the second take is corrected too" {
   second_take = each("So we lost the boat.", "They lost the boat.", "We lost the vote.")
   expect after_retake(2, 6, second_take) == (1, [])
   (listed, clips) = after_retake(14, 21, second_take)
   expect listed == 1 and clips == ["{second_take} It was dark. 5:00 to 5:05"]
 }
 
-test "and if the correction gives the second take the very words of the first" {
+test "a deleted first take's quote goes, though the second is corrected to its very words" {
   before = "[0:10] Ann: We lost the boat.\n[5:00] Ann: We lost the bolt."
   after = "[5:00] Ann: We lost the boat."
   expect corrected("We lost the boat.", before, after) == (true, "")

@@ -30,7 +30,7 @@ test "once a stamp has followed a name, every time in that place is one" {
   expect stamps_in(stamps_after_names) == [(0, 590), (4, 598), (6, 615), (9, 1500)]
 }
 
-test "until then a time after a name is spoken, whatever stamps came before" {
+test "a time after a name is spoken until a bare stamp has been there, whatever came before" {
   opening = each("[0:10] Tom:", "00:10 Tom:", "Tom: [0:10]", "Tom (0:10):", "Tom 0:10\n", "00:10")
   source = "{opening} When?\nAnn: 4:30 was the first sailing."
   expect text_of(read(source).words) == "When? 4:30 was the first sailing."

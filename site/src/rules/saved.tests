@@ -275,7 +275,7 @@ test "notices stay accepted though their clips lose a cue's number, or gain a wo
   expect unaccepted(opened) == []
 }
 
-test "and a strike doesn't take over the acceptance of one that's gone" {
+test "an old story's strike doesn't take over the acceptance of one that's gone" {
   file = fixtures.misread_cues_file.replace(`{"fault":{"strike":["shortened",1,null]}},`, "")
   expect from_file(file).map(unaccepted) == some(["A strike skips ~0:03 of tape: “not the oars,”"])
 }
@@ -296,7 +296,7 @@ test "an old acceptance goes to the one cut that was shown, though another quote
     == [("Starts midsentence", true), ("Starts midsentence", false)]
 }
 
-test "and to one that comes back when the clip before it is removed" {
+test "an old acceptance goes to a cut that comes back when the clip before it is removed" {
   source = "Ann: I would never\nTom: Just go on.\nAnn: go home."
   made = fixtures.story_from([source], ["I would never", "Just go on. go home."])
   var opened = with_old_cut_accepted(made, 1, "go", false)
