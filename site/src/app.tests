@@ -15,6 +15,34 @@ test "a first visit shows the sample story, with its faults flagged" {
   ]
 }
 
+const readme: Str = embed "../../README.md"
+
+// The text of one of the blocks in README.md's numbered steps, counting from 0.
+fn readme_block(index: Int) -> Text {
+  block = readme.split_text("   ```\n").list()[2 * index + 1]
+  block.lines().map(line => "{line.trim_prefix("   ")}\n").join("")
+}
+
+test "README.md's first story gives just the script that it shows" {
+  set_time_limit(120s)
+  tab = open_tab("/")
+  tab.click("Start your own")
+  tab.click("Add a transcript")
+  tab.type(css("dialog input[placeholder]"), "ann.wav")
+  tab.type(css("dialog .source"), readme_block(0))
+  tab.click("Save")
+  tab.type("Story title", "The Boat")
+  tab.click("Add narration")
+  tab.type("Narration 1", "Ann has fished here for thirty years.")
+  for (first, last) in [(4, 7), (21, 26)] {
+    tab.drag(word(first), word(last))
+    tab.click("Add to story")
+  }
+
+  for name in ["Script", "Download"] { tab.click(name) }
+  expect tab.downloads().map(file => file.text()) == [readme_block(1)]
+}
+
 test "on a phone, every sheet fits and two taps make a clip" {
   tab = open_tab("/")
   tab.resize(360, 740)
