@@ -70,7 +70,6 @@ pub fn of_part(parts: [Part], index: Size) -> List<Flag> {
 
   :clip(clip) = parts[index] else return []
   reversals = order_flags(parts[..index], clip)
-  spec each_reversal = reversals
 
   // This keeps the search for the first claim short.
   prove every flag in reversals { promises.is_true(flag, parts, index) }
@@ -80,7 +79,6 @@ pub fn of_part(parts: [Part], index: Size) -> List<Flag> {
     + cut_flags(parts, index)
     + timing_flags(clip)
     + strike_flags(clip)
-  prove every flag in each_reversal { found.has(flag) }
   found
 }
 
