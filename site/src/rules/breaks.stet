@@ -88,26 +88,29 @@ fn linked(take turns: List<Turn>) -> List<Turn> {
     turn => turn.speech is some(said) and said.words.any(word => sentences.has_stop(word))
   )
 
-  // For each speaker, the index of their latest turn that had speech, and its last word.
-  var left_off = Map<Text, (Size, Text)>()
+  var last_spoken = Map<Text, Size>()
   for index in 0..turns.size {
-    said = turns[index].speech else continue
-    (speaker, opening, closing): (Text, Text, Text) =
-      (turns[index].speaker, said.opening(), said.closing())
-    if left_off.get(speaker) is some((earlier, last))
-        and ((has_stops and sentences.resumes(last, opening))
-          or sentences.resumes_with_i(last, opening)) {
+    if turns[index].speech is none { continue }
+    if last_spoken.get(turns[index].speaker) is some(earlier)
+        and goes_on(turns[earlier], turns[index], has_stops) {
       for at in earlier..=index {
-        if turns[at].speaker != speaker { continue }
+        if turns[at].speaker != turns[index].speaker { continue }
         if at < index { turns[at].is_resumed = true }
         if at > earlier { turns[at].resumes = true }
       }
     }
 
-    left_off[speaker] = (index, closing)
+    last_spoken[turns[index].speaker] = index
   }
 
   turns
+}
+
+fn goes_on(earlier: Turn, later: Turn, has_stops: Bool) -> Bool {
+  earlier.speech is some(before)
+    and later.speech is some(after)
+    and ((has_stops and sentences.resumes(before.closing(), after.opening()))
+      or sentences.resumes_with_i(before.closing(), after.opening()))
 }
 
 // `index` counts from the turn's first word.

@@ -134,9 +134,9 @@ fn starts_in_lower_case(word: Str) -> Bool { word.first_chars(1).char_list().any
 
 // Whether a sentence that runs from `first` to `last` is just a note, such as [long pause].
 pub fn is_aside(first: Str, last: Str, next: Str?) -> Bool {
-  if next is some(following) and starts_in_lower_case(following) { return false }
-  (first.starts_with("[") and last.ends_with("]"))
+  is_bracketed = (first.starts_with("[") and last.ends_with("]"))
     or (first.starts_with("(") and last.ends_with(")"))
+  is_bracketed and not (next is some(following) and starts_in_lower_case(following))
 }
 
 fn ends_with_any(word: Str, endings: [Str]) -> Bool {
